@@ -1,0 +1,95 @@
+// Exact fractions that are never negative.
+import big { Nat }
+
+// Arithmetic doesn't reduce a fraction, since that costs far more than the arithmetic does. So
+// compare two of them with `compare`, and not with `==`.
+pub type Fraction { pub readonly numerator: Nat, pub readonly denominator: Nat }
+  claim @denominator.value() > 0
+
+// The numerator and the denominator as numbers that claims can use.
+pub spec fn Fraction.top(self) -> Int { @numerator.value() }
+pub spec fn Fraction.bottom(self) -> Int { @denominator.value() }
+
+pub spec fn at_most(a: Fraction, b: Fraction) -> Bool {
+  a.top() * b.bottom() <= b.top() * a.bottom()
+}
+
+pub spec fn total_one(a: Fraction, b: Fraction) -> Bool {
+  a.top() * b.bottom() + b.top() * a.bottom() == a.bottom() * b.bottom()
+}
+
+pub fn Fraction.new(numerator: Int, denominator: Int) -> Fraction {
+  require numerator >= 0, denominator > 0
+  claim result.top() * denominator == numerator * result.bottom()
+
+  common = numerator.gcd(denominator)
+  Fraction {
+    numerator: Nat.from_u64(u64(numerator / common)),
+    denominator: Nat.from_u64(u64(denominator / common)),
+  }
+}
+
+pub fn zero() -> Fraction { Fraction(0, 1) }
+pub fn one() -> Fraction { Fraction(1, 1) }
+
+pub fn Fraction.is_zero(self) -> Bool { @numerator.is_zero() }
+pub fn Fraction.is_one(self) -> Bool { @numerator == @denominator }
+
+// Returns -1, 0 or 1, as this is less than, equal to or greater than `other`.
+pub fn Fraction.compare(self, other: Fraction) -> Int {
+  claim (result <= 0) == at_most(self, other)
+  claim (result >= 0) == at_most(other, self)
+
+  @numerator.mul(other.denominator).compare(other.numerator.mul(@denominator))
+}
+
+pub fn Fraction.add(self, other: Fraction) -> Fraction {
+  Fraction {
+    numerator: @numerator.mul(other.denominator).add(other.numerator.mul(@denominator)),
+    denominator: @denominator.mul(other.denominator),
+  }
+}
+
+pub fn Fraction.mul(self, other: Fraction) -> Fraction {
+  Fraction {
+    numerator: @numerator.mul(other.numerator),
+    denominator: @denominator.mul(other.denominator),
+  }
+}
+
+pub fn Fraction.pow(self, exponent: Size) -> Fraction {
+  claim result.top() == big.power(@top(), exponent)
+  claim result.bottom() == big.power(@bottom(), exponent)
+
+  Fraction { numerator: @numerator.pow(exponent), denominator: @denominator.pow(exponent) }
+}
+
+// Returns one minus this fraction, which has to be a chance.
+pub fn Fraction.complement(self) -> Fraction {
+  claim result.top() == @bottom() - @top() and result.bottom() == @bottom()
+  claim total_one(self, result)
+
+  rest = @denominator.checked_sub(@numerator) else panic("a chance is at most one")
+  Fraction { numerator: rest, denominator: @denominator }
+}
+
+// Returns 1 + x + x^2 + … + x^last, where x is this fraction.
+pub fn Fraction.sum_of_powers(self, last: Size) -> Fraction {
+  var sum = one()
+  for _ in 0..last { sum = one().add(@mul(sum)) }
+  sum
+}
+
+// Writes the fraction in lowest terms, as in 3/4, or 2 if it's whole.
+pub fn Fraction.exact_text(self) -> Text {
+  common = @numerator.gcd(@denominator)
+  numerator = divide_exactly(@numerator, common)
+  denominator = divide_exactly(@denominator, common)
+  if denominator == Nat.from_u64(1) { "{numerator}" } else { "{numerator}/{denominator}" }
+}
+
+fn divide_exactly(number: Nat, factor: Nat) -> Nat {
+  division = number.div_rem(factor) else panic("a denominator's factor isn't zero")
+  if not division.remainder.is_zero() { panic("a common factor leaves no remainder") }
+  division.quotient
+}

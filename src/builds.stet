@@ -1,0 +1,94 @@
+// A build as its engineer describes it, and how that's read from JSON.
+import json { Json }
+import ./fraction { Fraction }
+
+pub type Rate = Decimal(18) where 0 <= it <= 1, "must be from 0 to 1"
+pub type Seconds = Decimal(9) where it >= 0, "can't be negative"
+pub type Name = Text where not it.is_blank(), "can't be blank"
+
+// How many more times something may run after it first fails.
+pub type Retries = u32
+
+// How a test's single runs ended, on code that was healthy.
+pub data History { passes: u32, fails: u32 }
+
+pub data Test {
+  name: Name,
+  seconds: Seconds,
+  history: History? = none,
+  retries: Retries = 0,
+  max_retries: Retries? = none,  // This overrides the build's `max_test_retries`.
+}
+
+pub data Stage {
+  name: Name,
+  setup_seconds: Seconds = 0,  // Each attempt at the stage pays this again.
+  retries: Retries = 0,
+  max_retries: Retries? = none,  // This overrides the build's `max_stage_retries`.
+  tests: List<Test>,
+}
+
+pub data Limits {
+  bug_rate: Rate,
+  miss_limit: Rate,
+  budget_seconds: Seconds,
+  max_test_retries: Retries,
+  max_stage_retries: Retries = 0,
+}
+
+pub data Build { limits: Limits, stages: List<Stage> }
+pub Build is Json
+
+pub fn exact_rate(rate: Rate) -> Fraction {
+  claim result.top() * 1_000_000_000_000_000_000 == rate.units * result.bottom()
+
+  Fraction(rate.units, 1_000_000_000_000_000_000)
+}
+
+pub fn exact_seconds(seconds: Seconds) -> Fraction {
+  claim result.top() * 1_000_000_000 == seconds.units * result.bottom()
+
+  Fraction(seconds.units, 1_000_000_000)
+}
+
+// Returns the chance that one run fails on healthy code, or none if the test has never run.
+pub fn Test.flake_rate(self) -> Fraction? {
+  claim (result is none) == not (@history is some(runs) and runs.passes + runs.fails > 0)
+  claim if result is some(rate) and @history is some(runs) {
+    rate.top() * (runs.passes + runs.fails) == runs.fails * rate.bottom()
+  }
+
+  history = try @history
+  runs = Int(history.passes) + history.fails
+  if runs == 0 { none } else { Fraction(history.fails, runs) }
+}
+
+// Says what's wrong with a build's description, in words for its author.
+pub data Invalid { message: Text }
+
+pub fn read(source: [u8]) -> Build {
+  build = json.decode_strict<Build>(source) catch e { fail Invalid { message: "{e}" } }
+  if first_repeat(build.stages.map(stage => stage.name)) is some(name) {
+    fail Invalid { message: "two stages are named {json.quote(name)}" }
+  }
+
+  for stage in build.stages {
+    if first_repeat(stage.tests.map(test => test.name)) is some(name) {
+      fail Invalid {
+        message: "two tests in stage {json.quote(stage.name)} are named {json.quote(name)}",
+      }
+    }
+  }
+
+  build
+}
+
+fn first_repeat(names: [Name]) -> Name? {
+  var seen = Set<Name>()
+  for name in names {
+    if seen.has(name) { return name }
+    seen.add(name)
+  }
+
+  none
+}

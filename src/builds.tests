@@ -1,0 +1,59 @@
+const limits = `{"bug_rate": 0.9, "miss_limit": 0.3, "budget_seconds": 60, "max_test_retries": 2}`
+
+fn with_stages(stages: Str) -> Text {
+  `{"limits": ` + limits + ",\n" + `"stages": [` + stages + "]}"
+}
+
+fn with_tests(tests: Str) -> Text { with_stages(`{"name": "unit", "tests": [` + tests + "]}") }
+
+fn problem(source: [u8]) -> Text {
+  _ = read(source) catch e { return e.message }
+  "none"
+}
+
+test "what's left out takes its default" {
+  build = read(with_tests(`{"name": "a", "seconds": 1.5e-3}`))
+  expect build.limits.max_stage_retries == 0
+  expect build.stages == [Stage { name: "unit", tests: [Test { name: "a", seconds: 0.0015 }] }]
+}
+
+test "a flake rate is the share of runs that failed" {
+  flaky = Test { name: "a", seconds: 1, history: History { passes: 94, fails: 6 } }
+  expect flaky.flake_rate().map(rate => rate.exact_text()) == "3/50"
+  expect Test { ..flaky, history: History { passes: 0, fails: 0 } }.flake_rate() is none
+  expect Test { ..flaky, history: none }.flake_rate() is none
+}
+
+test "a mistake is reported with its place" {
+  expect problem(with_tests(`{"name": "a", "seconds": -1}`))
+    == `"stages[0].tests[0].seconds": can't be negative`
+  expect problem(with_tests(`{"name": " ", "seconds": 1}`))
+    == `"stages[0].tests[0].name": can't be blank`
+  expect problem(with_tests(`{"name": "a", "seconds": 1, "retry": 1}`))
+    == `"stages[0].tests[0]": line 2: the name at column 67 isn't allowed here`
+  expect problem(with_tests(`{"name": "a", "seconds": 1, "retries": -1}`))
+    == `"stages[0].tests[0].retries": must be 0 to 4294967295`
+  expect problem(with_tests(`{"name": "a", "seconds": 1, "history": {"fails": 1}}`))
+    == `"stages[0].tests[0].history.passes": is needed`
+  expect problem(with_tests(`{"name": "a", "seconds": 0.30000000000000004}`))
+    == `"stages[0].tests[0].seconds": must have at most 9 digits after the point`
+  expect problem(with_tests("").replace("0.9", "1.1")) == `"limits.bug_rate": must be from 0 to 1`
+  expect problem("") == "must be JSON, but is empty"
+  expect problem(with_tests(",")) == "must be JSON, but has a syntax error at line 2, column 39"
+}
+
+test "names can't repeat, except for tests in different stages" {
+  stage = `{"name": "unit", "tests": [{"name": "a", "seconds": 1}]}`
+  expect problem(with_stages("{stage}, {stage}")) == `two stages are named "unit"`
+  expect problem(with_stages("{stage}, {stage.replace("unit", "web")}")) == "none"
+  expect problem(with_tests(`{"name": "a", "seconds": 1}, {"name": "a", "seconds": 2}`))
+    == `two tests in stage "unit" are named "a"`
+}
+
+test "a damaged file is read or refused, and never crashes" (position: u16, new_byte: u8?) {
+  test_entry = `{"name": "a", "seconds": 1.5, "retries": 1, "history": {"passes": 9, "fails": 1}}`
+  var source = with_tests(test_entry).into_bytes()
+  at = Int(position) % source.size
+  if new_byte is some(byte) { source[at] = byte } else { source.truncate(at) }
+  expect not problem(source).is_empty()
+}

@@ -1,0 +1,71 @@
+// What a healthy build's retries lead to, and what they let through.
+//
+// Stages run in order, and the first to fail ends the build. An attempt at a stage runs all of its
+// tests, each until it passes or has no retries left. Every run is independent of the others.
+import ./builds { Build, Rate, Retries, Stage, Test }
+import ./fraction { Fraction }
+
+// The chance of passing and the expected time, for something that has been reached.
+pub data Outlook { pass: Fraction, seconds: Fraction }
+
+// The outlook for running `once` until it passes, or has no retries left.
+pub fn retried(once: Outlook, retries: Retries) -> Outlook {
+  failure = once.pass.complement()
+  Outlook {
+    pass: failure.pow(Int(retries) + 1).complement(),
+    seconds: once.seconds.mul(failure.sum_of_powers(retries)),
+  }
+}
+
+// A test with no history counts as passing on its first run.
+fn test_outlook(test: Test) -> Outlook {
+  flake_rate = test.flake_rate() else fraction.zero()
+  one_run = Outlook { pass: flake_rate.complement(), seconds: builds.exact_seconds(test.seconds) }
+  retried(one_run, test.retries)
+}
+
+fn attempt_outlook(stage: Stage) -> Outlook {
+  var pass = fraction.one(), seconds = builds.exact_seconds(stage.setup_seconds)
+  for test in stage.tests {
+    outlook = test_outlook(test)
+    pass = pass.mul(outlook.pass)
+    seconds = seconds.add(outlook.seconds)
+  }
+
+  Outlook { pass, seconds }
+}
+
+pub data StageForecast { attempt: Outlook, overall: Outlook }
+
+fn stage_forecast(stage: Stage) -> StageForecast {
+  attempt = attempt_outlook(stage)
+  StageForecast { attempt, overall: retried(attempt, stage.retries) }
+}
+
+pub type Forecast {
+  pub readonly pass: Fraction,
+  pub readonly false_failure: Fraction,
+  pub readonly seconds: Fraction,
+  pub readonly stages: List<StageForecast>,
+}
+  // A build's chances of passing and of failing total exactly one.
+  claim fraction.total_one(@pass, @false_failure)
+
+pub fn forecast(build: Build) -> Forecast {
+  stages = build.stages.map(stage => stage_forecast(stage))
+  var pass = fraction.one(), seconds = fraction.zero()
+  for stage in reverse stages {
+    // The later stages only take time if this one passes.
+    seconds = stage.overall.seconds.add(stage.overall.pass.mul(seconds))
+    pass = stage.overall.pass.mul(pass)
+  }
+
+  Forecast { pass, false_failure: pass.complement(), seconds, stages }
+}
+
+// Returns the chance that a bug gets past a test. It's only caught if it appears on every run, in
+// every attempt at the stage. A flake that happens to fail the test isn't counted as catching it.
+pub fn miss_chance(bug_rate: Rate, test_retries: Retries, stage_retries: Retries) -> Fraction {
+  caught_in_attempt = builds.exact_rate(bug_rate).pow(Int(test_retries) + 1)
+  caught_in_attempt.pow(Int(stage_retries) + 1).complement()
+}

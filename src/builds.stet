@@ -6,6 +6,10 @@ pub type Rate = Decimal(18) where 0 <= it <= 1, "must be from 0 to 1"
 pub type Seconds = Decimal(9) where it >= 0, "can't be negative"
 pub type Name = Text where not it.is_blank(), "can't be blank"
 
+// How many of a Rate's units make one, and how many of a Seconds' units make a second.
+pub const rate_units = 1_000_000_000_000_000_000
+pub const second_units = 1_000_000_000
+
 // How many more times something may run after it first fails.
 pub type Retries = u32
 
@@ -40,15 +44,15 @@ pub data Build { limits: Limits, stages: List<Stage> }
 pub Build is Json
 
 pub fn exact_rate(rate: Rate) -> Fraction {
-  claim result.top() * 1_000_000_000_000_000_000 == rate.units * result.bottom()
+  claim result.top() * rate_units == rate.units * result.bottom()
 
-  Fraction(rate.units, 1_000_000_000_000_000_000)
+  Fraction(rate.units, rate_units)
 }
 
 pub fn exact_seconds(seconds: Seconds) -> Fraction {
-  claim result.top() * 1_000_000_000 == seconds.units * result.bottom()
+  claim result.top() * second_units == seconds.units * result.bottom()
 
-  Fraction(seconds.units, 1_000_000_000)
+  Fraction(seconds.units, second_units)
 }
 
 // Returns the chance that one run fails on healthy code, or none if the test has never run.

@@ -66,6 +66,17 @@ pub fn forecast(build: Build) -> Forecast {
 // Returns the chance that a bug gets past a test. It's only caught if it appears on every run, in
 // every attempt at the stage. A flake that happens to fail the test isn't counted as catching it.
 pub fn miss_chance(bug_rate: Rate, test_retries: Retries, stage_retries: Retries) -> Fraction {
-  caught_in_attempt = builds.exact_rate(bug_rate).pow(Int(test_retries) + 1)
-  caught_in_attempt.pow(Int(stage_retries) + 1).complement()
+  // With a bug rate of b, and n runs in all, it's 1 - b^n.
+  spec runs = (test_retries + 1) * (stage_retries + 1)
+  spec outcomes = builds.rate_units.power(runs)
+  claim result.top() * outcomes == (outcomes - bug_rate.units.power(runs)) * result.bottom()
+
+  rate = builds.exact_rate(bug_rate)
+  caught = rate.pow(Int(test_retries) + 1).pow(Int(stage_retries) + 1)
+  proof power_of_power(rate.top(), test_retries + 1, stage_retries + 1)
+  proof power_of_power(rate.bottom(), test_retries + 1, stage_retries + 1)
+  proof power_of_product(rate.top(), builds.rate_units, runs)
+  proof power_of_product(bug_rate.units, rate.bottom(), runs)
+  prove caught.top() * outcomes == bug_rate.units.power(runs) * caught.bottom()
+  caught.complement()
 }

@@ -43,6 +43,23 @@ pub fn Fraction.compare(self, other: Fraction) -> Int {
   @numerator.mul(other.denominator).compare(other.numerator.mul(@denominator))
 }
 
+// It makes no difference to a comparison how its two fractions are written.
+pub proof fn compares_as(x: Fraction, a: Int, b: Int, y: Fraction, c: Int, d: Int) {
+  require b > 0, d > 0, x.top() * b == a * x.bottom(), y.top() * d == c * y.bottom()
+  claim at_most(x, y) == (a * d <= c * b)
+
+  spec gap = y.top() * x.bottom() - x.top() * y.bottom()
+  big.multiply_both_sides(y.bottom() * d, x.top() * b, a * x.bottom())
+  big.multiply_both_sides(x.bottom() * b, y.top() * d, c * y.bottom())
+  prove gap * (b * d) == (c * b - a * d) * (x.bottom() * y.bottom())
+  same_sign(gap, b * d, c * b - a * d, x.bottom() * y.bottom())
+}
+
+proof fn same_sign(a: Int, m: Int, b: Int, n: Int) {
+  require m > 0, n > 0, a * m == b * n
+  claim (a >= 0) == (b >= 0)
+}
+
 pub fn Fraction.add(self, other: Fraction) -> Fraction {
   Fraction {
     numerator: @numerator.mul(other.denominator).add(other.numerator.mul(@denominator)),
@@ -58,10 +75,18 @@ pub fn Fraction.mul(self, other: Fraction) -> Fraction {
 }
 
 pub fn Fraction.pow(self, exponent: Size) -> Fraction {
-  claim result.top() == big.power(@top(), exponent)
-  claim result.bottom() == big.power(@bottom(), exponent)
+  claim result.top() == @top().power(exponent) and result.bottom() == @bottom().power(exponent)
 
+  proof powers_agree(@top(), exponent)
+  proof powers_agree(@bottom(), exponent)
   Fraction { numerator: @numerator.pow(exponent), denominator: @denominator.pow(exponent) }
+}
+
+proof fn powers_agree(base: Int, exponent: Int) {
+  require exponent >= 0
+  claim big.power(base, exponent) == base.power(exponent)
+
+  if exponent > 0 { powers_agree(base, exponent - 1) }
 }
 
 // Returns one minus this fraction, which has to be a chance.

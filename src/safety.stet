@@ -1,0 +1,37 @@
+// The two limits that a proposed retry has to keep: the miss limit and the budget.
+import ./builds { Limits, Retries, rate_units, second_units }
+import ./forecasts
+import ./fraction { Fraction }
+
+// With a bug rate of b, and n runs in all, 1 - b^n is at most the limit.
+pub spec fn misses_rarely_enough(
+  limits: Limits,
+  test_retries: Retries,
+  stage_retries: Retries,
+) -> Bool {
+  runs = (test_retries + 1) * (stage_retries + 1)
+  outcomes = rate_units.power(runs)
+  (outcomes - limits.bug_rate.units.power(runs)) * rate_units <= limits.miss_limit.units * outcomes
+}
+
+pub spec fn is_affordable(limits: Limits, seconds: Fraction) -> Bool {
+  seconds.top() * second_units <= limits.budget_seconds.units * seconds.bottom()
+}
+
+pub fn keeps_miss_limit(limits: Limits, test_retries: Retries, stage_retries: Retries) -> Bool {
+  claim result == misses_rarely_enough(limits, test_retries, stage_retries)
+
+  miss = forecasts.miss_chance(limits.bug_rate, test_retries, stage_retries)
+  limit = builds.exact_rate(limits.miss_limit)
+  spec runs = (test_retries + 1) * (stage_retries + 1)
+  spec outcomes = rate_units.power(runs)
+  spec misses = outcomes - limits.bug_rate.units.power(runs)
+  proof fraction.compares_as(miss, misses, outcomes, limit, limits.miss_limit.units, rate_units)
+  miss.compare(limit) <= 0
+}
+
+pub fn keeps_budget(limits: Limits, seconds: Fraction) -> Bool {
+  claim result == is_affordable(limits, seconds)
+
+  seconds.compare(builds.exact_seconds(limits.budget_seconds)) <= 0
+}

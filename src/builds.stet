@@ -2,12 +2,13 @@
 import json { Json }
 import ./fraction { Fraction }
 
-pub type Rate = Decimal(18) where 0 <= it <= 1, "must be from 0 to 1"
+// Sixteen places leave room to read a percentage such as 90, and to say what is wrong with it.
+pub type Rate = Decimal(16) where 0 <= it <= 1, "must be from 0 to 1"
 pub type Seconds = Decimal(9) where it >= 0, "can't be negative"
 pub type Name = Text where not it.is_blank(), "can't be blank"
 
 // How many of a Rate's units make one, and how many of a Seconds' units make a second.
-pub const rate_units = 1_000_000_000_000_000_000
+pub const rate_units = 10_000_000_000_000_000
 pub const second_units = 1_000_000_000
 
 // How many more times something may run after it first fails.
@@ -66,6 +67,12 @@ pub fn Test.flake_rate(self) -> Fraction? {
   runs = Int(history.passes) + history.fails
   if runs == 0 { none } else { Fraction(history.fails, runs) }
 }
+
+pub fn Build.count_tests(self, counts: fn(Stage, Test) -> Bool) -> Int {
+  @stages.sum(stage => stage.tests.count(test => counts(stage, test)))
+}
+
+pub fn Build.unknown_tests(self) -> Int { @count_tests((_, test) => test.flake_rate() is none) }
 
 // Says what's wrong with a build's description, in words for its author.
 pub data Invalid { message: Text }

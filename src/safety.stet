@@ -1,5 +1,5 @@
 // The two limits that a proposed retry has to keep: the miss limit and the budget.
-import ./builds { Limits, Retries, rate_units, second_units }
+import ./builds { Build, Limits, Retries, rate_units, second_units }
 import ./forecasts
 import ./fraction { Fraction }
 
@@ -34,4 +34,14 @@ pub fn keeps_budget(limits: Limits, seconds: Fraction) -> Bool {
   claim result == is_affordable(limits, seconds)
 
   seconds.compare(builds.exact_seconds(limits.budget_seconds)) <= 0
+}
+
+pub fn tests_over_miss_limit(build: Build) -> Int {
+  build.count_tests(
+    (stage, test) => not keeps_miss_limit(build.limits, test.retries, stage.retries)
+  )
+}
+
+pub fn keeps_both_limits(build: Build, seconds: Fraction) -> Bool {
+  tests_over_miss_limit(build) == 0 and keeps_budget(build.limits, seconds)
 }

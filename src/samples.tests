@@ -21,7 +21,7 @@ pub const no_limits = Limits {
 }
 
 pub fn seconds_of(whole: Int) -> Seconds { Seconds.units(whole * 1_000_000_000) }
-pub fn rate_of(quarters: Quarters) -> Rate { Rate.units(quarters * 250_000_000_000_000_000) }
+pub fn rate_of(quarters: Quarters) -> Rate { Rate.units(quarters * 2_500_000_000_000_000) }
 
 pub fn build_of(stages: [SmallStage], limits: Limits = no_limits) -> Build {
   Build { limits, stages: List.filled_by(stages.size, at => stage_of(stages[at], "stage{at}")) }

@@ -1,0 +1,57 @@
+// These tests run the real main on a simulated machine.
+import server/scenarios { CommandResult, run_command }
+
+const shop: Str = embed "../examples/shop.json"
+const shop_report: Str = embed "../examples/shop.txt"
+
+fn with_tool(scene: fn()) {
+  scenarios.run(main, autostart: false, files: [("shop.json", shop)], scene)
+}
+
+test "the example, from a file or from standard input" with scenarios {
+  with_tool(() => {
+    expect run_command("shop.json") == CommandResult { stdout: shop_report }
+    expect run_command("", input: shop) == CommandResult { stdout: shop_report }
+    expect run_command("-", input: shop) == CommandResult { stdout: shop_report }
+  })
+}
+
+test "a limit that's already broken is reported, and exits with 1" with scenarios {
+  with_tool(() => {
+    strict = run_command("", input: shop.replace("0.3", "0.15"))
+    expect strict.exit_code == 1
+    expect strict.stdout.contains("1 test would miss the bug more than 15.0000% of the time.\n")
+    expect strict.stdout.contains("(over) 19.0000%")
+
+    poor = run_command("", input: shop.replace("720", "600"))
+    expect poor.exit_code == 1
+    expect poor.stdout.contains("Over the budget: the expected time is more than 600.000 s.\n")
+  })
+}
+
+test "a test that never passed is called broken" with scenarios {
+  with_tool(() => {
+    report = run_command("", input: shop.replace("480", "0")).stdout
+    expect report.contains("Broken: 1 test never passed, so no retry can help.\n")
+  })
+}
+
+test "a name can't send escape codes to the terminal" with scenarios {
+  with_tool(() => {
+    report = run_command("", input: shop.replace("clock", `\u001b[2J`)).stdout
+    expect report.contains("[2J") and not report.bytes.has(27)
+  })
+}
+
+test "bad input exits with 2, and prints no report" with scenarios {
+  with_tool(() => {
+    expect run_command("x")
+      == CommandResult { exit_code: 2, stderr: "retry-planner: \"x\": no such file or folder\n" }
+    expect run_command("", input: shop.replace("0.9", "90")) == CommandResult {
+      exit_code: 2,
+      stderr: "retry-planner: \"limits.bug_rate\": must be from 0 to 1\n",
+    }
+
+    expect run_command("--fast").exit_code == 2
+  })
+}

@@ -68,11 +68,22 @@ pub fn Test.flake_rate(self) -> Fraction? {
   if runs == 0 { none } else { Fraction(history.fails, runs) }
 }
 
+pub fn Test.is_unknown(self) -> Bool {
+  not (@history is some(runs) and (runs.passes > 0 or runs.fails > 0))
+}
+
+pub fn Test.has_failed(self) -> Bool { @history is some(runs) and runs.fails > 0 }
+
+// A broken test has failed every time, so no retry can make it pass.
+pub fn Test.is_broken(self) -> Bool {
+  @history is some(runs) and runs.fails > 0 and runs.passes == 0
+}
+
 pub fn Build.count_tests(self, counts: fn(Stage, Test) -> Bool) -> Int {
   @stages.sum(stage => stage.tests.count(test => counts(stage, test)))
 }
 
-pub fn Build.unknown_tests(self) -> Int { @count_tests((_, test) => test.flake_rate() is none) }
+pub fn Build.unknown_tests(self) -> Int { @count_tests((_, test) => test.is_unknown()) }
 
 // Says what's wrong with a build's description, in words for its author.
 pub data Invalid { message: Text }

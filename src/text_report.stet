@@ -27,7 +27,7 @@ fn warnings(build: Build, forecast: Forecast) -> Text {
     text.add("Unknown: {tests(unknown)} with no history, counted above as passing first time.\n")
   }
 
-  broken = build.count_tests((_, test) => test.flake_rate() is some(rate) and rate.is_one())
+  broken = build.count_tests((_, test) => test.is_broken())
   if broken > 0 {
     text.add("Broken: {tests(broken)} never passed, so no retry can help.\n")
   }

@@ -1,0 +1,62 @@
+// One more retry: whether the engineer's rules allow it, and the build that it makes.
+import ./builds { Build, Limits, Stage, Test }
+import ./safety
+
+// These are positions in the build. With no test, it's a retry of the whole stage.
+pub data Retry { stage: Size, test: Size? }
+
+// Why something doesn't get another retry.
+pub table Obstacle | words: Str {
+  no_history       | "no history"
+  never_fails      | "never fails"
+  never_passes     | "never passes"
+  max_retries      | "max retries"
+  miss_limit       | "miss limit"
+}
+
+// The budget isn't among these, since it's a matter for the whole build.
+pub fn test_obstacle(limits: Limits, stage: Stage, test: Test) -> Obstacle? {
+  if test.is_unknown() { return :no_history }
+  if not test.has_failed() { return :never_fails }
+  if test.is_broken() { return :never_passes }
+  if test.retries >= (test.max_retries else limits.max_test_retries) { return :max_retries }
+  if not safety.keeps_miss_limit(limits, test.retries + 1, stage.retries) { return :miss_limit }
+  none
+}
+
+pub fn stage_obstacle(limits: Limits, stage: Stage) -> Obstacle? {
+  if stage.tests.any(test => test.is_broken()) { return :never_passes }
+  if not stage.tests.any(test => test.has_failed()) { return :never_fails }
+  if stage.retries >= (stage.max_retries else limits.max_stage_retries) { return :max_retries }
+
+  // A bug could be in any test, including one that's steady or has no history.
+  if not stage.tests.all(test => safety.keeps_miss_limit(limits, test.retries, stage.retries + 1)) {
+    return :miss_limit
+  }
+
+  none
+}
+
+pub fn obstacle(build: Build, retry: Retry) -> Obstacle? {
+  stage = build.stages[retry.stage]
+  at = retry.test else return stage_obstacle(build.limits, stage)
+  test_obstacle(build.limits, stage, stage.tests[at])
+}
+
+// Lists each stage's tests in order, and then the stage itself.
+pub fn all(build: Build) -> List<Retry> {
+  var found = List<Retry>()
+  for stage_at, stage in build.stages {
+    for test_at in 0..stage.tests.size { found.push(Retry { stage: stage_at, test: test_at }) }
+    found.push(Retry { stage: stage_at, test: none })
+  }
+
+  found
+}
+
+pub fn added(take build: Build, retry: Retry) -> Build {
+  var next = build
+  edit stage = next.stages[retry.stage]
+  if retry.test is some(at) { stage.tests[at].retries += 1 } else { stage.retries += 1 }
+  next
+}

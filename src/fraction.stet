@@ -105,6 +105,15 @@ pub fn Fraction.sum_of_powers(self, last: Size) -> Fraction {
   sum
 }
 
+// Returns a small fraction that rounds as this one does, to any number of places below 18. It
+// keeps 18 places, and adds half of the last one to stand for any that follow.
+pub fn Fraction.shortened(self) -> Fraction {
+  scale = Nat.from_u64(1_000_000_000_000_000_000)
+  division = @numerator.mul(scale).div_rem(@denominator) else panic("a denominator isn't zero")
+  half = Nat.from_u64(if division.remainder.is_zero() { 0 } else { 1 })
+  Fraction { numerator: division.quotient.shl(1).add(half), denominator: scale.shl(1) }
+}
+
 // Writes the fraction in lowest terms, as in 3/4, or 2 if it's whole.
 pub fn Fraction.exact_text(self) -> Text {
   common = @numerator.gcd(@denominator)

@@ -1,5 +1,5 @@
 // One more retry: whether the engineer's rules allow it, and the build that it makes.
-import ./builds { Build, Limits, Stage, Test }
+import ./builds { Build, Limits, Retries, Stage, Test }
 import ./safety
 
 // These are positions in the build. With no test, it's a retry of the whole stage.
@@ -59,4 +59,10 @@ pub fn added(take build: Build, retry: Retry) -> Build {
   edit stage = next.stages[retry.stage]
   if retry.test is some(at) { stage.tests[at].retries += 1 } else { stage.retries += 1 }
   next
+}
+
+// Returns how many retries the test or the stage has.
+pub fn count(build: Build, retry: Retry) -> Retries {
+  stage = build.stages[retry.stage]
+  if retry.test is some(at) { stage.tests[at].retries } else { stage.retries }
 }

@@ -21,3 +21,12 @@ test "the percentages that are printed total 100" (count: TwoMillionths) {
   shown = [percent(chance), percent(chance.complement())]
   expect shown.sum(text => text.replace(".", "").trim_suffix("%").to_int() else -1) == 1_000_000
 }
+
+test "a shortened fraction rounds as the exact one does" {
+  tiny = Fraction(1, 10).pow(40)
+  value = each(fraction.zero(), Fraction(1, 2_000_000), Fraction(3, 2_000_000), Fraction(1, 3))
+    .add(each(fraction.zero(), tiny))
+  chance = each(value, value.complement())
+  expect percent(chance.shortened()) == percent(chance)
+  expect decimal(chance.shortened(), 17) == decimal(chance, 17)
+}

@@ -1,0 +1,96 @@
+// A plan in the making. Every retry comes in through `try_add`, so the claims on Plan hold after
+// each one, however the planner chose it.
+import ./builds { Build, Limits, Retries, Stage, Test }
+import ./forecasts { Forecast }
+import ./fraction { Fraction }
+import ./retries { Retry }
+import ./safety
+
+// A retry that was added, how many its test or stage then had, and the build's figures after it.
+// Those are shortened, since thousands of exact ones could fill the memory.
+pub data Step { retry: Retry, retries: Retries, false_failure: Fraction, seconds: Fraction }
+
+pub type Plan {
+  pub readonly original: Build,
+  pub readonly build: Build,
+  pub readonly forecast: Forecast,
+  pub readonly steps: List<Step>,
+}
+  claim only_adds_safe_retries(@original, @build)
+  claim @forecast == forecasts.forecast(@build)
+
+  // No proposed retry leaves the expected time above the budget.
+  claim if @steps.is_empty() {
+    @build == @original
+  } else {
+    safety.is_affordable(@original.limits, @forecast.seconds)
+  }
+
+pub spec fn only_adds_safe_retries(before: Build, after: Build) -> Bool {
+  after.limits == before.limits
+    and after.stages.size == before.stages.size
+    and every at, stage in before.stages { is_safe_stage(before.limits, stage, after.stages[at]) }
+}
+
+spec fn is_safe_stage(limits: Limits, before: Stage, after: Stage) -> Bool {
+  most = before.max_retries else limits.max_stage_retries
+  after == Stage { ..before, retries: after.retries, tests: after.tests }
+    and (after.retries == before.retries or before.retries < after.retries <= most)
+    and after.tests.size == before.tests.size
+    and every at, test in before.tests {
+      is_safe_test(limits, test, after.tests[at], before.retries, after.retries)
+    }
+}
+
+spec fn is_safe_test(
+  limits: Limits,
+  before: Test,
+  after: Test,
+  stage_before: Retries,
+  stage_after: Retries,
+) -> Bool {
+  most = before.max_retries else limits.max_test_retries
+  is_same = after.retries == before.retries
+  has_flaked = before.history is some(runs) and runs.passes > 0 and runs.fails > 0
+  after == Test { ..before, retries: after.retries }
+    // Only a test that has both passed and failed is given retries, and no more than its maximum.
+    and (is_same or (has_flaked and before.retries < after.retries <= most))
+    // A test that may now run more often, through its own retries or its stage's, keeps the limit.
+    and ((is_same and stage_after == stage_before)
+      or safety.misses_rarely_enough(limits, after.retries, stage_after))
+}
+
+pub fn Plan.new(build: Build) -> Plan {
+  claim result.original == build and result.steps.is_empty()
+
+  Plan { original: build, build, forecast: forecasts.forecast(build), steps: [] }
+}
+
+// Adds the retry and returns true, unless it has an obstacle or would break the budget.
+pub fn Plan.try_add(edit self, retry: Retry) -> Bool {
+  claim @original == old @original
+  claim if result {
+    @build == retries.added(old @build, retry)
+      and @steps.size == old @steps.size + 1
+      and @steps[..@steps.size - 1] == old @steps
+      and @steps[@steps.size - 1].retry == retry
+  } else {
+    self == old self
+  }
+
+  if retries.obstacle(@build, retry) is not none { return false }
+  build = retries.added(@build, retry)
+  forecast = forecasts.forecast(build)
+  if not safety.keeps_budget(build.limits, forecast.seconds) { return false }
+
+  @steps.push(Step {
+    retry,
+    retries: retries.count(build, retry),
+    false_failure: forecast.false_failure.shortened(),
+    seconds: forecast.seconds.shortened(),
+  })
+
+  @build = build
+  @forecast = forecast
+  true
+}

@@ -1,0 +1,28 @@
+import ./samples { SmallStage, SmallTest, no_limits }
+
+const retry_test = Retry { stage: 0, test: 0 }
+const retry_stage = Retry { stage: 0, test: none }
+
+// It fails half the time, so its expected time goes from 4 seconds to 6, and then to 7.
+const coin = SmallTest { fails_of_four: 2, seconds: 4, retries: 0 }
+
+test "retries are added up to the budget, and one that's refused changes nothing" {
+  stage = SmallStage { tests: [coin], setup_seconds: 0, retries: 0 }
+  var plan = Plan(samples.build_of([stage], Limits { ..no_limits, budget_seconds: 6 }))
+  expect not plan.try_add(retry_stage)
+  expect plan.try_add(retry_test)
+  expect not plan.try_add(retry_test)
+  expect plan.build.stages[0].tests[0].retries == 1
+  expect plan.forecast.seconds.exact_text() == "6"
+  expect plan.steps.map(step => (step.retry, step.retries, step.false_failure.exact_text()))
+    == [(retry_test, 1, "1/4")]
+}
+
+test "a build that's over its budget only gets a retry that brings it within" {
+  // Retrying the test saves repeating the setup, and takes 13 * 3/2 seconds down to 15 * 5/4.
+  stage = SmallStage { tests: [coin], setup_seconds: 9, retries: 1 }
+  var enough = Plan(samples.build_of([stage], Limits { ..no_limits, budget_seconds: 18.75 }))
+  expect enough.try_add(retry_test)
+  var too_little = Plan(samples.build_of([stage], Limits { ..no_limits, budget_seconds: 18.74 }))
+  expect not too_little.try_add(retry_test)
+}

@@ -8,20 +8,30 @@ import ./fraction { Fraction }
 // The chance of passing and the expected time, for something that has been reached.
 pub data Outlook { pass: Fraction, seconds: Fraction }
 
+pub fn pass_with_retries(pass_once: Fraction, retries: Retries) -> Fraction {
+  pass_once.complement().pow(Int(retries) + 1).complement()
+}
+
 // The outlook for running `once` until it passes, or has no retries left.
-pub fn retried(once: Outlook, retries: Retries) -> Outlook {
-  failure = once.pass.complement()
+fn retried(once: Outlook, retries: Retries) -> Outlook {
   Outlook {
-    pass: failure.pow(Int(retries) + 1).complement(),
-    seconds: once.seconds.mul(failure.sum_of_powers(retries)),
+    pass: pass_with_retries(once.pass, retries),
+    seconds: once.seconds.mul(once.pass.complement().sum_of_powers(retries)),
   }
 }
 
 // A test with no history counts as passing on its first run.
+fn pass_in_one_run(test: Test) -> Fraction { (test.flake_rate() else fraction.zero()).complement() }
+
 fn test_outlook(test: Test) -> Outlook {
-  flake_rate = test.flake_rate() else fraction.zero()
-  one_run = Outlook { pass: flake_rate.complement(), seconds: builds.exact_seconds(test.seconds) }
+  one_run = Outlook { pass: pass_in_one_run(test), seconds: builds.exact_seconds(test.seconds) }
   retried(one_run, test.retries)
+}
+
+// Returns what one more retry multiplies a test's chance of passing by. The test can't be broken.
+pub fn test_gain(test: Test) -> Fraction {
+  once = pass_in_one_run(test)
+  pass_with_retries(once, test.retries + 1).div(pass_with_retries(once, test.retries))
 }
 
 fn attempt_outlook(stage: Stage) -> Outlook {

@@ -74,6 +74,14 @@ pub fn Fraction.mul(self, other: Fraction) -> Fraction {
   }
 }
 
+pub fn Fraction.div(self, divisor: Fraction) -> Fraction {
+  if divisor.is_zero() { panic("a divisor isn't zero") }
+  Fraction {
+    numerator: @numerator.mul(divisor.denominator),
+    denominator: @denominator.mul(divisor.numerator),
+  }
+}
+
 pub fn Fraction.pow(self, exponent: Size) -> Fraction {
   claim result.top() == @top().power(exponent) and result.bottom() == @bottom().power(exponent)
 

@@ -5,6 +5,7 @@ test "arithmetic agrees with whole numbers" (a: Top, b: Bottom, c: Top, d: Botto
   expect Fraction(a, b).add(Fraction(c, d)).exact_text()
     == Fraction(a * d + c * b, b * d).exact_text()
   expect Fraction(a, b).mul(Fraction(c, d)).exact_text() == Fraction(a * c, b * d).exact_text()
+  expect Fraction(a, b).div(Fraction(d, b)).exact_text() == Fraction(a, d).exact_text()
   expect Fraction(a, b).compare(Fraction(c, d)) == (a * d - c * b).sign()
   expect Fraction(a, b).is_one() == (a == b)
   expect Fraction(a, b).is_zero() == (a == 0)

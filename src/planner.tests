@@ -1,0 +1,133 @@
+import random
+import ./builds { Limits, Stage, Test }
+import ./samples { Quarters, SmallStage, SmallStages, SmallTest, no_limits }
+
+// The model tries every retry on a copy of the build, and keeps the one with the best forecast.
+// It borrows the forecasts, which have a model of their own, and nothing else.
+data Trial { retry: Retry, build: Build, false_failure: Fraction, tie_breaker: Int }
+
+fn misses_too_often(limits: Limits, stage: Stage, test: Test) -> Bool {
+  miss = forecasts.miss_chance(limits.bug_rate, test.retries, stage.retries)
+  miss.compare(builds.exact_rate(limits.miss_limit)) > 0
+}
+
+fn trials(build: Build) -> List<Trial> {
+  limits = build.limits
+  var found = List<Trial>()
+  for stage_at, stage in build.stages {
+    for test_at, test in stage.tests {
+      var next = build
+      next.stages[stage_at].tests[test_at].retries += 1
+      changed = next.stages[stage_at].tests[test_at]
+      if changed.retries > limits.max_test_retries or misses_too_often(limits, stage, changed) {
+        continue
+      }
+
+      found.push(trial(Retry { stage: stage_at, test: test_at }, next, test.seconds.units))
+    }
+
+    var next = build
+    next.stages[stage_at].retries += 1
+    changed = next.stages[stage_at]
+    if changed.retries > limits.max_stage_retries { continue }
+    if changed.tests.any(test => misses_too_often(limits, changed, test)) { continue }
+    found.push(trial(Retry { stage: stage_at, test: none }, next, Int.max_value()))
+  }
+
+  found
+}
+
+fn trial(retry: Retry, build: Build, tie_breaker: Int) -> Trial {
+  Trial { retry, build, false_failure: forecasts.forecast(build).false_failure, tie_breaker }
+}
+
+fn model_plan(original: Build) -> List<Retry> {
+  budget = builds.exact_seconds(original.limits.budget_seconds)
+  var build = original, steps = List<Retry>()
+  loop {
+    now = forecasts.forecast(build).false_failure
+    var good = trials(build).filter(each_trial => {
+      each_trial.false_failure.compare(now) < 0
+        and forecasts.forecast(each_trial.build).seconds.compare(budget) <= 0
+    })
+
+    good.sort_by(each_trial => each_trial.tie_breaker)
+    good.sort_with((a, b) => a.false_failure.compare(b.false_failure) < 0)
+    best = good.first() else return steps
+    steps.push(best.retry)
+    build = best.build
+  }
+}
+
+fn chosen(build: Build) -> List<Retry> { plan(build).steps.map(step => step.retry) }
+
+type Spare = Int where -2 <= it <= 20
+type Most = u32 where it <= 4
+
+// The budget is near today's time, so that it often decides.
+fn with_spare_time(take build: Build, spare: Spare) -> Build {
+  var result = build
+  today = forecasts.forecast(result).seconds
+  whole = today.numerator.div_rem(today.denominator)?.quotient.to_u64() else panic("it's short")
+  result.limits.budget_seconds = samples.seconds_of(max(Int(whole) + spare, 0))
+  result
+}
+
+test "a plan is the one that trying every retry at every step gives" (
+  stages: SmallStages,
+  miss_limit: Quarters,
+  max_test_retries: Most,
+  max_stage_retries: samples.Few,
+  spare: Spare,
+) {
+  limits = Limits {
+    ..no_limits,
+    bug_rate: 0.875,
+    miss_limit: samples.rate_of(miss_limit),
+    max_test_retries,
+    max_stage_retries,
+  }
+
+  build = with_spare_time(samples.build_of(stages, limits), spare)
+  expect chosen(build) == model_plan(build)
+}
+
+// Generated builds are often empty or broken. In these, every test is flaky and the plans are long.
+test "the same holds for busy builds" (seed: u64, spare: Spare) {
+  var rng = random.new(seed)
+  stages = List.filled_by(3, _ => SmallStage {
+    tests: List.filled_by(3, _ => {
+      SmallTest { fails_of_four: 1 + rng.below(3), seconds: rng.below(10), retries: 0 }
+    }),
+    setup_seconds: rng.below(10),
+    retries: u32(rng.below(2)),
+  })
+
+  limits = Limits { ..no_limits, bug_rate: 0.875, miss_limit: 0.6, max_stage_retries: 2 }
+  build = with_spare_time(samples.build_of(stages, limits), spare)
+  expect chosen(build) == model_plan(build)
+}
+
+fn coin(seconds: samples.Short) -> SmallTest { SmallTest { fails_of_four: 2, seconds, retries: 0 } }
+fn retry_of(test: Size) -> Retry { Retry { stage: 0, test } }
+
+test "a tie goes to the shorter test, and then to the earlier one" {
+  stage = SmallStage { tests: [coin(5), coin(2), coin(2)], setup_seconds: 0, retries: 0 }
+  expect chosen(samples.build_of([stage], Limits { ..no_limits, max_test_retries: 1 }))
+    == [retry_of(1), retry_of(2), retry_of(0)]
+}
+
+test "a retry that was too dear is added once another has saved the time" {
+  // Retrying the long test would take 17.25 seconds, but only 15.5625 after the free one.
+  free = SmallTest { fails_of_four: 1, seconds: 0, retries: 0 }
+  var build =
+    samples.build_of([SmallStage { tests: [coin(8), free], setup_seconds: 0, retries: 1 }])
+  build.limits = Limits { ..no_limits, max_test_retries: 1, budget_seconds: 16 }
+  expect chosen(build) == [retry_of(1), retry_of(0)]
+}
+
+test "a build with a broken test gets no retries" {
+  broken = SmallTest { fails_of_four: 4, seconds: 1, retries: 0 }
+  first = SmallStage { tests: [coin(1)], setup_seconds: 0, retries: 0 }
+  expect chosen(samples.build_of([first, SmallStage { ..first, tests: [broken] }])).is_empty()
+}

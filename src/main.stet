@@ -3,11 +3,11 @@ import cli
 import io
 import system
 import ./builds
-import ./forecasts
+import ./planner
 import ./safety
 import ./text_report
 
-// Works out how often flaky tests turn a healthy build red.
+// Works out how often flaky tests turn a healthy build red, and where to add retries.
 data Options {
   file: cli.FileOrDash?,  // the build, in JSON (standard input if there's none)
 }
@@ -29,11 +29,11 @@ fn main() -> u8 {
   }
 
   build = builds.read(source) catch e { return report_error(bad_input, e.message) }
-  forecast = forecasts.forecast(build)
-  report = text_report.render(build, forecast)
+  plan = planner.plan(build)
+  report = text_report.render(plan)
   io.with_stdout(add => add(report)) catch e {
     return report_error(output_lost, "the output is incomplete: {e}")
   }
 
-  if safety.keeps_both_limits(build, forecast.seconds) { 0 } else { over_a_limit }
+  if safety.keeps_both_limits(plan.build, plan.forecast.seconds) { 0 } else { over_a_limit }
 }

@@ -33,6 +33,15 @@ test "a test that never passed is called broken" with scenarios {
   with_tool(() => {
     report = run_command("", input: shop.replace("480", "0")).stdout
     expect report.contains("Broken: 1 test never passed, so no retry can help.\n")
+    expect report.contains("No retry can be added.\n") and report.contains("broken build\n")
+  })
+}
+
+test "a whole stage is retried when its tests may not be" with scenarios {
+  with_tool(() => {
+    input = shop.replace(`"max_test_retries": 3`, `"max_test_retries": 0`).replace("720", "900")
+    expect run_command("", input: input.replace("0.3", "0.35")).stdout
+      .contains("   1  browser (whole stage)        1      6.0370%  ")
   })
 }
 

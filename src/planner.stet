@@ -3,7 +3,7 @@ import ./builds { Build, Seconds }
 import ./forecasts { Forecast }
 import ./fraction { Fraction }
 import ./plans { Plan }
-import ./retries { Retry }
+import ./retries { Obstacle, Retry }
 
 pub fn plan(build: Build) -> Plan {
   claim result.original == build
@@ -14,6 +14,12 @@ pub fn plan(build: Build) -> Plan {
   if plan.forecast.pass.is_zero() { return plan }
   while add_best_retry(edit plan) {}
   plan
+}
+
+// Says why a finished plan doesn't have this retry too.
+pub fn stopped_by(plan: Plan, retry: Retry) -> Obstacle {
+  if retries.obstacle(plan.build, retry) is some(obstacle) { return obstacle }
+  if plan.forecast.pass.is_zero() { :broken_build } else { :budget }
 }
 
 // A retry that didn't fit the budget is considered again on the next call, since retrying a test

@@ -12,9 +12,11 @@ pub table Obstacle | words: Str {
   never_passes     | "never passes"
   max_retries      | "max retries"
   miss_limit       | "miss limit"
+  budget           | "budget"
+  broken_build     | "broken build"
 }
 
-// The budget isn't among these, since it's a matter for the whole build.
+// This and `stage_obstacle` leave out the last two obstacles, which depend on the whole build.
 pub fn test_obstacle(limits: Limits, stage: Stage, test: Test) -> Obstacle? {
   if test.is_unknown() { return :no_history }
   if not test.has_failed() { return :never_fails }
@@ -26,7 +28,10 @@ pub fn test_obstacle(limits: Limits, stage: Stage, test: Test) -> Obstacle? {
 
 pub fn stage_obstacle(limits: Limits, stage: Stage) -> Obstacle? {
   if stage.tests.any(test => test.is_broken()) { return :never_passes }
-  if not stage.tests.any(test => test.has_failed()) { return :never_fails }
+  if not stage.tests.any(test => test.has_failed()) {
+    return if stage.tests.any(test => test.is_unknown()) { :no_history } else { :never_fails }
+  }
+
   if stage.retries >= (stage.max_retries else limits.max_stage_retries) { return :max_retries }
 
   // A bug could be in any test, including one that's steady or has no history.

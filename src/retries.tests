@@ -26,7 +26,8 @@ test "what stops a test from being retried" {
 
 test "what stops a stage from being retried" {
   expect stage_obstacle(limits, stage_of([flaky, steady, unknown])) is none
-  expect stage_obstacle(limits, stage_of([steady, unknown])) == :never_fails
+  expect stage_obstacle(limits, stage_of([steady])) == :never_fails
+  expect stage_obstacle(limits, stage_of([steady, unknown])) == :no_history
   expect stage_obstacle(limits, stage_of([flaky, broken])) == :never_passes
   expect stage_obstacle(limits, Stage { ..stage_of([flaky]), max_retries: 0 }) == :max_retries
   expect stage_obstacle(no_limits, stage_of([flaky])) == :max_retries

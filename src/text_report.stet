@@ -1,23 +1,37 @@
 // The report for people to read.
 import unicode
-import ./builds { Build, Stage, Test }
+import ./builds { Build }
 import ./forecasts { Forecast }
+import ./planner
+import ./plans { Plan }
+import ./retries { Retry }
 import ./rounding
 import ./safety
 
-pub fn render(build: Build, forecast: Forecast) -> Text {
-  sections = [summary(forecast), warnings(build, forecast), test_table(build)]
+pub fn render(plan: Plan) -> Text {
+  sections = [
+    summary(forecasts.forecast(plan.original), plan.forecast),
+    warnings(plan.build, plan.forecast),
+    step_table(plan),
+    test_table(plan),
+  ]
+
   sections.filter(section => not section.is_empty()).join("\n")
 }
 
-fn summary(forecast: Forecast) -> Text {
+fn summary(today: Forecast, planned: Forecast) -> Text {
   rows: List<List<Text>> = [
-    ["Healthy build fails", rounding.percent(forecast.false_failure)],
-    ["Healthy build passes", rounding.percent(forecast.pass)],
-    ["Expected machine time", rounding.seconds(forecast.seconds)],
+    ["", "Today", "Planned"],
+    [
+      "Healthy build fails",
+      rounding.percent(today.false_failure),
+      rounding.percent(planned.false_failure),
+    ],
+    ["Healthy build passes", rounding.percent(today.pass), rounding.percent(planned.pass)],
+    ["Expected machine time", rounding.seconds(today.seconds), rounding.seconds(planned.seconds)],
   ]
 
-  unicode.format_table(rows, [:left, :right])
+  unicode.format_table(rows, [:left, :right, :right])
 }
 
 fn warnings(build: Build, forecast: Forecast) -> Text {
@@ -48,24 +62,72 @@ fn warnings(build: Build, forecast: Forecast) -> Text {
 
 fn tests(count: Int) -> Text { count.with_noun("test", "tests") }
 
+fn step_table(plan: Plan) -> Text {
+  if plan.steps.is_empty() { return "No retry can be added.\n" }
+  var rows: List<List<Text>> = [["Step", "Add a retry to", "Retries", "Build fails", "Time"]]
+  for at, step in plan.steps {
+    stage = plan.build.stages[step.retry.stage]
+    target = step.retry.test.map(test => "{stage.name} / {stage.tests[test].name}")
+      else "{stage.name} (whole stage)"
+    rows.push([
+      "{at + 1}",
+      target,
+      "{step.retries}",
+      rounding.percent(step.false_failure),
+      rounding.seconds(step.seconds),
+    ])
+  }
+
+  unicode.format_table(rows, [:right, :left, :right, :right, :right])
+}
+
 // Each stage has a row, and its tests are indented below it.
-fn test_table(build: Build) -> Text {
-  var rows: List<List<Text>> = [["Stage and test", "Flake rate", "Retries", "Misses bug"]]
-  for stage in build.stages {
-    rows.push([stage.name, "", "{stage.retries}"])
-    for test in stage.tests { rows.push(test_row(build, stage, test)) }
+fn test_table(plan: Plan) -> Text {
+  var rows: List<List<Text>> = [
+    ["Stage and test", "Flake rate", "Retries", "Misses bug", "Stopped by"],
+  ]
+  for stage_at, stage in plan.build.stages {
+    whole = Retry { stage: stage_at, test: none }
+    rows.push([
+      stage.name,
+      "",
+      retries_cell(plan, whole),
+      "",
+      planner.stopped_by(plan, whole).words,
+    ])
+    for test_at, test in stage.tests {
+      retry = Retry { stage: stage_at, test: test_at }
+      rows.push([
+        "  {test.name}",
+        test.flake_rate().map(rate => rounding.percent(rate)) else "unknown",
+        retries_cell(plan, retry),
+        change(
+          miss_cell(plan.original, stage_at, test_at),
+          miss_cell(plan.build, stage_at, test_at),
+        ),
+        planner.stopped_by(plan, retry).words,
+      ])
+    }
   }
 
   unicode.format_table(rows, [:left, :right, :right, :right])
 }
 
-fn test_row(build: Build, stage: Stage, test: Test) -> List<Text> {
-  miss = forecasts.miss_chance(build.limits.bug_rate, test.retries, stage.retries)
-  is_over = not safety.keeps_miss_limit(build.limits, test.retries, stage.retries)
-  [
-    "  {test.name}",
-    test.flake_rate().map(rate => rounding.percent(rate)) else "unknown",
-    "{test.retries}",
-    "{if is_over { "(over) " } else { "" }}{rounding.percent(miss)}",
-  ]
+fn change(today: Str, planned: Str) -> Text {
+  if today == planned { today } else { "{today} -> {planned}" }
+}
+
+fn retries_cell(plan: Plan, retry: Retry) -> Text {
+  change("{retries.count(plan.original, retry)}", "{retries.count(plan.build, retry)}")
+}
+
+fn miss_cell(build: Build, stage_at: Size, test_at: Size) -> Text {
+  stage = build.stages[stage_at]
+  test = stage.tests[test_at]
+  miss = rounding.percent(forecasts.miss_chance(build.limits.bug_rate, test.retries, stage.retries))
+  if safety.keeps_miss_limit(build.limits, test.retries, stage.retries) {
+    miss
+  } else {
+    "(over) {miss}"
+  }
 }

@@ -1,8 +1,9 @@
-// retry-planner [FILE]
+// retry-planner [FILE] [--json]
 import cli
 import io
 import system
 import ./builds
+import ./json_report
 import ./planner
 import ./safety
 import ./text_report
@@ -10,6 +11,7 @@ import ./text_report
 // Works out how often flaky tests turn a healthy build red, and where to add retries.
 data Options {
   file: cli.FileOrDash?,  // the build, in JSON (standard input if there's none)
+  json: Bool,             // print JSON, with the exact fractions
 }
 
 Options is cli.Cli { file as "FILE" }
@@ -30,7 +32,7 @@ fn main() -> u8 {
 
   build = builds.read(source) catch e { return report_error(bad_input, e.message) }
   plan = planner.plan(build)
-  report = text_report.render(plan)
+  report = if options.json { json_report.render(plan) } else { text_report.render(plan) }
   io.with_stdout(add => add(report)) catch e {
     return report_error(output_lost, "the output is incomplete: {e}")
   }

@@ -1,4 +1,5 @@
 // These tests run the real main on a simulated machine.
+import json
 import server/scenarios { CommandResult, run_command }
 
 const shop: Str = embed "../examples/shop.json"
@@ -62,5 +63,21 @@ test "bad input exits with 2, and prints no report" with scenarios {
     }
 
     expect run_command("--fast").exit_code == 2
+  })
+}
+
+test "--json has the exact fractions, and null for what's unknown" with scenarios {
+  with_tool(() => {
+    report = json.parse(run_command("shop.json --json").stdout)
+
+    // 0.96 * (1 - 0.15 * 0.15) * 0.92 * 0.95 is 0.8201616.
+    expect report.at("today").at("pass").json() == `{"exact":"512601/625000","rounded":0.8201616}`
+    expect report.at("steps").item(0).json()
+      == `{"stage":"browser","test":"search","retries":1,`
+        + `"false_failure":0.114225472,"seconds":682.996}`
+
+    coupons = report.at("stages").item(0).at("tests").item(2)
+    expect coupons.at("flake_rate").json() == "null"
+    expect coupons.at("stopped_by").text() == "no_history"
   })
 }

@@ -20,29 +20,48 @@ fn retried(once: Outlook, retries: Retries) -> Outlook {
   }
 }
 
-// A test with no history counts as passing on its first run.
-fn pass_in_one_run(test: Test) -> Fraction { (test.flake_rate() else fraction.zero()).complement() }
+fn pass_in_one_run(test: Test) -> Fraction {
+  flake_rate = test.flake_rate() else panic("only a test with a history is worked out alone")
+  flake_rate.complement()
+}
 
 fn test_outlook(test: Test) -> Outlook {
   one_run = Outlook { pass: pass_in_one_run(test), seconds: builds.exact_seconds(test.seconds) }
   retried(one_run, test.retries)
 }
 
-// Returns what one more retry multiplies a test's chance of passing by. The test can't be broken.
+// Returns what one more retry multiplies a test's chance of passing by. The test has to be flaky.
 pub fn test_gain(test: Test) -> Fraction {
   once = pass_in_one_run(test)
   pass_with_retries(once, test.retries + 1).div(pass_with_retries(once, test.retries))
 }
 
+// Most tests have never failed, so they just add their time, which needs no fractions. So does a
+// test with no history, which counts as passing on its first run.
 fn attempt_outlook(stage: Stage) -> Outlook {
-  var pass = fraction.one(), seconds = builds.exact_seconds(stage.setup_seconds)
+  var steady_units = i128(stage.setup_seconds.units), flaky = List<Outlook>()
   for test in stage.tests {
-    outlook = test_outlook(test)
-    pass = pass.mul(outlook.pass)
-    seconds = seconds.add(outlook.seconds)
+    if test.has_failed() {
+      flaky.push(test_outlook(test))
+    } else {
+      steady_units += test.seconds.units
+    }
   }
 
-  Outlook { pass, seconds }
+  rest = all_of(flaky)
+  Outlook { ..rest, seconds: rest.seconds.add(Fraction.of_wide(steady_units, builds.second_units)) }
+}
+
+// The outlook for running all of the parts. Working by halves keeps most of the numbers short.
+fn all_of(parts: [Outlook]) -> Outlook {
+  if parts.is_empty() {
+    return Outlook { pass: fraction.one(), seconds: fraction.zero() }
+  }
+
+  if parts.size == 1 { return parts[0] }
+  left = all_of(parts[..parts.size / 2])
+  right = all_of(parts[parts.size / 2..])
+  Outlook { pass: left.pass.mul(right.pass), seconds: left.seconds.add(right.seconds) }
 }
 
 pub data StageForecast { attempt: Outlook, overall: Outlook }

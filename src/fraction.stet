@@ -29,6 +29,15 @@ pub fn Fraction.new(numerator: Int, denominator: Int) -> Fraction {
   }
 }
 
+pub fn Fraction.of_wide(numerator: i128, denominator: Int) -> Fraction {
+  require numerator >= 0, denominator > 0
+
+  Fraction {
+    numerator: big.Integer.from_i128(numerator).magnitude,
+    denominator: Nat.from_u64(u64(denominator)),
+  }
+}
+
 pub fn zero() -> Fraction { Fraction(0, 1) }
 pub fn one() -> Fraction { Fraction(1, 1) }
 

@@ -19,6 +19,6 @@ SPEC.md is a short brief. These are the readings that were chosen, and the owner
 2. No proposed retry leaves the build's expected time above my budget.
 3. A build's chances of passing and of failing total exactly one.
 4. A test with no history is reported as unknown, and is never given a retry of its own.
-5. The chances and the times are exact. Nothing is decided on a rounded number.
+5. The chances and the times are exact. Rounding never changes which retries are proposed.
 6. Each proposed retry is the one that helps most, of those that my rules allow, and the plan only
    stops when none is left that helps.

@@ -36,6 +36,12 @@ pub fn test_gain(test: Test) -> Fraction {
   pass_with_retries(once, test.retries + 1).div(pass_with_retries(once, test.retries))
 }
 
+// Returns what one more retry adds to a test's expected time. The test has to be flaky.
+pub fn test_cost(test: Test) -> Fraction {
+  chance_of_need = pass_with_retries(pass_in_one_run(test), test.retries).complement()
+  builds.exact_seconds(test.seconds).mul(chance_of_need)
+}
+
 // Most tests have never failed, so they just add their time, which needs no fractions. So does a
 // test with no history, which counts as passing on its first run.
 fn attempt_outlook(stage: Stage) -> Outlook {

@@ -131,6 +131,11 @@ pub fn Fraction.shortened(self) -> Fraction {
   Fraction { numerator: division.quotient.shl(1).add(half), denominator: scale.shl(1) }
 }
 
+pub fn Fraction.to_float(self) -> F64 {
+  @numerator.to_integer().divide_to_float(@denominator.to_integer())
+    else panic("a chance or a time fits a float")
+}
+
 // Writes the fraction in lowest terms, as in 3/4, or 2 if it's whole.
 pub fn Fraction.exact_text(self) -> Text {
   common = @numerator.gcd(@denominator)

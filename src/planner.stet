@@ -1,5 +1,6 @@
 // Adds retries one at a time, each where it most lowers the chance of a false failure.
 import ./builds { Build, Seconds }
+import ./estimates { Estimator }
 import ./forecasts { Forecast }
 import ./fraction { Fraction }
 import ./plans { Plan }
@@ -30,7 +31,12 @@ fn add_best_retry(edit plan: Plan) -> Bool {
   var offers = open_offers(plan.build)
   while best_retry(plan.build, plan.forecast, offers) is some(retry) {
     if plan.try_add(retry) { return true }
-    offers.retain(offer => offer.retry != retry)
+
+    // Where one retry doesn't fit, many others may not.
+    estimator = Estimator(plan.build, plan.forecast)
+    offers.retain(
+      offer => offer.retry != retry and not estimator.rules_out(plan.build, offer.retry)
+    )
   }
 
   false

@@ -1,0 +1,23 @@
+import ./builds { Limits }
+import ./samples { SmallStage, SmallStages, SmallTest, no_limits }
+
+test "an estimate is far closer to the exact time than the margin" (stages: SmallStages) {
+  build =
+    samples.build_of(stages, Limits { ..no_limits, max_test_retries: 3, max_stage_retries: 3 })
+  estimator = Estimator(build, forecasts.forecast(build))
+  for retry in retries.all(build) {
+    if retries.obstacle(build, retry) is not none { continue }
+    exact = forecasts.forecast(retries.added(build, retry)).seconds.to_float()
+    expect (estimator.seconds_with(build, retry) - exact).abs() <= exact * 1e-14
+  }
+}
+
+test "a retry that just meets the budget isn't ruled out" {
+  coin = SmallTest { fails_of_four: 2, seconds: 4, retries: 0 }
+  var build = samples.build_of([SmallStage { tests: [coin], setup_seconds: 0, retries: 0 }])
+  retry = Retry { stage: 0, test: 0 }
+  build.limits.budget_seconds = 6
+  expect not Estimator(build, forecasts.forecast(build)).rules_out(build, retry)
+  build.limits.budget_seconds = 5.999
+  expect Estimator(build, forecasts.forecast(build)).rules_out(build, retry)
+}

@@ -22,3 +22,21 @@ SPEC.md is a short brief. These are the readings that were chosen, and the owner
 5. The chances and the times are exact. Rounding never changes which retries are proposed.
 6. Each proposed retry is the one that helps most, of those that my rules allow, and the plan only
    stops when none is left that helps.
+
+## Other rules
+- Of two retries that help equally, a test's beats a stage's, then the shorter test wins, and then
+  the one that's earlier in the file.
+- A retry that doesn't fit the budget is considered again at each later step.
+- A history of 0 passes and 0 fails is no history. Any other is taken as it stands, however short.
+- A stage can be retried when some of its tests are unknown, if they too keep the miss limit.
+- A test that has run and never passed is reported as broken, and its build gets no retries. That
+  alone doesn't change the exit code.
+- A chance or a time that equals its limit keeps it.
+- Stages need different names, and so do the tests of one stage. The same name in two stages is two
+  separate tests.
+- An unknown or repeated field is refused, and so is a rate with more than 16 decimal places or a
+  time with more than 9. A count has to fit 32 bits.
+- Rounding is to the nearest, with ties to the even digit. In the text report, only an impossible
+  event is 0% and only a certain one is 100%.
+- In JSON, `exact` is in lowest terms and `rounded` has up to 12 places. Steps only have rounded
+  figures. An unknown test's `flake_rate` is null, and so is the `test` of a step for a whole stage.

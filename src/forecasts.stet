@@ -112,6 +112,5 @@ pub fn miss_chance(bug_rate: Rate, test_retries: Retries, stage_retries: Retries
   proof power_of_power(rate.bottom(), test_retries + 1, stage_retries + 1)
   proof power_of_product(rate.top(), builds.rate_units, runs)
   proof power_of_product(bug_rate.units, rate.bottom(), runs)
-  prove caught.top() * outcomes == bug_rate.units.power(runs) * caught.bottom()
   caught.complement()
 }

@@ -56,17 +56,6 @@ pub fn Fraction.compare(self, other: Fraction) -> Int {
 pub proof fn compares_as(x: Fraction, a: Int, b: Int, y: Fraction, c: Int, d: Int) {
   require b > 0, d > 0, x.top() * b == a * x.bottom(), y.top() * d == c * y.bottom()
   claim at_most(x, y) == (a * d <= c * b)
-
-  spec gap = y.top() * x.bottom() - x.top() * y.bottom()
-  big.multiply_both_sides(y.bottom() * d, x.top() * b, a * x.bottom())
-  big.multiply_both_sides(x.bottom() * b, y.top() * d, c * y.bottom())
-  prove gap * (b * d) == (c * b - a * d) * (x.bottom() * y.bottom())
-  same_sign(gap, b * d, c * b - a * d, x.bottom() * y.bottom())
-}
-
-proof fn same_sign(a: Int, m: Int, b: Int, n: Int) {
-  require m > 0, n > 0, a * m == b * n
-  claim (a >= 0) == (b >= 0)
 }
 
 pub fn Fraction.add(self, other: Fraction) -> Fraction {
@@ -94,6 +83,7 @@ pub fn Fraction.div(self, divisor: Fraction) -> Fraction {
 pub fn Fraction.pow(self, exponent: Size) -> Fraction {
   claim result.top() == @top().power(exponent) and result.bottom() == @bottom().power(exponent)
 
+  // `big` has its own definition of a power, which these tie to the one that claims here use.
   proof powers_agree(@top(), exponent)
   proof powers_agree(@bottom(), exponent)
   Fraction { numerator: @numerator.pow(exponent), denominator: @denominator.pow(exponent) }

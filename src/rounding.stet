@@ -40,10 +40,6 @@ proof fn errors_cancel(a: Int, b: Int, top: Int, bottom: Int, scale: Int) {
   require big.is_rounded_quotient(a, top * scale, bottom, :half_even)
   require big.is_rounded_quotient(b, (bottom - top) * scale, bottom, :half_even)
   claim a + b == scale
-
-  prove -bottom <= (a + b - scale) * bottom <= bottom
-  prove -1 <= a + b - scale <= 1
-  prove a + b == scale by { cases a + b - scale }
 }
 
 pub fn decimal(value: Fraction, places: Size) -> Text {

@@ -1,3 +1,4 @@
+import random
 import ./builds { Limits }
 import ./samples { SmallStage, SmallStages, SmallTest, no_limits }
 
@@ -20,4 +21,18 @@ test "a retry that just meets the budget isn't ruled out" {
   expect not Estimator(build, forecasts.forecast(build)).rules_out(build, retry)
   build.limits.budget_seconds = 5.999
   expect Estimator(build, forecasts.forecast(build)).rules_out(build, retry)
+}
+
+// The planner passes over whatever is ruled out, so a retry that fits must never be.
+test "no retry that fits is ruled out, in builds of up to 400 tests" (seed: u64) {
+  var rng = random.new(seed)
+  var build = samples.varied_build(edit rng, most_stages: 10, most_tests: 40)
+  forecast = forecasts.forecast(build)
+  var open = retries.all(build).filter(retry => retries.obstacle(build, retry) is none)
+  rng.shuffle(edit open)
+  for retry in open.first_items(3) {
+    exact = forecasts.forecast(retries.added(build, retry)).seconds
+    build.limits.budget_seconds = samples.nanoseconds_around(exact)[1]
+    expect not Estimator(build, forecast).rules_out(build, retry)
+  }
 }

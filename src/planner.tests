@@ -19,17 +19,15 @@ fn trials(build: Build) -> List<Trial> {
       var next = build
       next.stages[stage_at].tests[test_at].retries += 1
       changed = next.stages[stage_at].tests[test_at]
-      if changed.retries > limits.max_test_retries or misses_too_often(limits, stage, changed) {
-        continue
-      }
-
+      if changed.retries > (test.max_retries else limits.max_test_retries) { continue }
+      if misses_too_often(limits, stage, changed) { continue }
       found.push(trial(Retry { stage: stage_at, test: test_at }, next, test.seconds.units))
     }
 
     var next = build
     next.stages[stage_at].retries += 1
     changed = next.stages[stage_at]
-    if changed.retries > limits.max_stage_retries { continue }
+    if changed.retries > (stage.max_retries else limits.max_stage_retries) { continue }
     if changed.tests.any(test => misses_too_often(limits, changed, test)) { continue }
     found.push(trial(Retry { stage: stage_at, test: none }, next, Int.max_value()))
   }
@@ -108,6 +106,36 @@ test "the same holds for busy builds" (seed: u64, spare: Spare) {
   expect chosen(build) == model_plan(build)
 }
 
+// Each budget is the nanosecond just below or just above the time after one of the steps that an
+// open budget would give. So that step only just fits, or only just doesn't.
+test "the same holds for any history, time and maximum, at the edge of the budget" (seed: u64) {
+  var rng = random.new(seed)
+  var build = samples.varied_build(edit rng, most_stages: 3, most_tests: 4)
+  open_plan = model_plan(build)
+  expect chosen(build) == open_plan
+
+  var partway = build
+  for retry in open_plan.first_items(1 + rng.below(4)) { partway = retries.added(partway, retry) }
+  for budget in samples.nanoseconds_around(forecasts.forecast(partway).seconds) {
+    build.limits.budget_seconds = budget
+    expect chosen(build) == model_plan(build)
+  }
+}
+
+test "a retry is only said to be stopped by the budget if it would help, and is over" (seed: u64) {
+  var rng = random.new(seed)
+  var build = samples.varied_build(edit rng, most_stages: 3, most_tests: 4)
+  build.limits.budget_seconds = samples.nanoseconds_around(forecasts.forecast(build).seconds)[1]
+  finished = plan(build)
+  helpful = trials(finished.build)
+    .filter(each_trial => each_trial.false_failure.compare(finished.forecast.false_failure) < 0)
+  expect retries.all(build).filter(retry => stopped_by(finished, retry) == :budget)
+    == helpful.map(each_trial => each_trial.retry)
+
+  budget = builds.exact_seconds(build.limits.budget_seconds)
+  expect helpful.all(each_trial => forecasts.forecast(each_trial.build).seconds.compare(budget) > 0)
+}
+
 fn coin(seconds: samples.Short) -> SmallTest { SmallTest { fails_of_four: 2, seconds, retries: 0 } }
 fn retry_of(test: Size) -> Retry { Retry { stage: 0, test } }
 
@@ -115,6 +143,18 @@ test "a tie goes to the shorter test, and then to the earlier one" {
   stage = SmallStage { tests: [coin(5), coin(2), coin(2)], setup_seconds: 0, retries: 0 }
   expect chosen(samples.build_of([stage], Limits { ..no_limits, max_test_retries: 1 }))
     == [retry_of(1), retry_of(2), retry_of(0)]
+}
+
+test "a test's or a stage's own maximum replaces the build's, whether it's higher or lower" {
+  stage = SmallStage { tests: [coin(1), coin(1), coin(1)], setup_seconds: 0, retries: 0 }
+  var build = samples.build_of([stage, stage, stage], Limits { ..no_limits, max_stage_retries: 2 })
+  build.stages[0].tests[0].max_retries = 0
+  build.stages[0].tests[1].max_retries = 4
+  build.stages[1].max_retries = 0
+  build.stages[2].max_retries = 3
+  planned = plan(build).build
+  expect planned.stages[0].tests.map(test => test.retries) == [0, 4, 2]
+  expect planned.stages.map(each_stage => each_stage.retries) == [2, 0, 3]
 }
 
 test "a retry that was too dear is added once another has saved the time" {

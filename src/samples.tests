@@ -1,5 +1,8 @@
 // Small builds for tests to generate. Their numbers are few, so that ties and extremes are common.
-import ./builds { Build, History, Limits, Rate, Seconds, Stage, Test }
+import big { Nat }
+import random { Rng }
+import ./builds { Build, History, Limits, Rate, Retries, Seconds, Stage, Test }
+import ./fraction { Fraction }
 
 pub type Quarters = Int where 0 <= it <= 4
 pub type Few = u32 where it <= 2
@@ -43,4 +46,70 @@ fn test_of(test: SmallTest, name: Str) -> Test {
     retries: test.retries,
     history: test.fails_of_four.map(count => History { passes: u32(4 - count), fails: u32(count) }),
   }
+}
+
+// A build with all that small ones lack: long and empty histories, times to the nanosecond, rates
+// to 16 places, and tests and stages with their own maximums. Its budget leaves room for any retry.
+pub fn varied_build(edit rng: Rng, most_stages: Size, most_tests: Size) -> Build {
+  limits = Limits {
+    bug_rate: Rate.units(builds.rate_units - rng.below(builds.rate_units / 5)),
+    miss_limit: Rate.units(builds.rate_units - rng.below(builds.rate_units * 4 / 5)),
+    budget_seconds: 9_000_000_000,
+    max_test_retries: u32(rng.below(4)),
+    max_stage_retries: u32(rng.below(3)),
+  }
+
+  stages = List.filled_by(1 + rng.below(most_stages), stage_at => Stage {
+    name: "stage{stage_at}",
+    setup_seconds: varied_seconds(edit rng),
+    retries: varied_retries(edit rng),
+    max_retries: varied_maximum(edit rng),
+    tests: List.filled_by(rng.below(most_tests + 1), test_at => Test {
+      name: "test{test_at}",
+      seconds: varied_seconds(edit rng),
+      history: varied_history(edit rng),
+      retries: varied_retries(edit rng),
+      max_retries: varied_maximum(edit rng),
+    }),
+  })
+
+  Build { limits, stages }
+}
+
+fn varied_seconds(edit rng: Rng) -> Seconds {
+  match rng.below(4) {
+    0 => Seconds.units(rng.below(3))
+    1 => 1.5
+    else => Seconds.units(rng.below(1_000 * builds.second_units))
+  }
+}
+
+fn varied_retries(edit rng: Rng) -> Retries {
+  if rng.below(3) == 0 { u32(rng.below(3)) } else { 0 }
+}
+
+fn varied_maximum(edit rng: Rng) -> Retries? {
+  if rng.below(3) == 0 { u32(rng.below(5)) } else { none }
+}
+
+// None is broken, since one broken test leaves a whole build with nothing to plan.
+fn varied_history(edit rng: Rng) -> History? {
+  few = u32(1 + rng.below(3))
+  match rng.below(10) {
+    0 => none
+    1 => History { passes: u32(rng.below(2)), fails: 0 }
+    2 | 3 => History { passes: 9 * few, fails: few }          // These tie.
+    4 => History { passes: u32.max_value() - few, fails: 1 }  // These differ by less than 1e-18.
+    5 => History { passes: few, fails: u32.max_value() }
+    else => History { passes: u32(1 + rng.below(1_000)), fails: u32(1 + rng.below(300)) }
+  }
+}
+
+// Returns the longest budget that's below the time, or else 0, and the shortest one that isn't.
+pub fn nanoseconds_around(time: Fraction) -> [Seconds; 2] {
+  scaled = time.numerator.mul(Nat.from_u64(builds.second_units))
+  division = scaled.div_rem(time.denominator) else panic("a denominator isn't zero")
+  whole = division.quotient.to_u64() else panic("a sample's time fits a budget")
+  enough = Int(whole) + if division.remainder.is_zero() { 0 } else { 1 }
+  [Seconds.units(max(enough - 1, 0)), Seconds.units(enough)]
 }

@@ -1,16 +1,26 @@
 #!/usr/bin/env python3
-"""Plans a build of 10,000 tests, 500 of them flaky, and checks it with Python's own fractions."""
+"""Plans a build of 10,000 tests, 500 of them flaky. Checks the figures with Python's own fractions,
+and each step against trying every retry."""
+import decimal
 import json
 import os
 import random
 import subprocess
 import sys
+from decimal import Decimal
 from fractions import Fraction
+from functools import lru_cache
 
 if hasattr(sys, "set_int_max_str_digits"):
     sys.set_int_max_str_digits(0)
 
 BUG_RATE, MISS_LIMIT = Fraction("0.95"), Fraction("0.2")
+MAX_TEST_RETRIES = 2
+
+# Fractions are too slow for trying every retry at every step, so that works to 100 digits. Two
+# chances that agree to 80 places count as a tie.
+decimal.getcontext().prec = 100
+TIE = Decimal("1e-80")
 
 
 def make_stages():
@@ -52,15 +62,66 @@ def check_figures(figures, stages):
     return seconds
 
 
-def check_plan(budget):
-    """Returns the reasons that the plan gives for stopping."""
-    stages = make_stages()
+@lru_cache(maxsize=None)
+def miss_chance(test_retries, stage_retries):
+    return 1 - BUG_RATE ** ((test_retries + 1) * (stage_retries + 1))
+
+
+@lru_cache(maxsize=None)
+def keeps_miss_limit(test_retries, stage_retries):
+    return miss_chance(test_retries, stage_retries) <= MISS_LIMIT
+
+
+def retried(passes, seconds, retries):
+    runs = 1 + sum((1 - passes) ** n for n in range(1, retries + 1))
+    return 1 - (1 - passes) ** (retries + 1), seconds * runs
+
+
+def test_outlook(test, retries):
+    history = test.get("history", {"passes": 1, "fails": 0})
+    passes = Decimal(history["passes"]) / (history["passes"] + history["fails"])
+    return retried(passes, Decimal(str(test["seconds"])), retries)
+
+
+def stage_trials(stage, max_stage_retries):
+    """Returns the stage's chance of passing and its time, and the same after each allowed retry."""
+    outlooks = [test_outlook(test, test["retries"]) for test in stage["tests"]]
+    passes, seconds, retries = Decimal(1), Decimal(stage["setup_seconds"]), stage["retries"]
+    for test_passes, test_seconds in outlooks:
+        passes, seconds = passes * test_passes, seconds + test_seconds
+
+    trials = []
+    for test, before in zip(stage["tests"], outlooks):
+        more = test["retries"] + 1
+        if before[0] < 1 and more <= MAX_TEST_RETRIES and keeps_miss_limit(more, retries):
+            after = test_outlook(test, more)
+            attempt = passes / before[0] * after[0], seconds - before[1] + after[1]
+            trials.append((test["name"], test["seconds"], retried(*attempt, retries)))
+    if retries < max_stage_retries:
+        if all(keeps_miss_limit(test["retries"], retries + 1) for test in stage["tests"]):
+            trials.append((None, float("inf"), retried(passes, seconds, retries + 1)))
+    return retried(passes, seconds, retries), trials
+
+
+def every_retry(trials_by_stage):
+    """Yields each allowed retry in the file's order, with its rank and the build's time after it."""
+    for stage_name, (_, trials) in trials_by_stage.items():
+        for test_name, tie_breaker, changed in trials:
+            reached, seconds = Decimal(1), Decimal(0)
+            for name, (unchanged, _) in trials_by_stage.items():
+                stage_passes, stage_seconds = changed if name == stage_name else unchanged
+                reached, seconds = reached * stage_passes, seconds + reached * stage_seconds
+            yield (stage_name, test_name), (-reached.quantize(TIE), tie_breaker), seconds
+
+
+def check_plan(stages, budget, max_stage_retries):
+    """Returns how many retries are stopped by the budget."""
     limits = {
         "bug_rate": float(BUG_RATE),
         "miss_limit": float(MISS_LIMIT),
         "budget_seconds": budget,
-        "max_test_retries": 2,
-        "max_stage_retries": 1,
+        "max_test_retries": MAX_TEST_RETRIES,
+        "max_stage_retries": max_stage_retries,
     }
     source = json.dumps({"limits": limits, "stages": stages}).encode()
     command = [os.environ["PROGRAM"], "--json"]
@@ -72,20 +133,35 @@ def check_plan(budget):
     # Following the steps has to lead to the planned figures.
     targets = {(stage["name"], None): stage for stage in stages}
     targets.update({(s["name"], test["name"]): test for s in stages for test in s["tests"]})
+    trials = {stage["name"]: stage_trials(stage, max_stage_retries) for stage in stages}
     for step in report["steps"]:
-        target = targets[step["stage"], step["test"]]
+        fitting = [trial for trial in every_retry(trials) if trial[2] <= budget]
+        best, _, _ = min(fitting, key=lambda trial: trial[1])
+        assert (step["stage"], step["test"]) == best
+        target = targets[best]
         target["retries"] += 1
+        trials[step["stage"]] = stage_trials(targets[step["stage"], None], max_stage_retries)
         assert step["retries"] == target["retries"] and step["seconds"] <= budget
     assert check_figures(report["planned"], stages) <= budget
 
-    reasons = set()
+    reasons = {}
     for stage, stage_entry in zip(stages, report["stages"]):
+        reasons[stage["name"], None] = stage_entry["stopped_by"]
         for test, entry in zip(stage["tests"], stage_entry["tests"]):
-            miss = 1 - BUG_RATE ** ((test["retries"] + 1) * (stage["retries"] + 1))
+            miss = miss_chance(test["retries"], stage["retries"])
             assert Fraction(entry["miss_chance"]["planned"]["exact"]) == miss <= MISS_LIMIT
-            reasons.add(entry["stopped_by"])
-    return reasons
+            reasons[stage["name"], test["name"]] = entry["stopped_by"]
+
+    # The retries that are still allowed are all over the budget, and are the ones said to be.
+    left = {retry: seconds for retry, _, seconds in every_retry(trials)}
+    assert all(seconds > budget for seconds in left.values())
+    assert set(left) == {retry for retry, reason in reasons.items() if reason == "budget"}
+    return len(left)
 
 
-assert "budget" not in check_plan(200_000)
-assert "budget" in check_plan(100_000)
+assert check_plan(make_stages(), 200_000, max_stage_retries=1) == 0
+assert check_plan(make_stages(), 100_000, max_stage_retries=1) > 0
+
+# With no retries of stages, the budget runs out halfway, and most of the offers don't fit.
+once_only = [{**stage, "retries": 0} for stage in make_stages()]
+assert check_plan(once_only, 85_000, max_stage_retries=0) > 400

@@ -1,5 +1,6 @@
 // Exact fractions that are never negative.
 import big { Nat }
+import ./ratios { Ratio }
 
 // Arithmetic doesn't reduce a fraction, since that costs far more than the arithmetic does. So
 // compare two of them with `compare`, and not with `==`.
@@ -9,6 +10,9 @@ pub type Fraction { pub readonly numerator: Nat, pub readonly denominator: Nat }
 // The numerator and the denominator as numbers that claims can use.
 pub spec fn Fraction.top(self) -> Int { @numerator.value() }
 pub spec fn Fraction.bottom(self) -> Int { @denominator.value() }
+
+// The number that the fraction stands for, however it's written.
+pub spec fn Fraction.value(self) -> Ratio { ratios.of(@top(), @bottom()) }
 
 pub spec fn at_most(a: Fraction, b: Fraction) -> Bool {
   a.top() * b.bottom() <= b.top() * a.bottom()
@@ -21,6 +25,9 @@ pub spec fn total_one(a: Fraction, b: Fraction) -> Bool {
 pub fn Fraction.new(numerator: Int, denominator: Int) -> Fraction {
   require numerator >= 0, denominator > 0
   claim result.top() * denominator == numerator * result.bottom()
+  claim result.value() == ratios.of(numerator, denominator) by {
+    ratios.equal_fractions(result.top(), result.bottom(), numerator, denominator)
+  }
 
   common = numerator.gcd(denominator)
   Fraction {
@@ -31,6 +38,7 @@ pub fn Fraction.new(numerator: Int, denominator: Int) -> Fraction {
 
 pub fn Fraction.of_wide(numerator: i128, denominator: Int) -> Fraction {
   require numerator >= 0, denominator > 0
+  claim result.value() == ratios.of(numerator, denominator)
 
   Fraction {
     numerator: big.Integer.from_i128(numerator).magnitude,
@@ -41,14 +49,23 @@ pub fn Fraction.of_wide(numerator: i128, denominator: Int) -> Fraction {
 pub fn zero() -> Fraction { Fraction(0, 1) }
 pub fn one() -> Fraction { Fraction(1, 1) }
 
-pub fn Fraction.is_zero(self) -> Bool { @numerator.is_zero() }
+pub fn Fraction.is_zero(self) -> Bool {
+  claim result == (@value() == ratios.zero()) by { ratios.equal_fractions(@top(), @bottom(), 0, 1) }
+
+  @numerator.is_zero()
+}
+
 pub fn Fraction.is_one(self) -> Bool { @numerator == @denominator }
 
 // Returns -1, 0 or 1, as this is less than, equal to or greater than `other`.
 pub fn Fraction.compare(self, other: Fraction) -> Int {
   claim (result <= 0) == at_most(self, other)
   claim (result >= 0) == at_most(other, self)
+  claim (result <= 0) == @value().at_most(other.value())
+  claim (result >= 0) == other.value().at_most(@value())
 
+  proof ratios.compare_fractions(@top(), @bottom(), other.top(), other.bottom())
+  proof ratios.compare_fractions(other.top(), other.bottom(), @top(), @bottom())
   @numerator.mul(other.denominator).compare(other.numerator.mul(@denominator))
 }
 
@@ -59,6 +76,9 @@ pub proof fn compares_as(x: Fraction, a: Int, b: Int, y: Fraction, c: Int, d: In
 }
 
 pub fn Fraction.add(self, other: Fraction) -> Fraction {
+  claim result.value() == @value().plus(other.value())
+
+  proof ratios.add_fractions(@top(), @bottom(), other.top(), other.bottom())
   Fraction {
     numerator: @numerator.mul(other.denominator).add(other.numerator.mul(@denominator)),
     denominator: @denominator.mul(other.denominator),
@@ -66,6 +86,9 @@ pub fn Fraction.add(self, other: Fraction) -> Fraction {
 }
 
 pub fn Fraction.mul(self, other: Fraction) -> Fraction {
+  claim result.value() == @value().times(other.value())
+
+  proof ratios.multiply_fractions(@top(), @bottom(), other.top(), other.bottom())
   Fraction {
     numerator: @numerator.mul(other.numerator),
     denominator: @denominator.mul(other.denominator),
@@ -73,6 +96,16 @@ pub fn Fraction.mul(self, other: Fraction) -> Fraction {
 }
 
 pub fn Fraction.div(self, divisor: Fraction) -> Fraction {
+  claim result.value().times(divisor.value()) == @value() by {
+    ratios.multiply_fractions(result.top(), result.bottom(), divisor.top(), divisor.bottom())
+    ratios.equal_fractions(
+      result.top() * divisor.top(),
+      result.bottom() * divisor.bottom(),
+      @top(),
+      @bottom(),
+    )
+  }
+
   if divisor.is_zero() { panic("a divisor isn't zero") }
   Fraction {
     numerator: @numerator.mul(divisor.denominator),
@@ -82,6 +115,9 @@ pub fn Fraction.div(self, divisor: Fraction) -> Fraction {
 
 pub fn Fraction.pow(self, exponent: Size) -> Fraction {
   claim result.top() == @top().power(exponent) and result.bottom() == @bottom().power(exponent)
+  claim result.value() == @value().power(exponent)
+
+  proof ratios.power_of_fraction(@top(), @bottom(), exponent)
 
   // `big` has its own definition of a power, which these tie to the one that claims here use.
   proof powers_agree(@top(), exponent)
@@ -100,15 +136,24 @@ proof fn powers_agree(base: Int, exponent: Int) {
 pub fn Fraction.complement(self) -> Fraction {
   claim result.top() == @bottom() - @top() and result.bottom() == @bottom()
   claim total_one(self, result)
+  claim result.value() == @value().complement()
 
+  proof ratios.complement_fraction(@top(), @bottom())
   rest = @denominator.checked_sub(@numerator) else panic("a chance is at most one")
   Fraction { numerator: rest, denominator: @denominator }
 }
 
 // Returns 1 + x + x^2 + … + x^last, where x is this fraction.
 pub fn Fraction.sum_of_powers(self, last: Size) -> Fraction {
+  claim result.value() == @value().sum_of_powers(last)
+
   var sum = one()
-  for _ in 0..last { sum = one().add(@mul(sum)) }
+  for done in 0..last {
+    invariant sum.value() == @value().sum_of_powers(done)
+
+    sum = one().add(@mul(sum))
+  }
+
   sum
 }
 

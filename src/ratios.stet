@@ -1,0 +1,267 @@
+// Rational numbers for claims to use, and the laws that they obey. None of this is ever run.
+//
+// A Ratio is always in lowest terms, so two that have the same value are `==`.
+pub spec type Ratio { pub readonly top: Int, pub readonly bottom: Int }
+  claim @bottom > 0 and lowest_terms(@top, @bottom) == Terms { top: @top, bottom: @bottom }
+
+spec data Terms { top: Int, bottom: Int }
+
+// This is Euclid's algorithm.
+spec fn lowest_terms(top: Int, bottom: Int) -> Terms {
+  opaque
+
+  decreases max(bottom, 0)
+  claim if bottom > 0 {
+    result.bottom > 0 and result.top * bottom == top * result.bottom
+  }
+
+  if bottom <= 0 { return Terms { top: 0, bottom: 1 } }
+  whole = top.floor_div(bottom)
+  rest = top - whole * bottom
+  if rest == 0 { return Terms { top: whole, bottom: 1 } }
+  inverse = lowest_terms(bottom, rest)
+  Terms { top: whole * inverse.top + inverse.bottom, bottom: inverse.top }
+}
+
+proof fn lowest_terms_are_unique(a: Int, b: Int, c: Int, d: Int) {
+  require b > 0, d > 0, a * d == c * b
+  decreases b
+  claim lowest_terms(a, b) == lowest_terms(c, d)
+
+  whole = a.floor_div(b)
+  prove (a - whole * b) * d == (c - whole * d) * b
+  prove 0 <= c - whole * d < d
+  prove c.floor_div(d) == whole
+  if a != whole * b { lowest_terms_are_unique(b, a - whole * b, d, c - whole * d) }
+  unfold lowest_terms(a, b)
+  unfold lowest_terms(c, d)
+}
+
+pub spec fn of(top: Int, bottom: Int) -> Ratio {
+  opaque
+
+  require bottom > 0
+
+  terms = lowest_terms(top, bottom)
+  proof lowest_terms_are_unique(terms.top, terms.bottom, top, bottom)
+  Ratio { top: terms.top, bottom: terms.bottom }
+}
+
+pub spec fn zero() -> Ratio { of(0, 1) }
+pub spec fn one() -> Ratio { of(1, 1) }
+
+pub spec fn Ratio.plus(self, other: Ratio) -> Ratio {
+  opaque
+  of(@top * other.bottom + other.top * @bottom, @bottom * other.bottom)
+}
+
+pub spec fn Ratio.times(self, other: Ratio) -> Ratio {
+  opaque
+  of(@top * other.top, @bottom * other.bottom)
+}
+
+// One minus this number.
+pub spec fn Ratio.complement(self) -> Ratio {
+  opaque
+  of(@bottom - @top, @bottom)
+}
+
+pub spec fn Ratio.power(self, exponent: Int) -> Ratio {
+  if exponent <= 0 { one() } else { @times(@power(exponent - 1)) }
+}
+
+// 1 + x + x^2 + … + x^last, where x is this number.
+pub spec fn Ratio.sum_of_powers(self, last: Int) -> Ratio {
+  if last <= 0 { one() } else { one().plus(@times(@sum_of_powers(last - 1))) }
+}
+
+pub spec fn Ratio.at_most(self, other: Ratio) -> Bool {
+  opaque
+  @top * other.bottom <= other.top * @bottom
+}
+
+pub spec fn Ratio.below(self, other: Ratio) -> Bool { not other.at_most(self) }
+pub spec fn Ratio.is_chance(self) -> Bool { zero().at_most(self) and @at_most(one()) }
+
+// The school rules for fractions, which needn't be in lowest terms.
+
+proof fn terms_of(a: Int, b: Int) {
+  require b > 0
+  claim of(a, b).top * b == a * of(a, b).bottom
+
+  unfold of(a, b)
+}
+
+proof fn own_terms(x: Ratio) {
+  claim x == of(x.top, x.bottom)
+
+  unfold of(x.top, x.bottom)
+}
+
+pub proof fn equal_fractions(a: Int, b: Int, c: Int, d: Int) {
+  require b > 0, d > 0
+  claim (of(a, b) == of(c, d)) == (a * d == c * b)
+
+  terms_of(a, b)
+  terms_of(c, d)
+  if a * d == c * b { lowest_terms_are_unique(a, b, c, d) }
+  unfold of(a, b)
+  unfold of(c, d)
+}
+
+pub proof fn add_fractions(a: Int, b: Int, c: Int, d: Int) {
+  require b > 0, d > 0
+  claim of(a, b).plus(of(c, d)) == of(a * d + c * b, b * d)
+
+  x = of(a, b)
+  y = of(c, d)
+  terms_of(a, b)
+  terms_of(c, d)
+  equal_fractions(x.top * y.bottom + y.top * x.bottom, x.bottom * y.bottom, a * d + c * b, b * d)
+  unfold x.plus(y)
+}
+
+pub proof fn multiply_fractions(a: Int, b: Int, c: Int, d: Int) {
+  require b > 0, d > 0
+  claim of(a, b).times(of(c, d)) == of(a * c, b * d)
+
+  x = of(a, b)
+  y = of(c, d)
+  terms_of(a, b)
+  terms_of(c, d)
+  equal_fractions(x.top * y.top, x.bottom * y.bottom, a * c, b * d)
+  unfold x.times(y)
+}
+
+pub proof fn complement_fraction(a: Int, b: Int) {
+  require b > 0
+  claim of(a, b).complement() == of(b - a, b)
+
+  x = of(a, b)
+  terms_of(a, b)
+  equal_fractions(x.bottom - x.top, x.bottom, b - a, b)
+  unfold x.complement()
+}
+
+pub proof fn power_of_fraction(a: Int, b: Int, exponent: Int) {
+  require b > 0, exponent >= 0
+  claim of(a, b).power(exponent) == of(a.power(exponent), b.power(exponent))
+
+  if exponent > 0 {
+    power_of_fraction(a, b, exponent - 1)
+    multiply_fractions(a, b, a.power(exponent - 1), b.power(exponent - 1))
+  }
+}
+
+pub proof fn compare_fractions(a: Int, b: Int, c: Int, d: Int) {
+  require b > 0, d > 0
+  claim of(a, b).at_most(of(c, d)) == (a * d <= c * b)
+
+  terms_of(a, b)
+  terms_of(c, d)
+  unfold of(a, b).at_most(of(c, d))
+}
+
+// The laws of algebra. Each is proved by writing its numbers as fractions.
+
+pub proof fn sums_commute(x: Ratio, y: Ratio) {
+  claim x.plus(y) == y.plus(x)
+
+  unfold x.plus(y)
+  unfold y.plus(x)
+}
+
+pub proof fn products_commute(x: Ratio, y: Ratio) {
+  claim x.times(y) == y.times(x)
+
+  unfold x.times(y)
+  unfold y.times(x)
+}
+
+pub proof fn sums_regroup(x: Ratio, y: Ratio, z: Ratio) {
+  claim x.plus(y).plus(z) == x.plus(y.plus(z))
+
+  own_terms(x)
+  own_terms(z)
+  add_fractions(x.top * y.bottom + y.top * x.bottom, x.bottom * y.bottom, z.top, z.bottom)
+  add_fractions(x.top, x.bottom, y.top * z.bottom + z.top * y.bottom, y.bottom * z.bottom)
+  unfold x.plus(y)
+  unfold y.plus(z)
+}
+
+pub proof fn products_regroup(x: Ratio, y: Ratio, z: Ratio) {
+  claim x.times(y).times(z) == x.times(y.times(z))
+
+  own_terms(x)
+  own_terms(z)
+  multiply_fractions(x.top * y.top, x.bottom * y.bottom, z.top, z.bottom)
+  multiply_fractions(x.top, x.bottom, y.top * z.top, y.bottom * z.bottom)
+  unfold x.times(y)
+  unfold y.times(z)
+}
+
+pub proof fn distributes(x: Ratio, y: Ratio, z: Ratio) {
+  claim x.times(y.plus(z)) == x.times(y).plus(x.times(z))
+
+  own_terms(x)
+  top = y.top * z.bottom + z.top * y.bottom
+  bottom = y.bottom * z.bottom
+  multiply_fractions(x.top, x.bottom, top, bottom)
+  add_fractions(x.top * y.top, x.bottom * y.bottom, x.top * z.top, x.bottom * z.bottom)
+  equal_fractions(
+    x.top * top,
+    x.bottom * bottom,
+    x.top * y.top * (x.bottom * z.bottom) + x.top * z.top * (x.bottom * y.bottom),
+    x.bottom * y.bottom * (x.bottom * z.bottom),
+  )
+  unfold y.plus(z)
+  unfold x.times(y)
+  unfold x.times(z)
+}
+
+pub proof fn zero_and_one(x: Ratio) {
+  claim x.plus(zero()) == x and zero().plus(x) == x
+  claim x.times(one()) == x and one().times(x) == x
+  claim x.times(zero()) == zero() and zero().times(x) == zero()
+
+  own_terms(x)
+  add_fractions(x.top, x.bottom, 0, 1)
+  multiply_fractions(x.top, x.bottom, 1, 1)
+  multiply_fractions(x.top, x.bottom, 0, 1)
+  equal_fractions(0, x.bottom, 0, 1)
+  sums_commute(x, zero())
+  products_commute(x, zero())
+  products_commute(x, one())
+}
+
+pub proof fn complements(x: Ratio) {
+  claim x.plus(x.complement()) == one() and x.complement().complement() == x
+  claim zero().complement() == one() and one().complement() == zero()
+
+  own_terms(x)
+  complement_fraction(x.top, x.bottom)
+  complement_fraction(x.bottom - x.top, x.bottom)
+  add_fractions(x.top, x.bottom, x.bottom - x.top, x.bottom)
+  equal_fractions(x.top * x.bottom + (x.bottom - x.top) * x.bottom, x.bottom * x.bottom, 1, 1)
+  complement_fraction(0, 1)
+  complement_fraction(1, 1)
+}
+
+// 1 - xy is (1 - x) + x(1 - y).
+pub proof fn complement_of_product(x: Ratio, y: Ratio) {
+  claim x.times(y).complement() == x.complement().plus(x.times(y.complement()))
+
+  own_terms(x)
+  complement_fraction(x.top * y.top, x.bottom * y.bottom)
+  multiply_fractions(x.top, x.bottom, y.bottom - y.top, y.bottom)
+  add_fractions(x.bottom - x.top, x.bottom, x.top * (y.bottom - y.top), x.bottom * y.bottom)
+  equal_fractions(
+    x.bottom * y.bottom - x.top * y.top,
+    x.bottom * y.bottom,
+    (x.bottom - x.top) * (x.bottom * y.bottom) + x.top * (y.bottom - y.top) * x.bottom,
+    x.bottom * (x.bottom * y.bottom),
+  )
+  unfold x.times(y)
+  unfold x.complement()
+  unfold y.complement()
+}

@@ -1,6 +1,7 @@
 // A build as its engineer describes it, and how that's read from JSON.
 import json { Json }
 import ./fraction { Fraction }
+import ./ratios
 
 // Sixteen places leave room to read a percentage such as 90, and to say what is wrong with it.
 pub type Rate = Decimal(16) where 0 <= it <= 1, "must be from 0 to 1"
@@ -52,6 +53,7 @@ pub fn exact_rate(rate: Rate) -> Fraction {
 
 pub fn exact_seconds(seconds: Seconds) -> Fraction {
   claim result.top() * second_units == seconds.units * result.bottom()
+  claim result.value() == ratios.of(seconds.units, second_units)
 
   Fraction(seconds.units, second_units)
 }

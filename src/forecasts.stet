@@ -4,16 +4,25 @@
 // tests, each until it passes or has no retries left. Every run is independent of the others.
 import ./builds { Build, Rate, Retries, Stage, Test }
 import ./fraction { Fraction }
+import ./odds { Odds }
+import ./ratios
 
 // The chance of passing and the expected time, for something that has been reached.
 pub data Outlook { pass: Fraction, seconds: Fraction }
 
+pub spec fn Outlook.value(self) -> Odds { Odds { pass: @pass.value(), seconds: @seconds.value() } }
+
 pub fn pass_with_retries(pass_once: Fraction, retries: Retries) -> Fraction {
+  claim result.value() == pass_once.value().complement().power(retries + 1).complement()
+
   pass_once.complement().pow(Int(retries) + 1).complement()
 }
 
 // The outlook for running `once` until it passes, or has no retries left.
 fn retried(once: Outlook, retries: Retries) -> Outlook {
+  claim result.value() == odds.retried(once.value(), retries)
+
+  proof odds.retried_in_closed_form(once.value(), retries)
   Outlook {
     pass: pass_with_retries(once.pass, retries),
     seconds: once.seconds.mul(once.pass.complement().sum_of_powers(retries)),
@@ -21,11 +30,21 @@ fn retried(once: Outlook, retries: Retries) -> Outlook {
 }
 
 fn pass_in_one_run(test: Test) -> Fraction {
+  claim result.value() == odds.of_run(test).pass
+
   flake_rate = test.flake_rate() else panic("only a test with a history is worked out alone")
+  proof if test.history is some(runs) {
+    total = runs.passes + runs.fails
+    ratios.equal_fractions(flake_rate.top(), flake_rate.bottom(), runs.fails, total)
+    ratios.complement_fraction(runs.fails, total)
+  }
+
   flake_rate.complement()
 }
 
 fn test_outlook(test: Test) -> Outlook {
+  claim result.value() == odds.of_test(test)
+
   one_run = Outlook { pass: pass_in_one_run(test), seconds: builds.exact_seconds(test.seconds) }
   retried(one_run, test.retries)
 }
@@ -45,26 +64,49 @@ pub fn test_cost(test: Test) -> Fraction {
 // Most tests have never failed, so they just add their time, which needs no fractions. So does a
 // test with no history, which counts as passing on its first run.
 fn attempt_outlook(stage: Stage) -> Outlook {
+  claim result.value() == odds.of_attempt(stage)
+
+  spec setup = odds.steady(odds.in_seconds(stage.setup_seconds))
   var steady_units = i128(stage.setup_seconds.units), flaky = List<Outlook>()
-  for test in stage.tests {
+  for at, test in stage.tests {
+    spec done = odds.together(stage.tests[..at].map(odds.of_test))
+    spec flaky_done = odds.together(flaky.map(outlook => outlook.value()))
+    spec steady_done = odds.steady(ratios.of(steady_units, builds.second_units))
+
+    invariant odds.both(done, setup) == odds.both(flaky_done, steady_done)
+
+    proof odds.both_swap(done, odds.of_test(test), setup)
+    proof odds.together_grows(stage.tests[..at].map(odds.of_test), odds.of_test(test))
+    prove stage.tests[..at + 1].map(odds.of_test)
+      == stage.tests[..at].map(odds.of_test) + [odds.of_test(test)]
     if test.has_failed() {
+      proof odds.both_swap(flaky_done, odds.of_test(test), steady_done)
+      proof odds.together_grows(flaky.map(outlook => outlook.value()), odds.of_test(test))
       flaky.push(test_outlook(test))
     } else {
+      proof odds.both_in_any_order(flaky_done, steady_done, odds.of_test(test))
+      proof odds.steady_test_adds_its_time(steady_units, test)
       steady_units += test.seconds.units
     }
   }
 
   rest = all_of(flaky)
+  proof ratios.zero_and_one(rest.pass.value())
   Outlook { ..rest, seconds: rest.seconds.add(Fraction.of_wide(steady_units, builds.second_units)) }
 }
 
 // The outlook for running all of the parts. Working by halves keeps most of the numbers short.
 fn all_of(parts: [Outlook]) -> Outlook {
+  spec values = parts.map(outlook => outlook.value())
+  claim result.value() == odds.together(values)
+
   if parts.is_empty() {
     return Outlook { pass: fraction.one(), seconds: fraction.zero() }
   }
 
+  proof odds.together_alone(values[0])
   if parts.size == 1 { return parts[0] }
+  proof odds.together_splits(values, parts.size / 2)
   left = all_of(parts[..parts.size / 2])
   right = all_of(parts[parts.size / 2..])
   Outlook { pass: left.pass.mul(right.pass), seconds: left.seconds.add(right.seconds) }
@@ -72,7 +114,13 @@ fn all_of(parts: [Outlook]) -> Outlook {
 
 pub data StageForecast { attempt: Outlook, overall: Outlook }
 
+pub spec fn StageForecast.describes(self, stage: Stage) -> Bool {
+  @attempt.value() == odds.of_attempt(stage) and @overall.value() == odds.of_stage(stage)
+}
+
 fn stage_forecast(stage: Stage) -> StageForecast {
+  claim result.describes(stage)
+
   attempt = attempt_outlook(stage)
   StageForecast { attempt, overall: retried(attempt, stage.retries) }
 }
@@ -86,10 +134,24 @@ pub type Forecast {
   // A build's chances of passing and of failing total exactly one.
   claim fraction.total_one(@pass, @false_failure)
 
+// Every figure is exactly what src/odds.stet defines it to be.
+pub spec fn Forecast.describes(self, build: Build) -> Bool {
+  @pass.value() == odds.of_build(build).pass
+    and @false_failure.value() == odds.of_build(build).pass.complement()
+    and @seconds.value() == odds.of_build(build).seconds
+    and @stages.size == build.stages.size
+    and every at, stage in build.stages { @stages[at].describes(stage) }
+}
+
 pub fn forecast(build: Build) -> Forecast {
+  claim result.describes(build)
+
   stages = build.stages.map(stage => stage_forecast(stage))
   var pass = fraction.one(), seconds = fraction.zero()
-  for stage in reverse stages {
+  for at, stage in reverse stages {
+    invariant Odds { pass: pass.value(), seconds: seconds.value() }
+      == odds.in_order(build.stages.map(odds.of_stage)[at..])
+
     // The later stages only take time if this one passes.
     seconds = stage.overall.seconds.add(stage.overall.pass.mul(seconds))
     pass = stage.overall.pass.mul(pass)

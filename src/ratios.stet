@@ -200,6 +200,14 @@ pub proof fn products_regroup(x: Ratio, y: Ratio, z: Ratio) {
   unfold y.times(z)
 }
 
+pub proof fn factors_swap(x: Ratio, y: Ratio, z: Ratio) {
+  claim x.times(y.times(z)) == y.times(x.times(z))
+
+  products_regroup(x, y, z)
+  products_regroup(y, x, z)
+  products_commute(x, y)
+}
+
 pub proof fn distributes(x: Ratio, y: Ratio, z: Ratio) {
   claim x.times(y.plus(z)) == x.times(y).plus(x.times(z))
 

@@ -1,0 +1,70 @@
+// What a build's chance of passing and its expected time mean. This is README.md's "What it
+// assumes", written for claims to use. It's never run, and shares no arithmetic with the forecasts.
+import ./builds { Build, Seconds, Stage, Test }
+import ./ratios { Ratio, one, zero }
+
+part proofs/odds
+
+// The chance of passing and the expected time, for something that has been reached.
+pub spec data Odds { pass: Ratio, seconds: Ratio }
+
+pub spec fn in_seconds(time: Seconds) -> Ratio { ratios.of(time.units, builds.second_units) }
+
+// Something that takes time, and can't fail.
+pub spec fn steady(seconds: Ratio) -> Odds { Odds { pass: one(), seconds } }
+
+// Both always run, and both have to pass.
+pub spec fn both(a: Odds, b: Odds) -> Odds {
+  Odds { pass: a.pass.times(b.pass), seconds: a.seconds.plus(b.seconds) }
+}
+
+// The second only runs if the first passes, and both have to pass.
+pub spec fn and_then(first: Odds, second: Odds) -> Odds {
+  Odds {
+    pass: first.pass.times(second.pass),
+    seconds: first.seconds.plus(first.pass.times(second.seconds)),
+  }
+}
+
+// The second only runs if the first fails, and it's enough that either passes.
+pub spec fn or_else(first: Odds, second: Odds) -> Odds {
+  needed = first.pass.complement()
+  Odds {
+    pass: first.pass.plus(needed.times(second.pass)),
+    seconds: first.seconds.plus(needed.times(second.seconds)),
+  }
+}
+
+pub spec fn retried(once: Odds, retries: Int) -> Odds {
+  if retries <= 0 { once } else { or_else(once, retried(once, retries - 1)) }
+}
+
+pub spec fn together(parts: [Odds]) -> Odds {
+  last = parts.last() else return steady(zero())
+  both(together(parts[..parts.size - 1]), last)
+}
+
+pub spec fn in_order(parts: [Odds]) -> Odds {
+  first = parts.first() else return steady(zero())
+  and_then(first, in_order(parts[1..]))
+}
+
+// A test with no history counts as passing.
+pub spec fn of_run(test: Test) -> Odds {
+  pass = if test.history is some(runs) and runs.passes + runs.fails > 0 {
+    ratios.of(runs.passes, runs.passes + runs.fails)
+  } else {
+    one()
+  }
+
+  Odds { pass, seconds: in_seconds(test.seconds) }
+}
+
+pub spec fn of_test(test: Test) -> Odds { retried(of_run(test), test.retries) }
+
+pub spec fn of_attempt(stage: Stage) -> Odds {
+  both(together(stage.tests.map(of_test)), steady(in_seconds(stage.setup_seconds)))
+}
+
+pub spec fn of_stage(stage: Stage) -> Odds { retried(of_attempt(stage), stage.retries) }
+pub spec fn of_build(build: Build) -> Odds { in_order(build.stages.map(of_stage)) }

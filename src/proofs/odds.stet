@@ -1,0 +1,111 @@
+// The laws that odds obey.
+part of odds
+
+// Something that's retried only fails if every run does. Each run costs its time if all of those
+// before it failed.
+pub proof fn retried_in_closed_form(once: Odds, retries: Int) {
+  require retries >= 0
+
+  spec fail_once = once.pass.complement()
+  claim retried(once, retries).pass == fail_once.power(retries + 1).complement()
+  claim retried(once, retries).seconds == once.seconds.times(fail_once.sum_of_powers(retries))
+
+  ratios.complements(once.pass)
+  ratios.zero_and_one(once.seconds)
+  if retries == 0 {
+    ratios.zero_and_one(fail_once)
+    unfold fail_once.power(1) 2
+  } else {
+    retried_in_closed_form(once, retries - 1)
+    ratios.complement_of_product(fail_once, fail_once.power(retries))
+    later_runs = fail_once.sum_of_powers(retries - 1)
+    ratios.distributes(once.seconds, one(), fail_once.times(later_runs))
+    ratios.factors_swap(fail_once, once.seconds, later_runs)
+  }
+}
+
+pub proof fn steady_needs_no_retry(seconds: Ratio, retries: Int) {
+  claim retried(steady(seconds), retries) == steady(seconds)
+
+  if retries > 0 { steady_needs_no_retry(seconds, retries - 1) }
+  ratios.complements(one())
+  ratios.zero_and_one(one())
+  ratios.zero_and_one(seconds)
+}
+
+pub proof fn both_in_any_order(a: Odds, b: Odds, c: Odds) {
+  claim both(a, b) == both(b, a)
+  claim both(both(a, b), c) == both(a, both(b, c))
+
+  ratios.products_commute(a.pass, b.pass)
+  ratios.sums_commute(a.seconds, b.seconds)
+  ratios.products_regroup(a.pass, b.pass, c.pass)
+  ratios.sums_regroup(a.seconds, b.seconds, c.seconds)
+}
+
+pub proof fn both_swap(a: Odds, b: Odds, c: Odds) {
+  claim both(both(a, b), c) == both(both(a, c), b)
+
+  both_in_any_order(a, b, c)
+  both_in_any_order(a, c, b)
+  both_in_any_order(b, c, a)
+}
+
+pub proof fn together_splits(parts: [Odds], at: Int) {
+  require 0 <= at <= parts.size
+  decreases parts.size
+  claim together(parts) == both(together(parts[..at]), together(parts[at..]))
+
+  if at == parts.size {
+    ratios.zero_and_one(together(parts).pass)
+    ratios.zero_and_one(together(parts).seconds)
+  } else {
+    rest = parts[..parts.size - 1]
+    together_splits(rest, at)
+    both_in_any_order(together(rest[..at]), together(rest[at..]), parts[parts.size - 1])
+    prove parts[at..][..parts.size - at - 1] == rest[at..]
+    prove rest[..at] == parts[..at]
+  }
+}
+
+pub proof fn together_alone(only: Odds) {
+  claim together([only]) == only
+
+  ratios.zero_and_one(only.pass)
+  ratios.zero_and_one(only.seconds)
+  unfold together([only]) 2
+}
+
+pub proof fn together_grows(parts: [Odds], next: Odds) {
+  claim together(parts + [next]) == both(together(parts), next)
+}
+
+// A test that has never failed takes its time once, whatever its retries.
+pub proof fn steady_test(test: Test) {
+  require not test.has_failed()
+  claim of_test(test) == steady(in_seconds(test.seconds))
+
+  if test.history is some(runs) and runs.passes > 0 {
+    ratios.equal_fractions(runs.passes, runs.passes, 1, 1)
+  }
+
+  steady_needs_no_retry(in_seconds(test.seconds), test.retries)
+}
+
+pub proof fn steady_test_adds_its_time(units: Int, test: Test) {
+  require not test.has_failed()
+
+  spec second = builds.second_units
+  claim both(steady(ratios.of(units, second)), of_test(test))
+    == steady(ratios.of(units + test.seconds.units, second))
+
+  steady_test(test)
+  ratios.zero_and_one(one())
+  ratios.add_fractions(units, second, test.seconds.units, second)
+  ratios.equal_fractions(
+    units * second + test.seconds.units * second,
+    second * second,
+    units + test.seconds.units,
+    second,
+  )
+}

@@ -273,3 +273,168 @@ pub proof fn complement_of_product(x: Ratio, y: Ratio) {
   unfold x.complement()
   unfold y.complement()
 }
+
+// The laws of order.
+
+pub proof fn ordered(x: Ratio, y: Ratio) {
+  claim x.at_most(y) or y.at_most(x)
+  claim (x.at_most(y) and y.at_most(x)) == (x == y)
+  claim zero().below(one())
+
+  own_terms(x)
+  own_terms(y)
+  equal_fractions(x.top, x.bottom, y.top, y.bottom)
+  compare_fractions(1, 1, 0, 1)
+  unfold x.at_most(y)
+  unfold y.at_most(x)
+}
+
+pub proof fn chain(x: Ratio, y: Ratio, z: Ratio) {
+  claim if x.at_most(y) and y.at_most(z) { x.at_most(z) }
+
+  unfold x.at_most(y)
+  unfold y.at_most(z)
+  unfold x.at_most(z)
+}
+
+pub proof fn complement_reverses_order(x: Ratio, y: Ratio) {
+  claim x.at_most(y) == y.complement().at_most(x.complement())
+
+  compare_fractions(y.bottom - y.top, y.bottom, x.bottom - x.top, x.bottom)
+  unfold x.at_most(y)
+  unfold x.complement()
+  unfold y.complement()
+}
+
+proof fn adding_keeps_order(x: Ratio, y: Ratio, term: Ratio) {
+  require x.at_most(y)
+  claim term.plus(x).at_most(term.plus(y))
+
+  compare_fractions(
+    term.top * x.bottom + x.top * term.bottom,
+    term.bottom * x.bottom,
+    term.top * y.bottom + y.top * term.bottom,
+    term.bottom * y.bottom,
+  )
+  prove x.top * y.bottom <= y.top * x.bottom by { unfold x.at_most(y) }
+  mul_monotonic(x.top * y.bottom, y.top * x.bottom, term.bottom * term.bottom)
+  unfold term.plus(x)
+  unfold term.plus(y)
+}
+
+pub proof fn multiplying_keeps_order(x: Ratio, y: Ratio, factor: Ratio) {
+  require zero().at_most(factor)
+  claim factor.times(x).at_most(factor.times(y)) == (factor == zero() or x.at_most(y))
+
+  own_terms(factor)
+  compare_fractions(0, 1, factor.top, factor.bottom)
+  equal_fractions(0, 1, factor.top, factor.bottom)
+  compare_fractions(
+    factor.top * x.top,
+    factor.bottom * x.bottom,
+    factor.top * y.top,
+    factor.bottom * y.bottom,
+  )
+  if factor.top > 0 {
+    scaling_keeps_order(x.top * y.bottom, y.top * x.bottom, factor.top * factor.bottom)
+  }
+
+  unfold x.at_most(y)
+  unfold factor.times(x)
+  unfold factor.times(y)
+}
+
+// It's from zero up to `most`.
+pub spec fn Ratio.up_to(self, most: Ratio) -> Bool { zero().at_most(self) and @at_most(most) }
+
+pub proof fn bounds_add(x: Ratio, most_x: Ratio, y: Ratio, most_y: Ratio) {
+  require x.up_to(most_x), y.up_to(most_y)
+  claim x.plus(y).up_to(most_x.plus(most_y))
+
+  adding_keeps_order(zero(), y, x)
+  zero_and_one(x)
+  chain(zero(), x, x.plus(y))
+  adding_keeps_order(y, most_y, x)
+  adding_keeps_order(x, most_x, most_y)
+  sums_commute(x, most_y)
+  sums_commute(most_x, most_y)
+  chain(x.plus(y), x.plus(most_y), most_x.plus(most_y))
+}
+
+pub proof fn bounds_multiply(x: Ratio, most_x: Ratio, y: Ratio, most_y: Ratio) {
+  require x.up_to(most_x), y.up_to(most_y)
+  claim x.times(y).up_to(most_x.times(most_y))
+
+  multiplying_keeps_order(zero(), y, x)
+  zero_and_one(x)
+  multiplying_keeps_order(y, most_y, x)
+  chain(zero(), y, most_y)
+  multiplying_keeps_order(x, most_x, most_y)
+  products_commute(x, most_y)
+  products_commute(most_x, most_y)
+  chain(x.times(y), x.times(most_y), most_x.times(most_y))
+}
+
+pub proof fn complement_of_chance(x: Ratio) {
+  require x.is_chance()
+  claim x.complement().is_chance()
+  claim (x.complement() == zero()) == (x == one()) and (x.complement() == one()) == (x == zero())
+
+  complements(x)
+  complement_reverses_order(zero(), x)
+  complement_reverses_order(x, one())
+}
+
+pub proof fn product_of_chances(x: Ratio, y: Ratio) {
+  require x.is_chance(), y.is_chance()
+  claim x.times(y).is_chance()
+  claim (x.times(y) == zero()) == (x == zero() or y == zero())
+  claim (x.times(y) == one()) == (x == one() and y == one())
+
+  bounds_multiply(x, one(), y, one())
+  zero_and_one(one())
+  zero_and_one(x)
+  zero_and_one(y)
+  multiplying_keeps_order(y, zero(), x)
+  multiplying_keeps_order(y, one(), x)
+  ordered(zero(), zero())
+  ordered(y, zero())
+  ordered(x, one())
+}
+
+pub proof fn power_of_chance(x: Ratio, exponent: Int) {
+  require x.is_chance(), exponent >= 1
+  claim x.power(exponent).is_chance()
+  claim (x.power(exponent) == zero()) == (x == zero())
+    and (x.power(exponent) == one()) == (x == one())
+
+  if exponent == 1 {
+    zero_and_one(x)
+    unfold x.power(1) 2
+  } else {
+    power_of_chance(x, exponent - 1)
+    product_of_chances(x, x.power(exponent - 1))
+  }
+}
+
+pub proof fn powers_keep_order(x: Ratio, y: Ratio, exponent: Int) {
+  require x.is_chance(), y.is_chance(), x.below(y), exponent >= 1
+  claim x.power(exponent).below(y.power(exponent))
+
+  if exponent == 1 {
+    zero_and_one(x)
+    zero_and_one(y)
+    unfold x.power(1) 2
+    unfold y.power(1) 2
+  } else {
+    low = x.power(exponent - 1)
+    high = y.power(exponent - 1)
+    powers_keep_order(x, y, exponent - 1)
+    power_of_chance(x, exponent - 1)
+    ordered(x, y)
+    ordered(low, low)
+    bounds_multiply(x, y, low, low)
+    multiplying_keeps_order(high, low, y)
+    chain(y.times(high), x.times(low), y.times(low))
+  }
+}

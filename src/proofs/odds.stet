@@ -109,3 +109,104 @@ pub proof fn steady_test_adds_its_time(units: Int, test: Test) {
     second,
   )
 }
+
+// When things are sure to pass, and when they're sure to fail.
+
+pub proof fn retried_chance(once: Odds, retries: Int) {
+  require once.pass.is_chance(), retries >= 0
+
+  spec pass = retried(once, retries).pass
+  claim pass.is_chance()
+  claim (pass == zero()) == (once.pass == zero()) and (pass == one()) == (once.pass == one())
+
+  retried_in_closed_form(once, retries)
+  ratios.complement_of_chance(once.pass)
+  ratios.power_of_chance(once.pass.complement(), retries + 1)
+  ratios.complement_of_chance(once.pass.complement().power(retries + 1))
+}
+
+pub proof fn together_chance(parts: [Odds]) {
+  require every each_part in parts { each_part.pass.is_chance() }
+
+  spec pass = together(parts).pass
+  claim pass.is_chance()
+  claim (pass == zero()) == any each_part in parts { each_part.pass == zero() }
+  claim (pass == one()) == every each_part in parts { each_part.pass == one() }
+
+  ratios.ordered(one(), one())
+  ratios.ordered(zero(), one())
+  if parts.last() is some(last) {
+    together_chance(parts[..parts.size - 1])
+    ratios.product_of_chances(together(parts[..parts.size - 1]).pass, last.pass)
+  }
+}
+
+pub proof fn order_leaves_the_chance(parts: [Odds]) {
+  claim in_order(parts).pass == together(parts).pass
+
+  if parts.first() is some(first) {
+    order_leaves_the_chance(parts[1..])
+    together_splits(parts, 1)
+    together_alone(first)
+    prove parts[..1] == [first]
+  }
+}
+
+pub proof fn test_chance(test: Test) {
+  claim of_run(test).pass.is_chance() and of_test(test).pass.is_chance()
+  claim (of_run(test).pass == zero()) == test.is_broken()
+  claim (of_run(test).pass == one()) == not test.has_failed()
+  claim (of_test(test).pass == zero()) == test.is_broken()
+  claim (of_test(test).pass == one()) == not test.has_failed()
+
+  ratios.ordered(one(), one())
+  ratios.ordered(zero(), one())
+  if test.history is some(runs) and runs.passes + runs.fails > 0 {
+    total = runs.passes + runs.fails
+    ratios.compare_fractions(0, 1, runs.passes, total)
+    ratios.compare_fractions(runs.passes, total, 1, 1)
+    ratios.equal_fractions(runs.passes, total, 0, 1)
+    ratios.equal_fractions(runs.passes, total, 1, 1)
+  }
+
+  retried_chance(of_run(test), test.retries)
+}
+
+pub proof fn stage_chance(stage: Stage) {
+  claim of_attempt(stage).pass.is_chance() and of_stage(stage).pass.is_chance()
+  claim (of_attempt(stage).pass == zero()) == any test in stage.tests { test.is_broken() }
+  claim (of_attempt(stage).pass == one()) == every test in stage.tests { not test.has_failed() }
+  claim (of_stage(stage).pass == zero()) == (of_attempt(stage).pass == zero())
+
+  parts = stage.tests.map(of_test)
+  prove every at, test in stage.tests {
+    parts[at].pass.is_chance()
+      and (parts[at].pass == zero()) == test.is_broken()
+      and (parts[at].pass == one()) == not test.has_failed()
+  } by {
+    test_chance(test)
+  }
+
+  together_chance(parts)
+  ratios.zero_and_one(together(parts).pass)
+  retried_chance(of_attempt(stage), stage.retries)
+}
+
+// A build's chance of passing is from zero to one, and is only zero if a test has never passed.
+pub proof fn build_chance(build: Build) {
+  claim of_build(build).pass.is_chance()
+  claim (of_build(build).pass == zero()) == any stage in build.stages {
+    any test in stage.tests { test.is_broken() }
+  }
+
+  parts = build.stages.map(of_stage)
+  prove every at, stage in build.stages {
+    parts[at].pass.is_chance()
+      and (parts[at].pass == zero()) == any test in stage.tests { test.is_broken() }
+  } by {
+    stage_chance(stage)
+  }
+
+  together_chance(parts)
+  order_leaves_the_chance(parts)
+}

@@ -3,6 +3,7 @@
 import ./builds { Build, Limits, Retries, Stage, Test }
 import ./forecasts { Forecast }
 import ./fraction { Fraction }
+import ./merits
 import ./retries { Retry }
 import ./safety
 
@@ -18,6 +19,14 @@ pub type Plan {
 }
   claim only_adds_safe_retries(@original, @build)
   claim @forecast == forecasts.forecast(@build)
+  claim @forecast.describes(@build)
+
+  // The steps are the whole difference from the original. Each one, when it was taken, kept the
+  // limits and lowered the chance of a false failure.
+  claim @build == after_steps(@original, @steps)
+  claim every at, step in @steps {
+    merits.is_eligible(after_steps(@original, @steps[..at]), step.retry)
+  }
 
   // No proposed retry leaves the expected time above the budget.
   claim if @steps.is_empty() {
@@ -25,6 +34,11 @@ pub type Plan {
   } else {
     safety.is_affordable(@original.limits, @forecast.seconds)
   }
+
+pub spec fn after_steps(original: Build, steps: [Step]) -> Build {
+  last = steps.last() else return original
+  merits.with_retry(after_steps(original, steps[..steps.size - 1]), last.retry)
+}
 
 pub spec fn only_adds_safe_retries(before: Build, after: Build) -> Bool {
   after.limits == before.limits
@@ -66,8 +80,9 @@ pub fn Plan.new(build: Build) -> Plan {
   Plan { original: build, build, forecast: forecasts.forecast(build), steps: [] }
 }
 
-// Adds the retry and returns true, unless it has an obstacle or would break the budget.
+// Adds the retry and returns true, unless it wouldn't help or would break a limit.
 pub fn Plan.try_add(edit self, retry: Retry) -> Bool {
+  claim result == merits.is_eligible(old @build, retry)
   claim @original == old @original
   claim if result {
     @build == retries.added(old @build, retry)
@@ -78,7 +93,8 @@ pub fn Plan.try_add(edit self, retry: Retry) -> Bool {
     self == old self
   }
 
-  if retries.obstacle(@build, retry) is not none { return false }
+  proof if merits.is_allowed(@build, retry) { merits.when_a_retry_helps(@build, retry) }
+  if retries.obstacle(@build, retry) is not none or @forecast.pass.is_zero() { return false }
   build = retries.added(@build, retry)
   forecast = forecasts.forecast(build)
   if not safety.keeps_budget(build.limits, forecast.seconds) { return false }

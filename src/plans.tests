@@ -26,3 +26,10 @@ test "a build that's over its budget only gets a retry that brings it within" {
   var too_little = Plan(samples.build_of([stage], Limits { ..no_limits, budget_seconds: 18.74 }))
   expect not too_little.try_add(retry_test)
 }
+
+test "a retry is refused if a broken test in another stage means that it can't help" {
+  stage = SmallStage { tests: [coin], setup_seconds: 0, retries: 0 }
+  broken = SmallStage { ..stage, tests: [SmallTest { ..coin, fails_of_four: 4 }] }
+  var plan = Plan(samples.build_of([stage, broken]))
+  expect not plan.try_add(retry_test)
+}

@@ -1,5 +1,6 @@
 // One more retry: whether the engineer's rules allow it, and the build that it makes.
 import ./builds { Build, Limits, Retries, Stage, Test }
+import ./merits
 import ./safety
 
 // These are positions in the build. With no test, it's a retry of the whole stage.
@@ -43,6 +44,9 @@ pub fn stage_obstacle(limits: Limits, stage: Stage) -> Obstacle? {
 }
 
 pub fn obstacle(build: Build, retry: Retry) -> Obstacle? {
+  claim (result is none) == (merits.is_allowed(build, retry) and merits.is_flaky(build, retry))
+  claim result is not some(:budget | :broken_build)
+
   stage = build.stages[retry.stage]
   at = retry.test else return stage_obstacle(build.limits, stage)
   test_obstacle(build.limits, stage, stage.tests[at])
@@ -60,6 +64,8 @@ pub fn all(build: Build) -> List<Retry> {
 }
 
 pub fn added(take build: Build, retry: Retry) -> Build {
+  claim result == merits.with_retry(old build, retry)
+
   var next = build
   edit stage = next.stages[retry.stage]
   if retry.test is some(at) { stage.tests[at].retries += 1 } else { stage.retries += 1 }

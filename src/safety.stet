@@ -2,6 +2,7 @@
 import ./builds { Build, Limits, Retries, rate_units, second_units }
 import ./forecasts
 import ./fraction { Fraction }
+import ./odds
 
 // With a bug rate of b, and n runs in all, 1 - b^n is at most the limit.
 pub spec fn misses_rarely_enough(
@@ -32,6 +33,7 @@ pub fn keeps_miss_limit(limits: Limits, test_retries: Retries, stage_retries: Re
 
 pub fn keeps_budget(limits: Limits, seconds: Fraction) -> Bool {
   claim result == is_affordable(limits, seconds)
+  claim result == seconds.value().at_most(odds.in_seconds(limits.budget_seconds))
 
   seconds.compare(builds.exact_seconds(limits.budget_seconds)) <= 0
 }

@@ -210,3 +210,82 @@ pub proof fn build_chance(build: Build) {
   together_chance(parts)
   order_leaves_the_chance(parts)
 }
+
+// What makes a chance of passing go up.
+
+pub proof fn one_more_retry(once: Odds, retries: Int) {
+  require once.pass.is_chance(), retries >= 0
+  claim retried(once, retries).pass.below(retried(once, retries + 1).pass)
+    == (once.pass != zero() and once.pass != one())
+
+  fail_once = once.pass.complement()
+  fail_all = fail_once.power(retries + 1)
+  retried_in_closed_form(once, retries)
+  retried_in_closed_form(once, retries + 1)
+  ratios.complement_of_chance(once.pass)
+  ratios.power_of_chance(fail_once, retries + 1)
+  ratios.multiplying_keeps_order(one(), fail_once, fail_all)
+  ratios.zero_and_one(fail_all)
+  ratios.products_commute(fail_all, fail_once)
+  ratios.ordered(fail_once, one())
+  ratios.complement_reverses_order(fail_all, fail_once.power(retries + 2))
+}
+
+pub proof fn retries_keep_order(a: Odds, b: Odds, retries: Int) {
+  require a.pass.is_chance(), b.pass.is_chance(), retries >= 0
+  claim retried(a, retries).pass.below(retried(b, retries).pass) == a.pass.below(b.pass)
+
+  fail_a = a.pass.complement()
+  fail_b = b.pass.complement()
+  retried_in_closed_form(a, retries)
+  retried_in_closed_form(b, retries)
+  ratios.complement_of_chance(a.pass)
+  ratios.complement_of_chance(b.pass)
+  ratios.complement_reverses_order(b.pass, a.pass)
+  ratios.complement_reverses_order(fail_a.power(retries + 1), fail_b.power(retries + 1))
+  ratios.ordered(fail_a, fail_b)
+  ratios.ordered(fail_a.power(retries + 1), fail_b.power(retries + 1))
+  if fail_b.below(fail_a) { ratios.powers_keep_order(fail_b, fail_a, retries + 1) }
+  if fail_a.below(fail_b) { ratios.powers_keep_order(fail_a, fail_b, retries + 1) }
+}
+
+// Whatever stands at `at`, the other parts add the same to it.
+pub proof fn one_part_and_the_others(parts: [Odds], at: Int, other: Odds) {
+  require 0 <= at < parts.size
+  decreases parts.size
+  claim together(parts) == both(together(parts.without(at)), parts[at])
+  claim together(parts.with_item_at(at, other)) == both(together(parts.without(at)), other)
+
+  rest = parts[..parts.size - 1]
+  last = parts[parts.size - 1]
+  if at == rest.size {
+    prove parts.without(at) == rest and parts.with_item_at(at, other) == rest + [other]
+    together_grows(rest, other)
+  } else {
+    one_part_and_the_others(rest, at, other)
+    prove parts.without(at) == rest.without(at) + [last]
+    prove parts.with_item_at(at, other) == rest.with_item_at(at, other) + [last]
+    together_grows(rest.without(at), last)
+    together_grows(rest.with_item_at(at, other), last)
+    both_swap(together(rest.without(at)), parts[at], last)
+    both_swap(together(rest.without(at)), other, last)
+  }
+}
+
+// The whole gains when one part does, unless another part is sure to fail.
+pub proof fn one_part_gains(parts: [Odds], at: Int, other: Odds) {
+  require 0 <= at < parts.size, every each_part in parts { each_part.pass.is_chance() }
+
+  spec pass = together(parts).pass
+  claim if parts[at].pass == zero() { pass == zero() }
+  claim if parts[at].pass != zero() or not parts[at].pass.below(other.pass) {
+    pass.below(together(parts.with_item_at(at, other)).pass)
+      == (parts[at].pass.below(other.pass) and pass != zero())
+  }
+
+  others = together(parts.without(at)).pass
+  one_part_and_the_others(parts, at, other)
+  together_chance(parts.without(at))
+  ratios.product_of_chances(others, parts[at].pass)
+  ratios.multiplying_keeps_order(other.pass, parts[at].pass, others)
+}

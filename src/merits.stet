@@ -1,0 +1,68 @@
+// Which retries a plan may take, written for claims to use. It's in terms of the engineer's limits
+// and the build's odds, and says nothing of how the planner looks for them.
+import ./builds { Build, Retries, Stage, Test }
+import ./odds { Odds }
+import ./ratios { Ratio, one, zero }
+import ./retries { Retry }
+import ./safety
+
+part proofs/merits
+
+// The build has this test or stage, and one more retry keeps its maximum and the miss limit.
+pub spec fn is_allowed(build: Build, retry: Retry) -> Bool {
+  limits = build.limits
+  stage = build.stages.get(retry.stage) else return false
+  if retry.test is some(at) {
+    test = stage.tests.get(at) else return false
+    return test.retries < (test.max_retries else limits.max_test_retries)
+      and safety.misses_rarely_enough(limits, test.retries + 1, stage.retries)
+  }
+
+  stage.retries < (stage.max_retries else limits.max_stage_retries) and every test in stage.tests {
+    safety.misses_rarely_enough(limits, test.retries, stage.retries + 1)
+  }
+}
+
+// The build has this test or stage, and its count of retries can go up.
+pub spec fn has_room(build: Build, retry: Retry) -> Bool {
+  stage = build.stages.get(retry.stage) else return false
+  at = retry.test else return stage.retries < u32.max_value()
+  at < stage.tests.size and stage.tests[at].retries < u32.max_value()
+}
+
+pub spec fn with_retry(build: Build, retry: Retry) -> Build {
+  if not has_room(build, retry) { return build }
+  var next = build
+  if retry.test is some(at) {
+    next.stages[retry.stage].tests[at].retries += 1
+  } else {
+    next.stages[retry.stage].retries += 1
+  }
+
+  next
+}
+
+pub spec fn false_failure(build: Build) -> Ratio { odds.of_build(build).pass.complement() }
+
+pub spec fn helps(build: Build, retry: Retry) -> Bool {
+  false_failure(with_retry(build, retry)).below(false_failure(build))
+}
+
+pub spec fn is_within_budget(build: Build) -> Bool {
+  odds.of_build(build).seconds.at_most(odds.in_seconds(build.limits.budget_seconds))
+}
+
+pub spec fn is_eligible(build: Build, retry: Retry) -> Bool {
+  is_allowed(build, retry) and helps(build, retry) and is_within_budget(with_retry(build, retry))
+}
+
+// The test, or some test of the stage, has failed, and none has failed every time.
+pub spec fn is_flaky(build: Build, retry: Retry) -> Bool {
+  stage = build.stages.get(retry.stage) else return false
+  if retry.test is some(at) {
+    test = stage.tests.get(at) else return false
+    return test.has_failed() and not test.is_broken()
+  }
+
+  stage.tests.any(test => test.has_failed()) and not stage.tests.any(test => test.is_broken())
+}

@@ -1,57 +1,258 @@
-// A quick estimate of the time with one more retry, in floats. Near the budget, most retries don't
-// fit, and an exact forecast for each would take nearly all of the planner's time. The estimate
-// only rules out those that are clearly over. It never lets a retry in.
-import ./builds { Build }
-import ./forecasts { Forecast }
+// A quick lower bound on the time with one more retry. Near the budget, most retries don't fit, and
+// an exact forecast for each would take nearly all of the planner's time. The bound is worked out
+// from short fractions that are all rounded down, so it can't rule out a retry that fits.
+import ./builds { Build, Retries }
+import ./forecasts { Forecast, Outlook }
+import ./fraction { Fraction }
+import ./merits
+import ./odds { Odds }
+import ./ratios
 import ./retries { Retry }
 
-// An estimate is sums and products of numbers that aren't negative, so each operation adds a
-// relative error of about 1e-16. The margin covers millions of them.
-const margin = 1e-9
+// Lower bounds on the odds of one attempt, and on its chance of failing.
+data Attempt { outlook: Outlook, failure: Fraction }
 
-// One attempt at a stage, and how many more it may have.
-data Attempt { pass: F64, seconds: F64, retries: Int }
+spec fn Attempt.bounds(self, exact: Odds) -> Bool {
+  exact.pass.is_chance()
+    and @outlook.value().up_to(exact)
+    and @failure.value().up_to(exact.pass.complement())
+}
 
-pub type Estimator { stages: List<Attempt>, budget: F64 }
+// Each list has a lower bound for every stage: on an attempt at it, on all the stages before it,
+// and on all those after it.
+pub type Estimator {
+  attempts: List<Attempt>,
+  before: List<Outlook>,
+  after: List<Outlook>,
+  budget: Fraction,
+}
+
+pub spec fn Estimator.describes(self, build: Build) -> Bool {
+  stages = build.stages.map(odds.of_stage)
+  @budget.value() == odds.in_seconds(build.limits.budget_seconds)
+    and @attempts.size == stages.size
+    and @before.size == stages.size
+    and @after.size == stages.size
+    and every at, stage in build.stages {
+      @attempts[at].bounds(odds.of_attempt(stage))
+        and @before[at].value().up_to(odds.in_order(stages[..at]))
+        and @after[at].value().up_to(odds.in_order(stages[at + 1..]))
+    }
+}
 
 pub fn Estimator.new(build: Build, forecast: Forecast) -> Estimator {
-  stages = List.filled_by(build.stages.size, at => {
-    attempt = forecast.stages[at].attempt
-    Attempt {
-      pass: attempt.pass.to_float(),
-      seconds: attempt.seconds.to_float(),
-      retries: build.stages[at].retries,
-    }
+  proved require forecast.describes(build)
+  claim result.describes(build)
+
+  prove every stage in build.stages { odds.of_attempt(stage).pass.is_chance() } by {
+    odds.stage_chance(stage)
+  }
+
+  stages = forecast.stages.map(stage => rounded_down(stage.overall))
+  exact: ProofOnly<List<Odds>> = proof_only(build.stages.map(odds.of_stage))
+  attempts = forecast.stages.map(stage => Attempt {
+    outlook: rounded_down(stage.attempt),
+    failure: stage.attempt.pass.complement().rounded_down(),
   })
 
-  Estimator { stages, budget: builds.exact_seconds(build.limits.budget_seconds).to_float() }
+  Estimator {
+    attempts,
+    before: before_each(stages, exact),
+    after: after_each(stages, exact),
+    budget: builds.exact_seconds(build.limits.budget_seconds),
+  }
 }
 
-// `build` is the one that the estimator was made from, and the retry has no obstacle there.
+// If the retry is of a test, that has to be flaky.
 pub fn Estimator.rules_out(self, build: Build, retry: Retry) -> Bool {
-  @seconds_with(build, retry) > @budget * (1.0 + margin)
+  proved require @describes(build), merits.has_room(build, retry)
+  claim if result { not merits.is_within_budget(merits.with_retry(build, retry)) }
+
+  least = @least_seconds(build, retry)
+  proof merits.changes_one_part(build, retry)
+  proof ratios.chain(
+    least.value(),
+    odds.of_build(merits.with_retry(build, retry)).seconds,
+    @budget.value(),
+  )
+  least.compare(@budget) > 0
 }
 
-fn Estimator.seconds_with(self, build: Build, retry: Retry) -> F64 {
-  var seconds = 0.0
-  for at, stage in reverse @stages {
-    attempt = if at == retry.stage { with_retry(stage, build, retry) } else { stage }
-    var attempts = 1.0
-    for _ in 0..attempt.retries { attempts = 1.0 + (1.0 - attempt.pass) * attempts }
+fn Estimator.least_seconds(self, build: Build, retry: Retry) -> Fraction {
+  proved require @describes(build), merits.has_room(build, retry)
+  claim result.value().at_most(odds.of_build(merits.with_retry(build, retry)).seconds)
 
-    // Each attempt takes its own time, and if it passes, that of the later stages.
-    seconds = attempts * (attempt.seconds + attempt.pass * seconds)
+  stage = build.stages[retry.stage]
+  spec changed = merits.with_retry(build, retry).stages[retry.stage]
+  exact: ProofOnly<Odds> = proof_only(odds.of_attempt(changed))
+  proof merits.changes_one_part(build, retry)
+  overall = if retry.test is some(at) {
+    change = forecasts.test_change(stage.tests[at])
+    proof merits.changes_the_attempt(build, retry, change.value())
+    proof odds.stage_chance(changed)
+    retried(
+      changed_by(@attempts[retry.stage], change, proof_only(odds.of_attempt(stage))),
+      stage.retries,
+      exact,
+    )
+  } else {
+    retried(@attempts[retry.stage], stage.retries + 1, exact)
   }
 
-  seconds
+  proof {
+    parts = build.stages.map(odds.of_stage)
+    later = odds.in_order(parts[retry.stage + 1..])
+    odds.in_order_around(parts, retry.stage, odds.of_stage(changed))
+    odds.bounds_combine(overall.value(), odds.of_stage(changed), @after[retry.stage].value(), later)
+    odds.bounds_combine(
+      @before[retry.stage].value(),
+      odds.in_order(parts[..retry.stage]),
+      odds.and_then(overall.value(), @after[retry.stage].value()),
+      odds.and_then(odds.of_stage(changed), later),
+    )
+  }
+
+  @before[retry.stage].and_then(overall.and_then(@after[retry.stage])).seconds
 }
 
-fn with_retry(attempt: Attempt, build: Build, retry: Retry) -> Attempt {
-  at = retry.test else return Attempt { ..attempt, retries: attempt.retries + 1 }
-  test = build.stages[retry.stage].tests[at]
-  Attempt {
-    ..attempt,
-    pass: attempt.pass * forecasts.test_gain(test).to_float(),
-    seconds: attempt.seconds + forecasts.test_cost(test).to_float(),
+fn changed_by(attempt: Attempt, change: Outlook, exact: ProofOnly<Odds>) -> Attempt {
+  spec changed = odds.both(exact, change.value())
+  proved require attempt.bounds(exact), changed.pass.is_chance()
+  claim result.bounds(changed)
+
+  most_pass = attempt.failure.complement().mul(change.pass)
+  proof {
+    gain = change.pass.value()
+    ratios.ordered(gain, gain)
+    ratios.ordered(change.seconds.value(), change.seconds.value())
+    odds.bounds_combine(attempt.outlook.value(), exact, change.value(), change.value())
+    ratios.complements(exact.pass)
+    ratios.complement_reverses_order(attempt.failure.value(), exact.pass.complement())
+    ratios.bounds_multiply(exact.pass, attempt.failure.value().complement(), gain, gain)
+    ratios.complement_reverses_order(changed.pass, most_pass.value())
+    ratios.complement_of_chance(changed.pass)
   }
+
+  failure = if most_pass.compare(fraction.one()) <= 0 {
+    most_pass.complement()
+  } else {
+    fraction.zero()
+  }
+
+  Attempt { outlook: attempt.outlook.both(change), failure }
+}
+
+// Each attempt that's made takes its time, and has its chance of passing.
+fn retried(attempt: Attempt, count: Retries, exact: ProofOnly<Odds>) -> Outlook {
+  proved require attempt.bounds(exact)
+  claim result.value().up_to(odds.retried(exact, count))
+
+  spec failure = exact.pass.complement()
+  proof ratios.ordered(ratios.one(), ratios.one())
+  var made = fraction.one()
+  for done in 0..count {
+    invariant made.value().up_to(failure.sum_of_powers(done))
+
+    later = attempt.failure.mul(made)
+    proof ratios.bounds_multiply(
+      attempt.failure.value(),
+      failure,
+      made.value(),
+      failure.sum_of_powers(done),
+    )
+    proof ratios.bounds_add(
+      ratios.one(),
+      ratios.one(),
+      later.value(),
+      failure.times(failure.sum_of_powers(done)),
+    )
+    made = fraction.one().add(later).rounded_down()
+    proof ratios.chain(
+      made.value(),
+      ratios.one().plus(later.value()),
+      failure.sum_of_powers(done + 1),
+    )
+  }
+
+  proof {
+    odds.retried_in_closed_form(exact, count)
+    odds.chance_by_runs(exact, count)
+    ratios.bounds_multiply(
+      attempt.outlook.pass.value(),
+      exact.pass,
+      made.value(),
+      failure.sum_of_powers(count),
+    )
+    ratios.bounds_multiply(
+      attempt.outlook.seconds.value(),
+      exact.seconds,
+      made.value(),
+      failure.sum_of_powers(count),
+    )
+  }
+
+  Outlook { pass: attempt.outlook.pass.mul(made), seconds: attempt.outlook.seconds.mul(made) }
+}
+
+fn rounded_down(outlook: Outlook) -> Outlook {
+  claim result.value().up_to(outlook.value())
+
+  Outlook { pass: outlook.pass.rounded_down(), seconds: outlook.seconds.rounded_down() }
+}
+
+spec fn bound_each(outlooks: [Outlook], exact: [Odds]) -> Bool {
+  outlooks.size == exact.size and every at, outlook in outlooks { outlook.value().up_to(exact[at]) }
+}
+
+fn before_each(stages: [Outlook], exact: ProofOnly<List<Odds>>) -> List<Outlook> {
+  proved require bound_each(stages, exact)
+  claim result.size == stages.size
+  claim every at, before in result { before.value().up_to(odds.in_order(exact[..at])) }
+
+  proof odds.nothing_bounds_itself()
+  var found = List<Outlook>(), so_far = forecasts.nothing()
+  for at, stage in stages {
+    invariant found.size == at and so_far.value().up_to(odds.in_order(exact[..at]))
+    invariant every earlier, before in found {
+      before.value().up_to(odds.in_order(exact[..earlier]))
+    }
+
+    found.push(so_far)
+    next = so_far.and_then(stage)
+    proof odds.bounds_combine(so_far.value(), odds.in_order(exact[..at]), stage.value(), exact[at])
+    proof odds.in_order_grows(exact, at)
+    so_far = rounded_down(next)
+    proof odds.bounds_chain(so_far.value(), next.value(), odds.in_order(exact[..at + 1]))
+  }
+
+  found
+}
+
+fn after_each(stages: [Outlook], exact: ProofOnly<List<Odds>>) -> List<Outlook> {
+  proved require bound_each(stages, exact)
+  claim result.size == stages.size
+  claim every at, after in result { after.value().up_to(odds.in_order(exact[at + 1..])) }
+
+  proof odds.nothing_bounds_itself()
+  var found = List.filled(stages.size, forecasts.nothing()), so_far = forecasts.nothing()
+  for at, stage in reverse stages {
+    invariant found.size == stages.size and so_far.value().up_to(odds.in_order(exact[at..]))
+    invariant every later in at..stages.size {
+      found[later].value().up_to(odds.in_order(exact[later + 1..]))
+    }
+
+    found[at] = so_far
+    next = stage.and_then(so_far)
+    proof odds.bounds_combine(
+      stage.value(),
+      exact[at],
+      so_far.value(),
+      odds.in_order(exact[at + 1..]),
+    )
+    prove exact[at..][1..] == exact[at + 1..]
+    so_far = rounded_down(next)
+    proof odds.bounds_chain(so_far.value(), next.value(), odds.in_order(exact[at..]))
+  }
+
+  found
 }

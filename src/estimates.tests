@@ -2,14 +2,16 @@ import random
 import ./builds { Limits }
 import ./samples { SmallStage, SmallStages, SmallTest, no_limits }
 
-test "an estimate is far closer to the exact time than the margin" (stages: SmallStages) {
+test "a bound is at most the exact time, and within one part in 10^14 of it" (stages: SmallStages) {
   build =
     samples.build_of(stages, Limits { ..no_limits, max_test_retries: 3, max_stage_retries: 3 })
   estimator = Estimator(build, forecasts.forecast(build))
   for retry in retries.all(build) {
     if retries.obstacle(build, retry) is not none { continue }
-    exact = forecasts.forecast(retries.added(build, retry)).seconds.to_float()
-    expect (estimator.seconds_with(build, retry) - exact).abs() <= exact * 1e-14
+    exact = forecasts.forecast(retries.added(build, retry)).seconds
+    least = estimator.least_seconds(build, retry)
+    expect least.compare(exact) <= 0
+    expect least.compare(exact.mul(Fraction(1, 10).pow(14).complement())) >= 0
   }
 }
 

@@ -4,6 +4,7 @@
 // tests, each until it passes or has no retries left. Every run is independent of the others.
 import ./builds { Build, Rate, Retries, Stage, Test }
 import ./fraction { Fraction }
+import ./merits
 import ./odds { Odds }
 import ./ratios
 
@@ -11,6 +12,27 @@ import ./ratios
 pub data Outlook { pass: Fraction, seconds: Fraction }
 
 pub spec fn Outlook.value(self) -> Odds { Odds { pass: @pass.value(), seconds: @seconds.value() } }
+
+// The outlook for running nothing at all.
+pub fn nothing() -> Outlook {
+  claim result.value() == odds.steady(ratios.zero())
+
+  Outlook { pass: fraction.one(), seconds: fraction.zero() }
+}
+
+// The outlook for running this and the other, whether or not either fails.
+pub fn Outlook.both(self, other: Outlook) -> Outlook {
+  claim result.value() == odds.both(@value(), other.value())
+
+  Outlook { pass: @pass.mul(other.pass), seconds: @seconds.add(other.seconds) }
+}
+
+// The outlook for running this, and then `next` if this passes.
+pub fn Outlook.and_then(self, next: Outlook) -> Outlook {
+  claim result.value() == odds.and_then(@value(), next.value())
+
+  Outlook { pass: @pass.mul(next.pass), seconds: @seconds.add(@pass.mul(next.seconds)) }
+}
 
 pub fn pass_with_retries(pass_once: Fraction, retries: Retries) -> Fraction {
   claim result.value() == pass_once.value().complement().power(retries + 1).complement()
@@ -51,14 +73,34 @@ fn test_outlook(test: Test) -> Outlook {
 
 // Returns what one more retry multiplies a test's chance of passing by. The test has to be flaky.
 pub fn test_gain(test: Test) -> Fraction {
+  claim odds.of_test(test).pass.times(result.value())
+      == odds.retried(odds.of_run(test), test.retries + 1).pass by {
+    ratios.products_commute(odds.of_test(test).pass, result.value())
+    odds.retried_in_closed_form(odds.of_run(test), test.retries)
+    odds.retried_in_closed_form(odds.of_run(test), test.retries + 1)
+  }
+
   once = pass_in_one_run(test)
   pass_with_retries(once, test.retries + 1).div(pass_with_retries(once, test.retries))
 }
 
-// Returns what one more retry adds to a test's expected time. The test has to be flaky.
-pub fn test_cost(test: Test) -> Fraction {
-  chance_of_need = pass_with_retries(pass_in_one_run(test), test.retries).complement()
-  builds.exact_seconds(test.seconds).mul(chance_of_need)
+// Returns a flaky test's gain from one more retry, and what that adds to its expected time.
+pub fn test_change(test: Test) -> Outlook {
+  claim merits.is_change_of(test, result.value()) by {
+    once = odds.of_run(test)
+    fail_once = once.pass.complement()
+    odds.retried_in_closed_form(once, test.retries)
+    odds.retried_in_closed_form(once, test.retries + 1)
+    ratios.sum_of_powers_grows(fail_once, test.retries)
+    ratios.distributes(
+      once.seconds,
+      fail_once.sum_of_powers(test.retries),
+      fail_once.power(test.retries + 1),
+    )
+  }
+
+  chance_of_need = pass_in_one_run(test).complement().pow(Int(test.retries) + 1)
+  Outlook { pass: test_gain(test), seconds: builds.exact_seconds(test.seconds).mul(chance_of_need) }
 }
 
 // Most tests have never failed, so they just add their time, which needs no fractions. So does a
@@ -100,16 +142,11 @@ fn all_of(parts: [Outlook]) -> Outlook {
   spec values = parts.map(outlook => outlook.value())
   claim result.value() == odds.together(values)
 
-  if parts.is_empty() {
-    return Outlook { pass: fraction.one(), seconds: fraction.zero() }
-  }
-
+  if parts.is_empty() { return nothing() }
   proof odds.together_alone(values[0])
   if parts.size == 1 { return parts[0] }
   proof odds.together_splits(values, parts.size / 2)
-  left = all_of(parts[..parts.size / 2])
-  right = all_of(parts[parts.size / 2..])
-  Outlook { pass: left.pass.mul(right.pass), seconds: left.seconds.add(right.seconds) }
+  all_of(parts[..parts.size / 2]).both(all_of(parts[parts.size / 2..]))
 }
 
 pub data StageForecast { attempt: Outlook, overall: Outlook }
@@ -147,17 +184,14 @@ pub fn forecast(build: Build) -> Forecast {
   claim result.describes(build)
 
   stages = build.stages.map(stage => stage_forecast(stage))
-  var pass = fraction.one(), seconds = fraction.zero()
+  var rest = nothing()
   for at, stage in reverse stages {
-    invariant Odds { pass: pass.value(), seconds: seconds.value() }
-      == odds.in_order(build.stages.map(odds.of_stage)[at..])
+    invariant rest.value() == odds.in_order(build.stages.map(odds.of_stage)[at..])
 
-    // The later stages only take time if this one passes.
-    seconds = stage.overall.seconds.add(stage.overall.pass.mul(seconds))
-    pass = stage.overall.pass.mul(pass)
+    rest = stage.overall.and_then(rest)
   }
 
-  Forecast { pass, false_failure: pass.complement(), seconds, stages }
+  Forecast { pass: rest.pass, false_failure: rest.pass.complement(), seconds: rest.seconds, stages }
 }
 
 // Returns the chance that a bug gets past a test. It's only caught if it appears on every run, in

@@ -12,7 +12,11 @@ pub spec fn Fraction.top(self) -> Int { @numerator.value() }
 pub spec fn Fraction.bottom(self) -> Int { @denominator.value() }
 
 // The number that the fraction stands for, however it's written.
-pub spec fn Fraction.value(self) -> Ratio { ratios.of(@top(), @bottom()) }
+pub spec fn Fraction.value(self) -> Ratio {
+  claim ratios.zero().at_most(result) by { ratios.compare_fractions(0, 1, @top(), @bottom()) }
+
+  ratios.of(@top(), @bottom())
+}
 
 pub spec fn at_most(a: Fraction, b: Fraction) -> Bool {
   a.top() * b.bottom() <= b.top() * a.bottom()
@@ -166,9 +170,15 @@ pub fn Fraction.shortened(self) -> Fraction {
   Fraction { numerator: division.quotient.shl(1).add(half), denominator: scale.shl(1) }
 }
 
-pub fn Fraction.to_float(self) -> F64 {
-  @numerator.to_integer().divide_to_float(@denominator.to_integer())
-    else panic("a chance or a time fits a float")
+// Returns a small fraction that's less than 2^-63 below this one, and never above it.
+pub fn Fraction.rounded_down(self) -> Fraction {
+  claim result.value().up_to(@value()) by {
+    ratios.compare_fractions(result.top(), result.bottom(), @top(), @bottom())
+  }
+
+  scale = Nat.from_u64(1 << 63)
+  division = @numerator.mul(scale).div_rem(@denominator) else panic("a denominator isn't zero")
+  Fraction { numerator: division.quotient, denominator: scale }
 }
 
 // Writes the fraction in lowest terms, as in 3/4, or 2 if it's whole.

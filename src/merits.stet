@@ -66,3 +66,8 @@ pub spec fn is_flaky(build: Build, retry: Retry) -> Bool {
 
   stage.tests.any(test => test.has_failed()) and not stage.tests.any(test => test.is_broken())
 }
+
+// One more retry multiplies the test's chance by that of `change`, and adds its time.
+pub spec fn is_change_of(test: Test, change: Odds) -> Bool {
+  odds.both(odds.of_test(test), change) == odds.retried(odds.of_run(test), test.retries + 1)
+}

@@ -8,6 +8,11 @@ part proofs/odds
 // The chance of passing and the expected time, for something that has been reached.
 pub spec data Odds { pass: Ratio, seconds: Ratio }
 
+// Neither figure is negative, or above the other's.
+pub spec fn Odds.up_to(self, most: Odds) -> Bool {
+  @pass.up_to(most.pass) and @seconds.up_to(most.seconds)
+}
+
 pub spec fn in_seconds(time: Seconds) -> Ratio { ratios.of(time.units, builds.second_units) }
 
 // Something that takes time, and can't fail.

@@ -3,6 +3,7 @@ import ./builds { Build, Seconds }
 import ./estimates { Estimator }
 import ./forecasts { Forecast }
 import ./fraction { Fraction }
+import ./merits
 import ./plans { Plan }
 import ./retries { Obstacle, Retry }
 
@@ -30,6 +31,8 @@ fn add_best_retry(edit plan: Plan) -> Bool {
 
   var offers = open_offers(plan.build)
   while best_retry(plan.build, plan.forecast, offers) is some(retry) {
+    invariant every offer in offers { merits.is_allowed(plan.build, offer.retry) }
+
     if plan.try_add(retry) { return true }
 
     // Where one retry doesn't fit, many others may not.
@@ -68,6 +71,8 @@ fn best_of(offers: [Offer]) -> Offer? {
 // Returns the retries that have no obstacle. A test's gain is for that test alone, which is a small
 // number, and a stage's is filled in by `for_whole_build`.
 fn open_offers(build: Build) -> List<Offer> {
+  claim every offer in result { merits.is_allowed(build, offer.retry) }
+
   retries.all(build).filter(retry => retries.obstacle(build, retry) is none).map(retry => {
     at = retry.test else return Offer { retry, gain: fraction.one(), seconds: none }
     test = build.stages[retry.stage].tests[at]

@@ -274,6 +274,20 @@ pub proof fn complement_of_product(x: Ratio, y: Ratio) {
   unfold y.complement()
 }
 
+pub proof fn sum_of_powers_grows(x: Ratio, last: Int) {
+  require last >= 0
+  claim x.sum_of_powers(last + 1) == x.sum_of_powers(last).plus(x.power(last + 1))
+
+  if last == 0 {
+    unfold x.sum_of_powers(1) 2
+    unfold x.power(1) 2
+  } else {
+    sum_of_powers_grows(x, last - 1)
+    distributes(x, x.sum_of_powers(last - 1), x.power(last))
+    sums_regroup(one(), x.times(x.sum_of_powers(last - 1)), x.power(last + 1))
+  }
+}
+
 // The laws of order.
 
 pub proof fn ordered(x: Ratio, y: Ratio) {

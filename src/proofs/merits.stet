@@ -71,3 +71,22 @@ pub proof fn when_a_retry_helps(build: Build, retry: Retry) {
   odds.order_leaves_the_chance(next.stages.map(odds.of_stage))
   ratios.complement_reverses_order(odds.of_build(next).pass, odds.of_build(build).pass)
 }
+
+// What a retry does to its test's odds, it does to those of an attempt at the stage.
+pub proof fn changes_the_attempt(build: Build, retry: Retry, change: Odds) {
+  require has_room(build, retry)
+
+  spec stage = build.stages[retry.stage]
+  spec changed = with_retry(build, retry).stages[retry.stage]
+  claim if retry.test is some(at) and is_change_of(stage.tests[at], change) {
+    odds.of_attempt(changed) == odds.both(odds.of_attempt(stage), change)
+  }
+
+  changes_one_part(build, retry)
+  if retry.test is some(at) {
+    parts = stage.tests.map(odds.of_test)
+    odds.one_part_and_the_others(parts, at, odds.both(parts[at], change))
+    odds.both_in_any_order(odds.together(parts.without(at)), parts[at], change)
+    odds.both_swap(odds.together(parts), change, odds.steady(odds.in_seconds(stage.setup_seconds)))
+  }
+}

@@ -289,3 +289,99 @@ pub proof fn one_part_gains(parts: [Odds], at: Int, other: Odds) {
   ratios.product_of_chances(others, parts[at].pass)
   ratios.multiplying_keeps_order(other.pass, parts[at].pass, others)
 }
+
+// What lower bounds on the parts say about the whole.
+
+pub proof fn nothing_bounds_itself() {
+  claim steady(zero()).up_to(steady(zero()))
+
+  ratios.ordered(zero(), zero())
+  ratios.ordered(zero(), one())
+  ratios.ordered(one(), one())
+}
+
+pub proof fn bounds_chain(a: Odds, b: Odds, c: Odds) {
+  require a.up_to(b), b.up_to(c)
+  claim a.up_to(c)
+
+  ratios.chain(a.pass, b.pass, c.pass)
+  ratios.chain(a.seconds, b.seconds, c.seconds)
+}
+
+pub proof fn bounds_combine(a: Odds, most_a: Odds, b: Odds, most_b: Odds) {
+  require a.up_to(most_a), b.up_to(most_b)
+  claim both(a, b).up_to(both(most_a, most_b))
+  claim and_then(a, b).up_to(and_then(most_a, most_b))
+
+  ratios.bounds_multiply(a.pass, most_a.pass, b.pass, most_b.pass)
+  ratios.bounds_add(a.seconds, most_a.seconds, b.seconds, most_b.seconds)
+  ratios.bounds_multiply(a.pass, most_a.pass, b.seconds, most_b.seconds)
+  ratios.bounds_add(
+    a.seconds,
+    most_a.seconds,
+    a.pass.times(b.seconds),
+    most_a.pass.times(most_b.seconds),
+  )
+}
+
+// Each run that's made has its chance of being the one that passes.
+pub proof fn chance_by_runs(once: Odds, retries: Int) {
+  require retries >= 0
+
+  spec fail_once = once.pass.complement()
+  claim retried(once, retries).pass == once.pass.times(fail_once.sum_of_powers(retries))
+
+  ratios.zero_and_one(once.pass)
+  if retries > 0 {
+    chance_by_runs(once, retries - 1)
+    later_runs = fail_once.sum_of_powers(retries - 1)
+    ratios.distributes(once.pass, one(), fail_once.times(later_runs))
+    ratios.factors_swap(fail_once, once.pass, later_runs)
+  }
+}
+
+proof fn and_then_regroups(a: Odds, b: Odds, c: Odds) {
+  claim and_then(and_then(a, b), c) == and_then(a, and_then(b, c))
+
+  ratios.products_regroup(a.pass, b.pass, c.pass)
+  ratios.products_regroup(a.pass, b.pass, c.seconds)
+  ratios.distributes(a.pass, b.seconds, b.pass.times(c.seconds))
+  ratios.sums_regroup(a.seconds, a.pass.times(b.seconds), a.pass.times(b.pass.times(c.seconds)))
+}
+
+proof fn in_order_splits(parts: [Odds], at: Int) {
+  require 0 <= at <= parts.size
+  decreases at
+  claim in_order(parts) == and_then(in_order(parts[..at]), in_order(parts[at..]))
+
+  if at == 0 {
+    ratios.zero_and_one(in_order(parts).pass)
+    ratios.zero_and_one(in_order(parts).seconds)
+  } else {
+    in_order_splits(parts[1..], at - 1)
+    and_then_regroups(parts[0], in_order(parts[1..at]), in_order(parts[at..]))
+    prove parts[1..][..at - 1] == parts[1..at] and parts[..at][1..] == parts[1..at]
+    prove parts[1..][at - 1..] == parts[at..]
+  }
+}
+
+pub proof fn in_order_grows(parts: [Odds], at: Int) {
+  require 0 <= at < parts.size
+  claim in_order(parts[..at + 1]) == and_then(in_order(parts[..at]), parts[at])
+
+  in_order_splits(parts[..at + 1], at)
+  prove parts[..at + 1][..at] == parts[..at] and parts[..at + 1][at..] == [parts[at]]
+  ratios.zero_and_one(parts[at].pass)
+  ratios.zero_and_one(parts[at].seconds)
+  unfold in_order([parts[at]]) 2
+}
+
+pub proof fn in_order_around(parts: [Odds], at: Int, other: Odds) {
+  require 0 <= at < parts.size
+  claim in_order(parts.with_item_at(at, other))
+    == and_then(in_order(parts[..at]), and_then(other, in_order(parts[at + 1..])))
+
+  changed = parts.with_item_at(at, other)
+  in_order_splits(changed, at)
+  prove changed[..at] == parts[..at] and changed[at..][1..] == parts[at + 1..]
+}

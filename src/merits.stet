@@ -56,6 +56,10 @@ pub spec fn is_eligible(build: Build, retry: Retry) -> Bool {
   is_allowed(build, retry) and helps(build, retry) and is_within_budget(with_retry(build, retry))
 }
 
+pub spec fn has_none_left(build: Build) -> Bool {
+  every retry: Retry { not is_eligible(build, retry) }
+}
+
 // The test, or some test of the stage, has failed, and none has failed every time.
 pub spec fn is_flaky(build: Build, retry: Retry) -> Bool {
   stage = build.stages.get(retry.stage) else return false

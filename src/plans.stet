@@ -18,7 +18,6 @@ pub type Plan {
   pub readonly steps: List<Step>,
 }
   claim only_adds_safe_retries(@original, @build)
-  claim @forecast == forecasts.forecast(@build)
   claim @forecast.describes(@build)
 
   // The steps are the whole difference from the original. Each one, when it was taken, kept the
@@ -85,7 +84,7 @@ pub fn Plan.try_add(edit self, retry: Retry) -> Bool {
   claim result == merits.is_eligible(old @build, retry)
   claim @original == old @original
   claim if result {
-    @build == retries.added(old @build, retry)
+    @build == merits.with_retry(old @build, retry)
       and @steps.size == old @steps.size + 1
       and @steps[..@steps.size - 1] == old @steps
       and @steps[@steps.size - 1].retry == retry

@@ -6,6 +6,10 @@ import ./safety
 // These are positions in the build. With no test, it's a retry of the whole stage.
 pub data Retry { stage: Size, test: Size? }
 
+pub spec fn Retry.is_in(self, build: Build) -> Bool {
+  @stage < build.stages.size and if @test is some(at) { at < build.stages[@stage].tests.size }
+}
+
 // Why something doesn't get another retry.
 pub table Obstacle | words: Str {
   no_history       | "no history"
@@ -54,9 +58,25 @@ pub fn obstacle(build: Build, retry: Retry) -> Obstacle? {
 
 // Lists each stage's tests in order, and then the stage itself.
 pub fn all(build: Build) -> List<Retry> {
+  claim every retry: Retry { result.has(retry) == retry.is_in(build) }
+
   var found = List<Retry>()
   for stage_at, stage in build.stages {
-    for test_at in 0..stage.tests.size { found.push(Retry { stage: stage_at, test: test_at }) }
+    invariant every retry: Retry {
+      found.has(retry) == (retry.is_in(build) and retry.stage < stage_at)
+    }
+
+    for test_at in 0..stage.tests.size {
+      invariant every retry: Retry {
+        found.has(retry)
+          == (retry.is_in(build)
+            and (retry.stage < stage_at
+              or (retry.stage == stage_at and retry.test is some(at) and at < test_at)))
+      }
+
+      found.push(Retry { stage: stage_at, test: test_at })
+    }
+
     found.push(Retry { stage: stage_at, test: none })
   }
 

@@ -56,6 +56,17 @@ pub spec fn is_eligible(build: Build, retry: Retry) -> Bool {
   is_allowed(build, retry) and helps(build, retry) and is_within_budget(with_retry(build, retry))
 }
 
+pub spec fn helps_as_much(build: Build, retry: Retry, other: Retry) -> Bool {
+  opaque
+  false_failure(with_retry(build, retry)).at_most(false_failure(with_retry(build, other)))
+}
+
+pub spec fn helps_most(build: Build, retry: Retry) -> Bool {
+  every other: Retry {
+    if is_eligible(build, other) { helps_as_much(build, retry, other) }
+  }
+}
+
 pub spec fn has_none_left(build: Build) -> Bool {
   every retry: Retry { not is_eligible(build, retry) }
 }
@@ -74,4 +85,22 @@ pub spec fn is_flaky(build: Build, retry: Retry) -> Bool {
 // One more retry multiplies the test's chance by that of `change`, and adds its time.
 pub spec fn is_change_of(test: Test, change: Odds) -> Bool {
   odds.both(odds.of_test(test), change) == odds.retried(odds.of_run(test), test.retries + 1)
+}
+
+// The retry multiplies its test's chance of passing by `gain`. For a whole stage, that's one.
+pub spec fn has_own_gain(build: Build, retry: Retry, gain: Ratio) -> Bool {
+  opaque
+
+  claim if result { has_room(build, retry) }
+
+  if not has_room(build, retry) { return false }
+  at = retry.test else return gain == one()
+  test = build.stages[retry.stage].tests[at]
+  odds.of_test(test).pass.times(gain) == odds.retried(odds.of_run(test), test.retries + 1).pass
+}
+
+// The retry multiplies the whole build's chance of passing by `gain`.
+pub spec fn has_gain(build: Build, retry: Retry, gain: Ratio) -> Bool {
+  opaque
+  odds.of_build(build).pass.times(gain) == odds.of_build(with_retry(build, retry)).pass
 }

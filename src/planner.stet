@@ -4,11 +4,16 @@ import ./estimates { Estimator }
 import ./forecasts { Forecast }
 import ./fraction { Fraction }
 import ./merits
+import ./odds
 import ./plans { Plan }
+import ./ratios
 import ./retries { Obstacle, Retry }
 
 pub fn plan(build: Build) -> Plan {
   claim result.original == build
+
+  // No other retry that kept the limits would have helped more, at any step.
+  claim takes_the_best(result)
 
   // The plan only stops when no retry is left that would help and keep the limits.
   claim merits.has_none_left(result.build)
@@ -30,6 +35,12 @@ pub fn plan(build: Build) -> Plan {
   plan
 }
 
+pub spec fn takes_the_best(plan: Plan) -> Bool {
+  every at, step in plan.steps {
+    merits.helps_most(plans.after_steps(plan.original, plan.steps[..at]), step.retry)
+  }
+}
+
 // Says why a finished plan doesn't have this retry too.
 pub fn stopped_by(plan: Plan, retry: Retry) -> Obstacle {
   claim (result == :budget)
@@ -48,12 +59,15 @@ pub fn stopped_by(plan: Plan, retry: Retry) -> Obstacle {
 fn add_best_retry(edit plan: Plan) -> Bool {
   claim plan.original == old plan.original
   claim result or merits.has_none_left(plan.build)
+  claim if takes_the_best(old plan) { takes_the_best(plan) }
 
   var offers = open_offers(plan.build)
   while best_retry(plan.build, plan.forecast, offers) is some(retry) {
-    invariant every offer in offers { merits.is_allowed(plan.build, offer.retry) }
+    invariant plan == old plan
+    invariant every offer in offers { offer.is_open_in(plan.build) }
     invariant has_every_eligible(offers, plan.build)
 
+    prove merits.helps_most(plan.build, retry)
     if plan.try_add(retry) { return true }
     drop_over_budget(edit offers, plan, retry)
   }
@@ -63,7 +77,7 @@ fn add_best_retry(edit plan: Plan) -> Bool {
 
 // Where one retry has been refused, many others may not fit.
 fn drop_over_budget(edit offers: List<Offer>, plan: Plan, refused: Retry) {
-  proved require every offer in offers { merits.is_allowed(plan.build, offer.retry) }
+  proved require every offer in offers { offer.is_open_in(plan.build) }
   proved require has_every_eligible(offers, plan.build), not merits.is_eligible(plan.build, refused)
   claim every offer in offers { (old offers).has(offer) }
   claim has_every_eligible(offers, plan.build)
@@ -80,6 +94,10 @@ fn drop_over_budget(edit offers: List<Offer>, plan: Plan, refused: Retry) {
 // A retry multiplies a chance of passing by its `gain`. `seconds` is how long its test runs, and
 // is none for a stage.
 data Offer { retry: Retry, gain: Fraction, seconds: Seconds? }
+
+spec fn Offer.is_open_in(self, build: Build) -> Bool {
+  merits.has_own_gain(build, @retry, @gain.value())
+}
 
 spec fn has_every_eligible(offers: [Offer], build: Build) -> Bool {
   every retry: Retry {
@@ -100,10 +118,25 @@ fn Offer.beats(self, other: Offer) -> Bool {
 // Returns the first of the offers that no other beats.
 fn best_of(offers: [Offer]) -> Offer? {
   claim (result is none) == offers.is_empty()
+  claim if result is some(chosen) {
+    offers.has(chosen) and every offer in offers { offer.gain.value().at_most(chosen.gain.value()) }
+  }
 
   if offers.is_empty() { return none }
   var best = 0
+  proof ratios.ordered(offers[0].gain.value(), offers[0].gain.value())
   for at in 1..offers.size {
+    invariant 0 <= best < at
+      and every offer in offers[..at] { offer.gain.value().at_most(offers[best].gain.value()) }
+
+    spec next = offers[at].gain.value()
+    proof ratios.ordered(next, next)
+    prove every offer in offers[..at] {
+      if offers[best].gain.value().at_most(next) { offer.gain.value().at_most(next) }
+    } by {
+      ratios.chain(offer.gain.value(), offers[best].gain.value(), next)
+    }
+
     if offers[at].beats(offers[best]) { best = at }
   }
 
@@ -113,7 +146,7 @@ fn best_of(offers: [Offer]) -> Offer? {
 // Returns the retries that have no obstacle. A test's gain is for that test alone, which is a small
 // number, and a stage's is filled in by `for_whole_build`.
 fn open_offers(build: Build) -> List<Offer> {
-  claim every offer in result { merits.is_allowed(build, offer.retry) }
+  claim every offer in result { offer.is_open_in(build) }
   claim has_every_eligible(result, build)
 
   prove every retry: Retry {
@@ -132,15 +165,66 @@ fn open_offers(build: Build) -> List<Offer> {
 // Within a stage, the test with the best gain of its own also does the most for the build. So only
 // that one is worked out for the whole build, where the numbers are long.
 fn best_retry(build: Build, forecast: Forecast, offers: [Offer]) -> Retry? {
+  proved require forecast.describes(build), every offer in offers { offer.is_open_in(build) }
   claim (result is none) == offers.is_empty()
+  claim if result is some(retry) {
+    every offer in offers { merits.helps_as_much(build, retry, offer.retry) }
+  }
 
   groups = offers.chunks_by(offer => (offer.retry.stage, offer.retry.test is none))
-  leaders = groups.filter_map(group => best_of(group))
-  best_of(leaders.map(offer => for_whole_build(build, forecast, offer)))?.retry
+  leaders = groups.map(group => leader_of(build, forecast, group))
+
+  // Stating this first keeps the rest of the proof quick.
+  prove every at, leader in leaders { leader.leads(build, groups[at]) }
+  best = try best_of(leaders)
+  prove every leader in leaders { merits.helps_as_much(build, best.retry, leader.retry) } by {
+    merits.gains_rank(build, best.retry, best.gain.value(), leader.retry, leader.gain.value())
+  }
+
+  prove every at, group in groups {
+    every offer in group { merits.helps_as_much(build, best.retry, offer.retry) }
+  } by {
+    prove merits.helps_as_much(build, best.retry, leaders[at].retry)
+  }
+
+  best.retry
+}
+
+spec fn Offer.leads(self, build: Build, group: [Offer]) -> Bool {
+  merits.has_gain(build, @retry, @gain.value())
+    and every offer in group { merits.helps_as_much(build, @retry, offer.retry) }
+}
+
+// Returns the best of one stage's offers, with its gain for the whole build.
+fn leader_of(build: Build, forecast: Forecast, group: [Offer]) -> Offer {
+  proved require forecast.describes(build), every offer in group { offer.is_open_in(build) }
+  proved require every offer in group {
+    offer.retry.stage == group[0].retry.stage
+      and (offer.retry.test is none) == (group[0].retry.test is none)
+  }
+
+  claim result.leads(build, group)
+
+  best = best_of(group) else panic("a group isn't empty")
+  prove every offer in group { merits.helps_as_much(build, best.retry, offer.retry) } by {
+    merits.own_gains_rank(build, best.retry, best.gain.value(), offer.retry, offer.gain.value())
+  }
+
+  for_whole_build(build, forecast, best)
 }
 
 // The build's chance of passing is the product of its stages', so it gains what the stage does.
 fn for_whole_build(build: Build, forecast: Forecast, offer: Offer) -> Offer {
+  proved require forecast.describes(build), offer.is_open_in(build)
+  claim result.retry == offer.retry
+  claim merits.has_gain(build, offer.retry, result.gain.value()) by {
+    changed = merits.with_retry(build, offer.retry).stages[offer.retry.stage]
+    merits.changes_one_part(build, offer.retry)
+    merits.attempt_gains_as_its_test(build, offer.retry, offer.gain.value())
+    odds.retried_in_closed_form(odds.of_attempt(changed), changed.retries)
+    merits.build_gains_as_its_stage(build, offer.retry, result.gain.value())
+  }
+
   now = forecast.stages[offer.retry.stage]
   stage_retries = build.stages[offer.retry.stage].retries
     + if offer.retry.test is none { 1 } else { 0 }

@@ -90,3 +90,129 @@ pub proof fn changes_the_attempt(build: Build, retry: Retry, change: Odds) {
     odds.both_swap(odds.together(parts), change, odds.steady(odds.in_seconds(stage.setup_seconds)))
   }
 }
+
+// How gains rank retries.
+
+pub proof fn attempt_gains_as_its_test(build: Build, retry: Retry, gain: Ratio) {
+  require has_own_gain(build, retry, gain)
+
+  spec stage = build.stages[retry.stage]
+  spec changed = with_retry(build, retry).stages[retry.stage]
+  claim odds.of_attempt(changed).pass == odds.of_attempt(stage).pass.times(gain)
+
+  changes_one_part(build, retry)
+  ratios.zero_and_one(odds.of_attempt(stage).pass)
+  if retry.test is some(at) {
+    test = stage.tests[at]
+    parts = stage.tests.map(odds.of_test)
+    odds.one_part_and_the_others(parts, at, odds.retried(odds.of_run(test), test.retries + 1))
+    ratios.products_regroup(odds.together(parts.without(at)).pass, parts[at].pass, gain)
+    ratios.zero_and_one(odds.together(parts).pass)
+    ratios.zero_and_one(odds.together(changed.tests.map(odds.of_test)).pass)
+  }
+}
+
+spec fn other_stages_pass(build: Build, stage_at: Int) -> Ratio {
+  require 0 <= stage_at < build.stages.size
+
+  odds.together(build.stages.map(odds.of_stage).without(stage_at)).pass
+}
+
+proof fn one_stage_and_the_others(build: Build, retry: Retry) {
+  require has_room(build, retry)
+
+  spec next = with_retry(build, retry)
+  spec others = other_stages_pass(build, retry.stage)
+  claim others.is_chance()
+  claim odds.of_build(build).pass == others.times(odds.of_stage(build.stages[retry.stage]).pass)
+  claim odds.of_build(next).pass == others.times(odds.of_stage(next.stages[retry.stage]).pass)
+
+  parts = build.stages.map(odds.of_stage)
+  changes_one_part(build, retry)
+  prove every stage in build.stages { odds.of_stage(stage).pass.is_chance() } by {
+    odds.stage_chance(stage)
+  }
+
+  odds.together_chance(parts.without(retry.stage))
+  odds.one_part_and_the_others(parts, retry.stage, odds.of_stage(next.stages[retry.stage]))
+  odds.order_leaves_the_chance(parts)
+  odds.order_leaves_the_chance(next.stages.map(odds.of_stage))
+}
+
+pub proof fn build_gains_as_its_stage(build: Build, retry: Retry, gain: Ratio) {
+  require has_room(build, retry)
+
+  spec pass = odds.of_stage(build.stages[retry.stage]).pass
+  claim if gain.times(pass) == odds.of_stage(with_retry(build, retry).stages[retry.stage]).pass {
+    has_gain(build, retry, gain)
+  }
+
+  one_stage_and_the_others(build, retry)
+  ratios.products_commute(gain, pass)
+  ratios.products_regroup(other_stages_pass(build, retry.stage), pass, gain)
+}
+
+// Of two tests in one stage, the one with the larger gain of its own does more for the build.
+pub proof fn own_gains_rank(
+  build: Build,
+  best: Retry,
+  best_gain: Ratio,
+  other: Retry,
+  gain: Ratio,
+) {
+  require has_own_gain(build, best, best_gain), has_own_gain(build, other, gain)
+  require best.stage == other.stage, (best.test is none) == (other.test is none)
+  require gain.at_most(best_gain)
+  claim helps_as_much(build, best, other)
+
+  stage = build.stages[best.stage]
+  with_best = with_retry(build, best).stages[best.stage]
+  with_other = with_retry(build, other).stages[best.stage]
+  changes_one_part(build, best)
+  changes_one_part(build, other)
+  attempt_gains_as_its_test(build, best, best_gain)
+  attempt_gains_as_its_test(build, other, gain)
+  odds.stage_chance(stage)
+  odds.stage_chance(with_best)
+  odds.stage_chance(with_other)
+  ratios.multiplying_keeps_order(gain, best_gain, odds.of_attempt(stage).pass)
+  odds.retries_keep_order(
+    odds.of_attempt(with_best),
+    odds.of_attempt(with_other),
+    with_best.retries,
+  )
+  one_stage_and_the_others(build, best)
+  one_stage_and_the_others(build, other)
+  ratios.multiplying_keeps_order(
+    odds.of_stage(with_other).pass,
+    odds.of_stage(with_best).pass,
+    other_stages_pass(build, best.stage),
+  )
+  ratios.complement_reverses_order(
+    odds.of_build(with_retry(build, other)).pass,
+    odds.of_build(with_retry(build, best)).pass,
+  )
+}
+
+pub proof fn gains_rank(build: Build, best: Retry, best_gain: Ratio, other: Retry, gain: Ratio) {
+  require has_gain(build, best, best_gain), has_gain(build, other, gain), gain.at_most(best_gain)
+  claim helps_as_much(build, best, other)
+
+  pass = odds.of_build(build).pass
+  odds.build_chance(build)
+  ratios.multiplying_keeps_order(gain, best_gain, pass)
+  ratios.complement_reverses_order(pass.times(gain), pass.times(best_gain))
+}
+
+pub proof fn ranks_chain(build: Build, first: Retry, second: Retry, third: Retry) {
+  about helps_as_much(build, first, second), helps_as_much(build, second, third)
+  claim if helps_as_much(build, first, second) and helps_as_much(build, second, third) {
+    helps_as_much(build, first, third)
+  }
+
+  ratios.chain(
+    false_failure(with_retry(build, first)),
+    false_failure(with_retry(build, second)),
+    false_failure(with_retry(build, third)),
+  )
+}

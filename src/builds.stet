@@ -71,6 +71,8 @@ pub fn Test.flake_rate(self) -> Fraction? {
 }
 
 pub fn Test.is_unknown(self) -> Bool {
+  claim result == (@flake_rate() is none)
+
   not (@history is some(runs) and (runs.passes > 0 or runs.fails > 0))
 }
 

@@ -164,6 +164,10 @@ pub fn Fraction.sum_of_powers(self, last: Size) -> Fraction {
 // Returns a small fraction that rounds as this one does, to any number of places below 18. It
 // keeps 18 places, and adds half of the last one to stand for any that follow.
 pub fn Fraction.shortened(self) -> Fraction {
+  claim result.value().is_near(@value()) by {
+    ratios.near_fractions(result.top(), result.bottom(), @top(), @bottom())
+  }
+
   scale = Nat.from_u64(1_000_000_000_000_000_000)
   division = @numerator.mul(scale).div_rem(@denominator) else panic("a denominator isn't zero")
   half = Nat.from_u64(if division.remainder.is_zero() { 0 } else { 1 })

@@ -4,12 +4,21 @@ import ./builds { Build, Limits, Retries, Stage, Test }
 import ./forecasts { Forecast }
 import ./fraction { Fraction }
 import ./merits
+import ./odds
 import ./retries { Retry }
 import ./safety
 
 // A retry that was added, how many its test or stage then had, and the build's figures after it.
 // Those are shortened, since thousands of exact ones could fill the memory.
 pub data Step { retry: Retry, retries: Retries, false_failure: Fraction, seconds: Fraction }
+
+spec fn Step.describes(self, after: Build) -> Bool {
+  stage = after.stages.get(@retry.stage) else return false
+  count = if @retry.test is some(at) { stage.tests.get(at)?.retries } else { stage.retries }
+  count == @retries
+    and @false_failure.value().is_near(merits.false_failure(after))
+    and @seconds.value().is_near(odds.of_build(after).seconds)
+}
 
 pub type Plan {
   pub readonly original: Build,
@@ -26,6 +35,9 @@ pub type Plan {
   claim every at, step in @steps {
     merits.is_eligible(after_steps(@original, @steps[..at]), step.retry)
   }
+
+  // What a step records is true of the build just after it.
+  claim every at, step in @steps { step.describes(after_steps(@original, @steps[..at + 1])) }
 
   // No proposed retry leaves the expected time above the budget.
   claim if @steps.is_empty() {

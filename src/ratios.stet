@@ -83,6 +83,13 @@ pub spec fn Ratio.at_most(self, other: Ratio) -> Bool {
 pub spec fn Ratio.below(self, other: Ratio) -> Bool { not other.at_most(self) }
 pub spec fn Ratio.is_chance(self) -> Bool { zero().at_most(self) and @at_most(one()) }
 
+// The two differ by at most 10^-18.
+pub spec fn Ratio.is_near(self, other: Ratio) -> Bool {
+  opaque
+  error = of(1, 1_000_000_000_000_000_000)
+  @at_most(other.plus(error)) and other.at_most(@plus(error))
+}
+
 // The school rules for fractions, which needn't be in lowest terms.
 
 proof fn terms_of(a: Int, b: Int) {
@@ -160,6 +167,19 @@ pub proof fn compare_fractions(a: Int, b: Int, c: Int, d: Int) {
   terms_of(a, b)
   terms_of(c, d)
   unfold of(a, b).at_most(of(c, d))
+}
+
+pub proof fn near_fractions(a: Int, b: Int, c: Int, d: Int) {
+  spec scale = 1_000_000_000_000_000_000
+
+  require b > 0, d > 0, -(b * d) <= (a * d - c * b) * scale <= b * d
+
+  claim of(a, b).is_near(of(c, d))
+
+  add_fractions(a, b, 1, scale)
+  add_fractions(c, d, 1, scale)
+  compare_fractions(a, b, c * scale + d, d * scale)
+  compare_fractions(c, d, a * scale + b, b * scale)
 }
 
 // The laws of algebra. Each is proved by writing its numbers as fractions.

@@ -39,11 +39,22 @@ pub fn keeps_budget(limits: Limits, seconds: Fraction) -> Bool {
 }
 
 pub fn tests_over_miss_limit(build: Build) -> Int {
+  claim result == build.stages.sum(stage => {
+    stage.tests.count(test => not misses_rarely_enough(build.limits, test.retries, stage.retries))
+  })
+
   build.count_tests(
     (stage, test) => not keeps_miss_limit(build.limits, test.retries, stage.retries)
   )
 }
 
 pub fn keeps_both_limits(build: Build, seconds: Fraction) -> Bool {
+  claim result
+    == (is_affordable(build.limits, seconds) and every stage in build.stages {
+      every test in stage.tests {
+        misses_rarely_enough(build.limits, test.retries, stage.retries)
+      }
+    })
+
   tests_over_miss_limit(build) == 0 and keeps_budget(build.limits, seconds)
 }

@@ -1,4 +1,5 @@
 import big { Nat }
+import random
 import ./builds { Limits }
 import ./samples { Quarters, SmallStages, no_limits }
 
@@ -52,6 +53,50 @@ test "what's printed keeps the rules" (
       if is_unknown { expect test.retries.planned == test.retries.today }
     }
   }
+}
+
+fn expect_figures(figures: Figures, build: Build) {
+  exact = forecasts.forecast(build)
+  expect figures.false_failure.exact == exact.false_failure.exact_text()
+  expect figures.pass.exact == exact.pass.exact_text()
+  expect figures.seconds.exact == exact.seconds.exact_text()
+}
+
+test "following the printed steps gives every figure and count that's printed" (seed: u64) {
+  var rng = random.new(seed)
+  original = samples.varied_build(edit rng, most_stages: 3, most_tests: 4)
+  report = report_for(original)
+  var build = original
+  expect_figures(report.today, build)
+  for step in report.steps {
+    stage_at = build.stages.find_where(stage => stage.name == step.stage) else panic("it's named")
+    test_at = build.stages[stage_at].tests.find_where(test => step.test == test.name)
+    retry = Retry { stage: stage_at, test: test_at }
+    build = retries.added(build, retry)
+    exact = forecasts.forecast(build)
+    expect step.retries == retries.count(build, retry)
+    expect step.false_failure == rounded(exact.false_failure)
+    expect step.seconds == rounded(exact.seconds)
+  }
+
+  expect_figures(report.planned, build)
+  for stage_at, stage in build.stages {
+    before = original.stages[stage_at]
+    expect report.stages[stage_at].retries
+      == Change { today: before.retries, planned: stage.retries }
+    for test_at, test in stage.tests {
+      entry = report.stages[stage_at].tests[test_at]
+      today = before.tests[test_at].retries
+      expect entry.name == test.name and entry.retries == Change { today, planned: test.retries }
+      expect entry.miss_chance.today.exact
+        == forecasts.miss_chance(build.limits.bug_rate, today, before.retries).exact_text()
+      expect entry.miss_chance.planned.exact
+        == forecasts.miss_chance(build.limits.bug_rate, test.retries, stage.retries).exact_text()
+    }
+  }
+
+  entries = report.stages.flat_map(stage => stage.tests)
+  expect report.tests_over_miss_limit == entries.count(entry => entry.is_over_miss_limit)
 }
 
 test "a build with no stages passes, and takes no time" {

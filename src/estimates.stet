@@ -69,7 +69,6 @@ pub fn Estimator.rules_out(self, build: Build, retry: Retry) -> Bool {
   claim if result { not merits.is_within_budget(merits.with_retry(build, retry)) }
 
   least = @least_seconds(build, retry)
-  proof merits.changes_one_part(build, retry)
   proof ratios.chain(
     least.value(),
     odds.of_build(merits.with_retry(build, retry)).seconds,
@@ -124,13 +123,10 @@ fn changed_by(attempt: Attempt, change: Outlook, exact: ProofOnly<Odds>) -> Atte
   proof {
     gain = change.pass.value()
     ratios.ordered(gain, gain)
-    ratios.ordered(change.seconds.value(), change.seconds.value())
     odds.bounds_combine(attempt.outlook.value(), exact, change.value(), change.value())
     ratios.complements(exact.pass)
-    ratios.complement_reverses_order(attempt.failure.value(), exact.pass.complement())
     ratios.bounds_multiply(exact.pass, attempt.failure.value().complement(), gain, gain)
     ratios.complement_reverses_order(changed.pass, most_pass.value())
-    ratios.complement_of_chance(changed.pass)
   }
 
   failure = if most_pass.compare(fraction.one()) <= 0 {
@@ -148,18 +144,11 @@ fn retried(attempt: Attempt, count: Retries, exact: ProofOnly<Odds>) -> Outlook 
   claim result.value().up_to(odds.retried(exact, count))
 
   spec failure = exact.pass.complement()
-  proof ratios.ordered(ratios.one(), ratios.one())
   var made = fraction.one()
   for done in 0..count {
     invariant made.value().up_to(failure.sum_of_powers(done))
 
     later = attempt.failure.mul(made)
-    proof ratios.bounds_multiply(
-      attempt.failure.value(),
-      failure,
-      made.value(),
-      failure.sum_of_powers(done),
-    )
     proof ratios.bounds_add(
       ratios.one(),
       ratios.one(),
@@ -213,9 +202,6 @@ fn before_each(stages: [Outlook], exact: ProofOnly<List<Odds>>) -> List<Outlook>
   var found = List<Outlook>(), so_far = forecasts.nothing()
   for at, stage in stages {
     invariant found.size == at and so_far.value().up_to(odds.in_order(exact[..at]))
-    invariant every earlier, before in found {
-      before.value().up_to(odds.in_order(exact[..earlier]))
-    }
 
     found.push(so_far)
     next = so_far.and_then(stage)
@@ -236,10 +222,8 @@ fn after_each(stages: [Outlook], exact: ProofOnly<List<Odds>>) -> List<Outlook> 
   proof odds.nothing_bounds_itself()
   var found = List.filled(stages.size, forecasts.nothing()), so_far = forecasts.nothing()
   for at, stage in reverse stages {
+    // `so_far` is a bound on the stages that are done.
     invariant found.size == stages.size and so_far.value().up_to(odds.in_order(exact[at..]))
-    invariant every later in at..stages.size {
-      found[later].value().up_to(odds.in_order(exact[later + 1..]))
-    }
 
     found[at] = so_far
     next = stage.and_then(so_far)
@@ -249,7 +233,6 @@ fn after_each(stages: [Outlook], exact: ProofOnly<List<Odds>>) -> List<Outlook> 
       so_far.value(),
       odds.in_order(exact[at + 1..]),
     )
-    prove exact[at..][1..] == exact[at + 1..]
     so_far = rounded_down(next)
     proof odds.bounds_chain(so_far.value(), next.value(), odds.in_order(exact[at..]))
   }

@@ -75,7 +75,6 @@ fn test_outlook(test: Test) -> Outlook {
 pub fn test_gain(test: Test) -> Fraction {
   claim odds.of_test(test).pass.times(result.value())
       == odds.retried(odds.of_run(test), test.retries + 1).pass by {
-    ratios.products_commute(odds.of_test(test).pass, result.value())
     odds.retried_in_closed_form(odds.of_run(test), test.retries)
     odds.retried_in_closed_form(odds.of_run(test), test.retries + 1)
   }
@@ -123,7 +122,6 @@ fn attempt_outlook(stage: Stage) -> Outlook {
       == stage.tests[..at].map(odds.of_test) + [odds.of_test(test)]
     if test.has_failed() {
       proof odds.both_swap(flaky_done, odds.of_test(test), steady_done)
-      proof odds.together_grows(flaky.map(outlook => outlook.value()), odds.of_test(test))
       flaky.push(test_outlook(test))
     } else {
       proof odds.both_in_any_order(flaky_done, steady_done, odds.of_test(test))

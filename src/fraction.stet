@@ -54,7 +54,7 @@ pub fn zero() -> Fraction { Fraction(0, 1) }
 pub fn one() -> Fraction { Fraction(1, 1) }
 
 pub fn Fraction.is_zero(self) -> Bool {
-  claim result == (@value() == ratios.zero()) by { ratios.equal_fractions(@top(), @bottom(), 0, 1) }
+  claim result == (@value() == ratios.zero())
 
   @numerator.is_zero()
 }

@@ -63,8 +63,6 @@ fn add_best_retry(edit plan: Plan) -> Bool {
 
   var offers = open_offers(plan.build)
   while best_retry(plan.build, plan.forecast, offers) is some(retry) {
-    invariant plan == old plan
-    invariant every offer in offers { offer.is_open_in(plan.build) }
     invariant has_every_eligible(offers, plan.build)
 
     prove merits.helps_most(plan.build, retry)
@@ -124,7 +122,6 @@ fn best_of(offers: [Offer]) -> Offer? {
 
   if offers.is_empty() { return none }
   var best = 0
-  proof ratios.ordered(offers[0].gain.value(), offers[0].gain.value())
   for at in 1..offers.size {
     invariant 0 <= best < at
       and every offer in offers[..at] { offer.gain.value().at_most(offers[best].gain.value()) }
@@ -173,6 +170,11 @@ fn best_retry(build: Build, forecast: Forecast, offers: [Offer]) -> Retry? {
 
   groups = offers.chunks_by(offer => (offer.retry.stage, offer.retry.test is none))
   leaders = groups.map(group => leader_of(build, forecast, group))
+
+  // No offer is left out of the comparison.
+  prove every offer in offers {
+    any group in groups { group.has(offer) }
+  }
 
   // Stating this first keeps the rest of the proof quick.
   prove every at, leader in leaders { leader.leads(build, groups[at]) }

@@ -30,12 +30,9 @@ proof fn lowest_terms_are_unique(a: Int, b: Int, c: Int, d: Int) {
   claim lowest_terms(a, b) == lowest_terms(c, d)
 
   whole = a.floor_div(b)
-  prove (a - whole * b) * d == (c - whole * d) * b
   prove 0 <= c - whole * d < d
   prove c.floor_div(d) == whole
   if a != whole * b { lowest_terms_are_unique(b, a - whole * b, d, c - whole * d) }
-  unfold lowest_terms(a, b)
-  unfold lowest_terms(c, d)
 }
 
 pub spec fn of(top: Int, bottom: Int) -> Ratio {

@@ -62,10 +62,6 @@ pub fn all(build: Build) -> List<Retry> {
 
   var found = List<Retry>()
   for stage_at, stage in build.stages {
-    invariant every retry: Retry {
-      found.has(retry) == (retry.is_in(build) and retry.stage < stage_at)
-    }
-
     for test_at in 0..stage.tests.size {
       invariant every retry: Retry {
         found.has(retry)

@@ -46,7 +46,6 @@ proof fn when_a_stage_gains(build: Build, retry: Retry) {
     ratios.zero_and_one(odds.together(parts).pass)
     ratios.zero_and_one(odds.together(parts.with_item_at(at, more)).pass)
     odds.retries_keep_order(odds.of_attempt(stage), odds.of_attempt(changed), stage.retries)
-    prove if parts[at].pass == zero() { test.is_broken() }
   } else {
     odds.one_more_retry(odds.of_attempt(stage), stage.retries)
   }
@@ -68,7 +67,6 @@ pub proof fn when_a_retry_helps(build: Build, retry: Retry) {
 
   odds.one_part_gains(parts, retry.stage, odds.of_stage(next.stages[retry.stage]))
   odds.order_leaves_the_chance(parts)
-  odds.order_leaves_the_chance(next.stages.map(odds.of_stage))
   ratios.complement_reverses_order(odds.of_build(next).pass, odds.of_build(build).pass)
 }
 
@@ -148,7 +146,6 @@ pub proof fn build_gains_as_its_stage(build: Build, retry: Retry, gain: Ratio) {
   }
 
   one_stage_and_the_others(build, retry)
-  ratios.products_commute(gain, pass)
   ratios.products_regroup(other_stages_pass(build, retry.stage), pass, gain)
 }
 
@@ -168,8 +165,6 @@ pub proof fn own_gains_rank(
   stage = build.stages[best.stage]
   with_best = with_retry(build, best).stages[best.stage]
   with_other = with_retry(build, other).stages[best.stage]
-  changes_one_part(build, best)
-  changes_one_part(build, other)
   attempt_gains_as_its_test(build, best, best_gain)
   attempt_gains_as_its_test(build, other, gain)
   odds.stage_chance(stage)

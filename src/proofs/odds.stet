@@ -14,7 +14,6 @@ pub proof fn retried_in_closed_form(once: Odds, retries: Int) {
   ratios.zero_and_one(once.seconds)
   if retries == 0 {
     ratios.zero_and_one(fail_once)
-    unfold fail_once.power(1) 2
   } else {
     retried_in_closed_form(once, retries - 1)
     ratios.complement_of_product(fail_once, fail_once.power(retries))
@@ -28,7 +27,6 @@ pub proof fn steady_needs_no_retry(seconds: Ratio, retries: Int) {
   claim retried(steady(seconds), retries) == steady(seconds)
 
   if retries > 0 { steady_needs_no_retry(seconds, retries - 1) }
-  ratios.complements(one())
   ratios.zero_and_one(one())
   ratios.zero_and_one(seconds)
 }
@@ -37,8 +35,6 @@ pub proof fn both_in_any_order(a: Odds, b: Odds, c: Odds) {
   claim both(a, b) == both(b, a)
   claim both(both(a, b), c) == both(a, both(b, c))
 
-  ratios.products_commute(a.pass, b.pass)
-  ratios.sums_commute(a.seconds, b.seconds)
   ratios.products_regroup(a.pass, b.pass, c.pass)
   ratios.sums_regroup(a.seconds, b.seconds, c.seconds)
 }
@@ -48,7 +44,6 @@ pub proof fn both_swap(a: Odds, b: Odds, c: Odds) {
 
   both_in_any_order(a, b, c)
   both_in_any_order(a, c, b)
-  both_in_any_order(b, c, a)
 }
 
 pub proof fn together_splits(parts: [Odds], at: Int) {
@@ -63,17 +58,13 @@ pub proof fn together_splits(parts: [Odds], at: Int) {
     rest = parts[..parts.size - 1]
     together_splits(rest, at)
     both_in_any_order(together(rest[..at]), together(rest[at..]), parts[parts.size - 1])
-    prove parts[at..][..parts.size - at - 1] == rest[at..]
-    prove rest[..at] == parts[..at]
   }
 }
 
 pub proof fn together_alone(only: Odds) {
   claim together([only]) == only
 
-  ratios.zero_and_one(only.pass)
   ratios.zero_and_one(only.seconds)
-  unfold together([only]) 2
 }
 
 pub proof fn together_grows(parts: [Odds], next: Odds) {
@@ -84,10 +75,6 @@ pub proof fn together_grows(parts: [Odds], next: Odds) {
 pub proof fn steady_test(test: Test) {
   require not test.has_failed()
   claim of_test(test) == steady(in_seconds(test.seconds))
-
-  if test.history is some(runs) and runs.passes > 0 {
-    ratios.equal_fractions(runs.passes, runs.passes, 1, 1)
-  }
 
   steady_needs_no_retry(in_seconds(test.seconds), test.retries)
 }
@@ -100,7 +87,6 @@ pub proof fn steady_test_adds_its_time(units: Int, test: Test) {
     == steady(ratios.of(units + test.seconds.units, second))
 
   steady_test(test)
-  ratios.zero_and_one(one())
   ratios.add_fractions(units, second, test.seconds.units, second)
   ratios.equal_fractions(
     units * second + test.seconds.units * second,
@@ -133,8 +119,6 @@ pub proof fn together_chance(parts: [Odds]) {
   claim (pass == zero()) == any each_part in parts { each_part.pass == zero() }
   claim (pass == one()) == every each_part in parts { each_part.pass == one() }
 
-  ratios.ordered(one(), one())
-  ratios.ordered(zero(), one())
   if parts.last() is some(last) {
     together_chance(parts[..parts.size - 1])
     ratios.product_of_chances(together(parts[..parts.size - 1]).pass, last.pass)
@@ -148,7 +132,6 @@ pub proof fn order_leaves_the_chance(parts: [Odds]) {
     order_leaves_the_chance(parts[1..])
     together_splits(parts, 1)
     together_alone(first)
-    prove parts[..1] == [first]
   }
 }
 
@@ -159,13 +142,8 @@ pub proof fn test_chance(test: Test) {
   claim (of_test(test).pass == zero()) == test.is_broken()
   claim (of_test(test).pass == one()) == not test.has_failed()
 
-  ratios.ordered(one(), one())
-  ratios.ordered(zero(), one())
   if test.history is some(runs) and runs.passes + runs.fails > 0 {
     total = runs.passes + runs.fails
-    ratios.compare_fractions(0, 1, runs.passes, total)
-    ratios.compare_fractions(runs.passes, total, 1, 1)
-    ratios.equal_fractions(runs.passes, total, 0, 1)
     ratios.equal_fractions(runs.passes, total, 1, 1)
   }
 
@@ -239,12 +217,8 @@ pub proof fn retries_keep_order(a: Odds, b: Odds, retries: Int) {
   fail_b = b.pass.complement()
   retried_in_closed_form(a, retries)
   retried_in_closed_form(b, retries)
-  ratios.complement_of_chance(a.pass)
-  ratios.complement_of_chance(b.pass)
-  ratios.complement_reverses_order(b.pass, a.pass)
   ratios.complement_reverses_order(fail_a.power(retries + 1), fail_b.power(retries + 1))
   ratios.ordered(fail_a, fail_b)
-  ratios.ordered(fail_a.power(retries + 1), fail_b.power(retries + 1))
   if fail_b.below(fail_a) { ratios.powers_keep_order(fail_b, fail_a, retries + 1) }
   if fail_a.below(fail_b) { ratios.powers_keep_order(fail_a, fail_b, retries + 1) }
 }
@@ -258,15 +232,8 @@ pub proof fn one_part_and_the_others(parts: [Odds], at: Int, other: Odds) {
 
   rest = parts[..parts.size - 1]
   last = parts[parts.size - 1]
-  if at == rest.size {
-    prove parts.without(at) == rest and parts.with_item_at(at, other) == rest + [other]
-    together_grows(rest, other)
-  } else {
+  if at < rest.size {
     one_part_and_the_others(rest, at, other)
-    prove parts.without(at) == rest.without(at) + [last]
-    prove parts.with_item_at(at, other) == rest.with_item_at(at, other) + [last]
-    together_grows(rest.without(at), last)
-    together_grows(rest.with_item_at(at, other), last)
     both_swap(together(rest.without(at)), parts[at], last)
     both_swap(together(rest.without(at)), other, last)
   }
@@ -292,20 +259,11 @@ pub proof fn one_part_gains(parts: [Odds], at: Int, other: Odds) {
 
 // What lower bounds on the parts say about the whole.
 
-pub proof fn nothing_bounds_itself() {
-  claim steady(zero()).up_to(steady(zero()))
-
-  ratios.ordered(zero(), zero())
-  ratios.ordered(zero(), one())
-  ratios.ordered(one(), one())
-}
+pub proof fn nothing_bounds_itself() { claim steady(zero()).up_to(steady(zero())) }
 
 pub proof fn bounds_chain(a: Odds, b: Odds, c: Odds) {
   require a.up_to(b), b.up_to(c)
   claim a.up_to(c)
-
-  ratios.chain(a.pass, b.pass, c.pass)
-  ratios.chain(a.seconds, b.seconds, c.seconds)
 }
 
 pub proof fn bounds_combine(a: Odds, most_a: Odds, b: Odds, most_b: Odds) {
@@ -315,13 +273,6 @@ pub proof fn bounds_combine(a: Odds, most_a: Odds, b: Odds, most_b: Odds) {
 
   ratios.bounds_multiply(a.pass, most_a.pass, b.pass, most_b.pass)
   ratios.bounds_add(a.seconds, most_a.seconds, b.seconds, most_b.seconds)
-  ratios.bounds_multiply(a.pass, most_a.pass, b.seconds, most_b.seconds)
-  ratios.bounds_add(
-    a.seconds,
-    most_a.seconds,
-    a.pass.times(b.seconds),
-    most_a.pass.times(most_b.seconds),
-  )
 }
 
 // Each run that's made has its chance of being the one that passes.
@@ -344,7 +295,6 @@ proof fn and_then_regroups(a: Odds, b: Odds, c: Odds) {
   claim and_then(and_then(a, b), c) == and_then(a, and_then(b, c))
 
   ratios.products_regroup(a.pass, b.pass, c.pass)
-  ratios.products_regroup(a.pass, b.pass, c.seconds)
   ratios.distributes(a.pass, b.seconds, b.pass.times(c.seconds))
   ratios.sums_regroup(a.seconds, a.pass.times(b.seconds), a.pass.times(b.pass.times(c.seconds)))
 }
@@ -356,12 +306,9 @@ proof fn in_order_splits(parts: [Odds], at: Int) {
 
   if at == 0 {
     ratios.zero_and_one(in_order(parts).pass)
-    ratios.zero_and_one(in_order(parts).seconds)
   } else {
     in_order_splits(parts[1..], at - 1)
     and_then_regroups(parts[0], in_order(parts[1..at]), in_order(parts[at..]))
-    prove parts[1..][..at - 1] == parts[1..at] and parts[..at][1..] == parts[1..at]
-    prove parts[1..][at - 1..] == parts[at..]
   }
 }
 
@@ -370,10 +317,8 @@ pub proof fn in_order_grows(parts: [Odds], at: Int) {
   claim in_order(parts[..at + 1]) == and_then(in_order(parts[..at]), parts[at])
 
   in_order_splits(parts[..at + 1], at)
-  prove parts[..at + 1][..at] == parts[..at] and parts[..at + 1][at..] == [parts[at]]
   ratios.zero_and_one(parts[at].pass)
   ratios.zero_and_one(parts[at].seconds)
-  unfold in_order([parts[at]]) 2
 }
 
 pub proof fn in_order_around(parts: [Odds], at: Int, other: Odds) {
@@ -383,5 +328,4 @@ pub proof fn in_order_around(parts: [Odds], at: Int, other: Odds) {
 
   changed = parts.with_item_at(at, other)
   in_order_splits(changed, at)
-  prove changed[..at] == parts[..at] and changed[at..][1..] == parts[at + 1..]
 }

@@ -6,25 +6,15 @@ part of ratios
 proof fn terms_of(a: Int, b: Int) {
   require b > 0
   claim of(a, b).top * b == a * of(a, b).bottom
-
-  unfold of(a, b)
 }
 
-proof fn own_terms(x: Ratio) {
-  claim x == of(x.top, x.bottom)
-
-  unfold of(x.top, x.bottom)
-}
+proof fn own_terms(x: Ratio) { claim x == of(x.top, x.bottom) }
 
 pub proof fn equal_fractions(a: Int, b: Int, c: Int, d: Int) {
   require b > 0, d > 0
   claim (of(a, b) == of(c, d)) == (a * d == c * b)
 
-  terms_of(a, b)
-  terms_of(c, d)
   if a * d == c * b { lowest_terms_are_unique(a, b, c, d) }
-  unfold of(a, b)
-  unfold of(c, d)
 }
 
 pub proof fn add_fractions(a: Int, b: Int, c: Int, d: Int) {
@@ -33,10 +23,7 @@ pub proof fn add_fractions(a: Int, b: Int, c: Int, d: Int) {
 
   x = of(a, b)
   y = of(c, d)
-  terms_of(a, b)
-  terms_of(c, d)
   equal_fractions(x.top * y.bottom + y.top * x.bottom, x.bottom * y.bottom, a * d + c * b, b * d)
-  unfold x.plus(y)
 }
 
 pub proof fn multiply_fractions(a: Int, b: Int, c: Int, d: Int) {
@@ -45,10 +32,7 @@ pub proof fn multiply_fractions(a: Int, b: Int, c: Int, d: Int) {
 
   x = of(a, b)
   y = of(c, d)
-  terms_of(a, b)
-  terms_of(c, d)
   equal_fractions(x.top * y.top, x.bottom * y.bottom, a * c, b * d)
-  unfold x.times(y)
 }
 
 pub proof fn complement_fraction(a: Int, b: Int) {
@@ -56,9 +40,7 @@ pub proof fn complement_fraction(a: Int, b: Int) {
   claim of(a, b).complement() == of(b - a, b)
 
   x = of(a, b)
-  terms_of(a, b)
   equal_fractions(x.bottom - x.top, x.bottom, b - a, b)
-  unfold x.complement()
 }
 
 pub proof fn power_of_fraction(a: Int, b: Int, exponent: Int) {
@@ -76,8 +58,6 @@ pub proof fn compare_fractions(a: Int, b: Int, c: Int, d: Int) {
   claim of(a, b).at_most(of(c, d)) == (a * d <= c * b)
 
   terms_of(a, b)
-  terms_of(c, d)
-  unfold of(a, b).at_most(of(c, d))
 }
 
 pub proof fn near_fractions(a: Int, b: Int, c: Int, d: Int) {
@@ -88,47 +68,30 @@ pub proof fn near_fractions(a: Int, b: Int, c: Int, d: Int) {
   claim of(a, b).is_near(of(c, d))
 
   add_fractions(a, b, 1, scale)
-  add_fractions(c, d, 1, scale)
   compare_fractions(a, b, c * scale + d, d * scale)
   compare_fractions(c, d, a * scale + b, b * scale)
 }
 
 // The laws of algebra. Each is proved by writing its numbers as fractions.
 
-pub proof fn sums_commute(x: Ratio, y: Ratio) {
-  claim x.plus(y) == y.plus(x)
+pub proof fn sums_commute(x: Ratio, y: Ratio) { claim x.plus(y) == y.plus(x) }
 
-  unfold x.plus(y)
-  unfold y.plus(x)
-}
-
-pub proof fn products_commute(x: Ratio, y: Ratio) {
-  claim x.times(y) == y.times(x)
-
-  unfold x.times(y)
-  unfold y.times(x)
-}
+pub proof fn products_commute(x: Ratio, y: Ratio) { claim x.times(y) == y.times(x) }
 
 pub proof fn sums_regroup(x: Ratio, y: Ratio, z: Ratio) {
   claim x.plus(y).plus(z) == x.plus(y.plus(z))
 
   own_terms(x)
-  own_terms(z)
   add_fractions(x.top * y.bottom + y.top * x.bottom, x.bottom * y.bottom, z.top, z.bottom)
   add_fractions(x.top, x.bottom, y.top * z.bottom + z.top * y.bottom, y.bottom * z.bottom)
-  unfold x.plus(y)
-  unfold y.plus(z)
 }
 
 pub proof fn products_regroup(x: Ratio, y: Ratio, z: Ratio) {
   claim x.times(y).times(z) == x.times(y.times(z))
 
   own_terms(x)
-  own_terms(z)
   multiply_fractions(x.top * y.top, x.bottom * y.bottom, z.top, z.bottom)
   multiply_fractions(x.top, x.bottom, y.top * z.top, y.bottom * z.bottom)
-  unfold x.times(y)
-  unfold y.times(z)
 }
 
 pub proof fn factors_swap(x: Ratio, y: Ratio, z: Ratio) {
@@ -136,7 +99,6 @@ pub proof fn factors_swap(x: Ratio, y: Ratio, z: Ratio) {
 
   products_regroup(x, y, z)
   products_regroup(y, x, z)
-  products_commute(x, y)
 }
 
 pub proof fn distributes(x: Ratio, y: Ratio, z: Ratio) {
@@ -153,9 +115,6 @@ pub proof fn distributes(x: Ratio, y: Ratio, z: Ratio) {
     x.top * y.top * (x.bottom * z.bottom) + x.top * z.top * (x.bottom * y.bottom),
     x.bottom * y.bottom * (x.bottom * z.bottom),
   )
-  unfold y.plus(z)
-  unfold x.times(y)
-  unfold x.times(z)
 }
 
 pub proof fn zero_and_one(x: Ratio) {
@@ -168,9 +127,6 @@ pub proof fn zero_and_one(x: Ratio) {
   multiply_fractions(x.top, x.bottom, 1, 1)
   multiply_fractions(x.top, x.bottom, 0, 1)
   equal_fractions(0, x.bottom, 0, 1)
-  sums_commute(x, zero())
-  products_commute(x, zero())
-  products_commute(x, one())
 }
 
 pub proof fn complements(x: Ratio) {
@@ -179,11 +135,8 @@ pub proof fn complements(x: Ratio) {
 
   own_terms(x)
   complement_fraction(x.top, x.bottom)
-  complement_fraction(x.bottom - x.top, x.bottom)
   add_fractions(x.top, x.bottom, x.bottom - x.top, x.bottom)
   equal_fractions(x.top * x.bottom + (x.bottom - x.top) * x.bottom, x.bottom * x.bottom, 1, 1)
-  complement_fraction(0, 1)
-  complement_fraction(1, 1)
 }
 
 // 1 - xy is (1 - x) + x(1 - y).
@@ -200,19 +153,13 @@ pub proof fn complement_of_product(x: Ratio, y: Ratio) {
     (x.bottom - x.top) * (x.bottom * y.bottom) + x.top * (y.bottom - y.top) * x.bottom,
     x.bottom * (x.bottom * y.bottom),
   )
-  unfold x.times(y)
-  unfold x.complement()
-  unfold y.complement()
 }
 
 pub proof fn sum_of_powers_grows(x: Ratio, last: Int) {
   require last >= 0
   claim x.sum_of_powers(last + 1) == x.sum_of_powers(last).plus(x.power(last + 1))
 
-  if last == 0 {
-    unfold x.sum_of_powers(1) 2
-    unfold x.power(1) 2
-  } else {
+  if last > 0 {
     sum_of_powers_grows(x, last - 1)
     distributes(x, x.sum_of_powers(last - 1), x.power(last))
     sums_regroup(one(), x.times(x.sum_of_powers(last - 1)), x.power(last + 1))
@@ -226,29 +173,17 @@ pub proof fn ordered(x: Ratio, y: Ratio) {
   claim (x.at_most(y) and y.at_most(x)) == (x == y)
   claim zero().below(one())
 
-  own_terms(x)
-  own_terms(y)
   equal_fractions(x.top, x.bottom, y.top, y.bottom)
-  compare_fractions(1, 1, 0, 1)
-  unfold x.at_most(y)
-  unfold y.at_most(x)
 }
 
 pub proof fn chain(x: Ratio, y: Ratio, z: Ratio) {
   claim if x.at_most(y) and y.at_most(z) { x.at_most(z) }
-
-  unfold x.at_most(y)
-  unfold y.at_most(z)
-  unfold x.at_most(z)
 }
 
 pub proof fn complement_reverses_order(x: Ratio, y: Ratio) {
   claim x.at_most(y) == y.complement().at_most(x.complement())
 
   compare_fractions(y.bottom - y.top, y.bottom, x.bottom - x.top, x.bottom)
-  unfold x.at_most(y)
-  unfold x.complement()
-  unfold y.complement()
 }
 
 proof fn adding_keeps_order(x: Ratio, y: Ratio, term: Ratio) {
@@ -261,10 +196,6 @@ proof fn adding_keeps_order(x: Ratio, y: Ratio, term: Ratio) {
     term.top * y.bottom + y.top * term.bottom,
     term.bottom * y.bottom,
   )
-  prove x.top * y.bottom <= y.top * x.bottom by { unfold x.at_most(y) }
-  mul_monotonic(x.top * y.bottom, y.top * x.bottom, term.bottom * term.bottom)
-  unfold term.plus(x)
-  unfold term.plus(y)
 }
 
 pub proof fn multiplying_keeps_order(x: Ratio, y: Ratio, factor: Ratio) {
@@ -280,13 +211,6 @@ pub proof fn multiplying_keeps_order(x: Ratio, y: Ratio, factor: Ratio) {
     factor.top * y.top,
     factor.bottom * y.bottom,
   )
-  if factor.top > 0 {
-    scaling_keeps_order(x.top * y.bottom, y.top * x.bottom, factor.top * factor.bottom)
-  }
-
-  unfold x.at_most(y)
-  unfold factor.times(x)
-  unfold factor.times(y)
 }
 
 pub proof fn bounds_add(x: Ratio, most_x: Ratio, y: Ratio, most_y: Ratio) {
@@ -298,9 +222,6 @@ pub proof fn bounds_add(x: Ratio, most_x: Ratio, y: Ratio, most_y: Ratio) {
   chain(zero(), x, x.plus(y))
   adding_keeps_order(y, most_y, x)
   adding_keeps_order(x, most_x, most_y)
-  sums_commute(x, most_y)
-  sums_commute(most_x, most_y)
-  chain(x.plus(y), x.plus(most_y), most_x.plus(most_y))
 }
 
 pub proof fn bounds_multiply(x: Ratio, most_x: Ratio, y: Ratio, most_y: Ratio) {
@@ -312,9 +233,6 @@ pub proof fn bounds_multiply(x: Ratio, most_x: Ratio, y: Ratio, most_y: Ratio) {
   multiplying_keeps_order(y, most_y, x)
   chain(zero(), y, most_y)
   multiplying_keeps_order(x, most_x, most_y)
-  products_commute(x, most_y)
-  products_commute(most_x, most_y)
-  chain(x.times(y), x.times(most_y), most_x.times(most_y))
 }
 
 pub proof fn complement_of_chance(x: Ratio) {
@@ -324,7 +242,6 @@ pub proof fn complement_of_chance(x: Ratio) {
 
   complements(x)
   complement_reverses_order(zero(), x)
-  complement_reverses_order(x, one())
 }
 
 pub proof fn product_of_chances(x: Ratio, y: Ratio) {
@@ -333,14 +250,10 @@ pub proof fn product_of_chances(x: Ratio, y: Ratio) {
   claim (x.times(y) == zero()) == (x == zero() or y == zero())
   claim (x.times(y) == one()) == (x == one() and y == one())
 
-  bounds_multiply(x, one(), y, one())
-  zero_and_one(one())
   zero_and_one(x)
   zero_and_one(y)
   multiplying_keeps_order(y, zero(), x)
   multiplying_keeps_order(y, one(), x)
-  ordered(zero(), zero())
-  ordered(y, zero())
   ordered(x, one())
 }
 
@@ -352,7 +265,6 @@ pub proof fn power_of_chance(x: Ratio, exponent: Int) {
 
   if exponent == 1 {
     zero_and_one(x)
-    unfold x.power(1) 2
   } else {
     power_of_chance(x, exponent - 1)
     product_of_chances(x, x.power(exponent - 1))
@@ -366,15 +278,11 @@ pub proof fn powers_keep_order(x: Ratio, y: Ratio, exponent: Int) {
   if exponent == 1 {
     zero_and_one(x)
     zero_and_one(y)
-    unfold x.power(1) 2
-    unfold y.power(1) 2
   } else {
     low = x.power(exponent - 1)
     high = y.power(exponent - 1)
     powers_keep_order(x, y, exponent - 1)
     power_of_chance(x, exponent - 1)
-    ordered(x, y)
-    ordered(low, low)
     bounds_multiply(x, y, low, low)
     multiplying_keeps_order(high, low, y)
     chain(y.times(high), x.times(low), y.times(low))

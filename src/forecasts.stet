@@ -79,27 +79,39 @@ pub fn test_gain(test: Test) -> Fraction {
     odds.retried_in_closed_form(odds.of_run(test), test.retries + 1)
   }
 
-  once = pass_in_one_run(test)
-  pass_with_retries(once, test.retries + 1).div(pass_with_retries(once, test.retries))
+  fail_once = pass_in_one_run(test).complement()
+  gain_of_one_more(fail_once, fail_once.pow(Int(test.retries) + 1))
+}
+
+// `fail_all` is the chance that all of the runs so far fail.
+fn gain_of_one_more(fail_once: Fraction, fail_all: Fraction) -> Fraction {
+  claim fail_all.value().complement().times(result.value())
+    == fail_once.value().times(fail_all.value()).complement()
+
+  fail_once.mul(fail_all).complement().div(fail_all.complement())
 }
 
 // Returns a flaky test's gain from one more retry, and what that adds to its expected time.
 pub fn test_change(test: Test) -> Outlook {
   claim merits.is_change_of(test, result.value()) by {
     once = odds.of_run(test)
-    fail_once = once.pass.complement()
+    flake = once.pass.complement()
     odds.retried_in_closed_form(once, test.retries)
     odds.retried_in_closed_form(once, test.retries + 1)
-    ratios.sum_of_powers_grows(fail_once, test.retries)
+    ratios.sum_of_powers_grows(flake, test.retries)
     ratios.distributes(
       once.seconds,
-      fail_once.sum_of_powers(test.retries),
-      fail_once.power(test.retries + 1),
+      flake.sum_of_powers(test.retries),
+      flake.power(test.retries + 1),
     )
   }
 
-  chance_of_need = pass_in_one_run(test).complement().pow(Int(test.retries) + 1)
-  Outlook { pass: test_gain(test), seconds: builds.exact_seconds(test.seconds).mul(chance_of_need) }
+  fail_once = pass_in_one_run(test).complement()
+  fail_all = fail_once.pow(Int(test.retries) + 1)
+  Outlook {
+    pass: gain_of_one_more(fail_once, fail_all),
+    seconds: builds.exact_seconds(test.seconds).mul(fail_all),
+  }
 }
 
 // Most tests have never failed, so they just add their time, which needs no fractions. So does a

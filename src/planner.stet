@@ -49,6 +49,12 @@ pub fn stopped_by(plan: Plan, retry: Retry) -> Obstacle {
     not merits.is_within_budget(merits.with_retry(plan.build, retry))
   }
 
+  // A test is said to have no history just when it has never run.
+  claim if retry.is_in(plan.build) and retry.test is some(at) {
+    history = plan.build.stages[retry.stage].tests[at].history
+    (result == :no_history) == not (history is some(runs) and runs.passes + runs.fails > 0)
+  }
+
   proof if merits.is_allowed(plan.build, retry) { merits.when_a_retry_helps(plan.build, retry) }
   if retries.obstacle(plan.build, retry) is some(obstacle) { return obstacle }
   if plan.forecast.pass.is_zero() { :broken_build } else { :budget }

@@ -12,6 +12,8 @@ SPEC.md is a short brief. These are the readings that were chosen, and the owner
   first run, and the report says so. The budget is held against that figure too.
 - **What if today's retries already break a limit?** It's reported, and no retry is taken away. A
   build that's over its budget only gets a retry that brings it within the budget.
+- **Should a count of retries have a cap?** The spec gives none, so any that fits 32 bits is taken.
+  But figures are exact, so the command doesn't finish on a count in the billions.
 
 ## Rules that must always hold
 1. No proposed retry puts a test's chance of missing the bug above my limit, whether it retries

@@ -73,21 +73,40 @@ retry often wins the first step, and uses up a miss limit that its tests would h
 So try your build with and without `max_stage_retries`.
 
 Exact numbers grow with the flaky tests and their retries. 10,000 tests with 500 flaky ones take
-about a second, and 30,000 with 3,000 take about 40.
+about a second, and 30,000 with 3,000 take about 40. Nothing caps a count of retries, so one in the
+billions won't finish. Nor will such a maximum, if neither the miss limit nor the budget stops the
+plan first.
 
 ## What's proved, and what's tested
-Proved, for every build and after every proposed retry:
+The proofs are about the plan that's made from a build, and hold for every build. They measure it
+against two definitions that are never run: [src/odds.stet](src/odds.stet) gives a build's chance
+and time, run by run, and [src/merits.stet](src/merits.stet) says which retries a plan may take.
+
+Proved:
+- The chance of passing, the chance of a false failure and the expected time are exactly what the
+  assumptions above give, today and as planned. The two chances total one.
 - A test that the plan lets run more often, by its own retries or its stage's, keeps the miss limit
   by the formula above.
-- The forecast of the expected time is within the budget. That the forecast is right is only tested.
-- The exact chances of passing and of failing total one.
+- After each proposed retry, the expected time is within the budget.
+- Each retry lowers the chance of a false failure, and no other that keeps the limits and its
+  maximum would have lowered it more. The plan only stops when no such retry is left. So the quick
+  bound on the time, which saves work near the budget, never drops a retry that fits.
+- A retry is said to be stopped by the budget just when it would help, and keeps its maximum and the
+  miss limit. It then really is over the budget.
 - A test only gets retries of its own if it has both passed and failed, so an unknown one gets none.
-  Nothing is raised above its maximum, and the plan changes nothing else.
+  A test is said to be stopped by "no history" just when it has never run.
+- Nothing is raised above its maximum, and the plan changes nothing but the retries in its steps.
+- The chance and the time that are kept for each step are within 10^-18 of the exact ones.
+
+The proofs start after the input is read, and stop before the report is written. They don't say
+that the planner finishes, or that it never panics. Most indexes and counts, and that no divisor is
+zero and no chance is above one, are checked at run time, where a slip would stop the command.
 
 Only tested:
-- The chance of a false failure and the expected time, against a model that plays out every run,
-  and against Python's fractions on 10,000 tests.
-- That each retry is the one that helps most, and that the plan stops only when none is left,
-  against a model that tries every retry.
-- Reading the input, and what the reports print. That includes calling a test unknown, and the
-  rounded chances still totaling 100%.
+- That the definition of the odds is the right one. The figures are compared with a model that plays
+  out every run, and with Python's fractions on 10,000 tests.
+- Which retry wins a tie. Whole plans are compared with a model that tries every retry at every
+  step, on small builds at the edge of their budgets, and on 10,000 tests.
+- The other reasons under "Stopped by".
+- Reading the input, the exit code, and what the reports print. That includes calling a test
+  unknown, writing fractions in lowest terms, and the rounded chances still totaling 100%.

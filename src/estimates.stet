@@ -167,12 +167,6 @@ fn retried(attempt: Attempt, count: Retries, exact: ProofOnly<Odds>) -> Outlook 
     odds.retried_in_closed_form(exact, count)
     odds.chance_by_runs(exact, count)
     ratios.bounds_multiply(
-      attempt.outlook.pass.value(),
-      exact.pass,
-      made.value(),
-      failure.sum_of_powers(count),
-    )
-    ratios.bounds_multiply(
       attempt.outlook.seconds.value(),
       exact.seconds,
       made.value(),
@@ -201,6 +195,7 @@ fn before_each(stages: [Outlook], exact: ProofOnly<List<Odds>>) -> List<Outlook>
   proof odds.nothing_bounds_itself()
   var found = List<Outlook>(), so_far = forecasts.nothing()
   for at, stage in stages {
+    // `so_far` is a bound on the stages before this one.
     invariant found.size == at and so_far.value().up_to(odds.in_order(exact[..at]))
 
     found.push(so_far)
@@ -234,7 +229,6 @@ fn after_each(stages: [Outlook], exact: ProofOnly<List<Odds>>) -> List<Outlook> 
       odds.in_order(exact[at + 1..]),
     )
     so_far = rounded_down(next)
-    proof odds.bounds_chain(so_far.value(), next.value(), odds.in_order(exact[at..]))
   }
 
   found

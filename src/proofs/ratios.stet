@@ -241,7 +241,6 @@ pub proof fn complement_of_chance(x: Ratio) {
   claim (x.complement() == zero()) == (x == one()) and (x.complement() == one()) == (x == zero())
 
   complements(x)
-  complement_reverses_order(zero(), x)
 }
 
 pub proof fn product_of_chances(x: Ratio, y: Ratio) {

@@ -30,6 +30,18 @@ test "a limit that's already broken is reported, and exits with 1" with scenario
   })
 }
 
+test "a warning doesn't round the limit that was broken" with scenarios {
+  with_tool(() => {
+    // Today, login misses the bug exactly 19% of the time, and the build takes 673.78 seconds.
+    expect run_command("", input: shop.replace("0.3", "0.1899999")).stdout
+      .contains("1 test would miss the bug more than 18.99999% of the time.\n")
+    expect run_command("", input: shop.replace("0.3", "0.0000001")).stdout
+      .contains("6 tests would miss the bug more than 0.00001% of the time.\n")
+    expect run_command("", input: shop.replace("720", "673.7799")).stdout
+      .contains("the expected time is more than 673.7799 s.\n")
+  })
+}
+
 test "a test that never passed is called broken" with scenarios {
   with_tool(() => {
     report = run_command("", input: shop.replace("480", "0")).stdout

@@ -1,5 +1,6 @@
 import random
-import ./builds { History }
+import ./builds { History, Rate, Seconds }
+import ./fraction { Fraction }
 import ./samples
 
 test "a test is called unknown just when it has never run, and keeps its retries" (seed: u64) {
@@ -43,4 +44,37 @@ fn millionths(percent: Str) -> Int {
     "100%" | ">99.9999%" => 1_000_000
     else => percent.replace(".", "").trim_suffix("%").to_int() else panic("it's a percentage")
   }
+}
+
+test "each limit that the plan breaks is quoted exactly, and no other is" (seed: u64) {
+  var rng = random.new(seed)
+  var build = samples.varied_build(edit rng, most_stages: 3, most_tests: 4)
+  build.limits.miss_limit = Rate.units(below_any_size(edit rng, most_digits: 16))
+  build.limits.budget_seconds = Seconds.units(below_any_size(edit rng, most_digits: 14))
+  plan = planner.plan(build)
+  report = render(plan)
+
+  limit = builds.exact_rate(build.limits.miss_limit).mul(Fraction(100, 1))
+  expect quoted(report, "would miss the bug more than ", "% of the time.")
+    == if safety.tests_over_miss_limit(plan.build) > 0 { limit.exact_text() } else { "none" }
+
+  budget = builds.exact_seconds(build.limits.budget_seconds)
+  expect quoted(report, "the expected time is more than ", " s.")
+    == if plan.forecast.seconds.compare(budget) > 0 { budget.exact_text() } else { "none" }
+}
+
+// Short numbers are as likely as long ones, and they often end in zeros.
+fn below_any_size(edit rng: random.Rng, most_digits: Size) -> Int {
+  digits = rng.below(most_digits + 1)
+  zeros = rng.below(digits + 1)
+  rng.below(Int(10).pow(digits - zeros)) * Int(10).pow(zeros)
+}
+
+// Reads the decimal between the two phrases, and returns it as a fraction in lowest terms.
+fn quoted(report: Str, before: Str, after: Str) -> Text {
+  (_, some(rest)) = report.cut_text(before) else return "none"
+  (number, _) = rest.cut_text(after)
+  (_, places) = number.cut('.')
+  digits = number.replace(".", "").to_int() else return "not a number: {number}"
+  Fraction(digits, Int(10).pow((places else "").size)).exact_text()
 }

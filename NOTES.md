@@ -39,6 +39,6 @@ SPEC.md is a short brief. These are the readings that were chosen, and the owner
 - An unknown or repeated field is refused, and so is a rate with more than 16 decimal places or a
   time with more than 9. A count has to fit 32 bits.
 - Rounding is to the nearest, with ties to the even digit. In the text report, only an impossible
-  event is 0% and only a certain one is 100%.
+  event is 0% and only a certain one is 100%. A limit that a warning quotes is never rounded.
 - In JSON, `exact` is in lowest terms and `rounded` has up to 12 places. Steps only have rounded
   figures. An unknown test's `flake_rate` is null, and so is the `test` of a step for a whole stage.

@@ -1,5 +1,6 @@
 // Rounds exact fractions for people to read. Nothing is decided on what this returns.
 import big { Nat }
+import ./builds { Rate, Seconds }
 import ./fraction { Fraction }
 
 // Returns the nearest whole number to `value` times `scale`. A tie goes to the even one, which is
@@ -61,3 +62,20 @@ pub fn percent(chance: Fraction) -> Text {
 }
 
 pub fn seconds(time: Fraction) -> Text { "{decimal(time, 3)} s" }
+
+// A limit is written like the figures above, but with any further places that it has. A figure can
+// be over a limit without being over what that rounds to.
+pub fn unrounded_percent(limit: Rate) -> Text {
+  "{in_full(builds.exact_rate(limit).mul(Fraction(100, 1)), least_places: 4)}%"
+}
+
+pub fn unrounded_seconds(limit: Seconds) -> Text {
+  "{in_full(builds.exact_seconds(limit), least_places: 3)} s"
+}
+
+// No Decimal has more than 18 places.
+fn in_full(value: Fraction, least_places: Size) -> Text {
+  digits = decimal(value, 18).without_trailing_zeros()
+  (whole, places) = digits.cut('.')
+  "{whole}.{(places else "").pad_end(least_places, '0')}"
+}

@@ -13,6 +13,13 @@ test "a rare event isn't shown as impossible" {
   expect percent(fraction.one()) == "100%"
 }
 
+test "a limit keeps every place that it has" {
+  expect unrounded_percent(0) == "0.0000%" and unrounded_percent(1) == "100.0000%"
+  expect unrounded_percent(0.9999999999999999) == "99.99999999999999%"
+  expect unrounded_seconds(600) == "600.000 s"
+  expect unrounded_seconds(0.000000001) == "0.000000001 s"
+}
+
 // Every other count of two-millionths is a tie.
 type TwoMillionths = Int where 2 <= it <= 1_999_998
 

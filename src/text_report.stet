@@ -48,12 +48,12 @@ fn warnings(build: Build, forecast: Forecast) -> Text {
 
   over = safety.tests_over_miss_limit(build)
   if over > 0 {
-    limit = rounding.percent(builds.exact_rate(build.limits.miss_limit))
+    limit = rounding.unrounded_percent(build.limits.miss_limit)
     text.add("Over the limit: {tests(over)} would miss the bug more than {limit} of the time.\n")
   }
 
   if not safety.keeps_budget(build.limits, forecast.seconds) {
-    budget = rounding.seconds(builds.exact_seconds(build.limits.budget_seconds))
+    budget = rounding.unrounded_seconds(build.limits.budget_seconds)
     text.add("Over the budget: the expected time is more than {budget}.\n")
   }
 

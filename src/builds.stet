@@ -12,6 +12,10 @@ pub type Name = Text where not it.is_blank(), "can't be blank"
 pub const rate_units = 10_000_000_000_000_000
 pub const second_units = 1_000_000_000
 
+// The code and its claims both read the input by these, so no other claim would notice a wrong one.
+claim Rate(1).units == rate_units
+claim Seconds(1).units == second_units
+
 // How many more times something may run after it first fails.
 pub type Retries = u32
 

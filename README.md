@@ -40,7 +40,7 @@ browser                           0                        miss limit
 more builds on to the slow stage, which the budget can't pay for.
 
 It exits with 0, or with 1 if today's retries break a limit and the plan still does, 2 for bad
-input, and 3 if the output was lost.
+input, and 3 if the output was lost. A closed pipe, as with `| head`, ends it quietly with 141.
 
 ## The input
 One JSON object with `limits` and `stages`, as in [examples/shop.json](examples/shop.json).
@@ -72,10 +72,19 @@ Each step is the best single one, which needn't lead to the best plan. In partic
 retry often wins the first step, and uses up a miss limit that its tests would have spent better.
 So try your build with and without `max_stage_retries`.
 
-Exact numbers grow with the flaky tests and their retries. 10,000 tests with 500 flaky ones take
-about a second, and 30,000 with 3,000 take about 40. Nothing caps a count of retries, so one in the
-billions won't finish. Nor will such a maximum, if neither the miss limit nor the budget stops the
-plan first.
+Exact numbers grow with the flaky tests and their retries, so twice as many of either takes four
+or five times as long. These builds have ten stages, and a budget that stops nothing:
+
+| Tests | Flaky | Retries planned for each flaky test | Time to plan |
+|-|-|-|-|
+| 10,000 | 500 | 2 | about a second |
+| 10,000 | 500 | 34 | 4 minutes |
+| 30,000 | 3,000 | 2 | 1 minute |
+| 30,000 | 3,000 | 3, and 1 for each stage | 4 minutes |
+
+A retry is added however little it helps, so keep `max_test_retries` small. Nothing caps a count of
+retries, so one in the billions won't finish. Nor will such a maximum, if neither the miss limit nor
+the budget stops the plan first.
 
 ## What's proved, and what's tested
 The proofs are about the plan that's made from a build, and hold for every build. They measure it
@@ -87,7 +96,8 @@ Proved:
   assumptions above give, today and as planned. The two chances total one.
 - A test that the plan lets run more often, by its own retries or its stage's, keeps the miss limit
   by the formula above.
-- After each proposed retry, the expected time is within the budget.
+- After each proposed retry, the expected time is within the budget, if unknown tests pass first
+  time.
 - Each retry lowers the chance of a false failure, and no other that keeps the limits and its
   maximum would have lowered it more. The plan only stops when no such retry is left. So the quick
   bound on the time, which saves work near the budget, never drops a retry that fits.
@@ -109,4 +119,5 @@ Only tested:
   step, on small builds at the edge of their budgets, and on 10,000 tests.
 - The other reasons under "Stopped by".
 - Reading the input, the exit code, and what the reports print. That includes calling a test
-  unknown, writing fractions in lowest terms, and the rounded chances still totaling 100%.
+  unknown, quoting a broken limit exactly, writing fractions in lowest terms, and the rounded
+  chances still totaling 100%.

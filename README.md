@@ -40,7 +40,8 @@ browser                           0                        miss limit
 more builds on to the slow stage, which the budget can't pay for.
 
 It exits with 0, or with 1 if today's retries break a limit and the plan still does, 2 for bad
-input, and 3 if the output was lost. A closed pipe, as with `| head`, ends it quietly with 141.
+input, and 3 if the output was lost. If a test has run and never passed, it prints the report and
+exits with 4, in place of 0 or 1. A closed pipe, as with `| head`, ends it quietly with 141.
 
 ## The input
 One JSON object with `limits` and `stages`, as in [examples/shop.json](examples/shop.json).

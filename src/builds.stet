@@ -92,6 +92,7 @@ pub fn Build.count_tests(self, counts: fn(Stage, Test) -> Bool) -> Int {
 }
 
 pub fn Build.unknown_tests(self) -> Int { @count_tests((_, test) => test.is_unknown()) }
+pub fn Build.broken_tests(self) -> Int { @count_tests((_, test) => test.is_broken()) }
 
 // Says what's wrong with a build's description, in words for its author.
 pub data Invalid { message: Text }

@@ -19,6 +19,7 @@ Options is cli.Cli { file as "FILE" }
 const over_a_limit: u8 = 1
 const bad_input: u8 = 2
 const output_lost: u8 = 3
+const broken_test: u8 = 4
 
 fn report_error(exit_code: u8, message: Str) -> u8 {
   io.report(exit_code, "retry-planner: {system.unquoted_line(message)}")
@@ -37,5 +38,6 @@ fn main() -> u8 {
     return report_error(output_lost, "the output is incomplete: {e}")
   }
 
+  if build.broken_tests() > 0 { return broken_test }
   if safety.keeps_both_limits(plan.build, plan.forecast.seconds) { 0 } else { over_a_limit }
 }

@@ -50,6 +50,42 @@ test "a test that never passed is called broken" with scenarios {
   })
 }
 
+test "a broken test exits with 4 after either report, even over a limit" with scenarios {
+  input = `
+    {"limits": {"bug_rate": 0.9, "miss_limit": 0.3, "budget_seconds": 2, "max_test_retries": 3},
+     "stages": [{"name": "unit", "tests": [
+       {"name": "old", "seconds": 2, "history": {"passes": 90, "fails": 10}},
+       {"name": "new", "seconds": 1, "history": {"passes": 0, "fails": 1}}]}]}
+    `
+  stdout = """
+                             Today  Planned
+    Healthy build fails       100%     100%
+    Healthy build passes        0%       0%
+    Expected machine time  3.000 s  3.000 s
+
+    Broken: 1 test never passed, so no retry can help.
+    Over the budget: the expected time is more than 2.000 s.
+
+    No retry can be added.
+
+    Stage and test  Flake rate  Retries  Misses bug  Stopped by
+    unit                              0              never passes
+      old             10.0000%        0    10.0000%  broken build
+      new                 100%        0    10.0000%  never passes
+
+    """
+  with_tool(() => {
+    expect run_command("", input: input) == CommandResult { exit_code: 4, stdout }
+
+    within_limits = run_command("--json", input: shop.replace("480", "0"))
+    expect within_limits.exit_code == 4
+    expect not json.parse(within_limits.stdout).at("is_over_budget").bool()
+
+    // A test that has never run isn't broken.
+    expect run_command("", input: shop.replace("500", "0")).exit_code == 0
+  })
+}
+
 test "a whole stage is retried when its tests may not be" with scenarios {
   with_tool(() => {
     input = shop.replace(`"max_test_retries": 3`, `"max_test_retries": 0`).replace("720", "900")

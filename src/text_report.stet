@@ -41,7 +41,7 @@ fn warnings(build: Build, forecast: Forecast) -> Text {
     text.add("Unknown: {tests(unknown)} with no history, counted above as passing first time.\n")
   }
 
-  broken = build.count_tests((_, test) => test.is_broken())
+  broken = build.broken_tests()
   if broken > 0 {
     text.add("Broken: {tests(broken)} never passed, so no retry can help.\n")
   }

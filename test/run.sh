@@ -11,4 +11,9 @@ if [ -w /dev/full ]; then
   "$PROGRAM" < "$examples/shop.json" > /dev/full 2> message || code=$?
   [ "$code" = 3 ]
   grep -q 'the output is incomplete' message
+
+  # Lost output outranks a broken test.
+  code=0
+  sed s/480/0/ "$examples/shop.json" | "$PROGRAM" > /dev/full 2> message || code=$?
+  [ "$code" = 3 ]
 fi

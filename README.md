@@ -60,6 +60,8 @@ One JSON object with `limits` and `stages`, as in [examples/shop.json](examples/
 | either | `retries` | How many it has today | 0 |
 | | `max_retries` | Its own maximum, so 0 forbids adding any | from `limits` |
 
+A count of retries, or a maximum, can be at most 100.
+
 ## What it assumes
 - A test's flake rate is the share of its runs that failed, and every run is independent.
 - Stages run in order, and the first to fail ends the build. An attempt at a stage runs all of its
@@ -83,9 +85,7 @@ or five times as long. These builds have ten stages, and a budget that stops not
 | 30,000 | 3,000 | 2 | 1 minute |
 | 30,000 | 3,000 | 3, and 1 for each stage | 4 minutes |
 
-A retry is added however little it helps, so keep `max_test_retries` small. Nothing caps a count of
-retries, so one in the billions won't finish. Nor will such a maximum, if neither the miss limit nor
-the budget stops the plan first.
+A retry is added however little it helps, so keep `max_test_retries` small.
 
 ## What's proved, and what's tested
 The proofs are about the plan that's made from a build, and hold for every build. They measure it

@@ -16,8 +16,10 @@ pub const second_units = 1_000_000_000
 claim Rate(1).units == rate_units
 claim Seconds(1).units == second_units
 
-// How many more times something may run after it first fails.
-pub type Retries = u32
+// How many more times something may run after it first fails. The cap catches a mistyped count,
+// which would never finish.
+pub const most_retries = 100
+pub type Retries = Int where 0 <= it <= most_retries
 
 // How a test's single runs ended, on code that was healthy.
 pub data History { passes: u32, fails: u32 }
@@ -98,7 +100,7 @@ pub fn Build.broken_tests(self) -> Int { @count_tests((_, test) => test.is_broke
 pub data Invalid { message: Text }
 
 pub fn read(source: [u8]) -> Build {
-  build = json.decode_strict<Build>(source) catch e { fail Invalid { message: "{e}" } }
+  build = json.decode_strict<Build>(source) catch e { fail Invalid { message: explain(e) } }
   if first_repeat(build.stages.map(stage => stage.name)) is some(name) {
     fail Invalid { message: "two stages are named {json.quote(name)}" }
   }
@@ -112,6 +114,14 @@ pub fn read(source: [u8]) -> Build {
   }
 
   build
+}
+
+// The reader leaves out the range when a count isn't an Int at all, as with 1e9 or twenty digits.
+fn explain(mistake: json.Error) -> Text {
+  range = "must be 0 to {most_retries}"
+  message = "{mistake}"
+  is_count = mistake.cause == :invalid and mistake.path.ends_with("retries")
+  if is_count and not message.ends_with(range) { "{message}, and {range}" } else { message }
 }
 
 fn first_repeat(names: [Name]) -> Name? {

@@ -32,7 +32,7 @@ test "a mistake is reported with its place" {
   expect problem(with_tests(`{"name": "a", "seconds": 1, "retry": 1}`))
     == `"stages[0].tests[0]": line 2: the name at column 67 isn't allowed here`
   expect problem(with_tests(`{"name": "a", "seconds": 1, "retries": -1}`))
-    == `"stages[0].tests[0].retries": must be 0 to 4294967295`
+    == `"stages[0].tests[0].retries": must be 0 to 100`
   expect problem(with_tests(`{"name": "a", "seconds": 1, "history": {"fails": 1}}`))
     == `"stages[0].tests[0].history.passes": is needed`
   expect problem(with_tests(`{"name": "a", "seconds": 0.30000000000000004}`))
@@ -40,6 +40,36 @@ test "a mistake is reported with its place" {
   expect problem(with_tests("").replace("0.9", "1.1")) == `"limits.bug_rate": must be from 0 to 1`
   expect problem("") == "must be JSON, but is empty"
   expect problem(with_tests(",")) == "must be JSON, but has a syntax error at line 2, column 39"
+}
+
+test "each count of retries is capped at 100, and the message names its field and the cap" {
+  source = `
+    {"limits": {"bug_rate": 1, "miss_limit": 1, "budget_seconds": 1,
+                "max_test_retries": 71, "max_stage_retries": 72},
+     "stages": [{"name": "unit", "retries": 73, "max_retries": 74,
+                 "tests": [{"name": "a", "seconds": 1, "retries": 75, "max_retries": 76}]}]}
+    `
+  (count, path) = each(
+    ("71", "limits.max_test_retries"),
+    ("72", "limits.max_stage_retries"),
+    ("73", "stages[0].retries"),
+    ("74", "stages[0].max_retries"),
+    ("75", "stages[0].tests[0].retries"),
+    ("76", "stages[0].tests[0].max_retries"),
+  )
+  expect problem(source.replace(count, "100")) == "none"
+  expect problem(source.replace(count, each("101", "5000000000"))) == "\"{path}\": must be 0 to 100"
+  expect problem(source.replace(count, "9".repeat(20)))
+    == "\"{path}\": is out of range, and must be 0 to 100"
+  expect problem(source.replace(count, "1e9"))
+    == "\"{path}\": can't have an exponent, and must be 0 to 100"
+}
+
+test "counts of passes and fails may be any that fit 32 bits" {
+  entry = `{"name": "a", "seconds": 1, "history": {"passes": 4294967295, "fails": 4294967295}}`
+  expect problem(with_tests(entry)) == "none"
+  expect problem(with_tests(entry.replace("95}", "96}")))
+    == `"stages[0].tests[0].history.fails": must be 0 to 4294967295`
 }
 
 test "names can't repeat, except for tests in different stages" {

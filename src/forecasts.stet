@@ -37,7 +37,7 @@ pub fn Outlook.and_then(self, next: Outlook) -> Outlook {
 pub fn pass_with_retries(pass_once: Fraction, retries: Retries) -> Fraction {
   claim result.value() == pass_once.value().complement().power(retries + 1).complement()
 
-  pass_once.complement().pow(Int(retries) + 1).complement()
+  pass_once.complement().pow(retries + 1).complement()
 }
 
 // The outlook for running `once` until it passes, or has no retries left.
@@ -80,7 +80,7 @@ pub fn test_gain(test: Test) -> Fraction {
   }
 
   fail_once = pass_in_one_run(test).complement()
-  gain_of_one_more(fail_once, fail_once.pow(Int(test.retries) + 1))
+  gain_of_one_more(fail_once, fail_once.pow(test.retries + 1))
 }
 
 // `fail_all` is the chance that all of the runs so far fail.
@@ -107,7 +107,7 @@ pub fn test_change(test: Test) -> Outlook {
   }
 
   fail_once = pass_in_one_run(test).complement()
-  fail_all = fail_once.pow(Int(test.retries) + 1)
+  fail_all = fail_once.pow(test.retries + 1)
   Outlook {
     pass: gain_of_one_more(fail_once, fail_all),
     seconds: builds.exact_seconds(test.seconds).mul(fail_all),
@@ -213,7 +213,7 @@ pub fn miss_chance(bug_rate: Rate, test_retries: Retries, stage_retries: Retries
   claim result.top() * outcomes == (outcomes - bug_rate.units.power(runs)) * result.bottom()
 
   rate = builds.exact_rate(bug_rate)
-  caught = rate.pow(Int(test_retries) + 1).pow(Int(stage_retries) + 1)
+  caught = rate.pow(test_retries + 1).pow(stage_retries + 1)
   proof power_of_power(rate.top(), test_retries + 1, stage_retries + 1)
   proof power_of_power(rate.bottom(), test_retries + 1, stage_retries + 1)
   proof power_of_product(rate.top(), builds.rate_units, runs)

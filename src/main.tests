@@ -114,6 +114,20 @@ test "bad input exits with 2, and prints no report" with scenarios {
   })
 }
 
+test "more than 100 retries is bad input" with scenarios {
+  input = `
+    {"limits": {"bug_rate": 0.9, "miss_limit": 0.3, "budget_seconds": 1000, "max_test_retries": 3},
+     "stages": [{"name": "unit", "tests": [
+       {"name": "a", "seconds": 1, "history": {"passes": 9, "fails": 1}, "retries": 101}]}]}
+    `
+  with_tool(() => {
+    expect run_command("", input: input) == CommandResult {
+      exit_code: 2,
+      stderr: "retry-planner: \"stages[0].tests[0].retries\": must be 0 to 100\n",
+    }
+  })
+}
+
 test "--json has the exact fractions, and null for what's unknown" with scenarios {
   with_tool(() => {
     report = json.parse(run_command("shop.json --json").stdout)

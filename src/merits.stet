@@ -26,8 +26,8 @@ pub spec fn is_allowed(build: Build, retry: Retry) -> Bool {
 // The build has this test or stage, and its count of retries can go up.
 pub spec fn has_room(build: Build, retry: Retry) -> Bool {
   stage = build.stages.get(retry.stage) else return false
-  at = retry.test else return stage.retries < u32.max_value()
-  at < stage.tests.size and stage.tests[at].retries < u32.max_value()
+  at = retry.test else return stage.retries < builds.most_retries
+  at < stage.tests.size and stage.tests[at].retries < builds.most_retries
 }
 
 pub spec fn with_retry(build: Build, retry: Retry) -> Build {

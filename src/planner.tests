@@ -166,6 +166,19 @@ test "a retry that was too dear is added once another has saved the time" {
   expect chosen(build) == [retry_of(1), retry_of(0)]
 }
 
+test "a test and its stage can each be planned up to the cap" {
+  stage = SmallStage { tests: [coin(1)], setup_seconds: 0, retries: 0 }
+  var build =
+    samples.build_of([stage], Limits { ..no_limits, max_test_retries: 100, max_stage_retries: 100 })
+  build.stages[0].retries = 98
+  build.stages[0].tests[0].retries = 98
+  finished = plan(build)
+  for retry in retries.all(build) {
+    expect retries.count(finished.build, retry) == 100
+    expect stopped_by(finished, retry) == :max_retries
+  }
+}
+
 test "a build with a broken test gets no retries" {
   broken = SmallTest { fails_of_four: 4, seconds: 1, retries: 0 }
   first = SmallStage { tests: [coin(1)], setup_seconds: 0, retries: 0 }

@@ -60,7 +60,8 @@ One JSON object with `limits` and `stages`, as in [examples/shop.json](examples/
 | either | `retries` | How many it has today | 0 |
 | | `max_retries` | Its own maximum, so 0 forbids adding any | from `limits` |
 
-A count of retries, or a maximum, can be at most 100.
+A count of retries, or a maximum, can be at most 100. `seconds` and `setup_seconds` are rounded to
+nine places as they're read, with ties to the even digit. The budget and the rates are never rounded.
 
 ## What it assumes
 - A test's flake rate is the share of its runs that failed, and every run is independent.

@@ -2,6 +2,7 @@
 import json { Json }
 import ./fraction { Fraction }
 import ./ratios
+import ./times { Measured }
 
 // Sixteen places leave room to read a percentage such as 90, and to say what is wrong with it.
 pub type Rate = Decimal(16) where 0 <= it <= 1, "must be from 0 to 1"
@@ -26,7 +27,7 @@ pub data History { passes: u32, fails: u32 }
 
 pub data Test {
   name: Name,
-  seconds: Seconds,
+  seconds: Measured,
   history: History? = none,
   retries: Retries = 0,
   max_retries: Retries? = none,  // This overrides the build's `max_test_retries`.
@@ -34,7 +35,7 @@ pub data Test {
 
 pub data Stage {
   name: Name,
-  setup_seconds: Seconds = 0,  // Each attempt at the stage pays this again.
+  setup_seconds: Measured = 0,  // Each attempt at the stage pays this again.
   retries: Retries = 0,
   max_retries: Retries? = none,  // This overrides the build's `max_stage_retries`.
   tests: List<Test>,

@@ -35,11 +35,24 @@ test "a mistake is reported with its place" {
     == `"stages[0].tests[0].retries": must be 0 to 100`
   expect problem(with_tests(`{"name": "a", "seconds": 1, "history": {"fails": 1}}`))
     == `"stages[0].tests[0].history.passes": is needed`
-  expect problem(with_tests(`{"name": "a", "seconds": 0.30000000000000004}`))
-    == `"stages[0].tests[0].seconds": must have at most 9 digits after the point`
+  expect problem(with_tests(`{"name": "a", "seconds": null}`))
+    == `"stages[0].tests[0].seconds": is null`
+  expect problem(with_tests(`{"name": "a", "seconds": ` + each("true", "[1]", `"soon"`) + "}"))
+    == `"stages[0].tests[0].seconds": must be a number`
+  expect problem(with_stages(`{"name": "unit", "setup_seconds": -1e-12, "tests": []}`))
+    == `"stages[0].setup_seconds": can't be negative`
   expect problem(with_tests("").replace("0.9", "1.1")) == `"limits.bug_rate": must be from 0 to 1`
   expect problem("") == "must be JSON, but is empty"
   expect problem(with_tests(",")) == "must be JSON, but has a syntax error at line 2, column 39"
+}
+
+test "a limit with too many places is refused, and never rounded" {
+  expect problem(with_tests("").replace("60", "60.0000000001"))
+    == `"limits.budget_seconds": must have at most 9 digits after the point`
+  expect problem(with_tests("").replace("0.9", "0.90000000000000001"))
+    == `"limits.bug_rate": must have at most 16 digits after the point`
+  expect problem(with_tests("").replace("0.3", "0.30000000000000004"))
+    == `"limits.miss_limit": must have at most 16 digits after the point`
 }
 
 test "each count of retries is capped at 100, and the message names its field and the cap" {

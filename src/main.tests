@@ -114,6 +114,32 @@ test "bad input exits with 2, and prints no report" with scenarios {
   })
 }
 
+test "measured times are rounded, so a retry can meet the budget exactly" with scenarios {
+  input = `
+    {"limits": {"bug_rate": 0.9, "miss_limit": 0.3, "budget_seconds": 1.03,
+                "max_test_retries": 100},
+     "stages": [{"name": "unit", "setup_seconds": 0.7000000005, "tests": [
+       {"name": "a", "seconds": 0.30000000000000004, "history": {"passes": 9, "fails": 1}}]}]}
+    `
+  stdout = """
+                              Today   Planned
+    Healthy build fails    10.0000%   1.0000%
+    Healthy build passes   90.0000%  99.0000%
+    Expected machine time   1.000 s   1.030 s
+
+    Step  Add a retry to  Retries  Build fails     Time
+       1  unit / a              1      1.0000%  1.030 s
+
+    Stage and test  Flake rate  Retries            Misses bug  Stopped by
+    unit                              0                        max retries
+      a               10.0000%   0 -> 1  10.0000% -> 19.0000%  budget
+
+    """
+  with_tool(() => {
+    expect run_command("", input: input) == CommandResult { stdout }
+  })
+}
+
 test "more than 100 retries is bad input" with scenarios {
   input = `
     {"limits": {"bug_rate": 0.9, "miss_limit": 0.3, "budget_seconds": 1000, "max_test_retries": 3},

@@ -37,7 +37,8 @@ browser                           0                        miss limit
 ```
 
 "Stopped by" says why there isn't one more retry. Here `clock` is quick, but retrying it would send
-more builds on to the slow stage, which the budget can't pay for.
+more builds on to the slow stage, which the budget can't pay for. A build that's already over its
+budget only gets retries that save time, as a test's can when it spares its stage a second attempt.
 
 It exits with 0, or with 1 if today's retries break a limit and the plan still does, 2 for bad
 input, and 3 if the output was lost. If a test has run and never passed, it prints the report and

@@ -25,11 +25,13 @@ pub type Estimator {
   before: List<Outlook>,
   after: List<Outlook>,
   budget: Fraction,
+  seconds: Fraction,  // This is the build's exact time with no more retries.
 }
 
 pub spec fn Estimator.describes(self, build: Build) -> Bool {
   stages = build.stages.map(odds.of_stage)
   @budget.value() == odds.in_seconds(build.limits.budget_seconds)
+    and @seconds.value() == odds.of_build(build).seconds
     and @attempts.size == stages.size
     and @before.size == stages.size
     and @after.size == stages.size
@@ -60,13 +62,14 @@ pub fn Estimator.new(build: Build, forecast: Forecast) -> Estimator {
     before: before_each(stages, exact),
     after: after_each(stages, exact),
     budget: builds.exact_seconds(build.limits.budget_seconds),
+    seconds: forecast.seconds,
   }
 }
 
 // If the retry is of a test, that has to be flaky.
 pub fn Estimator.rules_out(self, build: Build, retry: Retry) -> Bool {
   proved require @describes(build), merits.has_room(build, retry)
-  claim if result { not merits.is_within_budget(merits.with_retry(build, retry)) }
+  claim if result { not merits.fits_budget(build, retry) }
 
   least = @least_seconds(build, retry)
   proof ratios.chain(
@@ -74,7 +77,7 @@ pub fn Estimator.rules_out(self, build: Build, retry: Retry) -> Bool {
     odds.of_build(merits.with_retry(build, retry)).seconds,
     @budget.value(),
   )
-  least.compare(@budget) > 0
+  least.compare(@budget) > 0 and least.compare(@seconds) >= 0
 }
 
 fn Estimator.least_seconds(self, build: Build, retry: Retry) -> Fraction {

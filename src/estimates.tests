@@ -25,6 +25,16 @@ test "a retry that just meets the budget isn't ruled out" {
   expect Estimator(build, forecasts.forecast(build)).rules_out(build, retry)
 }
 
+test "over the budget, a retry is ruled out if it adds time, and not if it saves any" {
+  coin = SmallTest { fails_of_four: 2, seconds: 4, retries: 0 }
+  limits = Limits { ..no_limits, budget_seconds: 1 }
+  retry = Retry { stage: 0, test: 0 }
+  for (setup_seconds, saves_time) in [(5, false), (7, true)] {
+    build = samples.build_of([SmallStage { tests: [coin], setup_seconds, retries: 1 }], limits)
+    expect Estimator(build, forecasts.forecast(build)).rules_out(build, retry) == not saves_time
+  }
+}
+
 // The planner passes over whatever is ruled out, so a retry that fits must never be.
 test "no retry that fits is ruled out, in builds of up to 400 tests" (seed: u64) {
   var rng = random.new(seed)
@@ -36,5 +46,9 @@ test "no retry that fits is ruled out, in builds of up to 400 tests" (seed: u64)
     exact = forecasts.forecast(retries.added(build, retry)).seconds
     build.limits.budget_seconds = samples.nanoseconds_around(exact)[1]
     expect not Estimator(build, forecast).rules_out(build, retry)
+    if exact.compare(forecast.seconds) < 0 {
+      build.limits.budget_seconds = 0
+      expect not Estimator(build, forecast).rules_out(build, retry)
+    }
   }
 }

@@ -41,7 +41,12 @@ test "what's printed keeps the rules" (
   }
 
   expect report.is_over_budget == not is_at_most(report.planned.seconds, budget, 1)
-  expect report.steps.is_empty() or not report.is_over_budget
+  if report.is_over_budget and not report.steps.is_empty() {
+    (planned, planned_bottom) = parts(report.planned.seconds)
+    (today, today_bottom) = parts(report.today.seconds)
+    expect planned.mul(today_bottom).compare(today.mul(planned_bottom)) < 0
+  }
+
   expect report.unknown_tests
     == stages.sum(stage => stage.tests.count(test => test.fails_of_four is none))
   for stage_at, stage in report.stages {

@@ -30,6 +30,75 @@ test "a limit that's already broken is reported, and exits with 1" with scenario
   })
 }
 
+test "a build that's over its budget is brought within, by retries that save time" with scenarios {
+  input = `
+    {"limits": {"bug_rate": 0.9, "miss_limit": 0.6, "budget_seconds": 160, "max_test_retries": 3},
+     "stages": [{"name": "api", "setup_seconds": 100, "retries": 1, "tests": [
+       {"name": "a", "seconds": 1, "history": {"passes": 1, "fails": 1}},
+       {"name": "b", "seconds": 1, "history": {"passes": 1, "fails": 1}}]}]}
+    `
+  stdout = """
+                               Today    Planned
+    Healthy build fails     56.2500%    1.4664%
+    Healthy build passes    43.7500%   98.5336%
+    Expected machine time  178.500 s  116.313 s
+
+    Step  Add a retry to  Retries  Build fails       Time
+       1  api / a               1     39.0625%  166.562 s
+       2  api / b               1     19.1406%  148.062 s
+       3  api / a               2     11.8164%  138.742 s
+       4  api / b               2      5.4932%  127.758 s
+       5  api / a               3      3.2288%  122.245 s
+       6  api / b               3      1.4664%  116.313 s
+
+    Stage and test  Flake rate  Retries            Misses bug  Stopped by
+    api                               1                        max retries
+      a               50.0000%   0 -> 3  19.0000% -> 56.9533%  max retries
+      b               50.0000%   0 -> 3  19.0000% -> 56.9533%  max retries
+
+    """
+  with_tool(() => {
+    expect run_command("", input: input) == CommandResult { stdout }
+  })
+}
+
+test "a plan that saves time but ends over the budget warns, and exits with 1" with scenarios {
+  input = `
+    {"limits": {"bug_rate": 0.9, "miss_limit": 0.6, "budget_seconds": 100, "max_test_retries": 2},
+     "stages": [
+       {"name": "api", "setup_seconds": 100, "retries": 1, "tests": [
+         {"name": "a", "seconds": 1, "history": {"passes": 1, "fails": 1}},
+         {"name": "b", "seconds": 1, "history": {"passes": 1, "fails": 1}}]},
+       {"name": "ui", "tests": [
+         {"name": "c", "seconds": 10, "history": {"passes": 90, "fails": 10}}]}]}
+    `
+  stdout = """
+                               Today    Planned
+    Healthy build fails     60.6250%   14.9438%
+    Healthy build passes    39.3750%   85.0562%
+    Expected machine time  182.875 s  137.208 s
+
+    Over the budget: the expected time is more than 100.000 s.
+
+    Step  Add a retry to  Retries  Build fails       Time
+       1  api / a               1     45.1562%  172.656 s
+       2  api / b               1     27.2266%  156.148 s
+       3  api / a               2     20.6348%  147.561 s
+       4  api / b               2     14.9438%  137.208 s
+
+    Stage and test  Flake rate  Retries            Misses bug  Stopped by
+    api                               1                        max retries
+      a               50.0000%   0 -> 2  19.0000% -> 46.8559%  max retries
+      b               50.0000%   0 -> 2  19.0000% -> 46.8559%  max retries
+    ui                                0                        max retries
+      c               10.0000%        0              10.0000%  budget
+
+    """
+  with_tool(() => {
+    expect run_command("", input: input) == CommandResult { exit_code: 1, stdout }
+  })
+}
+
 test "a warning doesn't round the limit that was broken" with scenarios {
   with_tool(() => {
     // Today, login misses the bug exactly 19% of the time, and the build takes 673.78 seconds.

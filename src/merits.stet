@@ -52,8 +52,16 @@ pub spec fn is_within_budget(build: Build) -> Bool {
   odds.of_build(build).seconds.at_most(odds.in_seconds(build.limits.budget_seconds))
 }
 
+pub spec fn is_quicker(build: Build, other: Build) -> Bool {
+  odds.of_build(build).seconds.below(odds.of_build(other).seconds)
+}
+
+pub spec fn fits_budget(build: Build, retry: Retry) -> Bool {
+  is_within_budget(with_retry(build, retry)) or is_quicker(with_retry(build, retry), build)
+}
+
 pub spec fn is_eligible(build: Build, retry: Retry) -> Bool {
-  is_allowed(build, retry) and helps(build, retry) and is_within_budget(with_retry(build, retry))
+  is_allowed(build, retry) and helps(build, retry) and fits_budget(build, retry)
 }
 
 pub spec fn helps_as_much(build: Build, retry: Retry, other: Retry) -> Bool {

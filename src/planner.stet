@@ -46,7 +46,7 @@ pub fn stopped_by(plan: Plan, retry: Retry) -> Obstacle {
   claim (result == :budget)
     == (merits.is_allowed(plan.build, retry) and merits.helps(plan.build, retry))
   claim if result == :budget and merits.has_none_left(plan.build) {
-    not merits.is_within_budget(merits.with_retry(plan.build, retry))
+    not merits.fits_budget(plan.build, retry)
   }
 
   // A test is said to have no history just when it has never run.

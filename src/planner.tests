@@ -43,10 +43,11 @@ fn model_plan(original: Build) -> List<Retry> {
   budget = builds.exact_seconds(original.limits.budget_seconds)
   var build = original, steps = List<Retry>()
   loop {
-    now = forecasts.forecast(build).false_failure
+    now = forecasts.forecast(build)
     var good = trials(build).filter(each_trial => {
-      each_trial.false_failure.compare(now) < 0
-        and forecasts.forecast(each_trial.build).seconds.compare(budget) <= 0
+      seconds = forecasts.forecast(each_trial.build).seconds
+      each_trial.false_failure.compare(now.false_failure) < 0
+        and (seconds.compare(budget) <= 0 or seconds.compare(now.seconds) < 0)
     })
 
     good.sort_by(each_trial => each_trial.tie_breaker)
@@ -122,10 +123,21 @@ test "the same holds for any history, time and maximum, at the edge of the budge
   }
 }
 
-test "a retry is only said to be stopped by the budget if it would help, and is over" (seed: u64) {
+// Each stage is retried today, so that its tests' retries can save time.
+test "the same holds for builds that start over the budget" (seed: u64) {
   var rng = random.new(seed)
   var build = samples.varied_build(edit rng, most_stages: 3, most_tests: 4)
-  build.limits.budget_seconds = samples.nanoseconds_around(forecasts.forecast(build).seconds)[1]
+  for edit stage in build.stages { stage.retries = 1 }
+  today = samples.nanoseconds_around(forecasts.forecast(build).seconds)[0]
+  build.limits.budget_seconds = Seconds.units(today.units / 100 * (80 + rng.below(21)))
+  expect chosen(build) == model_plan(build)
+}
+
+test "a retry is said to be stopped by the budget if it would help, but doesn't fit" (seed: u64) {
+  var rng = random.new(seed)
+  var build = samples.varied_build(edit rng, most_stages: 3, most_tests: 4)
+  today = samples.nanoseconds_around(forecasts.forecast(build).seconds)[1]
+  build.limits.budget_seconds = each(today, 0)
   finished = plan(build)
   helpful = trials(finished.build)
     .filter(each_trial => each_trial.false_failure.compare(finished.forecast.false_failure) < 0)
@@ -133,7 +145,10 @@ test "a retry is only said to be stopped by the budget if it would help, and is 
     == helpful.map(each_trial => each_trial.retry)
 
   budget = builds.exact_seconds(build.limits.budget_seconds)
-  expect helpful.all(each_trial => forecasts.forecast(each_trial.build).seconds.compare(budget) > 0)
+  for each_trial in helpful {
+    seconds = forecasts.forecast(each_trial.build).seconds
+    expect seconds.compare(budget) > 0 and seconds.compare(finished.forecast.seconds) >= 0
+  }
 }
 
 fn coin(seconds: samples.Short) -> SmallTest { SmallTest { fails_of_four: 2, seconds, retries: 0 } }

@@ -39,12 +39,23 @@ pub type Plan {
   // What a step records is true of the build just after it.
   claim every at, step in @steps { step.describes(after_steps(@original, @steps[..at + 1])) }
 
-  // No proposed retry leaves the expected time above the budget.
-  claim if @steps.is_empty() {
-    @build == @original
-  } else {
-    safety.is_affordable(@original.limits, @forecast.seconds)
+  // No proposed retry takes the build over its budget, and while it's over, each one saves time.
+  claim every at, step in @steps {
+    spends_safely(after_steps(@original, @steps[..at]), step.retry)
   }
+
+  // So a plan only ends over the budget if the build began over it, and is now no slower.
+  claim safety.is_affordable(@original.limits, @forecast.seconds)
+    or @forecast.seconds.value().at_most(odds.of_build(@original).seconds)
+
+spec fn spends_safely(before: Build, retry: Retry) -> Bool {
+  after = merits.with_retry(before, retry)
+  if merits.is_within_budget(before) {
+    merits.is_within_budget(after)
+  } else {
+    merits.is_quicker(after, before)
+  }
+}
 
 pub spec fn after_steps(original: Build, steps: [Step]) -> Build {
   last = steps.last() else return original
@@ -108,7 +119,7 @@ pub fn Plan.try_add(edit self, retry: Retry) -> Bool {
   if retries.obstacle(@build, retry) is not none or @forecast.pass.is_zero() { return false }
   build = retries.added(@build, retry)
   forecast = forecasts.forecast(build)
-  if not safety.keeps_budget(build.limits, forecast.seconds) { return false }
+  if not safety.fits_budget(build.limits, @forecast.seconds, forecast.seconds) { return false }
 
   @steps.push(Step {
     retry,

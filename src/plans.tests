@@ -18,13 +18,21 @@ test "retries are added up to the budget, and one that's refused changes nothing
     == [(retry_test, 1, "1/4")]
 }
 
-test "a build that's over its budget only gets a retry that brings it within" {
+test "a build that's over its budget gets a retry that saves time, even if it stays over" {
   // Retrying the test saves repeating the setup, and takes 13 * 3/2 seconds down to 15 * 5/4.
   stage = SmallStage { tests: [coin], setup_seconds: 9, retries: 1 }
-  var enough = Plan(samples.build_of([stage], Limits { ..no_limits, budget_seconds: 18.75 }))
-  expect enough.try_add(retry_test)
-  var too_little = Plan(samples.build_of([stage], Limits { ..no_limits, budget_seconds: 18.74 }))
-  expect not too_little.try_add(retry_test)
+  limits = Limits { ..no_limits, budget_seconds: each(18.75, 18.74, 0) }
+  var plan = Plan(samples.build_of([stage], limits))
+  expect plan.try_add(retry_test)
+}
+
+test "over the budget, a retry that leaves the time as it was is refused" {
+  // 12 * 5/4 seconds is the same as 10 * 3/2.
+  stage = SmallStage { tests: [coin], setup_seconds: 6, retries: 1 }
+  var over = Plan(samples.build_of([stage], Limits { ..no_limits, budget_seconds: 14.999999999 }))
+  expect not over.try_add(retry_test)
+  var within = Plan(samples.build_of([stage], Limits { ..no_limits, budget_seconds: 15 }))
+  expect within.try_add(retry_test)
 }
 
 test "a retry is refused if a broken test in another stage means that it can't help" {

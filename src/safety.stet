@@ -38,6 +38,11 @@ pub fn keeps_budget(limits: Limits, seconds: Fraction) -> Bool {
   seconds.compare(builds.exact_seconds(limits.budget_seconds)) <= 0
 }
 
+// Whether a retry may take the expected time from `before` to `after`.
+pub fn fits_budget(limits: Limits, before: Fraction, after: Fraction) -> Bool {
+  keeps_budget(limits, after) or after.compare(before) < 0
+}
+
 pub fn tests_over_miss_limit(build: Build) -> Int {
   claim result == build.stages.sum(stage => {
     stage.tests.count(test => not misses_rarely_enough(build.limits, test.retries, stage.retries))

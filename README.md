@@ -75,7 +75,9 @@ nine places as they're read, with ties to the even digit. The budget and the rat
 
 Each step is the best single one, which needn't lead to the best plan. In particular, a stage's
 retry often wins the first step, and uses up a miss limit that its tests would have spent better.
-So try your build with and without `max_stage_retries`.
+So the build is also planned in a second order, which only takes a stage's retry when no test's can
+be taken. The report shows the plan with the lower chance of a false failure, or if they tie, the
+quicker, or else the first. So allowing stage retries is never worse than forbidding them all.
 
 Exact numbers grow with the flaky tests and their retries, so twice as many of either takes four
 or five times as long. These builds have ten stages, and a budget that stops nothing:

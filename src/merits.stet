@@ -3,7 +3,7 @@
 import ./builds { Build, Retries, Stage, Test }
 import ./odds { Odds }
 import ./ratios { Ratio, one, zero }
-import ./retries { Retry }
+import ./retries { Order, Retry }
 import ./safety
 
 part proofs/merits
@@ -69,10 +69,19 @@ pub spec fn helps_as_much(build: Build, retry: Retry, other: Retry) -> Bool {
   false_failure(with_retry(build, retry)).at_most(false_failure(with_retry(build, other)))
 }
 
-pub spec fn helps_most(build: Build, retry: Retry) -> Bool {
-  every other: Retry {
-    if is_eligible(build, other) { helps_as_much(build, retry, other) }
+pub spec fn may_take(build: Build, retry: Retry, order: Order) -> Bool {
+  is_eligible(build, retry)
+    and (order == :best_first or retry.test is not none or has_no_test_left(build))
+}
+
+pub spec fn helps_most(build: Build, retry: Retry, order: Order) -> Bool {
+  may_take(build, retry, order) and every other: Retry {
+    if may_take(build, other, order) { helps_as_much(build, retry, other) }
   }
+}
+
+pub spec fn has_no_test_left(build: Build) -> Bool {
+  every retry: Retry { retry.test is none or not is_eligible(build, retry) }
 }
 
 pub spec fn has_none_left(build: Build) -> Bool {

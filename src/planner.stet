@@ -1,4 +1,5 @@
-// Adds retries one at a time, each where it most lowers the chance of a false failure.
+// Adds retries one at a time, each where it most lowers the chance of a false failure. It does that
+// in two orders, and keeps the better plan.
 import ./builds { Build, Seconds }
 import ./estimates { Estimator }
 import ./forecasts { Forecast }
@@ -7,16 +8,33 @@ import ./merits
 import ./odds
 import ./plans { Plan }
 import ./ratios
-import ./retries { Obstacle, Retry }
+import ./retries { Obstacle, Order, Retry }
 
 pub fn plan(build: Build) -> Plan {
   claim result.original == build
 
-  // No other retry that kept the limits would have helped more, at any step.
-  claim takes_the_best(result)
+  // No other retry that kept the limits and the order would have helped more, at any step.
+  claim takes_the_best(result, :best_first) or takes_the_best(result, :tests_first)
 
   // The plan only stops when no retry is left that would help and keep the limits.
   claim merits.has_none_left(result.build)
+
+  first = plan_in_order(build, :best_first)
+
+  // If the best retry was always a test's, the second order would take the same steps.
+  if first.steps.all(step => step.retry.test is not none) { return first }
+  second = plan_in_order(build, :tests_first)
+  if is_better(second.forecast, first.forecast) { second } else { first }
+}
+
+fn is_better(forecast: Forecast, other: Forecast) -> Bool {
+  by_chance = forecast.false_failure.compare(other.false_failure)
+  by_chance < 0 or (by_chance == 0 and forecast.seconds.compare(other.seconds) < 0)
+}
+
+fn plan_in_order(build: Build, order: Order) -> Plan {
+  claim result.original == build
+  claim takes_the_best(result, order) and merits.has_none_left(result.build)
 
   var plan = Plan(build)
 
@@ -31,13 +49,22 @@ pub fn plan(build: Build) -> Plan {
     return plan
   }
 
-  while add_best_retry(edit plan) {}
+  while add_next_retry(edit plan, order) {}
   plan
 }
 
-pub spec fn takes_the_best(plan: Plan) -> Bool {
+fn add_next_retry(edit plan: Plan, order: Order) -> Bool {
+  claim plan.original == old plan.original
+  claim result or merits.has_none_left(plan.build)
+  claim if takes_the_best(old plan, order) { takes_the_best(plan, order) }
+
+  if order == :tests_first and add_best_retry(edit plan, tests_only: true) { return true }
+  add_best_retry(edit plan, tests_only: false)
+}
+
+pub spec fn takes_the_best(plan: Plan, order: Order) -> Bool {
   every at, step in plan.steps {
-    merits.helps_most(plans.after_steps(plan.original, plan.steps[..at]), step.retry)
+    merits.helps_most(plans.after_steps(plan.original, plan.steps[..at]), step.retry, order)
   }
 }
 
@@ -62,16 +89,14 @@ pub fn stopped_by(plan: Plan, retry: Retry) -> Obstacle {
 
 // A retry that didn't fit the budget is considered again on the next call, since retrying a test
 // can save time that its stage would have spent on starting over.
-fn add_best_retry(edit plan: Plan) -> Bool {
+fn add_best_retry(edit plan: Plan, tests_only: Bool) -> Bool {
   claim plan.original == old plan.original
-  claim result or merits.has_none_left(plan.build)
-  claim if takes_the_best(old plan) { takes_the_best(plan) }
 
   var offers = open_offers(plan.build)
+  if tests_only { offers.retain(offer => offer.retry.test is not none) }
   while best_retry(plan.build, plan.forecast, offers) is some(retry) {
     invariant has_every_eligible(offers, plan.build)
 
-    prove merits.helps_most(plan.build, retry)
     if plan.try_add(retry) { return true }
     drop_over_budget(edit offers, plan, retry)
   }

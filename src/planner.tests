@@ -39,7 +39,17 @@ fn trial(retry: Retry, build: Build, tie_breaker: Int) -> Trial {
   Trial { retry, build, false_failure: forecasts.forecast(build).false_failure, tie_breaker }
 }
 
-fn model_plan(original: Build) -> List<Retry> {
+fn model_plan(build: Build) -> List<Retry> {
+  (first, after_first) = model_in_order(build, puts_tests_first: false)
+  (second, after_second) = model_in_order(build, puts_tests_first: true)
+  match after_first.false_failure.compare(after_second.false_failure) {
+    -1 => first
+    1 => second
+    else => if after_first.seconds.compare(after_second.seconds) <= 0 { first } else { second }
+  }
+}
+
+fn model_in_order(original: Build, puts_tests_first: Bool) -> (List<Retry>, Forecast) {
   budget = builds.exact_seconds(original.limits.budget_seconds)
   var build = original, steps = List<Retry>()
   loop {
@@ -52,7 +62,8 @@ fn model_plan(original: Build) -> List<Retry> {
 
     good.sort_by(each_trial => each_trial.tie_breaker)
     good.sort_with((a, b) => a.false_failure.compare(b.false_failure) < 0)
-    best = good.first() else return steps
+    if puts_tests_first { good.sort_by(each_trial => each_trial.retry.test is none) }
+    best = good.first() else return (steps, now)
     steps.push(best.retry)
     build = best.build
   }
@@ -151,6 +162,16 @@ test "a retry is said to be stopped by the budget if it would help, but doesn't 
   }
 }
 
+test "allowing stage retries is never worse than forbidding them all" (seed: u64, spare: Spare) {
+  var rng = random.new(seed)
+  var build = samples.varied_build(edit rng, most_stages: 3, most_tests: 4)
+  if each(true, false) { build = with_spare_time(build, spare) }
+  allowed = plan(build).forecast.false_failure
+  build.limits.max_stage_retries = 0
+  for edit stage in build.stages { stage.max_retries = none }
+  expect allowed.compare(plan(build).forecast.false_failure) <= 0
+}
+
 fn coin(seconds: samples.Short) -> SmallTest { SmallTest { fails_of_four: 2, seconds, retries: 0 } }
 fn retry_of(test: Size) -> Retry { Retry { stage: 0, test } }
 
@@ -158,6 +179,50 @@ test "a tie goes to the shorter test, and then to the earlier one" {
   stage = SmallStage { tests: [coin(5), coin(2), coin(2)], setup_seconds: 0, retries: 0 }
   expect chosen(samples.build_of([stage], Limits { ..no_limits, max_test_retries: 1 }))
     == [retry_of(1), retry_of(2), retry_of(0)]
+}
+
+fn expect_a_tie_goes_to(quicker: Order, build: Build) {
+  first = plan_in_order(build, :best_first)
+  second = plan_in_order(build, :tests_first)
+  expect first.forecast.false_failure.compare(second.forecast.false_failure) == 0
+  expect first.forecast.seconds.compare(second.forecast.seconds)
+    == if quicker == :best_first { -1 } else { 1 }
+  expect plan(build).build == if quicker == :best_first { first.build } else { second.build }
+}
+
+test "of two plans with the same chance, the quicker is kept" {
+  // The test may run four times. Its own retries do that without repeating the setup.
+  twice = SmallTest { ..coin(2), retries: 1 }
+  four_runs = Limits { ..no_limits, bug_rate: 0.5, miss_limit: 0.9375, max_test_retries: 3 }
+  expect_a_tie_goes_to(
+    :tests_first,
+    samples.build_of([SmallStage { tests: [twice], setup_seconds: 9, retries: 0 }], Limits {
+      ..four_runs,
+      max_stage_retries: 1,
+    }),
+  )
+
+  // Here the second order has less of the budget left for the last stage.
+  expect_a_tie_goes_to(
+    :best_first,
+    samples.build_of(
+      [
+        SmallStage { tests: [twice], setup_seconds: 1, retries: 0 },
+        SmallStage { tests: [coin(1)], setup_seconds: 4, retries: 0 },
+      ],
+      Limits { ..no_limits, budget_seconds: 11, max_test_retries: 3, max_stage_retries: 1 },
+    ),
+  )
+}
+
+test "of two plans that end alike, the first order's is kept" {
+  // Both give every test and stage one retry, but the first order begins with the stage.
+  var build = samples.build_of(
+    [SmallStage { tests: [coin(1), coin(1)], setup_seconds: 0, retries: 0 }],
+    Limits { ..no_limits, max_test_retries: 1, max_stage_retries: 1 },
+  )
+  expect plan_in_order(build, :best_first).build == plan_in_order(build, :tests_first).build
+  expect chosen(build) == [Retry { stage: 0, test: none }, retry_of(0), retry_of(1)]
 }
 
 test "a test's or a stage's own maximum replaces the build's, whether it's higher or lower" {

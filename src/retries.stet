@@ -10,6 +10,10 @@ pub spec fn Retry.is_in(self, build: Build) -> Bool {
   @stage < build.stages.size and if @test is some(at) { at < build.stages[@stage].tests.size }
 }
 
+// Each step of a plan takes the best retry that its order allows. `tests_first` only allows a
+// stage's when no test's can be taken.
+pub type Order = best_first | tests_first
+
 // Why something doesn't get another retry.
 pub table Obstacle | words: Str {
   no_history       | "no history"

@@ -1,6 +1,7 @@
 #!/usr/bin/env python3
 """Plans a build of 10,000 tests, 500 of them flaky. Checks the figures with Python's own fractions,
-and each step against trying every retry."""
+and the steps against trying every retry, in both orders."""
+import copy
 import decimal
 import json
 import os
@@ -114,6 +115,35 @@ def every_retry(trials_by_stage):
             yield (stage_name, test_name), (-reached.quantize(TIE), tie_breaker), seconds
 
 
+def fitting_retries(trials_by_stage, budget):
+    reached, now = Decimal(1), Decimal(0)
+    for (passes, seconds), _ in trials_by_stage.values():
+        reached, now = reached * passes, now + reached * seconds
+    return [trial for trial in every_retry(trials_by_stage) if trial[2] <= budget or trial[2] < now]
+
+
+def plan_in_order(original, budget, max_stage_retries, puts_tests_first):
+    """Returns the steps, the stages after them, and the retries that are allowed but don't fit."""
+    stages, steps = copy.deepcopy(original), []
+    targets = {(stage["name"], None): stage for stage in stages}
+    targets.update({(s["name"], test["name"]): test for s in stages for test in s["tests"]})
+    trials = {stage["name"]: stage_trials(stage, max_stage_retries) for stage in stages}
+    while fitting := fitting_retries(trials, budget):
+        if puts_tests_first:
+            fitting = [trial for trial in fitting if trial[0][1] is not None] or fitting
+        (stage_name, test_name), _, _ = min(fitting, key=lambda trial: trial[1])
+        target = targets[stage_name, test_name]
+        target["retries"] += 1
+        steps.append((stage_name, test_name, target["retries"]))
+        trials[stage_name] = stage_trials(targets[stage_name, None], max_stage_retries)
+    return steps, stages, {retry for retry, _, _ in every_retry(trials)}
+
+
+def rank(plan):
+    passes, seconds = forecast(plan[1])
+    return -passes, seconds
+
+
 def check_plan(stages, budget, max_stage_retries):
     """Returns how many retries are stopped by the budget."""
     limits = {
@@ -125,24 +155,24 @@ def check_plan(stages, budget, max_stage_retries):
     }
     source = json.dumps({"limits": limits, "stages": stages}).encode()
     command = [os.environ["PROGRAM"], "--json"]
-    report = json.loads(subprocess.check_output(command, input=source, timeout=60))
-    check_figures(report["today"], stages)
+    run = subprocess.run(command, input=source, stdout=subprocess.PIPE, timeout=60)
+    report = json.loads(run.stdout)
+    today = check_figures(report["today"], stages)
     assert report["unknown_tests"] == 10
     assert len(report["steps"]) > 100
 
-    # Following the steps has to lead to the planned figures.
-    targets = {(stage["name"], None): stage for stage in stages}
-    targets.update({(s["name"], test["name"]): test for s in stages for test in s["tests"]})
-    trials = {stage["name"]: stage_trials(stage, max_stage_retries) for stage in stages}
+    orders = [False, True] if max_stage_retries > 0 else [False]
+    plans = [plan_in_order(stages, budget, max_stage_retries, order) for order in orders]
+    steps, stages, left = min(plans, key=rank)
+    assert [(step["stage"], step["test"], step["retries"]) for step in report["steps"]] == steps
+
+    before = today
     for step in report["steps"]:
-        fitting = [trial for trial in every_retry(trials) if trial[2] <= budget]
-        best, _, _ = min(fitting, key=lambda trial: trial[1])
-        assert (step["stage"], step["test"]) == best
-        target = targets[best]
-        target["retries"] += 1
-        trials[step["stage"]] = stage_trials(targets[step["stage"], None], max_stage_retries)
-        assert step["retries"] == target["retries"] and step["seconds"] <= budget
-    assert check_figures(report["planned"], stages) <= budget
+        assert step["seconds"] <= budget or step["seconds"] < before
+        before = step["seconds"]
+    planned = check_figures(report["planned"], stages)
+    assert planned <= budget or planned < today
+    assert run.returncode == (0 if planned <= budget else 1)
 
     reasons = {}
     for stage, stage_entry in zip(stages, report["stages"]):
@@ -152,10 +182,8 @@ def check_plan(stages, budget, max_stage_retries):
             assert Fraction(entry["miss_chance"]["planned"]["exact"]) == miss <= MISS_LIMIT
             reasons[stage["name"], test["name"]] = entry["stopped_by"]
 
-    # The retries that are still allowed are all over the budget, and are the ones said to be.
-    left = {retry: seconds for retry, _, seconds in every_retry(trials)}
-    assert all(seconds > budget for seconds in left.values())
-    assert set(left) == {retry for retry, reason in reasons.items() if reason == "budget"}
+    # The retries that are still allowed don't fit the budget, and are the ones said not to.
+    assert left == {retry for retry, reason in reasons.items() if reason == "budget"}
     return len(left)
 
 
@@ -165,3 +193,7 @@ assert check_plan(make_stages(), 100_000, max_stage_retries=1) > 0
 # With no retries of stages, the budget runs out halfway, and most of the offers don't fit.
 once_only = [{**stage, "retries": 0} for stage in make_stages()]
 assert check_plan(once_only, 85_000, max_stage_retries=0) > 400
+
+# Far over the budget, only the retries that save time are taken. None can in the six stages that
+# aren't retried, which have about 300 flaky tests.
+assert check_plan(make_stages(), 1_000, max_stage_retries=0) > 250

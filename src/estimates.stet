@@ -8,6 +8,7 @@ import ./merits
 import ./odds { Odds }
 import ./ratios
 import ./retries { Retry }
+import ./safety
 
 // Lower bounds on the odds of one attempt, and on its chance of failing.
 data Attempt { outlook: Outlook, failure: Fraction }
@@ -25,13 +26,20 @@ pub type Estimator {
   before: List<Outlook>,
   after: List<Outlook>,
   budget: Fraction,
-  seconds: Fraction,  // This is the build's exact time with no more retries.
+
+  // The exact time from each stage to the end, which a retry has to beat. A build that's within its
+  // budget doesn't need them.
+  times_to_beat: List<Fraction>?,
 }
 
 pub spec fn Estimator.describes(self, build: Build) -> Bool {
   stages = build.stages.map(odds.of_stage)
   @budget.value() == odds.in_seconds(build.limits.budget_seconds)
-    and @seconds.value() == odds.of_build(build).seconds
+    and if @times_to_beat is some(times) {
+      are_times_from_each(times, stages)
+    } else {
+      merits.is_within_budget(build)
+    }
     and @attempts.size == stages.size
     and @before.size == stages.size
     and @after.size == stages.size
@@ -62,7 +70,11 @@ pub fn Estimator.new(build: Build, forecast: Forecast) -> Estimator {
     before: before_each(stages, exact),
     after: after_each(stages, exact),
     budget: builds.exact_seconds(build.limits.budget_seconds),
-    seconds: forecast.seconds,
+    times_to_beat: if safety.keeps_budget(build.limits, forecast.seconds) {
+      none
+    } else {
+      times_from_each(build, forecast)
+    },
   }
 }
 
@@ -71,18 +83,29 @@ pub fn Estimator.rules_out(self, build: Build, retry: Retry) -> Bool {
   proved require @describes(build), merits.has_room(build, retry)
   claim if result { not merits.fits_budget(build, retry) }
 
+  spec seconds = odds.of_build(merits.with_retry(build, retry)).seconds
   least = @least_seconds(build, retry)
-  proof ratios.chain(
-    least.value(),
-    odds.of_build(merits.with_retry(build, retry)).seconds,
-    @budget.value(),
-  )
-  least.compare(@budget) > 0 and least.compare(@seconds) >= 0
+  proof ratios.chain(least.whole.value(), seconds, @budget.value())
+  if least.whole.compare(@budget) <= 0 { return false }
+  proof ratios.chain(seconds, odds.of_build(build).seconds, @budget.value())
+  times_to_beat = @times_to_beat else return true
+
+  // No bound can settle a change of nothing, or nearly nothing. But a retry can only save time by
+  // sparing its stage an attempt. And a stage that's seldom reached changes the whole very little,
+  // so the comparison starts at the stage.
+  retry.test is none
+    or build.stages[retry.stage].retries == 0
+    or least.from_stage.compare(times_to_beat[retry.stage]) >= 0
 }
 
-fn Estimator.least_seconds(self, build: Build, retry: Retry) -> Fraction {
+// Lower bounds on the time of the whole build, and on that from the retry's stage to the end.
+data Least { whole: Fraction, from_stage: Fraction }
+
+fn Estimator.least_seconds(self, build: Build, retry: Retry) -> Least {
   proved require @describes(build), merits.has_room(build, retry)
-  claim result.value().at_most(odds.of_build(merits.with_retry(build, retry)).seconds)
+  claim result.whole.value().at_most(odds.of_build(merits.with_retry(build, retry)).seconds)
+  claim result.from_stage.value()
+    .at_most(merits.time_from(merits.with_retry(build, retry), retry.stage))
 
   stage = build.stages[retry.stage]
   spec changed = merits.with_retry(build, retry).stages[retry.stage]
@@ -114,7 +137,8 @@ fn Estimator.least_seconds(self, build: Build, retry: Retry) -> Fraction {
     )
   }
 
-  @before[retry.stage].and_then(overall.and_then(@after[retry.stage])).seconds
+  rest = overall.and_then(@after[retry.stage])
+  Least { whole: @before[retry.stage].and_then(rest).seconds, from_stage: rest.seconds }
 }
 
 fn changed_by(attempt: Attempt, change: Outlook, exact: ProofOnly<Odds>) -> Attempt {
@@ -232,6 +256,27 @@ fn after_each(stages: [Outlook], exact: ProofOnly<List<Odds>>) -> List<Outlook> 
       odds.in_order(exact[at + 1..]),
     )
     so_far = rounded_down(next)
+  }
+
+  found
+}
+
+spec fn are_times_from_each(times: [Fraction], exact: [Odds]) -> Bool {
+  times.size == exact.size
+    and every at, time in times { time.value() == odds.in_order(exact[at..]).seconds }
+}
+
+fn times_from_each(build: Build, forecast: Forecast) -> List<Fraction> {
+  proved require forecast.describes(build)
+  claim are_times_from_each(result, build.stages.map(odds.of_stage))
+
+  spec exact = build.stages.map(odds.of_stage)
+  var found = List.filled(build.stages.size, fraction.zero()), so_far = fraction.zero()
+  for at, stage in reverse forecast.stages {
+    invariant found.size == exact.size and so_far.value() == odds.in_order(exact[at..]).seconds
+
+    so_far = stage.overall.seconds.add(stage.overall.pass.mul(so_far))
+    found[at] = so_far
   }
 
   found

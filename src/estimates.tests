@@ -9,7 +9,7 @@ test "a bound is at most the exact time, and within one part in 10^14 of it" (st
   for retry in retries.all(build) {
     if retries.obstacle(build, retry) is not none { continue }
     exact = forecasts.forecast(retries.added(build, retry)).seconds
-    least = estimator.least_seconds(build, retry)
+    least = estimator.least_seconds(build, retry).whole
     expect least.compare(exact) <= 0
     expect least.compare(exact.mul(Fraction(1, 10).pow(14).complement())) >= 0
   }
@@ -33,6 +33,18 @@ test "over the budget, a retry is ruled out if it adds time, and not if it saves
     build = samples.build_of([SmallStage { tests: [coin], setup_seconds, retries: 1 }], limits)
     expect Estimator(build, forecasts.forecast(build)).rules_out(build, retry) == not saves_time
   }
+}
+
+// Otherwise each of these would cost an exact forecast, at every step.
+test "over the budget, a retry that adds no time, or almost none, is still ruled out" {
+  limits = Limits { ..no_limits, budget_seconds: 0 }
+  coin = SmallTest { fails_of_four: 2, seconds: 4, retries: 0 }
+  free = SmallStage { tests: [SmallTest { ..coin, seconds: 0 }], setup_seconds: 1, retries: 0 }
+  once = SmallStage { tests: [coin], setup_seconds: 1, retries: 0 }
+  seldom_reached = List.filled(100, once) + [SmallStage { ..once, retries: 1 }]
+  build = each(samples.build_of([free], limits), samples.build_of(seldom_reached, limits))
+  retry = Retry { stage: build.stages.size - 1, test: each(0, none) }
+  expect Estimator(build, forecasts.forecast(build)).rules_out(build, retry)
 }
 
 // The planner passes over whatever is ruled out, so a retry that fits must never be.

@@ -88,6 +88,13 @@ pub spec fn has_none_left(build: Build) -> Bool {
   every retry: Retry { not is_eligible(build, retry) }
 }
 
+// The expected time from a stage to the end, if the stage is reached.
+pub spec fn time_from(build: Build, stage_at: Int) -> Ratio {
+  require 0 <= stage_at <= build.stages.size
+
+  odds.in_order(build.stages.map(odds.of_stage)[stage_at..]).seconds
+}
+
 // The test, or some test of the stage, has failed, and none has failed every time.
 pub spec fn is_flaky(build: Build, retry: Retry) -> Bool {
   stage = build.stages.get(retry.stage) else return false

@@ -89,6 +89,12 @@ pub fn Estimator.rules_out(self, build: Build, retry: Retry) -> Bool {
   if least.whole.compare(@budget) <= 0 { return false }
   proof ratios.chain(seconds, odds.of_build(build).seconds, @budget.value())
   times_to_beat = @times_to_beat else return true
+  proof merits.when_time_is_saved(build, retry)
+  proof ratios.chain(
+    merits.time_from(build, retry.stage),
+    least.from_stage.value(),
+    merits.time_from(merits.with_retry(build, retry), retry.stage),
+  )
 
   // No bound can settle a change of nothing, or nearly nothing. But a retry can only save time by
   // sparing its stage an attempt. And a stage that's seldom reached changes the whole very little,
@@ -137,6 +143,7 @@ fn Estimator.least_seconds(self, build: Build, retry: Retry) -> Least {
     )
   }
 
+  proof merits.time_from_a_stage(build, retry)
   rest = overall.and_then(@after[retry.stage])
   Least { whole: @before[retry.stage].and_then(rest).seconds, from_stage: rest.seconds }
 }
@@ -274,6 +281,9 @@ fn times_from_each(build: Build, forecast: Forecast) -> List<Fraction> {
   var found = List.filled(build.stages.size, fraction.zero()), so_far = fraction.zero()
   for at, stage in reverse forecast.stages {
     invariant found.size == exact.size and so_far.value() == odds.in_order(exact[at..]).seconds
+    invariant every done in at..exact.size {
+      found[done].value() == odds.in_order(exact[done..]).seconds
+    }
 
     so_far = stage.overall.seconds.add(stage.overall.pass.mul(so_far))
     found[at] = so_far

@@ -56,6 +56,11 @@ pub spec fn is_quicker(build: Build, other: Build) -> Bool {
   odds.of_build(build).seconds.below(odds.of_build(other).seconds)
 }
 
+pub spec fn is_better(build: Build, other: Build) -> Bool {
+  false_failure(build).below(false_failure(other))
+    or (false_failure(build) == false_failure(other) and is_quicker(build, other))
+}
+
 pub spec fn fits_budget(build: Build, retry: Retry) -> Bool {
   is_within_budget(with_retry(build, retry)) or is_quicker(with_retry(build, retry), build)
 }

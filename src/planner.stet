@@ -19,22 +19,40 @@ pub fn plan(build: Build) -> Plan {
   // The plan only stops when no retry is left that would help and keep the limits.
   claim merits.has_none_left(result.build)
 
+  // It's the first order's plan, unless the second order's is better.
+  claim any first: Plan {
+    is_plan_of(build, :best_first, first) and any second: Plan {
+      is_plan_of(build, :tests_first, second)
+        and result == if merits.is_better(second.build, first.build) { second } else { first }
+    }
+  }
+
   first = plan_in_order(build, :best_first)
 
   // If the best retry was always a test's, the second order would take the same steps.
-  if first.steps.all(step => step.retry.test is not none) { return first }
+  if first.steps.all(step => step.retry.test is not none) {
+    prove is_plan_of(build, :tests_first, first)
+    return first
+  }
+
   second = plan_in_order(build, :tests_first)
-  if is_better(second.forecast, first.forecast) { second } else { first }
+  if is_better(second, first) { second } else { first }
 }
 
-fn is_better(forecast: Forecast, other: Forecast) -> Bool {
-  by_chance = forecast.false_failure.compare(other.false_failure)
-  by_chance < 0 or (by_chance == 0 and forecast.seconds.compare(other.seconds) < 0)
+fn is_better(plan: Plan, other: Plan) -> Bool {
+  claim result == merits.is_better(plan.build, other.build)
+
+  proof ratios.ordered(merits.false_failure(plan.build), merits.false_failure(other.build))
+  by_chance = plan.forecast.false_failure.compare(other.forecast.false_failure)
+  by_chance < 0 or (by_chance == 0 and plan.forecast.seconds.compare(other.forecast.seconds) < 0)
+}
+
+pub spec fn is_plan_of(build: Build, order: Order, plan: Plan) -> Bool {
+  plan.original == build and takes_the_best(plan, order) and merits.has_none_left(plan.build)
 }
 
 fn plan_in_order(build: Build, order: Order) -> Plan {
-  claim result.original == build
-  claim takes_the_best(result, order) and merits.has_none_left(result.build)
+  claim is_plan_of(build, order, result)
 
   var plan = Plan(build)
 
@@ -91,25 +109,38 @@ pub fn stopped_by(plan: Plan, retry: Retry) -> Obstacle {
 // can save time that its stage would have spent on starting over.
 fn add_best_retry(edit plan: Plan, tests_only: Bool) -> Bool {
   claim plan.original == old plan.original
+  claim if result {
+    plan.steps.size == old plan.steps.size + 1
+      and plan.steps[..plan.steps.size - 1] == old plan.steps
+      and is_best_of_its_kind(old plan.build, plan.steps[plan.steps.size - 1].retry, tests_only)
+  } else {
+    plan == old plan and has_every_eligible([], plan.build, tests_only)
+  }
 
-  var offers = open_offers(plan.build)
-  if tests_only { offers.retain(offer => offer.retry.test is not none) }
+  var offers = open_offers(plan.build, tests_only)
   while best_retry(plan.build, plan.forecast, offers) is some(retry) {
-    invariant has_every_eligible(offers, plan.build)
+    invariant has_every_eligible(offers, plan.build, tests_only)
+    invariant every offer in offers { not (tests_only and offer.retry.test is none) }
 
     if plan.try_add(retry) { return true }
-    drop_over_budget(edit offers, plan, retry)
+    drop_over_budget(edit offers, plan, retry, proof_only(tests_only))
   }
 
   false
 }
 
 // Where one retry has been refused, many others may not fit.
-fn drop_over_budget(edit offers: List<Offer>, plan: Plan, refused: Retry) {
+fn drop_over_budget(
+  edit offers: List<Offer>,
+  plan: Plan,
+  refused: Retry,
+  tests_only: ProofOnly<Bool>,
+) {
   proved require every offer in offers { offer.is_open_in(plan.build) }
-  proved require has_every_eligible(offers, plan.build), not merits.is_eligible(plan.build, refused)
+  proved require has_every_eligible(offers, plan.build, tests_only)
+  proved require not merits.is_eligible(plan.build, refused)
   claim every offer in offers { (old offers).has(offer) }
-  claim has_every_eligible(offers, plan.build)
+  claim has_every_eligible(offers, plan.build, tests_only)
 
   estimator = Estimator(plan.build, plan.forecast)
   offers.retain(
@@ -128,9 +159,19 @@ spec fn Offer.is_open_in(self, build: Build) -> Bool {
   merits.has_own_gain(build, @retry, @gain.value())
 }
 
-spec fn has_every_eligible(offers: [Offer], build: Build) -> Bool {
+spec fn is_candidate(build: Build, retry: Retry, tests_only: Bool) -> Bool {
+  merits.is_eligible(build, retry) and not (tests_only and retry.test is none)
+}
+
+spec fn is_best_of_its_kind(build: Build, retry: Retry, tests_only: Bool) -> Bool {
+  is_candidate(build, retry, tests_only) and every other: Retry {
+    if is_candidate(build, other, tests_only) { merits.helps_as_much(build, retry, other) }
+  }
+}
+
+spec fn has_every_eligible(offers: [Offer], build: Build, tests_only: Bool) -> Bool {
   every retry: Retry {
-    if merits.is_eligible(build, retry) {
+    if is_candidate(build, retry, tests_only) {
       any offer in offers { offer.retry == retry }
     }
   }
@@ -173,9 +214,13 @@ fn best_of(offers: [Offer]) -> Offer? {
 
 // Returns the retries that have no obstacle. A test's gain is for that test alone, which is a small
 // number, and a stage's is filled in by `for_whole_build`.
-fn open_offers(build: Build) -> List<Offer> {
+fn open_offers(build: Build, tests_only: Bool) -> List<Offer> {
   claim every offer in result { offer.is_open_in(build) }
-  claim has_every_eligible(result, build)
+  claim if tests_only {
+    every offer in result { offer.retry.test is not none }
+  }
+
+  claim has_every_eligible(result, build, tests_only)
 
   prove every retry: Retry {
     if merits.is_eligible(build, retry) { merits.is_flaky(build, retry) }
@@ -183,7 +228,11 @@ fn open_offers(build: Build) -> List<Offer> {
     if merits.is_allowed(build, retry) { merits.when_a_retry_helps(build, retry) }
   }
 
-  retries.all(build).filter(retry => retries.obstacle(build, retry) is none).map(retry => {
+  open = retries.all(build).filter(retry => {
+    not (tests_only and retry.test is none) and retries.obstacle(build, retry) is none
+  })
+
+  open.map(retry => {
     at = retry.test else return Offer { retry, gain: fraction.one(), seconds: none }
     test = build.stages[retry.stage].tests[at]
     Offer { retry, gain: forecasts.test_gain(test), seconds: test.seconds }
@@ -196,7 +245,8 @@ fn best_retry(build: Build, forecast: Forecast, offers: [Offer]) -> Retry? {
   proved require forecast.describes(build), every offer in offers { offer.is_open_in(build) }
   claim (result is none) == offers.is_empty()
   claim if result is some(retry) {
-    every offer in offers { merits.helps_as_much(build, retry, offer.retry) }
+    offers.any(offer => offer.retry == retry)
+      and every offer in offers { merits.helps_as_much(build, retry, offer.retry) }
   }
 
   groups = offers.chunks_by(offer => (offer.retry.stage, offer.retry.test is none))
@@ -225,6 +275,7 @@ fn best_retry(build: Build, forecast: Forecast, offers: [Offer]) -> Retry? {
 
 spec fn Offer.leads(self, build: Build, group: [Offer]) -> Bool {
   merits.has_gain(build, @retry, @gain.value())
+    and group.any(offer => offer.retry == @retry)
     and every offer in group { merits.helps_as_much(build, @retry, offer.retry) }
 }
 

@@ -5,8 +5,11 @@ import ./forecasts { Forecast }
 import ./fraction { Fraction }
 import ./merits
 import ./odds
+import ./ratios
 import ./retries { Retry }
 import ./safety
+
+part proofs/plans
 
 // A retry that was added, how many its test or stage then had, and the build's figures after it.
 // Those are shortened, since thousands of exact ones could fill the memory.
@@ -44,9 +47,12 @@ pub type Plan {
     spends_safely(after_steps(@original, @steps[..at]), step.retry)
   }
 
-  // So a plan only ends over the budget if the build began over it, and is now no slower.
-  claim safety.is_affordable(@original.limits, @forecast.seconds)
-    or @forecast.seconds.value().at_most(odds.of_build(@original).seconds)
+  // So a plan that adds anything only ends over the budget if the build began further over it.
+  claim if @steps.is_empty() {
+    @build == @original
+  } else {
+    merits.is_within_budget(@build) or merits.is_quicker(@build, @original)
+  }
 
 spec fn spends_safely(before: Build, retry: Retry) -> Bool {
   after = merits.with_retry(before, retry)
@@ -121,6 +127,8 @@ pub fn Plan.try_add(edit self, retry: Retry) -> Bool {
   forecast = forecasts.forecast(build)
   if not safety.fits_budget(build.limits, @forecast.seconds, forecast.seconds) { return false }
 
+  proof fitting_is_safe(@build, retry)
+  proof savings_add_up(@original, @build, build)
   @steps.push(Step {
     retry,
     retries: retries.count(build, retry),

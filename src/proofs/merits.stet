@@ -89,6 +89,93 @@ pub proof fn changes_the_attempt(build: Build, retry: Retry, change: Odds) {
   }
 }
 
+pub proof fn time_from_a_stage(build: Build, retry: Retry) {
+  require has_room(build, retry)
+
+  spec next = with_retry(build, retry)
+  spec later = odds.in_order(build.stages.map(odds.of_stage)[retry.stage + 1..])
+  claim time_from(next, retry.stage)
+    == odds.and_then(odds.of_stage(next.stages[retry.stage]), later).seconds
+
+  changes_one_part(build, retry)
+  prove next.stages.map(odds.of_stage)[retry.stage + 1..]
+    == build.stages.map(odds.of_stage)[retry.stage + 1..]
+}
+
+// A retry only saves time if it saves some from its own stage on. And for that, it has to be a
+// test's, in a stage that's retried.
+pub proof fn when_time_is_saved(build: Build, retry: Retry) {
+  require has_room(build, retry)
+
+  spec next = with_retry(build, retry)
+  claim if is_quicker(next, build) {
+    time_from(next, retry.stage).below(time_from(build, retry.stage))
+      and retry.test is not none
+      and build.stages[retry.stage].retries > 0
+  }
+
+  parts = build.stages.map(odds.of_stage)
+  changed = odds.of_stage(next.stages[retry.stage])
+  earlier = odds.in_order(parts[..retry.stage])
+  later = odds.in_order(parts[retry.stage + 1..])
+  changes_one_part(build, retry)
+  prove every stage in build.stages { odds.of_stage(stage).is_sound() } by {
+    odds.stage_is_sound(stage)
+  }
+
+  odds.in_order_is_sound(parts[..retry.stage])
+  odds.in_order_is_sound(parts[retry.stage + 1..])
+  odds.in_order_around(parts, retry.stage, changed)
+  odds.in_order_around(parts, retry.stage, parts[retry.stage])
+  prove parts.with_item_at(retry.stage, parts[retry.stage]) == parts
+  time_from_a_stage(build, retry)
+  before = odds.and_then(parts[retry.stage], later)
+  after = odds.and_then(changed, later)
+  prove time_from(build, retry.stage) == before.seconds
+  prove time_from(next, retry.stage) == after.seconds
+  if retry.test is none or build.stages[retry.stage].retries == 0 {
+    stage_only_grows(build, retry)
+    ratios.ordered(later.pass, later.pass)
+    ratios.ordered(later.seconds, later.seconds)
+    odds.bounds_combine(parts[retry.stage], changed, later, later)
+  }
+
+  if before.seconds.at_most(after.seconds) { odds.later_time_counts(earlier, before, after) }
+}
+
+proof fn stage_only_grows(build: Build, retry: Retry) {
+  require has_room(build, retry), retry.test is none or build.stages[retry.stage].retries == 0
+
+  spec stage = build.stages[retry.stage]
+  spec changed = with_retry(build, retry).stages[retry.stage]
+  claim odds.of_stage(stage).up_to(odds.of_stage(changed))
+
+  changes_one_part(build, retry)
+  odds.stage_is_sound(stage)
+  odds.stage_chance(stage)
+  if retry.test is some(at) {
+    test = stage.tests[at]
+    parts = stage.tests.map(odds.of_test)
+    more = odds.retried(odds.of_run(test), test.retries + 1)
+    others = odds.together(parts.without(at))
+    setup = odds.steady(odds.in_seconds(stage.setup_seconds))
+    prove every each_test in stage.tests { odds.of_test(each_test).is_sound() } by {
+      odds.test_is_sound(each_test)
+    }
+
+    odds.test_is_sound(test)
+    odds.test_chance(test)
+    odds.retried_grows(odds.of_run(test), test.retries)
+    odds.together_is_sound(parts.without(at))
+    odds.one_part_and_the_others(parts, at, more)
+    odds.time_is_sound(stage.setup_seconds)
+    odds.bounds_combine(others, others, parts[at], more)
+    odds.bounds_combine(odds.both(others, parts[at]), odds.both(others, more), setup, setup)
+  } else {
+    odds.retried_grows(odds.of_attempt(stage), stage.retries)
+  }
+}
+
 // How gains rank retries.
 
 pub proof fn attempt_gains_as_its_test(build: Build, retry: Retry, gain: Ratio) {

@@ -329,3 +329,107 @@ pub proof fn in_order_around(parts: [Odds], at: Int, other: Odds) {
   changed = parts.with_item_at(at, other)
   in_order_splits(changed, at)
 }
+
+// No figure is negative, so more runs never take less time.
+
+pub spec fn Odds.is_sound(self) -> Bool { @up_to(self) }
+
+pub proof fn time_is_sound(time: Seconds) {
+  claim steady(in_seconds(time)).is_sound()
+
+  ratios.compare_fractions(0, 1, time.units, builds.second_units)
+  ratios.ordered(in_seconds(time), in_seconds(time))
+  ratios.ordered(one(), one())
+  ratios.ordered(zero(), one())
+}
+
+pub proof fn retried_grows(once: Odds, retries: Int) {
+  require once.is_sound(), once.pass.is_chance(), retries >= 0
+  claim retried(once, retries).is_sound()
+  claim retried(once, retries).up_to(retried(once, retries + 1))
+
+  needed = once.pass.complement()
+  shorter = if retries == 0 {
+    Odds { pass: zero(), seconds: zero() }
+  } else {
+    retried(once, retries - 1)
+  }
+
+  longer = retried(once, retries)
+  if retries > 0 { retried_grows(once, retries - 1) }
+  ratios.complement_of_chance(once.pass)
+  ratios.ordered(needed, needed)
+  ratios.ordered(zero(), zero())
+  ratios.zero_and_one(needed)
+  ratios.zero_and_one(once.pass)
+  ratios.zero_and_one(once.seconds)
+  prove longer == or_else(once, shorter)
+  ratios.bounds_multiply(needed, needed, shorter.pass, longer.pass)
+  ratios.bounds_multiply(needed, needed, shorter.seconds, longer.seconds)
+  ratios.bounds_add(once.pass, once.pass, needed.times(shorter.pass), needed.times(longer.pass))
+  ratios.bounds_add(
+    once.seconds,
+    once.seconds,
+    needed.times(shorter.seconds),
+    needed.times(longer.seconds),
+  )
+  ratios.ordered(longer.pass, longer.pass)
+  ratios.ordered(longer.seconds, longer.seconds)
+}
+
+pub proof fn test_is_sound(test: Test) {
+  claim of_run(test).is_sound() and of_test(test).is_sound()
+
+  test_chance(test)
+  time_is_sound(test.seconds)
+  ratios.ordered(of_run(test).pass, of_run(test).pass)
+  retried_grows(of_run(test), test.retries)
+}
+
+pub proof fn together_is_sound(parts: [Odds]) {
+  require every each_part in parts { each_part.is_sound() }
+  claim together(parts).is_sound()
+
+  nothing_bounds_itself()
+  if parts.last() is some(last) {
+    rest = parts[..parts.size - 1]
+    together_is_sound(rest)
+    bounds_combine(together(rest), together(rest), last, last)
+  }
+}
+
+pub proof fn in_order_is_sound(parts: [Odds]) {
+  require every each_part in parts { each_part.is_sound() }
+  claim in_order(parts).is_sound()
+
+  nothing_bounds_itself()
+  if parts.first() is some(first) {
+    in_order_is_sound(parts[1..])
+    bounds_combine(first, first, in_order(parts[1..]), in_order(parts[1..]))
+  }
+}
+
+pub proof fn stage_is_sound(stage: Stage) {
+  claim of_attempt(stage).is_sound() and of_stage(stage).is_sound()
+
+  tests = together(stage.tests.map(of_test))
+  setup = steady(in_seconds(stage.setup_seconds))
+  prove every test in stage.tests { of_test(test).is_sound() } by { test_is_sound(test) }
+  together_is_sound(stage.tests.map(of_test))
+  time_is_sound(stage.setup_seconds)
+  bounds_combine(tests, tests, setup, setup)
+  stage_chance(stage)
+  retried_grows(of_attempt(stage), stage.retries)
+}
+
+pub proof fn later_time_counts(first: Odds, second: Odds, slower: Odds) {
+  require first.is_sound(), second.seconds.at_most(slower.seconds)
+  claim and_then(first, second).seconds.at_most(and_then(first, slower).seconds)
+
+  ratios.multiplying_keeps_order(second.seconds, slower.seconds, first.pass)
+  ratios.adding_keeps_order(
+    first.pass.times(second.seconds),
+    first.pass.times(slower.seconds),
+    first.seconds,
+  )
+}

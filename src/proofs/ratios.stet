@@ -186,7 +186,7 @@ pub proof fn complement_reverses_order(x: Ratio, y: Ratio) {
   compare_fractions(y.bottom - y.top, y.bottom, x.bottom - x.top, x.bottom)
 }
 
-proof fn adding_keeps_order(x: Ratio, y: Ratio, term: Ratio) {
+pub proof fn adding_keeps_order(x: Ratio, y: Ratio, term: Ratio) {
   require x.at_most(y)
   claim term.plus(x).at_most(term.plus(y))
 

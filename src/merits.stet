@@ -1,6 +1,6 @@
 // Which retries a plan may take, written for claims to use. It's in terms of the engineer's limits
 // and the build's odds, and says nothing of how the planner looks for them.
-import ./builds { Build, Retries, Stage, Test }
+import ./builds { Build, Retries, Seconds, Stage, Test }
 import ./odds { Odds }
 import ./ratios { Ratio, one, zero }
 import ./retries { Order, Retry }
@@ -74,6 +74,30 @@ pub spec fn helps_as_much(build: Build, retry: Retry, other: Retry) -> Bool {
   false_failure(with_retry(build, retry)).at_most(false_failure(with_retry(build, other)))
 }
 
+// How long the retry's test runs, or none if it's a whole stage's.
+pub spec fn length_of(build: Build, retry: Retry) -> Seconds? {
+  (try build.stages.get(retry.stage)).tests.get(try retry.test)?.seconds
+}
+
+// A test beats a stage, then the shorter test wins, and then whichever is earlier in the file.
+pub spec fn wins_a_tie(build: Build, retry: Retry, other: Retry) -> Bool {
+  if (retry.test is none) != (other.test is none) { return other.test is none }
+  seconds = length_of(build, retry) else 0
+  other_seconds = length_of(build, other) else 0
+  if seconds != other_seconds { return seconds < other_seconds }
+  if retry.stage != other.stage { return retry.stage < other.stage }
+  (retry.test else 0) <= (other.test else 0)
+}
+
+// It helps more than the other, or it helps equally and wins the tie.
+pub spec fn outranks(build: Build, retry: Retry, other: Retry) -> Bool {
+  opaque
+  helps_as_much(build, retry, other)
+    and (not helps_as_much(build, other, retry) or wins_a_tie(build, retry, other))
+}
+
+pub spec fn can_pass(build: Build) -> Bool { odds.of_build(build).pass != zero() }
+
 pub spec fn may_take(build: Build, retry: Retry, order: Order) -> Bool {
   is_eligible(build, retry)
     and (order == :best_first or retry.test is not none or has_no_test_left(build))
@@ -81,7 +105,7 @@ pub spec fn may_take(build: Build, retry: Retry, order: Order) -> Bool {
 
 pub spec fn helps_most(build: Build, retry: Retry, order: Order) -> Bool {
   may_take(build, retry, order) and every other: Retry {
-    if may_take(build, other, order) { helps_as_much(build, retry, other) }
+    if may_take(build, other, order) { outranks(build, retry, other) }
   }
 }
 

@@ -10,6 +10,8 @@ import ./plans { Plan }
 import ./ratios
 import ./retries { Obstacle, Order, Retry }
 
+part proofs/planner
+
 pub fn plan(build: Build) -> Plan {
   claim result.original == build
 
@@ -55,18 +57,6 @@ fn plan_in_order(build: Build, order: Order) -> Plan {
   claim is_plan_of(build, order, result)
 
   var plan = Plan(build)
-
-  // With a broken test, the build fails whatever is retried.
-  if plan.forecast.pass.is_zero() {
-    prove every retry: Retry {
-      if merits.is_allowed(build, retry) { not merits.helps(build, retry) }
-    } by {
-      if merits.is_allowed(build, retry) { merits.when_a_retry_helps(build, retry) }
-    }
-
-    return plan
-  }
-
   while add_next_retry(edit plan, order) {}
   plan
 }
@@ -117,6 +107,17 @@ fn add_best_retry(edit plan: Plan, tests_only: Bool) -> Bool {
     plan == old plan and has_every_eligible([], plan.build, tests_only)
   }
 
+  // With a broken test, the build fails whatever is retried.
+  if plan.forecast.pass.is_zero() {
+    prove every retry: Retry {
+      if merits.is_allowed(plan.build, retry) { not merits.helps(plan.build, retry) }
+    } by {
+      if merits.is_allowed(plan.build, retry) { merits.when_a_retry_helps(plan.build, retry) }
+    }
+
+    return false
+  }
+
   var offers = open_offers(plan.build, tests_only)
   while best_retry(plan.build, plan.forecast, offers) is some(retry) {
     invariant has_every_eligible(offers, plan.build, tests_only)
@@ -156,7 +157,7 @@ fn drop_over_budget(
 data Offer { retry: Retry, gain: Fraction, seconds: Seconds? }
 
 spec fn Offer.is_open_in(self, build: Build) -> Bool {
-  merits.has_own_gain(build, @retry, @gain.value())
+  merits.has_own_gain(build, @retry, @gain.value()) and @seconds == merits.length_of(build, @retry)
 }
 
 spec fn is_candidate(build: Build, retry: Retry, tests_only: Bool) -> Bool {
@@ -165,7 +166,7 @@ spec fn is_candidate(build: Build, retry: Retry, tests_only: Bool) -> Bool {
 
 spec fn is_best_of_its_kind(build: Build, retry: Retry, tests_only: Bool) -> Bool {
   is_candidate(build, retry, tests_only) and every other: Retry {
-    if is_candidate(build, other, tests_only) { merits.helps_as_much(build, retry, other) }
+    if is_candidate(build, other, tests_only) { merits.outranks(build, retry, other) }
   }
 }
 
@@ -177,33 +178,42 @@ spec fn has_every_eligible(offers: [Offer], build: Build, tests_only: Bool) -> B
   }
 }
 
-// Of two equal gains, a test beats a stage, and a shorter test beats a longer one.
+// Of two equal gains, a test beats a stage, then the shorter test wins, and then the earlier.
 fn Offer.beats(self, other: Offer) -> Bool {
+  claim result == not other.is_as_good_as(self)
+
   order = @gain.compare(other.gain)
-  if order != 0 { return order > 0 }
-  seconds = @seconds else return false
-  other.seconds is not some(other_seconds) or seconds < other_seconds
+  if order != 0 { order > 0 } else { @tie_breaker() < other.tie_breaker() }
 }
 
-// Returns the first of the offers that no other beats.
+fn Offer.tie_breaker(self) -> (Bool, Int, Size, Size) {
+  (@retry.test is none, (@seconds else 0).units, @retry.stage, @retry.test else 0)
+}
+
+spec fn Offer.is_as_good_as(self, other: Offer) -> Bool {
+  opaque
+  other.gain.value().at_most(@gain.value())
+    and (other.gain.value().below(@gain.value()) or @tie_breaker() <= other.tie_breaker())
+}
+
+// Returns the offer that no other beats.
 fn best_of(offers: [Offer]) -> Offer? {
   claim (result is none) == offers.is_empty()
   claim if result is some(chosen) {
-    offers.has(chosen) and every offer in offers { offer.gain.value().at_most(chosen.gain.value()) }
+    offers.has(chosen) and every offer in offers { chosen.is_as_good_as(offer) }
   }
 
   if offers.is_empty() { return none }
   var best = 0
+  proof offers_are_ordered(offers[0], offers[0], offers[0])
   for at in 1..offers.size {
-    invariant 0 <= best < at
-      and every offer in offers[..at] { offer.gain.value().at_most(offers[best].gain.value()) }
+    invariant 0 <= best < at and every offer in offers[..at] { offers[best].is_as_good_as(offer) }
 
-    spec next = offers[at].gain.value()
-    proof ratios.ordered(next, next)
+    proof offers_are_ordered(offers[at], offers[at], offers[at])
     prove every offer in offers[..at] {
-      if offers[best].gain.value().at_most(next) { offer.gain.value().at_most(next) }
+      if not offers[best].is_as_good_as(offers[at]) { offers[at].is_as_good_as(offer) }
     } by {
-      ratios.chain(offer.gain.value(), offers[best].gain.value(), next)
+      offers_are_ordered(offers[at], offers[best], offer)
     }
 
     if offers[at].beats(offers[best]) { best = at }
@@ -243,10 +253,11 @@ fn open_offers(build: Build, tests_only: Bool) -> List<Offer> {
 // that one is worked out for the whole build, where the numbers are long.
 fn best_retry(build: Build, forecast: Forecast, offers: [Offer]) -> Retry? {
   proved require forecast.describes(build), every offer in offers { offer.is_open_in(build) }
+  proved require merits.can_pass(build)
   claim (result is none) == offers.is_empty()
   claim if result is some(retry) {
     offers.any(offer => offer.retry == retry)
-      and every offer in offers { merits.helps_as_much(build, retry, offer.retry) }
+      and every offer in offers { merits.outranks(build, retry, offer.retry) }
   }
 
   groups = offers.chunks_by(offer => (offer.retry.stage, offer.retry.test is none))
@@ -260,14 +271,14 @@ fn best_retry(build: Build, forecast: Forecast, offers: [Offer]) -> Retry? {
   // Stating this first keeps the rest of the proof quick.
   prove every at, leader in leaders { leader.leads(build, groups[at]) }
   best = try best_of(leaders)
-  prove every leader in leaders { merits.helps_as_much(build, best.retry, leader.retry) } by {
-    merits.gains_rank(build, best.retry, best.gain.value(), leader.retry, leader.gain.value())
+  prove every leader in leaders { merits.outranks(build, best.retry, leader.retry) } by {
+    leaders_rank(build, best, leader)
   }
 
   prove every at, group in groups {
-    every offer in group { merits.helps_as_much(build, best.retry, offer.retry) }
+    every offer in group { merits.outranks(build, best.retry, offer.retry) }
   } by {
-    prove merits.helps_as_much(build, best.retry, leaders[at].retry)
+    prove merits.outranks(build, best.retry, leaders[at].retry)
   }
 
   best.retry
@@ -275,13 +286,15 @@ fn best_retry(build: Build, forecast: Forecast, offers: [Offer]) -> Retry? {
 
 spec fn Offer.leads(self, build: Build, group: [Offer]) -> Bool {
   merits.has_gain(build, @retry, @gain.value())
+    and @seconds == merits.length_of(build, @retry)
     and group.any(offer => offer.retry == @retry)
-    and every offer in group { merits.helps_as_much(build, @retry, offer.retry) }
+    and every offer in group { merits.outranks(build, @retry, offer.retry) }
 }
 
 // Returns the best of one stage's offers, with its gain for the whole build.
 fn leader_of(build: Build, forecast: Forecast, group: [Offer]) -> Offer {
   proved require forecast.describes(build), every offer in group { offer.is_open_in(build) }
+  proved require merits.can_pass(build)
   proved require every offer in group {
     offer.retry.stage == group[0].retry.stage
       and (offer.retry.test is none) == (group[0].retry.test is none)
@@ -290,8 +303,8 @@ fn leader_of(build: Build, forecast: Forecast, group: [Offer]) -> Offer {
   claim result.leads(build, group)
 
   best = best_of(group) else panic("a group isn't empty")
-  prove every offer in group { merits.helps_as_much(build, best.retry, offer.retry) } by {
-    merits.own_gains_rank(build, best.retry, best.gain.value(), offer.retry, offer.gain.value())
+  prove every offer in group { merits.outranks(build, best.retry, offer.retry) } by {
+    neighbors_rank(build, best, offer)
   }
 
   for_whole_build(build, forecast, best)
@@ -300,7 +313,7 @@ fn leader_of(build: Build, forecast: Forecast, group: [Offer]) -> Offer {
 // The build's chance of passing is the product of its stages', so it gains what the stage does.
 fn for_whole_build(build: Build, forecast: Forecast, offer: Offer) -> Offer {
   proved require forecast.describes(build), offer.is_open_in(build)
-  claim result.retry == offer.retry
+  claim result.retry == offer.retry and result.seconds == offer.seconds
   claim merits.has_gain(build, offer.retry, result.gain.value()) by {
     changed = merits.with_retry(build, offer.retry).stages[offer.retry.stage]
     merits.changes_one_part(build, offer.retry)

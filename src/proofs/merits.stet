@@ -246,8 +246,8 @@ pub proof fn own_gains_rank(
 ) {
   require has_own_gain(build, best, best_gain), has_own_gain(build, other, gain)
   require best.stage == other.stage, (best.test is none) == (other.test is none)
-  require gain.at_most(best_gain)
-  claim helps_as_much(build, best, other)
+  require can_pass(build)
+  claim helps_as_much(build, best, other) == gain.at_most(best_gain)
 
   stage = build.stages[best.stage]
   with_best = with_retry(build, best).stages[best.stage]
@@ -265,6 +265,7 @@ pub proof fn own_gains_rank(
   )
   one_stage_and_the_others(build, best)
   one_stage_and_the_others(build, other)
+  ratios.product_of_chances(other_stages_pass(build, best.stage), odds.of_stage(stage).pass)
   ratios.multiplying_keeps_order(
     odds.of_stage(with_other).pass,
     odds.of_stage(with_best).pass,
@@ -277,8 +278,8 @@ pub proof fn own_gains_rank(
 }
 
 pub proof fn gains_rank(build: Build, best: Retry, best_gain: Ratio, other: Retry, gain: Ratio) {
-  require has_gain(build, best, best_gain), has_gain(build, other, gain), gain.at_most(best_gain)
-  claim helps_as_much(build, best, other)
+  require has_gain(build, best, best_gain), has_gain(build, other, gain), can_pass(build)
+  claim helps_as_much(build, best, other) == gain.at_most(best_gain)
 
   pass = odds.of_build(build).pass
   odds.build_chance(build)
@@ -287,14 +288,15 @@ pub proof fn gains_rank(build: Build, best: Retry, best_gain: Ratio, other: Retr
 }
 
 pub proof fn ranks_chain(build: Build, first: Retry, second: Retry, third: Retry) {
-  about helps_as_much(build, first, second), helps_as_much(build, second, third)
-  claim if helps_as_much(build, first, second) and helps_as_much(build, second, third) {
-    helps_as_much(build, first, third)
+  about outranks(build, first, second), outranks(build, second, third)
+  claim if outranks(build, first, second) and outranks(build, second, third) {
+    outranks(build, first, third)
   }
 
-  ratios.chain(
-    false_failure(with_retry(build, first)),
-    false_failure(with_retry(build, second)),
-    false_failure(with_retry(build, third)),
-  )
+  after_first = false_failure(with_retry(build, first))
+  after_second = false_failure(with_retry(build, second))
+  after_third = false_failure(with_retry(build, third))
+  ratios.chain(after_first, after_second, after_third)
+  ratios.chain(after_second, after_third, after_first)
+  ratios.chain(after_third, after_first, after_second)
 }

@@ -1,6 +1,6 @@
 // Which retries a plan may take, written for claims to use. It's in terms of the engineer's limits
 // and the build's odds, and says nothing of how the planner looks for them.
-import ./builds { Build, Retries, Seconds, Stage, Test }
+import ./builds { Build, Limits, Retries, Seconds, Stage, Test }
 import ./odds { Odds }
 import ./ratios { Ratio, one, zero }
 import ./retries { Order, Retry }
@@ -115,6 +115,17 @@ pub spec fn has_no_test_left(build: Build) -> Bool {
 
 pub spec fn has_none_left(build: Build) -> Bool {
   every retry: Retry { not is_eligible(build, retry) }
+}
+
+// `strict` is the same build, except that its maximums let no stage have another retry.
+pub spec fn forbids_stage_retries(strict: Build, build: Build) -> Bool {
+  most = strict.limits.max_stage_retries
+  strict.limits == Limits { ..build.limits, max_stage_retries: most }
+    and strict.stages.size == build.stages.size
+    and every at, stage in strict.stages {
+      stage == Stage { ..build.stages[at], max_retries: stage.max_retries }
+        and (stage.max_retries else most) <= stage.retries
+    }
 }
 
 // The expected time from a stage to the end, if the stage is reached.

@@ -21,13 +21,7 @@ pub fn plan(build: Build) -> Plan {
   // The plan only stops when no retry is left that would help and keep the limits.
   claim merits.has_none_left(result.build)
 
-  // It's the first order's plan, unless the second order's is better.
-  claim any first: Plan {
-    is_plan_of(build, :best_first, first) and any second: Plan {
-      is_plan_of(build, :tests_first, second)
-        and result == if merits.is_better(second.build, first.build) { second } else { first }
-    }
-  }
+  claim is_the_better_plan(result)
 
   first = plan_in_order(build, :best_first)
 
@@ -39,6 +33,30 @@ pub fn plan(build: Build) -> Plan {
 
   second = plan_in_order(build, :tests_first)
   if is_better(second, first) { second } else { first }
+}
+
+// Allowing stage retries never gives a higher chance of a false failure than forbidding them all.
+pub proof fn allowing_more_is_never_worse(build: Build, strict: Build) {
+  require merits.forbids_stage_retries(strict, build)
+  claim if plan(build) returns kept {
+    if plan(strict) returns rival {
+      merits.false_failure(kept.build).at_most(merits.false_failure(rival.build))
+    }
+  }
+
+  if plan(build) returns kept {
+    if plan(strict) returns rival { kept_is_never_worse(kept, rival) }
+  }
+}
+
+// It's the first order's plan, unless the second order's is better.
+pub spec fn is_the_better_plan(kept: Plan) -> Bool {
+  any first: Plan {
+    is_plan_of(kept.original, :best_first, first) and any second: Plan {
+      is_plan_of(kept.original, :tests_first, second)
+        and kept == if merits.is_better(second.build, first.build) { second } else { first }
+    }
+  }
 }
 
 fn is_better(plan: Plan, other: Plan) -> Bool {

@@ -300,3 +300,39 @@ pub proof fn ranks_chain(build: Build, first: Retry, second: Retry, third: Retry
   ratios.chain(after_second, after_third, after_first)
   ratios.chain(after_third, after_first, after_second)
 }
+
+// Forbidding stage retries changes nothing for a test's retry.
+
+pub proof fn maximums_leave_the_odds(strict: Build, build: Build) {
+  require forbids_stage_retries(strict, build)
+  claim odds.of_build(strict) == odds.of_build(build)
+
+  prove every at, stage in strict.stages { odds.of_stage(stage) == odds.of_stage(build.stages[at]) }
+  prove strict.stages.map(odds.of_stage) == build.stages.map(odds.of_stage)
+}
+
+pub proof fn same_merits(strict: Build, build: Build, retry: Retry) {
+  require forbids_stage_retries(strict, build)
+  claim forbids_stage_retries(with_retry(strict, retry), with_retry(build, retry))
+  claim false_failure(with_retry(strict, retry)) == false_failure(with_retry(build, retry))
+  claim length_of(strict, retry) == length_of(build, retry)
+  claim is_eligible(strict, retry) == (retry.test is not none and is_eligible(build, retry))
+
+  prove has_room(strict, retry) == has_room(build, retry)
+  prove forbids_stage_retries(with_retry(strict, retry), with_retry(build, retry))
+
+  maximums_leave_the_odds(strict, build)
+  maximums_leave_the_odds(with_retry(strict, retry), with_retry(build, retry))
+  prove is_allowed(strict, retry) == (retry.test is not none and is_allowed(build, retry))
+}
+
+pub proof fn same_choice(strict: Build, build: Build, order: Order, taken: Retry, other: Retry) {
+  require forbids_stage_retries(strict, build)
+  require helps_most(strict, taken, order), helps_most(build, other, :tests_first)
+  claim taken == other
+
+  same_merits(strict, build, taken)
+  same_merits(strict, build, other)
+  prove may_take(build, taken, :tests_first) and may_take(strict, other, order)
+  prove outranks(strict, taken, other) and outranks(build, other, taken)
+}

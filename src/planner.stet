@@ -24,9 +24,8 @@ pub fn plan(build: Build) -> Plan {
   claim is_the_better_plan(result)
 
   first = plan_in_order(build, :best_first)
-
-  // If the best retry was always a test's, the second order would take the same steps.
   if first.steps.all(step => step.retry.test is not none) {
+    // The best retry was always a test's, so the second order would take the same steps.
     prove is_plan_of(build, :tests_first, first)
     return first
   }
@@ -138,7 +137,6 @@ fn add_best_retry(edit plan: Plan, tests_only: Bool) -> Bool {
 
   var offers = open_offers(plan.build, tests_only)
   while best_retry(plan.build, plan.forecast, offers) is some(retry) {
-    invariant has_every_eligible(offers, plan.build, tests_only)
     invariant every offer in offers { not (tests_only and offer.retry.test is none) }
 
     if plan.try_add(retry) { return true }
@@ -223,7 +221,6 @@ fn best_of(offers: [Offer]) -> Offer? {
 
   if offers.is_empty() { return none }
   var best = 0
-  proof offers_are_ordered(offers[0], offers[0], offers[0])
   for at in 1..offers.size {
     invariant 0 <= best < at and every offer in offers[..at] { offers[best].is_as_good_as(offer) }
 

@@ -127,16 +127,11 @@ pub proof fn when_time_is_saved(build: Build, retry: Retry) {
   odds.in_order_is_sound(parts[retry.stage + 1..])
   odds.in_order_around(parts, retry.stage, changed)
   odds.in_order_around(parts, retry.stage, parts[retry.stage])
-  prove parts.with_item_at(retry.stage, parts[retry.stage]) == parts
   time_from_a_stage(build, retry)
   before = odds.and_then(parts[retry.stage], later)
   after = odds.and_then(changed, later)
-  prove time_from(build, retry.stage) == before.seconds
-  prove time_from(next, retry.stage) == after.seconds
   if retry.test is none or build.stages[retry.stage].retries == 0 {
     stage_only_grows(build, retry)
-    ratios.ordered(later.pass, later.pass)
-    ratios.ordered(later.seconds, later.seconds)
     odds.bounds_combine(parts[retry.stage], changed, later, later)
   }
 
@@ -163,12 +158,10 @@ proof fn stage_only_grows(build: Build, retry: Retry) {
       odds.test_is_sound(each_test)
     }
 
-    odds.test_is_sound(test)
     odds.test_chance(test)
     odds.retried_grows(odds.of_run(test), test.retries)
     odds.together_is_sound(parts.without(at))
     odds.one_part_and_the_others(parts, at, more)
-    odds.time_is_sound(stage.setup_seconds)
     odds.bounds_combine(others, others, parts[at], more)
     odds.bounds_combine(odds.both(others, parts[at]), odds.both(others, more), setup, setup)
   } else {
@@ -308,7 +301,6 @@ pub proof fn maximums_leave_the_odds(strict: Build, build: Build) {
   claim odds.of_build(strict) == odds.of_build(build)
 
   prove every at, stage in strict.stages { odds.of_stage(stage) == odds.of_stage(build.stages[at]) }
-  prove strict.stages.map(odds.of_stage) == build.stages.map(odds.of_stage)
 }
 
 pub proof fn same_merits(strict: Build, build: Build, retry: Retry) {
@@ -319,11 +311,8 @@ pub proof fn same_merits(strict: Build, build: Build, retry: Retry) {
   claim is_eligible(strict, retry) == (retry.test is not none and is_eligible(build, retry))
 
   prove has_room(strict, retry) == has_room(build, retry)
-  prove forbids_stage_retries(with_retry(strict, retry), with_retry(build, retry))
 
   maximums_leave_the_odds(strict, build)
-  maximums_leave_the_odds(with_retry(strict, retry), with_retry(build, retry))
-  prove is_allowed(strict, retry) == (retry.test is not none and is_allowed(build, retry))
 }
 
 pub proof fn same_choice(strict: Build, build: Build, order: Order, taken: Retry, other: Retry) {

@@ -334,14 +334,7 @@ pub proof fn in_order_around(parts: [Odds], at: Int, other: Odds) {
 
 pub spec fn Odds.is_sound(self) -> Bool { @up_to(self) }
 
-pub proof fn time_is_sound(time: Seconds) {
-  claim steady(in_seconds(time)).is_sound()
-
-  ratios.compare_fractions(0, 1, time.units, builds.second_units)
-  ratios.ordered(in_seconds(time), in_seconds(time))
-  ratios.ordered(one(), one())
-  ratios.ordered(zero(), one())
-}
+pub proof fn time_is_sound(time: Seconds) { claim steady(in_seconds(time)).is_sound() }
 
 pub proof fn retried_grows(once: Odds, retries: Int) {
   require once.is_sound(), once.pass.is_chance(), retries >= 0
@@ -358,31 +351,24 @@ pub proof fn retried_grows(once: Odds, retries: Int) {
   longer = retried(once, retries)
   if retries > 0 { retried_grows(once, retries - 1) }
   ratios.complement_of_chance(once.pass)
-  ratios.ordered(needed, needed)
-  ratios.ordered(zero(), zero())
   ratios.zero_and_one(needed)
   ratios.zero_and_one(once.pass)
   ratios.zero_and_one(once.seconds)
   prove longer == or_else(once, shorter)
   ratios.bounds_multiply(needed, needed, shorter.pass, longer.pass)
   ratios.bounds_multiply(needed, needed, shorter.seconds, longer.seconds)
-  ratios.bounds_add(once.pass, once.pass, needed.times(shorter.pass), needed.times(longer.pass))
   ratios.bounds_add(
     once.seconds,
     once.seconds,
     needed.times(shorter.seconds),
     needed.times(longer.seconds),
   )
-  ratios.ordered(longer.pass, longer.pass)
-  ratios.ordered(longer.seconds, longer.seconds)
 }
 
 pub proof fn test_is_sound(test: Test) {
   claim of_run(test).is_sound() and of_test(test).is_sound()
 
   test_chance(test)
-  time_is_sound(test.seconds)
-  ratios.ordered(of_run(test).pass, of_run(test).pass)
   retried_grows(of_run(test), test.retries)
 }
 
@@ -390,7 +376,6 @@ pub proof fn together_is_sound(parts: [Odds]) {
   require every each_part in parts { each_part.is_sound() }
   claim together(parts).is_sound()
 
-  nothing_bounds_itself()
   if parts.last() is some(last) {
     rest = parts[..parts.size - 1]
     together_is_sound(rest)
@@ -402,7 +387,6 @@ pub proof fn in_order_is_sound(parts: [Odds]) {
   require every each_part in parts { each_part.is_sound() }
   claim in_order(parts).is_sound()
 
-  nothing_bounds_itself()
   if parts.first() is some(first) {
     in_order_is_sound(parts[1..])
     bounds_combine(first, first, in_order(parts[1..]), in_order(parts[1..]))
@@ -412,12 +396,10 @@ pub proof fn in_order_is_sound(parts: [Odds]) {
 pub proof fn stage_is_sound(stage: Stage) {
   claim of_attempt(stage).is_sound() and of_stage(stage).is_sound()
 
-  tests = together(stage.tests.map(of_test))
-  setup = steady(in_seconds(stage.setup_seconds))
   prove every test in stage.tests { of_test(test).is_sound() } by { test_is_sound(test) }
+
   together_is_sound(stage.tests.map(of_test))
   time_is_sound(stage.setup_seconds)
-  bounds_combine(tests, tests, setup, setup)
   stage_chance(stage)
   retried_grows(of_attempt(stage), stage.retries)
 }

@@ -4,11 +4,6 @@ part of planner
 proof fn offers_are_ordered(a: Offer, b: Offer, c: Offer) {
   claim a.is_as_good_as(b) or b.is_as_good_as(a)
   claim if a.is_as_good_as(b) and b.is_as_good_as(c) { a.is_as_good_as(c) }
-
-  ratios.ordered(a.gain.value(), b.gain.value())
-  ratios.chain(c.gain.value(), b.gain.value(), a.gain.value())
-  ratios.chain(b.gain.value(), a.gain.value(), c.gain.value())
-  ratios.chain(a.gain.value(), c.gain.value(), b.gain.value())
 }
 
 proof fn neighbors_rank(build: Build, best: Offer, other: Offer) {
@@ -18,7 +13,6 @@ proof fn neighbors_rank(build: Build, best: Offer, other: Offer) {
   claim merits.outranks(build, best.retry, other.retry)
 
   merits.own_gains_rank(build, best.retry, best.gain.value(), other.retry, other.gain.value())
-  merits.own_gains_rank(build, other.retry, other.gain.value(), best.retry, best.gain.value())
 }
 
 proof fn leaders_rank(build: Build, best: Offer, other: Offer) {
@@ -30,7 +24,6 @@ proof fn leaders_rank(build: Build, best: Offer, other: Offer) {
   claim merits.outranks(build, best.retry, other.retry)
 
   merits.gains_rank(build, best.retry, best.gain.value(), other.retry, other.gain.value())
-  merits.gains_rank(build, other.retry, other.gain.value(), best.retry, best.gain.value())
 }
 
 proof fn kept_is_never_worse(kept: Plan, strict: Plan) {
@@ -53,8 +46,6 @@ proof fn kept_is_never_worse(kept: Plan, strict: Plan) {
       ratios.chain(chance, merits.false_failure(second.build), strict_chance)
     }
   }
-
-  ratios.ordered(chance, chance)
 }
 
 // The second order begins with the whole plan that forbidding stage retries gives. Any steps that
@@ -66,7 +57,6 @@ proof fn second_order_is_never_worse(second: Plan, strict: Plan, order: Order) {
 
   count = strict.steps.size
   begins_alike(second, strict, order, count)
-  prove partway(strict, count) == strict.build
   merits.maximums_leave_the_odds(strict.build, partway(second, count))
   later_steps_help(second, count)
 }
@@ -90,8 +80,6 @@ proof fn begins_alike(second: Plan, strict: Plan, order: Order, count: Int) {
     retry = strict.steps[at].retry
     begins_alike(second, strict, order, at)
     merits.same_merits(partway(strict, at), partway(second, at), retry)
-    prove merits.is_eligible(partway(second, at), retry)
-    prove at < second.steps.size
     merits.same_choice(
       partway(strict, at),
       partway(second, at),
@@ -99,8 +87,6 @@ proof fn begins_alike(second: Plan, strict: Plan, order: Order, count: Int) {
       retry,
       second.steps[at].retry,
     )
-    prove partway(strict, count) == merits.with_retry(partway(strict, at), retry)
-    prove partway(second, count) == merits.with_retry(partway(second, at), retry)
   }
 }
 
@@ -112,12 +98,9 @@ proof fn later_steps_help(plan: Plan, count: Int) {
   spec now = merits.false_failure(partway(plan, count))
   claim last.at_most(now)
 
-  ratios.ordered(last, now)
   if count < plan.steps.size {
     next = merits.false_failure(partway(plan, count + 1))
     later_steps_help(plan, count + 1)
-    prove partway(plan, count + 1)
-      == merits.with_retry(partway(plan, count), plan.steps[count].retry)
     ratios.ordered(next, now)
     ratios.chain(last, next, now)
   }

@@ -8,9 +8,7 @@ proof fn fitting_is_safe(before: Build, retry: Retry) {
   now = odds.of_build(before).seconds
   next = odds.of_build(merits.with_retry(before, retry)).seconds
   budget = odds.in_seconds(before.limits.budget_seconds)
-  ratios.ordered(now, next)
   ratios.chain(next, now, budget)
-  ratios.chain(now, next, budget)
 }
 
 proof fn savings_add_up(first: Build, second: Build, third: Build) {
@@ -21,6 +19,5 @@ proof fn savings_add_up(first: Build, second: Build, third: Build) {
   start = odds.of_build(first).seconds
   middle = odds.of_build(second).seconds
   end = odds.of_build(third).seconds
-  ratios.ordered(middle, end)
   ratios.chain(start, end, middle)
 }

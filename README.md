@@ -62,7 +62,7 @@ One JSON object with `limits` and `stages`, as in [examples/shop.json](examples/
 | | `max_retries` | Its own maximum, so 0 forbids adding any | from `limits` |
 
 A count of retries, or a maximum, can be at most 100. `seconds` and `setup_seconds` are rounded to
-nine places as they're read, with ties to the even digit. The budget and the rates are never rounded.
+nine places as they're read, with ties to the even digit. The budget and rates are never rounded.
 
 ## What it assumes
 - A test's flake rate is the share of its runs that failed, and every run is independent.
@@ -80,19 +80,26 @@ be taken. The report shows the plan with the lower chance of a false failure, or
 quicker, or else the first. So allowing stage retries is never worse than forbidding them all.
 
 Exact numbers grow with the flaky tests and their retries, so twice as many of either takes four
-or five times as long. These builds have ten stages, and a budget that stops nothing:
+or five times as long. If the first order retries a stage, planning the second can double the time
+or more. These builds have ten stages, and flaky tests that fail about one run in 600. The budget
+stops nothing, except in the last row:
 
 | Tests | Flaky | Retries planned for each flaky test | Time to plan |
 |-|-|-|-|
 | 10,000 | 500 | 2 | about a second |
-| 10,000 | 500 | 34 | 4 minutes |
+| 10,000 | 500 | 2, and 1 for each stage | 2 to 4 seconds |
+| 10,000 | 500 | 34 | 3 minutes |
+| 1,000 | 100 | 100 | 45 seconds |
+| 20 | 20 | 100, and 100 for each stage | 8 minutes |
 | 30,000 | 3,000 | 2 | 1 minute |
-| 30,000 | 3,000 | 3, and 1 for each stage | 4 minutes |
+| 30,000 | 3,000 | 3, and 1 for each stage | 4 to 5 minutes |
+| 30,000 | 3,000 | up to 2 that save time, over the budget with every stage retried | 1.5 minutes |
 
-A retry is added however little it helps, so keep `max_test_retries` small.
+A retry is added however little it helps, so keep the maximums small. At that growth, a large build
+with maximums near 100 would take hours or more, unless the miss limit or the budget stops it first.
 
 ## What's proved, and what's tested
-The proofs are about the plan that's made from a build, and hold for every build. They measure it
+The proofs are about the plan that's kept for a build, and hold for every build. They measure it
 against two definitions that are never run: [src/odds.stet](src/odds.stet) gives a build's chance
 and time, run by run, and [src/merits.stet](src/merits.stet) says which retries a plan may take.
 
@@ -101,13 +108,17 @@ Proved:
   assumptions above give, today and as planned. The two chances total one.
 - A test that the plan lets run more often, by its own retries or its stage's, keeps the miss limit
   by the formula above.
-- After each proposed retry, the expected time is within the budget, if unknown tests pass first
-  time.
-- Each retry lowers the chance of a false failure, and no other that keeps the limits and its
-  maximum would have lowered it more. The plan only stops when no such retry is left. So the quick
-  bound on the time, which saves work near the budget, never drops a retry that fits.
+- No proposed retry takes the expected time from within the budget to over it, and while it's over,
+  each one saves time. That's if unknown tests pass first time.
+- Each retry lowers the chance of a false failure, and no other that keeps the limits, its maximum
+  and the plan's order would have lowered it more. A tie is settled as NOTES.md says. The plan only
+  stops when no such retry is left. So the quick bound on the time, which saves work near the budget
+  and over it, never drops a retry that fits.
+- The plan is the first order's, unless the second's has a lower chance of a false failure, or the
+  same chance and a lower time. Then it's the second's.
+- Allowing stage retries never gives a higher chance of a false failure than forbidding them all.
 - A retry is said to be stopped by the budget just when it would help, and keeps its maximum and the
-  miss limit. It then really is over the budget.
+  miss limit. It then really would leave the time over the budget, and save none.
 - A test only gets retries of its own if it has both passed and failed, so an unknown one gets none.
   A test is said to be stopped by "no history" just when it has never run.
 - Nothing is raised above its maximum, and the plan changes nothing but the retries in its steps.
@@ -120,9 +131,10 @@ zero and no chance is above one, are checked at run time, where a slip would sto
 Only tested:
 - That the definition of the odds is the right one. The figures are compared with a model that plays
   out every run, and with Python's fractions on 10,000 tests.
-- Which retry wins a tie. Whole plans are compared with a model that tries every retry at every
-  step, on small builds at the edge of their budgets, and on 10,000 tests.
+- That the definition of a plan is the right one. Whole plans are compared with a model that tries
+  every retry at every step in both orders, on small builds at the edge of their budgets and over
+  them, and on 10,000 tests.
 - The other reasons under "Stopped by".
-- Reading the input, the exit code, and what the reports print. That includes calling a test
-  unknown, quoting a broken limit exactly, writing fractions in lowest terms, and the rounded
-  chances still totaling 100%.
+- Reading the input, the exit code, and what the reports print. That includes rounding measured
+  times, refusing more than 100 retries, calling a test unknown, quoting a broken limit exactly,
+  writing fractions in lowest terms, and the rounded chances still totaling 100%.

@@ -4,6 +4,8 @@
 None.
 
 ## Rules that must always hold
+The retries that a plan proposes are those added from its start, which is today's build or, with
+`--rebalance`, may be the fresh start.
 1. No proposed retry puts a test's chance of missing the bug above my limit, whether it retries
    that test or its whole stage, and whichever plan is kept.
 2. No proposed retry takes the build's expected time from within my budget to over it. While it's
@@ -16,6 +18,12 @@ None.
    allow. The first order allows any retry. The second only allows a stage's when no test's can be
    taken. The plan only stops when none is left that helps.
 7. Allowing stage retries never gives a higher chance of a false failure than forbidding them all.
+8. If no test is broken and nothing is marked with `keep_retries`, the rebalanced plan keeps both
+   limits whenever any choice of retries could.
+9. Rebalancing never puts a test over the miss limit, or the build over the budget, where the
+   ordinary plan doesn't. If that plan keeps both limits, rebalancing never gives a higher chance of
+   a false failure.
+10. What I mark with `keep_retries` never ends with fewer retries than today.
 
 ## Other rules
 - Of the two orders' plans, the one with the lower exact chance of a false failure is kept. A tie
@@ -25,7 +33,20 @@ None.
   the one that's earlier in the file.
 - A retry fits the budget if the expected time after it is within the budget, or is strictly less
   than just before it. One that doesn't fit is considered again at each later step.
-- Planning takes no retry away. A limit that the plan still breaks is reported.
+- Without `--rebalance`, planning takes no retry away, and `keep_retries` is checked but has no
+  effect. That's the ordinary plan. A limit that the kept plan still breaks is reported.
+- The fresh start is today's build with all retries set to 0, with two exceptions. A test or stage
+  with `keep_retries` has today's, even above a limit, and a stage's mark doesn't cover its tests.
+  An unknown test without it has the most of today's that keep the miss limit, given its stage's
+  retries at the fresh start and whatever its maximum, or else 0. That doesn't protect its stage's.
+- The fresh plan adds retries to the fresh start by the same rules as the ordinary plan.
+- `--rebalance` keeps the ordinary plan if a test is broken, or if the fresh plan is both over the
+  budget and slower. Otherwise the first of these that differs decides, compared exactly: fewer
+  tests over the miss limit, being within the budget, a lower chance of a false failure, a lower
+  expected time, and fewer retries over all tests and stages. A tie keeps the ordinary plan.
+- "Today" is always the build as given. The rest of a report, and the exit code, are about the kept
+  plan. Only with `--rebalance`, the text says what's taken away first, after any warnings, and JSON
+  has `start` after `planned`. That's null for the ordinary plan.
 - A flake doesn't count as catching a bug.
 - A history of 0 passes and 0 fails is no history. Any other is taken as it stands, however short.
 - A stage can be retried when some of its tests are unknown, if they too keep the miss limit.

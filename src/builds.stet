@@ -31,6 +31,7 @@ pub data Test {
   history: History? = none,
   retries: Retries = 0,
   max_retries: Retries? = none,  // This overrides the build's `max_test_retries`.
+  keep_retries: Bool = false,    // Rebalancing takes none of today's away.
 }
 
 pub data Stage {
@@ -38,6 +39,7 @@ pub data Stage {
   setup_seconds: Measured = 0,  // Each attempt at the stage pays this again.
   retries: Retries = 0,
   max_retries: Retries? = none,  // This overrides the build's `max_stage_retries`.
+  keep_retries: Bool = false,    // This doesn't cover the stage's tests.
   tests: List<Test>,
 }
 
@@ -121,7 +123,9 @@ pub fn read(source: [u8]) -> Build {
 fn explain(mistake: json.Error) -> Text {
   range = "must be 0 to {most_retries}"
   message = "{mistake}"
-  is_count = mistake.cause == :invalid and mistake.path.ends_with("retries")
+  is_count = mistake.cause == :invalid
+    and mistake.path.ends_with("retries")
+    and not mistake.path.ends_with("keep_retries")
   if is_count and not message.ends_with(range) { "{message}, and {range}" } else { message }
 }
 

@@ -78,6 +78,23 @@ test "each count of retries is capped at 100, and the message names its field an
     == "\"{path}\": can't have an exponent, and must be 0 to 100"
 }
 
+test "keep_retries is true or false, and false if it's left out" {
+  source = with_stages(`
+    {"name": "unit", "keep_retries": true, "tests": [
+      {"name": "a", "seconds": 1, "keep_retries": false},
+      {"name": "b", "seconds": 1}]}
+    `)
+  stage = read(source).stages[0]
+  expect stage.keep_retries and stage.tests.map(test => test.keep_retries) == [false, false]
+  expect read(source.replace("false", "true")).stages[0].tests[0].keep_retries
+  expect not read(with_tests("")).stages[0].keep_retries
+
+  (mark, path) = each(("true", "stages[0]"), ("false", "stages[0].tests[0]"))
+  expect problem(source.replace(mark, each("1", `"true"`, "[]")))
+    == "\"{path}.keep_retries\": must be true or false"
+  expect problem(source.replace(mark, "null")) == "\"{path}.keep_retries\": is null"
+}
+
 test "counts of passes and fails may be any that fit 32 bits" {
   entry = `{"name": "a", "seconds": 1, "history": {"passes": 4294967295, "fails": 4294967295}}`
   expect problem(with_tests(entry)) == "none"

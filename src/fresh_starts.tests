@@ -1,0 +1,42 @@
+import ./builds { History }
+import ./samples
+
+// These allow three runs.
+const limits = Limits { ..samples.no_limits, bug_rate: 0.9, miss_limit: 0.3 }
+
+const flaky = Test { name: "a", seconds: 1, history: History { passes: 9, fails: 1 }, retries: 5 }
+const steady = Test { ..flaky, history: History { passes: 9, fails: 0 } }
+const unknown = Test { ..flaky, history: none }
+const retried_stage = Stage { name: "unit", retries: 1, tests: [flaky, steady, unknown] }
+
+// Returns the stage's retries at the fresh start, and its tests'.
+fn counts(stage: Stage, within: Limits = limits) -> (Retries, List<Retries>) {
+  fresh = of(Build { limits: within, stages: [stage] }).stages[0]
+  (fresh.retries, fresh.tests.map(test => test.retries))
+}
+
+test "only an unknown test starts with retries, if nothing is marked" {
+  expect counts(retried_stage) == (0, [0, 0, 2])
+}
+
+test "a marked test starts with today's retries, even above the limits" {
+  tests = retried_stage.tests.map(test => Test { ..test, keep_retries: true })
+  expect counts(Stage { ..retried_stage, tests }) == (0, [5, 5, 5])
+}
+
+test "a stage's mark doesn't cover its tests, and leaves an unknown one fewer runs" {
+  marked = Stage { ..retried_stage, keep_retries: true }
+  expect counts(marked) == (1, [0, 0, 0])
+  expect counts(marked, Limits { ..limits, miss_limit: 0.3439 }) == (1, [0, 0, 1])
+  expect counts(Stage { ..marked, retries: 9 }) == (9, [0, 0, 0])
+}
+
+test "an unknown test keeps the most that the miss limit allows, whatever its maximum" {
+  history = each(none, History { passes: 0, fails: 0 })
+  retries = each(0, 1, 2, 3, 100)
+  stage = Stage { ..retried_stage, tests: [Test { ..unknown, history, retries, max_retries: 0 }] }
+  expect counts(stage, Limits { ..limits, miss_limit: 1 }) == (0, [retries])
+  expect counts(stage, Limits { ..limits, miss_limit: 0.271 }) == (0, [min(retries, 2)])
+  expect counts(stage, Limits { ..limits, miss_limit: 0.2709 }) == (0, [min(retries, 1)])
+  expect counts(stage, Limits { ..limits, miss_limit: 0 }) == (0, [0])
+}

@@ -99,6 +99,10 @@ pub fn Build.count_tests(self, counts: fn(Stage, Test) -> Bool) -> Int {
 pub fn Build.unknown_tests(self) -> Int { @count_tests((_, test) => test.is_unknown()) }
 pub fn Build.broken_tests(self) -> Int { @count_tests((_, test) => test.is_broken()) }
 
+pub fn Build.total_retries(self) -> Int {
+  @stages.sum(stage => stage.retries + stage.tests.sum(test => test.retries))
+}
+
 // Says what's wrong with a build's description, in words for its author.
 pub data Invalid { message: Text }
 

@@ -2,6 +2,7 @@
 import big { Nat }
 import random { Rng }
 import ./builds { Build, History, Limits, Rate, Retries, Seconds, Stage, Test }
+import ./forecasts
 import ./fraction { Fraction }
 
 pub type Quarters = Int where 0 <= it <= 4
@@ -74,6 +75,24 @@ pub fn varied_build(edit rng: Rng, most_stages: Size, most_tests: Size) -> Build
   })
 
   Build { limits, stages }
+}
+
+// A varied build with more retries today, some of them marked to be kept. Its budget is near
+// today's time, so that it often decides.
+pub fn retried_build(edit rng: Rng, most_stages: Size, most_tests: Size) -> Build {
+  var build = varied_build(edit rng, most_stages, most_tests)
+  for edit stage in build.stages {
+    stage.retries = rng.below(3)
+    stage.keep_retries = rng.below(4) == 0
+    for edit test in stage.tests {
+      test.retries = rng.below(4)
+      test.keep_retries = rng.below(4) == 0
+    }
+  }
+
+  today = nanoseconds_around(forecasts.forecast(build).seconds)[1]
+  build.limits.budget_seconds = Seconds.units(today.units * (5 + rng.below(8)) / 10)
+  build
 }
 
 fn varied_seconds(edit rng: Rng) -> Seconds {

@@ -1,0 +1,37 @@
+// Plans from today's build and from its fresh start, and keeps the better plan. The kept plan's
+// `original` is the one of the two that it started from.
+import ./builds { Build }
+import ./fresh_starts
+import ./planner
+import ./plans { Plan }
+import ./safety
+
+pub fn plan(today: Build) -> Plan {
+  ordinary = planner.plan(today)
+  if today.broken_tests() > 0 { return ordinary }
+  start = fresh_starts.of(today)
+
+  // With nothing to take away, the fresh plan would be the same one.
+  if start == today { return ordinary }
+  fresh = planner.plan(start)
+  if replaces(fresh, ordinary) { fresh } else { ordinary }
+}
+
+fn replaces(fresh: Plan, ordinary: Plan) -> Bool {
+  by_time = fresh.forecast.seconds.compare(ordinary.forecast.seconds)
+  if is_over_budget(fresh) and by_time > 0 { return false }
+
+  over = safety.tests_over_miss_limit(fresh.build)
+  ordinary_over = safety.tests_over_miss_limit(ordinary.build)
+  if over != ordinary_over { return over < ordinary_over }
+  if is_over_budget(fresh) != is_over_budget(ordinary) { return is_over_budget(ordinary) }
+
+  by_chance = fresh.forecast.false_failure.compare(ordinary.forecast.false_failure)
+  if by_chance != 0 { return by_chance < 0 }
+  if by_time != 0 { return by_time < 0 }
+  fresh.build.total_retries() < ordinary.build.total_retries()
+}
+
+fn is_over_budget(plan: Plan) -> Bool {
+  not safety.keeps_budget(plan.build.limits, plan.forecast.seconds)
+}

@@ -1,0 +1,178 @@
+import random
+import ./builds { Limits, Seconds }
+import ./forecasts
+import ./retries
+import ./samples { SmallStage, SmallTest, no_limits }
+
+// The model borrows the planner and the forecasts, which have models of their own.
+fn misses_too_often(build: Build, stage_at: Size, test_at: Size) -> Bool {
+  stage = build.stages[stage_at]
+  miss = forecasts.miss_chance(build.limits.bug_rate, stage.tests[test_at].retries, stage.retries)
+  miss.compare(builds.exact_rate(build.limits.miss_limit)) > 0
+}
+
+fn model_start(today: Build) -> Build {
+  var start = today
+  for stage_at, stage in today.stages {
+    if not stage.keep_retries { start.stages[stage_at].retries = 0 }
+    for test_at, test in stage.tests {
+      while not test.keep_retries
+          and start.stages[stage_at].tests[test_at].retries > 0
+          and (test.flake_rate() is not none or misses_too_often(start, stage_at, test_at)) {
+        start.stages[stage_at].tests[test_at].retries -= 1
+      }
+    }
+  }
+
+  start
+}
+
+fn count_over(build: Build) -> Int {
+  retries.all(build)
+    .count(retry => retry.test is some(at) and misses_too_often(build, retry.stage, at))
+}
+
+fn takes_too_long(build: Build) -> Bool {
+  forecasts.forecast(build).seconds.compare(builds.exact_seconds(build.limits.budget_seconds)) > 0
+}
+
+fn is_safe(build: Build) -> Bool { count_over(build) == 0 and not takes_too_long(build) }
+
+// Each entry is true where the build is worse than the other, so the lower list is the better
+// build.
+fn faults(build: Build, other: Build) -> List<Bool> {
+  own = forecasts.forecast(build)
+  others = forecasts.forecast(other)
+  [
+    count_over(build) > count_over(other),
+    takes_too_long(build),
+    own.false_failure.compare(others.false_failure) > 0,
+    own.seconds.compare(others.seconds) > 0,
+    retries.all(build).sum(retry => retries.count(build, retry) - retries.count(other, retry)) > 0,
+  ]
+}
+
+fn model_plan(today: Build) -> Plan {
+  ordinary = planner.plan(today)
+  fresh = planner.plan(model_start(today))
+  is_broken = today.stages.any(stage => stage.tests.any(test => test.is_broken()))
+  is_slower = fresh.forecast.seconds.compare(ordinary.forecast.seconds) > 0
+  if is_broken or (takes_too_long(fresh.build) and is_slower) { return ordinary }
+  if faults(fresh.build, ordinary.build) < faults(ordinary.build, fresh.build) {
+    fresh
+  } else {
+    ordinary
+  }
+}
+
+fn sample(seed: u64) -> Build {
+  var rng = random.new(seed)
+  samples.retried_build(edit rng, most_stages: 1 + rng.below(3), most_tests: 3)
+}
+
+fn unmarked(take build: Build) -> Build {
+  var result = build
+  for edit stage in result.stages {
+    stage.keep_retries = false
+    for edit test in stage.tests { test.keep_retries = false }
+  }
+
+  result
+}
+
+test "the kept plan is the model's" (seed: u64) {
+  today = sample(seed)
+  expect plan(today) == model_plan(today)
+}
+
+test "the same holds for small builds, which often tie or are broken" (
+  stages: samples.SmallStages,
+  miss_limit: samples.Quarters,
+  budget: samples.Short,
+) {
+  today = samples.build_of(stages, Limits {
+    ..no_limits,
+    bug_rate: 0.875,
+    miss_limit: samples.rate_of(miss_limit),
+    budget_seconds: samples.seconds_of(budget * 5),
+    max_stage_retries: 1,
+  })
+
+  expect plan(today) == model_plan(today)
+}
+
+// The budget only just pays for the other choice of retries.
+test "with no marks, both limits are kept if any choice of retries keeps them" (seed: u64) {
+  var rng = random.new(seed)
+  var today = unmarked(sample(seed))
+  var other = copy today
+  most = each(0, 1)
+  for edit stage in other.stages {
+    stage.retries = rng.below(most + 1)
+    for edit test in stage.tests { test.retries = rng.below(most + 1) }
+  }
+
+  today.limits.budget_seconds = samples.nanoseconds_around(forecasts.forecast(other).seconds)[1]
+  other.limits = today.limits
+  if is_safe(other) { expect is_safe(plan(today).build) }
+}
+
+test "rebalancing breaks no limit that the ordinary plan keeps, and honors the marks" (seed: u64) {
+  today = sample(seed)
+  kept = plan(today)
+  ordinary = planner.plan(today)
+  expect takes_too_long(ordinary.build) or not takes_too_long(kept.build)
+  if is_safe(ordinary.build) {
+    expect kept.forecast.false_failure.compare(ordinary.forecast.false_failure) <= 0
+  }
+
+  for stage_at, stage in today.stages {
+    if stage.keep_retries { expect kept.build.stages[stage_at].retries >= stage.retries }
+    for at, test in stage.tests {
+      if test.keep_retries {
+        expect kept.build.stages[stage_at].tests[at].retries >= test.retries
+      }
+
+      if misses_too_often(kept.build, stage_at, at) {
+        expect misses_too_often(ordinary.build, stage_at, at)
+      }
+    }
+  }
+}
+
+test "allowing stage retries is never worse than forbidding them all" (seed: u64) {
+  var today = sample(seed)
+  allowed = plan(today).forecast.false_failure
+  today.limits.max_stage_retries = 0
+  for edit stage in today.stages { stage.max_retries = none }
+  expect allowed.compare(plan(today).forecast.false_failure) <= 0
+}
+
+const coin = SmallTest { fails_of_four: 2, seconds: 2, retries: 0 }
+
+test "of two plans with the same chance, the quicker is kept, even with more retries" {
+  // Three retries of the test give it four runs, as today, without repeating the setup.
+  stage = SmallStage { tests: [SmallTest { ..coin, retries: 1 }], setup_seconds: 9, retries: 1 }
+  four_runs = Limits { ..no_limits, bug_rate: 0.5, miss_limit: 0.9375, max_test_retries: 3 }
+  var today = samples.build_of([stage], four_runs)
+  expect plan(today).build.stages[0].tests[0].retries == 3
+
+  // With the maximums the other way around, it's the fresh plan that's slower.
+  today.stages[0].retries = 0
+  today.stages[0].tests[0].retries = 3
+  today.limits = Limits { ..four_runs, max_test_retries: 0, max_stage_retries: 3 }
+  expect plan(today).original == today
+}
+
+test "a fresh plan that ends where the ordinary one does isn't kept" {
+  stage = SmallStage { tests: [SmallTest { ..coin, retries: 1 }], setup_seconds: 0, retries: 0 }
+  today = samples.build_of([stage])
+  expect plan(today).original == today and plan(today).steps.size == 1
+}
+
+test "a fresh plan may be over the budget, if it's no slower" {
+  steady = SmallTest { fails_of_four: 0, seconds: 2, retries: 2 }
+  stage = SmallStage { tests: [steady], setup_seconds: 0, retries: 0 }
+  today = samples.build_of([stage], Limits { ..no_limits, budget_seconds: 1 })
+  expect plan(today).build.total_retries() == 0
+}

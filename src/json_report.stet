@@ -51,15 +51,15 @@ Report is Json
 StepEntry is Json { writes_null = true }
 TestEntry is Json { writes_null = true }
 
-pub fn render(plan: Plan) -> Text {
+pub fn render(today: Build, plan: Plan) -> Text {
   report = Report {
-    today: figures(forecasts.forecast(plan.original)),
+    today: figures(forecasts.forecast(today)),
     planned: figures(plan.forecast),
     unknown_tests: plan.build.unknown_tests(),
     tests_over_miss_limit: safety.tests_over_miss_limit(plan.build),
     is_over_budget: not safety.keeps_budget(plan.build.limits, plan.forecast.seconds),
     steps: plan.steps.map(step => step_entry(plan.build, step)),
-    stages: List.filled_by(plan.build.stages.size, at => stage_entry(plan, at)),
+    stages: List.filled_by(plan.build.stages.size, at => stage_entry(today, plan, at)),
   }
 
   "{json.pretty(json.encode(report))}\n"
@@ -92,27 +92,27 @@ fn step_entry(build: Build, step: Step) -> StepEntry {
   }
 }
 
-fn retries_change(plan: Plan, retry: Retry) -> Change<Retries> {
-  Change { today: retries.count(plan.original, retry), planned: retries.count(plan.build, retry) }
+fn retries_change(today: Build, plan: Plan, retry: Retry) -> Change<Retries> {
+  Change { today: retries.count(today, retry), planned: retries.count(plan.build, retry) }
 }
 
-fn stage_entry(plan: Plan, stage_at: Size) -> StageEntry {
+fn stage_entry(today: Build, plan: Plan, stage_at: Size) -> StageEntry {
   stage = plan.build.stages[stage_at]
   retry = Retry { stage: stage_at, test: none }
   StageEntry {
     name: stage.name,
-    retries: retries_change(plan, retry),
+    retries: retries_change(today, plan, retry),
     stopped_by: planner.stopped_by(plan, retry),
-    tests: List.filled_by(stage.tests.size, test_at => test_entry(plan, stage_at, test_at)),
+    tests: List.filled_by(stage.tests.size, test_at => test_entry(today, plan, stage_at, test_at)),
   }
 }
 
-fn test_entry(plan: Plan, stage_at: Size, test_at: Size) -> TestEntry {
+fn test_entry(today: Build, plan: Plan, stage_at: Size, test_at: Size) -> TestEntry {
   limits = plan.build.limits
   test = plan.build.stages[stage_at].tests[test_at]
   retry = Retry { stage: stage_at, test: test_at }
-  own = retries_change(plan, retry)
-  stage = retries_change(plan, Retry { stage: stage_at, test: none })
+  own = retries_change(today, plan, retry)
+  stage = retries_change(today, plan, Retry { stage: stage_at, test: none })
   TestEntry {
     name: test.name,
     flake_rate: test.flake_rate().map(rate => amount(rate)),

@@ -3,7 +3,7 @@ import random
 import ./builds { Limits }
 import ./samples { Quarters, SmallStages, no_limits }
 
-fn report_for(build: Build) -> Report { json.decode<Report>(render(planner.plan(build))) }
+fn report_for(build: Build) -> Report { json.decode<Report>(render(build, planner.plan(build))) }
 
 // Reads "3/4" or "2" as a numerator and a denominator.
 fn parts(written: Amount) -> (Nat, Nat) {
@@ -105,7 +105,8 @@ test "following the printed steps gives every figure and count that's printed" (
 }
 
 test "a build with no stages passes, and takes no time" {
-  expect json.parse(render(planner.plan(samples.build_of([], no_limits)))).at("planned").json()
+  build = samples.build_of([], no_limits)
+  expect json.parse(render(build, planner.plan(build))).at("planned").json()
     == `{"false_failure":{"exact":"0","rounded":0},"pass":{"exact":"1","rounded":1},`
       + `"seconds":{"exact":"0","rounded":0}}`
 }

@@ -1,10 +1,11 @@
-// retry-planner [FILE] [--json]
+// retry-planner [FILE] [--json] [--rebalance]
 import cli
 import io
 import system
 import ./builds
 import ./json_report
 import ./planner
+import ./rebalancer
 import ./safety
 import ./text_report
 
@@ -12,6 +13,7 @@ import ./text_report
 data Options {
   file: cli.FileOrDash?,  // the build, in JSON (standard input if there's none)
   json: Bool,             // print JSON, with the exact fractions
+  rebalance: Bool,        // also take away retries that hide bugs or waste time
 }
 
 Options is cli.Cli { file as "FILE" }
@@ -32,8 +34,13 @@ fn main() -> u8 {
   }
 
   build = builds.read(source) catch e { return report_error(bad_input, e.message) }
-  plan = planner.plan(build)
-  report = if options.json { json_report.render(plan) } else { text_report.render(plan) }
+  plan = if options.rebalance { rebalancer.plan(build) } else { planner.plan(build) }
+  report = if options.json {
+    json_report.render(build, plan)
+  } else {
+    text_report.render(build, plan, is_rebalanced: options.rebalance)
+  }
+
   io.with_stdout(add => add(report)) catch e {
     return report_error(output_lost, "the output is incomplete: {e}")
   }

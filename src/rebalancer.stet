@@ -1,6 +1,7 @@
 // Plans from today's build and from its fresh start, and keeps the better plan. The kept plan's
 // `original` is the one of the two that it started from.
 import ./builds { Build }
+import ./forecasts { Forecast }
 import ./fresh_starts
 import ./planner
 import ./plans { Plan }
@@ -15,6 +16,18 @@ pub fn plan(today: Build) -> Plan {
   if start == today { return ordinary }
   fresh = planner.plan(start)
   if replaces(fresh, ordinary) { fresh } else { ordinary }
+}
+
+// How many fewer retries the fresh start has than today, and its figures.
+pub data Removal { retries: Int, forecast: Forecast }
+
+// Returns what's taken away before the plan's first step, or none if it's the ordinary plan.
+pub fn removal(today: Build, kept: Plan) -> Removal? {
+  if kept.original == today { return none }
+  Removal {
+    retries: today.total_retries() - kept.original.total_retries(),
+    forecast: forecasts.forecast(kept.original),
+  }
 }
 
 fn replaces(fresh: Plan, ordinary: Plan) -> Bool {

@@ -4,16 +4,18 @@ import ./builds { Build }
 import ./forecasts { Forecast }
 import ./planner
 import ./plans { Plan }
+import ./rebalancer
 import ./retries { Retry }
 import ./rounding
 import ./safety
 
-pub fn render(plan: Plan) -> Text {
+pub fn render(today: Build, plan: Plan, is_rebalanced: Bool = false) -> Text {
   sections = [
-    summary(forecasts.forecast(plan.original), plan.forecast),
+    summary(forecasts.forecast(today), plan.forecast),
     warnings(plan.build, plan.forecast),
+    if is_rebalanced { removal_note(today, plan) } else { "" },
     step_table(plan),
-    test_table(plan),
+    test_table(today, plan),
   ]
 
   sections.filter(section => not section.is_empty()).join("\n")
@@ -62,6 +64,14 @@ fn warnings(build: Build, forecast: Forecast) -> Text {
 
 fn tests(count: Int) -> Text { count.with_noun("test", "tests") }
 
+fn removal_note(today: Build, plan: Plan) -> Text {
+  removal = rebalancer.removal(today, plan) else return "No retry is taken away.\n"
+  count = removal.retries.with_noun("retry", "retries")
+  chance = rounding.percent(removal.forecast.false_failure)
+  time = rounding.seconds(removal.forecast.seconds)
+  "First take away {count}, which leaves {chance} false failures and {time}.\n"
+}
+
 fn step_table(plan: Plan) -> Text {
   if plan.steps.is_empty() { return "No retry can be added.\n" }
   var rows: List<List<Text>> = [["Step", "Add a retry to", "Retries", "Build fails", "Time"]]
@@ -82,7 +92,7 @@ fn step_table(plan: Plan) -> Text {
 }
 
 // Each stage has a row, and its tests are indented below it.
-fn test_table(plan: Plan) -> Text {
+fn test_table(today: Build, plan: Plan) -> Text {
   var rows: List<List<Text>> = [
     ["Stage and test", "Flake rate", "Retries", "Misses bug", "Stopped by"],
   ]
@@ -91,7 +101,7 @@ fn test_table(plan: Plan) -> Text {
     rows.push([
       stage.name,
       "",
-      retries_cell(plan, whole),
+      retries_cell(today, plan, whole),
       "",
       planner.stopped_by(plan, whole).words,
     ])
@@ -100,11 +110,8 @@ fn test_table(plan: Plan) -> Text {
       rows.push([
         "  {test.name}",
         test.flake_rate().map(rate => rounding.percent(rate)) else "unknown",
-        retries_cell(plan, retry),
-        change(
-          miss_cell(plan.original, stage_at, test_at),
-          miss_cell(plan.build, stage_at, test_at),
-        ),
+        retries_cell(today, plan, retry),
+        change(miss_cell(today, stage_at, test_at), miss_cell(plan.build, stage_at, test_at)),
         planner.stopped_by(plan, retry).words,
       ])
     }
@@ -117,8 +124,8 @@ fn change(today: Str, planned: Str) -> Text {
   if today == planned { today } else { "{today} -> {planned}" }
 }
 
-fn retries_cell(plan: Plan, retry: Retry) -> Text {
-  change("{retries.count(plan.original, retry)}", "{retries.count(plan.build, retry)}")
+fn retries_cell(today: Build, plan: Plan, retry: Retry) -> Text {
+  change("{retries.count(today, retry)}", "{retries.count(plan.build, retry)}")
 }
 
 fn miss_cell(build: Build, stage_at: Size, test_at: Size) -> Text {

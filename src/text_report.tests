@@ -6,7 +6,7 @@ import ./samples
 test "a test is called unknown just when it has never run, and keeps its retries" (seed: u64) {
   var rng = random.new(seed)
   build = samples.varied_build(edit rng, most_stages: 3, most_tests: 4)
-  report = render(planner.plan(build))
+  report = render(build, planner.plan(build))
   rows = report.lines().filter(line => line.starts_with("  test"))
   all_tests = build.stages.flat_map(stage => stage.tests)
   expect rows.size == all_tests.size
@@ -29,8 +29,8 @@ test "a test is called unknown just when it has never run, and keeps its retries
 
 test "the printed chances of failing and of passing total 100%" (seed: u64) {
   var rng = random.new(seed)
-  lines =
-    render(planner.plan(samples.varied_build(edit rng, most_stages: 3, most_tests: 4))).lines()
+  build = samples.varied_build(edit rng, most_stages: 3, most_tests: 4)
+  lines = render(build, planner.plan(build)).lines()
   failing = lines[1].words().list()
   passing = lines[2].words().list()
   for column in [3, 4] {
@@ -52,7 +52,7 @@ test "each limit that the plan breaks is quoted exactly, and no other is" (seed:
   build.limits.miss_limit = Rate.units(below_any_size(edit rng, most_digits: 16))
   build.limits.budget_seconds = Seconds.units(below_any_size(edit rng, most_digits: 14))
   plan = planner.plan(build)
-  report = render(plan)
+  report = render(build, plan)
 
   limit = builds.exact_rate(build.limits.miss_limit).mul(Fraction(100, 1))
   expect quoted(report, "would miss the bug more than ", "% of the time.")

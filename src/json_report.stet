@@ -5,6 +5,7 @@ import ./forecasts { Forecast }
 import ./fraction { Fraction }
 import ./planner
 import ./plans { Plan, Step }
+import ./rebalancer { Removal }
 import ./retries { Obstacle, Retry }
 import ./rounding
 import ./safety
@@ -12,6 +13,8 @@ import ./safety
 data Report {
   today: Figures,
   planned: Figures,
+  // This is left out unless we're rebalancing, and then null for the ordinary plan.
+  start: Start??,
   unknown_tests: Int,
   tests_over_miss_limit: Int,
   is_over_budget: Bool,
@@ -21,6 +24,7 @@ data Report {
 
 data Amount { exact: Text, rounded: json.Number }
 data Figures { false_failure: Amount, pass: Amount, seconds: Amount }
+data Start { false_failure: Amount, pass: Amount, seconds: Amount, retries_removed: Int }
 data Change<T> { today: T, planned: T }
 
 data StepEntry {
@@ -51,10 +55,11 @@ Report is Json
 StepEntry is Json { writes_null = true }
 TestEntry is Json { writes_null = true }
 
-pub fn render(today: Build, plan: Plan) -> Text {
+pub fn render(today: Build, plan: Plan, is_rebalanced: Bool = false) -> Text {
   report = Report {
     today: figures(forecasts.forecast(today)),
     planned: figures(plan.forecast),
+    start: if is_rebalanced { some(rebalancer.removal(today, plan).map(start)) } else { none },
     unknown_tests: plan.build.unknown_tests(),
     tests_over_miss_limit: safety.tests_over_miss_limit(plan.build),
     is_over_budget: not safety.keeps_budget(plan.build.limits, plan.forecast.seconds),
@@ -79,6 +84,11 @@ fn figures(forecast: Forecast) -> Figures {
     pass: amount(forecast.pass),
     seconds: amount(forecast.seconds),
   }
+}
+
+fn start(removal: Removal) -> Start {
+  Figures { false_failure, pass, seconds } = figures(removal.forecast)
+  Start { false_failure, pass, seconds, retries_removed: removal.retries }
 }
 
 fn step_entry(build: Build, step: Step) -> StepEntry {

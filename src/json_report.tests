@@ -1,6 +1,7 @@
 import big { Nat }
 import random
 import ./builds { Limits }
+import ./fresh_starts
 import ./samples { Quarters, SmallStages, no_limits }
 
 fn report_for(build: Build) -> Report { json.decode<Report>(render(build, planner.plan(build))) }
@@ -71,8 +72,28 @@ test "following the printed steps gives every figure and count that's printed" (
   var rng = random.new(seed)
   original = samples.varied_build(edit rng, most_stages: 3, most_tests: 4)
   report = report_for(original)
-  var build = original
-  expect_figures(report.today, build)
+  expect report.start is none
+  expect_steps_lead_to(report, original, start: original)
+}
+
+test "the same holds when rebalancing, from the start that's printed" (seed: u64) {
+  var rng = random.new(seed)
+  today = samples.retried_build(edit rng, most_stages: 3, most_tests: 3)
+  report = json.decode<Report>(render(today, rebalancer.plan(today), is_rebalanced: true))
+  expect report.start is not none
+  some(some(printed)) = report.start else return expect_steps_lead_to(report, today, start: today)
+
+  fresh = fresh_starts.of(today)
+  Start { false_failure, pass, seconds, retries_removed } = printed
+  expect_figures(Figures { false_failure, pass, seconds }, fresh)
+  expect retries_removed
+    == retries.all(today).sum(retry => retries.count(today, retry) - retries.count(fresh, retry))
+  expect_steps_lead_to(report, today, start: fresh)
+}
+
+fn expect_steps_lead_to(report: Report, original: Build, start: Build) {
+  expect_figures(report.today, original)
+  var build = start
   for step in report.steps {
     stage_at = build.stages.find_where(stage => stage.name == step.stage) else panic("it's named")
     test_at = build.stages[stage_at].tests.find_where(test => step.test == test.name)

@@ -36,7 +36,7 @@ fn main() -> u8 {
   build = builds.read(source) catch e { return report_error(bad_input, e.message) }
   plan = if options.rebalance { rebalancer.plan(build) } else { planner.plan(build) }
   report = if options.json {
-    json_report.render(build, plan)
+    json_report.render(build, plan, is_rebalanced: options.rebalance)
   } else {
     text_report.render(build, plan, is_rebalanced: options.rebalance)
   }

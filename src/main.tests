@@ -346,6 +346,8 @@ test "--json has the exact fractions, and null for what's unknown" with scenario
       == `{"stage":"browser","test":"search","retries":1,`
         + `"false_failure":0.114225472,"seconds":682.996}`
 
+    expect not report.root().json().contains(`"start"`)
+
     coupons = report.at("stages").item(0).at("tests").item(2)
     expect coupons.at("flake_rate").json() == "null"
     expect coupons.at("stopped_by").text() == "no_history"
@@ -534,5 +536,75 @@ test "the ordinary plan is kept when the fresh one is over the budget and slower
     """
   with_tool(() => {
     expect run_command("--rebalance", input: input) == CommandResult { exit_code: 1, stdout }
+  })
+}
+
+fn printed(report: Str) -> Text { "{json.pretty(json.parse(report).root().json())}\n" }
+
+test "--json gives a fresh plan's start, just after the planned figures" with scenarios {
+  input = `
+    {"limits": {"bug_rate": 0.9, "miss_limit": 0.3, "budget_seconds": 1000, "max_test_retries": 3},
+     "stages": [{"name": "unit", "tests": [
+       {"name": "steady", "seconds": 2, "history": {"passes": 10, "fails": 0}, "retries": 1}]}]}
+    `
+  report = `
+    {"today": {"false_failure": {"exact": "0", "rounded": 0},
+               "pass": {"exact": "1", "rounded": 1},
+               "seconds": {"exact": "2", "rounded": 2}},
+     "planned": {"false_failure": {"exact": "0", "rounded": 0},
+                 "pass": {"exact": "1", "rounded": 1},
+                 "seconds": {"exact": "2", "rounded": 2}},
+     "start": {"false_failure": {"exact": "0", "rounded": 0},
+               "pass": {"exact": "1", "rounded": 1},
+               "seconds": {"exact": "2", "rounded": 2}, "retries_removed": 1},
+     "unknown_tests": 0,
+     "tests_over_miss_limit": 0,
+     "is_over_budget": false,
+     "steps": [],
+     "stages": [
+       {"name": "unit", "retries": {"today": 0, "planned": 0}, "stopped_by": "never_fails",
+        "tests": [
+         {"name": "steady", "flake_rate": {"exact": "0", "rounded": 0},
+          "retries": {"today": 1, "planned": 0},
+          "miss_chance": {"today": {"exact": "19/100", "rounded": 0.19},
+                          "planned": {"exact": "1/10", "rounded": 0.1}},
+          "is_over_miss_limit": false, "stopped_by": "never_fails"}]}]}
+    `
+  with_tool(() => {
+    expect run_command("--rebalance --json", input: input)
+      == CommandResult { stdout: printed(report) }
+  })
+}
+
+test "a broken build isn't rebalanced, so its start is null" with scenarios {
+  input = `
+    {"limits": {"bug_rate": 0.9, "miss_limit": 0.3, "budget_seconds": 1000, "max_test_retries": 3},
+     "stages": [{"name": "unit", "tests": [
+       {"name": "dead", "seconds": 2, "history": {"passes": 0, "fails": 3}, "retries": 3}]}]}
+    `
+  report = `
+    {"today": {"false_failure": {"exact": "1", "rounded": 1},
+               "pass": {"exact": "0", "rounded": 0},
+               "seconds": {"exact": "8", "rounded": 8}},
+     "planned": {"false_failure": {"exact": "1", "rounded": 1},
+                 "pass": {"exact": "0", "rounded": 0},
+                 "seconds": {"exact": "8", "rounded": 8}},
+     "start": null,
+     "unknown_tests": 0,
+     "tests_over_miss_limit": 1,
+     "is_over_budget": false,
+     "steps": [],
+     "stages": [
+       {"name": "unit", "retries": {"today": 0, "planned": 0}, "stopped_by": "never_passes",
+        "tests": [
+         {"name": "dead", "flake_rate": {"exact": "1", "rounded": 1},
+          "retries": {"today": 3, "planned": 3},
+          "miss_chance": {"today": {"exact": "3439/10000", "rounded": 0.3439},
+                          "planned": {"exact": "3439/10000", "rounded": 0.3439}},
+          "is_over_miss_limit": true, "stopped_by": "never_passes"}]}]}
+    `
+  with_tool(() => {
+    expect run_command("--rebalance --json", input: input)
+      == CommandResult { exit_code: 4, stdout: printed(report) }
   })
 }

@@ -1,6 +1,6 @@
 #!/usr/bin/env python3
 """Plans a build of 10,000 tests, 500 of them flaky. Checks the figures with Python's own fractions,
-and the steps against trying every retry, in both orders."""
+and the steps against trying every retry, in both orders. Then rebalances it."""
 import copy
 import decimal
 import json
@@ -187,6 +187,44 @@ def check_plan(stages, budget, max_stage_retries):
     return len(left)
 
 
+def with_retries(stage_retries, test_retries):
+    stages = make_stages()
+    for stage in stages:
+        stage["retries"] = stage_retries
+        for test in stage["tests"]:
+            test["retries"] = test_retries(test)
+    return stages
+
+
+def check_rebalancing():
+    """Every test has six runs today, and the miss limit allows three."""
+    limits = {
+        "bug_rate": 0.9,
+        "miss_limit": 0.3,
+        "budget_seconds": 200_000,
+        "max_test_retries": 3,
+        "max_stage_retries": 3,
+    }
+    today = with_retries(1, lambda test: 2)
+    start = with_retries(0, lambda test: 0 if "history" in test else 2)
+    planned = with_retries(0, lambda test: 0 if test.get("history", {}).get("fails") == 0 else 2)
+
+    source = json.dumps({"limits": limits, "stages": today}).encode()
+    command = [os.environ["PROGRAM"], "--rebalance", "--json"]
+    run = subprocess.run(command, input=source, stdout=subprocess.PIPE, timeout=30, check=True)
+    report = json.loads(run.stdout)
+    check_figures(report["today"], today)
+    check_figures(report["start"], start)
+    check_figures(report["planned"], planned)
+    assert report["start"]["retries_removed"] == 10 + 2 * 9_990
+    assert len(report["steps"]) == 2 * 500
+    for stage, entry in zip(planned, report["stages"]):
+        assert entry["retries"] == {"today": 1, "planned": 0}
+        assert [test["retries"] for test in entry["tests"]] == [
+            {"today": 2, "planned": test["retries"]} for test in stage["tests"]
+        ]
+
+
 assert check_plan(make_stages(), 200_000, max_stage_retries=1) == 0
 assert check_plan(make_stages(), 100_000, max_stage_retries=1) > 0
 
@@ -197,3 +235,5 @@ assert check_plan(once_only, 85_000, max_stage_retries=0) > 400
 # Far over the budget, only the retries that save time are taken. None can in the six stages that
 # aren't retried, which have about 300 flaky tests.
 assert check_plan(make_stages(), 1_000, max_stage_retries=0) > 250
+
+check_rebalancing()

@@ -97,7 +97,14 @@ pub fn Build.count_tests(self, counts: fn(Stage, Test) -> Bool) -> Int {
 }
 
 pub fn Build.unknown_tests(self) -> Int { @count_tests((_, test) => test.is_unknown()) }
-pub fn Build.broken_tests(self) -> Int { @count_tests((_, test) => test.is_broken()) }
+
+pub fn Build.broken_tests(self) -> Int {
+  claim (result > 0) == any stage in @stages {
+    any test in stage.tests { test.is_broken() }
+  }
+
+  @count_tests((_, test) => test.is_broken())
+}
 
 pub fn Build.total_retries(self) -> Int {
   @stages.sum(stage => stage.retries + stage.tests.sum(test => test.retries))

@@ -61,6 +61,37 @@ pub spec fn is_better(build: Build, other: Build) -> Bool {
     or (false_failure(build) == false_failure(other) and is_quicker(build, other))
 }
 
+pub spec fn tests_over_miss_limit(build: Build) -> Int {
+  build.stages.sum(stage => stage.tests.count(test => {
+    not safety.misses_rarely_enough(build.limits, test.retries, stage.retries)
+  }))
+}
+
+pub spec fn total_retries(build: Build) -> Int {
+  build.stages.sum(stage => stage.retries + stage.tests.sum(test => test.retries))
+}
+
+pub spec fn has_broken_test(build: Build) -> Bool {
+  any stage in build.stages {
+    any test in stage.tests {
+      test.history is some(runs) and runs.passes == 0 and runs.fails > 0
+    }
+  }
+}
+
+// Whether rebalancing keeps the fresh plan, given the builds that the two plans end with.
+pub spec fn is_worth_rebalancing(fresh: Build, ordinary: Build) -> Bool {
+  opaque
+  if not is_within_budget(fresh) and is_quicker(ordinary, fresh) { return false }
+  if tests_over_miss_limit(fresh) != tests_over_miss_limit(ordinary) {
+    return tests_over_miss_limit(fresh) < tests_over_miss_limit(ordinary)
+  }
+
+  if is_within_budget(fresh) != is_within_budget(ordinary) { return is_within_budget(fresh) }
+  is_better(fresh, ordinary)
+    or (not is_better(ordinary, fresh) and total_retries(fresh) < total_retries(ordinary))
+}
+
 pub spec fn fits_budget(build: Build, retry: Retry) -> Bool {
   is_within_budget(with_retry(build, retry)) or is_quicker(with_retry(build, retry), build)
 }

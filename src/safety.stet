@@ -15,6 +15,43 @@ pub spec fn misses_rarely_enough(
   (outcomes - limits.bug_rate.units.power(runs)) * rate_units <= limits.miss_limit.units * outcomes
 }
 
+// Fewer runs never miss the bug more often.
+pub proof fn fewer_runs_are_safe(
+  limits: Limits,
+  test_retries: Retries,
+  stage_retries: Retries,
+  fewer_test_retries: Retries,
+  fewer_stage_retries: Retries,
+) {
+  require fewer_test_retries <= test_retries, fewer_stage_retries <= stage_retries
+  claim if misses_rarely_enough(limits, test_retries, stage_retries) {
+    misses_rarely_enough(limits, fewer_test_retries, fewer_stage_retries)
+  }
+
+  catches_more_in_fewer_runs(
+    limits.bug_rate.units,
+    rate_units - limits.miss_limit.units,
+    (test_retries + 1) * (stage_retries + 1),
+    (fewer_test_retries + 1) * (fewer_stage_retries + 1),
+  )
+}
+
+// The chance of catching the bug on every run is at least `least`.
+spec fn catches(rate: Int, least: Int, runs: Int) -> Bool {
+  least * rate_units.power(runs) <= rate_units * rate.power(runs)
+}
+
+proof fn catches_more_in_fewer_runs(rate: Int, least: Int, runs: Int, fewer: Int) {
+  require 0 <= rate <= rate_units, 0 <= fewer <= runs
+  decreases runs
+  claim if catches(rate, least, runs) { catches(rate, least, fewer) }
+
+  if fewer < runs {
+    prove rate.power(runs) <= rate_units * rate.power(runs - 1)
+    catches_more_in_fewer_runs(rate, least, runs - 1, fewer)
+  }
+}
+
 pub spec fn is_affordable(limits: Limits, seconds: Fraction) -> Bool {
   seconds.top() * second_units <= limits.budget_seconds.units * seconds.bottom()
 }

@@ -67,6 +67,27 @@ pub spec fn tests_over_miss_limit(build: Build) -> Int {
   }))
 }
 
+// The two have the same limits, stages and tests, whatever their retries.
+pub spec fn differs_only_in_retries(build: Build, other: Build) -> Bool {
+  build.limits == other.limits
+    and build.stages.size == other.stages.size
+    and every at, stage in build.stages { stage_differs_only_in_retries(stage, other.stages[at]) }
+}
+
+pub spec fn stage_differs_only_in_retries(stage: Stage, other: Stage) -> Bool {
+  stage == Stage { ..other, retries: stage.retries, tests: stage.tests }
+    and stage.tests.size == other.tests.size
+    and every at, test in stage.tests { test == Test { ..other.tests[at], retries: test.retries } }
+}
+
+pub spec fn keeps_both_limits(build: Build) -> Bool {
+  is_within_budget(build) and every stage in build.stages {
+    every test in stage.tests {
+      safety.misses_rarely_enough(build.limits, test.retries, stage.retries)
+    }
+  }
+}
+
 pub spec fn total_retries(build: Build) -> Int {
   build.stages.sum(stage => stage.retries + stage.tests.sum(test => test.retries))
 }

@@ -4,27 +4,65 @@ import ./builds { Build }
 import ./forecasts { Forecast }
 import ./fresh_starts
 import ./merits
+import ./odds
 import ./planner
 import ./plans { Plan }
 import ./ratios
 import ./safety
 
+part proofs/rebalancer
+
 pub fn plan(today: Build) -> Plan {
   claim result == kept_of(today, planner.plan(today), planner.plan(fresh_starts.of(today)))
+  claim honors_the_marks(result.build, today)
+  claim does_no_harm(result.build, planner.plan(today).build)
 
   ordinary = planner.plan(today)
+  proof ordinary_is_harmless(ordinary)
   if today.broken_tests() > 0 { return ordinary }
   start = fresh_starts.of(today)
 
   // With nothing to take away, the fresh plan would be the same one.
   if start == today { return ordinary }
   fresh = planner.plan(start)
+  proof fresh_is_harmless(fresh, ordinary)
   if replaces(fresh, ordinary) { fresh } else { ordinary }
 }
 
 spec fn kept_of(today: Build, ordinary: Plan, fresh: Plan) -> Plan {
   if merits.has_broken_test(today) { return ordinary }
   if merits.is_worth_rebalancing(fresh.build, ordinary.build) { fresh } else { ordinary }
+}
+
+// What's marked with `keep_retries` has at least today's retries.
+spec fn honors_the_marks(kept: Build, today: Build) -> Bool {
+  merits.differs_only_in_retries(kept, today) and every stage_at, stage in today.stages {
+    (not stage.keep_retries or kept.stages[stage_at].retries >= stage.retries)
+      and every at, test in stage.tests {
+        not test.keep_retries or kept.stages[stage_at].tests[at].retries >= test.retries
+      }
+  }
+}
+
+// It breaks no limit that the ordinary plan keeps. If that keeps both, it fails no more often.
+spec fn does_no_harm(kept: Build, ordinary: Build) -> Bool {
+  is_safe_wherever(kept, ordinary)
+    and (merits.is_within_budget(kept) or not merits.is_within_budget(ordinary))
+    and if merits.keeps_both_limits(ordinary) {
+      merits.false_failure(kept).at_most(merits.false_failure(ordinary))
+    }
+}
+
+// Each test that keeps the miss limit in `other` keeps it in `build` too.
+spec fn is_safe_wherever(build: Build, other: Build) -> Bool {
+  merits.differs_only_in_retries(build, other) and every stage_at, stage in other.stages {
+    every at, test in stage.tests {
+      own = build.stages[stage_at]
+      if safety.misses_rarely_enough(other.limits, test.retries, stage.retries) {
+        safety.misses_rarely_enough(other.limits, own.tests[at].retries, own.retries)
+      }
+    }
+  }
 }
 
 // How many fewer retries the fresh start has than today, and its figures.

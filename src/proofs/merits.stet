@@ -325,3 +325,10 @@ pub proof fn same_choice(strict: Build, build: Build, order: Order, taken: Retry
   prove may_take(build, taken, :tests_first) and may_take(strict, other, order)
   prove outranks(strict, taken, other) and outranks(build, other, taken)
 }
+
+// What rebalancing compares.
+
+pub proof fn when_none_is_over(build: Build) {
+  claim tests_over_miss_limit(build) >= 0
+  claim keeps_both_limits(build) == (is_within_budget(build) and tests_over_miss_limit(build) == 0)
+}

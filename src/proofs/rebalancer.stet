@@ -1,0 +1,55 @@
+// Why the plan that rebalancing keeps does no harm.
+part of rebalancer
+
+proof fn ordinary_is_harmless(ordinary: Plan) {
+  claim honors_the_marks(ordinary.build, ordinary.original)
+  claim does_no_harm(ordinary.build, ordinary.build)
+
+  ratios.ordered(merits.false_failure(ordinary.build), merits.false_failure(ordinary.build))
+}
+
+proof fn fresh_is_harmless(fresh: Plan, ordinary: Plan) {
+  require fresh_starts.is_fresh_start(fresh.original, ordinary.original)
+  claim honors_the_marks(fresh.build, ordinary.original)
+  claim if merits.is_worth_rebalancing(fresh.build, ordinary.build) {
+    does_no_harm(fresh.build, ordinary.build)
+  }
+
+  fresh_misses_no_more(fresh, ordinary)
+  if merits.is_worth_rebalancing(fresh.build, ordinary.build) {
+    winner_does_no_harm(fresh.build, ordinary.build)
+  }
+}
+
+// A test that the fresh plan leaves over the limit has the runs that it started with, which are no
+// more than the ordinary plan gives it.
+proof fn fresh_misses_no_more(fresh: Plan, ordinary: Plan) {
+  require fresh_starts.is_fresh_start(fresh.original, ordinary.original)
+  claim is_safe_wherever(fresh.build, ordinary.build)
+
+  limits = ordinary.build.limits
+  prove merits.differs_only_in_retries(fresh.build, ordinary.build)
+  prove every stage_at, stage in ordinary.build.stages {
+    every at, test in stage.tests {
+      own = fresh.build.stages[stage_at]
+      if safety.misses_rarely_enough(limits, test.retries, stage.retries) {
+        safety.misses_rarely_enough(limits, own.tests[at].retries, own.retries)
+      }
+    }
+  } by {
+    start = fresh.original.stages[stage_at]
+    fewer = start.tests[at].retries
+    safety.fewer_runs_are_safe(limits, test.retries, stage.retries, fewer, start.retries)
+  }
+}
+
+proof fn winner_does_no_harm(fresh: Build, ordinary: Build) {
+  require is_safe_wherever(fresh, ordinary), merits.is_worth_rebalancing(fresh, ordinary)
+  claim does_no_harm(fresh, ordinary)
+
+  budget = odds.in_seconds(ordinary.limits.budget_seconds)
+  ratios.chain(odds.of_build(fresh).seconds, odds.of_build(ordinary).seconds, budget)
+  ratios.ordered(merits.false_failure(fresh), merits.false_failure(ordinary))
+  merits.when_none_is_over(fresh)
+  merits.when_none_is_over(ordinary)
+}

@@ -16,11 +16,16 @@ pub fn plan(today: Build) -> Plan {
   claim result == kept_of(today, planner.plan(today), planner.plan(fresh_starts.of(today)))
   claim honors_the_marks(result.build, today)
   claim does_no_harm(result.build, planner.plan(today).build)
+  claim if not merits.has_broken_test(today) and has_no_marks(today) and could_be_safe(today) {
+    merits.keeps_both_limits(result.build)
+  }
 
   ordinary = planner.plan(today)
   proof ordinary_is_harmless(ordinary)
   if today.broken_tests() > 0 { return ordinary }
   start = fresh_starts.of(today)
+
+  proof bare_start_is_safest(start, today)
 
   // With nothing to take away, the fresh plan would be the same one.
   if start == today { return ordinary }
@@ -32,6 +37,21 @@ pub fn plan(today: Build) -> Plan {
 spec fn kept_of(today: Build, ordinary: Plan, fresh: Plan) -> Plan {
   if merits.has_broken_test(today) { return ordinary }
   if merits.is_worth_rebalancing(fresh.build, ordinary.build) { fresh } else { ordinary }
+}
+
+spec fn has_no_marks(build: Build) -> Bool {
+  every stage in build.stages {
+    not stage.keep_retries and every test in stage.tests { not test.keep_retries }
+  }
+}
+
+spec fn could_be_safe(today: Build) -> Bool {
+  any choice: Build { is_safe_choice(choice, today) }
+}
+
+// It's today's build with any retries at all, even above the maximums, and it keeps both limits.
+spec fn is_safe_choice(choice: Build, today: Build) -> Bool {
+  merits.differs_only_in_retries(choice, today) and merits.keeps_both_limits(choice)
 }
 
 // What's marked with `keep_retries` has at least today's retries.

@@ -332,3 +332,49 @@ pub proof fn when_none_is_over(build: Build) {
   claim tests_over_miss_limit(build) >= 0
   claim keeps_both_limits(build) == (is_within_budget(build) and tests_over_miss_limit(build) == 0)
 }
+
+// No retry of the stage or its tests changes the odds.
+pub spec fn is_bare(stage: Stage) -> Bool {
+  stage.retries == 0 and every test in stage.tests { test.retries == 0 or not test.has_failed() }
+}
+
+pub proof fn bare_build_is_quickest(bare: Build, other: Build) {
+  require differs_only_in_retries(bare, other), every stage in bare.stages { is_bare(stage) }
+  claim odds.of_build(bare).up_to(odds.of_build(other))
+
+  prove every at, stage in bare.stages {
+    odds.of_stage(stage).up_to(odds.of_stage(other.stages[at]))
+  } by {
+    bare_stage_is_quickest(stage, other.stages[at])
+  }
+
+  odds.parts_bound_the_whole(bare.stages.map(odds.of_stage), other.stages.map(odds.of_stage))
+}
+
+proof fn bare_stage_is_quickest(bare: Stage, other: Stage) {
+  require stage_differs_only_in_retries(bare, other), is_bare(bare)
+  claim odds.of_stage(bare).up_to(odds.of_stage(other))
+
+  prove every at, test in bare.tests {
+    odds.of_test(test).up_to(odds.of_test(other.tests[at]))
+  } by {
+    odds.test_is_sound(test)
+    odds.test_chance(test)
+    odds.once_is_least(odds.of_run(test), other.tests[at].retries)
+    if not test.has_failed() {
+      odds.steady_test(test)
+      odds.steady_test(other.tests[at])
+    }
+  }
+
+  tests = bare.tests.map(odds.of_test)
+  other_tests = other.tests.map(odds.of_test)
+  setup = odds.steady(odds.in_seconds(bare.setup_seconds))
+  odds.parts_bound_the_whole(tests, other_tests)
+  odds.time_is_sound(bare.setup_seconds)
+  odds.bounds_combine(odds.together(tests), odds.together(other_tests), setup, setup)
+  odds.stage_is_sound(other)
+  odds.stage_chance(other)
+  odds.once_is_least(odds.of_attempt(other), other.retries)
+  odds.bounds_chain(odds.of_attempt(bare), odds.of_attempt(other), odds.of_stage(other))
+}

@@ -275,6 +275,21 @@ pub proof fn bounds_combine(a: Odds, most_a: Odds, b: Odds, most_b: Odds) {
   ratios.bounds_add(a.seconds, most_a.seconds, b.seconds, most_b.seconds)
 }
 
+pub proof fn parts_bound_the_whole(parts: [Odds], most: [Odds]) {
+  require parts.size == most.size, every at, each_part in parts { each_part.up_to(most[at]) }
+  decreases parts.size
+  claim together(parts).up_to(together(most)) and in_order(parts).up_to(in_order(most))
+
+  nothing_bounds_itself()
+  if parts.size > 0 {
+    last = parts.size - 1
+    parts_bound_the_whole(parts[..last], most[..last])
+    bounds_combine(together(parts[..last]), together(most[..last]), parts[last], most[last])
+    parts_bound_the_whole(parts[1..], most[1..])
+    bounds_combine(parts[0], most[0], in_order(parts[1..]), in_order(most[1..]))
+  }
+}
+
 // Each run that's made has its chance of being the one that passes.
 pub proof fn chance_by_runs(once: Odds, retries: Int) {
   require retries >= 0
@@ -363,6 +378,17 @@ pub proof fn retried_grows(once: Odds, retries: Int) {
     needed.times(shorter.seconds),
     needed.times(longer.seconds),
   )
+}
+
+pub proof fn once_is_least(once: Odds, retries: Int) {
+  require once.is_sound(), once.pass.is_chance(), retries >= 0
+  claim once.up_to(retried(once, retries))
+
+  if retries > 0 {
+    once_is_least(once, retries - 1)
+    retried_grows(once, retries - 1)
+    bounds_chain(once, retried(once, retries - 1), retried(once, retries))
+  }
 }
 
 pub proof fn test_is_sound(test: Test) {

@@ -4,7 +4,9 @@ part of rebalancer
 proof fn ordinary_is_harmless(ordinary: Plan) {
   claim honors_the_marks(ordinary.build, ordinary.original)
   claim does_no_harm(ordinary.build, ordinary.build)
+  claim if merits.keeps_both_limits(ordinary.original) { merits.keeps_both_limits(ordinary.build) }
 
+  stays_safe(ordinary)
   ratios.ordered(merits.false_failure(ordinary.build), merits.false_failure(ordinary.build))
 }
 
@@ -15,6 +17,14 @@ proof fn fresh_is_harmless(fresh: Plan, ordinary: Plan) {
     does_no_harm(fresh.build, ordinary.build)
   }
 
+  claim if merits.keeps_both_limits(fresh.original) {
+    is_kept = merits.is_worth_rebalancing(fresh.build, ordinary.build)
+    merits.keeps_both_limits(if is_kept { fresh.build } else { ordinary.build })
+  }
+
+  stays_safe(fresh)
+  merits.when_none_is_over(fresh.build)
+  merits.when_none_is_over(ordinary.build)
   fresh_misses_no_more(fresh, ordinary)
   if merits.is_worth_rebalancing(fresh.build, ordinary.build) {
     winner_does_no_harm(fresh.build, ordinary.build)
@@ -52,4 +62,45 @@ proof fn winner_does_no_harm(fresh: Build, ordinary: Build) {
   ratios.ordered(merits.false_failure(fresh), merits.false_failure(ordinary))
   merits.when_none_is_over(fresh)
   merits.when_none_is_over(ordinary)
+}
+
+proof fn stays_safe(plan: Plan) {
+  claim if merits.keeps_both_limits(plan.original) { merits.keeps_both_limits(plan.build) }
+
+  budget = odds.in_seconds(plan.build.limits.budget_seconds)
+  ratios.ordered(odds.of_build(plan.build).seconds, odds.of_build(plan.original).seconds)
+  ratios.chain(odds.of_build(plan.build).seconds, odds.of_build(plan.original).seconds, budget)
+}
+
+// With no marks, no choice of retries is quicker than the fresh start, or has a test within the
+// miss limit that the fresh start has over it.
+proof fn bare_start_is_safest(start: Build, today: Build) {
+  require fresh_starts.is_fresh_start(start, today)
+  claim if has_no_marks(today) and could_be_safe(today) { merits.keeps_both_limits(start) }
+
+  prove every choice: Build {
+    if has_no_marks(today) and is_safe_choice(choice, today) { merits.keeps_both_limits(start) }
+  } by {
+    if has_no_marks(today) and is_safe_choice(choice, today) {
+      bare_start_is_as_safe(start, today, choice)
+    }
+  }
+}
+
+proof fn bare_start_is_as_safe(start: Build, today: Build, choice: Build) {
+  require fresh_starts.is_fresh_start(start, today), has_no_marks(today)
+  require is_safe_choice(choice, today)
+  claim merits.keeps_both_limits(start)
+
+  budget = odds.in_seconds(today.limits.budget_seconds)
+  merits.bare_build_is_quickest(start, choice)
+  ratios.chain(odds.of_build(start).seconds, odds.of_build(choice).seconds, budget)
+  prove every stage_at, stage in start.stages {
+    every at, test in stage.tests {
+      safety.misses_rarely_enough(start.limits, test.retries, stage.retries)
+    }
+  } by {
+    chosen = choice.stages[stage_at]
+    safety.fewer_runs_are_safe(start.limits, chosen.tests[at].retries, chosen.retries, 0, 0)
+  }
 }

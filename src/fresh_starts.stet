@@ -31,6 +31,25 @@ spec fn is_fresh_test(limits: Limits, fresh: Test, today: Test, stage_retries: R
     }
 }
 
+// Of the limits, only the bug rate and the miss limit decide what a test starts with.
+pub proof fn only_one_count_is_fresh(
+  limits: Limits,
+  fresh: Test,
+  other_limits: Limits,
+  other: Test,
+  today: Test,
+  stage_retries: Retries,
+) {
+  require limits.bug_rate == other_limits.bug_rate, limits.miss_limit == other_limits.miss_limit
+  require is_fresh_test(limits, fresh, today, stage_retries)
+  require is_fresh_test(other_limits, other, today, stage_retries)
+  claim fresh == other
+
+  most = max(fresh.retries, other.retries)
+  prove safety.misses_rarely_enough(limits, most, stage_retries)
+    == safety.misses_rarely_enough(other_limits, most, stage_retries)
+}
+
 pub fn of(today: Build) -> Build {
   claim is_fresh_start(result, today)
 

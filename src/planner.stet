@@ -9,6 +9,7 @@ import ./odds
 import ./plans { Plan }
 import ./ratios
 import ./retries { Obstacle, Order, Retry }
+import ./safety
 
 part proofs/planner
 

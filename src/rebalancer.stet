@@ -13,7 +13,7 @@ import ./safety
 part proofs/rebalancer
 
 pub fn plan(today: Build) -> Plan {
-  claim result == kept_of(today, planner.plan(today), planner.plan(fresh_starts.of(today)))
+  claim is_the_kept_plan(result, today)
   claim honors_the_marks(result.build, today)
   claim does_no_harm(result.build, planner.plan(today).build)
   claim if not merits.has_broken_test(today) and has_no_marks(today) and could_be_safe(today) {
@@ -34,8 +34,45 @@ pub fn plan(today: Build) -> Plan {
   if replaces(fresh, ordinary) { fresh } else { ordinary }
 }
 
-spec fn kept_of(today: Build, ordinary: Plan, fresh: Plan) -> Plan {
-  if merits.has_broken_test(today) { return ordinary }
+// Allowing stage retries never gives a higher chance of a false failure than forbidding them all.
+pub proof fn allowing_more_is_never_worse(today: Build, strict: Build) {
+  require merits.forbids_stage_retries(strict, today), has_stage_maximums_of_zero(strict)
+  claim if plan(today) returns kept {
+    if plan(strict) returns rival {
+      merits.false_failure(kept.build).at_most(merits.false_failure(rival.build))
+    }
+  }
+
+  if plan(today) returns kept {
+    if plan(strict) returns rival { kept_is_never_worse(kept, today, rival, strict) }
+  }
+}
+
+spec fn has_stage_maximums_of_zero(build: Build) -> Bool {
+  every stage in build.stages { (stage.max_retries else build.limits.max_stage_retries) == 0 }
+}
+
+// It's the ordinary plan, unless no test is broken and the fresh plan is worth more.
+spec fn is_the_kept_plan(kept: Plan, today: Build) -> Bool {
+  if merits.has_broken_test(today) { return is_ordinary(kept, today) }
+  any ordinary: Plan {
+    any fresh: Plan {
+      are_the_plans(fresh, ordinary, today) and kept == kept_of(fresh, ordinary)
+    }
+  }
+}
+
+spec fn is_ordinary(plan: Plan, today: Build) -> Bool {
+  plan.original == today and planner.is_the_better_plan(plan)
+}
+
+spec fn are_the_plans(fresh: Plan, ordinary: Plan, today: Build) -> Bool {
+  is_ordinary(ordinary, today)
+    and fresh_starts.is_fresh_start(fresh.original, today)
+    and planner.is_the_better_plan(fresh)
+}
+
+spec fn kept_of(fresh: Plan, ordinary: Plan) -> Plan {
   if merits.is_worth_rebalancing(fresh.build, ordinary.build) { fresh } else { ordinary }
 }
 

@@ -378,3 +378,47 @@ proof fn bare_stage_is_quickest(bare: Stage, other: Stage) {
   odds.once_is_least(odds.of_attempt(other), other.retries)
   odds.bounds_chain(odds.of_attempt(bare), odds.of_attempt(other), odds.of_stage(other))
 }
+
+// It fails no more often than the other, and breaks the limits just as that does.
+pub spec fn stands_as_well(build: Build, other: Build) -> Bool {
+  false_failure(build).at_most(false_failure(other))
+    and tests_over_miss_limit(build) == tests_over_miss_limit(other)
+    and is_within_budget(build) == is_within_budget(other)
+    and (is_within_budget(build) or odds.of_build(build) == odds.of_build(other))
+}
+
+// Says of each test whether it keeps the miss limit.
+pub spec fn verdicts(limits: Limits, stage: Stage) -> [Bool] {
+  stage.tests.map(test => safety.misses_rarely_enough(limits, test.retries, stage.retries))
+}
+
+pub proof fn same_verdicts(build: Build, other: Build) {
+  require build.stages.size == other.stages.size
+  require every at, stage in build.stages {
+    verdicts(build.limits, stage) == verdicts(other.limits, other.stages[at])
+  }
+
+  claim tests_over_miss_limit(build) == tests_over_miss_limit(other)
+
+  counts = build.stages.map(stage => verdicts(build.limits, stage).count(is_safe => not is_safe))
+  others = other.stages.map(stage => verdicts(other.limits, stage).count(is_safe => not is_safe))
+  prove counts == others
+  prove tests_over_miss_limit(build) == counts.sum()
+  prove tests_over_miss_limit(other) == others.sum()
+}
+
+// Over the budget, no stage's retry fits, so the two orders allow the same.
+pub proof fn only_tests_save_time(build: Build, retry: Retry) {
+  require not is_within_budget(build)
+  claim if is_eligible(build, retry) { retry.test is not none }
+
+  if is_allowed(build, retry) {
+    when_time_is_saved(build, retry)
+    budget = odds.in_seconds(build.limits.budget_seconds)
+    ratios.chain(
+      odds.of_build(build).seconds,
+      odds.of_build(with_retry(build, retry)).seconds,
+      budget,
+    )
+  }
+}

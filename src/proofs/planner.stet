@@ -105,3 +105,84 @@ proof fn later_steps_help(plan: Plan, count: Int) {
     ratios.chain(last, next, now)
   }
 }
+
+// Allowing stage retries doesn't change which limits a plan breaks.
+pub proof fn stands_as_well(kept: Plan, strict: Plan) {
+  require is_the_better_plan(kept), is_the_better_plan(strict)
+  require merits.forbids_stage_retries(strict.original, kept.original)
+  claim merits.stands_as_well(kept.build, strict.build)
+
+  order: Order = if takes_the_best(kept, :best_first) { :best_first } else { :tests_first }
+  strict_order: Order = if takes_the_best(strict, :best_first) { :best_first } else { :tests_first }
+  kept_is_never_worse(kept, strict)
+  alike_while_over_budget(kept, order, strict, strict_order, 0)
+  same_tests_stay_over(kept)
+  same_tests_stay_over(strict)
+  merits.same_verdicts(kept.original, strict.original)
+}
+
+proof fn same_tests_stay_over(plan: Plan) {
+  claim merits.tests_over_miss_limit(plan.build) == merits.tests_over_miss_limit(plan.original)
+
+  limits = plan.build.limits
+  prove every stage_at, stage in plan.build.stages {
+    every at, test in stage.tests {
+      merits.verdicts(limits, stage)[at]
+        == merits.verdicts(limits, plan.original.stages[stage_at])[at]
+    }
+  } by {
+    start = plan.original.stages[stage_at]
+    safety.fewer_runs_are_safe(
+      limits,
+      test.retries,
+      stage.retries,
+      start.tests[at].retries,
+      start.retries,
+    )
+  }
+
+  merits.same_verdicts(plan.build, plan.original)
+}
+
+// The two take the same steps until they're within the budget, where they stay.
+proof fn alike_while_over_budget(
+  kept: Plan,
+  order: Order,
+  strict: Plan,
+  strict_order: Order,
+  count: Int,
+) {
+  require is_plan_of(kept.original, order, kept), is_plan_of(strict.original, strict_order, strict)
+  require 0 <= count <= kept.steps.size, count <= strict.steps.size
+  require merits.forbids_stage_retries(partway(strict, count), partway(kept, count))
+  decreases kept.steps.size - count
+  claim merits.is_within_budget(kept.build) == merits.is_within_budget(strict.build)
+  claim merits.is_within_budget(kept.build)
+    or odds.of_build(kept.build) == odds.of_build(strict.build)
+
+  now = partway(kept, count)
+  strict_now = partway(strict, count)
+  merits.maximums_leave_the_odds(strict_now, now)
+  if merits.is_within_budget(now) {
+    stays_within_budget(kept, count)
+    stays_within_budget(strict, count)
+  } else if count < kept.steps.size {
+    retry = kept.steps[count].retry
+    merits.only_tests_save_time(now, retry)
+    merits.same_merits(strict_now, now, retry)
+    prove count < strict.steps.size
+    prove merits.helps_most(now, retry, :tests_first)
+    merits.same_choice(strict_now, now, strict_order, strict.steps[count].retry, retry)
+    alike_while_over_budget(kept, order, strict, strict_order, count + 1)
+  } else if count < strict.steps.size {
+    merits.same_merits(strict_now, now, strict.steps[count].retry)
+  }
+}
+
+proof fn stays_within_budget(plan: Plan, count: Int) {
+  require 0 <= count <= plan.steps.size, merits.is_within_budget(partway(plan, count))
+  decreases plan.steps.size - count
+  claim merits.is_within_budget(plan.build)
+
+  if count < plan.steps.size { stays_within_budget(plan, count + 1) }
+}

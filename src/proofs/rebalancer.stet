@@ -104,3 +104,89 @@ proof fn bare_start_is_as_safe(start: Build, today: Build, choice: Build) {
     safety.fewer_runs_are_safe(start.limits, chosen.tests[at].retries, chosen.retries, 0, 0)
   }
 }
+
+// Forbidding stage retries changes nothing that's compared before the chance of a false failure.
+
+proof fn kept_is_never_worse(kept: Plan, today: Build, rival: Plan, strict: Build) {
+  require merits.forbids_stage_retries(strict, today), has_stage_maximums_of_zero(strict)
+  require is_the_kept_plan(kept, today), is_the_kept_plan(rival, strict)
+
+  spec is_no_worse = merits.false_failure(kept.build).at_most(merits.false_failure(rival.build))
+  claim is_no_worse
+
+  prove every at, stage in strict.stages { stage.tests == today.stages[at].tests }
+  prove merits.has_broken_test(strict) == merits.has_broken_test(today)
+  if merits.has_broken_test(today) {
+    planner.stands_as_well(kept, rival)
+  } else {
+    prove every ordinary: Plan, fresh: Plan, strict_ordinary: Plan, strict_fresh: Plan {
+      if are_the_plans(fresh, ordinary, today)
+          and are_the_plans(strict_fresh, strict_ordinary, strict) {
+        merits.false_failure(kept_of(fresh, ordinary).build)
+          .at_most(merits.false_failure(kept_of(strict_fresh, strict_ordinary).build))
+      }
+    } by {
+      if are_the_plans(fresh, ordinary, today)
+          and are_the_plans(strict_fresh, strict_ordinary, strict) {
+        starts_alike(strict_fresh.original, strict, fresh.original, today)
+        planner.stands_as_well(ordinary, strict_ordinary)
+        planner.stands_as_well(fresh, strict_fresh)
+        choice_is_never_worse(fresh, ordinary, strict_fresh, strict_ordinary)
+      }
+    }
+  }
+}
+
+proof fn starts_alike(strict_start: Build, strict: Build, start: Build, today: Build) {
+  require merits.forbids_stage_retries(strict, today), has_stage_maximums_of_zero(strict)
+  require fresh_starts.is_fresh_start(strict_start, strict),
+    fresh_starts.is_fresh_start(start, today)
+  claim merits.forbids_stage_retries(strict_start, start)
+
+  prove every stage_at, stage in strict_start.stages {
+    every at, test in stage.tests { test == start.stages[stage_at].tests[at] }
+  } by {
+    fresh_starts.only_one_count_is_fresh(
+      strict.limits,
+      test,
+      today.limits,
+      start.stages[stage_at].tests[at],
+      today.stages[stage_at].tests[at],
+      stage.retries,
+    )
+  }
+
+  prove every at, stage in strict_start.stages { stage.tests == start.stages[at].tests }
+}
+
+proof fn choice_is_never_worse(
+  fresh: Plan,
+  ordinary: Plan,
+  strict_fresh: Plan,
+  strict_ordinary: Plan,
+) {
+  require merits.stands_as_well(fresh.build, strict_fresh.build)
+  require merits.stands_as_well(ordinary.build, strict_ordinary.build)
+  require fresh.build.limits == ordinary.build.limits
+  require strict_fresh.build.limits == strict_ordinary.build.limits
+  claim merits.false_failure(kept_of(fresh, ordinary).build)
+    .at_most(merits.false_failure(kept_of(strict_fresh, strict_ordinary).build))
+
+  fresh_chance = merits.false_failure(fresh.build)
+  chance = merits.false_failure(ordinary.build)
+  slower_if_over(fresh.build, ordinary.build)
+  slower_if_over(strict_fresh.build, strict_ordinary.build)
+  ratios.ordered(fresh_chance, chance)
+  ratios.chain(fresh_chance, chance, merits.false_failure(strict_ordinary.build))
+  ratios.chain(chance, fresh_chance, merits.false_failure(strict_fresh.build))
+}
+
+proof fn slower_if_over(over: Build, within: Build) {
+  require over.limits == within.limits
+  claim if merits.is_within_budget(within) and not merits.is_within_budget(over) {
+    merits.is_quicker(within, over)
+  }
+
+  budget = odds.in_seconds(over.limits.budget_seconds)
+  ratios.chain(odds.of_build(over).seconds, odds.of_build(within).seconds, budget)
+}

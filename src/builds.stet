@@ -1,6 +1,7 @@
 // A build as its engineer describes it, and how that's read from JSON.
 import json { Json }
 import ./fraction { Fraction }
+import ./merits
 import ./ratios
 import ./times { Measured }
 
@@ -107,6 +108,8 @@ pub fn Build.broken_tests(self) -> Int {
 }
 
 pub fn Build.total_retries(self) -> Int {
+  claim result == merits.total_retries(self)
+
   @stages.sum(stage => stage.retries + stage.tests.sum(test => test.retries))
 }
 

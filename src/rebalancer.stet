@@ -24,7 +24,6 @@ pub fn plan(today: Build) -> Plan {
   proof ordinary_is_harmless(ordinary)
   if today.broken_tests() > 0 { return ordinary }
   start = fresh_starts.of(today)
-
   proof bare_start_is_safest(start, today)
 
   // With nothing to take away, the fresh plan would be the same one.
@@ -159,5 +158,7 @@ fn replaces(fresh: Plan, ordinary: Plan) -> Bool {
 }
 
 fn is_over_budget(plan: Plan) -> Bool {
+  claim result == not merits.is_within_budget(plan.build)
+
   not safety.keeps_budget(plan.build.limits, plan.forecast.seconds)
 }

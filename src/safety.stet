@@ -46,10 +46,7 @@ proof fn catches_more_in_fewer_runs(rate: Int, least: Int, runs: Int, fewer: Int
   decreases runs
   claim if catches(rate, least, runs) { catches(rate, least, fewer) }
 
-  if fewer < runs {
-    prove rate.power(runs) <= rate_units * rate.power(runs - 1)
-    catches_more_in_fewer_runs(rate, least, runs - 1, fewer)
-  }
+  if fewer < runs { catches_more_in_fewer_runs(rate, least, runs - 1, fewer) }
 }
 
 pub spec fn is_affordable(limits: Limits, seconds: Fraction) -> Bool {

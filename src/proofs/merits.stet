@@ -359,12 +359,8 @@ proof fn bare_stage_is_quickest(bare: Stage, other: Stage) {
     odds.of_test(test).up_to(odds.of_test(other.tests[at]))
   } by {
     odds.test_is_sound(test)
-    odds.test_chance(test)
     odds.once_is_least(odds.of_run(test), other.tests[at].retries)
-    if not test.has_failed() {
-      odds.steady_test(test)
-      odds.steady_test(other.tests[at])
-    }
+    if not test.has_failed() { odds.steady_test(test) }
   }
 
   tests = bare.tests.map(odds.of_test)
@@ -399,12 +395,6 @@ pub proof fn same_verdicts(build: Build, other: Build) {
   }
 
   claim tests_over_miss_limit(build) == tests_over_miss_limit(other)
-
-  counts = build.stages.map(stage => verdicts(build.limits, stage).count(is_safe => not is_safe))
-  others = other.stages.map(stage => verdicts(other.limits, stage).count(is_safe => not is_safe))
-  prove counts == others
-  prove tests_over_miss_limit(build) == counts.sum()
-  prove tests_over_miss_limit(other) == others.sum()
 }
 
 // Over the budget, no stage's retry fits, so the two orders allow the same.

@@ -280,7 +280,6 @@ pub proof fn parts_bound_the_whole(parts: [Odds], most: [Odds]) {
   decreases parts.size
   claim together(parts).up_to(together(most)) and in_order(parts).up_to(in_order(most))
 
-  nothing_bounds_itself()
   if parts.size > 0 {
     last = parts.size - 1
     parts_bound_the_whole(parts[..last], most[..last])
@@ -387,7 +386,6 @@ pub proof fn once_is_least(once: Odds, retries: Int) {
   if retries > 0 {
     once_is_least(once, retries - 1)
     retried_grows(once, retries - 1)
-    bounds_chain(once, retried(once, retries - 1), retried(once, retries))
   }
 }
 

@@ -116,6 +116,8 @@ pub proof fn stands_as_well(kept: Plan, strict: Plan) {
   strict_order: Order = if takes_the_best(strict, :best_first) { :best_first } else { :tests_first }
   kept_is_never_worse(kept, strict)
   alike_while_over_budget(kept, order, strict, strict_order, 0)
+
+  // Each ends with the tests over the miss limit that it began with, and they began alike.
   same_tests_stay_over(kept)
   same_tests_stay_over(strict)
   merits.same_verdicts(kept.original, strict.original)
@@ -164,13 +166,13 @@ proof fn alike_while_over_budget(
   strict_now = partway(strict, count)
   merits.maximums_leave_the_odds(strict_now, now)
   if merits.is_within_budget(now) {
+    // From here their steps may differ, but neither leaves the budget.
     stays_within_budget(kept, count)
     stays_within_budget(strict, count)
   } else if count < kept.steps.size {
     retry = kept.steps[count].retry
     merits.only_tests_save_time(now, retry)
     merits.same_merits(strict_now, now, retry)
-    prove count < strict.steps.size
     prove merits.helps_most(now, retry, :tests_first)
     merits.same_choice(strict_now, now, strict_order, strict.steps[count].retry, retry)
     alike_while_over_budget(kept, order, strict, strict_order, count + 1)

@@ -7,7 +7,6 @@ proof fn ordinary_is_harmless(ordinary: Plan) {
   claim if merits.keeps_both_limits(ordinary.original) { merits.keeps_both_limits(ordinary.build) }
 
   stays_safe(ordinary)
-  ratios.ordered(merits.false_failure(ordinary.build), merits.false_failure(ordinary.build))
 }
 
 proof fn fresh_is_harmless(fresh: Plan, ordinary: Plan) {
@@ -114,9 +113,9 @@ proof fn kept_is_never_worse(kept: Plan, today: Build, rival: Plan, strict: Buil
   spec is_no_worse = merits.false_failure(kept.build).at_most(merits.false_failure(rival.build))
   claim is_no_worse
 
-  prove every at, stage in strict.stages { stage.tests == today.stages[at].tests }
   prove merits.has_broken_test(strict) == merits.has_broken_test(today)
   if merits.has_broken_test(today) {
+    // Both are ordinary plans.
     planner.stands_as_well(kept, rival)
   } else {
     prove every ordinary: Plan, fresh: Plan, strict_ordinary: Plan, strict_fresh: Plan {
@@ -155,8 +154,6 @@ proof fn starts_alike(strict_start: Build, strict: Build, start: Build, today: B
       stage.retries,
     )
   }
-
-  prove every at, stage in strict_start.stages { stage.tests == start.stages[at].tests }
 }
 
 proof fn choice_is_never_worse(

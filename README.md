@@ -7,6 +7,7 @@ retries one at a time, where they help most, within your miss limit and your tim
     stet build
     tmp/main examples/shop.json           # a report for people
     tmp/main --json < examples/shop.json  # the same, with exact fractions
+    tmp/main --rebalance build.json       # a plan that may also take retries away
 
 The first prints:
 
@@ -60,9 +61,34 @@ One JSON object with `limits` and `stages`, as in [examples/shop.json](examples/
 | | `history` | `passes` and `fails`, counting single runs on healthy code | unknown |
 | either | `retries` | How many it has today | 0 |
 | | `max_retries` | Its own maximum, so 0 forbids adding any | from `limits` |
+| | `keep_retries` | If `true`, `--rebalance` takes none of today's away. A stage's doesn't cover its tests | `false` |
 
 A count of retries, or a maximum, can be at most 100. `seconds` and `setup_seconds` are rounded to
 nine places as they're read, with ties to the even digit. The budget and rates are never rounded.
+
+## Rebalancing
+The ordinary plan only adds retries, so it can't mend a build that has too many. `--rebalance` also
+plans from a fresh start, which is today's build with no retries, except that:
+- A test or stage with `keep_retries` starts with today's, even above a limit, and may get more.
+- Any other unknown test starts with as many of today's as the miss limit allows, since the figures
+  can't say what they're worth. That doesn't protect its stage's retries.
+
+It keeps the ordinary plan if a test is broken, or if the fresh plan is both over the budget and
+slower. Otherwise the first of these that differs decides, and a tie keeps the ordinary plan:
+1. Fewer tests over the miss limit.
+2. Being within the budget.
+3. A lower chance of a false failure.
+4. A lower expected time.
+5. Fewer retries in all.
+
+So keeping a limit can cost more false failures than today. "Today" is still the build as you gave
+it, and the last table can show `2 -> 0`. Before a fresh plan's steps, the report says where they
+start:
+
+    First take away 8 retries, which leaves 28.0000% false failures and 66.000 s.
+
+For the ordinary plan it says "No retry is taken away." In JSON, `start` has the fresh start's
+figures and `retries_removed`, or is null for the ordinary plan. Without the option, it's left out.
 
 ## What it assumes
 - A test's flake rate is the share of its runs that failed, and every run is independent.
@@ -98,14 +124,18 @@ stops nothing, except in the last row:
 A retry is added however little it helps, so keep the maximums small. At that growth, a large build
 with maximums near 100 would take hours or more, unless the miss limit or the budget stops it first.
 
+Rebalancing takes the time of both plans. Take the first row's build, with two retries on every test
+and one on every stage, and a miss limit that allows three runs. It rebalances in 1 to 2 seconds, or
+about 5 if it's split into 500 stages and 20 if into 2,000.
+
 ## What's proved, and what's tested
 The proofs are about the plan that's kept for a build, and hold for every build. They measure it
 against two definitions that are never run: [src/odds.stet](src/odds.stet) gives a build's chance
 and time, run by run, and [src/merits.stet](src/merits.stet) says which retries a plan may take.
 
-Proved:
+Proved of every plan, counting from its start. That's today's build, or a fresh plan's fresh start:
 - The chance of passing, the chance of a false failure and the expected time are exactly what the
-  assumptions above give, today and as planned. The two chances total one.
+  assumptions above give, today, at the start and as planned. The two chances total one.
 - A test that the plan lets run more often, by its own retries or its stage's, keeps the miss limit
   by the formula above.
 - No proposed retry takes the expected time from within the budget to over it, and while it's over,
@@ -124,6 +154,17 @@ Proved:
 - Nothing is raised above its maximum, and the plan changes nothing but the retries in its steps.
 - The chance and the time that are kept for each step are within 10^-18 of the exact ones.
 
+Proved of `--rebalance`:
+- The fresh start, and which plan is kept, are as "Rebalancing" says. So are the count of retries
+  taken away and the fresh start's figures.
+- If no test is broken and nothing has `keep_retries`, the plan keeps both limits whenever any
+  choice of retries could, even one above the maximums.
+- It never puts a test over the miss limit, or the build over the budget, where the ordinary plan
+  doesn't. If that plan keeps both limits, it never gives a higher chance of a false failure.
+- What has `keep_retries` never ends with fewer retries than today.
+- Allowing stage retries never gives a higher chance of a false failure than a maximum of 0 for
+  every stage.
+
 The proofs start after the input is read, and stop before the report is written. They don't say
 that the planner finishes, or that it never panics. Most indexes and counts, and that no divisor is
 zero and no chance is above one, are checked at run time, where a slip would stop the command.
@@ -134,7 +175,9 @@ Only tested:
 - That the definition of a plan is the right one. Whole plans are compared with a model that tries
   every retry at every step in both orders, on small builds at the edge of their budgets and over
   them, and on 10,000 tests.
+- That the definition of rebalancing is the right one. The kept plan is compared with a model's on
+  small builds, and with the known answer on 10,000 tests.
 - The other reasons under "Stopped by".
-- Reading the input, the exit code, and what the reports print. That includes rounding measured
-  times, refusing more than 100 retries, calling a test unknown, quoting a broken limit exactly,
-  writing fractions in lowest terms, and the rounded chances still totaling 100%.
+- Reading the input and the options, the exit code, and what the reports print. That includes
+  rounding measured times, refusing more than 100 retries, calling a test unknown, quoting a broken
+  limit exactly, writing fractions in lowest terms, and the rounded chances still totaling 100%.

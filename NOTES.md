@@ -1,7 +1,13 @@
 # Notes
 
 ## Open questions
-None.
+- With `assumed_flake_rate`, which retries should unknown tests lose when they break the budget?
+  Their retries now take time, so a fresh start that keeps them can be over a budget that fewer
+  would keep, against rule 8. The ticket doesn't name that rule, so it stands. On just those builds,
+  the fresh start caps unknown tests' retries, as below. With a mark anywhere, rule 8 promises
+  nothing, so they stay. Should the cap apply there too?
+- Should an unknown test get retries of its own, now that the figures can weigh them? The ticket
+  doesn't name rule 4, so it gets none. Only its stage can be retried.
 
 ## Rules that must always hold
 The retries that a plan proposes are those added from its start, which is today's build or, with
@@ -24,6 +30,9 @@ The retries that a plan proposes are those added from its start, which is today'
    ordinary plan doesn't. If that plan keeps both limits, rebalancing never gives a higher chance of
    a false failure.
 10. What I mark with `keep_retries` never ends with fewer retries than today.
+11. For the retries that a report shows, its chances and times are exactly what they would be if my
+    unknown tests really flaked at `assumed_flake_rate`.
+12. If every test has a history, `assumed_flake_rate` changes no figure and no retry.
 
 ## Other rules
 - Of the two orders' plans, the one with the lower exact chance of a false failure is kept. A tie
@@ -39,6 +48,8 @@ The retries that a plan proposes are those added from its start, which is today'
   with `keep_retries` has today's, even above a limit, and a stage's mark doesn't cover its tests.
   An unknown test without it has the most of today's that keep the miss limit, given its stage's
   retries at the fresh start and whatever its maximum, or else 0. That doesn't protect its stage's.
+- If nothing is marked, and that start is over the budget but wouldn't be with no retries at all,
+  its unknown tests are all capped at one count of retries: the highest that keeps the budget.
 - The fresh plan adds retries to the fresh start by the same rules as the ordinary plan.
 - `--rebalance` keeps the ordinary plan if a test is broken, or if the fresh plan is both over the
   budget and slower. Otherwise the first of these that differs decides, compared exactly: fewer
@@ -49,7 +60,12 @@ The retries that a plan proposes are those added from its start, which is today'
   has `start` after `planned`. That's null for the ordinary plan.
 - A flake doesn't count as catching a bug.
 - A history of 0 passes and 0 fails is no history. Any other is taken as it stands, however short.
-- A stage can be retried when some of its tests are unknown, if they too keep the miss limit.
+- Each run of an unknown test fails with the chance `assumed_flake_rate`, independently. That's at
+  least 0 and less than 1, and 0 if it's left out. It doesn't change the chance of missing the bug.
+- Above 0, the warning about unknown tests quotes that rate, unrounded. JSON has it just after
+  `unknown_tests`, even if there are none. Such a test's own flake rate is still shown as unknown.
+- A stage can be retried when some of its tests are unknown, if they too keep the miss limit. With
+  an assumed rate above 0 they make it flaky, so the stage is never stopped by "no history".
 - A test that has run and never passed is broken, even if it ran only once. Its build gets the usual
   report, with no retries, and exits with 4. That outranks 1, but not 2, 3 or 141.
 - A chance or a time that equals its limit keeps it.

@@ -7,6 +7,7 @@ import ./times { Measured }
 
 // Sixteen places leave room to read a percentage such as 90, and to say what is wrong with it.
 pub type Rate = Decimal(16) where 0 <= it <= 1, "must be from 0 to 1"
+pub type AssumedRate = Decimal(16) where 0 <= it < 1, "must be at least 0 and less than 1"
 pub type Seconds = Decimal(9) where it >= 0, "can't be negative"
 pub type Name = Text where not it.is_blank(), "can't be blank"
 
@@ -50,6 +51,7 @@ pub data Limits {
   budget_seconds: Seconds,
   max_test_retries: Retries,
   max_stage_retries: Retries = 0,
+  assumed_flake_rate: AssumedRate = 0,  // How often a run of a test with no history fails.
 }
 
 pub data Build { limits: Limits, stages: List<Stage> }

@@ -55,6 +55,25 @@ test "a limit with too many places is refused, and never rounded" {
     == `"limits.miss_limit": must have at most 16 digits after the point`
 }
 
+fn assuming(rate: Str) -> Text {
+  with_tests("").replace(`"bug_rate"`, `"assumed_flake_rate": ` + rate + `, "bug_rate"`)
+}
+
+test "an assumed flake rate is from 0 to below 1, and 0 if it's left out" {
+  expect read(with_tests("")).limits.assumed_flake_rate == 0
+  expect read(assuming("0")) == read(with_tests(""))
+  expect read(assuming("1e-16")).limits.assumed_flake_rate.units == 1
+  expect read(assuming("0.9999999999999999")).limits.assumed_flake_rate.units == rate_units - 1
+
+  field = `"limits.assumed_flake_rate"`
+  expect problem(assuming(each("1", "1.0", "5", "-1e-16")))
+    == "{field}: must be at least 0 and less than 1"
+  expect problem(assuming(each("0.00000000000000001", "0.99999999999999999")))
+    == "{field}: must have at most 16 digits after the point"
+  expect problem(assuming(each("null", "true", "[]", `"5%"`, "1e30", "1e-17")))
+    .starts_with("{field}: ")
+}
+
 test "each count of retries is capped at 100, and the message names its field and the cap" {
   source = `
     {"limits": {"bug_rate": 1, "miss_limit": 1, "budget_seconds": 1,

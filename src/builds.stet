@@ -57,6 +57,8 @@ pub data Limits {
 pub data Build { limits: Limits, stages: List<Stage> }
 pub Build is Json
 
+pub fn as_rate(assumed: AssumedRate) -> Rate { Rate.units(assumed.units) }
+
 pub fn exact_rate(rate: Rate) -> Fraction {
   claim result.top() * rate_units == rate.units * result.bottom()
 
@@ -89,6 +91,11 @@ pub fn Test.is_unknown(self) -> Bool {
 }
 
 pub fn Test.has_failed(self) -> Bool { @history is some(runs) and runs.fails > 0 }
+
+// Whether the figures give a run of the test any chance of failing.
+pub fn Test.can_fail(self, assumed: AssumedRate) -> Bool {
+  if @is_unknown() { assumed > 0 } else { @has_failed() }
+}
 
 // A broken test has failed every time, so no retry can make it pass.
 pub fn Test.is_broken(self) -> Bool {

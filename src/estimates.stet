@@ -33,7 +33,7 @@ pub type Estimator {
 }
 
 pub spec fn Estimator.describes(self, build: Build) -> Bool {
-  stages = build.stages.map(odds.of_stage)
+  stages = odds.of_stages(build)
   @budget.value() == odds.in_seconds(build.limits.budget_seconds)
     and if @times_to_beat is some(times) {
       are_times_from_each(times, stages)
@@ -44,7 +44,7 @@ pub spec fn Estimator.describes(self, build: Build) -> Bool {
     and @before.size == stages.size
     and @after.size == stages.size
     and every at, stage in build.stages {
-      @attempts[at].bounds(odds.of_attempt(stage))
+      @attempts[at].bounds(odds.of_attempt(stage, build.limits.assumed_flake_rate))
         and @before[at].value().up_to(odds.in_order(stages[..at]))
         and @after[at].value().up_to(odds.in_order(stages[at + 1..]))
     }
@@ -54,12 +54,13 @@ pub fn Estimator.new(build: Build, forecast: Forecast) -> Estimator {
   proved require forecast.describes(build)
   claim result.describes(build)
 
-  prove every stage in build.stages { odds.of_attempt(stage).pass.is_chance() } by {
-    odds.stage_chance(stage)
+  assumed = build.limits.assumed_flake_rate
+  prove every stage in build.stages { odds.of_attempt(stage, assumed).pass.is_chance() } by {
+    odds.stage_chance(stage, assumed)
   }
 
   stages = forecast.stages.map(stage => rounded_down(stage.overall))
-  exact: ProofOnly<List<Odds>> = proof_only(build.stages.map(odds.of_stage))
+  exact: ProofOnly<List<Odds>> = proof_only(odds.of_stages(build))
   attempts = forecast.stages.map(stage => Attempt {
     outlook: rounded_down(stage.attempt),
     failure: stage.attempt.pass.complement().rounded_down(),
@@ -113,16 +114,17 @@ fn Estimator.least_seconds(self, build: Build, retry: Retry) -> Least {
   claim result.from_stage.value()
     .at_most(merits.time_from(merits.with_retry(build, retry), retry.stage))
 
+  assumed = build.limits.assumed_flake_rate
   stage = build.stages[retry.stage]
   spec changed = merits.with_retry(build, retry).stages[retry.stage]
-  exact: ProofOnly<Odds> = proof_only(odds.of_attempt(changed))
+  exact: ProofOnly<Odds> = proof_only(odds.of_attempt(changed, assumed))
   proof merits.changes_one_part(build, retry)
   overall = if retry.test is some(at) {
-    change = forecasts.test_change(stage.tests[at])
+    change = forecasts.test_change(stage.tests[at], assumed)
     proof merits.changes_the_attempt(build, retry, change.value())
-    proof odds.stage_chance(changed)
+    proof odds.stage_chance(changed, assumed)
     retried(
-      changed_by(@attempts[retry.stage], change, proof_only(odds.of_attempt(stage))),
+      changed_by(@attempts[retry.stage], change, proof_only(odds.of_attempt(stage, assumed))),
       stage.retries,
       exact,
     )
@@ -131,15 +133,20 @@ fn Estimator.least_seconds(self, build: Build, retry: Retry) -> Least {
   }
 
   proof {
-    parts = build.stages.map(odds.of_stage)
+    parts = odds.of_stages(build)
     later = odds.in_order(parts[retry.stage + 1..])
-    odds.in_order_around(parts, retry.stage, odds.of_stage(changed))
-    odds.bounds_combine(overall.value(), odds.of_stage(changed), @after[retry.stage].value(), later)
+    odds.in_order_around(parts, retry.stage, odds.of_stage(changed, assumed))
+    odds.bounds_combine(
+      overall.value(),
+      odds.of_stage(changed, assumed),
+      @after[retry.stage].value(),
+      later,
+    )
     odds.bounds_combine(
       @before[retry.stage].value(),
       odds.in_order(parts[..retry.stage]),
       odds.and_then(overall.value(), @after[retry.stage].value()),
-      odds.and_then(odds.of_stage(changed), later),
+      odds.and_then(odds.of_stage(changed, assumed), later),
     )
   }
 
@@ -275,9 +282,9 @@ spec fn are_times_from_each(times: [Fraction], exact: [Odds]) -> Bool {
 
 fn times_from_each(build: Build, forecast: Forecast) -> List<Fraction> {
   proved require forecast.describes(build)
-  claim are_times_from_each(result, build.stages.map(odds.of_stage))
+  claim are_times_from_each(result, odds.of_stages(build))
 
-  spec exact = build.stages.map(odds.of_stage)
+  spec exact = odds.of_stages(build)
   var found = List.filled(build.stages.size, fraction.zero()), so_far = fraction.zero()
   for at, stage in reverse forecast.stages {
     invariant found.size == exact.size and so_far.value() == odds.in_order(exact[at..]).seconds

@@ -2,7 +2,7 @@
 //
 // Stages run in order, and the first to fail ends the build. An attempt at a stage runs all of its
 // tests, each until it passes or has no retries left. Every run is independent of the others.
-import ./builds { Build, Rate, Retries, Stage, Test }
+import ./builds { AssumedRate, Build, Rate, Retries, Stage, Test }
 import ./fraction { Fraction }
 import ./merits
 import ./odds { Odds }
@@ -51,35 +51,42 @@ fn retried(once: Outlook, retries: Retries) -> Outlook {
   }
 }
 
-fn pass_in_one_run(test: Test) -> Fraction {
-  claim result.value() == odds.of_run(test).pass
+fn pass_in_one_run(test: Test, assumed: AssumedRate) -> Fraction {
+  claim result.value() == odds.of_run(test, assumed).pass
 
-  flake_rate = test.flake_rate() else panic("only a test with a history is worked out alone")
-  proof if test.history is some(runs) {
+  flake_rate = test.flake_rate() else builds.exact_rate(builds.as_rate(assumed))
+  proof if test.history is some(runs) and runs.passes + runs.fails > 0 {
     total = runs.passes + runs.fails
     ratios.equal_fractions(flake_rate.top(), flake_rate.bottom(), runs.fails, total)
     ratios.complement_fraction(runs.fails, total)
+  } else {
+    ratios.equal_fractions(flake_rate.top(), flake_rate.bottom(), assumed.units, builds.rate_units)
+    ratios.complement_fraction(assumed.units, builds.rate_units)
   }
 
   flake_rate.complement()
 }
 
-fn test_outlook(test: Test) -> Outlook {
-  claim result.value() == odds.of_test(test)
+fn test_outlook(test: Test, assumed: AssumedRate) -> Outlook {
+  claim result.value() == odds.of_test(test, assumed)
 
-  one_run = Outlook { pass: pass_in_one_run(test), seconds: builds.exact_seconds(test.seconds) }
+  one_run = Outlook {
+    pass: pass_in_one_run(test, assumed),
+    seconds: builds.exact_seconds(test.seconds),
+  }
+
   retried(one_run, test.retries)
 }
 
 // Returns what one more retry multiplies a test's chance of passing by. The test has to be flaky.
-pub fn test_gain(test: Test) -> Fraction {
-  claim odds.of_test(test).pass.times(result.value())
-      == odds.retried(odds.of_run(test), test.retries + 1).pass by {
-    odds.retried_in_closed_form(odds.of_run(test), test.retries)
-    odds.retried_in_closed_form(odds.of_run(test), test.retries + 1)
+pub fn test_gain(test: Test, assumed: AssumedRate) -> Fraction {
+  claim odds.of_test(test, assumed).pass.times(result.value())
+      == odds.retried(odds.of_run(test, assumed), test.retries + 1).pass by {
+    odds.retried_in_closed_form(odds.of_run(test, assumed), test.retries)
+    odds.retried_in_closed_form(odds.of_run(test, assumed), test.retries + 1)
   }
 
-  fail_once = pass_in_one_run(test).complement()
+  fail_once = pass_in_one_run(test, assumed).complement()
   gain_of_one_more(fail_once, fail_once.pow(test.retries + 1))
 }
 
@@ -92,9 +99,9 @@ fn gain_of_one_more(fail_once: Fraction, fail_all: Fraction) -> Fraction {
 }
 
 // Returns a flaky test's gain from one more retry, and what that adds to its expected time.
-pub fn test_change(test: Test) -> Outlook {
-  claim merits.is_change_of(test, result.value()) by {
-    once = odds.of_run(test)
+pub fn test_change(test: Test, assumed: AssumedRate) -> Outlook {
+  claim merits.is_change_of(test, result.value(), assumed) by {
+    once = odds.of_run(test, assumed)
     flake = once.pass.complement()
     odds.retried_in_closed_form(once, test.retries)
     odds.retried_in_closed_form(once, test.retries + 1)
@@ -106,7 +113,7 @@ pub fn test_change(test: Test) -> Outlook {
     )
   }
 
-  fail_once = pass_in_one_run(test).complement()
+  fail_once = pass_in_one_run(test, assumed).complement()
   fail_all = fail_once.pow(test.retries + 1)
   Outlook {
     pass: gain_of_one_more(fail_once, fail_all),
@@ -115,29 +122,32 @@ pub fn test_change(test: Test) -> Outlook {
 }
 
 // Most tests have never failed, so they just add their time, which needs no fractions. So does a
-// test with no history, which counts as passing on its first run.
-fn attempt_outlook(stage: Stage) -> Outlook {
-  claim result.value() == odds.of_attempt(stage)
+// test with no history, if the assumed rate is 0.
+fn attempt_outlook(stage: Stage, assumed: AssumedRate) -> Outlook {
+  claim result.value() == odds.of_attempt(stage, assumed)
 
   spec setup = odds.steady(odds.in_seconds(stage.setup_seconds))
   var steady_units = i128(stage.setup_seconds.units), flaky = List<Outlook>()
   for at, test in stage.tests {
-    spec done = odds.together(stage.tests[..at].map(odds.of_test))
+    spec done = odds.together(odds.of_tests(stage.tests[..at], assumed))
     spec flaky_done = odds.together(flaky.map(outlook => outlook.value()))
     spec steady_done = odds.steady(ratios.of(steady_units, builds.second_units))
 
     invariant odds.both(done, setup) == odds.both(flaky_done, steady_done)
 
-    proof odds.both_swap(done, odds.of_test(test), setup)
-    proof odds.together_grows(stage.tests[..at].map(odds.of_test), odds.of_test(test))
-    prove stage.tests[..at + 1].map(odds.of_test)
-      == stage.tests[..at].map(odds.of_test) + [odds.of_test(test)]
-    if test.has_failed() {
-      proof odds.both_swap(flaky_done, odds.of_test(test), steady_done)
-      flaky.push(test_outlook(test))
+    proof odds.both_swap(done, odds.of_test(test, assumed), setup)
+    proof odds.together_grows(
+      odds.of_tests(stage.tests[..at], assumed),
+      odds.of_test(test, assumed),
+    )
+    prove odds.of_tests(stage.tests[..at + 1], assumed)
+      == odds.of_tests(stage.tests[..at], assumed) + [odds.of_test(test, assumed)]
+    if test.can_fail(assumed) {
+      proof odds.both_swap(flaky_done, odds.of_test(test, assumed), steady_done)
+      flaky.push(test_outlook(test, assumed))
     } else {
-      proof odds.both_in_any_order(flaky_done, steady_done, odds.of_test(test))
-      proof odds.steady_test_adds_its_time(steady_units, test)
+      proof odds.both_in_any_order(flaky_done, steady_done, odds.of_test(test, assumed))
+      proof odds.steady_test_adds_its_time(steady_units, test, assumed)
       steady_units += test.seconds.units
     }
   }
@@ -161,14 +171,15 @@ fn all_of(parts: [Outlook]) -> Outlook {
 
 pub data StageForecast { attempt: Outlook, overall: Outlook }
 
-pub spec fn StageForecast.describes(self, stage: Stage) -> Bool {
-  @attempt.value() == odds.of_attempt(stage) and @overall.value() == odds.of_stage(stage)
+pub spec fn StageForecast.describes(self, stage: Stage, assumed: AssumedRate) -> Bool {
+  @attempt.value() == odds.of_attempt(stage, assumed)
+    and @overall.value() == odds.of_stage(stage, assumed)
 }
 
-fn stage_forecast(stage: Stage) -> StageForecast {
-  claim result.describes(stage)
+fn stage_forecast(stage: Stage, assumed: AssumedRate) -> StageForecast {
+  claim result.describes(stage, assumed)
 
-  attempt = attempt_outlook(stage)
+  attempt = attempt_outlook(stage, assumed)
   StageForecast { attempt, overall: retried(attempt, stage.retries) }
 }
 
@@ -187,16 +198,18 @@ pub spec fn Forecast.describes(self, build: Build) -> Bool {
     and @false_failure.value() == odds.of_build(build).pass.complement()
     and @seconds.value() == odds.of_build(build).seconds
     and @stages.size == build.stages.size
-    and every at, stage in build.stages { @stages[at].describes(stage) }
+    and every at, stage in build.stages {
+      @stages[at].describes(stage, build.limits.assumed_flake_rate)
+    }
 }
 
 pub fn forecast(build: Build) -> Forecast {
   claim result.describes(build)
 
-  stages = build.stages.map(stage => stage_forecast(stage))
+  stages = build.stages.map(stage => stage_forecast(stage, build.limits.assumed_flake_rate))
   var rest = nothing()
   for at, stage in reverse stages {
-    invariant rest.value() == odds.in_order(build.stages.map(odds.of_stage)[at..])
+    invariant rest.value() == odds.in_order(odds.of_stages(build)[at..])
 
     rest = stage.overall.and_then(rest)
   }

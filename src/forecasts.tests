@@ -97,6 +97,23 @@ test "a forecast equals what playing out every run gives" (stages: SmallStages) 
   expect compare_to_weight(found.seconds, played.seconds) == 0
 }
 
+test "tests with no history count as if they really flaked at the assumed rate" (
+  stages: SmallStages,
+  assumed: samples.FewerQuarters,
+) {
+  var build = samples.build_of(stages), real = copy stages
+  build.limits.assumed_flake_rate = samples.assumed_of(assumed)
+  for edit stage in real {
+    for edit test in stage.tests { test.fails_of_four = test.fails_of_four else assumed }
+  }
+
+  found = forecast(build)
+  played = play(real)
+  expect compare_to_weight(found.pass, played.green) == 0
+  expect compare_to_weight(found.false_failure, played.red) == 0
+  expect compare_to_weight(found.seconds, played.seconds) == 0
+}
+
 test "the miss chance is how often a bug goes green, and flakes only lower that" (
   stage: SmallStage,
   bug_rate: Quarters,

@@ -1,6 +1,6 @@
 // Which retries a plan may take, written for claims to use. It's in terms of the engineer's limits
 // and the build's odds, and says nothing of how the planner looks for them.
-import ./builds { Build, Limits, Retries, Seconds, Stage, Test }
+import ./builds { AssumedRate, Build, Limits, Retries, Seconds, Stage, Test }
 import ./odds { Odds }
 import ./ratios { Ratio, one, zero }
 import ./retries { Order, Retry }
@@ -8,13 +8,15 @@ import ./safety
 
 part proofs/merits
 
-// The build has this test or stage, and one more retry keeps its maximum and the miss limit.
+// The build has this test or stage, and one more retry keeps its maximum and the miss limit. A test
+// with no history is allowed none of its own.
 pub spec fn is_allowed(build: Build, retry: Retry) -> Bool {
   limits = build.limits
   stage = build.stages.get(retry.stage) else return false
   if retry.test is some(at) {
     test = stage.tests.get(at) else return false
-    return test.retries < (test.max_retries else limits.max_test_retries)
+    return (test.history is some(runs) and runs.passes + runs.fails > 0)
+      and test.retries < (test.max_retries else limits.max_test_retries)
       and safety.misses_rarely_enough(limits, test.retries + 1, stage.retries)
   }
 
@@ -184,23 +186,25 @@ pub spec fn forbids_stage_retries(strict: Build, build: Build) -> Bool {
 pub spec fn time_from(build: Build, stage_at: Int) -> Ratio {
   require 0 <= stage_at <= build.stages.size
 
-  odds.in_order(build.stages.map(odds.of_stage)[stage_at..]).seconds
+  odds.in_order(odds.of_stages(build)[stage_at..]).seconds
 }
 
-// The test, or some test of the stage, has failed, and none has failed every time.
+// The test, or some test of the stage, can fail, and none has failed every time.
 pub spec fn is_flaky(build: Build, retry: Retry) -> Bool {
+  assumed = build.limits.assumed_flake_rate
   stage = build.stages.get(retry.stage) else return false
   if retry.test is some(at) {
     test = stage.tests.get(at) else return false
-    return test.has_failed() and not test.is_broken()
+    return test.can_fail(assumed) and not test.is_broken()
   }
 
-  stage.tests.any(test => test.has_failed()) and not stage.tests.any(test => test.is_broken())
+  stage.tests.any(test => test.can_fail(assumed)) and not stage.tests.any(test => test.is_broken())
 }
 
 // One more retry multiplies the test's chance by that of `change`, and adds its time.
-pub spec fn is_change_of(test: Test, change: Odds) -> Bool {
-  odds.both(odds.of_test(test), change) == odds.retried(odds.of_run(test), test.retries + 1)
+pub spec fn is_change_of(test: Test, change: Odds, assumed: AssumedRate) -> Bool {
+  odds.both(odds.of_test(test, assumed), change)
+    == odds.retried(odds.of_run(test, assumed), test.retries + 1)
 }
 
 // The retry multiplies its test's chance of passing by `gain`. For a whole stage, that's one.
@@ -212,7 +216,9 @@ pub spec fn has_own_gain(build: Build, retry: Retry, gain: Ratio) -> Bool {
   if not has_room(build, retry) { return false }
   at = retry.test else return gain == one()
   test = build.stages[retry.stage].tests[at]
-  odds.of_test(test).pass.times(gain) == odds.retried(odds.of_run(test), test.retries + 1).pass
+  assumed = build.limits.assumed_flake_rate
+  odds.of_test(test, assumed).pass.times(gain)
+    == odds.retried(odds.of_run(test, assumed), test.retries + 1).pass
 }
 
 // The retry multiplies the whole build's chance of passing by `gain`.

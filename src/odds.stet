@@ -1,6 +1,6 @@
 // What a build's chance of passing and its expected time mean. This is README.md's "What it
 // assumes", written for claims to use. It's never run, and shares no arithmetic with the forecasts.
-import ./builds { Build, Seconds, Stage, Test }
+import ./builds { AssumedRate, Build, Seconds, Stage, Test }
 import ./ratios { Ratio, one, zero }
 
 part proofs/odds
@@ -54,22 +54,35 @@ pub spec fn in_order(parts: [Odds]) -> Odds {
   and_then(first, in_order(parts[1..]))
 }
 
-// A test with no history counts as passing.
-pub spec fn of_run(test: Test) -> Odds {
+// A test with no history fails at the assumed rate.
+pub spec fn of_run(test: Test, assumed: AssumedRate) -> Odds {
   pass = if test.history is some(runs) and runs.passes + runs.fails > 0 {
     ratios.of(runs.passes, runs.passes + runs.fails)
   } else {
-    one()
+    ratios.of(builds.rate_units - assumed.units, builds.rate_units)
   }
 
   Odds { pass, seconds: in_seconds(test.seconds) }
 }
 
-pub spec fn of_test(test: Test) -> Odds { retried(of_run(test), test.retries) }
-
-pub spec fn of_attempt(stage: Stage) -> Odds {
-  both(together(stage.tests.map(of_test)), steady(in_seconds(stage.setup_seconds)))
+pub spec fn of_test(test: Test, assumed: AssumedRate) -> Odds {
+  retried(of_run(test, assumed), test.retries)
 }
 
-pub spec fn of_stage(stage: Stage) -> Odds { retried(of_attempt(stage), stage.retries) }
-pub spec fn of_build(build: Build) -> Odds { in_order(build.stages.map(of_stage)) }
+pub spec fn of_tests(tests: [Test], assumed: AssumedRate) -> [Odds] {
+  tests.map(test => of_test(test, assumed))
+}
+
+pub spec fn of_attempt(stage: Stage, assumed: AssumedRate) -> Odds {
+  both(together(of_tests(stage.tests, assumed)), steady(in_seconds(stage.setup_seconds)))
+}
+
+pub spec fn of_stage(stage: Stage, assumed: AssumedRate) -> Odds {
+  retried(of_attempt(stage, assumed), stage.retries)
+}
+
+pub spec fn of_stages(build: Build) -> [Odds] {
+  build.stages.map(stage => of_stage(stage, build.limits.assumed_flake_rate))
+}
+
+pub spec fn of_build(build: Build) -> Odds { in_order(of_stages(build)) }

@@ -261,7 +261,11 @@ fn open_offers(build: Build, tests_only: Bool) -> List<Offer> {
   open.map(retry => {
     at = retry.test else return Offer { retry, gain: fraction.one(), seconds: none }
     test = build.stages[retry.stage].tests[at]
-    Offer { retry, gain: forecasts.test_gain(test), seconds: test.seconds }
+    Offer {
+      retry,
+      gain: forecasts.test_gain(test, build.limits.assumed_flake_rate),
+      seconds: test.seconds,
+    }
   })
 }
 
@@ -334,7 +338,10 @@ fn for_whole_build(build: Build, forecast: Forecast, offer: Offer) -> Offer {
     changed = merits.with_retry(build, offer.retry).stages[offer.retry.stage]
     merits.changes_one_part(build, offer.retry)
     merits.attempt_gains_as_its_test(build, offer.retry, offer.gain.value())
-    odds.retried_in_closed_form(odds.of_attempt(changed), changed.retries)
+    odds.retried_in_closed_form(
+      odds.of_attempt(changed, build.limits.assumed_flake_rate),
+      changed.retries,
+    )
     merits.build_gains_as_its_stage(build, offer.retry, result.gain.value())
   }
 

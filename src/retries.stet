@@ -37,7 +37,7 @@ pub fn test_obstacle(limits: Limits, stage: Stage, test: Test) -> Obstacle? {
 
 pub fn stage_obstacle(limits: Limits, stage: Stage) -> Obstacle? {
   if stage.tests.any(test => test.is_broken()) { return :never_passes }
-  if not stage.tests.any(test => test.has_failed()) {
+  if not stage.tests.any(test => test.can_fail(limits.assumed_flake_rate)) {
     return if stage.tests.any(test => test.is_unknown()) { :no_history } else { :never_fails }
   }
 

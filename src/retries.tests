@@ -33,6 +33,15 @@ test "what stops a stage from being retried" {
   expect stage_obstacle(no_limits, stage_of([flaky])) == :max_retries
 }
 
+test "with an assumed rate, an unknown test makes its stage flaky, but gets no retry of its own" {
+  assuming = Limits { ..limits, assumed_flake_rate: 0.1 }
+  stage = stage_of([steady, unknown])
+  expect stage_obstacle(assuming, stage) is none
+  expect stage_obstacle(assuming, Stage { ..stage, retries: 2 }) == :max_retries
+  expect stage_obstacle(assuming, stage_of([steady])) == :never_fails
+  expect test_obstacle(assuming, stage, unknown) == :no_history
+}
+
 test "any test in a stage can put its retry over the miss limit" {
   neighbor = Test { ..each(flaky, steady, unknown), retries: 1 }
   expect stage_obstacle(limits, stage_of([flaky, neighbor])) == :miss_limit

@@ -1,11 +1,12 @@
 // Small builds for tests to generate. Their numbers are few, so that ties and extremes are common.
 import big { Nat }
 import random { Rng }
-import ./builds { Build, History, Limits, Rate, Retries, Seconds, Stage, Test }
+import ./builds { AssumedRate, Build, History, Limits, Rate, Retries, Seconds, Stage, Test }
 import ./forecasts
 import ./fraction { Fraction }
 
 pub type Quarters = Int where 0 <= it <= 4
+pub type FewerQuarters = Int where 0 <= it <= 3
 pub type Few = u32 where it <= 2
 pub type Short = Int where 0 <= it <= 9
 
@@ -26,6 +27,10 @@ pub const no_limits = Limits {
 
 pub fn seconds_of(whole: Int) -> Seconds { Seconds.units(whole * 1_000_000_000) }
 pub fn rate_of(quarters: Quarters) -> Rate { Rate.units(quarters * 2_500_000_000_000_000) }
+
+pub fn assumed_of(quarters: FewerQuarters) -> AssumedRate {
+  AssumedRate.units(rate_of(quarters).units)
+}
 
 pub fn build_of(stages: [SmallStage], limits: Limits = no_limits) -> Build {
   Build { limits, stages: List.filled_by(stages.size, at => stage_of(stages[at], "stage{at}")) }

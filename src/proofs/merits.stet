@@ -5,49 +5,57 @@ part of merits
 pub proof fn changes_one_part(build: Build, retry: Retry) {
   require has_room(build, retry)
 
+  spec assumed = build.limits.assumed_flake_rate
   spec next = with_retry(build, retry)
   spec stage = build.stages[retry.stage]
   spec changed = next.stages[retry.stage]
   claim next.limits == build.limits and next.stages.size == build.stages.size
-  claim next.stages.map(odds.of_stage)
-    == build.stages.map(odds.of_stage).with_item_at(retry.stage, odds.of_stage(changed))
+  claim odds.of_stages(next)
+    == odds.of_stages(build).with_item_at(retry.stage, odds.of_stage(changed, assumed))
   claim if retry.test is some(at) {
-    more = odds.retried(odds.of_run(stage.tests[at]), stage.tests[at].retries + 1)
-    changed.tests.map(odds.of_test) == stage.tests.map(odds.of_test).with_item_at(at, more)
+    more = odds.retried(odds.of_run(stage.tests[at], assumed), stage.tests[at].retries + 1)
+    odds.of_tests(changed.tests, assumed)
+        == odds.of_tests(stage.tests, assumed).with_item_at(at, more)
       and changed.retries == stage.retries
       and changed.setup_seconds == stage.setup_seconds
   } else {
-    odds.of_attempt(changed) == odds.of_attempt(stage) and changed.retries == stage.retries + 1
+    odds.of_attempt(changed, assumed) == odds.of_attempt(stage, assumed)
+      and changed.retries == stage.retries + 1
   }
 }
 
 proof fn when_a_stage_gains(build: Build, retry: Retry) {
   require has_room(build, retry)
 
+  spec assumed = build.limits.assumed_flake_rate
   spec stage = build.stages[retry.stage]
   spec changed = with_retry(build, retry).stages[retry.stage]
-  claim odds.of_stage(stage).pass.below(odds.of_stage(changed).pass)
-    == (is_flaky(build, retry) and odds.of_stage(stage).pass != zero())
+  claim odds.of_stage(stage, assumed).pass.below(odds.of_stage(changed, assumed).pass)
+    == (is_flaky(build, retry) and odds.of_stage(stage, assumed).pass != zero())
 
   changes_one_part(build, retry)
-  odds.stage_chance(stage)
-  odds.stage_chance(changed)
+  odds.stage_chance(stage, assumed)
+  odds.stage_chance(changed, assumed)
   if retry.test is some(at) {
     test = stage.tests[at]
-    parts = stage.tests.map(odds.of_test)
-    more = odds.retried(odds.of_run(test), test.retries + 1)
-    odds.test_chance(test)
-    odds.one_more_retry(odds.of_run(test), test.retries)
-    prove every each_test in stage.tests { odds.of_test(each_test).pass.is_chance() } by {
-      odds.test_chance(each_test)
+    parts = odds.of_tests(stage.tests, assumed)
+    more = odds.retried(odds.of_run(test, assumed), test.retries + 1)
+    odds.test_chance(test, assumed)
+    odds.one_more_retry(odds.of_run(test, assumed), test.retries)
+    prove every each_test in stage.tests { odds.of_test(each_test, assumed).pass.is_chance() } by {
+      odds.test_chance(each_test, assumed)
     }
 
     odds.one_part_gains(parts, at, more)
     ratios.zero_and_one(odds.together(parts).pass)
     ratios.zero_and_one(odds.together(parts.with_item_at(at, more)).pass)
-    odds.retries_keep_order(odds.of_attempt(stage), odds.of_attempt(changed), stage.retries)
+    odds.retries_keep_order(
+      odds.of_attempt(stage, assumed),
+      odds.of_attempt(changed, assumed),
+      stage.retries,
+    )
   } else {
-    odds.one_more_retry(odds.of_attempt(stage), stage.retries)
+    odds.one_more_retry(odds.of_attempt(stage, assumed), stage.retries)
   }
 }
 
@@ -57,15 +65,16 @@ pub proof fn when_a_retry_helps(build: Build, retry: Retry) {
   require has_room(build, retry)
   claim helps(build, retry) == (is_flaky(build, retry) and odds.of_build(build).pass != zero())
 
+  assumed = build.limits.assumed_flake_rate
   next = with_retry(build, retry)
-  parts = build.stages.map(odds.of_stage)
+  parts = odds.of_stages(build)
   changes_one_part(build, retry)
   when_a_stage_gains(build, retry)
-  prove every stage in build.stages { odds.of_stage(stage).pass.is_chance() } by {
-    odds.stage_chance(stage)
+  prove every stage in build.stages { odds.of_stage(stage, assumed).pass.is_chance() } by {
+    odds.stage_chance(stage, assumed)
   }
 
-  odds.one_part_gains(parts, retry.stage, odds.of_stage(next.stages[retry.stage]))
+  odds.one_part_gains(parts, retry.stage, odds.of_stage(next.stages[retry.stage], assumed))
   odds.order_leaves_the_chance(parts)
   ratios.complement_reverses_order(odds.of_build(next).pass, odds.of_build(build).pass)
 }
@@ -74,15 +83,16 @@ pub proof fn when_a_retry_helps(build: Build, retry: Retry) {
 pub proof fn changes_the_attempt(build: Build, retry: Retry, change: Odds) {
   require has_room(build, retry)
 
+  spec assumed = build.limits.assumed_flake_rate
   spec stage = build.stages[retry.stage]
   spec changed = with_retry(build, retry).stages[retry.stage]
-  claim if retry.test is some(at) and is_change_of(stage.tests[at], change) {
-    odds.of_attempt(changed) == odds.both(odds.of_attempt(stage), change)
+  claim if retry.test is some(at) and is_change_of(stage.tests[at], change, assumed) {
+    odds.of_attempt(changed, assumed) == odds.both(odds.of_attempt(stage, assumed), change)
   }
 
   changes_one_part(build, retry)
   if retry.test is some(at) {
-    parts = stage.tests.map(odds.of_test)
+    parts = odds.of_tests(stage.tests, assumed)
     odds.one_part_and_the_others(parts, at, odds.both(parts[at], change))
     odds.both_in_any_order(odds.together(parts.without(at)), parts[at], change)
     odds.both_swap(odds.together(parts), change, odds.steady(odds.in_seconds(stage.setup_seconds)))
@@ -92,14 +102,14 @@ pub proof fn changes_the_attempt(build: Build, retry: Retry, change: Odds) {
 pub proof fn time_from_a_stage(build: Build, retry: Retry) {
   require has_room(build, retry)
 
+  spec assumed = build.limits.assumed_flake_rate
   spec next = with_retry(build, retry)
-  spec later = odds.in_order(build.stages.map(odds.of_stage)[retry.stage + 1..])
+  spec later = odds.in_order(odds.of_stages(build)[retry.stage + 1..])
   claim time_from(next, retry.stage)
-    == odds.and_then(odds.of_stage(next.stages[retry.stage]), later).seconds
+    == odds.and_then(odds.of_stage(next.stages[retry.stage], assumed), later).seconds
 
   changes_one_part(build, retry)
-  prove next.stages.map(odds.of_stage)[retry.stage + 1..]
-    == build.stages.map(odds.of_stage)[retry.stage + 1..]
+  prove odds.of_stages(next)[retry.stage + 1..] == odds.of_stages(build)[retry.stage + 1..]
 }
 
 // A retry only saves time if it saves some from its own stage on. And for that, it has to be a
@@ -114,13 +124,14 @@ pub proof fn when_time_is_saved(build: Build, retry: Retry) {
       and build.stages[retry.stage].retries > 0
   }
 
-  parts = build.stages.map(odds.of_stage)
-  changed = odds.of_stage(next.stages[retry.stage])
+  assumed = build.limits.assumed_flake_rate
+  parts = odds.of_stages(build)
+  changed = odds.of_stage(next.stages[retry.stage], assumed)
   earlier = odds.in_order(parts[..retry.stage])
   later = odds.in_order(parts[retry.stage + 1..])
   changes_one_part(build, retry)
-  prove every stage in build.stages { odds.of_stage(stage).is_sound() } by {
-    odds.stage_is_sound(stage)
+  prove every stage in build.stages { odds.of_stage(stage, assumed).is_sound() } by {
+    odds.stage_is_sound(stage, assumed)
   }
 
   odds.in_order_is_sound(parts[..retry.stage])
@@ -141,31 +152,32 @@ pub proof fn when_time_is_saved(build: Build, retry: Retry) {
 proof fn stage_only_grows(build: Build, retry: Retry) {
   require has_room(build, retry), retry.test is none or build.stages[retry.stage].retries == 0
 
+  spec assumed = build.limits.assumed_flake_rate
   spec stage = build.stages[retry.stage]
   spec changed = with_retry(build, retry).stages[retry.stage]
-  claim odds.of_stage(stage).up_to(odds.of_stage(changed))
+  claim odds.of_stage(stage, assumed).up_to(odds.of_stage(changed, assumed))
 
   changes_one_part(build, retry)
-  odds.stage_is_sound(stage)
-  odds.stage_chance(stage)
+  odds.stage_is_sound(stage, assumed)
+  odds.stage_chance(stage, assumed)
   if retry.test is some(at) {
     test = stage.tests[at]
-    parts = stage.tests.map(odds.of_test)
-    more = odds.retried(odds.of_run(test), test.retries + 1)
+    parts = odds.of_tests(stage.tests, assumed)
+    more = odds.retried(odds.of_run(test, assumed), test.retries + 1)
     others = odds.together(parts.without(at))
     setup = odds.steady(odds.in_seconds(stage.setup_seconds))
-    prove every each_test in stage.tests { odds.of_test(each_test).is_sound() } by {
-      odds.test_is_sound(each_test)
+    prove every each_test in stage.tests { odds.of_test(each_test, assumed).is_sound() } by {
+      odds.test_is_sound(each_test, assumed)
     }
 
-    odds.test_chance(test)
-    odds.retried_grows(odds.of_run(test), test.retries)
+    odds.test_chance(test, assumed)
+    odds.retried_grows(odds.of_run(test, assumed), test.retries)
     odds.together_is_sound(parts.without(at))
     odds.one_part_and_the_others(parts, at, more)
     odds.bounds_combine(others, others, parts[at], more)
     odds.bounds_combine(odds.both(others, parts[at]), odds.both(others, more), setup, setup)
   } else {
-    odds.retried_grows(odds.of_attempt(stage), stage.retries)
+    odds.retried_grows(odds.of_attempt(stage, assumed), stage.retries)
   }
 }
 
@@ -174,54 +186,64 @@ proof fn stage_only_grows(build: Build, retry: Retry) {
 pub proof fn attempt_gains_as_its_test(build: Build, retry: Retry, gain: Ratio) {
   require has_own_gain(build, retry, gain)
 
+  spec assumed = build.limits.assumed_flake_rate
   spec stage = build.stages[retry.stage]
   spec changed = with_retry(build, retry).stages[retry.stage]
-  claim odds.of_attempt(changed).pass == odds.of_attempt(stage).pass.times(gain)
+  claim odds.of_attempt(changed, assumed).pass == odds.of_attempt(stage, assumed).pass.times(gain)
 
   changes_one_part(build, retry)
-  ratios.zero_and_one(odds.of_attempt(stage).pass)
+  ratios.zero_and_one(odds.of_attempt(stage, assumed).pass)
   if retry.test is some(at) {
     test = stage.tests[at]
-    parts = stage.tests.map(odds.of_test)
-    odds.one_part_and_the_others(parts, at, odds.retried(odds.of_run(test), test.retries + 1))
+    parts = odds.of_tests(stage.tests, assumed)
+    odds.one_part_and_the_others(
+      parts,
+      at,
+      odds.retried(odds.of_run(test, assumed), test.retries + 1),
+    )
     ratios.products_regroup(odds.together(parts.without(at)).pass, parts[at].pass, gain)
     ratios.zero_and_one(odds.together(parts).pass)
-    ratios.zero_and_one(odds.together(changed.tests.map(odds.of_test)).pass)
+    ratios.zero_and_one(odds.together(odds.of_tests(changed.tests, assumed)).pass)
   }
 }
 
 spec fn other_stages_pass(build: Build, stage_at: Int) -> Ratio {
   require 0 <= stage_at < build.stages.size
 
-  odds.together(build.stages.map(odds.of_stage).without(stage_at)).pass
+  odds.together(odds.of_stages(build).without(stage_at)).pass
 }
 
 proof fn one_stage_and_the_others(build: Build, retry: Retry) {
   require has_room(build, retry)
 
+  spec assumed = build.limits.assumed_flake_rate
   spec next = with_retry(build, retry)
   spec others = other_stages_pass(build, retry.stage)
   claim others.is_chance()
-  claim odds.of_build(build).pass == others.times(odds.of_stage(build.stages[retry.stage]).pass)
-  claim odds.of_build(next).pass == others.times(odds.of_stage(next.stages[retry.stage]).pass)
+  claim odds.of_build(build).pass
+    == others.times(odds.of_stage(build.stages[retry.stage], assumed).pass)
+  claim odds.of_build(next).pass
+    == others.times(odds.of_stage(next.stages[retry.stage], assumed).pass)
 
-  parts = build.stages.map(odds.of_stage)
+  parts = odds.of_stages(build)
   changes_one_part(build, retry)
-  prove every stage in build.stages { odds.of_stage(stage).pass.is_chance() } by {
-    odds.stage_chance(stage)
+  prove every stage in build.stages { odds.of_stage(stage, assumed).pass.is_chance() } by {
+    odds.stage_chance(stage, assumed)
   }
 
   odds.together_chance(parts.without(retry.stage))
-  odds.one_part_and_the_others(parts, retry.stage, odds.of_stage(next.stages[retry.stage]))
+  odds.one_part_and_the_others(parts, retry.stage, odds.of_stage(next.stages[retry.stage], assumed))
   odds.order_leaves_the_chance(parts)
-  odds.order_leaves_the_chance(next.stages.map(odds.of_stage))
+  odds.order_leaves_the_chance(odds.of_stages(next))
 }
 
 pub proof fn build_gains_as_its_stage(build: Build, retry: Retry, gain: Ratio) {
   require has_room(build, retry)
 
-  spec pass = odds.of_stage(build.stages[retry.stage]).pass
-  claim if gain.times(pass) == odds.of_stage(with_retry(build, retry).stages[retry.stage]).pass {
+  spec assumed = build.limits.assumed_flake_rate
+  spec pass = odds.of_stage(build.stages[retry.stage], assumed).pass
+  claim if gain.times(pass)
+      == odds.of_stage(with_retry(build, retry).stages[retry.stage], assumed).pass {
     has_gain(build, retry, gain)
   }
 
@@ -242,26 +264,30 @@ pub proof fn own_gains_rank(
   require can_pass(build)
   claim helps_as_much(build, best, other) == gain.at_most(best_gain)
 
+  assumed = build.limits.assumed_flake_rate
   stage = build.stages[best.stage]
   with_best = with_retry(build, best).stages[best.stage]
   with_other = with_retry(build, other).stages[best.stage]
   attempt_gains_as_its_test(build, best, best_gain)
   attempt_gains_as_its_test(build, other, gain)
-  odds.stage_chance(stage)
-  odds.stage_chance(with_best)
-  odds.stage_chance(with_other)
-  ratios.multiplying_keeps_order(gain, best_gain, odds.of_attempt(stage).pass)
+  odds.stage_chance(stage, assumed)
+  odds.stage_chance(with_best, assumed)
+  odds.stage_chance(with_other, assumed)
+  ratios.multiplying_keeps_order(gain, best_gain, odds.of_attempt(stage, assumed).pass)
   odds.retries_keep_order(
-    odds.of_attempt(with_best),
-    odds.of_attempt(with_other),
+    odds.of_attempt(with_best, assumed),
+    odds.of_attempt(with_other, assumed),
     with_best.retries,
   )
   one_stage_and_the_others(build, best)
   one_stage_and_the_others(build, other)
-  ratios.product_of_chances(other_stages_pass(build, best.stage), odds.of_stage(stage).pass)
+  ratios.product_of_chances(
+    other_stages_pass(build, best.stage),
+    odds.of_stage(stage, assumed).pass,
+  )
   ratios.multiplying_keeps_order(
-    odds.of_stage(with_other).pass,
-    odds.of_stage(with_best).pass,
+    odds.of_stage(with_other, assumed).pass,
+    odds.of_stage(with_best, assumed).pass,
     other_stages_pass(build, best.stage),
   )
   ratios.complement_reverses_order(
@@ -300,7 +326,10 @@ pub proof fn maximums_leave_the_odds(strict: Build, build: Build) {
   require forbids_stage_retries(strict, build)
   claim odds.of_build(strict) == odds.of_build(build)
 
-  prove every at, stage in strict.stages { odds.of_stage(stage) == odds.of_stage(build.stages[at]) }
+  assumed = build.limits.assumed_flake_rate
+  prove every at, stage in strict.stages {
+    odds.of_stage(stage, assumed) == odds.of_stage(build.stages[at], assumed)
+  }
 }
 
 pub proof fn same_merits(strict: Build, build: Build, retry: Retry) {
@@ -334,45 +363,52 @@ pub proof fn when_none_is_over(build: Build) {
 }
 
 // No retry of the stage or its tests changes the odds.
-pub spec fn is_bare(stage: Stage) -> Bool {
-  stage.retries == 0 and every test in stage.tests { test.retries == 0 or not test.has_failed() }
+pub spec fn is_bare(stage: Stage, assumed: AssumedRate) -> Bool {
+  stage.retries == 0
+    and every test in stage.tests { test.retries == 0 or not test.can_fail(assumed) }
 }
 
 pub proof fn bare_build_is_quickest(bare: Build, other: Build) {
-  require differs_only_in_retries(bare, other), every stage in bare.stages { is_bare(stage) }
+  require differs_only_in_retries(bare, other),
+    every stage in bare.stages { is_bare(stage, bare.limits.assumed_flake_rate) }
   claim odds.of_build(bare).up_to(odds.of_build(other))
 
+  assumed = bare.limits.assumed_flake_rate
   prove every at, stage in bare.stages {
-    odds.of_stage(stage).up_to(odds.of_stage(other.stages[at]))
+    odds.of_stage(stage, assumed).up_to(odds.of_stage(other.stages[at], assumed))
   } by {
-    bare_stage_is_quickest(stage, other.stages[at])
+    bare_stage_is_quickest(stage, other.stages[at], assumed)
   }
 
-  odds.parts_bound_the_whole(bare.stages.map(odds.of_stage), other.stages.map(odds.of_stage))
+  odds.parts_bound_the_whole(odds.of_stages(bare), odds.of_stages(other))
 }
 
-proof fn bare_stage_is_quickest(bare: Stage, other: Stage) {
-  require stage_differs_only_in_retries(bare, other), is_bare(bare)
-  claim odds.of_stage(bare).up_to(odds.of_stage(other))
+proof fn bare_stage_is_quickest(bare: Stage, other: Stage, assumed: AssumedRate) {
+  require stage_differs_only_in_retries(bare, other), is_bare(bare, assumed)
+  claim odds.of_stage(bare, assumed).up_to(odds.of_stage(other, assumed))
 
   prove every at, test in bare.tests {
-    odds.of_test(test).up_to(odds.of_test(other.tests[at]))
+    odds.of_test(test, assumed).up_to(odds.of_test(other.tests[at], assumed))
   } by {
-    odds.test_is_sound(test)
-    odds.once_is_least(odds.of_run(test), other.tests[at].retries)
-    if not test.has_failed() { odds.steady_test(test) }
+    odds.test_is_sound(test, assumed)
+    odds.once_is_least(odds.of_run(test, assumed), other.tests[at].retries)
+    if not test.can_fail(assumed) { odds.steady_test(test, assumed) }
   }
 
-  tests = bare.tests.map(odds.of_test)
-  other_tests = other.tests.map(odds.of_test)
+  tests = odds.of_tests(bare.tests, assumed)
+  other_tests = odds.of_tests(other.tests, assumed)
   setup = odds.steady(odds.in_seconds(bare.setup_seconds))
   odds.parts_bound_the_whole(tests, other_tests)
   odds.time_is_sound(bare.setup_seconds)
   odds.bounds_combine(odds.together(tests), odds.together(other_tests), setup, setup)
-  odds.stage_is_sound(other)
-  odds.stage_chance(other)
-  odds.once_is_least(odds.of_attempt(other), other.retries)
-  odds.bounds_chain(odds.of_attempt(bare), odds.of_attempt(other), odds.of_stage(other))
+  odds.stage_is_sound(other, assumed)
+  odds.stage_chance(other, assumed)
+  odds.once_is_least(odds.of_attempt(other, assumed), other.retries)
+  odds.bounds_chain(
+    odds.of_attempt(bare, assumed),
+    odds.of_attempt(other, assumed),
+    odds.of_stage(other, assumed),
+  )
 }
 
 // It fails no more often than the other, and breaks the limits just as that does.

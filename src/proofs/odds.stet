@@ -71,22 +71,22 @@ pub proof fn together_grows(parts: [Odds], next: Odds) {
   claim together(parts + [next]) == both(together(parts), next)
 }
 
-// A test that has never failed takes its time once, whatever its retries.
-pub proof fn steady_test(test: Test) {
-  require not test.has_failed()
-  claim of_test(test) == steady(in_seconds(test.seconds))
+// A test that can't fail takes its time once, whatever its retries.
+pub proof fn steady_test(test: Test, assumed: AssumedRate) {
+  require not test.can_fail(assumed)
+  claim of_test(test, assumed) == steady(in_seconds(test.seconds))
 
   steady_needs_no_retry(in_seconds(test.seconds), test.retries)
 }
 
-pub proof fn steady_test_adds_its_time(units: Int, test: Test) {
-  require not test.has_failed()
+pub proof fn steady_test_adds_its_time(units: Int, test: Test, assumed: AssumedRate) {
+  require not test.can_fail(assumed)
 
   spec second = builds.second_units
-  claim both(steady(ratios.of(units, second)), of_test(test))
+  claim both(steady(ratios.of(units, second)), of_test(test, assumed))
     == steady(ratios.of(units + test.seconds.units, second))
 
-  steady_test(test)
+  steady_test(test, assumed)
   ratios.add_fractions(units, second, test.seconds.units, second)
   ratios.equal_fractions(
     units * second + test.seconds.units * second,
@@ -135,39 +135,40 @@ pub proof fn order_leaves_the_chance(parts: [Odds]) {
   }
 }
 
-pub proof fn test_chance(test: Test) {
-  claim of_run(test).pass.is_chance() and of_test(test).pass.is_chance()
-  claim (of_run(test).pass == zero()) == test.is_broken()
-  claim (of_run(test).pass == one()) == not test.has_failed()
-  claim (of_test(test).pass == zero()) == test.is_broken()
-  claim (of_test(test).pass == one()) == not test.has_failed()
+pub proof fn test_chance(test: Test, assumed: AssumedRate) {
+  claim of_run(test, assumed).pass.is_chance() and of_test(test, assumed).pass.is_chance()
+  claim (of_run(test, assumed).pass == zero()) == test.is_broken()
+  claim (of_run(test, assumed).pass == one()) == not test.can_fail(assumed)
+  claim (of_test(test, assumed).pass == zero()) == test.is_broken()
+  claim (of_test(test, assumed).pass == one()) == not test.can_fail(assumed)
 
   if test.history is some(runs) and runs.passes + runs.fails > 0 {
     total = runs.passes + runs.fails
     ratios.equal_fractions(runs.passes, total, 1, 1)
   }
 
-  retried_chance(of_run(test), test.retries)
+  retried_chance(of_run(test, assumed), test.retries)
 }
 
-pub proof fn stage_chance(stage: Stage) {
-  claim of_attempt(stage).pass.is_chance() and of_stage(stage).pass.is_chance()
-  claim (of_attempt(stage).pass == zero()) == any test in stage.tests { test.is_broken() }
-  claim (of_attempt(stage).pass == one()) == every test in stage.tests { not test.has_failed() }
-  claim (of_stage(stage).pass == zero()) == (of_attempt(stage).pass == zero())
+pub proof fn stage_chance(stage: Stage, assumed: AssumedRate) {
+  claim of_attempt(stage, assumed).pass.is_chance() and of_stage(stage, assumed).pass.is_chance()
+  claim (of_attempt(stage, assumed).pass == zero()) == any test in stage.tests { test.is_broken() }
+  claim (of_attempt(stage, assumed).pass == one())
+    == every test in stage.tests { not test.can_fail(assumed) }
+  claim (of_stage(stage, assumed).pass == zero()) == (of_attempt(stage, assumed).pass == zero())
 
-  parts = stage.tests.map(of_test)
+  parts = of_tests(stage.tests, assumed)
   prove every at, test in stage.tests {
     parts[at].pass.is_chance()
       and (parts[at].pass == zero()) == test.is_broken()
-      and (parts[at].pass == one()) == not test.has_failed()
+      and (parts[at].pass == one()) == not test.can_fail(assumed)
   } by {
-    test_chance(test)
+    test_chance(test, assumed)
   }
 
   together_chance(parts)
   ratios.zero_and_one(together(parts).pass)
-  retried_chance(of_attempt(stage), stage.retries)
+  retried_chance(of_attempt(stage, assumed), stage.retries)
 }
 
 // A build's chance of passing is from zero to one, and is only zero if a test has never passed.
@@ -177,12 +178,13 @@ pub proof fn build_chance(build: Build) {
     any test in stage.tests { test.is_broken() }
   }
 
-  parts = build.stages.map(of_stage)
+  assumed = build.limits.assumed_flake_rate
+  parts = of_stages(build)
   prove every at, stage in build.stages {
     parts[at].pass.is_chance()
       and (parts[at].pass == zero()) == any test in stage.tests { test.is_broken() }
   } by {
-    stage_chance(stage)
+    stage_chance(stage, assumed)
   }
 
   together_chance(parts)
@@ -389,11 +391,11 @@ pub proof fn once_is_least(once: Odds, retries: Int) {
   }
 }
 
-pub proof fn test_is_sound(test: Test) {
-  claim of_run(test).is_sound() and of_test(test).is_sound()
+pub proof fn test_is_sound(test: Test, assumed: AssumedRate) {
+  claim of_run(test, assumed).is_sound() and of_test(test, assumed).is_sound()
 
-  test_chance(test)
-  retried_grows(of_run(test), test.retries)
+  test_chance(test, assumed)
+  retried_grows(of_run(test, assumed), test.retries)
 }
 
 pub proof fn together_is_sound(parts: [Odds]) {
@@ -417,15 +419,17 @@ pub proof fn in_order_is_sound(parts: [Odds]) {
   }
 }
 
-pub proof fn stage_is_sound(stage: Stage) {
-  claim of_attempt(stage).is_sound() and of_stage(stage).is_sound()
+pub proof fn stage_is_sound(stage: Stage, assumed: AssumedRate) {
+  claim of_attempt(stage, assumed).is_sound() and of_stage(stage, assumed).is_sound()
 
-  prove every test in stage.tests { of_test(test).is_sound() } by { test_is_sound(test) }
+  prove every test in stage.tests { of_test(test, assumed).is_sound() } by {
+    test_is_sound(test, assumed)
+  }
 
-  together_is_sound(stage.tests.map(of_test))
+  together_is_sound(of_tests(stage.tests, assumed))
   time_is_sound(stage.setup_seconds)
-  stage_chance(stage)
-  retried_grows(of_attempt(stage), stage.retries)
+  stage_chance(stage, assumed)
+  retried_grows(of_attempt(stage, assumed), stage.retries)
 }
 
 pub proof fn later_time_counts(first: Odds, second: Odds, slower: Odds) {

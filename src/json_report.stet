@@ -16,6 +16,7 @@ data Report {
   // This is left out unless we're rebalancing, and then null for the ordinary plan.
   start: Start??,
   unknown_tests: Int,
+  assumed_flake_rate: Amount?,  // This is left out if it's 0.
   tests_over_miss_limit: Int,
   is_over_budget: Bool,
   steps: List<StepEntry>,
@@ -56,11 +57,13 @@ StepEntry is Json { writes_null = true }
 TestEntry is Json { writes_null = true }
 
 pub fn render(today: Build, plan: Plan, is_rebalanced: Bool = false) -> Text {
+  assumed = builds.as_rate(today.limits.assumed_flake_rate)
   report = Report {
     today: figures(forecasts.forecast(today)),
     planned: figures(plan.forecast),
     start: if is_rebalanced { some(rebalancer.removal(today, plan).map(start)) } else { none },
     unknown_tests: plan.build.unknown_tests(),
+    assumed_flake_rate: if assumed > 0 { amount(builds.exact_rate(assumed)) } else { none },
     tests_over_miss_limit: safety.tests_over_miss_limit(plan.build),
     is_over_budget: not safety.keeps_budget(plan.build.limits, plan.forecast.seconds),
     steps: plan.steps.map(step => step_entry(plan.build, step)),

@@ -608,3 +608,234 @@ test "a broken build isn't rebalanced, so its start is null" with scenarios {
       == CommandResult { exit_code: 4, stdout: printed(report) }
   })
 }
+
+test "unknown tests fail at the assumed rate, which is at least 0 and below 1" with scenarios {
+  input = `
+    {"limits": {"bug_rate": 0.9, "miss_limit": 0.3, "budget_seconds": 1000, "max_test_retries": 2,
+                "assumed_flake_rate": 0.05},
+     "stages": [
+       {"name": "api", "tests": [
+         {"name": "pay", "seconds": 10, "history": {"passes": 90, "fails": 10}},
+         {"name": "coupons", "seconds": 4, "max_retries": 0}]},
+       {"name": "ui", "setup_seconds": 20, "tests": [
+         {"name": "login", "seconds": 30, "history": {"passes": 1, "fails": 0}}]}]}
+    `
+  stdout = """
+                              Today   Planned
+    Healthy build fails    14.5000%   5.0950%
+    Healthy build passes   85.5000%  94.9050%
+    Expected machine time  56.750 s  62.552 s
+
+    Unknown: 1 test with no history, counted above as failing 5.0000% of runs.
+
+    Step  Add a retry to  Retries  Build fails      Time
+       1  api / pay             1      5.9500%  62.025 s
+       2  api / pay             2      5.0950%  62.552 s
+
+    Stage and test  Flake rate  Retries            Misses bug  Stopped by
+    api                               0                        max retries
+      pay             10.0000%   0 -> 2  10.0000% -> 27.1000%  max retries
+      coupons          unknown        0              10.0000%  no history
+    ui                                0                        never fails
+      login                 0%        0              10.0000%  never fails
+
+    """
+  at_zero = """
+                              Today   Planned
+    Healthy build fails    10.0000%   0.1000%
+    Healthy build passes   90.0000%  99.9000%
+    Expected machine time  59.000 s  65.050 s
+
+    Unknown: 1 test with no history, counted above as passing first time.
+
+    Step  Add a retry to  Retries  Build fails      Time
+       1  api / pay             1      1.0000%  64.500 s
+       2  api / pay             2      0.1000%  65.050 s
+
+    Stage and test  Flake rate  Retries            Misses bug  Stopped by
+    api                               0                        max retries
+      pay             10.0000%   0 -> 2  10.0000% -> 27.1000%  max retries
+      coupons          unknown        0              10.0000%  no history
+    ui                                0                        never fails
+      login                 0%        0              10.0000%  never fails
+
+    """
+  stderr = "retry-planner: \"limits.assumed_flake_rate\": must be at least 0 and less than 1\n"
+  with_tool(() => {
+    expect run_command("", input: input) == CommandResult { stdout }
+    expect run_command("", input: input.replace("0.05", "0")) == CommandResult { stdout: at_zero }
+    expect run_command("", input: input.replace("0.05", "1"))
+      == CommandResult { exit_code: 2, stderr }
+
+    // It gets no retry of its own, even where its maximum would allow one.
+    expect run_command("", input: input.replace(`, "max_retries": 0`, ""))
+      == CommandResult { stdout }
+  })
+}
+
+test "a stage that only unknown tests make flaky is retried" with scenarios {
+  input = `
+    {"limits": {"bug_rate": 0.9, "miss_limit": 0.3, "budget_seconds": 1000, "max_test_retries": 0,
+                "max_stage_retries": 1, "assumed_flake_rate": 0.1},
+     "stages": [{"name": "fresh", "setup_seconds": 10, "tests": [
+       {"name": "a", "seconds": 4},
+       {"name": "b", "seconds": 6, "history": {"passes": 0, "fails": 0}}]}]}
+    `
+  stdout = """
+                              Today   Planned
+    Healthy build fails    19.0000%   3.6100%
+    Healthy build passes   81.0000%  96.3900%
+    Expected machine time  20.000 s  23.800 s
+
+    Unknown: 2 tests with no history, counted above as failing 10.0000% of runs.
+
+    Step  Add a retry to       Retries  Build fails      Time
+       1  fresh (whole stage)        1      3.6100%  23.800 s
+
+    Stage and test  Flake rate  Retries            Misses bug  Stopped by
+    fresh                        0 -> 1                        max retries
+      a                unknown        0  10.0000% -> 19.0000%  no history
+      b                unknown        0  10.0000% -> 19.0000%  no history
+
+    """
+  with_tool(() => {
+    expect run_command("", input: input) == CommandResult { stdout }
+  })
+}
+
+test "the assumed rate counts against the budget, and is quoted unrounded" with scenarios {
+  input = `
+    {"limits": {"bug_rate": 0.9, "miss_limit": 0.3, "budget_seconds": 110, "max_test_retries": 2,
+                "assumed_flake_rate": 0.1234567},
+     "stages": [{"name": "api", "tests": [{"name": "new", "seconds": 100, "retries": 2}]}]}
+    `
+  stdout = """
+                               Today    Planned
+    Healthy build fails      0.1882%    0.1882%
+    Healthy build passes    99.8118%   99.8118%
+    Expected machine time  113.870 s  113.870 s
+
+    Unknown: 1 test with no history, counted above as failing 12.34567% of runs.
+    Over the budget: the expected time is more than 110.000 s.
+
+    No retry can be added.
+
+    Stage and test  Flake rate  Retries  Misses bug  Stopped by
+    api                               0              max retries
+      new              unknown        2    27.1000%  no history
+
+    """
+  with_tool(() => {
+    expect run_command("", input: input) == CommandResult { exit_code: 1, stdout }
+    expect run_command("", input: input.replace("0.1234567", "1e-16")).stdout
+      .contains("failing 0.00000000000001% of runs.\n")
+    expect run_command("", input: input.replace("0.1234567", "0.9999999999999999")).stdout
+      .contains("failing 99.99999999999999% of runs.\n")
+  })
+}
+
+test "rebalancing counts the assumed rate too" with scenarios {
+  input = `
+    {"limits": {"bug_rate": 0.9, "miss_limit": 0.3, "budget_seconds": 1000, "max_test_retries": 2,
+                "assumed_flake_rate": 0.02},
+     "stages": [{"name": "api", "setup_seconds": 5, "retries": 3, "tests": [
+       {"name": "pay", "seconds": 10, "history": {"passes": 80, "fails": 20}, "retries": 1},
+       {"name": "new", "seconds": 5, "max_retries": 0}]}]}
+    `
+  stdout = """
+                              Today   Planned
+    Healthy build fails     0.0012%   2.7840%
+    Healthy build passes   99.9988%  97.2160%
+    Expected machine time  23.384 s  22.400 s
+
+    Unknown: 1 test with no history, counted above as failing 2.0000% of runs.
+
+    First take away 4 retries, which leaves 21.6000% false failures and 20.000 s.
+
+    Step  Add a retry to  Retries  Build fails      Time
+       1  api / pay             1      5.9200%  22.000 s
+       2  api / pay             2      2.7840%  22.400 s
+
+    Stage and test  Flake rate  Retries                   Misses bug  Stopped by
+    api                          3 -> 0                               max retries
+      pay             20.0000%   1 -> 2  (over) 56.9533% -> 27.1000%  max retries
+      new              unknown        0  (over) 34.3900% -> 10.0000%  no history
+
+    """
+  with_tool(() => {
+    expect run_command("--rebalance", input: input) == CommandResult { stdout }
+  })
+}
+
+test "--json gives the assumed rate, just after the count of unknown tests" with scenarios {
+  input = `
+    {"limits": {"bug_rate": 0.9, "miss_limit": 0.3, "budget_seconds": 1000, "max_test_retries": 2,
+                "assumed_flake_rate": 0.25},
+     "stages": [{"name": "api", "tests": [
+       {"name": "new", "seconds": 8, "retries": 2},
+       {"name": "pay", "seconds": 10, "history": {"passes": 4, "fails": 1}, "max_retries": 1}]}]}
+    `
+  report = `
+    {"today": {"false_failure": {"exact": "17/80", "rounded": 0.2125},
+               "pass": {"exact": "63/80", "rounded": 0.7875},
+               "seconds": {"exact": "41/2", "rounded": 20.5}},
+     "planned": {"false_failure": {"exact": "11/200", "rounded": 0.055},
+                 "pass": {"exact": "189/200", "rounded": 0.945},
+                 "seconds": {"exact": "45/2", "rounded": 22.5}},
+     "unknown_tests": 1,
+     "assumed_flake_rate": {"exact": "1/4", "rounded": 0.25},
+     "tests_over_miss_limit": 0,
+     "is_over_budget": false,
+     "steps": [
+       {"stage": "api", "test": "pay", "retries": 1, "false_failure": 0.055, "seconds": 22.5}],
+     "stages": [
+       {"name": "api", "retries": {"today": 0, "planned": 0}, "stopped_by": "max_retries",
+        "tests": [
+         {"name": "new", "flake_rate": null,
+          "retries": {"today": 2, "planned": 2},
+          "miss_chance": {"today": {"exact": "271/1000", "rounded": 0.271},
+                          "planned": {"exact": "271/1000", "rounded": 0.271}},
+          "is_over_miss_limit": false, "stopped_by": "no_history"},
+         {"name": "pay", "flake_rate": {"exact": "1/5", "rounded": 0.2},
+          "retries": {"today": 0, "planned": 1},
+          "miss_chance": {"today": {"exact": "1/10", "rounded": 0.1},
+                          "planned": {"exact": "19/100", "rounded": 0.19}},
+          "is_over_miss_limit": false, "stopped_by": "max_retries"}]}]}
+    `
+  with_tool(() => {
+    expect run_command("--json", input: input) == CommandResult { stdout: printed(report) }
+  })
+}
+
+test "--json gives the assumed rate even if every test has a history" with scenarios {
+  input = `
+    {"limits": {"bug_rate": 0.9, "miss_limit": 0.3, "budget_seconds": 1000, "max_test_retries": 2,
+                "assumed_flake_rate": 0.5},
+     "stages": [{"name": "unit", "tests": [
+       {"name": "cart", "seconds": 3, "history": {"passes": 1, "fails": 0}}]}]}
+    `
+  report = `
+    {"today": {"false_failure": {"exact": "0", "rounded": 0},
+               "pass": {"exact": "1", "rounded": 1},
+               "seconds": {"exact": "3", "rounded": 3}},
+     "planned": {"false_failure": {"exact": "0", "rounded": 0},
+                 "pass": {"exact": "1", "rounded": 1},
+                 "seconds": {"exact": "3", "rounded": 3}},
+     "unknown_tests": 0,
+     "assumed_flake_rate": {"exact": "1/2", "rounded": 0.5},
+     "tests_over_miss_limit": 0,
+     "is_over_budget": false,
+     "steps": [],
+     "stages": [
+       {"name": "unit", "retries": {"today": 0, "planned": 0}, "stopped_by": "never_fails",
+        "tests": [
+         {"name": "cart", "flake_rate": {"exact": "0", "rounded": 0},
+          "retries": {"today": 0, "planned": 0},
+          "miss_chance": {"today": {"exact": "1/10", "rounded": 0.1},
+                          "planned": {"exact": "1/10", "rounded": 0.1}},
+          "is_over_miss_limit": false, "stopped_by": "never_fails"}]}]}
+    `
+  with_tool(() => {
+    expect run_command("--json", input: input) == CommandResult { stdout: printed(report) }
+  })
+}

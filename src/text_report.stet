@@ -40,7 +40,14 @@ fn warnings(build: Build, forecast: Forecast) -> Text {
   var text = ""
   unknown = build.unknown_tests()
   if unknown > 0 {
-    text.add("Unknown: {tests(unknown)} with no history, counted above as passing first time.\n")
+    assumed = builds.as_rate(build.limits.assumed_flake_rate)
+    counted_as = if assumed > 0 {
+      "failing {rounding.unrounded_percent(assumed)} of runs"
+    } else {
+      "passing first time"
+    }
+
+    text.add("Unknown: {tests(unknown)} with no history, counted above as {counted_as}.\n")
   }
 
   broken = build.broken_tests()

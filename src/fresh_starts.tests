@@ -40,3 +40,23 @@ test "an unknown test keeps the most that the miss limit allows, whatever its ma
   expect counts(stage, Limits { ..limits, miss_limit: 0.2709 }) == (0, [min(retries, 1)])
   expect counts(stage, Limits { ..limits, miss_limit: 0 }) == (0, [0])
 }
+
+// Each takes 1 second with no retries, 1.5 with one and 1.75 with two.
+const two_unknown = Stage { ..retried_stage, tests: [unknown, Test { ..unknown, retries: 1 }] }
+const assuming = Limits { ..limits, assumed_flake_rate: 0.5 }
+
+test "unknown tests are capped at the highest count that keeps the budget, if any does" {
+  expect counts(two_unknown, Limits { ..assuming, budget_seconds: 3.25 }) == (0, [2, 1])
+  expect counts(two_unknown, Limits { ..assuming, budget_seconds: each(3.249, 3) }) == (0, [1, 1])
+  expect counts(two_unknown, Limits { ..assuming, budget_seconds: each(2.999, 2) }) == (0, [0, 0])
+  expect counts(two_unknown, Limits { ..assuming, budget_seconds: 1.999 }) == (0, [2, 1])
+}
+
+test "they aren't capped if anything is marked" {
+  tight = Limits { ..assuming, budget_seconds: 2 }
+  expect counts(Stage { ..two_unknown, retries: 0, keep_retries: true }, tight) == (0, [2, 1])
+
+  marked = Test { ..steady, seconds: 0, keep_retries: true }
+  expect counts(Stage { ..two_unknown, tests: two_unknown.tests + [marked] }, tight)
+    == (0, [2, 1, 5])
+}

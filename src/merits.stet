@@ -102,6 +102,12 @@ pub spec fn has_broken_test(build: Build) -> Bool {
   }
 }
 
+pub spec fn has_no_marks(build: Build) -> Bool {
+  every stage in build.stages {
+    not stage.keep_retries and every test in stage.tests { not test.keep_retries }
+  }
+}
+
 // Whether rebalancing keeps the fresh plan, given the builds that the two plans end with.
 pub spec fn is_worth_rebalancing(fresh: Build, ordinary: Build) -> Bool {
   opaque

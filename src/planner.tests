@@ -16,6 +16,7 @@ fn trials(build: Build) -> List<Trial> {
   var found = List<Trial>()
   for stage_at, stage in build.stages {
     for test_at, test in stage.tests {
+      if test.flake_rate() is none { continue }
       var next = build
       next.stages[stage_at].tests[test_at].retries += 1
       changed = next.stages[stage_at].tests[test_at]
@@ -88,6 +89,7 @@ test "a plan is the one that trying every retry at every step gives" (
   miss_limit: Quarters,
   max_test_retries: Most,
   max_stage_retries: samples.Few,
+  assumed: samples.FewerQuarters,
   spare: Spare,
 ) {
   limits = Limits {
@@ -96,6 +98,7 @@ test "a plan is the one that trying every retry at every step gives" (
     miss_limit: samples.rate_of(miss_limit),
     max_test_retries,
     max_stage_retries,
+    assumed_flake_rate: samples.assumed_of(assumed),
   }
 
   build = with_spare_time(samples.build_of(stages, limits), spare)

@@ -16,7 +16,9 @@ pub fn plan(today: Build) -> Plan {
   claim is_the_kept_plan(result, today)
   claim honors_the_marks(result.build, today)
   claim does_no_harm(result.build, planner.plan(today).build)
-  claim if not merits.has_broken_test(today) and has_no_marks(today) and could_be_safe(today) {
+  claim if not merits.has_broken_test(today)
+      and merits.has_no_marks(today)
+      and could_be_safe(today) {
     merits.keeps_both_limits(result.build)
   }
 
@@ -73,12 +75,6 @@ spec fn are_the_plans(fresh: Plan, ordinary: Plan, today: Build) -> Bool {
 
 spec fn kept_of(fresh: Plan, ordinary: Plan) -> Plan {
   if merits.is_worth_rebalancing(fresh.build, ordinary.build) { fresh } else { ordinary }
-}
-
-spec fn has_no_marks(build: Build) -> Bool {
-  every stage in build.stages {
-    not stage.keep_retries and every test in stage.tests { not test.keep_retries }
-  }
 }
 
 spec fn could_be_safe(today: Build) -> Bool {

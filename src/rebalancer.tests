@@ -24,7 +24,19 @@ fn model_start(today: Build) -> Build {
     }
   }
 
-  start
+  // With no marks, it takes a retry from each test that has the most, until the budget is kept.
+  var fewer = start
+  while takes_too_long(fewer) and today == unmarked(today) {
+    most = retries.all(fewer).map(retry => retries.count(fewer, retry)).max() else 0
+    if most == 0 { return start }
+    for edit stage in fewer.stages {
+      for edit test in stage.tests {
+        if test.retries == most { test.retries -= 1 }
+      }
+    }
+  }
+
+  fewer
 }
 
 fn count_over(build: Build) -> Int {
@@ -85,10 +97,28 @@ test "the kept plan is the model's" (seed: u64) {
   expect plan(today) == model_plan(today)
 }
 
+// The budget is near the time that the start would take without a cap.
+test "the same holds when unknown tests' retries may break the budget" (seed: u64) {
+  var rng = random.new(seed)
+  var today = unmarked(sample(seed))
+  today.limits.assumed_flake_rate = 0.3
+  for edit stage in today.stages {
+    for edit test in stage.tests {
+      if rng.below(2) == 0 { test.history = none }
+    }
+  }
+
+  today.limits.budget_seconds = 9_000_000_000
+  time = samples.nanoseconds_around(forecasts.forecast(model_start(today)).seconds)[1]
+  today.limits.budget_seconds = Seconds.units(time.units / 100 * (75 + rng.below(28)))
+  expect plan(today) == model_plan(today)
+}
+
 test "the same holds for small builds, which often tie or are broken" (
   stages: samples.SmallStages,
   miss_limit: samples.Quarters,
   budget: samples.Short,
+  assumed: samples.FewerQuarters,
 ) {
   today = samples.build_of(stages, Limits {
     ..no_limits,
@@ -96,6 +126,7 @@ test "the same holds for small builds, which often tie or are broken" (
     miss_limit: samples.rate_of(miss_limit),
     budget_seconds: samples.seconds_of(budget * 5),
     max_stage_retries: 1,
+    assumed_flake_rate: samples.assumed_of(assumed),
   })
 
   expect plan(today) == model_plan(today)
@@ -146,6 +177,14 @@ test "allowing stage retries is never worse than forbidding them all" (seed: u64
   today.limits.max_stage_retries = 0
   for edit stage in today.stages { stage.max_retries = none }
   expect allowed.compare(plan(today).forecast.false_failure) <= 0
+}
+
+test "an unknown test's retries don't keep a build over a budget that it could keep" {
+  unknown = SmallTest { fails_of_four: none, seconds: 8, retries: 2 }
+  limits = Limits { ..no_limits, budget_seconds: 13, assumed_flake_rate: 0.5 }
+  kept =
+    plan(samples.build_of([SmallStage { tests: [unknown], setup_seconds: 0, retries: 0 }], limits))
+  expect kept.build.total_retries() == 1 and kept.forecast.seconds.exact_text() == "12"
 }
 
 const coin = SmallTest { fails_of_four: 2, seconds: 2, retries: 0 }

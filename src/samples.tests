@@ -63,6 +63,7 @@ pub fn varied_build(edit rng: Rng, most_stages: Size, most_tests: Size) -> Build
     budget_seconds: 9_000_000_000,
     max_test_retries: u32(rng.below(4)),
     max_stage_retries: u32(rng.below(3)),
+    assumed_flake_rate: varied_assumed_rate(edit rng),
   }
 
   stages = List.filled_by(1 + rng.below(most_stages), stage_at => Stage {
@@ -98,6 +99,15 @@ pub fn retried_build(edit rng: Rng, most_stages: Size, most_tests: Size) -> Buil
   today = nanoseconds_around(forecasts.forecast(build).seconds)[1]
   build.limits.budget_seconds = Seconds.units(today.units * (5 + rng.below(8)) / 10)
   build
+}
+
+fn varied_assumed_rate(edit rng: Rng) -> AssumedRate {
+  match rng.below(8) {
+    0..=3 => 0
+    4 => 0.1  // This ties with some histories.
+    5 => AssumedRate.units(if rng.below(2) == 0 { 1 } else { builds.rate_units - 1 })
+    else => AssumedRate.units(rng.below(builds.rate_units))
+  }
 }
 
 fn varied_seconds(edit rng: Rng) -> Seconds {

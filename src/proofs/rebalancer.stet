@@ -75,19 +75,21 @@ proof fn stays_safe(plan: Plan) {
 // miss limit that the fresh start has over it.
 proof fn bare_start_is_safest(start: Build, today: Build) {
   require fresh_starts.is_fresh_start(start, today)
-  claim if has_no_marks(today) and could_be_safe(today) { merits.keeps_both_limits(start) }
+  claim if merits.has_no_marks(today) and could_be_safe(today) { merits.keeps_both_limits(start) }
 
   prove every choice: Build {
-    if has_no_marks(today) and is_safe_choice(choice, today) { merits.keeps_both_limits(start) }
+    if merits.has_no_marks(today) and is_safe_choice(choice, today) {
+      merits.keeps_both_limits(start)
+    }
   } by {
-    if has_no_marks(today) and is_safe_choice(choice, today) {
+    if merits.has_no_marks(today) and is_safe_choice(choice, today) {
       bare_start_is_as_safe(start, today, choice)
     }
   }
 }
 
 proof fn bare_start_is_as_safe(start: Build, today: Build, choice: Build) {
-  require fresh_starts.is_fresh_start(start, today), has_no_marks(today)
+  require fresh_starts.is_fresh_start(start, today), merits.has_no_marks(today)
   require is_safe_choice(choice, today)
   claim merits.keeps_both_limits(start)
 

@@ -39,14 +39,19 @@ def make_stages():
     return stages
 
 
-def forecast(stages):
+def flake_rate(test, assumed):
+    if "history" not in test:
+        return Fraction(str(assumed))
+    return Fraction(test["history"]["fails"], sum(test["history"].values()))
+
+
+def forecast(stages, assumed):
     """Returns the chance that the build passes, and its expected time."""
     reached, seconds = Fraction(1), Fraction(0)
     for stage in stages:
         passes, attempt = Fraction(1), Fraction(stage["setup_seconds"])
         for test in stage["tests"]:
-            history = test.get("history", {"passes": 1, "fails": 0})
-            flake = Fraction(history["fails"], history["passes"] + history["fails"])
+            flake = flake_rate(test, assumed)
             passes *= 1 - flake ** (test["retries"] + 1)
             runs = sum(flake**n for n in range(test["retries"] + 1))
             attempt += Fraction(str(test["seconds"])) * runs
@@ -55,8 +60,8 @@ def forecast(stages):
     return reached, seconds
 
 
-def check_figures(figures, stages):
-    passes, seconds = forecast(stages)
+def check_figures(figures, stages, assumed):
+    passes, seconds = forecast(stages, assumed)
     assert Fraction(figures["pass"]["exact"]) == passes
     assert Fraction(figures["false_failure"]["exact"]) == 1 - passes
     assert Fraction(figures["seconds"]["exact"]) == seconds
@@ -78,15 +83,15 @@ def retried(passes, seconds, retries):
     return 1 - (1 - passes) ** (retries + 1), seconds * runs
 
 
-def test_outlook(test, retries):
-    history = test.get("history", {"passes": 1, "fails": 0})
-    passes = Decimal(history["passes"]) / (history["passes"] + history["fails"])
+def test_outlook(test, retries, assumed):
+    flake = flake_rate(test, assumed)
+    passes = 1 - Decimal(flake.numerator) / flake.denominator
     return retried(passes, Decimal(str(test["seconds"])), retries)
 
 
-def stage_trials(stage, max_stage_retries):
+def stage_trials(stage, max_stage_retries, assumed):
     """Returns the stage's chance of passing and its time, and the same after each allowed retry."""
-    outlooks = [test_outlook(test, test["retries"]) for test in stage["tests"]]
+    outlooks = [test_outlook(test, test["retries"], assumed) for test in stage["tests"]]
     passes, seconds, retries = Decimal(1), Decimal(stage["setup_seconds"]), stage["retries"]
     for test_passes, test_seconds in outlooks:
         passes, seconds = passes * test_passes, seconds + test_seconds
@@ -94,8 +99,9 @@ def stage_trials(stage, max_stage_retries):
     trials = []
     for test, before in zip(stage["tests"], outlooks):
         more = test["retries"] + 1
-        if before[0] < 1 and more <= MAX_TEST_RETRIES and keeps_miss_limit(more, retries):
-            after = test_outlook(test, more)
+        is_flaky = "history" in test and before[0] < 1
+        if is_flaky and more <= MAX_TEST_RETRIES and keeps_miss_limit(more, retries):
+            after = test_outlook(test, more, assumed)
             attempt = passes / before[0] * after[0], seconds - before[1] + after[1]
             trials.append((test["name"], test["seconds"], retried(*attempt, retries)))
     if retries < max_stage_retries:
@@ -122,12 +128,12 @@ def fitting_retries(trials_by_stage, budget):
     return [trial for trial in every_retry(trials_by_stage) if trial[2] <= budget or trial[2] < now]
 
 
-def plan_in_order(original, budget, max_stage_retries, puts_tests_first):
+def plan_in_order(original, budget, max_stage_retries, assumed, puts_tests_first):
     """Returns the steps, the stages after them, and the retries that are allowed but don't fit."""
     stages, steps = copy.deepcopy(original), []
     targets = {(stage["name"], None): stage for stage in stages}
     targets.update({(s["name"], test["name"]): test for s in stages for test in s["tests"]})
-    trials = {stage["name"]: stage_trials(stage, max_stage_retries) for stage in stages}
+    trials = {stage["name"]: stage_trials(stage, max_stage_retries, assumed) for stage in stages}
     while fitting := fitting_retries(trials, budget):
         if puts_tests_first:
             fitting = [trial for trial in fitting if trial[0][1] is not None] or fitting
@@ -135,16 +141,16 @@ def plan_in_order(original, budget, max_stage_retries, puts_tests_first):
         target = targets[stage_name, test_name]
         target["retries"] += 1
         steps.append((stage_name, test_name, target["retries"]))
-        trials[stage_name] = stage_trials(targets[stage_name, None], max_stage_retries)
+        trials[stage_name] = stage_trials(targets[stage_name, None], max_stage_retries, assumed)
     return steps, stages, {retry for retry, _, _ in every_retry(trials)}
 
 
-def rank(plan):
-    passes, seconds = forecast(plan[1])
+def rank(plan, assumed):
+    passes, seconds = forecast(plan[1], assumed)
     return -passes, seconds
 
 
-def check_plan(stages, budget, max_stage_retries):
+def check_plan(stages, budget, max_stage_retries, assumed=0):
     """Returns how many retries are stopped by the budget."""
     limits = {
         "bug_rate": float(BUG_RATE),
@@ -152,25 +158,26 @@ def check_plan(stages, budget, max_stage_retries):
         "budget_seconds": budget,
         "max_test_retries": MAX_TEST_RETRIES,
         "max_stage_retries": max_stage_retries,
+        "assumed_flake_rate": assumed,
     }
     source = json.dumps({"limits": limits, "stages": stages}).encode()
     command = [os.environ["PROGRAM"], "--json"]
     run = subprocess.run(command, input=source, stdout=subprocess.PIPE, timeout=60)
     report = json.loads(run.stdout)
-    today = check_figures(report["today"], stages)
+    today = check_figures(report["today"], stages, assumed)
     assert report["unknown_tests"] == 10
     assert len(report["steps"]) > 100
 
     orders = [False, True] if max_stage_retries > 0 else [False]
-    plans = [plan_in_order(stages, budget, max_stage_retries, order) for order in orders]
-    steps, stages, left = min(plans, key=rank)
+    plans = [plan_in_order(stages, budget, max_stage_retries, assumed, order) for order in orders]
+    steps, stages, left = min(plans, key=lambda plan: rank(plan, assumed))
     assert [(step["stage"], step["test"], step["retries"]) for step in report["steps"]] == steps
 
     before = today
     for step in report["steps"]:
         assert step["seconds"] <= budget or step["seconds"] < before
         before = step["seconds"]
-    planned = check_figures(report["planned"], stages)
+    planned = check_figures(report["planned"], stages, assumed)
     assert planned <= budget or planned < today
     assert run.returncode == (0 if planned <= budget else 1)
 
@@ -196,7 +203,7 @@ def with_retries(stage_retries, test_retries):
     return stages
 
 
-def check_rebalancing():
+def check_rebalancing(assumed=0):
     """Every test has six runs today, and the miss limit allows three."""
     limits = {
         "bug_rate": 0.9,
@@ -204,6 +211,7 @@ def check_rebalancing():
         "budget_seconds": 200_000,
         "max_test_retries": 3,
         "max_stage_retries": 3,
+        "assumed_flake_rate": assumed,
     }
     today = with_retries(1, lambda test: 2)
     start = with_retries(0, lambda test: 0 if "history" in test else 2)
@@ -213,9 +221,9 @@ def check_rebalancing():
     command = [os.environ["PROGRAM"], "--rebalance", "--json"]
     run = subprocess.run(command, input=source, stdout=subprocess.PIPE, timeout=30, check=True)
     report = json.loads(run.stdout)
-    check_figures(report["today"], today)
-    check_figures(report["start"], start)
-    check_figures(report["planned"], planned)
+    check_figures(report["today"], today, assumed)
+    check_figures(report["start"], start, assumed)
+    check_figures(report["planned"], planned, assumed)
     assert report["start"]["retries_removed"] == 10 + 2 * 9_990
     assert len(report["steps"]) == 2 * 500
     for stage, entry in zip(planned, report["stages"]):
@@ -225,15 +233,16 @@ def check_rebalancing():
         ]
 
 
-assert check_plan(make_stages(), 200_000, max_stage_retries=1) == 0
-assert check_plan(make_stages(), 100_000, max_stage_retries=1) > 0
+if __name__ == "__main__":
+    assert check_plan(make_stages(), 200_000, max_stage_retries=1) == 0
+    assert check_plan(make_stages(), 100_000, max_stage_retries=1) > 0
 
-# With no retries of stages, the budget runs out halfway, and most of the offers don't fit.
-once_only = [{**stage, "retries": 0} for stage in make_stages()]
-assert check_plan(once_only, 85_000, max_stage_retries=0) > 400
+    # With no retries of stages, the budget runs out halfway, and most of the offers don't fit.
+    once_only = [{**stage, "retries": 0} for stage in make_stages()]
+    assert check_plan(once_only, 85_000, max_stage_retries=0) > 400
 
-# Far over the budget, only the retries that save time are taken. None can in the six stages that
-# aren't retried, which have about 300 flaky tests.
-assert check_plan(make_stages(), 1_000, max_stage_retries=0) > 250
+    # Far over the budget, only the retries that save time are taken. None can in the six stages
+    # that aren't retried, which have about 300 flaky tests.
+    assert check_plan(make_stages(), 1_000, max_stage_retries=0) > 250
 
-check_rebalancing()
+    check_rebalancing()

@@ -292,7 +292,9 @@ fn times_from_each(build: Build, forecast: Forecast) -> List<Fraction> {
       found[done].value() == odds.in_order(exact[done..]).seconds
     }
 
+    prove stage.overall.value() == exact[at]
     so_far = stage.overall.seconds.add(stage.overall.pass.mul(so_far))
+    prove so_far.value() == odds.in_order(exact[at..]).seconds
     found[at] = so_far
   }
 

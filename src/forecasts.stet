@@ -206,11 +206,15 @@ pub spec fn Forecast.describes(self, build: Build) -> Bool {
 pub fn forecast(build: Build) -> Forecast {
   claim result.describes(build)
 
-  stages = build.stages.map(stage => stage_forecast(stage, build.limits.assumed_flake_rate))
+  assumed = build.limits.assumed_flake_rate
+  stages = build.stages.map(stage => stage_forecast(stage, assumed))
+  prove every at, stage in build.stages { stages[at].describes(stage, assumed) }
   var rest = nothing()
   for at, stage in reverse stages {
     invariant rest.value() == odds.in_order(odds.of_stages(build)[at..])
 
+    prove stage.describes(build.stages[at], assumed)
+    prove stage.overall.value() == odds.of_stages(build)[at]
     rest = stage.overall.and_then(rest)
   }
 

@@ -2,9 +2,14 @@
 import ./builds { Build, Limits, Retries, Stage, Test }
 import ./forecasts
 import ./merits
+import ./odds
+import ./ratios
 import ./safety
 
+part proofs/fresh_starts
+
 pub spec fn is_fresh_start(start: Build, today: Build) -> Bool {
+  opaque
   any uncapped: Build {
     is_uncapped_start(uncapped, today) and is_fitted(start, uncapped)
   }
@@ -73,25 +78,6 @@ spec fn is_fresh_test(limits: Limits, fresh: Test, today: Test, stage_retries: R
     }
 }
 
-// Of the limits, only the bug rate and the miss limit decide what a test starts with.
-pub proof fn only_one_count_is_fresh(
-  limits: Limits,
-  fresh: Test,
-  other_limits: Limits,
-  other: Test,
-  today: Test,
-  stage_retries: Retries,
-) {
-  require limits.bug_rate == other_limits.bug_rate, limits.miss_limit == other_limits.miss_limit
-  require is_fresh_test(limits, fresh, today, stage_retries)
-  require is_fresh_test(other_limits, other, today, stage_retries)
-  claim fresh == other
-
-  most = max(fresh.retries, other.retries)
-  prove safety.misses_rarely_enough(limits, most, stage_retries)
-    == safety.misses_rarely_enough(other_limits, most, stage_retries)
-}
-
 pub fn of(today: Build) -> Build {
   claim is_fresh_start(result, today)
 
@@ -101,13 +87,24 @@ pub fn of(today: Build) -> Build {
 // With no marks, only unknown tests still have retries, which take time at an assumed rate above 0.
 // No step could win that back, so they mustn't be what keeps the plan over the budget.
 fn fitted(start: Build) -> Build {
+  proved require has_no_stage_retries_unless_marked(start)
   claim is_fitted(result, start)
 
   if has_marks(start) or keeps_budget(start) or not keeps_budget(capped(start, 0)) { return start }
-  capped(start, builds.most_retries.partition_point(cap => keeps_budget(capped(start, cap + 1))))
+  var cap: Retries = 0
+  while cap < builds.most_retries and keeps_budget(capped(start, cap + 1)) {
+    invariant merits.is_within_budget(with_cap(start, cap))
+
+    cap += 1
+  }
+
+  proof first_to_fail_is_highest(start, cap)
+  capped(start, cap)
 }
 
 fn has_marks(build: Build) -> Bool {
+  claim result == not merits.has_no_marks(build)
+
   build.stages.any(stage => stage.keep_retries or stage.tests.any(test => test.keep_retries))
 }
 

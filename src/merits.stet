@@ -188,6 +188,10 @@ pub spec fn forbids_stage_retries(strict: Build, build: Build) -> Bool {
     }
 }
 
+pub spec fn has_stage_maximums_of_zero(build: Build) -> Bool {
+  every stage in build.stages { (stage.max_retries else build.limits.max_stage_retries) == 0 }
+}
+
 // The expected time from a stage to the end, if the stage is reached.
 pub spec fn time_from(build: Build, stage_at: Int) -> Ratio {
   require 0 <= stage_at <= build.stages.size

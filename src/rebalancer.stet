@@ -37,7 +37,7 @@ pub fn plan(today: Build) -> Plan {
 
 // Allowing stage retries never gives a higher chance of a false failure than forbidding them all.
 pub proof fn allowing_more_is_never_worse(today: Build, strict: Build) {
-  require merits.forbids_stage_retries(strict, today), has_stage_maximums_of_zero(strict)
+  require merits.forbids_stage_retries(strict, today), merits.has_stage_maximums_of_zero(strict)
   claim if plan(today) returns kept {
     if plan(strict) returns rival {
       merits.false_failure(kept.build).at_most(merits.false_failure(rival.build))
@@ -47,10 +47,6 @@ pub proof fn allowing_more_is_never_worse(today: Build, strict: Build) {
   if plan(today) returns kept {
     if plan(strict) returns rival { kept_is_never_worse(kept, today, rival, strict) }
   }
-}
-
-spec fn has_stage_maximums_of_zero(build: Build) -> Bool {
-  every stage in build.stages { (stage.max_retries else build.limits.max_stage_retries) == 0 }
 }
 
 // It's the ordinary plan, unless no test is broken and the fresh plan is worth more.

@@ -76,6 +76,9 @@ pub proof fn when_a_retry_helps(build: Build, retry: Retry) {
 
   odds.one_part_gains(parts, retry.stage, odds.of_stage(next.stages[retry.stage], assumed))
   odds.order_leaves_the_chance(parts)
+  odds.order_leaves_the_chance(odds.of_stages(next))
+  odds.build_chance(build)
+  prove parts[retry.stage] == odds.of_stage(build.stages[retry.stage], assumed)
   ratios.complement_reverses_order(odds.of_build(next).pass, odds.of_build(build).pass)
 }
 
@@ -231,6 +234,7 @@ proof fn one_stage_and_the_others(build: Build, retry: Retry) {
     odds.stage_chance(stage, assumed)
   }
 
+  prove parts[retry.stage] == odds.of_stage(build.stages[retry.stage], assumed)
   odds.together_chance(parts.without(retry.stage))
   odds.one_part_and_the_others(parts, retry.stage, odds.of_stage(next.stages[retry.stage], assumed))
   odds.order_leaves_the_chance(parts)
@@ -362,50 +366,51 @@ pub proof fn when_none_is_over(build: Build) {
   claim keeps_both_limits(build) == (is_within_budget(build) and tests_over_miss_limit(build) == 0)
 }
 
-// No retry of the stage or its tests changes the odds.
-pub spec fn is_bare(stage: Stage, assumed: AssumedRate) -> Bool {
-  stage.retries == 0
-    and every test in stage.tests { test.retries == 0 or not test.can_fail(assumed) }
+// The stage isn't retried, and none of its tests has more retries than in the other.
+pub spec fn is_leaner(stage: Stage, other: Stage) -> Bool {
+  stage_differs_only_in_retries(stage, other)
+    and stage.retries == 0
+    and every at, test in stage.tests { test.retries <= other.tests[at].retries }
 }
 
-pub proof fn bare_build_is_quickest(bare: Build, other: Build) {
-  require differs_only_in_retries(bare, other),
-    every stage in bare.stages { is_bare(stage, bare.limits.assumed_flake_rate) }
-  claim odds.of_build(bare).up_to(odds.of_build(other))
+pub proof fn leaner_build_is_quicker(lean: Build, other: Build) {
+  require lean.limits == other.limits, lean.stages.size == other.stages.size
+  require every at, stage in lean.stages { is_leaner(stage, other.stages[at]) }
+  claim odds.of_build(lean).up_to(odds.of_build(other))
 
-  assumed = bare.limits.assumed_flake_rate
-  prove every at, stage in bare.stages {
+  assumed = lean.limits.assumed_flake_rate
+  prove every at, stage in lean.stages {
     odds.of_stage(stage, assumed).up_to(odds.of_stage(other.stages[at], assumed))
   } by {
-    bare_stage_is_quickest(stage, other.stages[at], assumed)
+    leaner_stage_is_quicker(stage, other.stages[at], assumed)
   }
 
-  odds.parts_bound_the_whole(odds.of_stages(bare), odds.of_stages(other))
+  odds.parts_bound_the_whole(odds.of_stages(lean), odds.of_stages(other))
 }
 
-proof fn bare_stage_is_quickest(bare: Stage, other: Stage, assumed: AssumedRate) {
-  require stage_differs_only_in_retries(bare, other), is_bare(bare, assumed)
-  claim odds.of_stage(bare, assumed).up_to(odds.of_stage(other, assumed))
+proof fn leaner_stage_is_quicker(lean: Stage, other: Stage, assumed: AssumedRate) {
+  require is_leaner(lean, other)
+  claim odds.of_stage(lean, assumed).up_to(odds.of_stage(other, assumed))
 
-  prove every at, test in bare.tests {
+  prove every at, test in lean.tests {
     odds.of_test(test, assumed).up_to(odds.of_test(other.tests[at], assumed))
   } by {
     odds.test_is_sound(test, assumed)
-    odds.once_is_least(odds.of_run(test, assumed), other.tests[at].retries)
-    if not test.can_fail(assumed) { odds.steady_test(test, assumed) }
+    odds.test_chance(test, assumed)
+    odds.fewer_is_less(odds.of_run(test, assumed), test.retries, other.tests[at].retries)
   }
 
-  tests = odds.of_tests(bare.tests, assumed)
+  tests = odds.of_tests(lean.tests, assumed)
   other_tests = odds.of_tests(other.tests, assumed)
-  setup = odds.steady(odds.in_seconds(bare.setup_seconds))
+  setup = odds.steady(odds.in_seconds(lean.setup_seconds))
   odds.parts_bound_the_whole(tests, other_tests)
-  odds.time_is_sound(bare.setup_seconds)
+  odds.time_is_sound(lean.setup_seconds)
   odds.bounds_combine(odds.together(tests), odds.together(other_tests), setup, setup)
   odds.stage_is_sound(other, assumed)
   odds.stage_chance(other, assumed)
-  odds.once_is_least(odds.of_attempt(other, assumed), other.retries)
+  odds.fewer_is_less(odds.of_attempt(other, assumed), 0, other.retries)
   odds.bounds_chain(
-    odds.of_attempt(bare, assumed),
+    odds.of_attempt(lean, assumed),
     odds.of_attempt(other, assumed),
     odds.of_stage(other, assumed),
   )

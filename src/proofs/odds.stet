@@ -381,13 +381,16 @@ pub proof fn retried_grows(once: Odds, retries: Int) {
   )
 }
 
-pub proof fn once_is_least(once: Odds, retries: Int) {
-  require once.is_sound(), once.pass.is_chance(), retries >= 0
-  claim once.up_to(retried(once, retries))
+pub proof fn fewer_is_less(once: Odds, fewer: Int, retries: Int) {
+  require once.is_sound(), once.pass.is_chance(), 0 <= fewer <= retries
+  decreases retries
+  claim retried(once, fewer).up_to(retried(once, retries))
 
-  if retries > 0 {
-    once_is_least(once, retries - 1)
+  retried_grows(once, fewer)
+  if fewer < retries {
+    fewer_is_less(once, fewer, retries - 1)
     retried_grows(once, retries - 1)
+    bounds_chain(retried(once, fewer), retried(once, retries - 1), retried(once, retries))
   }
 }
 

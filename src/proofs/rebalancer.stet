@@ -21,6 +21,7 @@ proof fn fresh_is_harmless(fresh: Plan, ordinary: Plan) {
     merits.keeps_both_limits(if is_kept { fresh.build } else { ordinary.build })
   }
 
+  fresh_starts.adds_nothing(fresh.original, ordinary.original)
   stays_safe(fresh)
   merits.when_none_is_over(fresh.build)
   merits.when_none_is_over(ordinary.build)
@@ -33,7 +34,7 @@ proof fn fresh_is_harmless(fresh: Plan, ordinary: Plan) {
 // A test that the fresh plan leaves over the limit has the runs that it started with, which are no
 // more than the ordinary plan gives it.
 proof fn fresh_misses_no_more(fresh: Plan, ordinary: Plan) {
-  require fresh_starts.is_fresh_start(fresh.original, ordinary.original)
+  require fresh_starts.only_takes_away(fresh.original, ordinary.original)
   claim is_safe_wherever(fresh.build, ordinary.build)
 
   limits = ordinary.build.limits
@@ -71,8 +72,6 @@ proof fn stays_safe(plan: Plan) {
   ratios.chain(odds.of_build(plan.build).seconds, odds.of_build(plan.original).seconds, budget)
 }
 
-// With no marks, no choice of retries is quicker than the fresh start, or has a test within the
-// miss limit that the fresh start has over it.
 proof fn bare_start_is_safest(start: Build, today: Build) {
   require fresh_starts.is_fresh_start(start, today)
   claim if merits.has_no_marks(today) and could_be_safe(today) { merits.keeps_both_limits(start) }
@@ -83,33 +82,15 @@ proof fn bare_start_is_safest(start: Build, today: Build) {
     }
   } by {
     if merits.has_no_marks(today) and is_safe_choice(choice, today) {
-      bare_start_is_as_safe(start, today, choice)
+      fresh_starts.is_as_safe(start, today, choice)
     }
-  }
-}
-
-proof fn bare_start_is_as_safe(start: Build, today: Build, choice: Build) {
-  require fresh_starts.is_fresh_start(start, today), merits.has_no_marks(today)
-  require is_safe_choice(choice, today)
-  claim merits.keeps_both_limits(start)
-
-  budget = odds.in_seconds(today.limits.budget_seconds)
-  merits.bare_build_is_quickest(start, choice)
-  ratios.chain(odds.of_build(start).seconds, odds.of_build(choice).seconds, budget)
-  prove every stage_at, stage in start.stages {
-    every at, test in stage.tests {
-      safety.misses_rarely_enough(start.limits, test.retries, stage.retries)
-    }
-  } by {
-    chosen = choice.stages[stage_at]
-    safety.fewer_runs_are_safe(start.limits, chosen.tests[at].retries, chosen.retries, 0, 0)
   }
 }
 
 // Forbidding stage retries changes nothing that's compared before the chance of a false failure.
 
 proof fn kept_is_never_worse(kept: Plan, today: Build, rival: Plan, strict: Build) {
-  require merits.forbids_stage_retries(strict, today), has_stage_maximums_of_zero(strict)
+  require merits.forbids_stage_retries(strict, today), merits.has_stage_maximums_of_zero(strict)
   require is_the_kept_plan(kept, today), is_the_kept_plan(rival, strict)
 
   spec is_no_worse = merits.false_failure(kept.build).at_most(merits.false_failure(rival.build))
@@ -129,32 +110,12 @@ proof fn kept_is_never_worse(kept: Plan, today: Build, rival: Plan, strict: Buil
     } by {
       if are_the_plans(fresh, ordinary, today)
           and are_the_plans(strict_fresh, strict_ordinary, strict) {
-        starts_alike(strict_fresh.original, strict, fresh.original, today)
+        fresh_starts.starts_alike(strict_fresh.original, strict, fresh.original, today)
         planner.stands_as_well(ordinary, strict_ordinary)
         planner.stands_as_well(fresh, strict_fresh)
         choice_is_never_worse(fresh, ordinary, strict_fresh, strict_ordinary)
       }
     }
-  }
-}
-
-proof fn starts_alike(strict_start: Build, strict: Build, start: Build, today: Build) {
-  require merits.forbids_stage_retries(strict, today), has_stage_maximums_of_zero(strict)
-  require fresh_starts.is_fresh_start(strict_start, strict),
-    fresh_starts.is_fresh_start(start, today)
-  claim merits.forbids_stage_retries(strict_start, start)
-
-  prove every stage_at, stage in strict_start.stages {
-    every at, test in stage.tests { test == start.stages[stage_at].tests[at] }
-  } by {
-    fresh_starts.only_one_count_is_fresh(
-      strict.limits,
-      test,
-      today.limits,
-      start.stages[stage_at].tests[at],
-      today.stages[stage_at].tests[at],
-      stage.retries,
-    )
   }
 }
 

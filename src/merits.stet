@@ -192,6 +192,19 @@ pub spec fn has_stage_maximums_of_zero(build: Build) -> Bool {
   every stage in build.stages { (stage.max_retries else build.limits.max_stage_retries) == 0 }
 }
 
+// Every test has a history, and the two builds are the same but for their assumed flake rates.
+pub spec fn differs_only_in_an_unused_rate(build: Build, other: Build) -> Bool {
+  build.limits == Limits { ..other.limits, assumed_flake_rate: build.limits.assumed_flake_rate }
+    and build.stages == other.stages
+    and has_every_history(build)
+}
+
+pub spec fn has_every_history(build: Build) -> Bool {
+  every stage in build.stages {
+    every test in stage.tests { test.history is some(runs) and runs.passes + runs.fails > 0 }
+  }
+}
+
 // The expected time from a stage to the end, if the stage is reached.
 pub spec fn time_from(build: Build, stage_at: Int) -> Ratio {
   require 0 <= stage_at <= build.stages.size

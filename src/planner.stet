@@ -49,6 +49,29 @@ pub proof fn allowing_more_is_never_worse(build: Build, strict: Build) {
   }
 }
 
+// If every test has a history, the assumed flake rate changes no figure and no retry.
+pub proof fn unused_rate_changes_nothing(build: Build, other: Build) {
+  require merits.differs_only_in_an_unused_rate(build, other)
+  claim if plan(build) returns kept {
+    if plan(other) returns rival { are_alike(kept, rival) }
+  }
+
+  if plan(build) returns kept {
+    if plan(other) returns rival { rate_leaves_the_better_plan(kept, rival) }
+  }
+}
+
+// They take the same steps, and have the same retries and odds at the start and after each one.
+pub spec fn are_alike(plan: Plan, other: Plan) -> Bool {
+  opaque
+  plan.steps.size == other.steps.size
+    and every at, step in plan.steps { step.retry == other.steps[at].retry }
+    and every count in 0..plan.steps.size + 1 {
+      partway(plan, count).stages == partway(other, count).stages
+        and odds.of_build(partway(plan, count)) == odds.of_build(partway(other, count))
+    }
+}
+
 // It's the first order's plan, unless the second order's is better.
 pub spec fn is_the_better_plan(kept: Plan) -> Bool {
   any first: Plan {

@@ -49,6 +49,18 @@ pub proof fn allowing_more_is_never_worse(today: Build, strict: Build) {
   }
 }
 
+// If every test has a history, the assumed flake rate changes no figure and no retry.
+pub proof fn unused_rate_changes_nothing(today: Build, other: Build) {
+  require merits.differs_only_in_an_unused_rate(today, other)
+  claim if plan(today) returns kept {
+    if plan(other) returns rival { planner.are_alike(kept, rival) }
+  }
+
+  if plan(today) returns kept {
+    if plan(other) returns rival { rate_leaves_the_kept_plan(kept, today, rival, other) }
+  }
+}
+
 // It's the ordinary plan, unless no test is broken and the fresh plan is worth more.
 spec fn is_the_kept_plan(kept: Plan, today: Build) -> Bool {
   if merits.has_broken_test(today) { return is_ordinary(kept, today) }

@@ -1,5 +1,5 @@
 import random
-import ./builds { History, Rate, Seconds }
+import ./builds { AssumedRate, History, Rate, Seconds }
 import ./fraction { Fraction }
 import ./samples
 
@@ -25,6 +25,19 @@ test "a test is called unknown just when it has never run, and keeps its retries
 
   expect report.contains("Unknown:") == (unknown > 0)
   if unknown > 0 { expect report.contains("Unknown: {unknown} test") }
+}
+
+test "if every test has a history, the assumed rate doesn't change the report" (
+  seed: u64,
+  assumed: AssumedRate,
+) {
+  var rng = random.new(seed)
+  var build = samples.retried_build(edit rng, most_stages: 3, most_tests: 3)
+  for edit stage in build.stages { stage.tests.retain(test => test.flake_rate() is not none) }
+  other = Build { ..build, limits: builds.Limits { ..build.limits, assumed_flake_rate: assumed } }
+  expect render(build, planner.plan(build)) == render(other, planner.plan(other))
+  expect render(build, rebalancer.plan(build), is_rebalanced: true)
+    == render(other, rebalancer.plan(other), is_rebalanced: true)
 }
 
 test "the printed chances of failing and of passing total 100%" (seed: u64) {

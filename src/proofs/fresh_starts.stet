@@ -182,3 +182,30 @@ proof fn one_cap_alike(strict: Build, build: Build, cap: Retries) {
 
   merits.maximums_leave_the_odds(with_cap(strict, cap), with_cap(build, cap))
 }
+
+// If every test has a history, only the marks leave any retries, so nothing needs a cap.
+
+pub proof fn rate_leaves_the_start(start: Build, today: Build, other_start: Build, other: Build) {
+  require merits.differs_only_in_an_unused_rate(today, other)
+  require is_fresh_start(start, today), is_fresh_start(other_start, other)
+  claim merits.differs_only_in_an_unused_rate(start, other_start)
+
+  known_tests_need_no_cap(start, today)
+  known_tests_need_no_cap(other_start, other)
+  prove every stage_at, stage in start.stages { stage == other_start.stages[stage_at] } by {
+    prove every at, test in stage.tests { test == other_start.stages[stage_at].tests[at] }
+  }
+}
+
+proof fn known_tests_need_no_cap(start: Build, today: Build) {
+  require is_fresh_start(start, today), merits.has_every_history(today)
+  claim is_uncapped_start(start, today)
+
+  prove every uncapped: Build {
+    if is_uncapped_start(uncapped, today) and merits.has_no_marks(uncapped) {
+      not needs_a_cap(uncapped)
+    }
+  } by {
+    leaner_keeps_the_budget(uncapped, with_cap(uncapped, 0))
+  }
+}

@@ -359,6 +359,58 @@ pub proof fn same_choice(strict: Build, build: Build, order: Order, taken: Retry
   prove outranks(strict, taken, other) and outranks(build, other, taken)
 }
 
+// If every test has a history, the assumed rate changes nothing for any retry.
+
+pub proof fn rate_leaves_the_odds(build: Build, other: Build) {
+  require differs_only_in_an_unused_rate(build, other)
+  claim odds.of_build(build) == odds.of_build(other)
+
+  rate = build.limits.assumed_flake_rate
+  other_rate = other.limits.assumed_flake_rate
+  prove every stage in build.stages {
+    odds.of_stage(stage, rate) == odds.of_stage(stage, other_rate)
+  } by {
+    prove every test in stage.tests { odds.of_test(test, rate) == odds.of_test(test, other_rate) }
+    prove odds.of_tests(stage.tests, rate) == odds.of_tests(stage.tests, other_rate)
+  }
+
+  prove odds.of_stages(build) == odds.of_stages(other)
+}
+
+pub proof fn rate_leaves_the_merits(build: Build, other: Build, retry: Retry) {
+  require differs_only_in_an_unused_rate(build, other)
+  claim differs_only_in_an_unused_rate(with_retry(build, retry), with_retry(other, retry))
+  claim false_failure(with_retry(build, retry)) == false_failure(with_retry(other, retry))
+  claim is_eligible(build, retry) == is_eligible(other, retry)
+
+  prove has_room(build, retry) == has_room(other, retry)
+  prove is_allowed(build, retry) == is_allowed(other, retry)
+
+  rate_leaves_the_odds(build, other)
+  rate_leaves_the_odds(with_retry(build, retry), with_retry(other, retry))
+}
+
+pub proof fn rate_leaves_the_choice(
+  build: Build,
+  other: Build,
+  order: Order,
+  taken: Retry,
+  rival: Retry,
+) {
+  require differs_only_in_an_unused_rate(build, other)
+  require helps_most(build, taken, order), helps_most(other, rival, order)
+  claim taken == rival
+
+  prove every retry: Retry { is_eligible(build, retry) == is_eligible(other, retry) } by {
+    rate_leaves_the_merits(build, other, retry)
+  }
+
+  rate_leaves_the_merits(build, other, taken)
+  rate_leaves_the_merits(build, other, rival)
+  prove may_take(other, taken, order) and may_take(build, rival, order)
+  prove outranks(build, taken, rival) and outranks(other, rival, taken)
+}
+
 // What rebalancing compares.
 
 pub proof fn when_none_is_over(build: Build) {

@@ -188,3 +188,81 @@ proof fn stays_within_budget(plan: Plan, count: Int) {
 
   if count < plan.steps.size { stays_within_budget(plan, count + 1) }
 }
+
+// A rate that no test uses leaves each order's plan as it is, and so the better of them.
+
+pub proof fn rate_leaves_the_better_plan(kept: Plan, rival: Plan) {
+  require is_the_better_plan(kept), is_the_better_plan(rival)
+  require merits.differs_only_in_an_unused_rate(kept.original, rival.original)
+  claim are_alike(kept, rival) and merits.differs_only_in_an_unused_rate(kept.build, rival.build)
+
+  prove every first: Plan, second: Plan, other_first: Plan, other_second: Plan {
+    if is_plan_of(kept.original, :best_first, first)
+        and is_plan_of(kept.original, :tests_first, second)
+        and is_plan_of(rival.original, :best_first, other_first)
+        and is_plan_of(rival.original, :tests_first, other_second)
+        and kept == (if merits.is_better(second.build, first.build) { second } else { first })
+        and rival
+          == (if merits.is_better(other_second.build, other_first.build) {
+            other_second
+          } else {
+            other_first
+          }) {
+      are_alike(kept, rival) and merits.differs_only_in_an_unused_rate(kept.build, rival.build)
+    }
+  } by {
+    rate_leaves_the_plan(first, other_first, :best_first)
+    rate_leaves_the_plan(second, other_second, :tests_first)
+  }
+}
+
+proof fn rate_leaves_the_plan(plan: Plan, other: Plan, order: Order) {
+  require is_plan_of(plan.original, order, plan), is_plan_of(other.original, order, other)
+  require merits.differs_only_in_an_unused_rate(plan.original, other.original)
+  claim are_alike(plan, other) and merits.differs_only_in_an_unused_rate(plan.build, other.build)
+  claim odds.of_build(plan.build) == odds.of_build(other.build)
+
+  size = plan.steps.size
+  rate_leaves_the_steps(plan, other, order, size)
+  if size < other.steps.size {
+    merits.rate_leaves_the_merits(plan.build, partway(other, size), other.steps[size].retry)
+  }
+
+  prove size == other.steps.size
+  merits.rate_leaves_the_odds(plan.build, other.build)
+  prove every at, step in plan.steps { step.retry == other.steps[at].retry } by {
+    rate_leaves_the_steps(plan, other, order, at + 1)
+  }
+
+  prove every count in 0..size + 1 {
+    partway(plan, count).stages == partway(other, count).stages
+      and odds.of_build(partway(plan, count)) == odds.of_build(partway(other, count))
+  } by {
+    rate_leaves_the_steps(plan, other, order, count)
+    merits.rate_leaves_the_odds(partway(plan, count), partway(other, count))
+  }
+}
+
+proof fn rate_leaves_the_steps(plan: Plan, other: Plan, order: Order, count: Int) {
+  require is_plan_of(plan.original, order, plan), is_plan_of(other.original, order, other)
+  require merits.differs_only_in_an_unused_rate(plan.original, other.original)
+  require 0 <= count <= plan.steps.size
+  decreases count
+  claim count <= other.steps.size
+    and merits.differs_only_in_an_unused_rate(partway(plan, count), partway(other, count))
+    and (count == 0 or plan.steps[count - 1].retry == other.steps[count - 1].retry)
+
+  if count > 0 {
+    at = count - 1
+    retry = plan.steps[at].retry
+    rate_leaves_the_steps(plan, other, order, at)
+    merits.rate_leaves_the_merits(partway(plan, at), partway(other, at), retry)
+    merits.rate_leaves_the_choice(
+      partway(plan, at),
+      partway(other, at),
+      order,
+      retry,
+      other.steps[at].retry,
+    )
+  }
+}

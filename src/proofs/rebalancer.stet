@@ -150,3 +150,46 @@ proof fn slower_if_over(over: Build, within: Build) {
   budget = odds.in_seconds(over.limits.budget_seconds)
   ratios.chain(odds.of_build(over).seconds, odds.of_build(within).seconds, budget)
 }
+
+// A rate that no test uses leaves both plans as they are, and all that's compared of them.
+
+proof fn rate_leaves_the_kept_plan(kept: Plan, today: Build, rival: Plan, other: Build) {
+  require merits.differs_only_in_an_unused_rate(today, other)
+  require is_the_kept_plan(kept, today), is_the_kept_plan(rival, other)
+  claim planner.are_alike(kept, rival)
+
+  prove merits.has_broken_test(today) == merits.has_broken_test(other)
+
+  if merits.has_broken_test(today) {
+    planner.rate_leaves_the_better_plan(kept, rival)
+  } else {
+    prove every ordinary: Plan, fresh: Plan, other_ordinary: Plan, other_fresh: Plan {
+      if are_the_plans(fresh, ordinary, today)
+          and are_the_plans(other_fresh, other_ordinary, other) {
+        planner.are_alike(kept_of(fresh, ordinary), kept_of(other_fresh, other_ordinary))
+      }
+    } by {
+      fresh_starts.rate_leaves_the_start(fresh.original, today, other_fresh.original, other)
+      planner.rate_leaves_the_better_plan(ordinary, other_ordinary)
+      planner.rate_leaves_the_better_plan(fresh, other_fresh)
+      rate_leaves_the_worth(fresh.build, ordinary.build, other_fresh.build, other_ordinary.build)
+    }
+  }
+}
+
+proof fn rate_leaves_the_worth(
+  fresh: Build,
+  ordinary: Build,
+  other_fresh: Build,
+  other_ordinary: Build,
+) {
+  require merits.differs_only_in_an_unused_rate(fresh, other_fresh)
+  require merits.differs_only_in_an_unused_rate(ordinary, other_ordinary)
+  claim merits.is_worth_rebalancing(fresh, ordinary)
+    == merits.is_worth_rebalancing(other_fresh, other_ordinary)
+
+  merits.rate_leaves_the_odds(fresh, other_fresh)
+  merits.rate_leaves_the_odds(ordinary, other_ordinary)
+  merits.same_verdicts(fresh, other_fresh)
+  merits.same_verdicts(ordinary, other_ordinary)
+}

@@ -1,6 +1,6 @@
 // What a build's chance of passing and its expected time mean. This is README.md's "What it
 // assumes", written for claims to use. It's never run, and shares no arithmetic with the forecasts.
-import ./builds { AssumedRate, Build, Seconds, Stage, Test }
+import ./builds { AssumedRate, Build, History, Seconds, Stage, Test }
 import ./ratios { Ratio, one, zero }
 
 part proofs/odds
@@ -86,3 +86,36 @@ pub spec fn of_stages(build: Build) -> [Odds] {
 }
 
 pub spec fn of_build(build: Build) -> Odds { in_order(of_stages(build)) }
+
+// The odds are just what they would be if each unknown test really had a history with the assumed
+// rate, whatever rate `real` assumes.
+pub proof fn assumed_counts_as_real(build: Build, real: Build, runs: History) {
+  spec assumed = build.limits.assumed_flake_rate
+
+  require has_rate(runs, assumed), real.stages.size == build.stages.size
+  require every at, stage in build.stages { is_filled_in(real.stages[at], stage, runs) }
+
+  claim of_build(build) == of_build(real)
+
+  other = real.limits.assumed_flake_rate
+  prove every at, stage in build.stages {
+    of_stage(stage, assumed) == of_stage(real.stages[at], other)
+  } by {
+    stage_counts_as_real(stage, assumed, real.stages[at], other, runs)
+  }
+
+  prove of_stages(build) == of_stages(real)
+}
+
+spec fn has_rate(runs: History, rate: AssumedRate) -> Bool {
+  runs.passes > 0 and runs.fails * builds.rate_units == rate.units * (runs.passes + runs.fails)
+}
+
+// `real` is the same stage, except that its unknown tests have these runs as their history.
+spec fn is_filled_in(real: Stage, stage: Stage, runs: History) -> Bool {
+  real == Stage { ..stage, tests: real.tests }
+    and real.tests.size == stage.tests.size
+    and every at, test in stage.tests {
+      real.tests[at] == if test.is_unknown() { Test { ..test, history: runs } } else { test }
+    }
+}

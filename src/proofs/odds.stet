@@ -96,6 +96,22 @@ pub proof fn steady_test_adds_its_time(units: Int, test: Test, assumed: AssumedR
   )
 }
 
+proof fn stage_counts_as_real(
+  stage: Stage,
+  assumed: AssumedRate,
+  real: Stage,
+  other: AssumedRate,
+  runs: History,
+) {
+  require has_rate(runs, assumed), is_filled_in(real, stage, runs)
+  claim of_stage(stage, assumed) == of_stage(real, other)
+
+  total = runs.passes + runs.fails
+  ratios.equal_fractions(builds.rate_units - assumed.units, builds.rate_units, runs.passes, total)
+  prove every at, test in stage.tests { of_run(test, assumed) == of_run(real.tests[at], other) }
+  prove of_tests(stage.tests, assumed) == of_tests(real.tests, other)
+}
+
 // When things are sure to pass, and when they're sure to fail.
 
 pub proof fn retried_chance(once: Odds, retries: Int) {

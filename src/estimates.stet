@@ -150,6 +150,7 @@ fn Estimator.least_seconds(self, build: Build, retry: Retry) -> Least {
     )
   }
 
+  // The time from the stage on is that of the changed stage, and then of those after it.
   proof merits.time_from_a_stage(build, retry)
   rest = overall.and_then(@after[retry.stage])
   Least { whole: @before[retry.stage].and_then(rest).seconds, from_stage: rest.seconds }

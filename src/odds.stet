@@ -103,8 +103,6 @@ pub proof fn assumed_counts_as_real(build: Build, real: Build, runs: History) {
   } by {
     stage_counts_as_real(stage, assumed, real.stages[at], other, runs)
   }
-
-  prove of_stages(build) == of_stages(real)
 }
 
 spec fn has_rate(runs: History, rate: AssumedRate) -> Bool {

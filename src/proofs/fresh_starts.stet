@@ -17,8 +17,6 @@ proof fn first_to_fail_is_highest(uncapped: Build, cap: Retries) {
   } by {
     leaner_keeps_the_budget(with_cap(uncapped, cap + 1), with_cap(uncapped, higher))
   }
-
-  prove is_highest_cap(uncapped, cap)
 }
 
 proof fn leaner_keeps_the_budget(lean: Build, other: Build) {
@@ -47,24 +45,11 @@ pub spec fn only_takes_away(start: Build, today: Build) -> Bool {
 pub proof fn adds_nothing(start: Build, today: Build) {
   require is_fresh_start(start, today)
   claim only_takes_away(start, today)
-
-  prove every uncapped: Build {
-    if is_uncapped_start(uncapped, today) and is_fitted(start, uncapped) {
-      only_takes_away(start, today)
-    }
-  } by {
-    prove only_takes_away(uncapped, today)
-    cap_adds_nothing(start, uncapped)
-  }
 }
 
 proof fn cap_adds_nothing(start: Build, uncapped: Build) {
   require is_fitted(start, uncapped)
   claim only_takes_away(start, uncapped)
-
-  prove every cap: Retries {
-    if merits.has_no_marks(uncapped) { only_takes_away(with_cap(uncapped, cap), uncapped) }
-  }
 }
 
 // With no marks, the fresh start keeps both limits if any choice of retries does.
@@ -79,6 +64,8 @@ pub proof fn is_as_safe(start: Build, today: Build, choice: Build) {
     }
   } by {
     prove merits.has_no_marks(uncapped)
+
+    // Having no retries is as quick as any choice, so either no cap is needed or one is found.
     leaner_keeps_the_budget(with_cap(uncapped, 0), choice)
     prove merits.is_within_budget(start)
     cap_adds_nothing(start, uncapped)
@@ -91,7 +78,6 @@ pub proof fn is_as_safe(start: Build, today: Build, choice: Build) {
       most = uncapped.stages[stage_at].tests[at].retries
       safety.fewer_runs_are_safe(start.limits, chosen.tests[at].retries, chosen.retries, 0, 0)
       prove safety.misses_rarely_enough(start.limits, most, 0)
-      safety.fewer_runs_are_safe(start.limits, most, 0, test.retries, 0)
     }
   }
 }
@@ -162,7 +148,6 @@ proof fn capped_alike(strict_start: Build, strict: Build, start: Build, uncapped
   merits.maximums_leave_the_odds(strict, uncapped)
   one_cap_alike(strict, uncapped, 0)
   prove merits.has_no_marks(strict) == merits.has_no_marks(uncapped)
-  prove needs_a_cap(strict) == needs_a_cap(uncapped)
   prove every strict_cap: Retries, cap: Retries {
     if is_highest_cap(strict, strict_cap) and is_highest_cap(uncapped, cap) {
       merits.forbids_stage_retries(with_cap(strict, strict_cap), with_cap(uncapped, cap))
@@ -170,7 +155,6 @@ proof fn capped_alike(strict_start: Build, strict: Build, start: Build, uncapped
   } by {
     one_cap_alike(strict, uncapped, strict_cap)
     one_cap_alike(strict, uncapped, cap)
-    prove strict_cap == cap
   }
 }
 
@@ -192,20 +176,9 @@ pub proof fn rate_leaves_the_start(start: Build, today: Build, other_start: Buil
 
   known_tests_need_no_cap(start, today)
   known_tests_need_no_cap(other_start, other)
-  prove every stage_at, stage in start.stages { stage == other_start.stages[stage_at] } by {
-    prove every at, test in stage.tests { test == other_start.stages[stage_at].tests[at] }
-  }
 }
 
 proof fn known_tests_need_no_cap(start: Build, today: Build) {
   require is_fresh_start(start, today), merits.has_every_history(today)
   claim is_uncapped_start(start, today)
-
-  prove every uncapped: Build {
-    if is_uncapped_start(uncapped, today) and merits.has_no_marks(uncapped) {
-      not needs_a_cap(uncapped)
-    }
-  } by {
-    leaner_keeps_the_budget(uncapped, with_cap(uncapped, 0))
-  }
 }

@@ -76,8 +76,6 @@ pub proof fn when_a_retry_helps(build: Build, retry: Retry) {
 
   odds.one_part_gains(parts, retry.stage, odds.of_stage(next.stages[retry.stage], assumed))
   odds.order_leaves_the_chance(parts)
-  odds.order_leaves_the_chance(odds.of_stages(next))
-  odds.build_chance(build)
   prove parts[retry.stage] == odds.of_stage(build.stages[retry.stage], assumed)
   ratios.complement_reverses_order(odds.of_build(next).pass, odds.of_build(build).pass)
 }
@@ -140,8 +138,6 @@ pub proof fn when_time_is_saved(build: Build, retry: Retry) {
   odds.in_order_is_sound(parts[..retry.stage])
   odds.in_order_is_sound(parts[retry.stage + 1..])
   odds.in_order_around(parts, retry.stage, changed)
-  odds.in_order_around(parts, retry.stage, parts[retry.stage])
-  time_from_a_stage(build, retry)
   before = odds.and_then(parts[retry.stage], later)
   after = odds.and_then(changed, later)
   if retry.test is none or build.stages[retry.stage].retries == 0 {
@@ -371,7 +367,6 @@ pub proof fn rate_leaves_the_odds(build: Build, other: Build) {
     odds.of_stage(stage, rate) == odds.of_stage(stage, other_rate)
   } by {
     prove every test in stage.tests { odds.of_test(test, rate) == odds.of_test(test, other_rate) }
-    prove odds.of_tests(stage.tests, rate) == odds.of_tests(stage.tests, other_rate)
   }
 
   prove odds.of_stages(build) == odds.of_stages(other)
@@ -384,10 +379,8 @@ pub proof fn rate_leaves_the_merits(build: Build, other: Build, retry: Retry) {
   claim is_eligible(build, retry) == is_eligible(other, retry)
 
   prove has_room(build, retry) == has_room(other, retry)
-  prove is_allowed(build, retry) == is_allowed(other, retry)
 
   rate_leaves_the_odds(build, other)
-  rate_leaves_the_odds(with_retry(build, retry), with_retry(other, retry))
 }
 
 pub proof fn rate_leaves_the_choice(
@@ -400,10 +393,6 @@ pub proof fn rate_leaves_the_choice(
   require differs_only_in_an_unused_rate(build, other)
   require helps_most(build, taken, order), helps_most(other, rival, order)
   claim taken == rival
-
-  prove every retry: Retry { is_eligible(build, retry) == is_eligible(other, retry) } by {
-    rate_leaves_the_merits(build, other, retry)
-  }
 
   rate_leaves_the_merits(build, other, taken)
   rate_leaves_the_merits(build, other, rival)
@@ -447,17 +436,14 @@ proof fn leaner_stage_is_quicker(lean: Stage, other: Stage, assumed: AssumedRate
   prove every at, test in lean.tests {
     odds.of_test(test, assumed).up_to(odds.of_test(other.tests[at], assumed))
   } by {
-    odds.test_is_sound(test, assumed)
     odds.test_chance(test, assumed)
     odds.fewer_is_less(odds.of_run(test, assumed), test.retries, other.tests[at].retries)
   }
 
   tests = odds.of_tests(lean.tests, assumed)
   other_tests = odds.of_tests(other.tests, assumed)
-  setup = odds.steady(odds.in_seconds(lean.setup_seconds))
   odds.parts_bound_the_whole(tests, other_tests)
   odds.time_is_sound(lean.setup_seconds)
-  odds.bounds_combine(odds.together(tests), odds.together(other_tests), setup, setup)
   odds.stage_is_sound(other, assumed)
   odds.stage_chance(other, assumed)
   odds.fewer_is_less(odds.of_attempt(other, assumed), 0, other.retries)

@@ -109,7 +109,6 @@ proof fn stage_counts_as_real(
   total = runs.passes + runs.fails
   ratios.equal_fractions(builds.rate_units - assumed.units, builds.rate_units, runs.passes, total)
   prove every at, test in stage.tests { of_run(test, assumed) == of_run(real.tests[at], other) }
-  prove of_tests(stage.tests, assumed) == of_tests(real.tests, other)
 }
 
 // When things are sure to pass, and when they're sure to fail.
@@ -406,7 +405,6 @@ pub proof fn fewer_is_less(once: Odds, fewer: Int, retries: Int) {
   if fewer < retries {
     fewer_is_less(once, fewer, retries - 1)
     retried_grows(once, retries - 1)
-    bounds_chain(retried(once, fewer), retried(once, retries - 1), retried(once, retries))
   }
 }
 

@@ -228,7 +228,6 @@ proof fn rate_leaves_the_plan(plan: Plan, other: Plan, order: Order) {
     merits.rate_leaves_the_merits(plan.build, partway(other, size), other.steps[size].retry)
   }
 
-  prove size == other.steps.size
   merits.rate_leaves_the_odds(plan.build, other.build)
   prove every at, step in plan.steps { step.retry == other.steps[at].retry } by {
     rate_leaves_the_steps(plan, other, order, at + 1)
@@ -239,7 +238,6 @@ proof fn rate_leaves_the_plan(plan: Plan, other: Plan, order: Order) {
       and odds.of_build(partway(plan, count)) == odds.of_build(partway(other, count))
   } by {
     rate_leaves_the_steps(plan, other, order, count)
-    merits.rate_leaves_the_odds(partway(plan, count), partway(other, count))
   }
 }
 

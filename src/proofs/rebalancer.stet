@@ -96,7 +96,6 @@ proof fn kept_is_never_worse(kept: Plan, today: Build, rival: Plan, strict: Buil
   spec is_no_worse = merits.false_failure(kept.build).at_most(merits.false_failure(rival.build))
   claim is_no_worse
 
-  prove merits.has_broken_test(strict) == merits.has_broken_test(today)
   if merits.has_broken_test(today) {
     // Both are ordinary plans.
     planner.stands_as_well(kept, rival)
@@ -158,8 +157,6 @@ proof fn rate_leaves_the_kept_plan(kept: Plan, today: Build, rival: Plan, other:
   require is_the_kept_plan(kept, today), is_the_kept_plan(rival, other)
   claim planner.are_alike(kept, rival)
 
-  prove merits.has_broken_test(today) == merits.has_broken_test(other)
-
   if merits.has_broken_test(today) {
     planner.rate_leaves_the_better_plan(kept, rival)
   } else {
@@ -169,6 +166,7 @@ proof fn rate_leaves_the_kept_plan(kept: Plan, today: Build, rival: Plan, other:
         planner.are_alike(kept_of(fresh, ordinary), kept_of(other_fresh, other_ordinary))
       }
     } by {
+      // The starts are alike, so both pairs of plans are, and so is the choice between them.
       fresh_starts.rate_leaves_the_start(fresh.original, today, other_fresh.original, other)
       planner.rate_leaves_the_better_plan(ordinary, other_ordinary)
       planner.rate_leaves_the_better_plan(fresh, other_fresh)
@@ -188,8 +186,7 @@ proof fn rate_leaves_the_worth(
   claim merits.is_worth_rebalancing(fresh, ordinary)
     == merits.is_worth_rebalancing(other_fresh, other_ordinary)
 
+  // Of all that's compared, only the two plans' odds could depend on the rate.
   merits.rate_leaves_the_odds(fresh, other_fresh)
   merits.rate_leaves_the_odds(ordinary, other_ordinary)
-  merits.same_verdicts(fresh, other_fresh)
-  merits.same_verdicts(ordinary, other_ordinary)
 }

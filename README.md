@@ -55,6 +55,7 @@ One JSON object with `limits` and `stages`, as in [examples/shop.json](examples/
 | | `budget_seconds` | The highest expected machine time that you accept | |
 | | `max_test_retries` | The most retries that the plan may bring a test up to | |
 | | `max_stage_retries` | The same, for a whole stage | 0 |
+| | `assumed_flake_rate` | The chance, at least 0 and less than 1, that one run of a test with no history fails | 0 |
 | a stage | `name`, `tests` | | |
 | | `setup_seconds` | What each attempt takes apart from its tests | 0 |
 | a test | `name`, `seconds` | What one run takes, whether it passes or fails | |
@@ -66,12 +67,24 @@ One JSON object with `limits` and `stages`, as in [examples/shop.json](examples/
 A count of retries, or a maximum, can be at most 100. `seconds` and `setup_seconds` are rounded to
 nine places as they're read, with ties to the even digit. The budget and rates are never rounded.
 
+## New tests
+A test with no history is unknown, and by default the figures count it as passing first time. With
+an `assumed_flake_rate` above 0, each of its runs fails with that chance, in every figure and in
+every choice that the plan makes. The report then says:
+
+    Unknown: 2 tests with no history, counted above as failing 10.0000% of runs.
+
+JSON gives the rate just after `unknown_tests`, if it's above 0. An unknown test still gets no retry
+of its own, but a stage that it makes flaky can be retried like any other.
+
 ## Rebalancing
 The ordinary plan only adds retries, so it can't mend a build that has too many. `--rebalance` also
 plans from a fresh start, which is today's build with no retries, except that:
 - A test or stage with `keep_retries` starts with today's, even above a limit, and may get more.
-- Any other unknown test starts with as many of today's as the miss limit allows, since the figures
-  can't say what they're worth. That doesn't protect its stage's retries.
+- Any other unknown test starts with as many of today's as the miss limit allows, since no step
+  would give them back. That doesn't protect its stage's retries.
+- At an assumed flake rate, those retries take time. If nothing is marked, and the start is over the
+  budget but wouldn't be without them, they're all capped at the highest count that keeps it.
 
 It keeps the ordinary plan if a test is broken, or if the fresh plan is both over the budget and
 slower. Otherwise the first of these that differs decides, and a tie keeps the ordinary plan:
@@ -96,8 +109,8 @@ figures and `retries_removed`, or is null for the ordinary plan. Without the opt
   tests, each until it passes or has no retries left. Retrying a stage repeats all of that.
 - A bug is only caught if it appears on every run that its test is allowed. With a bug rate of `b`,
   the chance of missing it is `1 - b^((test retries + 1) * (stage retries + 1))`.
-- A test with no history is unknown, and the build's figures count it as passing first time. The
-  real chance of a false failure may then be higher, and the real time may be over the budget.
+- A test with no history fails at the assumed flake rate. If it really fails more often, the chance
+  of a false failure is higher, and the real time may be over the budget.
 
 Each step is the best single one, which needn't lead to the best plan. In particular, a stage's
 retry often wins the first step, and uses up a miss limit that its tests would have spent better.
@@ -128,6 +141,11 @@ Rebalancing takes the time of both plans. Take the first row's build, with two r
 and one on every stage, and a miss limit that allows three runs. It rebalances in 1 to 2 seconds, or
 about 5 if it's split into 500 stages and 20 if into 2,000.
 
+At an assumed rate above 0, unknown tests lengthen the numbers as flaky ones do, and more so if the
+rate has many places. With 1,000 of its tests unknown, the first row's build takes 2 seconds at a
+rate of 0.05, and with 9,500 it takes 10. With 1,000 that have two retries each, at a rate with 16
+places, it takes 20.
+
 ## What's proved, and what's tested
 The proofs are about the plan that's kept for a build, and hold for every build. They measure it
 against two definitions that are never run: [src/odds.stet](src/odds.stet) gives a build's chance
@@ -139,16 +157,17 @@ Proved of every plan, counting from its start. That's today's build, or a fresh 
 - A test that the plan lets run more often, by its own retries or its stage's, keeps the miss limit
   by the formula above.
 - No proposed retry takes the expected time from within the budget to over it, and while it's over,
-  each one saves time. That's if unknown tests pass first time.
+  each one saves time. That's if unknown tests flake at the assumed rate.
 - Each retry lowers the chance of a false failure, and no other that keeps the limits, its maximum
-  and the plan's order would have lowered it more. A tie is settled as NOTES.md says. The plan only
-  stops when no such retry is left. So the quick bound on the time, which saves work near the budget
-  and over it, never drops a retry that fits.
+  and the plan's order would have lowered it more, apart from an unknown test's own. A tie is
+  settled as NOTES.md says. The plan only stops when no such retry is left. So the quick bound on
+  the time, which saves work near the budget and over it, never drops a retry that fits.
 - The plan is the first order's, unless the second's has a lower chance of a false failure, or the
   same chance and a lower time. Then it's the second's.
 - Allowing stage retries never gives a higher chance of a false failure than forbidding them all.
-- A retry is said to be stopped by the budget just when it would help, and keeps its maximum and the
-  miss limit. It then really would leave the time over the budget, and save none.
+- A retry is said to be stopped by the budget just when it would help, keeps its maximum and the
+  miss limit, and isn't an unknown test's own. It then really would leave the time over the budget,
+  and save none.
 - A test only gets retries of its own if it has both passed and failed, so an unknown one gets none.
   A test is said to be stopped by "no history" just when it has never run.
 - Nothing is raised above its maximum, and the plan changes nothing but the retries in its steps.
@@ -165,6 +184,13 @@ Proved of `--rebalance`:
 - Allowing stage retries never gives a higher chance of a false failure than a maximum of 0 for
   every stage.
 
+Proved of `assumed_flake_rate`, with or without `--rebalance`:
+- All of the above holds at any rate.
+- For the same retries, the chances and the time are what they would be if each unknown test had a
+  history with that rate.
+- If every test has a history, the rate changes no step, no count of retries, and no exact chance or
+  time, at the start or after any step.
+
 The proofs start after the input is read, and stop before the report is written. They don't say
 that the planner finishes, or that it never panics. Most indexes and counts, and that no divisor is
 zero and no chance is above one, are checked at run time, where a slip would stop the command.
@@ -180,4 +206,5 @@ Only tested:
 - The other reasons under "Stopped by".
 - Reading the input and the options, the exit code, and what the reports print. That includes
   rounding measured times, refusing more than 100 retries, calling a test unknown, quoting a broken
-  limit exactly, writing fractions in lowest terms, and the rounded chances still totaling 100%.
+  limit or the assumed rate exactly, writing fractions in lowest terms, and the rounded chances
+  still totaling 100%.

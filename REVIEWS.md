@@ -1,0 +1,71 @@
+# Reviews
+
+## 2027-01-07, at 34b824f
+One bug, of speed. No wrong figure, wrong plan or panic was found.
+
+### What was tried
+- 4,000 random small builds, with and without `--rebalance`, against a new model in Python's
+  fractions. They had ties, empty stages, marks, broken and unknown tests, assumed rates from 0 to
+  just under 1, and budgets around today's time. Every chance, time, step and exit code matched.
+- Odd numbers as a time, a budget and the assumed rate: huge exponents, thousands of digits, -0 and
+  quotes. Nulls, repeated and misspelled fields, and names with control characters or 70,000 letters.
+- Input that's cut short, doubled, deeply nested, in UTF-16, a folder, a link or the program's own
+  output. A full disk and a closed output.
+- About 50 large builds, of up to 300,000 tests or 1,000 stages, within the budget and over it.
+
+### Bug: an over-budget build with tests of 0 seconds takes 8 minutes
+The input is 10,000 tests in two stages that each have one retry. 2,000 are unknown, and 500 are
+flaky and take 0 seconds, as a test runner reports for a very quick test. Save this as gen.py:
+
+```python
+import json, sys
+flaky, quick, budget = int(sys.argv[1]), float(sys.argv[2]), int(sys.argv[3])
+def test(i):
+    t = {"name": f"t{i}", "seconds": 1}
+    if i < flaky: t |= {"seconds": quick, "history": {"passes": 500 + i, "fails": 1}}
+    elif i < 4000: t["history"] = {"passes": 600, "fails": 0}
+    return t
+stages = [{"name": name, "retries": 1, "tests": [test(i) for i in range(5000)]} for name in "ab"]
+limits = {"bug_rate": 0.9, "miss_limit": 0.5, "budget_seconds": budget,
+          "max_test_retries": 2, "assumed_flake_rate": 0.05}
+print(json.dumps({"limits": limits, "stages": stages}))
+```
+
+    python3 gen.py 250 0 9000 > slow.json
+    tmp/main slow.json
+
+It should take seconds. README.md gives 2 to 10 for 10,000 tests with 500 flaky and 1,000 to 9,500
+unknown at this rate, and the owner allowed minutes only "so long as README.md gives true times".
+It took 495 seconds, printing nothing until the end. Nearly the same builds are quick:
+
+| Arguments | What differs | Steps | Time |
+|-|-|-|-|
+| `250 0 9000` | | 500 | **495 s** |
+| `250 0.001 9000` | The flaky tests take a millisecond | 0 | 0.1 s |
+| `250 0 10000` | It's within the budget | 1,000 | 3 s |
+| `100 0 9000` | 200 flaky tests | 200 | 53 s |
+| `50 0 9000` | 100 flaky tests | 100 | 10 s |
+
+Up to four of these ran at once, on four cores. A like build, with its flaky tests spread through the
+stages, was stopped after 9 minutes, with and without `--rebalance`. The new field isn't needed: the
+last row takes as long if its unknown tests have 19 passes, 1 fail and `max_retries` of 0 instead.
+
+### For the owner to decide
+Each of these is as README.md or NOTES.md says, but could hurt. All have one stage and a bug rate of
+0.9, and the miss limit is 0.3 unless another is given.
+1. **The cap takes retries from quick unknown tests to pay for a slow one.** Take one unknown test of
+   100 s and ten of 1 s, with two retries each, an assumed rate of 0.1 and a budget of 115.
+   `--rebalance` takes away all 22 retries, and false failures go from 1.1% to 68.6%. Taking just
+   the slow test's two would keep the budget, at 10.9%. The rebalancing ticket had unknown tests keep
+   what the miss limit allows, and no ticket asks for the cap. Should it stay one count for all?
+2. **One unrelated mark turns the cap off.** Take that slow test, a steady test of 1 s and a budget of
+   105. It rebalances to 101 s. With `keep_retries` on the steady test, which has no retries to keep,
+   it stays at 112 s and exits with 1. This is NOTES.md's first open question.
+3. **An unknown test gets no retry of its own.** One of 1 s, at an assumed rate of 0.1, stays at 10%
+   false failures with a budget of 1,000 and a maximum of two retries. Those would give 0.1%. This is
+   the second open question.
+4. **A larger budget can give a much worse plan.** Take a test of 95 s that fails 11% of runs, and five
+   of 1 s that fail 10%, with a maximum of one retry and a miss limit of 0.2. A budget of 101.5 is
+   planned to 15.4% false failures, and one of 110.5 to 41.7%. That follows from "helps most".
+5. **At the default rate of 0, a stage of only unknown tests loses its retries.** `--rebalance` takes
+   them away and reports 0% false failures, with just the usual warning about unknown tests.

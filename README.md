@@ -151,31 +151,29 @@ The proofs are about the plan that's kept for a build, and hold for every build.
 against two definitions that are never run: [src/odds.stet](src/odds.stet) gives a build's chance
 and time, run by run, and [src/merits.stet](src/merits.stet) says which retries a plan may take.
 
-Proved of every plan, counting from its start. That's today's build, or a fresh plan's fresh start:
+A plan's start is today's build, or the fresh start if `--rebalance` keeps the fresh plan. These are
+proved of every plan, counting from its start:
 - The chance of passing, the chance of a false failure and the expected time are exactly what the
   assumptions above give, today, at the start and as planned. The two chances total one.
-- A test that the plan lets run more often, by its own retries or its stage's, keeps the miss limit
-  by the formula above.
+- A test that the plan lets run more often, by its own retries or its stage's, keeps the miss limit.
 - No proposed retry takes the expected time from within the budget to over it, and while it's over,
-  each one saves time. That's if unknown tests flake at the assumed rate.
-- Each retry lowers the chance of a false failure, and no other that keeps the limits, its maximum
-  and the plan's order would have lowered it more, apart from an unknown test's own. A tie is
-  settled as NOTES.md says. The plan only stops when no such retry is left. So the quick bound on
-  the time, which saves work near the budget and over it, never drops a retry that fits.
-- The plan is the first order's, unless the second's has a lower chance of a false failure, or the
-  same chance and a lower time. Then it's the second's.
-- Allowing stage retries never gives a higher chance of a false failure than forbidding them all.
-- A retry is said to be stopped by the budget just when it would help, keeps its maximum and the
-  miss limit, and isn't an unknown test's own. It then really would leave the time over the budget,
-  and save none.
-- A test only gets retries of its own if it has both passed and failed, so an unknown one gets none.
-  A test is said to be stopped by "no history" just when it has never run.
+  each one saves time.
+- A test only gets retries of its own if it has both passed and failed. So an unknown test's own
+  retry never counts as allowed below, even where it would help.
+- Each retry lowers the chance of a false failure at least as much as any other that the limits, the
+  maximums and the plan's order allow. A tie is settled as NOTES.md says.
+- The plan only stops when no allowed retry would help.
+- Of the two orders' plans, the one that fails less often is kept, then the quicker, then the first.
+- Letting the plan add stage retries never gives a higher chance of a false failure than letting it
+  add none. Other limits have no such promise: a larger budget can give a worse plan.
+- "Stopped by" says "budget" just when one more retry would help, and is allowed but for the budget.
+- A test's "Stopped by" says "no history" just when it has never run.
 - Nothing is raised above its maximum, and the plan changes nothing but the retries in its steps.
-- The chance and the time that are kept for each step are within 10^-18 of the exact ones.
+- Each step's chance and time are within 10^-18 of the exact ones, before they're rounded to print.
 
 Proved of `--rebalance`:
-- The fresh start, and which plan is kept, are as "Rebalancing" says. So are the count of retries
-  taken away and the fresh start's figures.
+- The fresh start, and which plan is kept, are as "Rebalancing" says. The count of retries taken
+  away and the fresh start's figures are exact.
 - If no test is broken and nothing has `keep_retries`, the plan keeps both limits whenever any
   choice of retries could, even one above the maximums.
 - It never puts a test over the miss limit, or the build over the budget, where the ordinary plan
@@ -185,15 +183,18 @@ Proved of `--rebalance`:
   every stage.
 
 Proved of `assumed_flake_rate`, with or without `--rebalance`:
-- All of the above holds at any rate.
+- All of the above holds whatever the rate is, with each run of an unknown test failing at that rate.
 - For the same retries, the chances and the time are what they would be if each unknown test had a
-  history with that rate.
+  history with that rate. This covers the rates that a history's counts can give, which include all
+  those with up to nine places.
 - If every test has a history, the rate changes no step, no count of retries, and no exact chance or
   time, at the start or after any step.
 
-The proofs start after the input is read, and stop before the report is written. They don't say
-that the planner finishes, or that it never panics. Most indexes and counts, and that no divisor is
-zero and no chance is above one, are checked at run time, where a slip would stop the command.
+Every chance and time here rests on "What it assumes", including the rate for unknown tests. The
+proofs start after the input is read, and stop before the report is written. They don't say that the
+planner finishes, how long it takes, or that it never panics. Some things are only checked as it
+runs, where a slip would stop the command: most indexes and counts, that no divisor is zero, and
+that no chance is above one.
 
 Only tested:
 - That the definition of the odds is the right one. The figures are compared with a model that plays

@@ -839,3 +839,78 @@ test "--json gives the assumed rate even if every test has a history" with scena
     expect run_command("--json", input: input) == CommandResult { stdout: printed(report) }
   })
 }
+
+test "quick new tests keep their retries when a slow one's pay for the budget" with scenarios {
+  input = `
+    {"limits": {"bug_rate": 0.9, "miss_limit": 0.3, "budget_seconds": 115, "max_test_retries": 2,
+                "assumed_flake_rate": 0.1},
+     "stages": [{"name": "a", "tests": [
+       {"name": "slow", "seconds": 100, "retries": 2}, {"name": "q0", "seconds": 1, "retries": 2},
+       {"name": "q1", "seconds": 1, "retries": 2}, {"name": "q2", "seconds": 1, "retries": 2},
+       {"name": "q3", "seconds": 1, "retries": 2}, {"name": "q4", "seconds": 1, "retries": 2},
+       {"name": "q5", "seconds": 1, "retries": 2}, {"name": "q6", "seconds": 1, "retries": 2},
+       {"name": "q7", "seconds": 1, "retries": 2}, {"name": "q8", "seconds": 1, "retries": 2},
+       {"name": "q9", "seconds": 1, "retries": 2}]}]}
+    `
+  stdout = """
+                               Today    Planned
+    Healthy build fails      1.0945%   10.8960%
+    Healthy build passes    98.9055%   89.1040%
+    Expected machine time  122.100 s  111.100 s
+
+    Unknown: 11 tests with no history, counted above as failing 10.0000% of runs.
+
+    First take away 2 retries, which leaves 10.8960% false failures and 111.100 s.
+
+    No retry can be added.
+
+    Stage and test  Flake rate  Retries            Misses bug  Stopped by
+    a                                 0                        max retries
+      slow             unknown   2 -> 0  27.1000% -> 10.0000%  no history
+      q0               unknown        2              27.1000%  no history
+      q1               unknown        2              27.1000%  no history
+      q2               unknown        2              27.1000%  no history
+      q3               unknown        2              27.1000%  no history
+      q4               unknown        2              27.1000%  no history
+      q5               unknown        2              27.1000%  no history
+      q6               unknown        2              27.1000%  no history
+      q7               unknown        2              27.1000%  no history
+      q8               unknown        2              27.1000%  no history
+      q9               unknown        2              27.1000%  no history
+
+    """
+  with_tool(() => {
+    expect run_command("--rebalance", input: input) == CommandResult { stdout }
+  })
+}
+
+test "an unrelated mark doesn't leave the build over its budget" with scenarios {
+  input = `
+    {"limits": {"bug_rate": 0.9, "miss_limit": 0.3, "budget_seconds": 105, "max_test_retries": 2,
+                "assumed_flake_rate": 0.1},
+     "stages": [{"name": "a", "tests": [
+       {"name": "new", "seconds": 100, "retries": 2},
+       {"name": "steady", "seconds": 1, "keep_retries": true, "history": {"passes": 9, "fails": 0}}]}]}
+    `
+  stdout = """
+                               Today    Planned
+    Healthy build fails      0.1000%   10.0000%
+    Healthy build passes    99.9000%   90.0000%
+    Expected machine time  112.000 s  101.000 s
+
+    Unknown: 1 test with no history, counted above as failing 10.0000% of runs.
+
+    First take away 2 retries, which leaves 10.0000% false failures and 101.000 s.
+
+    No retry can be added.
+
+    Stage and test  Flake rate  Retries            Misses bug  Stopped by
+    a                                 0                        max retries
+      new              unknown   2 -> 0  27.1000% -> 10.0000%  no history
+      steady                0%        0              10.0000%  never fails
+
+    """
+  with_tool(() => {
+    expect run_command("--rebalance", input: input) == CommandResult { stdout }
+  })
+}

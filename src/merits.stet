@@ -108,6 +108,35 @@ pub spec fn has_no_marks(build: Build) -> Bool {
   }
 }
 
+// The build with only the retries of the tests and stages that have `keep_retries`.
+pub spec fn with_only_marked(build: Build) -> Build {
+  Build {
+    ..build,
+    stages: build.stages.map(stage => Stage {
+      ..stage,
+      retries: if stage.keep_retries { stage.retries } else { 0 },
+      tests: stage.tests.map(test => if test.keep_retries {
+        test
+      } else {
+        Test { ..test, retries: 0 }
+      }),
+    }),
+  }
+}
+
+pub spec fn is_unmarked_unknown(test: Test) -> Bool {
+  not test.keep_retries and not (test.history is some(runs) and runs.passes + runs.fails > 0)
+}
+
+// No unmarked unknown test that takes longer than this has a retry.
+pub spec fn slower_ones_have_none(build: Build, seconds: Seconds) -> Bool {
+  every stage in build.stages {
+    every test in stage.tests {
+      if is_unmarked_unknown(test) and test.seconds > seconds { test.retries == 0 }
+    }
+  }
+}
+
 // Whether rebalancing keeps the fresh plan, given the builds that the two plans end with.
 pub spec fn is_worth_rebalancing(fresh: Build, ordinary: Build) -> Bool {
   opaque

@@ -22,6 +22,13 @@ pub fn plan(today: Build) -> Plan {
     merits.keeps_both_limits(result.build)
   }
 
+  claim if not merits.has_broken_test(today)
+      and merits.keeps_both_limits(merits.with_only_marked(today)) {
+    merits.keeps_both_limits(result.build)
+  }
+
+  claim takes_from_the_slowest(result, today)
+
   ordinary = planner.plan(today)
   proof ordinary_is_harmless(ordinary)
   if today.broken_tests() > 0 { return ordinary }
@@ -101,6 +108,22 @@ spec fn honors_the_marks(kept: Build, today: Build) -> Bool {
       and every at, test in stage.tests {
         not test.keep_retries or kept.stages[stage_at].tests[at].retries >= test.retries
       }
+  }
+}
+
+// An unmarked unknown test only loses a retry that the miss limit allowed at the plan's start once
+// every slower one has none.
+spec fn takes_from_the_slowest(kept: Plan, today: Build) -> Bool {
+  merits.differs_only_in_retries(kept.build, today) and every stage_at, stage in today.stages {
+    every at, test in stage.tests {
+      left = kept.build.stages[stage_at].tests[at].retries
+      stage_retries = kept.original.stages[stage_at].retries
+      if merits.is_unmarked_unknown(test)
+          and left < test.retries
+          and safety.misses_rarely_enough(today.limits, left + 1, stage_retries) {
+        merits.slower_ones_have_none(kept.build, test.seconds)
+      }
+    }
   }
 }
 

@@ -148,6 +148,57 @@ test "with no marks, both limits are kept if any choice of retries keeps them" (
   if is_safe(other) { expect is_safe(plan(today).build) }
 }
 
+// Most tests are unknown, and many take the same time. The miss limit stops nothing.
+fn with_new_tests(seed: u64) -> Build {
+  var rng = random.new(seed)
+  var build = sample(seed)
+  build.limits = Limits { ..build.limits, miss_limit: 1, assumed_flake_rate: 0.3 }
+  for edit stage in build.stages {
+    for edit test in stage.tests {
+      if rng.below(4) > 0 { test.history = none }
+    }
+  }
+
+  build
+}
+
+fn only_marked(take build: Build) -> Build {
+  var result = build
+  for edit stage in result.stages {
+    if not stage.keep_retries { stage.retries = 0 }
+    for edit test in stage.tests {
+      if not test.keep_retries { test.retries = 0 }
+    }
+  }
+
+  result
+}
+
+fn least_budget(build: Build) -> Seconds {
+  samples.nanoseconds_around(forecasts.forecast(build).seconds)[1]
+}
+
+test "both limits are kept if they would be with only the marked retries" (seed: u64) {
+  var today = with_new_tests(seed)
+  today.limits.budget_seconds = least_budget(only_marked(today))
+  expect is_safe(plan(today).build)
+}
+
+test "an unknown test only loses a retry once every slower one has none" (seed: u64) {
+  var today = with_new_tests(seed)
+  if each(true, false) { today = unmarked(today) }
+  least = least_budget(only_marked(today)).units
+  today.limits.budget_seconds = Seconds.units(least + least / 100 * each(0, 5, 20))
+  before = today.stages.flat_map(stage => stage.tests)
+  after = plan(today).build.stages.flat_map(stage => stage.tests)
+  unknown = after.filter(test => test.is_unknown() and not test.keep_retries)
+  for at, test in after {
+    if test.is_unknown() and test.retries < before[at].retries {
+      expect unknown.all(other => other.seconds <= test.seconds or other.retries == 0)
+    }
+  }
+}
+
 test "rebalancing breaks no limit that the ordinary plan keeps, and honors the marks" (seed: u64) {
   today = sample(seed)
   kept = plan(today)

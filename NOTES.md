@@ -1,11 +1,6 @@
 # Notes
 
 ## Open questions
-- With `assumed_flake_rate`, which retries should unknown tests lose when they break the budget?
-  Their retries now take time, so a fresh start that keeps them can be over a budget that fewer
-  would keep, against rule 8. The ticket doesn't name that rule, so it stands. On just those builds,
-  the fresh start caps unknown tests' retries, as below. With a mark anywhere, rule 8 promises
-  nothing, so they stay. Should the cap apply there too?
 - Should an unknown test get retries of its own, now that the figures can weigh them? The ticket
   doesn't name rule 4, so it gets none. Only its stage can be retried.
 
@@ -33,6 +28,9 @@ The retries that a plan proposes are those added from its start, which is today'
 11. For the retries that a report shows, its chances and times are exactly what they would be if my
     unknown tests really flaked at `assumed_flake_rate`.
 12. If every test has a history, `assumed_flake_rate` changes no figure and no retry.
+13. If no test is broken, and my build would keep both limits with only the retries that I've
+    marked, the rebalanced plan keeps both.
+14. An unmarked unknown test only loses a retry for the budget's sake once every slower one has none.
 
 ## Other rules
 - Of the two orders' plans, the one with the lower exact chance of a false failure is kept. A tie
@@ -48,8 +46,11 @@ The retries that a plan proposes are those added from its start, which is today'
   with `keep_retries` has today's, even above a limit, and a stage's mark doesn't cover its tests.
   An unknown test without it has the most of today's that keep the miss limit, given its stage's
   retries at the fresh start and whatever its maximum, or else 0. That doesn't protect its stage's.
-- If nothing is marked, and that start is over the budget but wouldn't be with no retries at all,
-  its unknown tests are all capped at one count of retries: the highest that keeps the budget.
+- The retries that unmarked unknown tests then have are spare. If that start is over the budget, but
+  wouldn't be with no spare retries, they're taken away one at a time, until the first time that it
+  keeps the budget. Otherwise none is taken. It makes no difference what else is marked.
+- Each is taken from the test with the highest `seconds` that still has one, in any stage. A tie
+  goes to the test with the most retries left, and then to the later in the file.
 - The fresh plan adds retries to the fresh start by the same rules as the ordinary plan.
 - `--rebalance` keeps the ordinary plan if a test is broken, or if the fresh plan is both over the
   budget and slower. Otherwise the first of these that differs decides, compared exactly: fewer

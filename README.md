@@ -83,8 +83,13 @@ plans from a fresh start, which is today's build with no retries, except that:
 - A test or stage with `keep_retries` starts with today's, even above a limit, and may get more.
 - Any other unknown test starts with as many of today's as the miss limit allows, since no step
   would give them back. That doesn't protect its stage's retries.
-- At an assumed flake rate, those retries take time. If nothing is marked, and the start is over the
-  budget but wouldn't be without them, they're all capped at the highest count that keeps it.
+- At an assumed flake rate, those spare retries take time. If the start is over the budget but
+  wouldn't be without them, they're taken away one at a time, until the first time that it keeps the
+  budget. Each comes from the test with the highest `seconds` that still has one, in any stage. A
+  tie goes to the test with the most retries left, and then to the later in the file.
+
+That needn't find the best choice of spare retries. Taking a quicker test's might have been enough,
+and in a stage that's retried, taking one away can even add time.
 
 It keeps the ordinary plan if a test is broken, or if the fresh plan is both over the budget and
 slower. Otherwise the first of these that differs decides, and a tie keeps the ordinary plan:
@@ -176,6 +181,10 @@ Proved of `--rebalance`:
   away and the fresh start's figures are exact.
 - If no test is broken and nothing has `keep_retries`, the plan keeps both limits whenever any
   choice of retries could, even one above the maximums.
+- If no test is broken, and the build would keep both limits with only its marked retries, the plan
+  keeps both.
+- An unmarked unknown test only loses a retry that the miss limit allowed once every slower one has
+  none.
 - It never puts a test over the miss limit, or the build over the budget, where the ordinary plan
   doesn't. If that plan keeps both limits, it never gives a higher chance of a false failure.
 - What has `keep_retries` never ends with fewer retries than today.

@@ -209,16 +209,85 @@ pub fn forecast(build: Build) -> Forecast {
   assumed = build.limits.assumed_flake_rate
   stages = build.stages.map(stage => stage_forecast(stage, assumed))
   prove every at, stage in build.stages { stages[at].describes(stage, assumed) }
-  var rest = nothing()
-  for at, stage in reverse stages {
-    invariant rest.value() == odds.in_order(odds.of_stages(build)[at..])
+  overall = stages.map(stage => stage.overall)
+  prove overall.map(outlook => outlook.value()) == odds.of_stages(build)
+  whole = in_order(overall)
+  Forecast {
+    pass: whole.pass,
+    false_failure: whole.pass.complement(),
+    seconds: whole.seconds,
+    stages,
+  }
+}
 
-    prove stage.describes(build.stages[at], assumed)
-    prove stage.overall.value() == odds.of_stages(build)[at]
-    rest = stage.overall.and_then(rest)
+// The outlook for running each of the parts, until one fails.
+fn in_order(parts: [Outlook]) -> Outlook {
+  spec values = parts.map(outlook => outlook.value())
+  claim result.value() == odds.in_order(values)
+
+  var rest = nothing()
+  for at, outlook in reverse parts {
+    invariant rest.value() == odds.in_order(values[at..])
+
+    rest = outlook.and_then(rest)
   }
 
-  Forecast { pass: rest.pass, false_failure: rest.pass.complement(), seconds: rest.seconds, stages }
+  rest
+}
+
+// Returns a lower bound on the time of every build whose tests' retries are between these two's.
+pub fn least_seconds(lean: Build, rich: Build) -> Fraction {
+  proved require lean.stages.size == rich.stages.size
+  claim every build: Build {
+    if merits.is_trimmed(lean, build) and merits.is_trimmed(build, rich) {
+      result.value().at_most(odds.of_build(build).seconds)
+    }
+  }
+
+  assumed = lean.limits.assumed_flake_rate
+  stages =
+    List.filled_by(lean.stages.size, at => least_outlook(lean.stages[at], rich.stages[at], assumed))
+  spec bounds = stages.map(outlook => outlook.value())
+  prove every build: Build {
+    if merits.is_trimmed(lean, build) and merits.is_trimmed(build, rich) {
+      odds.in_order(bounds).up_to(odds.of_build(build))
+    }
+  } by {
+    prove every at, stage in build.stages { bounds[at].up_to(odds.of_stage(stage, assumed)) }
+    odds.parts_bound_the_whole(bounds, odds.of_stages(build))
+  }
+
+  in_order(stages).seconds
+}
+
+// With fewer retries, an attempt is quicker and passes less often. With more, fewer attempts are
+// made.
+fn least_outlook(lean: Stage, rich: Stage, assumed: AssumedRate) -> Outlook {
+  claim every stage: Stage {
+    if merits.is_trimmed_stage(lean, stage) and merits.is_trimmed_stage(stage, rich) {
+      result.value().up_to(odds.of_stage(stage, assumed))
+    }
+  } by {
+    least = odds.of_attempt(lean, assumed)
+    merits.leaner_attempt_is_quicker(lean, stage, assumed)
+    merits.leaner_attempt_is_quicker(stage, rich, assumed)
+    odds.stage_chance(rich, assumed)
+    odds.retried_in_closed_form(least, lean.retries)
+    odds.retried_between(
+      least,
+      odds.of_attempt(stage, assumed),
+      odds.of_attempt(rich, assumed),
+      lean.retries,
+    )
+  }
+
+  attempt = attempt_outlook(lean, assumed)
+  if lean.retries == 0 { return attempt }
+  attempts = attempt_outlook(rich, assumed).pass.complement().sum_of_powers(lean.retries)
+  Outlook {
+    pass: pass_with_retries(attempt.pass, lean.retries),
+    seconds: attempt.seconds.mul(attempts),
+  }
 }
 
 // Returns the chance that a bug gets past a test. It's only caught if it appears on every run, in

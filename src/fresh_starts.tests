@@ -45,18 +45,51 @@ test "an unknown test keeps the most that the miss limit allows, whatever its ma
 const two_unknown = Stage { ..retried_stage, tests: [unknown, Test { ..unknown, retries: 1 }] }
 const assuming = Limits { ..limits, assumed_flake_rate: 0.5 }
 
-test "unknown tests are capped at the highest count that keeps the budget, if any does" {
+test "of two that take as long, the one with more left loses a retry, and then the later" {
   expect counts(two_unknown, Limits { ..assuming, budget_seconds: 3.25 }) == (0, [2, 1])
   expect counts(two_unknown, Limits { ..assuming, budget_seconds: each(3.249, 3) }) == (0, [1, 1])
-  expect counts(two_unknown, Limits { ..assuming, budget_seconds: each(2.999, 2) }) == (0, [0, 0])
+  expect counts(two_unknown, Limits { ..assuming, budget_seconds: each(2.999, 2.5) }) == (0, [1, 0])
+  expect counts(two_unknown, Limits { ..assuming, budget_seconds: each(2.499, 2) }) == (0, [0, 0])
+}
+
+test "none is taken if the budget would be broken without any" {
   expect counts(two_unknown, Limits { ..assuming, budget_seconds: 1.999 }) == (0, [2, 1])
 }
 
-test "they aren't capped if anything is marked" {
+test "spare retries are taken whatever else is marked" {
   tight = Limits { ..assuming, budget_seconds: 2 }
-  expect counts(Stage { ..two_unknown, retries: 0, keep_retries: true }, tight) == (0, [2, 1])
+  expect counts(Stage { ..two_unknown, retries: 0, keep_retries: true }, tight) == (0, [0, 0])
 
   marked = Test { ..steady, seconds: 0, keep_retries: true }
   expect counts(Stage { ..two_unknown, tests: two_unknown.tests + [marked] }, tight)
-    == (0, [2, 1, 5])
+    == (0, [0, 0, 5])
+}
+
+// Returns each test's retries at the fresh start. Only the first is in a stage that's retried, and
+// its retry is the second to go.
+fn counts_behind(setup_seconds: Seconds, budget_seconds: Seconds) -> List<Retries> {
+  once = Test { ..unknown, retries: 1 }
+  tests = [Test { ..once, seconds: 10 }] + List.filled(4, Test { ..once, seconds: 8 })
+  first = Stage {
+    ..retried_stage,
+    setup_seconds,
+    keep_retries: true,
+    tests: [Test { ..once, seconds: 9 }],
+  }
+
+  start = of(Build {
+    limits: Limits { ..assuming, miss_limit: 1, budget_seconds },
+    stages: [first, Stage { name: "later", tests }],
+  })
+
+  start.stages.flat_map(stage => stage.tests.map(test => test.retries))
+}
+
+test "it stops the first time that the budget is kept, though the next to go would break it" {
+  // As they go, the time is 200.9375, 196.25, 207, 204, 201, 198 and 195 seconds.
+  expect counts_behind(100, each(196.25, 200)) == [1, 0, 1, 1, 1, 1]
+  expect counts_behind(100, 196.249) == [0, 0, 0, 0, 0, 0]
+
+  // Here it's 321.25 after the first has gone, but 345 with none.
+  expect counts_behind(200, 325) == [1, 1, 1, 1, 1, 1]
 }

@@ -82,6 +82,19 @@ pub spec fn stage_differs_only_in_retries(stage: Stage, other: Stage) -> Bool {
     and every at, test in stage.tests { test == Test { ..other.tests[at], retries: test.retries } }
 }
 
+// It's the other build, except that its tests may have fewer retries.
+pub spec fn is_trimmed(build: Build, other: Build) -> Bool {
+  build.limits == other.limits
+    and build.stages.size == other.stages.size
+    and every at, stage in build.stages { is_trimmed_stage(stage, other.stages[at]) }
+}
+
+pub spec fn is_trimmed_stage(stage: Stage, other: Stage) -> Bool {
+  stage_differs_only_in_retries(stage, other)
+    and stage.retries == other.retries
+    and every at, test in stage.tests { test.retries <= other.tests[at].retries }
+}
+
 pub spec fn keeps_both_limits(build: Build) -> Bool {
   is_within_budget(build) and every stage in build.stages {
     every test in stage.tests {

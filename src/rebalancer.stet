@@ -39,6 +39,7 @@ pub fn plan(today: Build) -> Plan {
   if start == today { return ordinary }
   fresh = planner.plan(start)
   proof fresh_is_harmless(fresh, ordinary)
+  proof fresh_takes_from_the_slowest(fresh, today)
   if replaces(fresh, ordinary) { fresh } else { ordinary }
 }
 

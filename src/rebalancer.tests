@@ -11,7 +11,7 @@ fn misses_too_often(build: Build, stage_at: Size, test_at: Size) -> Bool {
   miss.compare(builds.exact_rate(build.limits.miss_limit)) > 0
 }
 
-fn model_start(today: Build) -> Build {
+fn full_start(today: Build) -> Build {
   var start = today
   for stage_at, stage in today.stages {
     if not stage.keep_retries { start.stages[stage_at].retries = 0 }
@@ -24,19 +24,28 @@ fn model_start(today: Build) -> Build {
     }
   }
 
-  // With no marks, it takes a retry from each test that has the most, until the budget is kept.
-  var fewer = start
-  while takes_too_long(fewer) and today == unmarked(today) {
-    most = retries.all(fewer).map(retry => retries.count(fewer, retry)).max() else 0
-    if most == 0 { return start }
-    for edit stage in fewer.stages {
-      for edit test in stage.tests {
-        if test.retries == most { test.retries -= 1 }
+  start
+}
+
+// Takes the spare retries away one at a time, with a whole forecast after each.
+fn model_start(today: Build) -> Build {
+  var start = full_start(today)
+  if takes_too_long(only_marked(start)) { return start }
+  while takes_too_long(start) {
+    var next = (-1, 0, 0, 0)
+    for stage_at, stage in start.stages {
+      for at, test in stage.tests {
+        is_spare = test.flake_rate() is none and not test.keep_retries and test.retries > 0
+        if is_spare and (test.seconds.units, test.retries) >= (next.0, next.1) {
+          next = (test.seconds.units, test.retries, stage_at, at)
+        }
       }
     }
+
+    start.stages[next.2].tests[next.3].retries -= 1
   }
 
-  fewer
+  start
 }
 
 fn count_over(build: Build) -> Int {
@@ -97,10 +106,10 @@ test "the kept plan is the model's" (seed: u64) {
   expect plan(today) == model_plan(today)
 }
 
-// The budget is near the time that the start would take without a cap.
+// The budget is near the time that the start would take with all of its spare retries.
 test "the same holds when unknown tests' retries may break the budget" (seed: u64) {
   var rng = random.new(seed)
-  var today = unmarked(sample(seed))
+  var today = each(sample(seed), unmarked(sample(seed)))
   today.limits.assumed_flake_rate = 0.3
   for edit stage in today.stages {
     for edit test in stage.tests {
@@ -108,8 +117,7 @@ test "the same holds when unknown tests' retries may break the budget" (seed: u6
     }
   }
 
-  today.limits.budget_seconds = 9_000_000_000
-  time = samples.nanoseconds_around(forecasts.forecast(model_start(today)).seconds)[1]
+  time = least_budget(full_start(today))
   today.limits.budget_seconds = Seconds.units(time.units / 100 * (75 + rng.below(28)))
   expect plan(today) == model_plan(today)
 }
@@ -182,6 +190,20 @@ test "both limits are kept if they would be with only the marked retries" (seed:
   var today = with_new_tests(seed)
   today.limits.budget_seconds = least_budget(only_marked(today))
   expect is_safe(plan(today).build)
+}
+
+// Each budget is just below or just above the time after some of the spare retries have gone.
+test "the fresh start is the model's, at the edge of the budget" (seed: u64) {
+  var rng = random.new(seed)
+  var today = with_new_tests(seed)
+  for edit stage in today.stages { stage.keep_retries = rng.below(2) == 0 }
+  least = least_budget(only_marked(today)).units
+  most = max(least_budget(full_start(today)).units, least)
+  today.limits.budget_seconds = Seconds.units(least + rng.below(most - least + 1))
+  for budget in samples.nanoseconds_around(forecasts.forecast(model_start(today)).seconds) {
+    today.limits.budget_seconds = budget
+    expect fresh_starts.of(today) == model_start(today)
+  }
 }
 
 test "an unknown test only loses a retry once every slower one has none" (seed: u64) {

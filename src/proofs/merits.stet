@@ -429,9 +429,10 @@ pub proof fn leaner_build_is_quicker(lean: Build, other: Build) {
   odds.parts_bound_the_whole(odds.of_stages(lean), odds.of_stages(other))
 }
 
-proof fn leaner_stage_is_quicker(lean: Stage, other: Stage, assumed: AssumedRate) {
-  require is_leaner(lean, other)
-  claim odds.of_stage(lean, assumed).up_to(odds.of_stage(other, assumed))
+pub proof fn leaner_attempt_is_quicker(lean: Stage, other: Stage, assumed: AssumedRate) {
+  require stage_differs_only_in_retries(lean, other)
+  require every at, test in lean.tests { test.retries <= other.tests[at].retries }
+  claim odds.of_attempt(lean, assumed).up_to(odds.of_attempt(other, assumed))
 
   prove every at, test in lean.tests {
     odds.of_test(test, assumed).up_to(odds.of_test(other.tests[at], assumed))
@@ -444,6 +445,13 @@ proof fn leaner_stage_is_quicker(lean: Stage, other: Stage, assumed: AssumedRate
   other_tests = odds.of_tests(other.tests, assumed)
   odds.parts_bound_the_whole(tests, other_tests)
   odds.time_is_sound(lean.setup_seconds)
+}
+
+proof fn leaner_stage_is_quicker(lean: Stage, other: Stage, assumed: AssumedRate) {
+  require is_leaner(lean, other)
+  claim odds.of_stage(lean, assumed).up_to(odds.of_stage(other, assumed))
+
+  leaner_attempt_is_quicker(lean, other, assumed)
   odds.stage_is_sound(other, assumed)
   odds.stage_chance(other, assumed)
   odds.fewer_is_less(odds.of_attempt(other, assumed), 0, other.retries)

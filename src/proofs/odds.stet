@@ -408,6 +408,31 @@ pub proof fn fewer_is_less(once: Odds, fewer: Int, retries: Int) {
   }
 }
 
+// What passes more often than `least` does so when it's retried too. And what passes less often
+// than `most` is run more often.
+pub proof fn retried_between(least: Odds, once: Odds, most: Odds, retries: Int) {
+  require least.up_to(once), once.up_to(most), most.pass.is_chance(), retries >= 0
+
+  spec fewest_runs = most.pass.complement().sum_of_powers(retries)
+  claim retried(least, retries).pass.up_to(retried(once, retries).pass)
+  claim least.seconds.times(fewest_runs).up_to(retried(once, retries).seconds)
+
+  ratios.chain(once.pass, most.pass, one())
+  ratios.chain(least.pass, once.pass, one())
+  retries_keep_order(once, least, retries)
+  retried_chance(least, retries)
+  retried_in_closed_form(once, retries)
+  ratios.complement_of_chance(most.pass)
+  ratios.complement_reverses_order(once.pass, most.pass)
+  ratios.sum_of_powers_keeps_order(most.pass.complement(), once.pass.complement(), retries)
+  ratios.bounds_multiply(
+    least.seconds,
+    once.seconds,
+    fewest_runs,
+    once.pass.complement().sum_of_powers(retries),
+  )
+}
+
 pub proof fn test_is_sound(test: Test, assumed: AssumedRate) {
   claim of_run(test, assumed).is_sound() and of_test(test, assumed).is_sound()
 

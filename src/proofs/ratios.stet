@@ -235,6 +235,24 @@ pub proof fn bounds_multiply(x: Ratio, most_x: Ratio, y: Ratio, most_y: Ratio) {
   multiplying_keeps_order(x, most_x, most_y)
 }
 
+pub proof fn sum_of_powers_keeps_order(x: Ratio, most: Ratio, last: Int) {
+  require x.up_to(most)
+  claim x.sum_of_powers(last).up_to(most.sum_of_powers(last))
+
+  ordered(one(), one())
+  ordered(zero(), one())
+  if last > 0 {
+    sum_of_powers_keeps_order(x, most, last - 1)
+    bounds_multiply(x, most, x.sum_of_powers(last - 1), most.sum_of_powers(last - 1))
+    bounds_add(
+      one(),
+      one(),
+      x.times(x.sum_of_powers(last - 1)),
+      most.times(most.sum_of_powers(last - 1)),
+    )
+  }
+}
+
 pub proof fn complement_of_chance(x: Ratio) {
   require x.is_chance()
   claim x.complement().is_chance()

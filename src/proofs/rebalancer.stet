@@ -4,6 +4,7 @@ part of rebalancer
 proof fn ordinary_is_harmless(ordinary: Plan) {
   claim honors_the_marks(ordinary.build, ordinary.original)
   claim does_no_harm(ordinary.build, ordinary.build)
+  claim takes_from_the_slowest(ordinary, ordinary.original)
   claim if merits.keeps_both_limits(ordinary.original) { merits.keeps_both_limits(ordinary.build) }
 
   stays_safe(ordinary)
@@ -74,17 +75,46 @@ proof fn stays_safe(plan: Plan) {
 
 proof fn bare_start_is_safest(start: Build, today: Build) {
   require fresh_starts.is_fresh_start(start, today)
-  claim if merits.has_no_marks(today) and could_be_safe(today) { merits.keeps_both_limits(start) }
 
+  spec is_bare_safe = merits.keeps_both_limits(merits.with_only_marked(today))
+  claim if merits.has_no_marks(today) and could_be_safe(today) { merits.keeps_both_limits(start) }
+  claim if is_bare_safe { merits.keeps_both_limits(start) }
+
+  if is_bare_safe { fresh_starts.is_as_safe(start, today) }
   prove every choice: Build {
-    if merits.has_no_marks(today) and is_safe_choice(choice, today) {
-      merits.keeps_both_limits(start)
+    if merits.has_no_marks(today) and is_safe_choice(choice, today) { is_bare_safe }
+  } by {
+    fresh_starts.none_is_as_safe(today, choice)
+  }
+}
+
+// No step changes an unknown test's retries, so they're those of the start.
+proof fn fresh_takes_from_the_slowest(fresh: Plan, today: Build) {
+  require fresh_starts.is_fresh_start(fresh.original, today)
+  claim takes_from_the_slowest(fresh, today)
+
+  start = fresh.original
+  fresh_starts.adds_nothing(start, today)
+  prove merits.differs_only_in_retries(fresh.build, today)
+  prove every stage_at, stage in today.stages {
+    every at, test in stage.tests {
+      left = fresh.build.stages[stage_at].tests[at].retries
+      if merits.is_unmarked_unknown(test)
+          and left < test.retries
+          and safety.misses_rarely_enough(today.limits, left + 1, start.stages[stage_at].retries) {
+        merits.slower_ones_have_none(fresh.build, test.seconds)
+      }
     }
   } by {
-    if merits.has_no_marks(today) and is_safe_choice(choice, today) {
-      fresh_starts.is_as_safe(start, today, choice)
-    }
+    prove start.stages[stage_at].tests[at].retries == fresh.build.stages[stage_at].tests[at].retries
+    fresh_starts.slower_ones_go_first(start, today, stage_at, at)
+    unknown_tests_gain_none(fresh, test.seconds)
   }
+}
+
+proof fn unknown_tests_gain_none(plan: Plan, seconds: builds.Seconds) {
+  require merits.slower_ones_have_none(plan.original, seconds)
+  claim merits.slower_ones_have_none(plan.build, seconds)
 }
 
 // Forbidding stage retries changes nothing that's compared before the chance of a false failure.

@@ -1070,3 +1070,44 @@ test "the slowest unknown test loses a retry first, in any stage" with scenarios
     expect run_command("--rebalance", input: input) == CommandResult { stdout }
   })
 }
+
+test "over the budget, tests of 0 seconds get the retries that save time" with scenarios {
+  input = `
+    {"limits": {"bug_rate": 0.9, "miss_limit": 0.5, "budget_seconds": 100, "max_test_retries": 2,
+                "assumed_flake_rate": 0.1},
+     "stages": [
+       {"name": "a", "retries": 1, "tests": [
+         {"name": "instant", "seconds": 0, "history": {"passes": 9, "fails": 1}},
+         {"name": "new", "seconds": 100}]},
+       {"name": "b", "retries": 1, "tests": [
+         {"name": "instant", "seconds": 0, "history": {"passes": 4, "fails": 1}},
+         {"name": "steady", "seconds": 50, "history": {"passes": 9, "fails": 0}}]}]}
+    `
+  stdout = """
+                               Today    Planned
+    Healthy build fails      7.4656%    1.0244%
+    Healthy build passes    92.5344%   98.9756%
+    Expected machine time  176.834 s  159.977 s
+
+    Unknown: 1 test with no history, counted above as failing 10.0000% of runs.
+    Over the budget: the expected time is more than 100.000 s.
+
+    Step  Add a retry to  Retries  Build fails       Time
+       1  b / instant           1      3.7642%  169.123 s
+       2  a / instant           1      1.3462%  162.282 s
+       3  a / instant           2      1.1765%  161.561 s
+       4  b / instant           2      1.0244%  159.977 s
+
+    Stage and test  Flake rate  Retries            Misses bug  Stopped by
+    a                                 1                        max retries
+      instant         10.0000%   0 -> 2  19.0000% -> 46.8559%  max retries
+      new              unknown        0              19.0000%  no history
+    b                                 1                        max retries
+      instant         20.0000%   0 -> 2  19.0000% -> 46.8559%  max retries
+      steady                0%        0              19.0000%  never fails
+
+    """
+  with_tool(() => {
+    expect run_command("", input: input) == CommandResult { exit_code: 1, stdout }
+  })
+}

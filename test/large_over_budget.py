@@ -1,0 +1,60 @@
+#!/usr/bin/env python3
+"""Plans builds of 10,000 tests that are over their budgets, and whose retries change the time by
+very little. Each should take seconds."""
+import json
+import os
+import subprocess
+
+FLAKY = 250  # in each stage
+
+
+def flaky_test(at, runs, **fields):
+    return {"name": f"t{at}", "history": {"passes": runs + at, "fails": 1}, **fields}
+
+
+def stage(name, flaky, unknown, retries=1):
+    """Fills a stage up to 5,000 tests, with steady and then unknown ones of a second each."""
+    steady = [{"history": {"passes": 600, "fails": 0}}] * (5_000 - len(flaky) - unknown)
+    histories = steady + [{}] * unknown
+    others = [{"name": f"other{at}", "seconds": 1, **each} for at, each in enumerate(histories)]
+    return {"name": name, "retries": retries, "tests": flaky + others}
+
+
+def planned_steps(stages, max_test_retries, budget=9_000, assumed=0.05):
+    limits = {
+        "bug_rate": 1,
+        "miss_limit": 0,
+        "budget_seconds": budget,
+        "max_test_retries": max_test_retries,
+        "assumed_flake_rate": assumed,
+    }
+    source = json.dumps({"limits": limits, "stages": stages}).encode()
+    command = [os.environ["PROGRAM"], "--json"]
+    run = subprocess.run(command, input=source, stdout=subprocess.PIPE, timeout=60)
+    report = json.loads(run.stdout)
+    assert run.returncode == int(report["is_over_budget"])
+    return [(step["stage"], step["test"], step["retries"]) for step in report["steps"]]
+
+
+def one_each(stage_name, retries):
+    return [(stage_name, f"t{at}", retries) for at in range(FLAKY)]
+
+
+# In both, a retry in the first stage would send more builds on to the second, which costs more than
+# it saves. So only the second stage's are taken.
+
+
+def check_rare_flakes():
+    flaky = [flaky_test(at, 50_000, seconds=1, retries=3) for at in range(FLAKY)]
+    stages = [stage("a", flaky, unknown=20), stage("b", flaky, unknown=0)]
+    assert planned_steps(stages, max_test_retries=4) == one_each("b", 4)
+
+
+def check_instant_tests():
+    flaky = [flaky_test(at, 500, seconds=0) for at in range(FLAKY)]
+    stages = [stage(name, flaky, unknown=1_000) for name in "ab"]
+    assert planned_steps(stages, max_test_retries=2) == one_each("b", 1) + one_each("b", 2)
+
+
+check_rare_flakes()
+check_instant_tests()

@@ -1,5 +1,5 @@
-import random
-import ./builds { Limits }
+import random { Rng }
+import ./builds { AssumedRate, History, Limits, Seconds, Stage, Test }
 import ./samples { SmallStage, SmallStages, SmallTest, no_limits }
 
 test "a bound is at most the exact time, and within one part in 10^14 of it" (stages: SmallStages) {
@@ -62,5 +62,51 @@ test "no retry that fits is ruled out, in builds of up to 400 tests" (seed: u64)
       build.limits.budget_seconds = 0
       expect not Estimator(build, forecast).rules_out(build, retry)
     }
+  }
+}
+
+// Its retries change the time by anything from minutes to far less than 10^-100 seconds. Its flakes
+// may be rare, its tests may take no time, and its stages may seldom pass. No two times tie.
+fn faint_build(edit rng: Rng) -> Build {
+  rates: [AssumedRate] = [0.05, 0.9, 0.9999999999999999]
+  limits = Limits {
+    ..no_limits,
+    max_test_retries: 9,
+    max_stage_retries: 9,
+    assumed_flake_rate: rates[rng.below(3)],
+  }
+
+  stages = List.filled_by(1 + rng.below(3), stage_at => Stage {
+    name: "stage{stage_at}",
+    setup_seconds: Seconds.units(1 + rng.below(100 * builds.second_units)),
+    retries: rng.below(4),
+    tests: List.filled_by(1 + rng.below(5), at => Test {
+      name: "test{at}",
+      seconds: Seconds.units(rng.below(2) * rng.below(100 * builds.second_units)),
+      history: if rng.below(3) == 0 {
+        none
+      } else {
+        History { passes: u32(1 + rng.below(1 << rng.below(32))), fails: 1 }
+      },
+      retries: rng.below(7),
+    }),
+  })
+
+  Build { limits, stages }
+}
+
+// Each one that isn't would cost an exact forecast, at every step of the plan.
+test "just the retries that don't fit are ruled out, however little they change" (seed: u64) {
+  var rng = random.new(seed)
+  var build = faint_build(edit rng)
+  forecast = forecasts.forecast(build)
+  around = samples.nanoseconds_around(forecast.seconds)
+  build.limits.budget_seconds = each(0, around[0], around[1])
+  estimator = Estimator(build, forecast)
+  for retry in retries.all(build) {
+    if retries.obstacle(build, retry) is not none { continue }
+    after = forecasts.forecast(retries.added(build, retry)).seconds
+    expect estimator.rules_out(build, retry)
+      == not safety.fits_budget(build.limits, forecast.seconds, after)
   }
 }

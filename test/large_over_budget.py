@@ -3,6 +3,7 @@
 very little. Each should take seconds."""
 import json
 import os
+import random
 import subprocess
 
 FLAKY = 250  # in each stage
@@ -56,5 +57,22 @@ def check_instant_tests():
     assert planned_steps(stages, max_test_retries=2) == one_each("b", 1) + one_each("b", 2)
 
 
+def check_drawn_build(seed):
+    """Whatever makes the changes small, and however far the budget is, the plan comes in time."""
+    rng = random.Random(seed)
+    runs, retries = rng.choice([(500, 0), (500, 6), (50_000, 3), (4_000_000_000, 1)])
+    seconds = rng.choice([0, 0, 1e-9, 1])
+    flaky = [flaky_test(at, runs, seconds=seconds, retries=retries) for at in range(FLAKY)]
+    stages = [
+        stage(name, flaky, rng.choice([20, 1_000, 4_000]), rng.choice([1, 2])) for name in "ab"
+    ]
+
+    # This is what the first stage takes if it's nearly sure to use up its retries.
+    edge = round(sum(test["seconds"] for test in stages[0]["tests"])) * (stages[0]["retries"] + 1)
+    planned_steps(stages, retries + 1, rng.choice([0, edge]), assumed=rng.choice([0.05, 0.5, 0.9]))
+
+
 check_rare_flakes()
 check_instant_tests()
+for seed in range(8):
+    check_drawn_build(seed)

@@ -1,56 +1,55 @@
-// A quick lower bound on the time with one more retry. Near the budget, most retries don't fit, and
-// an exact forecast for each would take nearly all of the planner's time. The bound is worked out
-// from short fractions that are all rounded down, so it can't rule out a retry that fits.
+// A quick way to see that one more retry doesn't fit the budget. Near the budget or over it, most
+// retries don't, and an exact forecast for each would take nearly all of the planner's time.
+//
+// A retry can change the time by far too little to show in a short estimate of the whole. So this
+// only estimates the change, as what the retry spends and what it saves. Both are sums of products,
+// which intervals bound closely at any size.
 import ./builds { Build, Retries }
 import ./forecasts { Forecast, Outlook }
-import ./fraction { Fraction }
+import ./fraction
+import ./intervals { Interval }
 import ./merits
 import ./odds { Odds }
-import ./ratios
+import ./ratios { Ratio }
 import ./retries { Retry }
-import ./safety
 
-// Lower bounds on the odds of one attempt, and on its chance of failing.
-data Attempt { outlook: Outlook, failure: Fraction }
+// The odds of one attempt at a stage.
+data Attempt { pass: Interval, failure: Interval, seconds: Interval }
 
-spec fn Attempt.bounds(self, exact: Odds) -> Bool {
-  exact.pass.is_chance()
-    and @outlook.value().up_to(exact)
-    and @failure.value().up_to(exact.pass.complement())
+spec fn Attempt.value(self) -> Odds { Odds { pass: @pass.value(), seconds: @seconds.value() } }
+
+spec fn Attempt.is_consistent(self) -> Bool {
+  @pass.value().is_chance() and @failure.value() == @pass.value().complement()
 }
 
-// Each list has a lower bound for every stage: on an attempt at it, on all the stages before it,
-// and on all those after it.
+// For each stage, the lists have an attempt at it, the chance of reaching it, and the time that the
+// stages after it take if it passes.
 pub type Estimator {
   attempts: List<Attempt>,
-  before: List<Outlook>,
-  after: List<Outlook>,
-  budget: Fraction,
-
-  // The exact time from each stage to the end, which a retry has to beat. A build that's within its
-  // budget doesn't need them.
-  times_to_beat: List<Fraction>?,
+  reached: List<Interval>,
+  later_seconds: List<Interval>,
+  seconds_left: Interval?,  // This is none if the build is over its budget.
+  bits: Size,
 }
 
 pub spec fn Estimator.describes(self, build: Build) -> Bool {
   stages = odds.of_stages(build)
-  @budget.value() == odds.in_seconds(build.limits.budget_seconds)
-    and if @times_to_beat is some(times) {
-      are_times_from_each(times, stages)
-    } else {
-      merits.is_within_budget(build)
-    }
+  budget = odds.in_seconds(build.limits.budget_seconds)
+  (@seconds_left is not none) == merits.is_within_budget(build)
+    and if @seconds_left is some(left) { odds.of_build(build).seconds.plus(left.value()) == budget }
     and @attempts.size == stages.size
-    and @before.size == stages.size
-    and @after.size == stages.size
+    and @reached.size == stages.size
+    and @later_seconds.size == stages.size
     and every at, stage in build.stages {
-      @attempts[at].bounds(odds.of_attempt(stage, build.limits.assumed_flake_rate))
-        and @before[at].value().up_to(odds.in_order(stages[..at]))
-        and @after[at].value().up_to(odds.in_order(stages[at + 1..]))
+      @attempts[at].value() == odds.of_attempt(stage, build.limits.assumed_flake_rate)
+        and @attempts[at].is_consistent()
+        and @reached[at].value() == odds.in_order(stages[..at]).pass
+        and @later_seconds[at].value() == odds.in_order(stages[at + 1..]).seconds
     }
 }
 
-pub fn Estimator.new(build: Build, forecast: Forecast) -> Estimator {
+// It works to about this many significant bits.
+pub fn Estimator.new(build: Build, forecast: Forecast, bits: Size) -> Estimator {
   proved require forecast.describes(build)
   claim result.describes(build)
 
@@ -59,23 +58,26 @@ pub fn Estimator.new(build: Build, forecast: Forecast) -> Estimator {
     odds.stage_chance(stage, assumed)
   }
 
-  stages = forecast.stages.map(stage => rounded_down(stage.overall))
-  exact: ProofOnly<List<Odds>> = proof_only(odds.of_stages(build))
   attempts = forecast.stages.map(stage => Attempt {
-    outlook: rounded_down(stage.attempt),
-    failure: stage.attempt.pass.complement().rounded_down(),
+    pass: Interval(stage.attempt.pass, bits),
+    failure: Interval(stage.attempt.pass.complement(), bits),
+    seconds: Interval(stage.attempt.seconds, bits),
   })
 
+  passes = forecast.stages.map(stage => Interval(stage.overall.pass, bits))
+  times = forecast.stages.map(stage => Interval(stage.overall.seconds, bits))
+  exact: ProofOnly<List<Odds>> = proof_only(odds.of_stages(build))
+  prove every at, stage in forecast.stages { stage.overall.value() == exact[at] } by {
+    prove stage.describes(build.stages[at], assumed)
+  }
+
+  left = builds.exact_seconds(build.limits.budget_seconds).checked_sub(forecast.seconds)
   Estimator {
     attempts,
-    before: before_each(stages, exact),
-    after: after_each(stages, exact),
-    budget: builds.exact_seconds(build.limits.budget_seconds),
-    times_to_beat: if safety.keeps_budget(build.limits, forecast.seconds) {
-      none
-    } else {
-      times_from_each(build, forecast)
-    },
+    reached: reaching_each(passes, bits, exact),
+    later_seconds: after_each(passes, times, bits, exact),
+    seconds_left: left.map(seconds => Interval(seconds, bits)),
+    bits,
   }
 }
 
@@ -84,219 +86,216 @@ pub fn Estimator.rules_out(self, build: Build, retry: Retry) -> Bool {
   proved require @describes(build), merits.has_room(build, retry)
   claim if result { not merits.fits_budget(build, retry) }
 
-  spec seconds = odds.of_build(merits.with_retry(build, retry)).seconds
-  least = @least_seconds(build, retry)
-  proof ratios.chain(least.whole.value(), seconds, @budget.value())
-  if least.whole.compare(@budget) <= 0 { return false }
-  proof ratios.chain(seconds, odds.of_build(build).seconds, @budget.value())
-  times_to_beat = @times_to_beat else return true
-  proof merits.when_time_is_saved(build, retry)
-  proof ratios.chain(
-    merits.time_from(build, retry.stage),
-    least.from_stage.value(),
-    merits.time_from(merits.with_retry(build, retry), retry.stage),
-  )
-
-  // No bound can settle a change of nothing, or nearly nothing. But a retry can only save time by
-  // sparing its stage an attempt. And a stage that's seldom reached changes the whole very little,
-  // so the comparison starts at the stage.
-  retry.test is none
-    or build.stages[retry.stage].retries == 0
-    or least.from_stage.compare(times_to_beat[retry.stage]) >= 0
+  spec before = odds.of_build(build).seconds
+  spec after = odds.of_build(merits.with_retry(build, retry)).seconds
+  spec budget = odds.in_seconds(build.limits.budget_seconds)
+  cost = @cost_of(build, retry)
+  proof ratios.balance(before, cost.spent.value(), after, cost.saved.value())
+  if @seconds_left is some(left) {
+    proof ratios.balance_with(before, cost.spent.value(), after, cost.saved.value(), left.value())
+    cost.saved.add(left).is_surely_below(cost.spent)
+  } else {
+    proof ratios.chain(before, after, budget)
+    cost.saved.is_surely_at_most(cost.spent)
+  }
 }
 
-// Lower bounds on the time of the whole build, and on that from the retry's stage to the end.
-data Least { whole: Fraction, from_stage: Fraction }
+// An expected time goes up by `spent`, and down by `saved`.
+data Cost { spent: Interval, saved: Interval }
 
-fn Estimator.least_seconds(self, build: Build, retry: Retry) -> Least {
+spec fn Cost.leads(self, before: Ratio, after: Ratio) -> Bool {
+  before.plus(@spent.value()) == after.plus(@saved.value())
+}
+
+// What a retry adds to its stage's chance of passing, and does to the stage's own time.
+data Change { gain: Interval, cost: Cost }
+
+spec fn Change.leads(self, before: Odds, after: Odds) -> Bool {
+  before.pass.plus(@gain.value()) == after.pass and @cost.leads(before.seconds, after.seconds)
+}
+
+fn Estimator.cost_of(self, build: Build, retry: Retry) -> Cost {
   proved require @describes(build), merits.has_room(build, retry)
-  claim result.whole.value().at_most(odds.of_build(merits.with_retry(build, retry)).seconds)
-  claim result.from_stage.value()
-    .at_most(merits.time_from(merits.with_retry(build, retry), retry.stage))
+  claim result.leads(
+    odds.of_build(build).seconds,
+    odds.of_build(merits.with_retry(build, retry)).seconds,
+  )
 
   assumed = build.limits.assumed_flake_rate
   stage = build.stages[retry.stage]
+  attempt = @attempts[retry.stage]
   spec changed = merits.with_retry(build, retry).stages[retry.stage]
-  exact: ProofOnly<Odds> = proof_only(odds.of_attempt(changed, assumed))
+  spec parts = odds.of_stages(build)
   proof merits.changes_one_part(build, retry)
-  overall = if retry.test is some(at) {
-    change = forecasts.test_change(stage.tests[at], assumed)
-    proof merits.changes_the_attempt(build, retry, change.value())
+  prove attempt.value() == odds.of_attempt(stage, assumed)
+  prove parts[retry.stage] == odds.retried(attempt.value(), stage.retries)
+  change = if retry.test is some(at) {
+    own = forecasts.test_change(stage.tests[at], assumed)
+    proof merits.changes_the_attempt(build, retry, own.value())
     proof odds.stage_chance(changed, assumed)
-    retried(
-      changed_by(@attempts[retry.stage], change, proof_only(odds.of_attempt(stage, assumed))),
-      stage.retries,
-      exact,
-    )
+    prove odds.of_stage(changed, assumed)
+      == odds.retried(odds.both(attempt.value(), own.value()), stage.retries)
+    of_test_retry(attempt, stage.retries, own, @bits)
   } else {
-    retried(@attempts[retry.stage], stage.retries + 1, exact)
+    prove odds.of_stage(changed, assumed) == odds.retried(attempt.value(), stage.retries + 1)
+    of_stage_retry(attempt, stage.retries, @bits)
   }
 
+  // A stage that passes more often sends more builds on to the later ones.
+  spent = change.cost.spent.add(change.gain.mul(@later_seconds[retry.stage]))
+  reached = @reached[retry.stage]
   proof {
-    parts = odds.of_stages(build)
-    later = odds.in_order(parts[retry.stage + 1..])
-    odds.in_order_around(parts, retry.stage, odds.of_stage(changed, assumed))
-    odds.bounds_combine(
-      overall.value(),
+    prove change.leads(parts[retry.stage], odds.of_stage(changed, assumed))
+    odds.one_part_changes(
+      parts,
+      retry.stage,
       odds.of_stage(changed, assumed),
-      @after[retry.stage].value(),
-      later,
-    )
-    odds.bounds_combine(
-      @before[retry.stage].value(),
-      odds.in_order(parts[..retry.stage]),
-      odds.and_then(overall.value(), @after[retry.stage].value()),
-      odds.and_then(odds.of_stage(changed, assumed), later),
+      change.gain.value(),
+      change.cost.spent.value(),
+      change.cost.saved.value(),
     )
   }
 
-  // The time from the stage on is that of the changed stage, and then of those after it.
-  proof merits.time_from_a_stage(build, retry)
-  rest = overall.and_then(@after[retry.stage])
-  Least { whole: @before[retry.stage].and_then(rest).seconds, from_stage: rest.seconds }
+  Cost { spent: reached.mul(spent), saved: reached.mul(change.cost.saved) }
 }
 
-fn changed_by(attempt: Attempt, change: Outlook, exact: ProofOnly<Odds>) -> Attempt {
-  spec changed = odds.both(exact, change.value())
-  proved require attempt.bounds(exact), changed.pass.is_chance()
-  claim result.bounds(changed)
+// The test's retry makes each attempt at the stage longer, but spares it some attempts.
+fn of_test_retry(attempt: Attempt, count: Retries, own: Outlook, bits: Size) -> Change {
+  spec changed = odds.both(attempt.value(), own.value())
+  proved require attempt.is_consistent(), changed.pass.is_chance()
+  claim result.leads(odds.retried(attempt.value(), count), odds.retried(changed, count))
 
-  most_pass = attempt.failure.complement().mul(change.pass)
-  proof {
-    gain = change.pass.value()
-    ratios.ordered(gain, gain)
-    odds.bounds_combine(attempt.outlook.value(), exact, change.value(), change.value())
-    ratios.complements(exact.pass)
-    ratios.bounds_multiply(exact.pass, attempt.failure.value().complement(), gain, gain)
-    ratios.complement_reverses_order(changed.pass, most_pass.value())
-  }
+  excess = own.pass.checked_sub(fraction.one()) else panic("a retry doesn't lower a chance")
+  gain = attempt.pass.mul(Interval(excess, bits))
+  proof ratios.distributes(attempt.pass.value(), ratios.one(), excess.value())
+  proof ratios.zero_and_one(attempt.pass.value())
+  proof ratios.complement_of_sum(attempt.pass.value(), gain.value())
+  failure = Lowered { after: attempt.pass.add(gain).complement(), drop: gain }
 
-  failure = if most_pass.compare(fraction.one()) <= 0 {
-    most_pass.complement()
-  } else {
-    fraction.zero()
-  }
-
-  Attempt { outlook: attempt.outlook.both(change), failure }
-}
-
-// Each attempt that's made takes its time, and has its chance of passing.
-fn retried(attempt: Attempt, count: Retries, exact: ProofOnly<Odds>) -> Outlook {
-  proved require attempt.bounds(exact)
-  claim result.value().up_to(odds.retried(exact, count))
-
-  spec failure = exact.pass.complement()
-  var made = fraction.one()
+  one = Interval(fraction.one(), bits)
+  var fail_all = failure
+  var attempts = Lowered { after: one, drop: Interval(fraction.zero(), bits) }
+  proof ratios.zero_and_one(failure.before())
+  proof ratios.zero_and_one(failure.after.value())
+  proof ratios.zero_and_one(ratios.one())
   for done in 0..count {
-    invariant made.value().up_to(failure.sum_of_powers(done))
+    invariant fail_all.before() == failure.before().power(done + 1)
+    invariant fail_all.after.value() == failure.after.value().power(done + 1)
+    invariant attempts.before() == failure.before().sum_of_powers(done)
+    invariant attempts.after.value() == failure.after.value().sum_of_powers(done)
 
-    later = attempt.failure.mul(made)
-    proof ratios.bounds_add(
-      ratios.one(),
-      ratios.one(),
-      later.value(),
-      failure.times(failure.sum_of_powers(done)),
-    )
-    made = fraction.one().add(later).rounded_down()
-    proof ratios.chain(
-      made.value(),
-      ratios.one().plus(later.value()),
-      failure.sum_of_powers(done + 1),
-    )
+    fail_all = failure.mul(fail_all)
+    later = failure.mul(attempts)
+    proof ratios.sums_regroup(ratios.one(), later.after.value(), later.drop.value())
+    attempts = Lowered { ..later, after: one.add(later.after) }
   }
 
   proof {
-    odds.retried_in_closed_form(exact, count)
-    odds.chance_by_runs(exact, count)
-    ratios.bounds_multiply(
-      attempt.outlook.seconds.value(),
-      exact.seconds,
-      made.value(),
-      failure.sum_of_powers(count),
+    odds.retried_in_closed_form(attempt.value(), count)
+    odds.retried_in_closed_form(changed, count)
+    ratios.complement_of_sum(fail_all.after.value(), fail_all.drop.value())
+    ratios.one_grows_and_one_shrinks(
+      attempt.seconds.value(),
+      own.seconds.value(),
+      attempts.after.value(),
+      attempts.drop.value(),
     )
   }
 
-  Outlook { pass: attempt.outlook.pass.mul(made), seconds: attempt.outlook.seconds.mul(made) }
+  Change {
+    gain: fail_all.drop,
+    cost: Cost {
+      spent: Interval(own.seconds, bits).mul(attempts.after),
+      saved: attempt.seconds.mul(attempts.drop),
+    },
+  }
 }
 
-fn rounded_down(outlook: Outlook) -> Outlook {
-  claim result.value().up_to(outlook.value())
+// A number that the retry lowers. Keeping the drop apart means that it's never found by
+// subtracting.
+data Lowered { after: Interval, drop: Interval }
 
-  Outlook { pass: outlook.pass.rounded_down(), seconds: outlook.seconds.rounded_down() }
+spec fn Lowered.before(self) -> Ratio { @after.value().plus(@drop.value()) }
+
+fn Lowered.mul(self, other: Lowered) -> Lowered {
+  claim result.after.value() == @after.value().times(other.after.value())
+  claim result.before() == @before().times(other.before()) by {
+    ratios.product_of_sums(@after.value(), @drop.value(), other.after.value(), other.drop.value())
+  }
+
+  Lowered {
+    after: @after.mul(other.after),
+    drop: @after.mul(other.drop).add(@drop.mul(other.after.add(other.drop))),
+  }
 }
 
-spec fn bound_each(outlooks: [Outlook], exact: [Odds]) -> Bool {
-  outlooks.size == exact.size and every at, outlook in outlooks { outlook.value().up_to(exact[at]) }
+// The new attempt is only made if all of the others fail.
+fn of_stage_retry(attempt: Attempt, count: Retries, bits: Size) -> Change {
+  proved require attempt.is_consistent()
+  claim result.leads(
+    odds.retried(attempt.value(), count),
+    odds.retried(attempt.value(), count + 1),
+  ) by {
+    odds.one_more_run(attempt.value(), count)
+    ratios.zero_and_one(odds.retried(attempt.value(), count + 1).seconds)
+  }
+
+  var fail_all = attempt.failure
+  proof ratios.zero_and_one(attempt.failure.value())
+  for done in 0..count {
+    invariant fail_all.value() == attempt.failure.value().power(done + 1)
+
+    fail_all = attempt.failure.mul(fail_all)
+  }
+
+  Change {
+    gain: attempt.pass.mul(fail_all),
+    cost: Cost { spent: attempt.seconds.mul(fail_all), saved: Interval(fraction.zero(), bits) },
+  }
 }
 
-fn before_each(stages: [Outlook], exact: ProofOnly<List<Odds>>) -> List<Outlook> {
-  proved require bound_each(stages, exact)
-  claim result.size == stages.size
-  claim every at, before in result { before.value().up_to(odds.in_order(exact[..at])) }
+fn reaching_each(passes: [Interval], bits: Size, exact: ProofOnly<List<Odds>>) -> List<Interval> {
+  proved require passes.size == exact.size
+  proved require every at, pass in passes { pass.value() == exact[at].pass }
+  claim result.size == passes.size
+  claim every at, reached in result { reached.value() == odds.in_order(exact[..at]).pass }
 
-  proof odds.nothing_bounds_itself()
-  var found = List<Outlook>(), so_far = forecasts.nothing()
-  for at, stage in stages {
-    // `so_far` is a bound on the stages before this one.
-    invariant found.size == at and so_far.value().up_to(odds.in_order(exact[..at]))
+  var found = List<Interval>(), so_far = Interval(fraction.one(), bits)
+  for at, pass in passes {
+    invariant found.size == at and so_far.value() == odds.in_order(exact[..at]).pass
 
     found.push(so_far)
-    next = so_far.and_then(stage)
-    proof odds.bounds_combine(so_far.value(), odds.in_order(exact[..at]), stage.value(), exact[at])
     proof odds.in_order_grows(exact, at)
-    so_far = rounded_down(next)
-    proof odds.bounds_chain(so_far.value(), next.value(), odds.in_order(exact[..at + 1]))
+    so_far = so_far.mul(pass)
   }
 
   found
 }
 
-fn after_each(stages: [Outlook], exact: ProofOnly<List<Odds>>) -> List<Outlook> {
-  proved require bound_each(stages, exact)
-  claim result.size == stages.size
-  claim every at, after in result { after.value().up_to(odds.in_order(exact[at + 1..])) }
-
-  proof odds.nothing_bounds_itself()
-  var found = List.filled(stages.size, forecasts.nothing()), so_far = forecasts.nothing()
-  for at, stage in reverse stages {
-    // `so_far` is a bound on the stages that are done.
-    invariant found.size == stages.size and so_far.value().up_to(odds.in_order(exact[at..]))
-
-    found[at] = so_far
-    next = stage.and_then(so_far)
-    proof odds.bounds_combine(
-      stage.value(),
-      exact[at],
-      so_far.value(),
-      odds.in_order(exact[at + 1..]),
-    )
-    so_far = rounded_down(next)
+fn after_each(
+  passes: [Interval],
+  times: [Interval],
+  bits: Size,
+  exact: ProofOnly<List<Odds>>,
+) -> List<Interval> {
+  proved require passes.size == exact.size, times.size == exact.size
+  proved require every at, stage in exact {
+    passes[at].value() == stage.pass and times[at].value() == stage.seconds
   }
 
-  found
-}
+  claim result.size == passes.size
+  claim every at, later in result { later.value() == odds.in_order(exact[at + 1..]).seconds }
 
-spec fn are_times_from_each(times: [Fraction], exact: [Odds]) -> Bool {
-  times.size == exact.size
-    and every at, time in times { time.value() == odds.in_order(exact[at..]).seconds }
-}
-
-fn times_from_each(build: Build, forecast: Forecast) -> List<Fraction> {
-  proved require forecast.describes(build)
-  claim are_times_from_each(result, odds.of_stages(build))
-
-  spec exact = odds.of_stages(build)
-  var found = List.filled(build.stages.size, fraction.zero()), so_far = fraction.zero()
-  for at, stage in reverse forecast.stages {
-    invariant found.size == exact.size and so_far.value() == odds.in_order(exact[at..]).seconds
+  var so_far = Interval(fraction.zero(), bits)
+  var found = List.filled(passes.size, so_far)
+  for at, pass in reverse passes {
+    invariant found.size == passes.size and so_far.value() == odds.in_order(exact[at..]).seconds
     invariant every done in at..exact.size {
-      found[done].value() == odds.in_order(exact[done..]).seconds
+      found[done].value() == odds.in_order(exact[done + 1..]).seconds
     }
 
-    prove stage.overall.value() == exact[at]
-    so_far = stage.overall.seconds.add(stage.overall.pass.mul(so_far))
-    prove so_far.value() == odds.in_order(exact[at..]).seconds
     found[at] = so_far
+    so_far = times[at].add(pass.mul(so_far))
   }
 
   found

@@ -1,17 +1,23 @@
 import random { Rng }
 import ./builds { AssumedRate, History, Limits, Seconds, Stage, Test }
+import ./fraction { Fraction }
+import ./safety
 import ./samples { SmallStage, SmallStages, SmallTest, no_limits }
 
-test "a bound is at most the exact time, and within one part in 10^14 of it" (stages: SmallStages) {
+test "a retry's cost leads to the exact time, to within one part in 10^14" (stages: SmallStages) {
   build =
     samples.build_of(stages, Limits { ..no_limits, max_test_retries: 3, max_stage_retries: 3 })
-  estimator = Estimator(build, forecasts.forecast(build))
+  forecast = forecasts.forecast(build)
+  estimator = Estimator(build, forecast, 64)
+  nearly = Interval(Fraction(1, 10).pow(14).complement(), 64)
   for retry in retries.all(build) {
     if retries.obstacle(build, retry) is not none { continue }
-    exact = forecasts.forecast(retries.added(build, retry)).seconds
-    least = estimator.least_seconds(build, retry).whole
-    expect least.compare(exact) <= 0
-    expect least.compare(exact.mul(Fraction(1, 10).pow(14).complement())) >= 0
+    cost = estimator.cost_of(build, retry)
+    before = Interval(forecast.seconds, 64).add(cost.spent)
+    after = Interval(forecasts.forecast(retries.added(build, retry)).seconds, 64).add(cost.saved)
+    expect not before.is_surely_below(after) and not after.is_surely_below(before)
+    expect before.mul(nearly).is_surely_at_most(after)
+      and after.mul(nearly).is_surely_at_most(before)
   }
 }
 
@@ -20,9 +26,9 @@ test "a retry that just meets the budget isn't ruled out" {
   var build = samples.build_of([SmallStage { tests: [coin], setup_seconds: 0, retries: 0 }])
   retry = Retry { stage: 0, test: 0 }
   build.limits.budget_seconds = 6
-  expect not Estimator(build, forecasts.forecast(build)).rules_out(build, retry)
+  expect not Estimator(build, forecasts.forecast(build), 64).rules_out(build, retry)
   build.limits.budget_seconds = 5.999
-  expect Estimator(build, forecasts.forecast(build)).rules_out(build, retry)
+  expect Estimator(build, forecasts.forecast(build), 64).rules_out(build, retry)
 }
 
 test "over the budget, a retry is ruled out if it adds time, and not if it saves any" {
@@ -31,7 +37,7 @@ test "over the budget, a retry is ruled out if it adds time, and not if it saves
   retry = Retry { stage: 0, test: 0 }
   for (setup_seconds, saves_time) in [(5, false), (7, true)] {
     build = samples.build_of([SmallStage { tests: [coin], setup_seconds, retries: 1 }], limits)
-    expect Estimator(build, forecasts.forecast(build)).rules_out(build, retry) == not saves_time
+    expect Estimator(build, forecasts.forecast(build), 64).rules_out(build, retry) == not saves_time
   }
 }
 
@@ -44,7 +50,7 @@ test "over the budget, a retry that adds no time, or almost none, is still ruled
   seldom_reached = List.filled(100, once) + [SmallStage { ..once, retries: 1 }]
   build = each(samples.build_of([free], limits), samples.build_of(seldom_reached, limits))
   retry = Retry { stage: build.stages.size - 1, test: each(0, none) }
-  expect Estimator(build, forecasts.forecast(build)).rules_out(build, retry)
+  expect Estimator(build, forecasts.forecast(build), 64).rules_out(build, retry)
 }
 
 // The planner passes over whatever is ruled out, so a retry that fits must never be.
@@ -57,10 +63,10 @@ test "no retry that fits is ruled out, in builds of up to 400 tests" (seed: u64)
   for retry in open.first_items(3) {
     exact = forecasts.forecast(retries.added(build, retry)).seconds
     build.limits.budget_seconds = samples.nanoseconds_around(exact)[1]
-    expect not Estimator(build, forecast).rules_out(build, retry)
+    expect not Estimator(build, forecast, 64).rules_out(build, retry)
     if exact.compare(forecast.seconds) < 0 {
       build.limits.budget_seconds = 0
-      expect not Estimator(build, forecast).rules_out(build, retry)
+      expect not Estimator(build, forecast, 64).rules_out(build, retry)
     }
   }
 }
@@ -102,7 +108,7 @@ test "just the retries that don't fit are ruled out, however little they change"
   forecast = forecasts.forecast(build)
   around = samples.nanoseconds_around(forecast.seconds)
   build.limits.budget_seconds = each(0, around[0], around[1])
-  estimator = Estimator(build, forecast)
+  estimator = Estimator(build, forecast, 64)
   for retry in retries.all(build) {
     if retries.obstacle(build, retry) is not none { continue }
     after = forecasts.forecast(retries.added(build, retry)).seconds

@@ -89,6 +89,27 @@ pub fn Fraction.add(self, other: Fraction) -> Fraction {
   }
 }
 
+// Returns none if the other is larger.
+pub fn Fraction.checked_sub(self, other: Fraction) -> Fraction? {
+  claim (result is not none) == other.value().at_most(@value())
+  claim if result is some(rest) { other.value().plus(rest.value()) == @value() }
+
+  proof ratios.compare_fractions(other.top(), other.bottom(), @top(), @bottom())
+  rest = Fraction {
+    numerator: try @numerator.mul(other.denominator).checked_sub(other.numerator.mul(@denominator)),
+    denominator: @denominator.mul(other.denominator),
+  }
+
+  proof ratios.add_fractions(other.top(), other.bottom(), rest.top(), rest.bottom())
+  proof ratios.equal_fractions(
+    other.top() * rest.bottom() + rest.top() * other.bottom(),
+    other.bottom() * rest.bottom(),
+    @top(),
+    @bottom(),
+  )
+  rest
+}
+
 pub fn Fraction.mul(self, other: Fraction) -> Fraction {
   claim result.value() == @value().times(other.value())
 
@@ -172,17 +193,6 @@ pub fn Fraction.shortened(self) -> Fraction {
   division = @numerator.mul(scale).div_rem(@denominator) else panic("a denominator isn't zero")
   half = Nat.from_u64(if division.remainder.is_zero() { 0 } else { 1 })
   Fraction { numerator: division.quotient.shl(1).add(half), denominator: scale.shl(1) }
-}
-
-// Returns a small fraction that's less than 2^-63 below this one, and never above it.
-pub fn Fraction.rounded_down(self) -> Fraction {
-  claim result.value().up_to(@value()) by {
-    ratios.compare_fractions(result.top(), result.bottom(), @top(), @bottom())
-  }
-
-  scale = Nat.from_u64(1 << 63)
-  division = @numerator.mul(scale).div_rem(@denominator) else panic("a denominator isn't zero")
-  Fraction { numerator: division.quotient, denominator: scale }
 }
 
 // Writes the fraction in lowest terms, as in 3/4, or 2 if it's whole.

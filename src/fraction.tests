@@ -4,6 +4,8 @@ type Bottom = Int where 1 <= it <= 1000
 test "arithmetic agrees with whole numbers" (a: Top, b: Bottom, c: Top, d: Bottom) {
   expect Fraction(a, b).add(Fraction(c, d)).exact_text()
     == Fraction(a * d + c * b, b * d).exact_text()
+  expect Fraction(a, b).checked_sub(Fraction(c, d))?.exact_text()
+    == Size.of(a * d - c * b).map(top => Fraction(top, b * d).exact_text())
   expect Fraction(a, b).mul(Fraction(c, d)).exact_text() == Fraction(a * c, b * d).exact_text()
   expect Fraction(a, b).div(Fraction(d, b)).exact_text() == Fraction(a, d).exact_text()
   expect Fraction(a, b).compare(Fraction(c, d)) == (a * d - c * b).sign()

@@ -247,13 +247,6 @@ pub spec fn has_every_history(build: Build) -> Bool {
   }
 }
 
-// The expected time from a stage to the end, if the stage is reached.
-pub spec fn time_from(build: Build, stage_at: Int) -> Ratio {
-  require 0 <= stage_at <= build.stages.size
-
-  odds.in_order(odds.of_stages(build)[stage_at..]).seconds
-}
-
 // The test, or some test of the stage, can fail, and none has failed every time.
 pub spec fn is_flaky(build: Build, retry: Retry) -> Bool {
   assumed = build.limits.assumed_flake_rate

@@ -136,6 +136,11 @@ pub fn stopped_by(plan: Plan, retry: Retry) -> Obstacle {
   if plan.forecast.pass.is_zero() { :broken_build } else { :budget }
 }
 
+// The precision of the estimates. It only affects the speed, since what they can't rule out gets an
+// exact forecast.
+const fewest_bits = 64
+const most_bits = 65_536
+
 // A retry that didn't fit the budget is considered again on the next call, since retrying a test
 // can save time that its stage would have spent on starting over.
 fn add_best_retry(edit plan: Plan, tests_only: Bool) -> Bool {
@@ -159,12 +164,15 @@ fn add_best_retry(edit plan: Plan, tests_only: Bool) -> Bool {
     return false
   }
 
-  var offers = open_offers(plan.build, tests_only)
+  var offers = open_offers(plan.build, tests_only), bits: Size = fewest_bits
   while best_retry(plan.build, plan.forecast, offers) is some(retry) {
     invariant every offer in offers { not (tests_only and offer.retry.test is none) }
 
     if plan.try_add(retry) { return true }
-    drop_over_budget(edit offers, plan, retry, proof_only(tests_only))
+    drop_over_budget(edit offers, plan, retry, bits, proof_only(tests_only))
+
+    // If another is refused, what it spends and what it saves were too close to tell apart.
+    bits = min(2 * bits, most_bits)
   }
 
   false
@@ -175,6 +183,7 @@ fn drop_over_budget(
   edit offers: List<Offer>,
   plan: Plan,
   refused: Retry,
+  bits: Size,
   tests_only: ProofOnly<Bool>,
 ) {
   proved require every offer in offers { offer.is_open_in(plan.build) }
@@ -183,7 +192,7 @@ fn drop_over_budget(
   claim every offer in offers { (old offers).has(offer) }
   claim has_every_eligible(offers, plan.build, tests_only)
 
-  estimator = Estimator(plan.build, plan.forecast)
+  estimator = Estimator(plan.build, plan.forecast, bits)
   offers.retain(
     offer => offer.retry != refused and not estimator.rules_out(plan.build, offer.retry)
   )

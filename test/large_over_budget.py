@@ -57,6 +57,16 @@ def check_instant_tests():
     assert planned_steps(stages, max_test_retries=2) == one_each("b", 1) + one_each("b", 2)
 
 
+def check_near_tie():
+    """With two retries of the first stage, and a second that's as long, what a retry there spends and
+    what it saves agree to 20 digits. The last stage tips it."""
+    flaky = [flaky_test(at, 500, seconds=0) for at in range(FLAKY)]
+    stages = [stage("a", flaky, 1_000, retries=2), stage("b", [], 900, retries=0)]
+    stages[1]["tests"] = stages[1]["tests"][FLAKY:]
+    stages.append({"name": "c", "retries": 1, "setup_seconds": 100, "tests": flaky})
+    assert planned_steps(stages, max_test_retries=1) == one_each("c", 1)
+
+
 def check_drawn_build(seed):
     """Whatever makes the changes small, and however far the budget is, the plan comes in time."""
     rng = random.Random(seed)
@@ -74,5 +84,6 @@ def check_drawn_build(seed):
 
 check_rare_flakes()
 check_instant_tests()
+check_near_tie()
 for seed in range(8):
     check_drawn_build(seed)

@@ -100,29 +100,13 @@ pub proof fn changes_the_attempt(build: Build, retry: Retry, change: Odds) {
   }
 }
 
-pub proof fn time_from_a_stage(build: Build, retry: Retry) {
-  require has_room(build, retry)
-
-  spec assumed = build.limits.assumed_flake_rate
-  spec next = with_retry(build, retry)
-  spec later = odds.in_order(odds.of_stages(build)[retry.stage + 1..])
-  claim time_from(next, retry.stage)
-    == odds.and_then(odds.of_stage(next.stages[retry.stage], assumed), later).seconds
-
-  changes_one_part(build, retry)
-  prove odds.of_stages(next)[retry.stage + 1..] == odds.of_stages(build)[retry.stage + 1..]
-}
-
-// A retry only saves time if it saves some from its own stage on. And for that, it has to be a
-// test's, in a stage that's retried.
+// A retry only saves time if it's a test's, in a stage that's retried.
 pub proof fn when_time_is_saved(build: Build, retry: Retry) {
   require has_room(build, retry)
 
   spec next = with_retry(build, retry)
   claim if is_quicker(next, build) {
-    time_from(next, retry.stage).below(time_from(build, retry.stage))
-      and retry.test is not none
-      and build.stages[retry.stage].retries > 0
+    retry.test is not none and build.stages[retry.stage].retries > 0
   }
 
   assumed = build.limits.assumed_flake_rate

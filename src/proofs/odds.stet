@@ -276,8 +276,6 @@ pub proof fn one_part_gains(parts: [Odds], at: Int, other: Odds) {
 
 // What lower bounds on the parts say about the whole.
 
-pub proof fn nothing_bounds_itself() { claim steady(zero()).up_to(steady(zero())) }
-
 pub proof fn bounds_chain(a: Odds, b: Odds, c: Odds) {
   require a.up_to(b), b.up_to(c)
   claim a.up_to(c)
@@ -359,6 +357,87 @@ pub proof fn in_order_around(parts: [Odds], at: Int, other: Odds) {
 
   changed = parts.with_item_at(at, other)
   in_order_splits(changed, at)
+}
+
+// What changing one part does to the time of the whole.
+
+pub proof fn one_more_run(once: Odds, retries: Int) {
+  require retries >= 0
+
+  spec fail_once = once.pass.complement()
+  spec fail_all = fail_once.power(retries + 1)
+  spec before = retried(once, retries)
+  claim retried(once, retries + 1).pass == before.pass.plus(once.pass.times(fail_all))
+  claim retried(once, retries + 1).seconds == before.seconds.plus(once.seconds.times(fail_all))
+
+  retried_in_closed_form(once, retries)
+  retried_in_closed_form(once, retries + 1)
+  chance_by_runs(once, retries)
+  chance_by_runs(once, retries + 1)
+  ratios.sum_of_powers_grows(fail_once, retries)
+  ratios.distributes(once.pass, fail_once.sum_of_powers(retries), fail_all)
+  ratios.distributes(once.seconds, fail_once.sum_of_powers(retries), fail_all)
+}
+
+// `other` passes more often by `gain`, and its time is higher by `spent` and lower by `saved`.
+pub proof fn one_part_changes(
+  parts: [Odds],
+  at: Int,
+  other: Odds,
+  gain: Ratio,
+  spent: Ratio,
+  saved: Ratio,
+) {
+  require 0 <= at < parts.size, parts[at].pass.plus(gain) == other.pass
+  require parts[at].seconds.plus(spent) == other.seconds.plus(saved)
+
+  spec earlier = in_order(parts[..at])
+  spec later = in_order(parts[at + 1..])
+  spec all_spent = spent.plus(gain.times(later.seconds))
+  claim in_order(parts).seconds.plus(earlier.pass.times(all_spent))
+    == in_order(parts.with_item_at(at, other)).seconds.plus(earlier.pass.times(saved))
+
+  in_order_around(parts, at, other)
+  in_order_around(parts, at, parts[at])
+  prove parts.with_item_at(at, parts[at]) == parts
+  first_changes(parts[at], other, later, gain, spent, saved)
+  second_changes(earlier, and_then(parts[at], later), and_then(other, later), all_spent, saved)
+}
+
+proof fn first_changes(
+  first: Odds,
+  other: Odds,
+  later: Odds,
+  gain: Ratio,
+  spent: Ratio,
+  saved: Ratio,
+) {
+  require first.pass.plus(gain) == other.pass,
+    first.seconds.plus(spent) == other.seconds.plus(saved)
+  claim and_then(first, later).seconds.plus(spent.plus(gain.times(later.seconds)))
+    == and_then(other, later).seconds.plus(saved)
+
+  on_later = first.pass.times(later.seconds)
+  more = gain.times(later.seconds)
+  ratios.distributes(later.seconds, first.pass, gain)
+  ratios.products_commute(later.seconds, first.pass)
+  ratios.products_commute(later.seconds, gain)
+  ratios.products_commute(later.seconds, other.pass)
+  ratios.sums_regroup(first.seconds.plus(on_later), spent, more)
+  ratios.terms_swap(first.seconds, on_later, spent)
+  ratios.sums_regroup(first.seconds.plus(spent), on_later, more)
+  ratios.terms_swap(other.seconds, saved, on_later.plus(more))
+}
+
+proof fn second_changes(first: Odds, second: Odds, other: Odds, spent: Ratio, saved: Ratio) {
+  require second.seconds.plus(spent) == other.seconds.plus(saved)
+  claim and_then(first, second).seconds.plus(first.pass.times(spent))
+    == and_then(first, other).seconds.plus(first.pass.times(saved))
+
+  ratios.distributes(first.pass, second.seconds, spent)
+  ratios.distributes(first.pass, other.seconds, saved)
+  ratios.sums_regroup(first.seconds, first.pass.times(second.seconds), first.pass.times(spent))
+  ratios.sums_regroup(first.seconds, first.pass.times(other.seconds), first.pass.times(saved))
 }
 
 // No figure is negative, so more runs never take less time.

@@ -86,6 +86,14 @@ pub proof fn sums_regroup(x: Ratio, y: Ratio, z: Ratio) {
   add_fractions(x.top, x.bottom, y.top * z.bottom + z.top * y.bottom, y.bottom * z.bottom)
 }
 
+pub proof fn terms_swap(x: Ratio, y: Ratio, z: Ratio) {
+  claim x.plus(y).plus(z) == x.plus(z).plus(y)
+
+  sums_regroup(x, y, z)
+  sums_regroup(x, z, y)
+  sums_commute(y, z)
+}
+
 pub proof fn products_regroup(x: Ratio, y: Ratio, z: Ratio) {
   claim x.times(y).times(z) == x.times(y.times(z))
 
@@ -155,6 +163,45 @@ pub proof fn complement_of_product(x: Ratio, y: Ratio) {
   )
 }
 
+// 1 - x is 1 - (x + y), plus y.
+pub proof fn complement_of_sum(x: Ratio, y: Ratio) {
+  claim x.plus(y).complement().plus(y) == x.complement()
+
+  rest = x.plus(y).complement()
+  complements(x)
+  complements(x.plus(y))
+  sums_regroup(x, y, rest)
+  sums_commute(y, rest)
+  adding_keeps_order(rest.plus(y), x.complement(), x)
+  adding_keeps_order(x.complement(), rest.plus(y), x)
+  ordered(rest.plus(y), x.complement())
+  ordered(one(), one())
+}
+
+// (a + b)(c + d) is ac + (ad + b(c + d)).
+pub proof fn product_of_sums(a: Ratio, b: Ratio, c: Ratio, d: Ratio) {
+  claim a.plus(b).times(c.plus(d)) == a.times(c).plus(a.times(d).plus(b.times(c.plus(d))))
+
+  products_commute(a.plus(b), c.plus(d))
+  distributes(c.plus(d), a, b)
+  products_commute(a, c.plus(d))
+  products_commute(b, c.plus(d))
+  distributes(a, c, d)
+  sums_regroup(a.times(c), a.times(d), b.times(c.plus(d)))
+}
+
+// One factor goes up from x to x + up, and the other down from y + down to y.
+pub proof fn one_grows_and_one_shrinks(x: Ratio, up: Ratio, y: Ratio, down: Ratio) {
+  claim x.times(y.plus(down)).plus(up.times(y)) == x.plus(up).times(y).plus(x.times(down))
+
+  distributes(x, y, down)
+  distributes(y, x, up)
+  products_commute(y, x)
+  products_commute(y, up)
+  products_commute(y, x.plus(up))
+  terms_swap(x.times(y), x.times(down), up.times(y))
+}
+
 pub proof fn sum_of_powers_grows(x: Ratio, last: Int) {
   require last >= 0
   claim x.sum_of_powers(last + 1) == x.sum_of_powers(last).plus(x.power(last + 1))
@@ -187,8 +234,7 @@ pub proof fn complement_reverses_order(x: Ratio, y: Ratio) {
 }
 
 pub proof fn adding_keeps_order(x: Ratio, y: Ratio, term: Ratio) {
-  require x.at_most(y)
-  claim term.plus(x).at_most(term.plus(y))
+  claim term.plus(x).at_most(term.plus(y)) == x.at_most(y)
 
   compare_fractions(
     term.top * x.bottom + x.top * term.bottom,
@@ -196,6 +242,33 @@ pub proof fn adding_keeps_order(x: Ratio, y: Ratio, term: Ratio) {
     term.top * y.bottom + y.top * term.bottom,
     term.bottom * y.bottom,
   )
+}
+
+// A number doesn't fall if it goes up by as much as it goes down.
+pub proof fn balance(before: Ratio, up: Ratio, after: Ratio, down: Ratio) {
+  require before.plus(up) == after.plus(down)
+  claim down.at_most(up) == before.at_most(after)
+
+  adding_keeps_order(down, up, before)
+  adding_keeps_order(before, after, down)
+  sums_commute(down, before)
+  sums_commute(down, after)
+}
+
+// And if it goes up by over `room` more than that, it ends over `room` higher.
+pub proof fn balance_with(before: Ratio, up: Ratio, after: Ratio, down: Ratio, room: Ratio) {
+  require before.plus(up) == after.plus(down), zero().at_most(room)
+  claim if down.plus(room).below(up) { before.plus(room).below(after) and before.below(after) }
+
+  adding_keeps_order(up, down.plus(room), before)
+  sums_regroup(before, down, room)
+  terms_swap(before, down, room)
+  adding_keeps_order(after, before.plus(room), down)
+  sums_commute(down, before.plus(room))
+  sums_commute(down, after)
+  adding_keeps_order(zero(), room, before)
+  zero_and_one(before)
+  chain(after, before, before.plus(room))
 }
 
 pub proof fn multiplying_keeps_order(x: Ratio, y: Ratio, factor: Ratio) {

@@ -133,11 +133,8 @@ fn Estimator.cost_of(self, build: Build, retry: Retry) -> Cost {
     own = forecasts.test_change(stage.tests[at], assumed)
     proof merits.changes_the_attempt(build, retry, own.value())
     proof odds.stage_chance(changed, assumed)
-    prove odds.of_stage(changed, assumed)
-      == odds.retried(odds.both(attempt.value(), own.value()), stage.retries)
     of_test_retry(attempt, stage.retries, own, @bits)
   } else {
-    prove odds.of_stage(changed, assumed) == odds.retried(attempt.value(), stage.retries + 1)
     of_stage_retry(attempt, stage.retries, @bits)
   }
 
@@ -145,7 +142,6 @@ fn Estimator.cost_of(self, build: Build, retry: Retry) -> Cost {
   spent = change.cost.spent.add(change.gain.mul(@later_seconds[retry.stage]))
   reached = @reached[retry.stage]
   proof {
-    prove change.leads(parts[retry.stage], odds.of_stage(changed, assumed))
     odds.one_part_changes(
       parts,
       retry.stage,
@@ -290,9 +286,6 @@ fn after_each(
   var found = List.filled(passes.size, so_far)
   for at, pass in reverse passes {
     invariant found.size == passes.size and so_far.value() == odds.in_order(exact[at..]).seconds
-    invariant every done in at..exact.size {
-      found[done].value() == odds.in_order(exact[done + 1..]).seconds
-    }
 
     found[at] = so_far
     so_far = times[at].add(pass.mul(so_far))

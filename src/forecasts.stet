@@ -226,11 +226,7 @@ fn in_order(parts: [Outlook]) -> Outlook {
   claim result.value() == odds.in_order(values)
 
   var rest = nothing()
-  for at, outlook in reverse parts {
-    invariant rest.value() == odds.in_order(values[at..])
-
-    rest = outlook.and_then(rest)
-  }
+  for outlook in reverse parts { rest = outlook.and_then(rest) }
 
   rest
 }
@@ -270,8 +266,6 @@ fn least_outlook(lean: Stage, rich: Stage, assumed: AssumedRate) -> Outlook {
   } by {
     least = odds.of_attempt(lean, assumed)
     merits.leaner_attempt_is_quicker(lean, stage, assumed)
-    merits.leaner_attempt_is_quicker(stage, rich, assumed)
-    odds.stage_chance(rich, assumed)
     odds.retried_in_closed_form(least, lean.retries)
     odds.retried_between(
       least,

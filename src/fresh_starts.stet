@@ -152,10 +152,6 @@ fn spares_in_order(full: Build) -> List<Spare> {
 
   var spares = List<Spare>()
   for stage_at, stage in full.stages {
-    invariant every spare: Spare {
-      spares.has(spare) == (is_spare(full, spare) and spare.stage < stage_at)
-    }
-
     for at, test in stage.tests {
       invariant every spare: Spare {
         spares.has(spare)
@@ -174,10 +170,6 @@ fn spares_in_order(full: Build) -> List<Spare> {
 fn spares_of(test: Test, stage_at: Size, at: Size) -> List<Spare> {
   claim every spare: Spare {
     result.has(spare) == (spare.stage == stage_at and spare.test == at and is_spare_of(test, spare))
-  } by {
-    prove if spare.stage == stage_at and spare.test == at and is_spare_of(test, spare) {
-      result[spare.count - 1] == spare
-    }
   }
 
   if test.keep_retries or not test.is_unknown() { return [] }

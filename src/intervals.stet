@@ -75,12 +75,6 @@ pub fn Interval.mul(self, other: Interval) -> Interval {
       scaled(other.low, other.shift),
       other.exact,
     )
-    ratios.bounds_multiply(
-      @exact,
-      scaled(@high, @shift),
-      other.exact,
-      scaled(other.high, other.shift),
-    )
   }
 
   Interval {
@@ -103,9 +97,7 @@ pub fn Interval.complement(self) -> Interval {
   proof {
     ratios.complement_of_chance(@exact)
     ratios.complement_fraction(@low.value(), whole.value())
-    ratios.complement_fraction(@high.value(), whole.value())
     ratios.complement_reverses_order(scaled(@low, @shift), @exact)
-    ratios.complement_reverses_order(@exact, scaled(@high, @shift))
     ratios.compare_fractions(0, 1, low.value(), whole.value())
     ratios.equal_fractions(0, 1, 0, whole.value())
   }
@@ -181,7 +173,6 @@ fn Interval.shortened(take self) -> Interval {
     scaled_down(@low, low, shift, dropped)
     scaled_up(@high, high, shift, dropped)
     ratios.chain(scaled(low, shift), scaled(@low, @shift), @exact)
-    ratios.chain(@exact, scaled(@high, @shift), scaled(high, shift))
   }
 
   Interval { low, high, shift, bits: @bits, exact: @exact }

@@ -107,7 +107,6 @@ pub proof fn is_as_safe(start: Build, today: Build) {
     if is_full_start(full, today) and is_fitted(start, full) { merits.keeps_both_limits(start) }
   } by {
     marks_are_left(full, today)
-    prove merits.is_within_budget(start)
     fitting_only_trims(start, full)
     prove every stage_at, stage in start.stages {
       every at, test in stage.tests {
@@ -115,12 +114,6 @@ pub proof fn is_as_safe(start: Build, today: Build) {
       }
     } by {
       most = full.stages[stage_at].tests[at].retries
-      prove safety.misses_rarely_enough(
-        start.limits,
-        bare.stages[stage_at].tests[at].retries,
-        bare.stages[stage_at].retries,
-      )
-      prove safety.misses_rarely_enough(start.limits, most, stage.retries)
       safety.fewer_runs_are_safe(start.limits, most, stage.retries, test.retries, stage.retries)
     }
   }
@@ -129,10 +122,6 @@ pub proof fn is_as_safe(start: Build, today: Build) {
 proof fn marks_are_left(full: Build, today: Build) {
   require is_full_start(full, today)
   claim merits.with_only_marked(full) == merits.with_only_marked(today)
-
-  prove every at, stage in merits.with_only_marked(full).stages {
-    stage.tests == merits.with_only_marked(today).stages[at].tests
-  }
 }
 
 // A test only starts with fewer retries than the miss limit allows once every slower one has none.
@@ -230,7 +219,6 @@ proof fn fitted_alike(strict_start: Build, strict: Build, start: Build, full: Bu
 
   merits.maximums_leave_the_odds(strict, full)
   marked_alike(strict, full)
-  prove has_too_many_spares(strict) == has_too_many_spares(full)
   prove every strict_last: Spare, last: Spare {
     if is_first_to_fit(strict, strict_last) and is_first_to_fit(full, last) {
       merits.forbids_stage_retries(after_taking(strict, strict_last), after_taking(full, last))
@@ -238,7 +226,6 @@ proof fn fitted_alike(strict_start: Build, strict: Build, start: Build, full: Bu
   } by {
     taken_alike(strict, full, strict_last)
     taken_alike(strict, full, last)
-    prove strict_last == last
   }
 }
 
@@ -259,10 +246,6 @@ proof fn taken_alike(strict: Build, full: Build, last: Spare) {
   claim merits.forbids_stage_retries(after_taking(strict, last), after_taking(full, last))
   claim fits_after(strict, last) == fits_after(full, last)
   claim is_spare(strict, last) == is_spare(full, last)
-
-  prove every at, stage in after_taking(strict, last).stages {
-    stage.tests == after_taking(full, last).stages[at].tests
-  }
 
   merits.maximums_leave_the_odds(after_taking(strict, last), after_taking(full, last))
 }

@@ -30,7 +30,6 @@ proof fn scaled_down(units: Nat, fewer: Nat, shift: Size, dropped: Size) {
   claim scaled(fewer, shift).up_to(scaled(units, shift + dropped))
 
   shifts_add(shift, dropped)
-  prove fewer.value() * big.power(2, dropped) <= units.value()
   ratios.compare_fractions(0, 1, fewer.value(), big.power(2, shift))
   ratios.compare_fractions(
     fewer.value(),

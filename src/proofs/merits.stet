@@ -436,7 +436,6 @@ proof fn leaner_stage_is_quicker(lean: Stage, other: Stage, assumed: AssumedRate
   claim odds.of_stage(lean, assumed).up_to(odds.of_stage(other, assumed))
 
   leaner_attempt_is_quicker(lean, other, assumed)
-  odds.stage_is_sound(other, assumed)
   odds.stage_chance(other, assumed)
   odds.fewer_is_less(odds.of_attempt(other, assumed), 0, other.retries)
   odds.bounds_chain(

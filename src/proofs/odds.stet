@@ -373,7 +373,6 @@ pub proof fn one_more_run(once: Odds, retries: Int) {
   retried_in_closed_form(once, retries)
   retried_in_closed_form(once, retries + 1)
   chance_by_runs(once, retries)
-  chance_by_runs(once, retries + 1)
   ratios.sum_of_powers_grows(fail_once, retries)
   ratios.distributes(once.pass, fail_once.sum_of_powers(retries), fail_all)
   ratios.distributes(once.seconds, fail_once.sum_of_powers(retries), fail_all)
@@ -399,7 +398,6 @@ pub proof fn one_part_changes(
 
   in_order_around(parts, at, other)
   in_order_around(parts, at, parts[at])
-  prove parts.with_item_at(at, parts[at]) == parts
   first_changes(parts[at], other, later, gain, spent, saved)
   second_changes(earlier, and_then(parts[at], later), and_then(other, later), all_spent, saved)
 }
@@ -424,8 +422,6 @@ proof fn first_changes(
   ratios.products_commute(later.seconds, gain)
   ratios.products_commute(later.seconds, other.pass)
   ratios.sums_regroup(first.seconds.plus(on_later), spent, more)
-  ratios.terms_swap(first.seconds, on_later, spent)
-  ratios.sums_regroup(first.seconds.plus(spent), on_later, more)
   ratios.terms_swap(other.seconds, saved, on_later.plus(more))
 }
 
@@ -496,8 +492,6 @@ pub proof fn retried_between(least: Odds, once: Odds, most: Odds, retries: Int) 
   claim retried(least, retries).pass.up_to(retried(once, retries).pass)
   claim least.seconds.times(fewest_runs).up_to(retried(once, retries).seconds)
 
-  ratios.chain(once.pass, most.pass, one())
-  ratios.chain(least.pass, once.pass, one())
   retries_keep_order(once, least, retries)
   retried_chance(least, retries)
   retried_in_closed_form(once, retries)

@@ -91,7 +91,6 @@ pub proof fn terms_swap(x: Ratio, y: Ratio, z: Ratio) {
 
   sums_regroup(x, y, z)
   sums_regroup(x, z, y)
-  sums_commute(y, z)
 }
 
 pub proof fn products_regroup(x: Ratio, y: Ratio, z: Ratio) {
@@ -171,21 +170,16 @@ pub proof fn complement_of_sum(x: Ratio, y: Ratio) {
   complements(x)
   complements(x.plus(y))
   sums_regroup(x, y, rest)
-  sums_commute(y, rest)
   adding_keeps_order(rest.plus(y), x.complement(), x)
   adding_keeps_order(x.complement(), rest.plus(y), x)
   ordered(rest.plus(y), x.complement())
-  ordered(one(), one())
 }
 
 // (a + b)(c + d) is ac + (ad + b(c + d)).
 pub proof fn product_of_sums(a: Ratio, b: Ratio, c: Ratio, d: Ratio) {
   claim a.plus(b).times(c.plus(d)) == a.times(c).plus(a.times(d).plus(b.times(c.plus(d))))
 
-  products_commute(a.plus(b), c.plus(d))
   distributes(c.plus(d), a, b)
-  products_commute(a, c.plus(d))
-  products_commute(b, c.plus(d))
   distributes(a, c, d)
   sums_regroup(a.times(c), a.times(d), b.times(c.plus(d)))
 }
@@ -196,9 +190,6 @@ pub proof fn one_grows_and_one_shrinks(x: Ratio, up: Ratio, y: Ratio, down: Rati
 
   distributes(x, y, down)
   distributes(y, x, up)
-  products_commute(y, x)
-  products_commute(y, up)
-  products_commute(y, x.plus(up))
   terms_swap(x.times(y), x.times(down), up.times(y))
 }
 
@@ -251,8 +242,6 @@ pub proof fn balance(before: Ratio, up: Ratio, after: Ratio, down: Ratio) {
 
   adding_keeps_order(down, up, before)
   adding_keeps_order(before, after, down)
-  sums_commute(down, before)
-  sums_commute(down, after)
 }
 
 // And if it goes up by over `room` more than that, it ends over `room` higher.
@@ -266,9 +255,7 @@ pub proof fn balance_with(before: Ratio, up: Ratio, after: Ratio, down: Ratio, r
   adding_keeps_order(after, before.plus(room), down)
   sums_commute(down, before.plus(room))
   sums_commute(down, after)
-  adding_keeps_order(zero(), room, before)
   zero_and_one(before)
-  chain(after, before, before.plus(room))
 }
 
 pub proof fn multiplying_keeps_order(x: Ratio, y: Ratio, factor: Ratio) {
@@ -290,7 +277,6 @@ pub proof fn bounds_add(x: Ratio, most_x: Ratio, y: Ratio, most_y: Ratio) {
   require x.up_to(most_x), y.up_to(most_y)
   claim x.plus(y).up_to(most_x.plus(most_y))
 
-  adding_keeps_order(zero(), y, x)
   zero_and_one(x)
   chain(zero(), x, x.plus(y))
   adding_keeps_order(y, most_y, x)
@@ -312,8 +298,6 @@ pub proof fn sum_of_powers_keeps_order(x: Ratio, most: Ratio, last: Int) {
   require x.up_to(most)
   claim x.sum_of_powers(last).up_to(most.sum_of_powers(last))
 
-  ordered(one(), one())
-  ordered(zero(), one())
   if last > 0 {
     sum_of_powers_keeps_order(x, most, last - 1)
     bounds_multiply(x, most, x.sum_of_powers(last - 1), most.sum_of_powers(last - 1))

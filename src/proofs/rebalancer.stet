@@ -106,7 +106,6 @@ proof fn fresh_takes_from_the_slowest(fresh: Plan, today: Build) {
       }
     }
   } by {
-    prove start.stages[stage_at].tests[at].retries == fresh.build.stages[stage_at].tests[at].retries
     fresh_starts.slower_ones_go_first(start, today, stage_at, at)
     unknown_tests_gain_none(fresh, test.seconds)
   }
@@ -196,9 +195,13 @@ proof fn rate_leaves_the_kept_plan(kept: Plan, today: Build, rival: Plan, other:
         planner.are_alike(kept_of(fresh, ordinary), kept_of(other_fresh, other_ordinary))
       }
     } by {
-      // The starts are alike, so both pairs of plans are, and so is the choice between them.
+      // The starts are alike.
       fresh_starts.rate_leaves_the_start(fresh.original, today, other_fresh.original, other)
+
+      // So the ordinary plans are alike.
       planner.rate_leaves_the_better_plan(ordinary, other_ordinary)
+
+      // So are the fresh ones, and so is the choice between them.
       planner.rate_leaves_the_better_plan(fresh, other_fresh)
       rate_leaves_the_worth(fresh.build, ordinary.build, other_fresh.build, other_ordinary.build)
     }

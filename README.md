@@ -77,6 +77,13 @@ every choice that the plan makes. The report then says:
 JSON gives the rate just after `unknown_tests`, if it's above 0. An unknown test still gets no retry
 of its own, but a stage that it makes flaky can be retried like any other.
 
+**A wrong rate in either direction can overspend the budget,** so a high one isn't a safe choice. If
+it's too low, retries run more often than the figures say. If it's too high, the figures count on
+builds failing early, and more of them really go on to the later stages. Take a stage of ten unknown
+tests of 1 s, and then a stage with a test of 1,000 s that fails 20% of runs. At an assumed 0.1, the
+plan gives that test two retries and shows 442 s, against a budget of 1,000. If the new tests really
+fail 1% of runs, it takes 1,131 s.
+
 ## Rebalancing
 The ordinary plan only adds retries, so it can't mend a build that has too many. `--rebalance` also
 plans from a fresh start, which is today's build with no retries, except that:
@@ -115,7 +122,7 @@ figures and `retries_removed`, or is null for the ordinary plan. Without the opt
 - A bug is only caught if it appears on every run that its test is allowed. With a bug rate of `b`,
   the chance of missing it is `1 - b^((test retries + 1) * (stage retries + 1))`.
 - A test with no history fails at the assumed flake rate. If it really fails more often, the chance
-  of a false failure is higher, and the real time may be over the budget.
+  of a false failure is higher. If it fails more often or less, the real time may be over the budget.
 
 Each step is the best single one, which needn't lead to the best plan. In particular, a stage's
 retry often wins the first step, and uses up a miss limit that its tests would have spent better.

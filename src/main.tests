@@ -1111,3 +1111,25 @@ test "over the budget, tests of 0 seconds get the retries that save time" with s
     expect run_command("", input: input) == CommandResult { exit_code: 1, stdout }
   })
 }
+
+// README.md's warning quotes these figures.
+test "an assumed rate that's too high can overspend the budget" with scenarios {
+  new_tests = List.filled_by(10, at => "\{\"name\": \"new{at}\", \"seconds\": 1}").join(", ")
+  input = `
+    {"limits": {"bug_rate": 0.9, "miss_limit": 0.3, "budget_seconds": 1000, "max_test_retries": 2,
+                "assumed_flake_rate": 0.1},
+     "stages": [{"name": "quick", "tests": [NEW]}, {"name": "slow", "tests": [
+       {"name": "long", "seconds": 1000, "history": {"passes": 4, "fails": 1}, "retries": 0}]}]}
+    `.replace("NEW", new_tests)
+  with_tool(() => {
+    planned = run_command("", input: input)
+    expect planned.exit_code == 0
+    expect planned.stdout.contains("Expected machine time  358.678 s  442.361 s\n")
+    expect planned.stdout.contains("0 -> 2")
+
+    really =
+      run_command("", input: input.replace("0.1}", "0.01}").replace(`"retries": 0`, `"retries": 2`))
+    expect really.exit_code == 1
+    expect really.stdout.contains("Expected machine time  1131.434 s  1131.434 s\n")
+  })
+}

@@ -1,8 +1,7 @@
 # Notes
 
 ## Open questions
-- Should an unknown test get retries of its own, now that the figures can weigh them? The ticket
-  doesn't name rule 4, so it gets none. Only its stage can be retried.
+None.
 
 ## Rules that must always hold
 The retries that a plan proposes are those added from its start, which is today's build or, with
@@ -30,7 +29,8 @@ The retries that a plan proposes are those added from its start, which is today'
 12. If every test has a history, `assumed_flake_rate` changes no figure and no retry.
 13. If no test is broken, and my build would keep both limits with only the retries that I've
     marked, the rebalanced plan keeps both.
-14. An unmarked unknown test only loses a retry for the budget's sake once every slower one has none.
+14. An unmarked unknown test only loses a retry for the budget's sake once every slower one has
+    none.
 
 ## Other rules
 - Of the two orders' plans, the one with the lower exact chance of a false failure is kept. A tie

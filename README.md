@@ -122,7 +122,8 @@ figures and `retries_removed`, or is null for the ordinary plan. Without the opt
 - A bug is only caught if it appears on every run that its test is allowed. With a bug rate of `b`,
   the chance of missing it is `1 - b^((test retries + 1) * (stage retries + 1))`.
 - A test with no history fails at the assumed flake rate. If it really fails more often, the chance
-  of a false failure is higher. If it fails more often or less, the real time may be over the budget.
+  of a false failure is higher. If it fails more often or less often, the real time may be over the
+  budget.
 
 Each step is the best single one, which needn't lead to the best plan. In particular, a stage's
 retry often wins the first step, and uses up a miss limit that its tests would have spent better.
@@ -133,7 +134,7 @@ quicker, or else the first. So allowing stage retries is never worse than forbid
 Exact numbers grow with the flaky tests and their retries, so twice as many of either takes four
 or five times as long. If the first order retries a stage, planning the second can double the time
 or more. These builds have ten stages, and flaky tests that fail about one run in 600. The budget
-stops nothing, except in the last row:
+stops nothing, except in the last two rows:
 
 | Tests | Flaky | Retries planned for each flaky test | Time to plan |
 |-|-|-|-|
@@ -141,22 +142,27 @@ stops nothing, except in the last row:
 | 10,000 | 500 | 2, and 1 for each stage | 2 to 4 seconds |
 | 10,000 | 500 | 34 | 3 minutes |
 | 1,000 | 100 | 100 | 45 seconds |
-| 20 | 20 | 100, and 100 for each stage | 8 minutes |
+| 20 | 20 | 100, and 100 for each stage | 8 to 10 minutes |
 | 30,000 | 3,000 | 2 | 1 minute |
-| 30,000 | 3,000 | 3, and 1 for each stage | 4 to 5 minutes |
-| 30,000 | 3,000 | up to 2 that save time, over the budget with every stage retried | 1.5 minutes |
+| 30,000 | 3,000 | 3, and 1 for each stage | about 5 minutes |
+| 10,000 | 500 | up to 2 that save time, over the budget with every stage retried | 2 to 4 seconds |
+| 30,000 | 3,000 | the same | 40 seconds |
+
+Being over the budget takes no longer if the flakes are very rare, or the flaky tests take no time.
+More stages do take longer: split into 500, the over-budget build of 10,000 tests takes 11 seconds.
 
 A retry is added however little it helps, so keep the maximums small. At that growth, a large build
 with maximums near 100 would take hours or more, unless the miss limit or the budget stops it first.
 
 Rebalancing takes the time of both plans. Take the first row's build, with two retries on every test
 and one on every stage, and a miss limit that allows three runs. It rebalances in 1 to 2 seconds, or
-about 5 if it's split into 500 stages and 20 if into 2,000.
+3 to 5 if it's split into 500 stages, and 10 to 20 if into 2,000.
 
 At an assumed rate above 0, unknown tests lengthen the numbers as flaky ones do, and more so if the
 rate has many places. With 1,000 of its tests unknown, the first row's build takes 2 seconds at a
 rate of 0.05, and with 9,500 it takes 10. With 1,000 that have two retries each, at a rate with 16
-places, it takes 20.
+places, it takes 20, or 60 to 90 if every stage is retried too. Choosing which of those 2,000
+retries to take away adds less than a second. Choosing among 30,000 takes 4 seconds at such a rate.
 
 ## What's proved, and what's tested
 The proofs are about the plan that's kept for a build, and hold for every build. They measure it
@@ -209,8 +215,8 @@ Proved of `assumed_flake_rate`, with or without `--rebalance`:
 Every chance and time here rests on "What it assumes", including the rate for unknown tests. The
 proofs start after the input is read, and stop before the report is written. They don't say that the
 planner finishes, how long it takes, or that it never panics. Some things are only checked as it
-runs, where a slip would stop the command: most indexes and counts, that no divisor is zero, and
-that no chance is above one.
+runs, where a slip would stop the command: most indexes and counts, that no divisor is zero, that no
+chance is above one, and that no retry lowers a test's chance of passing.
 
 Only tested:
 - That the definition of the odds is the right one. The figures are compared with a model that plays
@@ -219,7 +225,10 @@ Only tested:
   every retry at every step in both orders, on small builds at the edge of their budgets and over
   them, and on 10,000 tests.
 - That the definition of rebalancing is the right one. The kept plan is compared with a model's on
-  small builds, and with the known answer on 10,000 tests.
+  small builds, and with the known answer on 10,000 tests. The proofs rank all the spare retries at
+  once, so it's the models that take them away one at a time, on builds of both sizes.
+- That planning is quick over the budget, however little a retry changes the time. Builds of 10,000
+  tests, both fixed and drawn at random, each have a time limit.
 - The other reasons under "Stopped by".
 - Reading the input and the options, the exit code, and what the reports print. That includes
   rounding measured times, refusing more than 100 retries, calling a test unknown, quoting a broken

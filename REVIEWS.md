@@ -1,4 +1,11 @@
 # Reviews
+Nothing here is open. Both bugs are fixed, and test/large_over_budget.py has builds of both kinds.
+The owner has settled all eight questions:
+- For 1 and 2, spare retries are now taken from the slowest unknown test first, whatever is marked.
+- For 6, README.md warns that a wrong rate in either direction can overspend.
+- For 3, 4, 5, 7 and 8, the program stays as it is.
+
+Each review below describes the program at the commit that it names.
 
 ## 2027-01-07, at 34b824f
 One bug, of speed. No wrong figure, wrong plan or panic was found.
@@ -13,7 +20,7 @@ One bug, of speed. No wrong figure, wrong plan or panic was found.
   output. A full disk and a closed output.
 - About 50 large builds, of up to 300,000 tests or 1,000 stages, within the budget and over it.
 
-### Bug: an over-budget build with tests of 0 seconds takes 8 minutes
+### Fixed: an over-budget build with tests of 0 seconds takes 8 minutes
 The input is 10,000 tests in two stages that each have one retry. 2,000 are unknown, and 500 are
 flaky and take 0 seconds, as a test runner reports for a very quick test. Save this as gen.py:
 
@@ -50,20 +57,19 @@ Up to four of these ran at once, on four cores. A like build, with its flaky tes
 stages, was stopped after 9 minutes, with and without `--rebalance`. The new field isn't needed: the
 last row takes as long if its unknown tests have 19 passes, 1 fail and `max_retries` of 0 instead.
 
-### For the owner to decide
+### Settled by the owner
 Each of these is as README.md or NOTES.md says, but could hurt. All have one stage and a bug rate of
 0.9, and the miss limit is 0.3 unless another is given.
 1. **The cap takes retries from quick unknown tests to pay for a slow one.** Take one unknown test of
    100 s and ten of 1 s, with two retries each, an assumed rate of 0.1 and a budget of 115.
    `--rebalance` takes away all 22 retries, and false failures go from 1.1% to 68.6%. Taking just
    the slow test's two would keep the budget, at 10.9%. The rebalancing ticket had unknown tests keep
-   what the miss limit allows, and no ticket asks for the cap. Should it stay one count for all?
+   what the miss limit allows, and no ticket asks for the cap.
 2. **One unrelated mark turns the cap off.** Take that slow test, a steady test of 1 s and a budget of
    105. It rebalances to 101 s. With `keep_retries` on the steady test, which has no retries to keep,
-   it stays at 112 s and exits with 1. This is NOTES.md's first open question.
+   it stays at 112 s and exits with 1.
 3. **An unknown test gets no retry of its own.** One of 1 s, at an assumed rate of 0.1, stays at 10%
-   false failures with a budget of 1,000 and a maximum of two retries. Those would give 0.1%. This is
-   the second open question.
+   false failures with a budget of 1,000 and a maximum of two retries. Those would give 0.1%.
 4. **A larger budget can give a much worse plan.** Take a test of 95 s that fails 11% of runs, and five
    of 1 s that fail 10%, with a maximum of one retry and a miss limit of 0.2. A budget of 101.5 is
    planned to 15.4% false failures, and one of 110.5 to 41.7%. That follows from "helps most".
@@ -71,7 +77,7 @@ Each of these is as README.md or NOTES.md says, but could hurt. All have one sta
    them away and reports 0% false failures, with just the usual warning about unknown tests.
 
 ## 2027-01-07, a second review, at f4b29d5
-One bug, of speed. It's like the one above, which is still open, but needs no test of 0 seconds. No
+One bug, of speed. It's like the one above, but needs no test of 0 seconds. No
 wrong figure, wrong plan or panic was found. README.md's "proved" part wasn't checked again.
 
 ### What was tried
@@ -87,7 +93,7 @@ wrong figure, wrong plan or panic was found. README.md's "proved" part wasn't ch
   about 50 of 10,000 tests, with times of nine places, long histories or `--json`. Apart from the
   bug, the slowest had a stage for each of its 10,000 tests. Its 136 s fits README.md's growth.
 
-### Bug: an over-budget build whose flaky tests seldom use up their retries takes 10 minutes
+### Fixed: an over-budget build whose flaky tests seldom use up their retries takes 10 minutes
 The input is 10,000 tests of 1 s, in two stages that each have one retry. 20 tests are unknown. The
 rest have three retries, and 500 of those have failed once in about 50,000 runs. Save this as gen.py:
 
@@ -126,7 +132,7 @@ under a second with a budget of 20,000:
 - No assumed rate, with 19 passes, 1 fail and `max_retries` of 0 for each of the 20 new tests.
 - `--rebalance`.
 
-### For the owner to decide
+### Settled by the owner
 These follow the tickets, but could hurt. Unless it's said otherwise, the bug rate is 0.9, the miss
 limit 0.3, the budget 1,000 and the maximum two retries.
 

@@ -71,7 +71,7 @@ def times_as_spares_go(stages, assumed):
 
 
 def check_spares(today, assumed):
-    """The budget pays for the build with about a third of its spare retries. No others are unmarked."""
+    """Every retry is spare or marked, and the budget pays for about a third of the spare ones."""
     times = list(times_as_spares_go(today, assumed))
     budget = math.ceil(times[len(times) * 2 // 3])
     assert times[-1] <= budget < times[0]

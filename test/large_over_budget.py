@@ -58,8 +58,8 @@ def check_instant_tests():
 
 
 def check_near_tie():
-    """With two retries of the first stage, and a second that's as long, what a retry there spends and
-    what it saves agree to 20 digits. The last stage tips it."""
+    """With two retries of the first stage, and a second that's as long, what a retry there spends
+    and what it saves agree to 20 digits. The last stage tips it."""
     flaky = [flaky_test(at, 500, seconds=0) for at in range(FLAKY)]
     stages = [stage("a", flaky, 1_000, retries=2), stage("b", [], 900, retries=0)]
     stages[1]["tests"] = stages[1]["tests"][FLAKY:]

@@ -27,12 +27,9 @@ pub fn Interval.new(number: Fraction, bits: Size) -> Interval {
     number.numerator.shl(shift).div_rem(number.denominator) else panic("a denominator isn't zero")
   low = division.quotient
   high = if division.remainder.is_zero() { low } else { low.add(Nat.from_u64(1)) }
-  proof {
-    ratios.compare_fractions(0, 1, low.value(), big.power(2, shift))
-    ratios.compare_fractions(low.value(), big.power(2, shift), number.top(), number.bottom())
-    ratios.compare_fractions(number.top(), number.bottom(), high.value(), big.power(2, shift))
-  }
 
+  // Without this, the proof needs a long search.
+  proof scaled_quotient(number, shift, low, high)
   Interval { low, high, shift, bits, exact: proof_only(number.value()) }
 }
 
@@ -75,6 +72,14 @@ pub fn Interval.mul(self, other: Interval) -> Interval {
       scaled(other.low, other.shift),
       other.exact,
     )
+
+    // The upper bound follows in the same way.
+    ratios.bounds_multiply(
+      @exact,
+      scaled(@high, @shift),
+      other.exact,
+      scaled(other.high, other.shift),
+    )
   }
 
   Interval {
@@ -98,6 +103,12 @@ pub fn Interval.complement(self) -> Interval {
     ratios.complement_of_chance(@exact)
     ratios.complement_fraction(@low.value(), whole.value())
     ratios.complement_reverses_order(scaled(@low, @shift), @exact)
+
+    // The old upper bound gives the new lower one.
+    ratios.complement_fraction(@high.value(), whole.value())
+
+    // That reverses its order too.
+    ratios.complement_reverses_order(@exact, scaled(@high, @shift))
     ratios.compare_fractions(0, 1, low.value(), whole.value())
     ratios.equal_fractions(0, 1, 0, whole.value())
   }

@@ -52,3 +52,17 @@ proof fn scaled_up(units: Nat, fewer: Nat, shift: Size, dropped: Size) {
     big.power(2, shift),
   )
 }
+
+proof fn scaled_quotient(number: Fraction, shift: Size, low: Nat, high: Nat) {
+  spec whole = big.power(2, shift)
+  spec units = number.top() * whole
+
+  require low.value() == units / number.bottom()
+  require high.value() == low.value() + if units % number.bottom() == 0 { 0 } else { 1 }
+
+  claim scaled(low, shift).up_to(number.value()) and number.value().up_to(scaled(high, shift))
+
+  ratios.compare_fractions(0, 1, low.value(), whole)
+  ratios.compare_fractions(low.value(), whole, number.top(), number.bottom())
+  ratios.compare_fractions(number.top(), number.bottom(), high.value(), whole)
+}

@@ -495,7 +495,6 @@ pub proof fn retried_between(least: Odds, once: Odds, most: Odds, retries: Int) 
   retries_keep_order(once, least, retries)
   retried_chance(least, retries)
   retried_in_closed_form(once, retries)
-  ratios.complement_of_chance(most.pass)
   ratios.complement_reverses_order(once.pass, most.pass)
   ratios.sum_of_powers_keeps_order(most.pass.complement(), once.pass.complement(), retries)
   ratios.bounds_multiply(

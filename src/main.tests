@@ -5,32 +5,36 @@ import server/scenarios { CommandResult, run_command }
 const shop: Str = embed "../examples/shop.json"
 const shop_report: Str = embed "../examples/shop.txt"
 
-fn with_tool(scene: fn()) {
-  scenarios.run(main, autostart: false, files: [("shop.json", shop)], scene)
-}
+with scenarios
 
-test "the example, from a file or from standard input" with scenarios {
-  with_tool(() => {
-    expect run_command("shop.json") == CommandResult { stdout: shop_report }
-    expect run_command("", input: shop) == CommandResult { stdout: shop_report }
-    expect run_command("-", input: shop) == CommandResult { stdout: shop_report }
+// Runs the command once, on a new machine that has only these files.
+fn run(arguments: Str, input: Str = "", files: [(Str, [u8])] = []) -> CommandResult {
+  var result: CommandResult? = none
+  scenarios.run(main, autostart: false, files: files, () => {
+    result = run_command(arguments, input: input)
   })
+
+  result else panic("the command ran")
 }
 
-test "a limit that's already broken is reported, and exits with 1" with scenarios {
-  with_tool(() => {
-    strict = run_command("", input: shop.replace("0.3", "0.15"))
-    expect strict.exit_code == 1
-    expect strict.stdout.contains("1 test would miss the bug more than 15.0000% of the time.\n")
-    expect strict.stdout.contains("(over) 19.0000%")
-
-    poor = run_command("", input: shop.replace("720", "600"))
-    expect poor.exit_code == 1
-    expect poor.stdout.contains("Over the budget: the expected time is more than 600.000 s.\n")
-  })
+test "the example, from a file or from standard input" {
+  expect run("shop.json", files: [("shop.json", shop)]) == CommandResult { stdout: shop_report }
+  expect run("", shop) == CommandResult { stdout: shop_report }
+  expect run("-", shop) == CommandResult { stdout: shop_report }
 }
 
-test "a build that's over its budget is brought within, by retries that save time" with scenarios {
+test "a limit that's already broken is reported, and exits with 1" {
+  strict = run("", shop.replace("0.3", "0.15"))
+  expect strict.exit_code == 1
+  expect strict.stdout.contains("1 test would miss the bug more than 15.0000% of the time.\n")
+  expect strict.stdout.contains("(over) 19.0000%")
+
+  poor = run("", shop.replace("720", "600"))
+  expect poor.exit_code == 1
+  expect poor.stdout.contains("Over the budget: the expected time is more than 600.000 s.\n")
+}
+
+test "a build that's over its budget is brought within, by retries that save time" {
   input = `
     {"limits": {"bug_rate": 0.9, "miss_limit": 0.6, "budget_seconds": 160, "max_test_retries": 3},
      "stages": [{"name": "api", "setup_seconds": 100, "retries": 1, "tests": [
@@ -57,12 +61,10 @@ test "a build that's over its budget is brought within, by retries that save tim
       b               50.0000%   0 -> 3  19.0000% -> 56.9533%  max retries
 
     """
-  with_tool(() => {
-    expect run_command("", input: input) == CommandResult { stdout }
-  })
+  expect run("", input) == CommandResult { stdout }
 }
 
-test "a plan that saves time but ends over the budget warns, and exits with 1" with scenarios {
+test "a plan that saves time but ends over the budget warns, and exits with 1" {
   input = `
     {"limits": {"bug_rate": 0.9, "miss_limit": 0.6, "budget_seconds": 100, "max_test_retries": 2},
      "stages": [
@@ -94,32 +96,26 @@ test "a plan that saves time but ends over the budget warns, and exits with 1" w
       c               10.0000%        0              10.0000%  budget
 
     """
-  with_tool(() => {
-    expect run_command("", input: input) == CommandResult { exit_code: 1, stdout }
-  })
+  expect run("", input) == CommandResult { exit_code: 1, stdout }
 }
 
-test "a warning doesn't round the limit that was broken" with scenarios {
-  with_tool(() => {
-    // Today, login misses the bug exactly 19% of the time, and the build takes 673.78 seconds.
-    expect run_command("", input: shop.replace("0.3", "0.1899999")).stdout
-      .contains("1 test would miss the bug more than 18.99999% of the time.\n")
-    expect run_command("", input: shop.replace("0.3", "0.0000001")).stdout
-      .contains("6 tests would miss the bug more than 0.00001% of the time.\n")
-    expect run_command("", input: shop.replace("720", "673.7799")).stdout
-      .contains("the expected time is more than 673.7799 s.\n")
-  })
+test "a warning doesn't round the limit that was broken" {
+  // Today, login misses the bug exactly 19% of the time, and the build takes 673.78 seconds.
+  expect run("", shop.replace("0.3", "0.1899999")).stdout
+    .contains("1 test would miss the bug more than 18.99999% of the time.\n")
+  expect run("", shop.replace("0.3", "0.0000001")).stdout
+    .contains("6 tests would miss the bug more than 0.00001% of the time.\n")
+  expect run("", shop.replace("720", "673.7799")).stdout
+    .contains("the expected time is more than 673.7799 s.\n")
 }
 
-test "a test that never passed is called broken" with scenarios {
-  with_tool(() => {
-    report = run_command("", input: shop.replace("480", "0")).stdout
-    expect report.contains("Broken: 1 test never passed, so no retry can help.\n")
-    expect report.contains("No retry can be added.\n") and report.contains("broken build\n")
-  })
+test "a test that never passed is called broken" {
+  report = run("", shop.replace("480", "0")).stdout
+  expect report.contains("Broken: 1 test never passed, so no retry can help.\n")
+  expect report.contains("No retry can be added.\n") and report.contains("broken build\n")
 }
 
-test "a broken test exits with 4 after either report, even over a limit" with scenarios {
+test "a broken test exits with 4 after either report, even over a limit" {
   input = `
     {"limits": {"bug_rate": 0.9, "miss_limit": 0.3, "budget_seconds": 2, "max_test_retries": 3},
      "stages": [{"name": "unit", "tests": [
@@ -143,27 +139,23 @@ test "a broken test exits with 4 after either report, even over a limit" with sc
       new                 100%        0    10.0000%  never passes
 
     """
-  with_tool(() => {
-    expect run_command("", input: input) == CommandResult { exit_code: 4, stdout }
+  expect run("", input) == CommandResult { exit_code: 4, stdout }
 
-    within_limits = run_command("--json", input: shop.replace("480", "0"))
-    expect within_limits.exit_code == 4
-    expect not json.parse(within_limits.stdout).at("is_over_budget").bool()
+  within_limits = run("--json", shop.replace("480", "0"))
+  expect within_limits.exit_code == 4
+  expect not json.parse(within_limits.stdout).at("is_over_budget").bool()
 
-    // A test that has never run isn't broken.
-    expect run_command("", input: shop.replace("500", "0")).exit_code == 0
-  })
+  // A test that has never run isn't broken.
+  expect run("", shop.replace("500", "0")).exit_code == 0
 }
 
-test "a whole stage is retried when its tests may not be" with scenarios {
-  with_tool(() => {
-    input = shop.replace(`"max_test_retries": 3`, `"max_test_retries": 0`).replace("720", "900")
-    expect run_command("", input: input.replace("0.3", "0.35")).stdout
-      .contains("   1  browser (whole stage)        1      6.0370%  ")
-  })
+test "a whole stage is retried when its tests may not be" {
+  input = shop.replace(`"max_test_retries": 3`, `"max_test_retries": 0`).replace("720", "900")
+  expect run("", input.replace("0.3", "0.35")).stdout
+    .contains("   1  browser (whole stage)        1      6.0370%  ")
 }
 
-test "tests are retried in place of their stage, when that ends better" with scenarios {
+test "tests are retried in place of their stage, when that ends better" {
   input = `
     {"limits": {"bug_rate": 0.9, "miss_limit": 0.3, "budget_seconds": 1000,
                 "max_test_retries": 3, "max_stage_retries": 1},
@@ -201,12 +193,10 @@ test "tests are retried in place of their stage, when that ends better" with sce
       e               10.0000%   0 -> 2  10.0000% -> 27.1000%  miss limit
 
     """
-  with_tool(() => {
-    expect run_command("", input: input) == CommandResult { stdout }
-  })
+  expect run("", input) == CommandResult { stdout }
 }
 
-test "a stage is retried in place of its tests, when that ends better" with scenarios {
+test "a stage is retried in place of its tests, when that ends better" {
   input = `
     {"limits": {"bug_rate": 0.9, "miss_limit": 0.3, "budget_seconds": 1000,
                 "max_test_retries": 3, "max_stage_retries": 1},
@@ -229,12 +219,10 @@ test "a stage is retried in place of its tests, when that ends better" with scen
       b               20.0000%        0  10.0000% -> 19.0000%  max retries
 
     """
-  with_tool(() => {
-    expect run_command("", input: input) == CommandResult { stdout }
-  })
+  expect run("", input) == CommandResult { stdout }
 }
 
-test "the second order retries a stage once no test's retry is left" with scenarios {
+test "the second order retries a stage once no test's retry is left" {
   input = `
     {"limits": {"bug_rate": 0.9, "miss_limit": 0.3, "budget_seconds": 1000,
                 "max_test_retries": 3, "max_stage_retries": 1},
@@ -271,32 +259,26 @@ test "the second order retries a stage once no test's retry is left" with scenar
       smoke            5.0000%        0  10.0000% -> 19.0000%  max retries
 
     """
-  with_tool(() => {
-    expect run_command("", input: input) == CommandResult { stdout }
-  })
+  expect run("", input) == CommandResult { stdout }
 }
 
-test "a name can't send escape codes to the terminal" with scenarios {
-  with_tool(() => {
-    report = run_command("", input: shop.replace("clock", `\u001b[2J`)).stdout
-    expect report.contains("[2J") and not report.bytes.has(27)
-  })
+test "a name can't send escape codes to the terminal" {
+  report = run("", shop.replace("clock", `\u001b[2J`)).stdout
+  expect report.contains("[2J") and not report.bytes.has(27)
 }
 
-test "bad input exits with 2, and prints no report" with scenarios {
-  with_tool(() => {
-    expect run_command("x")
-      == CommandResult { exit_code: 2, stderr: "retry-planner: \"x\": no such file or folder\n" }
-    expect run_command("", input: shop.replace("0.9", "90")) == CommandResult {
-      exit_code: 2,
-      stderr: "retry-planner: \"limits.bug_rate\": must be from 0 to 1\n",
-    }
+test "bad input exits with 2, and prints no report" {
+  expect run("x")
+    == CommandResult { exit_code: 2, stderr: "retry-planner: \"x\": no such file or folder\n" }
+  expect run("", shop.replace("0.9", "90")) == CommandResult {
+    exit_code: 2,
+    stderr: "retry-planner: \"limits.bug_rate\": must be from 0 to 1\n",
+  }
 
-    expect run_command("--fast").exit_code == 2
-  })
+  expect run("--fast").exit_code == 2
 }
 
-test "measured times are rounded, so a retry can meet the budget exactly" with scenarios {
+test "measured times are rounded, so a retry can meet the budget exactly" {
   input = `
     {"limits": {"bug_rate": 0.9, "miss_limit": 0.3, "budget_seconds": 1.03,
                 "max_test_retries": 100},
@@ -317,44 +299,38 @@ test "measured times are rounded, so a retry can meet the budget exactly" with s
       a               10.0000%   0 -> 1  10.0000% -> 19.0000%  budget
 
     """
-  with_tool(() => {
-    expect run_command("", input: input) == CommandResult { stdout }
-  })
+  expect run("", input) == CommandResult { stdout }
 }
 
-test "more than 100 retries is bad input" with scenarios {
+test "more than 100 retries is bad input" {
   input = `
     {"limits": {"bug_rate": 0.9, "miss_limit": 0.3, "budget_seconds": 1000, "max_test_retries": 3},
      "stages": [{"name": "unit", "tests": [
        {"name": "a", "seconds": 1, "history": {"passes": 9, "fails": 1}, "retries": 101}]}]}
     `
-  with_tool(() => {
-    expect run_command("", input: input) == CommandResult {
-      exit_code: 2,
-      stderr: "retry-planner: \"stages[0].tests[0].retries\": must be 0 to 100\n",
-    }
-  })
+  expect run("", input) == CommandResult {
+    exit_code: 2,
+    stderr: "retry-planner: \"stages[0].tests[0].retries\": must be 0 to 100\n",
+  }
 }
 
-test "--json has the exact fractions, and null for what's unknown" with scenarios {
-  with_tool(() => {
-    report = json.parse(run_command("shop.json --json").stdout)
+test "--json has the exact fractions, and null for what's unknown" {
+  report = json.parse(run("shop.json --json", files: [("shop.json", shop)]).stdout)
 
-    // 0.96 * (1 - 0.15 * 0.15) * 0.92 * 0.95 is 0.8201616.
-    expect report.at("today").at("pass").json() == `{"exact":"512601/625000","rounded":0.8201616}`
-    expect report.at("steps").item(0).json()
-      == `{"stage":"browser","test":"search","retries":1,`
-        + `"false_failure":0.114225472,"seconds":682.996}`
+  // 0.96 * (1 - 0.15 * 0.15) * 0.92 * 0.95 is 0.8201616.
+  expect report.at("today").at("pass").json() == `{"exact":"512601/625000","rounded":0.8201616}`
+  expect report.at("steps").item(0).json()
+    == `{"stage":"browser","test":"search","retries":1,`
+      + `"false_failure":0.114225472,"seconds":682.996}`
 
-    expect not report.root().json().contains(`"start"`)
+  expect not report.root().json().contains(`"start"`)
 
-    coupons = report.at("stages").item(0).at("tests").item(2)
-    expect coupons.at("flake_rate").json() == "null"
-    expect coupons.at("stopped_by").text() == "no_history"
-  })
+  coupons = report.at("stages").item(0).at("tests").item(2)
+  expect coupons.at("flake_rate").json() == "null"
+  expect coupons.at("stopped_by").text() == "no_history"
 }
 
-test "rebalancing takes away retries that hide bugs, and plans from there" with scenarios {
+test "rebalancing takes away retries that hide bugs, and plans from there" {
   input = `
     {"limits": {"bug_rate": 0.9, "miss_limit": 0.3, "budget_seconds": 1000,
                 "max_test_retries": 3, "max_stage_retries": 1},
@@ -387,12 +363,10 @@ test "rebalancing takes away retries that hide bugs, and plans from there" with 
       login           20.0000%        2  (over) 46.8559% -> 27.1000%  miss limit
 
     """
-  with_tool(() => {
-    expect run_command("--rebalance", input: input) == CommandResult { stdout }
-  })
+  expect run("--rebalance", input) == CommandResult { stdout }
 }
 
-test "marks and unknown tests keep retries, and only matter when rebalancing" with scenarios {
+test "marks and unknown tests keep retries, and only matter when rebalancing" {
   input = `
     {"limits": {"bug_rate": 0.9, "miss_limit": 0.3, "budget_seconds": 1000, "max_test_retries": 3},
      "stages": [{"name": "api", "retries": 1, "tests": [
@@ -445,14 +419,11 @@ test "marks and unknown tests keep retries, and only matter when rebalancing" wi
       list                  0%        1  (over) 34.3900%  never fails
 
     """
-  with_tool(() => {
-    expect run_command("--rebalance", input: input)
-      == CommandResult { exit_code: 1, stdout: rebalanced }
-    expect run_command("", input: input) == CommandResult { exit_code: 1, stdout: ordinary }
-  })
+  expect run("--rebalance", input) == CommandResult { exit_code: 1, stdout: rebalanced }
+  expect run("", input) == CommandResult { exit_code: 1, stdout: ordinary }
 }
 
-test "rebalancing gets within the budget, even with more false failures" with scenarios {
+test "rebalancing gets within the budget, even with more false failures" {
   input = `
     {"limits": {"bug_rate": 0.9, "miss_limit": 0.3, "budget_seconds": 115, "max_test_retries": 3},
      "stages": [{"name": "ui", "tests": [
@@ -477,12 +448,10 @@ test "rebalancing gets within the budget, even with more false failures" with sc
       quick           10.0000%   0 -> 2  10.0000% -> 27.1000%  miss limit
 
     """
-  with_tool(() => {
-    expect run_command("--rebalance", input: input) == CommandResult { stdout }
-  })
+  expect run("--rebalance", input) == CommandResult { stdout }
 }
 
-test "the ordinary plan is kept when it has fewer false failures" with scenarios {
+test "the ordinary plan is kept when it has fewer false failures" {
   input = `
     {"limits": {"bug_rate": 0.9, "miss_limit": 0.3, "budget_seconds": 1000, "max_test_retries": 1},
      "stages": [{"name": "ui", "tests": [
@@ -506,12 +475,10 @@ test "the ordinary plan is kept when it has fewer false failures" with scenarios
       b               10.0000%   0 -> 1  10.0000% -> 19.0000%  max retries
 
     """
-  with_tool(() => {
-    expect run_command("--rebalance", input: input) == CommandResult { stdout }
-  })
+  expect run("--rebalance", input) == CommandResult { stdout }
 }
 
-test "the ordinary plan is kept when the fresh one is over the budget and slower" with scenarios {
+test "the ordinary plan is kept when the fresh one is over the budget and slower" {
   input = `
     {"limits": {"bug_rate": 0.9, "miss_limit": 0.35, "budget_seconds": 120, "max_test_retries": 3},
      "stages": [{"name": "api", "setup_seconds": 100, "retries": 1, "keep_retries": true, "tests": [
@@ -534,14 +501,12 @@ test "the ordinary plan is kept when the fresh one is over the budget and slower
       a               50.0000%        2  (over) 46.8559%  miss limit
 
     """
-  with_tool(() => {
-    expect run_command("--rebalance", input: input) == CommandResult { exit_code: 1, stdout }
-  })
+  expect run("--rebalance", input) == CommandResult { exit_code: 1, stdout }
 }
 
 fn printed(report: Str) -> Text { "{json.pretty(json.parse(report).root().json())}\n" }
 
-test "--json gives a fresh plan's start, just after the planned figures" with scenarios {
+test "--json gives a fresh plan's start, just after the planned figures" {
   input = `
     {"limits": {"bug_rate": 0.9, "miss_limit": 0.3, "budget_seconds": 1000, "max_test_retries": 3},
      "stages": [{"name": "unit", "tests": [
@@ -570,13 +535,10 @@ test "--json gives a fresh plan's start, just after the planned figures" with sc
                           "planned": {"exact": "1/10", "rounded": 0.1}},
           "is_over_miss_limit": false, "stopped_by": "never_fails"}]}]}
     `
-  with_tool(() => {
-    expect run_command("--rebalance --json", input: input)
-      == CommandResult { stdout: printed(report) }
-  })
+  expect run("--rebalance --json", input) == CommandResult { stdout: printed(report) }
 }
 
-test "a broken build isn't rebalanced, so its start is null" with scenarios {
+test "a broken build isn't rebalanced, so its start is null" {
   input = `
     {"limits": {"bug_rate": 0.9, "miss_limit": 0.3, "budget_seconds": 1000, "max_test_retries": 3},
      "stages": [{"name": "unit", "tests": [
@@ -603,13 +565,10 @@ test "a broken build isn't rebalanced, so its start is null" with scenarios {
                           "planned": {"exact": "3439/10000", "rounded": 0.3439}},
           "is_over_miss_limit": true, "stopped_by": "never_passes"}]}]}
     `
-  with_tool(() => {
-    expect run_command("--rebalance --json", input: input)
-      == CommandResult { exit_code: 4, stdout: printed(report) }
-  })
+  expect run("--rebalance --json", input) == CommandResult { exit_code: 4, stdout: printed(report) }
 }
 
-test "unknown tests fail at the assumed rate, which is at least 0 and below 1" with scenarios {
+test "unknown tests fail at the assumed rate, which is at least 0 and below 1" {
   input = `
     {"limits": {"bug_rate": 0.9, "miss_limit": 0.3, "budget_seconds": 1000, "max_test_retries": 2,
                 "assumed_flake_rate": 0.05},
@@ -661,19 +620,15 @@ test "unknown tests fail at the assumed rate, which is at least 0 and below 1" w
 
     """
   stderr = "retry-planner: \"limits.assumed_flake_rate\": must be at least 0 and less than 1\n"
-  with_tool(() => {
-    expect run_command("", input: input) == CommandResult { stdout }
-    expect run_command("", input: input.replace("0.05", "0")) == CommandResult { stdout: at_zero }
-    expect run_command("", input: input.replace("0.05", "1"))
-      == CommandResult { exit_code: 2, stderr }
+  expect run("", input) == CommandResult { stdout }
+  expect run("", input.replace("0.05", "0")) == CommandResult { stdout: at_zero }
+  expect run("", input.replace("0.05", "1")) == CommandResult { exit_code: 2, stderr }
 
-    // It gets no retry of its own, even where its maximum would allow one.
-    expect run_command("", input: input.replace(`, "max_retries": 0`, ""))
-      == CommandResult { stdout }
-  })
+  // It gets no retry of its own, even where its maximum would allow one.
+  expect run("", input.replace(`, "max_retries": 0`, "")) == CommandResult { stdout }
 }
 
-test "a stage that only unknown tests make flaky is retried" with scenarios {
+test "a stage that only unknown tests make flaky is retried" {
   input = `
     {"limits": {"bug_rate": 0.9, "miss_limit": 0.3, "budget_seconds": 1000, "max_test_retries": 0,
                 "max_stage_retries": 1, "assumed_flake_rate": 0.1},
@@ -698,12 +653,10 @@ test "a stage that only unknown tests make flaky is retried" with scenarios {
       b                unknown        0  10.0000% -> 19.0000%  no history
 
     """
-  with_tool(() => {
-    expect run_command("", input: input) == CommandResult { stdout }
-  })
+  expect run("", input) == CommandResult { stdout }
 }
 
-test "the assumed rate counts against the budget, and is quoted unrounded" with scenarios {
+test "the assumed rate counts against the budget, and is quoted unrounded" {
   input = `
     {"limits": {"bug_rate": 0.9, "miss_limit": 0.3, "budget_seconds": 110, "max_test_retries": 2,
                 "assumed_flake_rate": 0.1234567},
@@ -725,16 +678,14 @@ test "the assumed rate counts against the budget, and is quoted unrounded" with 
       new              unknown        2    27.1000%  no history
 
     """
-  with_tool(() => {
-    expect run_command("", input: input) == CommandResult { exit_code: 1, stdout }
-    expect run_command("", input: input.replace("0.1234567", "1e-16")).stdout
-      .contains("failing 0.00000000000001% of runs.\n")
-    expect run_command("", input: input.replace("0.1234567", "0.9999999999999999")).stdout
-      .contains("failing 99.99999999999999% of runs.\n")
-  })
+  expect run("", input) == CommandResult { exit_code: 1, stdout }
+  expect run("", input.replace("0.1234567", "1e-16")).stdout
+    .contains("failing 0.00000000000001% of runs.\n")
+  expect run("", input.replace("0.1234567", "0.9999999999999999")).stdout
+    .contains("failing 99.99999999999999% of runs.\n")
 }
 
-test "rebalancing counts the assumed rate too" with scenarios {
+test "rebalancing counts the assumed rate too" {
   input = `
     {"limits": {"bug_rate": 0.9, "miss_limit": 0.3, "budget_seconds": 1000, "max_test_retries": 2,
                 "assumed_flake_rate": 0.02},
@@ -762,12 +713,10 @@ test "rebalancing counts the assumed rate too" with scenarios {
       new              unknown        0  (over) 34.3900% -> 10.0000%  no history
 
     """
-  with_tool(() => {
-    expect run_command("--rebalance", input: input) == CommandResult { stdout }
-  })
+  expect run("--rebalance", input) == CommandResult { stdout }
 }
 
-test "--json gives the assumed rate, just after the count of unknown tests" with scenarios {
+test "--json gives the assumed rate, just after the count of unknown tests" {
   input = `
     {"limits": {"bug_rate": 0.9, "miss_limit": 0.3, "budget_seconds": 1000, "max_test_retries": 2,
                 "assumed_flake_rate": 0.25},
@@ -802,12 +751,10 @@ test "--json gives the assumed rate, just after the count of unknown tests" with
                           "planned": {"exact": "19/100", "rounded": 0.19}},
           "is_over_miss_limit": false, "stopped_by": "max_retries"}]}]}
     `
-  with_tool(() => {
-    expect run_command("--json", input: input) == CommandResult { stdout: printed(report) }
-  })
+  expect run("--json", input) == CommandResult { stdout: printed(report) }
 }
 
-test "--json gives the assumed rate even if every test has a history" with scenarios {
+test "--json gives the assumed rate even if every test has a history" {
   input = `
     {"limits": {"bug_rate": 0.9, "miss_limit": 0.3, "budget_seconds": 1000, "max_test_retries": 2,
                 "assumed_flake_rate": 0.5},
@@ -835,12 +782,10 @@ test "--json gives the assumed rate even if every test has a history" with scena
                           "planned": {"exact": "1/10", "rounded": 0.1}},
           "is_over_miss_limit": false, "stopped_by": "never_fails"}]}]}
     `
-  with_tool(() => {
-    expect run_command("--json", input: input) == CommandResult { stdout: printed(report) }
-  })
+  expect run("--json", input) == CommandResult { stdout: printed(report) }
 }
 
-test "quick new tests keep their retries when a slow one's pay for the budget" with scenarios {
+test "quick new tests keep their retries when a slow one's pay for the budget" {
   input = `
     {"limits": {"bug_rate": 0.9, "miss_limit": 0.3, "budget_seconds": 115, "max_test_retries": 2,
                 "assumed_flake_rate": 0.1},
@@ -879,12 +824,10 @@ test "quick new tests keep their retries when a slow one's pay for the budget" w
       q9               unknown        2              27.1000%  no history
 
     """
-  with_tool(() => {
-    expect run_command("--rebalance", input: input) == CommandResult { stdout }
-  })
+  expect run("--rebalance", input) == CommandResult { stdout }
 }
 
-test "an unrelated mark doesn't leave the build over its budget" with scenarios {
+test "an unrelated mark doesn't leave the build over its budget" {
   input = `
     {"limits": {"bug_rate": 0.9, "miss_limit": 0.3, "budget_seconds": 105, "max_test_retries": 2,
                 "assumed_flake_rate": 0.1},
@@ -910,13 +853,10 @@ test "an unrelated mark doesn't leave the build over its budget" with scenarios 
       steady                0%        0              10.0000%  never fails
 
     """
-  with_tool(() => {
-    expect run_command("--rebalance", input: input) == CommandResult { stdout }
-  })
+  expect run("--rebalance", input) == CommandResult { stdout }
 }
 
-test "of tests that take as long, the later of those with the most retries loses one"
-    with scenarios {
+test "of tests that take as long, the later of those with the most retries loses one" {
   input = `
     {"limits": {"bug_rate": 0.9, "miss_limit": 0.3, "budget_seconds": 44.1, "max_test_retries": 2,
                 "assumed_flake_rate": 0.1},
@@ -962,13 +902,10 @@ test "of tests that take as long, the later of those with the most retries loses
                           "planned": {"exact": "19/100", "rounded": 0.19}},
           "is_over_miss_limit": false, "stopped_by": "no_history"}]}]}
     `
-  with_tool(() => {
-    expect run_command("--json --rebalance", input: input)
-      == CommandResult { stdout: printed(report) }
-  })
+  expect run("--json --rebalance", input) == CommandResult { stdout: printed(report) }
 }
 
-test "a marked unknown test keeps its retries, and the next slowest loses one" with scenarios {
+test "a marked unknown test keeps its retries, and the next slowest loses one" {
   input = `
     {"limits": {"bug_rate": 0.9, "miss_limit": 0.3, "budget_seconds": 167.5, "max_test_retries": 2,
                 "assumed_flake_rate": 0.1},
@@ -996,12 +933,10 @@ test "a marked unknown test keeps its retries, and the next slowest loses one" w
       quick            unknown        2              27.1000%  no history
 
     """
-  with_tool(() => {
-    expect run_command("--rebalance", input: input) == CommandResult { stdout }
-  })
+  expect run("--rebalance", input) == CommandResult { stdout }
 }
 
-test "no spare retry is taken if the budget would be broken without any" with scenarios {
+test "no spare retry is taken if the budget would be broken without any" {
   input = `
     {"limits": {"bug_rate": 0.9, "miss_limit": 0.3, "budget_seconds": 105, "max_test_retries": 2,
                 "assumed_flake_rate": 0.1},
@@ -1028,12 +963,10 @@ test "no spare retry is taken if the budget would be broken without any" with sc
       quick            unknown        2    27.1000%  no history
 
     """
-  with_tool(() => {
-    expect run_command("--rebalance", input: input) == CommandResult { exit_code: 1, stdout }
-  })
+  expect run("--rebalance", input) == CommandResult { exit_code: 1, stdout }
 }
 
-test "the slowest unknown test loses a retry first, in any stage" with scenarios {
+test "the slowest unknown test loses a retry first, in any stage" {
   input = `
     {"limits": {"bug_rate": 0.9, "miss_limit": 0.5, "budget_seconds": 415, "max_test_retries": 2,
                 "assumed_flake_rate": 0.1},
@@ -1066,12 +999,10 @@ test "the slowest unknown test loses a retry first, in any stage" with scenarios
       slow             unknown   1 -> 0  19.0000% -> 10.0000%  no history
 
     """
-  with_tool(() => {
-    expect run_command("--rebalance", input: input) == CommandResult { stdout }
-  })
+  expect run("--rebalance", input) == CommandResult { stdout }
 }
 
-test "over the budget, tests of 0 seconds get the retries that save time" with scenarios {
+test "over the budget, tests of 0 seconds get the retries that save time" {
   input = `
     {"limits": {"bug_rate": 0.9, "miss_limit": 0.5, "budget_seconds": 100, "max_test_retries": 2,
                 "assumed_flake_rate": 0.1},
@@ -1107,13 +1038,11 @@ test "over the budget, tests of 0 seconds get the retries that save time" with s
       steady                0%        0              19.0000%  never fails
 
     """
-  with_tool(() => {
-    expect run_command("", input: input) == CommandResult { exit_code: 1, stdout }
-  })
+  expect run("", input) == CommandResult { exit_code: 1, stdout }
 }
 
 // README.md's warning quotes these figures.
-test "an assumed rate that's too high can overspend the budget" with scenarios {
+test "an assumed rate that's too high can overspend the budget" {
   new_tests = List.filled_by(10, at => "\{\"name\": \"new{at}\", \"seconds\": 1}").join(", ")
   input = `
     {"limits": {"bug_rate": 0.9, "miss_limit": 0.3, "budget_seconds": 1000, "max_test_retries": 2,
@@ -1121,15 +1050,12 @@ test "an assumed rate that's too high can overspend the budget" with scenarios {
      "stages": [{"name": "quick", "tests": [NEW]}, {"name": "slow", "tests": [
        {"name": "long", "seconds": 1000, "history": {"passes": 4, "fails": 1}, "retries": 0}]}]}
     `.replace("NEW", new_tests)
-  with_tool(() => {
-    planned = run_command("", input: input)
-    expect planned.exit_code == 0
-    expect planned.stdout.contains("Expected machine time  358.678 s  442.361 s\n")
-    expect planned.stdout.contains("0 -> 2")
+  planned = run("", input)
+  expect planned.exit_code == 0
+  expect planned.stdout.contains("Expected machine time  358.678 s  442.361 s\n")
+  expect planned.stdout.contains("0 -> 2")
 
-    really =
-      run_command("", input: input.replace("0.1}", "0.01}").replace(`"retries": 0`, `"retries": 2`))
-    expect really.exit_code == 1
-    expect really.stdout.contains("Expected machine time  1131.434 s  1131.434 s\n")
-  })
+  really = run("", input.replace("0.1}", "0.01}").replace(`"retries": 0`, `"retries": 2`))
+  expect really.exit_code == 1
+  expect really.stdout.contains("Expected machine time  1131.434 s  1131.434 s\n")
 }

@@ -63,3 +63,13 @@ test "a name can't send escape codes to the terminal" {
   report = run("", shop.replace("clock", `\u001b[2J`)).stdout
   expect report.contains("[2J") and not report.bytes.has(27)
 }
+
+test "a name that's repeated within a stage is bad input" {
+  input = `
+    {"limits": {"bug_rate": 0.9, "miss_limit": 0.3, "budget_seconds": 1000, "max_test_retries": 2},
+     "stages": [{"name": "unit", "tests": [
+       {"name": "cart", "seconds": 1}, {"name": "cart", "seconds": 2}]}]}
+    `
+  stderr = "retry-planner: two tests in stage \"unit\" are named \"cart\"\n"
+  expect run("", input) == CommandResult { exit_code: 2, stderr }
+}

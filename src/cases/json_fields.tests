@@ -121,3 +121,34 @@ test "--json gives the assumed rate even if every test has a history" {
     `
   expect run("--json", input) == CommandResult { stdout: printed(report) }
 }
+
+test "--json gives null as the test of a whole stage's step" {
+  input = `
+    {"limits": {"bug_rate": 0.9, "miss_limit": 0.3, "budget_seconds": 25,
+                "max_test_retries": 0, "max_stage_retries": 2},
+     "stages": [{"name": "ui", "setup_seconds": 10, "tests": [
+       {"name": "a", "seconds": 10, "history": {"passes": 3, "fails": 1}}]}]}
+    `
+  report = `
+    {"today": {"false_failure": {"exact": "1/4", "rounded": 0.25},
+               "pass": {"exact": "3/4", "rounded": 0.75},
+               "seconds": {"exact": "20", "rounded": 20}},
+     "planned": {"false_failure": {"exact": "1/16", "rounded": 0.0625},
+                 "pass": {"exact": "15/16", "rounded": 0.9375},
+                 "seconds": {"exact": "25", "rounded": 25}},
+     "unknown_tests": 0,
+     "tests_over_miss_limit": 0,
+     "is_over_budget": false,
+     "steps": [
+       {"stage": "ui", "test": null, "retries": 1, "false_failure": 0.0625, "seconds": 25}],
+     "stages": [
+       {"name": "ui", "retries": {"today": 0, "planned": 1}, "stopped_by": "budget",
+        "tests": [
+         {"name": "a", "flake_rate": {"exact": "1/4", "rounded": 0.25},
+          "retries": {"today": 0, "planned": 0},
+          "miss_chance": {"today": {"exact": "1/10", "rounded": 0.1},
+                          "planned": {"exact": "19/100", "rounded": 0.19}},
+          "is_over_miss_limit": false, "stopped_by": "max_retries"}]}]}
+    `
+  expect run("--json", input) == CommandResult { stdout: printed(report) }
+}

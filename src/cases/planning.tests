@@ -116,3 +116,72 @@ test "the second order retries a stage once no test's retry is left" {
     """
   expect run("", input) == CommandResult { stdout }
 }
+
+test "a tie goes to a test before a stage, then to the shorter, then to the earlier" {
+  input = `
+    {"limits": {"bug_rate": 0.9, "miss_limit": 0.3, "budget_seconds": 1000,
+                "max_test_retries": 1, "max_stage_retries": 1},
+     "stages": [
+       {"name": "smoke", "tests": [
+         {"name": "ping", "seconds": 1, "history": {"passes": 9, "fails": 1}, "max_retries": 0}]},
+       {"name": "unit", "max_retries": 0, "tests": [
+         {"name": "long", "seconds": 20, "history": {"passes": 9, "fails": 1}},
+         {"name": "first", "seconds": 5, "history": {"passes": 18, "fails": 2}},
+         {"name": "second", "seconds": 5, "history": {"passes": 90, "fails": 10}}]}]}
+    `
+  stdout = """
+                              Today   Planned
+    Healthy build fails    34.3900%   3.9404%
+    Healthy build passes   65.6100%  96.0596%
+    Expected machine time  28.000 s  33.770 s
+
+    Step  Add a retry to       Retries  Build fails      Time
+       1  unit / first               1     27.8290%  28.450 s
+       2  unit / second              1     20.6119%  28.900 s
+       3  unit / long                1     12.6731%  30.700 s
+       4  smoke (whole stage)        1      3.9404%  33.770 s
+
+    Stage and test  Flake rate  Retries            Misses bug  Stopped by
+    smoke                        0 -> 1                        max retries
+      ping            10.0000%        0  10.0000% -> 19.0000%  max retries
+    unit                              0                        max retries
+      long            10.0000%   0 -> 1  10.0000% -> 19.0000%  max retries
+      first           10.0000%   0 -> 1  10.0000% -> 19.0000%  max retries
+      second          10.0000%   0 -> 1  10.0000% -> 19.0000%  max retries
+
+    """
+  expect run("build.json", files: [("build.json", input)]) == CommandResult { stdout }
+}
+
+test "a very small chance still gets a retry, and isn't shown as 0%" {
+  input = `
+    {"limits": {"bug_rate": 0.9, "miss_limit": 0.3, "budget_seconds": 1000, "max_test_retries": 2},
+     "stages": [
+       {"name": "checkout", "setup_seconds": 7, "tests": []},
+       {"name": "linux", "tests": [
+         {"name": "login", "seconds": 2, "history": {"passes": 999, "fails": 1}}]},
+       {"name": "mac", "tests": [
+         {"name": "login", "seconds": 3, "history": {"passes": 5000000, "fails": 1},
+          "max_retries": 1}]}]}
+    `
+  stdout = """
+                              Today    Planned
+    Healthy build fails     0.1000%   <0.0001%
+    Healthy build passes   99.9000%  >99.9999%
+    Expected machine time  11.997 s   12.002 s
+
+    Step  Add a retry to  Retries  Build fails      Time
+       1  linux / login         1      0.0001%  12.002 s
+       2  linux / login         2     <0.0001%  12.002 s
+       3  mac / login           1     <0.0001%  12.002 s
+
+    Stage and test  Flake rate  Retries            Misses bug  Stopped by
+    checkout                          0                        never fails
+    linux                             0                        max retries
+      login            0.1000%   0 -> 2  10.0000% -> 27.1000%  max retries
+    mac                               0                        max retries
+      login           <0.0001%   0 -> 1  10.0000% -> 19.0000%  max retries
+
+    """
+  expect run("-", input) == CommandResult { stdout }
+}

@@ -177,3 +177,62 @@ test "the ordinary plan is kept when the fresh one is over the budget and slower
     """
   expect run("--rebalance", input) == CommandResult { exit_code: 1, stdout }
 }
+
+test "a stage of unknown tests, and a test that passed once, lose their retries" {
+  input = `
+    {"limits": {"bug_rate": 0.9, "miss_limit": 0.3, "budget_seconds": 1000,
+                "max_test_retries": 2, "max_stage_retries": 1},
+     "stages": [
+       {"name": "new", "retries": 1, "tests": [{"name": "a", "seconds": 4}]},
+       {"name": "old", "tests": [
+         {"name": "ran once", "seconds": 5, "history": {"passes": 1, "fails": 0}, "retries": 2},
+         {"name": "never ran", "seconds": 6, "retries": 2}]}]}
+    `
+  stdout = """
+                              Today   Planned
+    Healthy build fails          0%        0%
+    Healthy build passes       100%      100%
+    Expected machine time  15.000 s  15.000 s
+
+    Unknown: 2 tests with no history, counted above as passing first time.
+
+    First take away 3 retries, which leaves 0% false failures and 15.000 s.
+
+    No retry can be added.
+
+    Stage and test  Flake rate  Retries            Misses bug  Stopped by
+    new                          1 -> 0                        no history
+      a                unknown        0  19.0000% -> 10.0000%  no history
+    old                               0                        no history
+      ran once              0%   2 -> 0  27.1000% -> 10.0000%  never fails
+      never ran        unknown        2              27.1000%  no history
+
+    """
+  expect run("--rebalance", input) == CommandResult { stdout }
+}
+
+test "rebalancing gets no closer to a miss limit that's out of reach" {
+  input = `
+    {"limits": {"bug_rate": 0.5, "miss_limit": 0.3, "budget_seconds": 1000, "max_test_retries": 2},
+     "stages": [{"name": "api", "retries": 1, "tests": [
+       {"name": "pay", "seconds": 10, "history": {"passes": 9, "fails": 1}, "retries": 2}]}]}
+    `
+  stdout = """
+                              Today   Planned
+    Healthy build fails     0.0001%   0.0001%
+    Healthy build passes   99.9999%  99.9999%
+    Expected machine time  11.111 s  11.111 s
+
+    Over the limit: 1 test would miss the bug more than 30.0000% of the time.
+
+    No retry is taken away.
+
+    No retry can be added.
+
+    Stage and test  Flake rate  Retries       Misses bug  Stopped by
+    api                               1                   max retries
+      pay             10.0000%        2  (over) 98.4375%  max retries
+
+    """
+  expect run("--rebalance", input) == CommandResult { exit_code: 1, stdout }
+}

@@ -220,3 +220,41 @@ test "no spare retry is taken if the budget would be broken without any" {
     """
   expect run("--rebalance", input) == CommandResult { exit_code: 1, stdout }
 }
+
+test "spare retries stop going at the first fit, though the next would add time" {
+  input = `
+    {"limits": {"bug_rate": 0.9, "miss_limit": 0.5, "budget_seconds": 200, "max_test_retries": 2,
+                "assumed_flake_rate": 0.5},
+     "stages": [
+       {"name": "first", "setup_seconds": 100, "retries": 1, "keep_retries": true, "tests": [
+         {"name": "a", "seconds": 9, "retries": 1}]},
+       {"name": "later", "tests": [
+         {"name": "b", "seconds": 10, "retries": 1}, {"name": "c", "seconds": 8, "retries": 1},
+         {"name": "d", "seconds": 8, "retries": 1}, {"name": "e", "seconds": 8, "retries": 1},
+         {"name": "f", "seconds": 8, "retries": 1}]}]}
+    `
+  stdout = """
+                               Today    Planned
+    Healthy build fails     77.7527%   85.1685%
+    Healthy build passes    22.2473%   14.8315%
+    Expected machine time  200.938 s  196.250 s
+
+    Unknown: 6 tests with no history, counted above as failing 50.0000% of runs.
+
+    First take away 1 retry, which leaves 85.1685% false failures and 196.250 s.
+
+    No retry can be added.
+
+    Stage and test  Flake rate  Retries            Misses bug  Stopped by
+    first                             1                        max retries
+      a                unknown        1              34.3900%  no history
+    later                             0                        max retries
+      b                unknown   1 -> 0  19.0000% -> 10.0000%  no history
+      c                unknown        1              19.0000%  no history
+      d                unknown        1              19.0000%  no history
+      e                unknown        1              19.0000%  no history
+      f                unknown        1              19.0000%  no history
+
+    """
+  expect run("--rebalance", input) == CommandResult { stdout }
+}

@@ -1,8 +1,9 @@
 import random { Rng }
 import ./builds { AssumedRate, History, Limits, Seconds, Stage, Test }
 import ./fraction { Fraction }
+import ./measures { barely_short_budget, least_budget }
 import ./safety
-import ./samples { SmallStage, SmallStages, SmallTest, no_limits }
+import ./samples { SmallStage, SmallStages, coin, no_limits }
 
 test "a retry's cost leads to the exact time, to within one part in 10^14" (stages: SmallStages) {
   build =
@@ -22,8 +23,7 @@ test "a retry's cost leads to the exact time, to within one part in 10^14" (stag
 }
 
 test "a retry that just meets the budget isn't ruled out" {
-  coin = SmallTest { fails_of_four: 2, seconds: 4, retries: 0 }
-  var build = samples.build_of([SmallStage { tests: [coin], setup_seconds: 0, retries: 0 }])
+  var build = samples.build_of([SmallStage { tests: [coin(4)], setup_seconds: 0, retries: 0 }])
   retry = Retry { stage: 0, test: 0 }
   build.limits.budget_seconds = 6
   expect not Estimator(build, forecasts.forecast(build), 64).rules_out(build, retry)
@@ -32,11 +32,10 @@ test "a retry that just meets the budget isn't ruled out" {
 }
 
 test "over the budget, a retry is ruled out if it adds time, and not if it saves any" {
-  coin = SmallTest { fails_of_four: 2, seconds: 4, retries: 0 }
   limits = Limits { ..no_limits, budget_seconds: 1 }
   retry = Retry { stage: 0, test: 0 }
   for (setup_seconds, saves_time) in [(5, false), (7, true)] {
-    build = samples.build_of([SmallStage { tests: [coin], setup_seconds, retries: 1 }], limits)
+    build = samples.build_of([SmallStage { tests: [coin(4)], setup_seconds, retries: 1 }], limits)
     expect Estimator(build, forecasts.forecast(build), 64).rules_out(build, retry) == not saves_time
   }
 }
@@ -44,9 +43,8 @@ test "over the budget, a retry is ruled out if it adds time, and not if it saves
 // Otherwise each of these would cost an exact forecast, at every step.
 test "over the budget, a retry that adds no time, or almost none, is still ruled out" {
   limits = Limits { ..no_limits, budget_seconds: 0 }
-  coin = SmallTest { fails_of_four: 2, seconds: 4, retries: 0 }
-  free = SmallStage { tests: [SmallTest { ..coin, seconds: 0 }], setup_seconds: 1, retries: 0 }
-  once = SmallStage { tests: [coin], setup_seconds: 1, retries: 0 }
+  free = SmallStage { tests: [coin(0)], setup_seconds: 1, retries: 0 }
+  once = SmallStage { tests: [coin(4)], setup_seconds: 1, retries: 0 }
   seldom_reached = List.filled(100, once) + [SmallStage { ..once, retries: 1 }]
   build = each(samples.build_of([free], limits), samples.build_of(seldom_reached, limits))
   retry = Retry { stage: build.stages.size - 1, test: each(0, none) }
@@ -61,10 +59,10 @@ test "no retry that fits is ruled out, in builds of up to 400 tests" (seed: u64)
   var open = retries.all(build).filter(retry => retries.obstacle(build, retry) is none)
   rng.shuffle(edit open)
   for retry in open.first_items(3) {
-    exact = forecasts.forecast(retries.added(build, retry)).seconds
-    build.limits.budget_seconds = samples.nanoseconds_around(exact)[1]
+    after = retries.added(build, retry)
+    build.limits.budget_seconds = least_budget(after)
     expect not Estimator(build, forecast, 64).rules_out(build, retry)
-    if exact.compare(forecast.seconds) < 0 {
+    if forecasts.forecast(after).seconds.compare(forecast.seconds) < 0 {
       build.limits.budget_seconds = 0
       expect not Estimator(build, forecast, 64).rules_out(build, retry)
     }
@@ -106,8 +104,7 @@ test "just the retries that don't fit are ruled out, however little they change"
   var rng = random.new(seed)
   var build = faint_build(edit rng)
   forecast = forecasts.forecast(build)
-  around = samples.nanoseconds_around(forecast.seconds)
-  build.limits.budget_seconds = each(0, around[0], around[1])
+  build.limits.budget_seconds = each(0, barely_short_budget(build), least_budget(build))
   estimator = Estimator(build, forecast, 64)
   for retry in retries.all(build) {
     if retries.obstacle(build, retry) is not none { continue }

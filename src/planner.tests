@@ -1,15 +1,11 @@
 import random
-import ./builds { Limits, Stage, Test }
-import ./samples { Quarters, SmallStage, SmallStages, SmallTest, no_limits }
+import ./builds { Limits }
+import ./measures { barely_short_budget, least_budget, misses_too_often }
+import ./samples { Quarters, SmallStage, SmallStages, SmallTest, coin, no_limits }
 
 // The model tries every retry on a copy of the build, and keeps the one with the best forecast.
 // It borrows the forecasts, which have a model of their own, and nothing else.
 data Trial { retry: Retry, build: Build, false_failure: Fraction, tie_breaker: Int }
-
-fn misses_too_often(limits: Limits, stage: Stage, test: Test) -> Bool {
-  miss = forecasts.miss_chance(limits.bug_rate, test.retries, stage.retries)
-  miss.compare(builds.exact_rate(limits.miss_limit)) > 0
-}
 
 fn trials(build: Build) -> List<Trial> {
   limits = build.limits
@@ -131,7 +127,7 @@ test "the same holds for any history, time and maximum, at the edge of the budge
 
   var partway = build
   for retry in open_plan.first_items(1 + rng.below(4)) { partway = retries.added(partway, retry) }
-  for budget in samples.nanoseconds_around(forecasts.forecast(partway).seconds) {
+  for budget in [barely_short_budget(partway), least_budget(partway)] {
     build.limits.budget_seconds = budget
     expect chosen(build) == model_plan(build)
   }
@@ -142,7 +138,7 @@ test "the same holds for builds that start over the budget" (seed: u64) {
   var rng = random.new(seed)
   var build = samples.varied_build(edit rng, most_stages: 3, most_tests: 4)
   for edit stage in build.stages { stage.retries = 1 }
-  today = samples.nanoseconds_around(forecasts.forecast(build).seconds)[0]
+  today = barely_short_budget(build)
   build.limits.budget_seconds = Seconds.units(today.units / 100 * (80 + rng.below(21)))
   expect chosen(build) == model_plan(build)
 }
@@ -150,7 +146,7 @@ test "the same holds for builds that start over the budget" (seed: u64) {
 test "a retry is said to be stopped by the budget if it would help, but doesn't fit" (seed: u64) {
   var rng = random.new(seed)
   var build = samples.varied_build(edit rng, most_stages: 3, most_tests: 4)
-  today = samples.nanoseconds_around(forecasts.forecast(build).seconds)[1]
+  today = least_budget(build)
   build.limits.budget_seconds = each(today, 0)
   finished = plan(build)
   helpful = trials(finished.build)
@@ -175,7 +171,6 @@ test "allowing stage retries is never worse than forbidding them all" (seed: u64
   expect allowed.compare(plan(build).forecast.false_failure) <= 0
 }
 
-fn coin(seconds: samples.Short) -> SmallTest { SmallTest { fails_of_four: 2, seconds, retries: 0 } }
 fn retry_of(test: Size) -> Retry { Retry { stage: 0, test } }
 
 test "a tie goes to the shorter test, and then to the earlier one" {

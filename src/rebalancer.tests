@@ -1,25 +1,21 @@
 import random
 import ./builds { Limits, Seconds }
 import ./forecasts
+import ./measures { barely_short_budget, least_budget, misses_too_often }
 import ./retries
-import ./samples { SmallStage, SmallTest, no_limits }
+import ./samples { SmallStage, SmallTest, coin, no_limits }
 
 // The model borrows the planner and the forecasts, which have models of their own.
-fn misses_too_often(build: Build, stage_at: Size, test_at: Size) -> Bool {
-  stage = build.stages[stage_at]
-  miss = forecasts.miss_chance(build.limits.bug_rate, stage.tests[test_at].retries, stage.retries)
-  miss.compare(builds.exact_rate(build.limits.miss_limit)) > 0
-}
-
 fn full_start(today: Build) -> Build {
   var start = today
-  for stage_at, stage in today.stages {
-    if not stage.keep_retries { start.stages[stage_at].retries = 0 }
-    for test_at, test in stage.tests {
-      while not test.keep_retries
-          and start.stages[stage_at].tests[test_at].retries > 0
-          and (test.flake_rate() is not none or misses_too_often(start, stage_at, test_at)) {
-        start.stages[stage_at].tests[test_at].retries -= 1
+  for edit stage in start.stages {
+    if not stage.keep_retries { stage.retries = 0 }
+    for at in 0..stage.tests.size {
+      while not stage.tests[at].keep_retries
+          and stage.tests[at].retries > 0
+          and (stage.tests[at].flake_rate() is not none
+            or misses_too_often(today.limits, stage, stage.tests[at])) {
+        stage.tests[at].retries -= 1
       }
     }
   }
@@ -49,8 +45,7 @@ fn model_start(today: Build) -> Build {
 }
 
 fn count_over(build: Build) -> Int {
-  retries.all(build)
-    .count(retry => retry.test is some(at) and misses_too_often(build, retry.stage, at))
+  build.stages.sum(stage => stage.tests.count(test => misses_too_often(build.limits, stage, test)))
 }
 
 fn takes_too_long(build: Build) -> Bool {
@@ -151,7 +146,7 @@ test "with no marks, both limits are kept if any choice of retries keeps them" (
     for edit test in stage.tests { test.retries = rng.below(most + 1) }
   }
 
-  today.limits.budget_seconds = samples.nanoseconds_around(forecasts.forecast(other).seconds)[1]
+  today.limits.budget_seconds = least_budget(other)
   other.limits = today.limits
   if is_safe(other) { expect is_safe(plan(today).build) }
 }
@@ -182,10 +177,6 @@ fn only_marked(take build: Build) -> Build {
   result
 }
 
-fn least_budget(build: Build) -> Seconds {
-  samples.nanoseconds_around(forecasts.forecast(build).seconds)[1]
-}
-
 test "both limits are kept if they would be with only the marked retries" (seed: u64) {
   var today = with_new_tests(seed)
   today.limits.budget_seconds = least_budget(only_marked(today))
@@ -200,7 +191,8 @@ test "the fresh start is the model's, at the edge of the budget" (seed: u64) {
   least = least_budget(only_marked(today)).units
   most = max(least_budget(full_start(today)).units, least)
   today.limits.budget_seconds = Seconds.units(least + rng.below(most - least + 1))
-  for budget in samples.nanoseconds_around(forecasts.forecast(model_start(today)).seconds) {
+  partway = model_start(today)
+  for budget in [barely_short_budget(partway), least_budget(partway)] {
     today.limits.budget_seconds = budget
     expect fresh_starts.of(today) == model_start(today)
   }
@@ -231,14 +223,13 @@ test "rebalancing breaks no limit that the ordinary plan keeps, and honors the m
   }
 
   for stage_at, stage in today.stages {
-    if stage.keep_retries { expect kept.build.stages[stage_at].retries >= stage.retries }
+    kept_stage = kept.build.stages[stage_at]
+    ordinary_stage = ordinary.build.stages[stage_at]
+    if stage.keep_retries { expect kept_stage.retries >= stage.retries }
     for at, test in stage.tests {
-      if test.keep_retries {
-        expect kept.build.stages[stage_at].tests[at].retries >= test.retries
-      }
-
-      if misses_too_often(kept.build, stage_at, at) {
-        expect misses_too_often(ordinary.build, stage_at, at)
+      if test.keep_retries { expect kept_stage.tests[at].retries >= test.retries }
+      if misses_too_often(today.limits, kept_stage, kept_stage.tests[at]) {
+        expect misses_too_often(today.limits, ordinary_stage, ordinary_stage.tests[at])
       }
     }
   }
@@ -260,11 +251,9 @@ test "an unknown test's retries don't keep a build over a budget that it could k
   expect kept.build.total_retries() == 1 and kept.forecast.seconds.exact_text() == "12"
 }
 
-const coin = SmallTest { fails_of_four: 2, seconds: 2, retries: 0 }
-
 test "of two plans with the same chance, the quicker is kept, even with more retries" {
   // Three retries of the test give it four runs, as today, without repeating the setup.
-  stage = SmallStage { tests: [SmallTest { ..coin, retries: 1 }], setup_seconds: 9, retries: 1 }
+  stage = SmallStage { tests: [SmallTest { ..coin(2), retries: 1 }], setup_seconds: 9, retries: 1 }
   four_runs = Limits { ..no_limits, bug_rate: 0.5, miss_limit: 0.9375, max_test_retries: 3 }
   var today = samples.build_of([stage], four_runs)
   expect plan(today).build.stages[0].tests[0].retries == 3
@@ -277,7 +266,7 @@ test "of two plans with the same chance, the quicker is kept, even with more ret
 }
 
 test "a fresh plan that ends where the ordinary one does isn't kept" {
-  stage = SmallStage { tests: [SmallTest { ..coin, retries: 1 }], setup_seconds: 0, retries: 0 }
+  stage = SmallStage { tests: [SmallTest { ..coin(2), retries: 1 }], setup_seconds: 0, retries: 0 }
   today = samples.build_of([stage])
   expect plan(today).original == today and plan(today).steps.size == 1
 }

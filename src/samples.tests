@@ -1,9 +1,7 @@
 // Small builds for tests to generate. Their numbers are few, so that ties and extremes are common.
-import big { Nat }
 import random { Rng }
 import ./builds { AssumedRate, Build, History, Limits, Rate, Retries, Seconds, Stage, Test }
-import ./forecasts
-import ./fraction { Fraction }
+import ./measures
 
 pub type Quarters = Int where 0 <= it <= 4
 pub type FewerQuarters = Int where 0 <= it <= 3
@@ -24,6 +22,9 @@ pub const no_limits = Limits {
   budget_seconds: 1_000_000,
   max_test_retries: 2,
 }
+
+// A test that fails half of its runs, and has no retries.
+pub fn coin(seconds: Short) -> SmallTest { SmallTest { fails_of_four: 2, seconds, retries: 0 } }
 
 pub fn seconds_of(whole: Int) -> Seconds { Seconds.units(whole * 1_000_000_000) }
 pub fn rate_of(quarters: Quarters) -> Rate { Rate.units(quarters * 2_500_000_000_000_000) }
@@ -96,7 +97,7 @@ pub fn retried_build(edit rng: Rng, most_stages: Size, most_tests: Size) -> Buil
     }
   }
 
-  today = nanoseconds_around(forecasts.forecast(build).seconds)[1]
+  today = measures.least_budget(build)
   build.limits.budget_seconds = Seconds.units(today.units * (5 + rng.below(8)) / 10)
   build
 }
@@ -137,13 +138,4 @@ fn varied_history(edit rng: Rng) -> History? {
     5 => History { passes: few, fails: u32.max_value() }
     else => History { passes: u32(1 + rng.below(1_000)), fails: u32(1 + rng.below(300)) }
   }
-}
-
-// Returns the longest budget that's below the time, or else 0, and the shortest one that isn't.
-pub fn nanoseconds_around(time: Fraction) -> [Seconds; 2] {
-  scaled = time.numerator.mul(Nat.from_u64(builds.second_units))
-  division = scaled.div_rem(time.denominator) else panic("a denominator isn't zero")
-  whole = division.quotient.to_u64() else panic("a sample's time fits a budget")
-  enough = Int(whole) + if division.remainder.is_zero() { 0 } else { 1 }
-  [Seconds.units(max(enough - 1, 0)), Seconds.units(enough)]
 }

@@ -76,7 +76,7 @@ test "following the printed steps gives every figure and count that's printed" (
   expect_steps_lead_to(report, original, start: original)
 }
 
-test "the same holds when rebalancing, from the start that's printed" (seed: u64) {
+test "a rebalanced report's steps lead from its start to every figure and count" (seed: u64) {
   var rng = random.new(seed)
   today = samples.retried_build(edit rng, most_stages: 3, most_tests: 3)
   report = json.decode<Report>(render(today, rebalancer.plan(today), is_rebalanced: true))

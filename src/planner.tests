@@ -68,15 +68,16 @@ fn model_in_order(original: Build, puts_tests_first: Bool) -> (List<Retry>, Fore
 
 fn chosen(build: Build) -> List<Retry> { plan(build).steps.map(step => step.retry) }
 
-type Spare = Int where -2 <= it <= 20
+// How many seconds a budget has beyond today's time.
+type Slack = Int where -2 <= it <= 20
 type Most = u32 where it <= 4
 
 // The budget is near today's time, so that it often decides.
-fn with_spare_time(take build: Build, spare: Spare) -> Build {
+fn with_slack(take build: Build, slack: Slack) -> Build {
   var result = build
   today = forecasts.forecast(result).seconds
   whole = today.numerator.div_rem(today.denominator)?.quotient.to_u64() else panic("it's short")
-  result.limits.budget_seconds = samples.seconds_of(max(Int(whole) + spare, 0))
+  result.limits.budget_seconds = samples.seconds_of(max(Int(whole) + slack, 0))
   result
 }
 
@@ -86,7 +87,7 @@ test "a plan is the one that trying every retry at every step gives" (
   max_test_retries: Most,
   max_stage_retries: samples.Few,
   assumed: samples.FewerQuarters,
-  spare: Spare,
+  slack: Slack,
 ) {
   limits = Limits {
     ..no_limits,
@@ -97,12 +98,12 @@ test "a plan is the one that trying every retry at every step gives" (
     assumed_flake_rate: samples.assumed_of(assumed),
   }
 
-  build = with_spare_time(samples.build_of(stages, limits), spare)
+  build = with_slack(samples.build_of(stages, limits), slack)
   expect chosen(build) == model_plan(build)
 }
 
 // Generated builds are often empty or broken. In these, every test is flaky and the plans are long.
-test "the same holds for busy builds" (seed: u64, spare: Spare) {
+test "a busy build's plan is the model's" (seed: u64, slack: Slack) {
   var rng = random.new(seed)
   stages = List.filled_by(3, _ => SmallStage {
     tests: List.filled_by(3, _ => {
@@ -113,13 +114,13 @@ test "the same holds for busy builds" (seed: u64, spare: Spare) {
   })
 
   limits = Limits { ..no_limits, bug_rate: 0.875, miss_limit: 0.6, max_stage_retries: 2 }
-  build = with_spare_time(samples.build_of(stages, limits), spare)
+  build = with_slack(samples.build_of(stages, limits), slack)
   expect chosen(build) == model_plan(build)
 }
 
 // Each budget is the nanosecond just below or just above the time after one of the steps that an
 // open budget would give. So that step only just fits, or only just doesn't.
-test "the same holds for any history, time and maximum, at the edge of the budget" (seed: u64) {
+test "a plan is the model's for any history, time and maximum, at the budget's edge" (seed: u64) {
   var rng = random.new(seed)
   var build = samples.varied_build(edit rng, most_stages: 3, most_tests: 4)
   open_plan = model_plan(build)
@@ -134,7 +135,7 @@ test "the same holds for any history, time and maximum, at the edge of the budge
 }
 
 // Each stage is retried today, so that its tests' retries can save time.
-test "the same holds for builds that start over the budget" (seed: u64) {
+test "a plan is the model's when the build starts over its budget" (seed: u64) {
   var rng = random.new(seed)
   var build = samples.varied_build(edit rng, most_stages: 3, most_tests: 4)
   for edit stage in build.stages { stage.retries = 1 }
@@ -161,10 +162,10 @@ test "a retry is said to be stopped by the budget if it would help, but doesn't 
   }
 }
 
-test "allowing stage retries is never worse than forbidding them all" (seed: u64, spare: Spare) {
+test "allowing stage retries is never worse than forbidding them all" (seed: u64, slack: Slack) {
   var rng = random.new(seed)
   var build = samples.varied_build(edit rng, most_stages: 3, most_tests: 4)
-  if each(true, false) { build = with_spare_time(build, spare) }
+  if each(true, false) { build = with_slack(build, slack) }
   allowed = plan(build).forecast.false_failure
   build.limits.max_stage_retries = 0
   for edit stage in build.stages { stage.max_retries = none }

@@ -102,7 +102,7 @@ test "the kept plan is the model's" (seed: u64) {
 }
 
 // The budget is near the time that the start would take with all of its spare retries.
-test "the same holds when unknown tests' retries may break the budget" (seed: u64) {
+test "the kept plan is the model's when unknown tests' retries may break the budget" (seed: u64) {
   var rng = random.new(seed)
   var today = each(sample(seed), unmarked(sample(seed)))
   today.limits.assumed_flake_rate = 0.3
@@ -117,7 +117,7 @@ test "the same holds when unknown tests' retries may break the budget" (seed: u6
   expect plan(today) == model_plan(today)
 }
 
-test "the same holds for small builds, which often tie or are broken" (
+test "the kept plan is the model's for small builds, which often tie or are broken" (
   stages: samples.SmallStages,
   miss_limit: samples.Quarters,
   budget: samples.Short,

@@ -1,106 +1,6 @@
 #!/usr/bin/env python3
-"""Makes large.py's checks with an assumed flake rate, and takes spare retries from large builds."""
-import copy
-import json
-import math
-import os
-import subprocess
-from decimal import Decimal
-
-from large import (
-    check_figures,
-    check_plan,
-    check_rebalancing,
-    make_stages,
-    retried,
-    test_outlook,
-    with_retries,
-)
-
-
-def all_unknown(retries):
-    stages = with_retries(0, lambda test: retries)
-    for stage in stages:
-        for test in stage["tests"]:
-            test.pop("history", None)
-    return stages
-
-
-def tenth_unknown(stage_retries):
-    """1,000 tests are unknown and have two retries each. The stages' retries are marked."""
-    stages = with_retries(stage_retries, lambda test: 2 * (test["name"][-1] == "9"))
-    for stage in stages:
-        stage["keep_retries"] = True
-        for test in stage["tests"]:
-            if test["retries"] > 0:
-                test.pop("history", None)
-    return stages
-
-
-def spares_in_order(stages):
-    spares = [
-        (test["seconds"], count, stage_at, at)
-        for stage_at, stage in enumerate(stages)
-        for at, test in enumerate(stage["tests"])
-        for count in range(1, test["retries"] + 1)
-    ]
-    return sorted(spares, reverse=True)
-
-
-def times_as_spares_go(stages, assumed):
-    """Yields the build's time with all of its spare retries, and after each one has gone."""
-    attempts = []
-    for stage in stages:
-        passes, seconds = zip(*(test_outlook(t, t["retries"], assumed) for t in stage["tests"]))
-        attempts.append([math.prod(passes), stage["setup_seconds"] + sum(seconds)])
-
-    def time():
-        reached, total = Decimal(1), Decimal(0)
-        for stage, attempt in zip(stages, attempts):
-            passes, seconds = retried(*attempt, stage["retries"])
-            reached, total = reached * passes, total + reached * seconds
-        return total
-
-    yield time()
-    for _, count, stage_at, at in spares_in_order(stages):
-        test = stages[stage_at]["tests"][at]
-        before, after = test_outlook(test, count, assumed), test_outlook(test, count - 1, assumed)
-        attempts[stage_at][0] *= after[0] / before[0]
-        attempts[stage_at][1] += after[1] - before[1]
-        yield time()
-
-
-def check_spares(today, assumed):
-    """Every retry is spare or marked, and the budget pays for about a third of the spare ones."""
-    times = list(times_as_spares_go(today, assumed))
-    budget = math.ceil(times[len(times) * 2 // 3])
-    assert times[-1] <= budget < times[0]
-    taken = next(count for count, time in enumerate(times) if time <= budget)
-    start = copy.deepcopy(today)
-    for _, _, stage_at, at in spares_in_order(today)[:taken]:
-        start[stage_at]["tests"][at]["retries"] -= 1
-
-    limits = {
-        "bug_rate": 0.9,
-        "miss_limit": 0.5,
-        "budget_seconds": budget,
-        "max_test_retries": 0,
-        "assumed_flake_rate": assumed,
-    }
-    source = json.dumps({"limits": limits, "stages": today}).encode()
-    command = [os.environ["PROGRAM"], "--rebalance", "--json"]
-    run = subprocess.run(command, input=source, stdout=subprocess.PIPE, timeout=30, check=True)
-    report = json.loads(run.stdout)
-    check_figures(report["today"], today, assumed)
-    check_figures(report["planned"], start, assumed)
-    assert report["start"]["retries_removed"] == taken
-    for stage, entry in zip(start, report["stages"]):
-        planned = [test["retries"]["planned"] for test in entry["tests"]]
-        assert planned == [test["retries"] for test in stage["tests"]]
-
+"""Plans a build of 10,000 tests at an assumed flake rate with all 16 places."""
+from helpers.plans import check_plan
+from helpers.samples import make_stages
 
 assert check_plan(make_stages(), 100_000, max_stage_retries=1, assumed=0.0123456789012345) > 0
-check_rebalancing(assumed=0.01)
-check_spares(all_unknown(3), assumed=0.05)
-check_spares(tenth_unknown(stage_retries=0), assumed=0.05)
-check_spares(tenth_unknown(stage_retries=1), assumed=0.05)

@@ -1,10 +1,9 @@
 #!/usr/bin/env python3
 """Plans builds of 10,000 tests that are over their budgets, and whose retries change the time by
 very little. Each should take seconds."""
-import json
-import os
 import random
-import subprocess
+
+from helpers import program
 
 FLAKY = 250  # in each stage
 
@@ -22,18 +21,16 @@ def stage(name, flaky, unknown, retries=1):
 
 
 def planned_steps(stages, max_test_retries, budget=9_000, assumed=0.05):
-    limits = {
-        "bug_rate": 1,
-        "miss_limit": 0,
-        "budget_seconds": budget,
-        "max_test_retries": max_test_retries,
-        "assumed_flake_rate": assumed,
-    }
-    source = json.dumps({"limits": limits, "stages": stages}).encode()
-    command = [os.environ["PROGRAM"], "--json"]
-    run = subprocess.run(command, input=source, stdout=subprocess.PIPE, timeout=60)
-    report = json.loads(run.stdout)
-    assert run.returncode == int(report["is_over_budget"])
+    report, exit_code = program.run(
+        stages,
+        timeout=60,
+        bug_rate=1,
+        miss_limit=0,
+        budget_seconds=budget,
+        max_test_retries=max_test_retries,
+        assumed_flake_rate=assumed,
+    )
+    assert exit_code == int(report["is_over_budget"])
     return [(step["stage"], step["test"], step["retries"]) for step in report["steps"]]
 
 

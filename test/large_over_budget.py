@@ -5,6 +5,7 @@ import random
 
 from helpers import program
 
+STAGE_SIZE = 5_000
 FLAKY = 250  # in each stage
 
 
@@ -12,9 +13,9 @@ def flaky_test(at, runs, **fields):
     return {"name": f"t{at}", "history": {"passes": runs + at, "fails": 1}, **fields}
 
 
-def stage(name, flaky, unknown, retries=1):
-    """Fills a stage up to 5,000 tests, with steady and then unknown ones of a second each."""
-    steady = [{"history": {"passes": 600, "fails": 0}}] * (5_000 - len(flaky) - unknown)
+def stage(name, flaky, unknown, retries=1, size=STAGE_SIZE):
+    """Fills a stage up to `size` tests, with steady and then unknown ones of a second each."""
+    steady = [{"history": {"passes": 600, "fails": 0}}] * (size - len(flaky) - unknown)
     histories = steady + [{}] * unknown
     others = [{"name": f"other{at}", "seconds": 1, **each} for at, each in enumerate(histories)]
     return {"name": name, "retries": retries, "tests": flaky + others}
@@ -58,9 +59,12 @@ def check_near_tie():
     """With two retries of the first stage, and a second that's as long, what a retry there spends
     and what it saves agree to 20 digits. The last stage tips it."""
     flaky = [flaky_test(at, 500, seconds=0) for at in range(FLAKY)]
-    stages = [stage("a", flaky, 1_000, retries=2), stage("b", [], 900, retries=0)]
-    stages[1]["tests"] = stages[1]["tests"][FLAKY:]
-    stages.append({"name": "c", "retries": 1, "setup_seconds": 100, "tests": flaky})
+    stages = [
+        stage("a", flaky, unknown=1_000, retries=2),
+        # The first stage's flaky tests take no time, so this has that many fewer to be as long.
+        stage("b", [], unknown=900, retries=0, size=STAGE_SIZE - FLAKY),
+        {"name": "c", "retries": 1, "setup_seconds": 100, "tests": flaky},
+    ]
     assert planned_steps(stages, max_test_retries=1) == one_each("c", 1)
 
 

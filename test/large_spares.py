@@ -11,21 +11,19 @@ from helpers.samples import with_retries
 
 
 def all_unknown(retries):
-    stages = with_retries(0, lambda test: retries)
-    for stage in stages:
-        for test in stage["tests"]:
-            test.pop("history", None)
-    return stages
+    return with_retries(0, lambda test: retries, is_new=lambda number: True)
 
 
 def tenth_unknown(stage_retries):
     """1,000 tests are unknown and have two retries each. The stages' retries are marked."""
-    stages = with_retries(stage_retries, lambda test: 2 * (test["name"][-1] == "9"))
+    # The last of each ten takes in the sample's own unknown tests, and none of its flaky ones.
+    stages = with_retries(
+        stage_retries,
+        lambda test: 0 if "history" in test else 2,
+        is_new=lambda number: number % 10 == 9,
+    )
     for stage in stages:
         stage["keep_retries"] = True
-        for test in stage["tests"]:
-            if test["retries"] > 0:
-                test.pop("history", None)
     return stages
 
 

@@ -47,7 +47,7 @@ def stage_trials(stage, max_stage_retries, assumed):
 
 
 def every_retry(trials_by_stage):
-    """Yields each allowed retry in the file's order, with its rank and the build's time after it."""
+    """Yields each allowed retry in the file's order, with its rank and the time after it."""
     for stage_name, (_, trials) in trials_by_stage.items():
         for test_name, tie_breaker, changed in trials:
             reached, seconds = Decimal(1), Decimal(0)

@@ -2,7 +2,9 @@
 import random
 
 
-def make_stages():
+def make_stages(is_new=lambda number: False):
+    """The tests are numbered, and every 20th from 0 is flaky. Those that `is_new` picks are made
+    unknown too, which changes nothing else in the build."""
     rng = random.Random(1)
     stages = [
         {"name": f"stage{n}", "setup_seconds": 30, "retries": int(n % 3 == 0), "tests": []}
@@ -13,12 +15,14 @@ def make_stages():
         if n % 1000 != 999:
             fails = rng.randint(1, 3) if n % 20 == 0 else 0
             test["history"] = {"passes": rng.randint(500, 2000), "fails": fails}
+        if is_new(n):
+            test.pop("history", None)
         rng.choice(stages)["tests"].append(test)
     return stages
 
 
-def with_retries(stage_retries, test_retries):
-    stages = make_stages()
+def with_retries(stage_retries, test_retries, **options):
+    stages = make_stages(**options)
     for stage in stages:
         stage["retries"] = stage_retries
         for test in stage["tests"]:

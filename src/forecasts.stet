@@ -1,8 +1,8 @@
-// What a healthy build's retries lead to, and what they let through.
+// What a healthy build's retries lead to: its exact chance of passing, and its expected time.
 //
 // Stages run in order, and the first to fail ends the build. An attempt at a stage runs all of its
 // tests, each until it passes or has no retries left. Every run is independent of the others.
-import ./builds { AssumedRate, Build, Rate, Retries, Stage, Test }
+import ./builds { AssumedRate, Build, Retries, Stage, Test }
 import ./fraction { Fraction }
 import ./merits
 import ./odds { Odds }
@@ -123,7 +123,7 @@ pub fn test_change(test: Test, assumed: AssumedRate) -> Outlook {
 
 // Most tests have never failed, so they just add their time, which needs no fractions. So does a
 // test with no history, if the assumed rate is 0.
-fn attempt_outlook(stage: Stage, assumed: AssumedRate) -> Outlook {
+pub fn attempt_outlook(stage: Stage, assumed: AssumedRate) -> Outlook {
   claim result.value() == odds.of_attempt(stage, assumed)
 
   spec setup = odds.steady(odds.in_seconds(stage.setup_seconds))
@@ -221,7 +221,7 @@ pub fn forecast(build: Build) -> Forecast {
 }
 
 // The outlook for running each of the parts, until one fails.
-fn in_order(parts: [Outlook]) -> Outlook {
+pub fn in_order(parts: [Outlook]) -> Outlook {
   spec values = parts.map(outlook => outlook.value())
   claim result.value() == odds.in_order(values)
 
@@ -229,74 +229,4 @@ fn in_order(parts: [Outlook]) -> Outlook {
   for outlook in reverse parts { rest = outlook.and_then(rest) }
 
   rest
-}
-
-// Returns a lower bound on the time of every build whose tests' retries are between these two's.
-pub fn least_seconds(lean: Build, rich: Build) -> Fraction {
-  proved require lean.stages.size == rich.stages.size
-  claim every build: Build {
-    if merits.is_trimmed(lean, build) and merits.is_trimmed(build, rich) {
-      result.value().at_most(odds.of_build(build).seconds)
-    }
-  }
-
-  assumed = lean.limits.assumed_flake_rate
-  stages =
-    List.filled_by(lean.stages.size, at => least_outlook(lean.stages[at], rich.stages[at], assumed))
-  spec bounds = stages.map(outlook => outlook.value())
-  prove every build: Build {
-    if merits.is_trimmed(lean, build) and merits.is_trimmed(build, rich) {
-      odds.in_order(bounds).up_to(odds.of_build(build))
-    }
-  } by {
-    prove every at, stage in build.stages { bounds[at].up_to(odds.of_stage(stage, assumed)) }
-    odds.parts_bound_the_whole(bounds, odds.of_stages(build))
-  }
-
-  in_order(stages).seconds
-}
-
-// With fewer retries, an attempt is quicker and passes less often. With more, fewer attempts are
-// made.
-fn least_outlook(lean: Stage, rich: Stage, assumed: AssumedRate) -> Outlook {
-  claim every stage: Stage {
-    if merits.is_trimmed_stage(lean, stage) and merits.is_trimmed_stage(stage, rich) {
-      result.value().up_to(odds.of_stage(stage, assumed))
-    }
-  } by {
-    least = odds.of_attempt(lean, assumed)
-    merits.leaner_attempt_is_quicker(lean, stage, assumed)
-    odds.retried_in_closed_form(least, lean.retries)
-    odds.retried_between(
-      least,
-      odds.of_attempt(stage, assumed),
-      odds.of_attempt(rich, assumed),
-      lean.retries,
-    )
-  }
-
-  attempt = attempt_outlook(lean, assumed)
-  if lean.retries == 0 { return attempt }
-  attempts = attempt_outlook(rich, assumed).pass.complement().sum_of_powers(lean.retries)
-  Outlook {
-    pass: pass_with_retries(attempt.pass, lean.retries),
-    seconds: attempt.seconds.mul(attempts),
-  }
-}
-
-// Returns the chance that a bug gets past a test. It's only caught if it appears on every run, in
-// every attempt at the stage. A flake that happens to fail the test isn't counted as catching it.
-pub fn miss_chance(bug_rate: Rate, test_retries: Retries, stage_retries: Retries) -> Fraction {
-  // With a bug rate of b, and n runs in all, it's 1 - b^n.
-  spec runs = (test_retries + 1) * (stage_retries + 1)
-  spec outcomes = builds.rate_units.power(runs)
-  claim result.top() * outcomes == (outcomes - bug_rate.units.power(runs)) * result.bottom()
-
-  rate = builds.exact_rate(bug_rate)
-  caught = rate.pow(test_retries + 1).pow(stage_retries + 1)
-  proof power_of_power(rate.top(), test_retries + 1, stage_retries + 1)
-  proof power_of_power(rate.bottom(), test_retries + 1, stage_retries + 1)
-  proof power_of_product(rate.top(), builds.rate_units, runs)
-  proof power_of_product(bug_rate.units, rate.bottom(), runs)
-  caught.complement()
 }

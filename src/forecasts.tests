@@ -1,4 +1,5 @@
 import big { Nat }
+import ./safety
 import ./samples { Quarters, SmallStage, SmallStages, SmallTest }
 
 // The model uses no formulas. It follows a build one run at a time, through every way that each run
@@ -119,7 +120,7 @@ test "the miss chance is how often a bug goes green, and flakes only lower that"
   bug_rate: Quarters,
   retries: samples.Few,
 ) {
-  miss = miss_chance(samples.rate_of(bug_rate), retries, stage.retries)
+  miss = safety.miss_chance(samples.rate_of(bug_rate), retries, stage.retries)
   buggy = SmallTest { fails_of_four: bug_rate, seconds: 1, retries }
   expect compare_to_weight(miss, play([SmallStage { ..stage, tests: [buggy] }]).green) == 0
 

@@ -5,6 +5,7 @@ import ./merits
 import ./odds
 import ./ratios
 import ./safety
+import ./time_bounds
 
 part proofs/fresh_starts
 
@@ -201,7 +202,7 @@ fn first_to_fit(full: Build, spares: [Spare]) -> Spare? {
     return if keeps_budget(lean) { first } else { none }
   }
 
-  least = forecasts.least_seconds(lean, without(full, first))
+  least = time_bounds.least_seconds(lean, without(full, first))
   if not safety.keeps_budget(full.limits, least) {
     prove every spare in spares { not fits_after(full, spare) } by {
       later_takes_more(full, first, spare)

@@ -131,8 +131,8 @@ fn test_entry(today: Build, plan: Plan, stage_at: Size, test_at: Size) -> TestEn
     flake_rate: test.flake_rate().map(rate => amount(rate)),
     retries: own,
     miss_chance: Change {
-      today: amount(forecasts.miss_chance(limits.bug_rate, own.today, stage.today)),
-      planned: amount(forecasts.miss_chance(limits.bug_rate, own.planned, stage.planned)),
+      today: amount(safety.miss_chance(limits.bug_rate, own.today, stage.today)),
+      planned: amount(safety.miss_chance(limits.bug_rate, own.planned, stage.planned)),
     },
     is_over_miss_limit: not safety.keeps_miss_limit(limits, own.planned, stage.planned),
     stopped_by: planner.stopped_by(plan, retry),

@@ -115,9 +115,9 @@ fn expect_steps_lead_to(report: Report, original: Build, start: Build) {
       today = before.tests[test_at].retries
       expect entry.name == test.name and entry.retries == Change { today, planned: test.retries }
       expect entry.miss_chance.today.exact
-        == forecasts.miss_chance(build.limits.bug_rate, today, before.retries).exact_text()
+        == safety.miss_chance(build.limits.bug_rate, today, before.retries).exact_text()
       expect entry.miss_chance.planned.exact
-        == forecasts.miss_chance(build.limits.bug_rate, test.retries, stage.retries).exact_text()
+        == safety.miss_chance(build.limits.bug_rate, test.retries, stage.retries).exact_text()
     }
   }
 

@@ -3,9 +3,10 @@
 import big { Nat }
 import ./builds { Build, Limits, Seconds, Stage, Test }
 import ./forecasts
+import ./safety
 
 pub fn misses_too_often(limits: Limits, stage: Stage, test: Test) -> Bool {
-  miss = forecasts.miss_chance(limits.bug_rate, test.retries, stage.retries)
+  miss = safety.miss_chance(limits.bug_rate, test.retries, stage.retries)
   miss.compare(builds.exact_rate(limits.miss_limit)) > 0
 }
 

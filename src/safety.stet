@@ -1,6 +1,5 @@
 // The two limits that a proposed retry has to keep: the miss limit and the budget.
-import ./builds { Build, Limits, Retries, rate_units, second_units }
-import ./forecasts
+import ./builds { Build, Limits, Rate, Retries, rate_units, second_units }
 import ./fraction { Fraction }
 import ./odds
 
@@ -53,10 +52,27 @@ pub spec fn is_affordable(limits: Limits, seconds: Fraction) -> Bool {
   seconds.top() * second_units <= limits.budget_seconds.units * seconds.bottom()
 }
 
+// Returns the chance that a bug gets past a test. It's only caught if it appears on every run, in
+// every attempt at the stage. A flake that happens to fail the test isn't counted as catching it.
+pub fn miss_chance(bug_rate: Rate, test_retries: Retries, stage_retries: Retries) -> Fraction {
+  // With a bug rate of b, and n runs in all, it's 1 - b^n.
+  spec runs = (test_retries + 1) * (stage_retries + 1)
+  spec outcomes = rate_units.power(runs)
+  claim result.top() * outcomes == (outcomes - bug_rate.units.power(runs)) * result.bottom()
+
+  rate = builds.exact_rate(bug_rate)
+  caught = rate.pow(test_retries + 1).pow(stage_retries + 1)
+  proof power_of_power(rate.top(), test_retries + 1, stage_retries + 1)
+  proof power_of_power(rate.bottom(), test_retries + 1, stage_retries + 1)
+  proof power_of_product(rate.top(), rate_units, runs)
+  proof power_of_product(bug_rate.units, rate.bottom(), runs)
+  caught.complement()
+}
+
 pub fn keeps_miss_limit(limits: Limits, test_retries: Retries, stage_retries: Retries) -> Bool {
   claim result == misses_rarely_enough(limits, test_retries, stage_retries)
 
-  miss = forecasts.miss_chance(limits.bug_rate, test_retries, stage_retries)
+  miss = miss_chance(limits.bug_rate, test_retries, stage_retries)
   limit = builds.exact_rate(limits.miss_limit)
   spec runs = (test_retries + 1) * (stage_retries + 1)
   spec outcomes = rate_units.power(runs)

@@ -138,7 +138,7 @@ fn retries_cell(today: Build, plan: Plan, retry: Retry) -> Text {
 fn miss_cell(build: Build, stage_at: Size, test_at: Size) -> Text {
   stage = build.stages[stage_at]
   test = stage.tests[test_at]
-  miss = rounding.percent(forecasts.miss_chance(build.limits.bug_rate, test.retries, stage.retries))
+  miss = rounding.percent(safety.miss_chance(build.limits.bug_rate, test.retries, stage.retries))
   if safety.keeps_miss_limit(build.limits, test.retries, stage.retries) {
     miss
   } else {

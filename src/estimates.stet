@@ -5,8 +5,9 @@
 // only estimates the change, as what the retry spends and what it saves. Both are sums of products,
 // which intervals bound closely at any size.
 import ./builds { Build, Retries }
-import ./forecasts { Forecast, Outlook }
-import ./fraction
+import ./extra_runs { ExtraRun }
+import ./forecasts { Forecast }
+import ./fraction { Fraction }
 import ./intervals { Interval }
 import ./merits
 import ./odds { Odds }
@@ -130,10 +131,12 @@ fn Estimator.cost_of(self, build: Build, retry: Retry) -> Cost {
   prove attempt.value() == odds.of_attempt(stage, assumed)
   prove parts[retry.stage] == odds.retried(attempt.value(), stage.retries)
   change = if retry.test is some(at) {
-    own = forecasts.test_change(stage.tests[at], assumed)
-    proof merits.changes_the_attempt(build, retry, own.value())
+    run = ExtraRun(stage.tests[at], assumed)
+    factor = run.pass_factor()
+    added = run.added_seconds()
+    proof merits.changes_the_attempt(build, retry, factor.value(), added.value())
     proof odds.stage_chance(changed, assumed)
-    of_test_retry(attempt, stage.retries, own, @bits)
+    of_test_retry(attempt, stage.retries, factor, added, @bits)
   } else {
     of_stage_retry(attempt, stage.retries, @bits)
   }
@@ -155,13 +158,20 @@ fn Estimator.cost_of(self, build: Build, retry: Retry) -> Cost {
   Cost { spent: reached.mul(spent), saved: reached.mul(change.cost.saved) }
 }
 
-// The test's retry makes each attempt at the stage longer, but spares it some attempts.
-fn of_test_retry(attempt: Attempt, count: Retries, own: Outlook, bits: Size) -> Change {
-  spec changed = odds.both(attempt.value(), own.value())
+// The test's retry multiplies each attempt's chance of passing by `factor`, and makes it longer by
+// `added`. That spares the stage some attempts.
+fn of_test_retry(
+  attempt: Attempt,
+  count: Retries,
+  factor: Fraction,
+  added: Fraction,
+  bits: Size,
+) -> Change {
+  spec changed = attempt.value().raised(factor.value(), added.value())
   proved require attempt.is_consistent(), changed.pass.is_chance()
   claim result.leads(odds.retried(attempt.value(), count), odds.retried(changed, count))
 
-  excess = own.pass.checked_sub(fraction.one()) else panic("a retry doesn't lower a chance")
+  excess = factor.checked_sub(fraction.one()) else panic("a retry doesn't lower a chance")
   gain = attempt.pass.mul(Interval(excess, bits))
   proof ratios.distributes(attempt.pass.value(), ratios.one(), excess.value())
   proof ratios.zero_and_one(attempt.pass.value())
@@ -192,7 +202,7 @@ fn of_test_retry(attempt: Attempt, count: Retries, own: Outlook, bits: Size) -> 
     ratios.complement_of_sum(fail_all.after.value(), fail_all.drop.value())
     ratios.one_grows_and_one_shrinks(
       attempt.seconds.value(),
-      own.seconds.value(),
+      added.value(),
       attempts.after.value(),
       attempts.drop.value(),
     )
@@ -201,7 +211,7 @@ fn of_test_retry(attempt: Attempt, count: Retries, own: Outlook, bits: Size) -> 
   Change {
     gain: fail_all.drop,
     cost: Cost {
-      spent: Interval(own.seconds, bits).mul(attempts.after),
+      spent: Interval(added, bits).mul(attempts.after),
       saved: attempt.seconds.mul(attempts.drop),
     },
   }

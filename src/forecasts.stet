@@ -4,7 +4,6 @@
 // tests, each until it passes or has no retries left. Every run is independent of the others.
 import ./builds { AssumedRate, Build, Retries, Stage, Test }
 import ./fraction { Fraction }
-import ./merits
 import ./odds { Odds }
 import ./ratios
 
@@ -51,7 +50,7 @@ fn retried(once: Outlook, retries: Retries) -> Outlook {
   }
 }
 
-fn pass_in_one_run(test: Test, assumed: AssumedRate) -> Fraction {
+pub fn pass_in_one_run(test: Test, assumed: AssumedRate) -> Fraction {
   claim result.value() == odds.of_run(test, assumed).pass
 
   flake_rate = test.flake_rate() else builds.exact_rate(builds.as_rate(assumed))
@@ -76,49 +75,6 @@ fn test_outlook(test: Test, assumed: AssumedRate) -> Outlook {
   }
 
   retried(one_run, test.retries)
-}
-
-// Returns what one more retry multiplies a test's chance of passing by. The test has to be flaky.
-pub fn test_gain(test: Test, assumed: AssumedRate) -> Fraction {
-  claim odds.of_test(test, assumed).pass.times(result.value())
-      == odds.retried(odds.of_run(test, assumed), test.retries + 1).pass by {
-    odds.retried_in_closed_form(odds.of_run(test, assumed), test.retries)
-    odds.retried_in_closed_form(odds.of_run(test, assumed), test.retries + 1)
-  }
-
-  fail_once = pass_in_one_run(test, assumed).complement()
-  gain_of_one_more(fail_once, fail_once.pow(test.retries + 1))
-}
-
-// `fail_all` is the chance that all of the runs so far fail.
-fn gain_of_one_more(fail_once: Fraction, fail_all: Fraction) -> Fraction {
-  claim fail_all.value().complement().times(result.value())
-    == fail_once.value().times(fail_all.value()).complement()
-
-  fail_once.mul(fail_all).complement().div(fail_all.complement())
-}
-
-// Returns a flaky test's gain from one more retry, and what that adds to its expected time.
-pub fn test_change(test: Test, assumed: AssumedRate) -> Outlook {
-  claim merits.is_change_of(test, result.value(), assumed) by {
-    once = odds.of_run(test, assumed)
-    flake = once.pass.complement()
-    odds.retried_in_closed_form(once, test.retries)
-    odds.retried_in_closed_form(once, test.retries + 1)
-    ratios.sum_of_powers_grows(flake, test.retries)
-    ratios.distributes(
-      once.seconds,
-      flake.sum_of_powers(test.retries),
-      flake.power(test.retries + 1),
-    )
-  }
-
-  fail_once = pass_in_one_run(test, assumed).complement()
-  fail_all = fail_once.pow(test.retries + 1)
-  Outlook {
-    pass: gain_of_one_more(fail_once, fail_all),
-    seconds: builds.exact_seconds(test.seconds).mul(fail_all),
-  }
 }
 
 // Most tests have never failed, so they just add their time, which needs no fractions. So does a

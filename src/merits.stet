@@ -259,10 +259,16 @@ pub spec fn is_flaky(build: Build, retry: Retry) -> Bool {
   stage.tests.any(test => test.can_fail(assumed)) and not stage.tests.any(test => test.is_broken())
 }
 
-// One more retry multiplies the test's chance by that of `change`, and adds its time.
-pub spec fn is_change_of(test: Test, change: Odds, assumed: AssumedRate) -> Bool {
-  odds.both(odds.of_test(test, assumed), change)
-    == odds.retried(odds.of_run(test, assumed), test.retries + 1)
+// One more retry multiplies the test's chance of passing by `factor`.
+pub spec fn is_pass_factor(test: Test, factor: Ratio, assumed: AssumedRate) -> Bool {
+  odds.of_test(test, assumed).pass.times(factor)
+    == odds.retried(odds.of_run(test, assumed), test.retries + 1).pass
+}
+
+// One more retry adds `seconds` to the test's expected time.
+pub spec fn is_added_time(test: Test, seconds: Ratio, assumed: AssumedRate) -> Bool {
+  odds.of_test(test, assumed).seconds.plus(seconds)
+    == odds.retried(odds.of_run(test, assumed), test.retries + 1).seconds
 }
 
 // The retry multiplies its test's chance of passing by `gain`. For a whole stage, that's one.
@@ -273,10 +279,7 @@ pub spec fn has_own_gain(build: Build, retry: Retry, gain: Ratio) -> Bool {
 
   if not has_room(build, retry) { return false }
   at = retry.test else return gain == one()
-  test = build.stages[retry.stage].tests[at]
-  assumed = build.limits.assumed_flake_rate
-  odds.of_test(test, assumed).pass.times(gain)
-    == odds.retried(odds.of_run(test, assumed), test.retries + 1).pass
+  is_pass_factor(build.stages[retry.stage].tests[at], gain, build.limits.assumed_flake_rate)
 }
 
 // The retry multiplies the whole build's chance of passing by `gain`.

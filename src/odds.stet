@@ -13,6 +13,11 @@ pub spec fn Odds.up_to(self, most: Odds) -> Bool {
   @pass.up_to(most.pass) and @seconds.up_to(most.seconds)
 }
 
+// The chance is multiplied by `factor`, and the time is longer by `added`.
+pub spec fn Odds.raised(self, factor: Ratio, added: Ratio) -> Odds {
+  Odds { pass: @pass.times(factor), seconds: @seconds.plus(added) }
+}
+
 pub spec fn in_seconds(time: Seconds) -> Ratio { ratios.of(time.units, builds.second_units) }
 
 // Something that takes time, and can't fail.

@@ -2,6 +2,7 @@
 // in two orders, and keeps the better plan.
 import ./builds { Build, Seconds }
 import ./estimates { Estimator }
+import ./extra_runs { ExtraRun }
 import ./forecasts { Forecast }
 import ./fraction { Fraction }
 import ./merits
@@ -290,15 +291,17 @@ fn open_offers(build: Build, tests_only: Bool) -> List<Offer> {
     not (tests_only and retry.test is none) and retries.obstacle(build, retry) is none
   })
 
-  open.map(retry => {
-    at = retry.test else return Offer { retry, gain: fraction.one(), seconds: none }
-    test = build.stages[retry.stage].tests[at]
-    Offer {
-      retry,
-      gain: forecasts.test_gain(test, build.limits.assumed_flake_rate),
-      seconds: test.seconds,
-    }
-  })
+  open.map(retry => offer_of(build, retry))
+}
+
+fn offer_of(build: Build, retry: Retry) -> Offer {
+  proved require merits.has_room(build, retry)
+  claim result.retry == retry and result.is_open_in(build)
+
+  at = retry.test else return Offer { retry, gain: fraction.one(), seconds: none }
+  test = build.stages[retry.stage].tests[at]
+  run = ExtraRun(test, build.limits.assumed_flake_rate)
+  Offer { retry, gain: run.pass_factor(), seconds: test.seconds }
 }
 
 // Within a stage, the test with the best gain of its own also does the most for the build. So only

@@ -81,19 +81,24 @@ pub proof fn when_a_retry_helps(build: Build, retry: Retry) {
 }
 
 // What a retry does to its test's odds, it does to those of an attempt at the stage.
-pub proof fn changes_the_attempt(build: Build, retry: Retry, change: Odds) {
+pub proof fn changes_the_attempt(build: Build, retry: Retry, factor: Ratio, added: Ratio) {
   require has_room(build, retry)
 
   spec assumed = build.limits.assumed_flake_rate
   spec stage = build.stages[retry.stage]
   spec changed = with_retry(build, retry).stages[retry.stage]
-  claim if retry.test is some(at) and is_change_of(stage.tests[at], change, assumed) {
-    odds.of_attempt(changed, assumed) == odds.both(odds.of_attempt(stage, assumed), change)
+  claim if retry.test is some(at)
+      and is_pass_factor(stage.tests[at], factor, assumed)
+      and is_added_time(stage.tests[at], added, assumed) {
+    odds.of_attempt(changed, assumed) == odds.of_attempt(stage, assumed).raised(factor, added)
   }
 
   changes_one_part(build, retry)
   if retry.test is some(at) {
     parts = odds.of_tests(stage.tests, assumed)
+
+    // Raising the odds is the same arithmetic as running this beside them.
+    change = Odds { pass: factor, seconds: added }
     odds.one_part_and_the_others(parts, at, odds.both(parts[at], change))
     odds.both_in_any_order(odds.together(parts.without(at)), parts[at], change)
     odds.both_swap(odds.together(parts), change, odds.steady(odds.in_seconds(stage.setup_seconds)))

@@ -271,19 +271,19 @@ pub spec fn is_added_time(test: Test, seconds: Ratio, assumed: AssumedRate) -> B
     == odds.retried(odds.of_run(test, assumed), test.retries + 1).seconds
 }
 
-// The retry multiplies its test's chance of passing by `gain`. For a whole stage, that's one.
-pub spec fn has_own_gain(build: Build, retry: Retry, gain: Ratio) -> Bool {
+// The retry multiplies its test's chance of passing by `factor`. For a whole stage, that's one.
+pub spec fn has_own_factor(build: Build, retry: Retry, factor: Ratio) -> Bool {
   opaque
 
   claim if result { has_room(build, retry) }
 
   if not has_room(build, retry) { return false }
-  at = retry.test else return gain == one()
-  is_pass_factor(build.stages[retry.stage].tests[at], gain, build.limits.assumed_flake_rate)
+  at = retry.test else return factor == one()
+  is_pass_factor(build.stages[retry.stage].tests[at], factor, build.limits.assumed_flake_rate)
 }
 
-// The retry multiplies the whole build's chance of passing by `gain`.
-pub spec fn has_gain(build: Build, retry: Retry, gain: Ratio) -> Bool {
+// The retry multiplies the whole build's chance of passing by `factor`.
+pub spec fn has_factor(build: Build, retry: Retry, factor: Ratio) -> Bool {
   opaque
-  odds.of_build(build).pass.times(gain) == odds.of_build(with_retry(build, retry)).pass
+  odds.of_build(build).pass.times(factor) == odds.of_build(with_retry(build, retry)).pass
 }

@@ -202,12 +202,13 @@ fn drop_over_budget(
   }
 }
 
-// A retry multiplies a chance of passing by its `gain`. `seconds` is how long its test runs, and
+// A retry multiplies a chance of passing by its `factor`. `seconds` is how long its test runs, and
 // is none for a stage.
-data Offer { retry: Retry, gain: Fraction, seconds: Seconds? }
+data Offer { retry: Retry, factor: Fraction, seconds: Seconds? }
 
 spec fn Offer.is_open_in(self, build: Build) -> Bool {
-  merits.has_own_gain(build, @retry, @gain.value()) and @seconds == merits.length_of(build, @retry)
+  merits.has_own_factor(build, @retry, @factor.value())
+    and @seconds == merits.length_of(build, @retry)
 }
 
 spec fn is_candidate(build: Build, retry: Retry, tests_only: Bool) -> Bool {
@@ -228,11 +229,11 @@ spec fn has_every_eligible(offers: [Offer], build: Build, tests_only: Bool) -> B
   }
 }
 
-// Of two equal gains, a test beats a stage, then the shorter test wins, and then the earlier.
+// Of two equal factors, a test beats a stage, then the shorter test wins, and then the earlier.
 fn Offer.beats(self, other: Offer) -> Bool {
   claim result == not other.is_as_good_as(self)
 
-  order = @gain.compare(other.gain)
+  order = @factor.compare(other.factor)
   if order != 0 { order > 0 } else { @tie_breaker() < other.tie_breaker() }
 }
 
@@ -242,8 +243,8 @@ fn Offer.tie_breaker(self) -> (Bool, Int, Size, Size) {
 
 spec fn Offer.is_as_good_as(self, other: Offer) -> Bool {
   opaque
-  other.gain.value().at_most(@gain.value())
-    and (other.gain.value().below(@gain.value()) or @tie_breaker() <= other.tie_breaker())
+  other.factor.value().at_most(@factor.value())
+    and (other.factor.value().below(@factor.value()) or @tie_breaker() <= other.tie_breaker())
 }
 
 // Returns the offer that no other beats.
@@ -271,8 +272,8 @@ fn best_of(offers: [Offer]) -> Offer? {
   offers[best]
 }
 
-// Returns the retries that have no obstacle. A test's gain is for that test alone, which is a small
-// number, and a stage's is filled in by `for_whole_build`.
+// Returns the retries that have no obstacle. A test's factor is for that test alone, which is a
+// small number, and a stage's is filled in by `for_whole_build`.
 fn open_offers(build: Build, tests_only: Bool) -> List<Offer> {
   claim every offer in result { offer.is_open_in(build) }
   claim if tests_only {
@@ -298,14 +299,14 @@ fn offer_of(build: Build, retry: Retry) -> Offer {
   proved require merits.has_room(build, retry)
   claim result.retry == retry and result.is_open_in(build)
 
-  at = retry.test else return Offer { retry, gain: fraction.one(), seconds: none }
+  at = retry.test else return Offer { retry, factor: fraction.one(), seconds: none }
   test = build.stages[retry.stage].tests[at]
   run = ExtraRun(test, build.limits.assumed_flake_rate)
-  Offer { retry, gain: run.pass_factor(), seconds: test.seconds }
+  Offer { retry, factor: run.pass_factor(), seconds: test.seconds }
 }
 
-// Within a stage, the test with the best gain of its own also does the most for the build. So only
-// that one is worked out for the whole build, where the numbers are long.
+// Within a stage, the test with the largest factor of its own also does the most for the build. So
+// only that one is worked out for the whole build, where the numbers are long.
 fn best_retry(build: Build, forecast: Forecast, offers: [Offer]) -> Retry? {
   proved require forecast.describes(build), every offer in offers { offer.is_open_in(build) }
   proved require merits.can_pass(build)
@@ -340,13 +341,13 @@ fn best_retry(build: Build, forecast: Forecast, offers: [Offer]) -> Retry? {
 }
 
 spec fn Offer.leads(self, build: Build, group: [Offer]) -> Bool {
-  merits.has_gain(build, @retry, @gain.value())
+  merits.has_factor(build, @retry, @factor.value())
     and @seconds == merits.length_of(build, @retry)
     and group.any(offer => offer.retry == @retry)
     and every offer in group { merits.outranks(build, @retry, offer.retry) }
 }
 
-// Returns the best of one stage's offers, with its gain for the whole build.
+// Returns the best of one stage's offers, with its factor for the whole build.
 fn leader_of(build: Build, forecast: Forecast, group: [Offer]) -> Offer {
   proved require forecast.describes(build), every offer in group { offer.is_open_in(build) }
   proved require merits.can_pass(build)
@@ -365,24 +366,24 @@ fn leader_of(build: Build, forecast: Forecast, group: [Offer]) -> Offer {
   for_whole_build(build, forecast, best)
 }
 
-// The build's chance of passing is the product of its stages', so it gains what the stage does.
+// The build's chance of passing is the product of its stages', so it has the stage's factor.
 fn for_whole_build(build: Build, forecast: Forecast, offer: Offer) -> Offer {
   proved require forecast.describes(build), offer.is_open_in(build)
   claim result.retry == offer.retry and result.seconds == offer.seconds
-  claim merits.has_gain(build, offer.retry, result.gain.value()) by {
+  claim merits.has_factor(build, offer.retry, result.factor.value()) by {
     changed = merits.with_retry(build, offer.retry).stages[offer.retry.stage]
     merits.changes_one_part(build, offer.retry)
-    merits.attempt_gains_as_its_test(build, offer.retry, offer.gain.value())
+    merits.attempt_has_its_tests_factor(build, offer.retry, offer.factor.value())
     odds.retried_in_closed_form(
       odds.of_attempt(changed, build.limits.assumed_flake_rate),
       changed.retries,
     )
-    merits.build_gains_as_its_stage(build, offer.retry, result.gain.value())
+    merits.build_has_its_stages_factor(build, offer.retry, result.factor.value())
   }
 
   now = forecast.stages[offer.retry.stage]
   stage_retries = build.stages[offer.retry.stage].retries
     + if offer.retry.test is none { 1 } else { 0 }
-  pass = forecasts.pass_with_retries(now.attempt.pass.mul(offer.gain), stage_retries)
-  Offer { ..offer, gain: pass.div(now.overall.pass) }
+  pass = forecasts.pass_with_retries(now.attempt.pass.mul(offer.factor), stage_retries)
+  Offer { ..offer, factor: pass.div(now.overall.pass) }
 }

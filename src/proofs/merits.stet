@@ -169,15 +169,15 @@ proof fn stage_only_grows(build: Build, retry: Retry) {
   }
 }
 
-// How gains rank retries.
+// How factors rank retries.
 
-pub proof fn attempt_gains_as_its_test(build: Build, retry: Retry, gain: Ratio) {
-  require has_own_gain(build, retry, gain)
+pub proof fn attempt_has_its_tests_factor(build: Build, retry: Retry, factor: Ratio) {
+  require has_own_factor(build, retry, factor)
 
   spec assumed = build.limits.assumed_flake_rate
   spec stage = build.stages[retry.stage]
   spec changed = with_retry(build, retry).stages[retry.stage]
-  claim odds.of_attempt(changed, assumed).pass == odds.of_attempt(stage, assumed).pass.times(gain)
+  claim odds.of_attempt(changed, assumed).pass == odds.of_attempt(stage, assumed).pass.times(factor)
 
   changes_one_part(build, retry)
   ratios.zero_and_one(odds.of_attempt(stage, assumed).pass)
@@ -189,7 +189,7 @@ pub proof fn attempt_gains_as_its_test(build: Build, retry: Retry, gain: Ratio) 
       at,
       odds.retried(odds.of_run(test, assumed), test.retries + 1),
     )
-    ratios.products_regroup(odds.together(parts.without(at)).pass, parts[at].pass, gain)
+    ratios.products_regroup(odds.together(parts.without(at)).pass, parts[at].pass, factor)
     ratios.zero_and_one(odds.together(parts).pass)
     ratios.zero_and_one(odds.together(odds.of_tests(changed.tests, assumed)).pass)
   }
@@ -226,43 +226,43 @@ proof fn one_stage_and_the_others(build: Build, retry: Retry) {
   odds.order_leaves_the_chance(odds.of_stages(next))
 }
 
-pub proof fn build_gains_as_its_stage(build: Build, retry: Retry, gain: Ratio) {
+pub proof fn build_has_its_stages_factor(build: Build, retry: Retry, factor: Ratio) {
   require has_room(build, retry)
 
   spec assumed = build.limits.assumed_flake_rate
   spec pass = odds.of_stage(build.stages[retry.stage], assumed).pass
-  claim if gain.times(pass)
+  claim if factor.times(pass)
       == odds.of_stage(with_retry(build, retry).stages[retry.stage], assumed).pass {
-    has_gain(build, retry, gain)
+    has_factor(build, retry, factor)
   }
 
   one_stage_and_the_others(build, retry)
-  ratios.products_regroup(other_stages_pass(build, retry.stage), pass, gain)
+  ratios.products_regroup(other_stages_pass(build, retry.stage), pass, factor)
 }
 
-// Of two tests in one stage, the one with the larger gain of its own does more for the build.
-pub proof fn own_gains_rank(
+// Of two tests in one stage, the one with the larger factor of its own does more for the build.
+pub proof fn own_factors_rank(
   build: Build,
   best: Retry,
-  best_gain: Ratio,
+  best_factor: Ratio,
   other: Retry,
-  gain: Ratio,
+  factor: Ratio,
 ) {
-  require has_own_gain(build, best, best_gain), has_own_gain(build, other, gain)
+  require has_own_factor(build, best, best_factor), has_own_factor(build, other, factor)
   require best.stage == other.stage, (best.test is none) == (other.test is none)
   require can_pass(build)
-  claim helps_as_much(build, best, other) == gain.at_most(best_gain)
+  claim helps_as_much(build, best, other) == factor.at_most(best_factor)
 
   assumed = build.limits.assumed_flake_rate
   stage = build.stages[best.stage]
   with_best = with_retry(build, best).stages[best.stage]
   with_other = with_retry(build, other).stages[best.stage]
-  attempt_gains_as_its_test(build, best, best_gain)
-  attempt_gains_as_its_test(build, other, gain)
+  attempt_has_its_tests_factor(build, best, best_factor)
+  attempt_has_its_tests_factor(build, other, factor)
   odds.stage_chance(stage, assumed)
   odds.stage_chance(with_best, assumed)
   odds.stage_chance(with_other, assumed)
-  ratios.multiplying_keeps_order(gain, best_gain, odds.of_attempt(stage, assumed).pass)
+  ratios.multiplying_keeps_order(factor, best_factor, odds.of_attempt(stage, assumed).pass)
   odds.retries_keep_order(
     odds.of_attempt(with_best, assumed),
     odds.of_attempt(with_other, assumed),
@@ -285,14 +285,20 @@ pub proof fn own_gains_rank(
   )
 }
 
-pub proof fn gains_rank(build: Build, best: Retry, best_gain: Ratio, other: Retry, gain: Ratio) {
-  require has_gain(build, best, best_gain), has_gain(build, other, gain), can_pass(build)
-  claim helps_as_much(build, best, other) == gain.at_most(best_gain)
+pub proof fn factors_rank(
+  build: Build,
+  best: Retry,
+  best_factor: Ratio,
+  other: Retry,
+  factor: Ratio,
+) {
+  require has_factor(build, best, best_factor), has_factor(build, other, factor), can_pass(build)
+  claim helps_as_much(build, best, other) == factor.at_most(best_factor)
 
   pass = odds.of_build(build).pass
   odds.build_chance(build)
-  ratios.multiplying_keeps_order(gain, best_gain, pass)
-  ratios.complement_reverses_order(pass.times(gain), pass.times(best_gain))
+  ratios.multiplying_keeps_order(factor, best_factor, pass)
+  ratios.complement_reverses_order(pass.times(factor), pass.times(best_factor))
 }
 
 pub proof fn ranks_chain(build: Build, first: Retry, second: Retry, third: Retry) {

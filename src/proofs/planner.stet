@@ -12,18 +12,18 @@ proof fn neighbors_rank(build: Build, best: Offer, other: Offer) {
   require (best.retry.test is none) == (other.retry.test is none), best.is_as_good_as(other)
   claim merits.outranks(build, best.retry, other.retry)
 
-  merits.own_gains_rank(build, best.retry, best.gain.value(), other.retry, other.gain.value())
+  merits.own_factors_rank(build, best.retry, best.factor.value(), other.retry, other.factor.value())
 }
 
 proof fn leaders_rank(build: Build, best: Offer, other: Offer) {
   require merits.can_pass(build), best.is_as_good_as(other)
-  require merits.has_gain(build, best.retry, best.gain.value())
-  require merits.has_gain(build, other.retry, other.gain.value())
+  require merits.has_factor(build, best.retry, best.factor.value())
+  require merits.has_factor(build, other.retry, other.factor.value())
   require best.seconds == merits.length_of(build, best.retry)
   require other.seconds == merits.length_of(build, other.retry)
   claim merits.outranks(build, best.retry, other.retry)
 
-  merits.gains_rank(build, best.retry, best.gain.value(), other.retry, other.gain.value())
+  merits.factors_rank(build, best.retry, best.factor.value(), other.retry, other.factor.value())
 }
 
 proof fn kept_is_never_worse(kept: Plan, strict: Plan) {

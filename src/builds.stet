@@ -2,6 +2,7 @@
 import json { Json }
 import ./fraction { Fraction }
 import ./merits
+import ./odds
 import ./ratios
 import ./times { Measured }
 
@@ -74,7 +75,7 @@ pub fn exact_seconds(seconds: Seconds) -> Fraction {
 
 // Returns the chance that one run fails on healthy code, or none if the test has never run.
 pub fn Test.flake_rate(self) -> Fraction? {
-  claim (result is none) == not (@history is some(runs) and runs.passes + runs.fails > 0)
+  claim (result is none) == not odds.has_history(self)
   claim if result is some(rate) and @history is some(runs) {
     rate.top() * (runs.passes + runs.fails) == runs.fails * rate.bottom()
   }
@@ -85,7 +86,7 @@ pub fn Test.flake_rate(self) -> Fraction? {
 }
 
 pub fn Test.is_unknown(self) -> Bool {
-  claim result == (@flake_rate() is none)
+  claim result == not odds.has_history(self)
 
   not (@history is some(runs) and (runs.passes > 0 or runs.fails > 0))
 }

@@ -54,7 +54,7 @@ pub fn pass_in_one_run(test: Test, assumed: AssumedRate) -> Fraction {
   claim result.value() == odds.of_run(test, assumed).pass
 
   flake_rate = test.flake_rate() else builds.exact_rate(builds.as_rate(assumed))
-  proof if test.history is some(runs) and runs.passes + runs.fails > 0 {
+  proof if odds.has_history(test) and test.history is some(runs) {
     total = runs.passes + runs.fails
     ratios.equal_fractions(flake_rate.top(), flake_rate.bottom(), runs.fails, total)
     ratios.complement_fraction(runs.fails, total)

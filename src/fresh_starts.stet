@@ -111,9 +111,7 @@ spec fn is_fresh_stage(limits: Limits, fresh: Stage, today: Stage) -> Bool {
 
 spec fn is_fresh_test(limits: Limits, fresh: Test, today: Test, stage_retries: Retries) -> Bool {
   if today.keep_retries { return fresh == today }
-  if today.history is some(runs) and runs.passes + runs.fails > 0 {
-    return fresh == Test { ..today, retries: 0 }
-  }
+  if odds.has_history(today) { return fresh == Test { ..today, retries: 0 } }
 
   fresh == Test { ..today, retries: fresh.retries }
     and fresh.retries <= today.retries

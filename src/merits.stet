@@ -15,7 +15,7 @@ pub spec fn is_allowed(build: Build, retry: Retry) -> Bool {
   stage = build.stages.get(retry.stage) else return false
   if retry.test is some(at) {
     test = stage.tests.get(at) else return false
-    return (test.history is some(runs) and runs.passes + runs.fails > 0)
+    return odds.has_history(test)
       and test.retries < (test.max_retries else limits.max_test_retries)
       and safety.misses_rarely_enough(limits, test.retries + 1, stage.retries)
   }
@@ -138,7 +138,7 @@ pub spec fn with_only_marked(build: Build) -> Build {
 }
 
 pub spec fn is_unmarked_unknown(test: Test) -> Bool {
-  not test.keep_retries and not (test.history is some(runs) and runs.passes + runs.fails > 0)
+  not test.keep_retries and not odds.has_history(test)
 }
 
 // No unmarked unknown test that takes longer than this has a retry.
@@ -243,7 +243,7 @@ pub spec fn differs_only_in_an_unused_rate(build: Build, other: Build) -> Bool {
 
 pub spec fn has_every_history(build: Build) -> Bool {
   every stage in build.stages {
-    every test in stage.tests { test.history is some(runs) and runs.passes + runs.fails > 0 }
+    every test in stage.tests { odds.has_history(test) }
   }
 }
 

@@ -59,9 +59,14 @@ pub spec fn in_order(parts: [Odds]) -> Odds {
   and_then(first, in_order(parts[1..]))
 }
 
+// The test has run at least once. Any other is unknown.
+pub spec fn has_history(test: Test) -> Bool {
+  test.history is some(runs) and runs.passes + runs.fails > 0
+}
+
 // A test with no history fails at the assumed rate.
 pub spec fn of_run(test: Test, assumed: AssumedRate) -> Odds {
-  pass = if test.history is some(runs) and runs.passes + runs.fails > 0 {
+  pass = if has_history(test) and test.history is some(runs) {
     ratios.of(runs.passes, runs.passes + runs.fails)
   } else {
     ratios.of(builds.rate_units - assumed.units, builds.rate_units)
@@ -119,6 +124,6 @@ spec fn is_filled_in(real: Stage, stage: Stage, runs: History) -> Bool {
   real == Stage { ..stage, tests: real.tests }
     and real.tests.size == stage.tests.size
     and every at, test in stage.tests {
-      real.tests[at] == if test.is_unknown() { Test { ..test, history: runs } } else { test }
+      real.tests[at] == if has_history(test) { test } else { Test { ..test, history: runs } }
     }
 }

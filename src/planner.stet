@@ -128,8 +128,7 @@ pub fn stopped_by(plan: Plan, retry: Retry) -> Obstacle {
 
   // A test is said to have no history just when it has never run.
   claim if retry.is_in(plan.build) and retry.test is some(at) {
-    history = plan.build.stages[retry.stage].tests[at].history
-    (result == :no_history) == not (history is some(runs) and runs.passes + runs.fails > 0)
+    (result == :no_history) == not odds.has_history(plan.build.stages[retry.stage].tests[at])
   }
 
   proof if merits.is_allowed(plan.build, retry) { merits.when_a_retry_helps(plan.build, retry) }

@@ -367,15 +367,29 @@ pub proof fn rate_leaves_the_odds(build: Build, other: Build) {
   prove odds.of_stages(build) == odds.of_stages(other)
 }
 
+proof fn retry_leaves_the_histories(build: Build, retry: Retry) {
+  require has_every_history(build)
+  claim has_every_history(with_retry(build, retry))
+}
+
+proof fn retry_leaves_the_rate_unused(build: Build, other: Build, retry: Retry) {
+  require differs_only_in_an_unused_rate(build, other)
+  claim differs_only_in_an_unused_rate(with_retry(build, retry), with_retry(other, retry))
+
+  prove has_room(build, retry) == has_room(other, retry)
+
+  retry_leaves_the_histories(build, retry)
+}
+
 pub proof fn rate_leaves_the_merits(build: Build, other: Build, retry: Retry) {
   require differs_only_in_an_unused_rate(build, other)
   claim differs_only_in_an_unused_rate(with_retry(build, retry), with_retry(other, retry))
   claim false_failure(with_retry(build, retry)) == false_failure(with_retry(other, retry))
   claim is_eligible(build, retry) == is_eligible(other, retry)
 
-  prove has_room(build, retry) == has_room(other, retry)
-
+  retry_leaves_the_rate_unused(build, other, retry)
   rate_leaves_the_odds(build, other)
+  rate_leaves_the_odds(with_retry(build, retry), with_retry(other, retry))
 }
 
 pub proof fn rate_leaves_the_choice(

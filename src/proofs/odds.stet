@@ -157,7 +157,7 @@ pub proof fn test_chance(test: Test, assumed: AssumedRate) {
   claim (of_test(test, assumed).pass == zero()) == test.is_broken()
   claim (of_test(test, assumed).pass == one()) == not test.can_fail(assumed)
 
-  if test.history is some(runs) and runs.passes + runs.fails > 0 {
+  if has_history(test) and test.history is some(runs) {
     total = runs.passes + runs.fails
     ratios.equal_fractions(runs.passes, total, 1, 1)
   }

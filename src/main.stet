@@ -46,5 +46,5 @@ fn main() -> u8 {
   }
 
   if build.broken_tests() > 0 { return broken_test }
-  if safety.keeps_both_limits(plan.build, plan.forecast.seconds) { 0 } else { over_a_limit }
+  if safety.keeps_both_limits(plan.build, plan.forecast) { 0 } else { over_a_limit }
 }

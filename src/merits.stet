@@ -50,8 +50,12 @@ pub spec fn helps(build: Build, retry: Retry) -> Bool {
   false_failure(with_retry(build, retry)).below(false_failure(build))
 }
 
+pub spec fn budget_covers(limits: Limits, seconds: Ratio) -> Bool {
+  seconds.at_most(odds.in_seconds(limits.budget_seconds))
+}
+
 pub spec fn is_within_budget(build: Build) -> Bool {
-  odds.of_build(build).seconds.at_most(odds.in_seconds(build.limits.budget_seconds))
+  budget_covers(build.limits, odds.of_build(build).seconds)
 }
 
 pub spec fn is_quicker(build: Build, other: Build) -> Bool {

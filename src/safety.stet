@@ -1,7 +1,8 @@
 // The two limits that a proposed retry has to keep: the miss limit and the budget.
-import ./builds { Build, Limits, Rate, Retries, rate_units, second_units }
+import ./builds { Build, Limits, Rate, Retries, rate_units }
+import ./forecasts { Forecast }
 import ./fraction { Fraction }
-import ./odds
+import ./merits
 
 // With a bug rate of b, and n runs in all, 1 - b^n is at most the limit.
 pub spec fn misses_rarely_enough(
@@ -48,10 +49,6 @@ proof fn catches_more_in_fewer_runs(rate: Int, least: Int, runs: Int, fewer: Int
   if fewer < runs { catches_more_in_fewer_runs(rate, least, runs - 1, fewer) }
 }
 
-pub spec fn is_affordable(limits: Limits, seconds: Fraction) -> Bool {
-  seconds.top() * second_units <= limits.budget_seconds.units * seconds.bottom()
-}
-
 // Returns the chance that a bug gets past a test. It's only caught if it appears on every run, in
 // every attempt at the stage. A flake that happens to fail the test isn't counted as catching it.
 pub fn miss_chance(bug_rate: Rate, test_retries: Retries, stage_retries: Retries) -> Fraction {
@@ -82,8 +79,7 @@ pub fn keeps_miss_limit(limits: Limits, test_retries: Retries, stage_retries: Re
 }
 
 pub fn keeps_budget(limits: Limits, seconds: Fraction) -> Bool {
-  claim result == is_affordable(limits, seconds)
-  claim result == seconds.value().at_most(odds.in_seconds(limits.budget_seconds))
+  claim result == merits.budget_covers(limits, seconds.value())
 
   seconds.compare(builds.exact_seconds(limits.budget_seconds)) <= 0
 }
@@ -94,22 +90,16 @@ pub fn fits_budget(limits: Limits, before: Fraction, after: Fraction) -> Bool {
 }
 
 pub fn tests_over_miss_limit(build: Build) -> Int {
-  claim result == build.stages.sum(stage => {
-    stage.tests.count(test => not misses_rarely_enough(build.limits, test.retries, stage.retries))
-  })
+  claim result == merits.tests_over_miss_limit(build)
 
   build.count_tests(
     (stage, test) => not keeps_miss_limit(build.limits, test.retries, stage.retries)
   )
 }
 
-pub fn keeps_both_limits(build: Build, seconds: Fraction) -> Bool {
-  claim result
-    == (is_affordable(build.limits, seconds) and every stage in build.stages {
-      every test in stage.tests {
-        misses_rarely_enough(build.limits, test.retries, stage.retries)
-      }
-    })
+pub fn keeps_both_limits(build: Build, forecast: Forecast) -> Bool {
+  proved require forecast.describes(build)
+  claim result == merits.keeps_both_limits(build)
 
-  tests_over_miss_limit(build) == 0 and keeps_budget(build.limits, seconds)
+  tests_over_miss_limit(build) == 0 and keeps_budget(build.limits, forecast.seconds)
 }

@@ -42,8 +42,7 @@ proof fn the_final_one_takes_all(full: Build, spares: [Spare]) {
 }
 
 proof fn leaner_keeps_the_budget(lean: Build, other: Build) {
-  require lean.limits == other.limits, lean.stages.size == other.stages.size
-  require every at, stage in lean.stages { merits.is_leaner(stage, other.stages[at]) }
+  require merits.is_trimmed(lean, merits.without_stage_retries(other))
   claim if merits.is_within_budget(other) { merits.is_within_budget(lean) }
 
   budget = odds.in_seconds(lean.limits.budget_seconds)

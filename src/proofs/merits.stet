@@ -416,16 +416,13 @@ pub proof fn when_none_is_over(build: Build) {
   claim keeps_both_limits(build) == (is_within_budget(build) and tests_over_miss_limit(build) == 0)
 }
 
-// The stage isn't retried, and none of its tests has more retries than in the other.
-pub spec fn is_leaner(stage: Stage, other: Stage) -> Bool {
-  stage_differs_only_in_retries(stage, other)
-    and stage.retries == 0
-    and every at, test in stage.tests { test.retries <= other.tests[at].retries }
+pub spec fn without_stage_retries(build: Build) -> Build {
+  Build { ..build, stages: build.stages.map(stage => Stage { ..stage, retries: 0 }) }
 }
 
+// Trimming a stage that's retried can add time, so none of the leaner build's is.
 pub proof fn leaner_build_is_quicker(lean: Build, other: Build) {
-  require lean.limits == other.limits, lean.stages.size == other.stages.size
-  require every at, stage in lean.stages { is_leaner(stage, other.stages[at]) }
+  require is_trimmed(lean, without_stage_retries(other))
   claim odds.of_build(lean).up_to(odds.of_build(other))
 
   assumed = lean.limits.assumed_flake_rate
@@ -439,8 +436,7 @@ pub proof fn leaner_build_is_quicker(lean: Build, other: Build) {
 }
 
 pub proof fn leaner_attempt_is_quicker(lean: Stage, other: Stage, assumed: AssumedRate) {
-  require stage_differs_only_in_retries(lean, other)
-  require every at, test in lean.tests { test.retries <= other.tests[at].retries }
+  require is_trimmed_stage(lean, other)
   claim odds.of_attempt(lean, assumed).up_to(odds.of_attempt(other, assumed))
 
   prove every at, test in lean.tests {
@@ -457,10 +453,10 @@ pub proof fn leaner_attempt_is_quicker(lean: Stage, other: Stage, assumed: Assum
 }
 
 proof fn leaner_stage_is_quicker(lean: Stage, other: Stage, assumed: AssumedRate) {
-  require is_leaner(lean, other)
+  require is_trimmed_stage(lean, Stage { ..other, retries: 0 })
   claim odds.of_stage(lean, assumed).up_to(odds.of_stage(other, assumed))
 
-  leaner_attempt_is_quicker(lean, other, assumed)
+  leaner_attempt_is_quicker(lean, Stage { ..other, retries: 0 }, assumed)
   odds.stage_chance(other, assumed)
   odds.fewer_is_less(odds.of_attempt(other, assumed), 0, other.retries)
   odds.bounds_chain(

@@ -1,4 +1,4 @@
-import ./builds { History }
+import ./builds { History, Seconds }
 import ./samples
 
 // These allow three runs.

@@ -141,6 +141,19 @@ pub spec fn with_only_marked(build: Build) -> Build {
   }
 }
 
+// Nothing has more retries than today, and what's marked has no fewer.
+pub spec fn only_takes_away(start: Build, today: Build) -> Bool {
+  differs_only_in_retries(start, today) and every stage_at, stage in today.stages {
+    own = start.stages[stage_at]
+    own.retries <= stage.retries
+      and (own.retries == stage.retries or not stage.keep_retries)
+      and every at, test in stage.tests {
+        own.tests[at].retries <= test.retries
+          and (own.tests[at].retries == test.retries or not test.keep_retries)
+      }
+  }
+}
+
 pub spec fn is_unmarked_unknown(test: Test) -> Bool {
   not test.keep_retries and not odds.has_history(test)
 }

@@ -1,46 +1,6 @@
 // What follows from being the fresh start.
 part of fresh_starts
 
-spec fn has_only_marked_and_spare_retries(build: Build) -> Bool {
-  every stage in build.stages {
-    (stage.keep_retries or stage.retries == 0) and every test in stage.tests {
-      test.keep_retries or merits.is_unmarked_unknown(test) or test.retries == 0
-    }
-  }
-}
-
-spec fn are_in_order(spares: [Spare]) -> Bool {
-  every at, spare in spares {
-    every later in at + 1..spares.size { not goes_before(spares[later], spare) }
-  }
-}
-
-proof fn later_takes_more(full: Build, spare: Spare, later: Spare) {
-  require not goes_before(later, spare)
-  claim merits.is_trimmed(after_taking(full, later), after_taking(full, spare))
-}
-
-proof fn the_final_one_takes_all(full: Build, spares: [Spare]) {
-  require has_only_marked_and_spare_retries(full), are_in_order(spares)
-  require every spare: Spare { spares.has(spare) == is_spare(full, spare) }
-
-  spec bare = if spares.last() is some(final) { after_taking(full, final) } else { full }
-  claim merits.with_only_marked(full) == bare
-
-  prove every stage_at, stage in full.stages {
-    every at, test in stage.tests {
-      test.keep_retries or bare.stages[stage_at].tests[at].retries == 0
-    }
-  } by {
-    own = Spare { seconds: test.seconds, count: 1, stage: stage_at, test: at }
-    prove test.keep_retries or test.retries == 0 or spares.has(own)
-  }
-
-  prove every stage_at, stage in merits.with_only_marked(full).stages {
-    stage.tests == bare.stages[stage_at].tests
-  }
-}
-
 proof fn leaner_keeps_the_budget(lean: Build, other: Build) {
   require merits.is_trimmed(lean, merits.without_stage_retries(other))
   claim if merits.is_within_budget(other) { merits.is_within_budget(lean) }
@@ -50,27 +10,9 @@ proof fn leaner_keeps_the_budget(lean: Build, other: Build) {
   ratios.chain(odds.of_build(lean).seconds, odds.of_build(other).seconds, budget)
 }
 
-// Nothing has more retries than today, and what's marked has no fewer.
-pub spec fn only_takes_away(start: Build, today: Build) -> Bool {
-  merits.differs_only_in_retries(start, today) and every stage_at, stage in today.stages {
-    own = start.stages[stage_at]
-    own.retries <= stage.retries
-      and (own.retries == stage.retries or not stage.keep_retries)
-      and every at, test in stage.tests {
-        own.tests[at].retries <= test.retries
-          and (own.tests[at].retries == test.retries or not test.keep_retries)
-      }
-  }
-}
-
 pub proof fn adds_nothing(start: Build, today: Build) {
   require is_fresh_start(start, today)
-  claim only_takes_away(start, today)
-}
-
-proof fn fitting_only_trims(start: Build, full: Build) {
-  require is_fitted(start, full)
-  claim only_takes_away(start, full) and merits.is_trimmed(start, full)
+  claim merits.only_takes_away(start, today)
 }
 
 // If any choice of retries keeps both limits, so does having none.
@@ -103,10 +45,12 @@ pub proof fn is_as_safe(start: Build, today: Build) {
   claim merits.keeps_both_limits(start)
 
   prove every full: Build {
-    if is_full_start(full, today) and is_fitted(start, full) { merits.keeps_both_limits(start) }
+    if is_full_start(full, today) and spares.is_fitted(start, full) {
+      merits.keeps_both_limits(start)
+    }
   } by {
     marks_are_left(full, today)
-    fitting_only_trims(start, full)
+    spares.fitting_only_trims(start, full)
     prove every stage_at, stage in start.stages {
       every at, test in stage.tests {
         safety.misses_rarely_enough(start.limits, test.retries, stage.retries)
@@ -138,18 +82,14 @@ pub proof fn slower_ones_go_first(start: Build, today: Build, stage_at: Size, at
   claim merits.slower_ones_have_none(start, test.seconds)
 
   prove every full: Build {
-    if is_full_start(full, today) and is_fitted(start, full) {
+    if is_full_start(full, today) and spares.is_fitted(start, full) {
       merits.slower_ones_have_none(start, test.seconds)
     }
   } by {
-    fitting_only_trims(start, full)
+    spares.fitting_only_trims(start, full)
     prove is_fresh_test(today.limits, full.stages[stage_at].tests[at], test, stage.retries)
     prove left < full.stages[stage_at].tests[at].retries
-    prove every last: Spare {
-      if start == after_taking(full, last) { merits.slower_ones_have_none(start, test.seconds) }
-    } by {
-      prove last.seconds <= test.seconds
-    }
+    spares.slowest_go_first(start, full, stage_at, at)
   }
 }
 
@@ -162,14 +102,14 @@ pub proof fn starts_alike(strict_start: Build, strict: Build, start: Build, toda
 
   prove every strict_full: Build, full: Build {
     if is_full_start(strict_full, strict)
-        and is_fitted(strict_start, strict_full)
+        and spares.is_fitted(strict_start, strict_full)
         and is_full_start(full, today)
-        and is_fitted(start, full) {
+        and spares.is_fitted(start, full) {
       merits.forbids_stage_retries(strict_start, start)
     }
   } by {
     full_starts_alike(strict_full, strict, full, today)
-    fitted_alike(strict_start, strict_full, start, full)
+    spares.fitted_alike(strict_start, strict_full, start, full)
   }
 }
 
@@ -209,44 +149,6 @@ proof fn only_one_count_is_fresh(
   most = max(fresh.retries, other.retries)
   prove safety.misses_rarely_enough(limits, most, stage_retries)
     == safety.misses_rarely_enough(other_limits, most, stage_retries)
-}
-
-proof fn fitted_alike(strict_start: Build, strict: Build, start: Build, full: Build) {
-  require merits.forbids_stage_retries(strict, full)
-  require is_fitted(strict_start, strict), is_fitted(start, full)
-  claim merits.forbids_stage_retries(strict_start, start)
-
-  merits.maximums_leave_the_odds(strict, full)
-  marked_alike(strict, full)
-  prove every strict_last: Spare, last: Spare {
-    if is_first_to_fit(strict, strict_last) and is_first_to_fit(full, last) {
-      merits.forbids_stage_retries(after_taking(strict, strict_last), after_taking(full, last))
-    }
-  } by {
-    taken_alike(strict, full, strict_last)
-    taken_alike(strict, full, last)
-  }
-}
-
-proof fn marked_alike(strict: Build, build: Build) {
-  require merits.forbids_stage_retries(strict, build)
-  claim odds.of_build(merits.with_only_marked(strict))
-    == odds.of_build(merits.with_only_marked(build))
-
-  assumed = build.limits.assumed_flake_rate
-  prove every at, stage in merits.with_only_marked(strict).stages {
-    odds.of_stage(stage, assumed)
-      == odds.of_stage(merits.with_only_marked(build).stages[at], assumed)
-  }
-}
-
-proof fn taken_alike(strict: Build, full: Build, last: Spare) {
-  require merits.forbids_stage_retries(strict, full)
-  claim merits.forbids_stage_retries(after_taking(strict, last), after_taking(full, last))
-  claim fits_after(strict, last) == fits_after(full, last)
-  claim is_spare(strict, last) == is_spare(full, last)
-
-  merits.maximums_leave_the_odds(after_taking(strict, last), after_taking(full, last))
 }
 
 // If every test has a history, only the marks leave any retries, so none is spare.

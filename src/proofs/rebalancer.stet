@@ -35,7 +35,7 @@ proof fn fresh_is_harmless(fresh: Plan, ordinary: Plan) {
 // A test that the fresh plan leaves over the limit has the runs that it started with, which are no
 // more than the ordinary plan gives it.
 proof fn fresh_misses_no_more(fresh: Plan, ordinary: Plan) {
-  require fresh_starts.only_takes_away(fresh.original, ordinary.original)
+  require merits.only_takes_away(fresh.original, ordinary.original)
   claim is_safe_wherever(fresh.build, ordinary.build)
 
   limits = ordinary.build.limits

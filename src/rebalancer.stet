@@ -33,7 +33,7 @@ pub fn plan(today: Build) -> Plan {
   proof ordinary_is_harmless(ordinary)
   if today.broken_tests() > 0 { return ordinary }
   start = fresh_starts.of(today)
-  proof bare_start_is_safest(start, today)
+  proof when_the_start_is_safe(start, today)
 
   // With nothing to take away, the fresh plan would be the same one.
   if start == today { return ordinary }

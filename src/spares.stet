@@ -12,22 +12,25 @@ part proofs/spares
 // A retry of an unknown test that isn't marked. It goes when its test has `count` left.
 data Spare { seconds: Seconds, count: Retries, stage: Size, test: Size }
 
-// At an assumed rate above 0, spare retries take time. No step could win that back, so they mustn't
-// be what keeps the plan over the budget.
+// `full` is a fresh start that still has all of its spare retries. At an assumed rate above 0 they
+// take time, which no step could win back, so they mustn't be what keeps the plan over the budget.
 pub fn fitted(full: Build) -> Build {
   proved require has_only_marked_and_spare_retries(full)
   claim is_fitted(result, full)
 
   if keeps_budget(full) { return full }
   spares = spares_in_order(full)
-  proof the_final_one_takes_all(full, spares)
-  final = spares.last() else return full
-  if not keeps_budget(without(full, final)) { return full }
-  last = first_to_fit(full, spares[..spares.size - 1]) else final
-  prove is_first_to_fit(full, last)
-  without(full, last)
+  proof the_last_takes_all(full, spares)
+  last = spares.last() else return full
+  if not keeps_budget(without(full, last)) { return full }
+
+  // That showed that the last one fits, so the search leaves it out, and saves its forecast.
+  cutoff = first_to_fit(full, spares[..spares.size - 1]) else last
+  prove is_first_to_fit(full, cutoff)
+  without(full, cutoff)
 }
 
+// The highest goes first.
 fn Spare.rank(self) -> (Int, Retries, Size, Size) { (@seconds.units, @count, @stage, @test) }
 
 fn spares_in_order(full: Build) -> List<Spare> {
@@ -104,8 +107,9 @@ fn first_to_fit(full: Build, spares: [Spare]) -> Spare? {
   first_to_fit(full, spares[..half]) else first_to_fit(full, spares[half..])
 }
 
-fn without(full: Build, last: Spare) -> Build {
-  claim result == after_taking(full, last)
+// Takes away the cutoff, and every spare retry that goes before it.
+fn without(full: Build, cutoff: Spare) -> Build {
+  claim result == after_taking(full, cutoff)
 
   stages = List.filled_by(full.stages.size, stage_at => {
     stage = full.stages[stage_at]
@@ -113,7 +117,7 @@ fn without(full: Build, last: Spare) -> Build {
       ..stage,
       tests: List.filled_by(
         stage.tests.size,
-        at => test_without(stage.tests[at], stage_at, at, last),
+        at => test_without(stage.tests[at], stage_at, at, cutoff),
       ),
     }
   })
@@ -121,13 +125,13 @@ fn without(full: Build, last: Spare) -> Build {
   Build { ..full, stages }
 }
 
-fn test_without(test: Test, stage_at: Size, at: Size, last: Spare) -> Test {
-  claim result == Test { ..test, retries: retries_left(test, stage_at, at, last) }
+fn test_without(test: Test, stage_at: Size, at: Size, cutoff: Spare) -> Test {
+  claim result == Test { ..test, retries: retries_left(test, stage_at, at, cutoff) }
 
   if test.keep_retries or not test.is_unknown() { return test }
   retries = test.retries.partition_point(fewer => {
     Spare { seconds: test.seconds, count: fewer + 1, stage: stage_at, test: at }.rank()
-      < last.rank()
+      < cutoff.rank()
   })
 
   Test { ..test, retries }
@@ -152,8 +156,8 @@ pub spec fn has_only_marked_and_spare_retries(build: Build) -> Bool {
 // If spare retries are what breaks the budget, they go until the first time that it's kept.
 pub spec fn is_fitted(start: Build, full: Build) -> Bool {
   if not has_too_many_spares(full) { return start == full }
-  any last: Spare {
-    is_first_to_fit(full, last) and start == after_taking(full, last)
+  any cutoff: Spare {
+    is_first_to_fit(full, cutoff) and start == after_taking(full, cutoff)
   }
 }
 
@@ -161,9 +165,9 @@ spec fn has_too_many_spares(full: Build) -> Bool {
   not merits.is_within_budget(full) and merits.is_within_budget(merits.with_only_marked(full))
 }
 
-spec fn is_first_to_fit(full: Build, last: Spare) -> Bool {
-  is_spare(full, last) and fits_after(full, last) and every earlier: Spare {
-    if is_spare(full, earlier) and goes_before(earlier, last) { not fits_after(full, earlier) }
+spec fn is_first_to_fit(full: Build, cutoff: Spare) -> Bool {
+  is_spare(full, cutoff) and fits_after(full, cutoff) and every earlier: Spare {
+    if is_spare(full, earlier) and goes_before(earlier, cutoff) { not fits_after(full, earlier) }
   }
 }
 
@@ -178,8 +182,7 @@ spec fn is_spare_of(test: Test, spare: Spare) -> Bool {
     and 1 <= spare.count <= test.retries
 }
 
-// The slowest test's goes first, then that of the test with the most left, and then the later
-// one's.
+// The slowest test loses one first, then the test with the most left, and then the later test.
 spec fn goes_before(spare: Spare, other: Spare) -> Bool {
   if spare.seconds != other.seconds { return spare.seconds > other.seconds }
   if spare.count != other.count { return spare.count > other.count }
@@ -187,19 +190,19 @@ spec fn goes_before(spare: Spare, other: Spare) -> Bool {
   spare.test > other.test
 }
 
-spec fn fits_after(full: Build, last: Spare) -> Bool {
+spec fn fits_after(full: Build, cutoff: Spare) -> Bool {
   opaque
-  merits.is_within_budget(after_taking(full, last))
+  merits.is_within_budget(after_taking(full, cutoff))
 }
 
 // The build without this spare retry, or any that goes before it.
-spec fn after_taking(full: Build, last: Spare) -> Build {
+spec fn after_taking(full: Build, cutoff: Spare) -> Build {
   opaque
 
   claim merits.is_trimmed(result, full)
   claim every stage_at, stage in full.stages {
     every at, test in stage.tests {
-      result.stages[stage_at].tests[at].retries == retries_left(test, stage_at, at, last)
+      result.stages[stage_at].tests[at].retries == retries_left(test, stage_at, at, cutoff)
     }
   }
 
@@ -211,16 +214,16 @@ spec fn after_taking(full: Build, last: Spare) -> Build {
         ..stage,
         tests: range_list(0, stage.tests.size).map(at => Test {
           ..stage.tests[at],
-          retries: retries_left(stage.tests[at], stage_at, at, last),
+          retries: retries_left(stage.tests[at], stage_at, at, cutoff),
         }),
       }
     }),
   }
 }
 
-spec fn retries_left(test: Test, stage_at: Int, at: Int, last: Spare) -> Retries {
-  if not merits.is_unmarked_unknown(test) or test.seconds < last.seconds { return test.retries }
-  if test.seconds > last.seconds { return 0 }
-  is_earlier = stage_at < last.stage or (stage_at == last.stage and at < last.test)
-  min(test.retries, if is_earlier { last.count } else { max(last.count - 1, 0) })
+spec fn retries_left(test: Test, stage_at: Int, at: Int, cutoff: Spare) -> Retries {
+  if not merits.is_unmarked_unknown(test) or test.seconds < cutoff.seconds { return test.retries }
+  if test.seconds > cutoff.seconds { return 0 }
+  is_earlier = stage_at < cutoff.stage or (stage_at == cutoff.stage and at < cutoff.test)
+  min(test.retries, if is_earlier { cutoff.count } else { max(cutoff.count - 1, 0) })
 }

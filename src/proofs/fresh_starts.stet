@@ -20,17 +20,17 @@ pub proof fn none_is_as_safe(today: Build, choice: Build) {
   require merits.has_no_marks(today)
   require merits.differs_only_in_retries(choice, today), merits.keeps_both_limits(choice)
 
-  spec bare = merits.with_only_marked(today)
-  claim merits.keeps_both_limits(bare)
+  spec only_marked = merits.with_only_marked(today)
+  claim merits.keeps_both_limits(only_marked)
 
-  leaner_keeps_the_budget(bare, choice)
-  prove every stage_at, stage in bare.stages {
+  leaner_keeps_the_budget(only_marked, choice)
+  prove every stage_at, stage in only_marked.stages {
     every at, test in stage.tests {
-      safety.misses_rarely_enough(bare.limits, test.retries, stage.retries)
+      safety.misses_rarely_enough(only_marked.limits, test.retries, stage.retries)
     }
   } by {
     chosen = choice.stages[stage_at]
-    safety.fewer_runs_are_safe(bare.limits, chosen.tests[at].retries, chosen.retries, 0, 0)
+    safety.fewer_runs_are_safe(only_marked.limits, chosen.tests[at].retries, chosen.retries, 0, 0)
   }
 }
 
@@ -38,9 +38,9 @@ pub proof fn none_is_as_safe(today: Build, choice: Build) {
 pub proof fn is_as_safe(start: Build, today: Build) {
   require is_fresh_start(start, today)
 
-  spec bare = merits.with_only_marked(today)
+  spec only_marked = merits.with_only_marked(today)
 
-  require merits.keeps_both_limits(bare)
+  require merits.keeps_both_limits(only_marked)
 
   claim merits.keeps_both_limits(start)
 

@@ -73,16 +73,18 @@ proof fn stays_safe(plan: Plan) {
   ratios.chain(odds.of_build(plan.build).seconds, odds.of_build(plan.original).seconds, budget)
 }
 
-proof fn bare_start_is_safest(start: Build, today: Build) {
+// The start keeps both limits if the marked retries alone do. With no marks, that's whenever any
+// choice of retries could.
+proof fn when_the_start_is_safe(start: Build, today: Build) {
   require fresh_starts.is_fresh_start(start, today)
 
-  spec is_bare_safe = merits.keeps_both_limits(merits.with_only_marked(today))
+  spec only_marked_is_safe = merits.keeps_both_limits(merits.with_only_marked(today))
   claim if merits.has_no_marks(today) and could_be_safe(today) { merits.keeps_both_limits(start) }
-  claim if is_bare_safe { merits.keeps_both_limits(start) }
+  claim if only_marked_is_safe { merits.keeps_both_limits(start) }
 
-  if is_bare_safe { fresh_starts.is_as_safe(start, today) }
+  if only_marked_is_safe { fresh_starts.is_as_safe(start, today) }
   prove every choice: Build {
-    if merits.has_no_marks(today) and is_safe_choice(choice, today) { is_bare_safe }
+    if merits.has_no_marks(today) and is_safe_choice(choice, today) { only_marked_is_safe }
   } by {
     fresh_starts.none_is_as_safe(today, choice)
   }

@@ -12,16 +12,16 @@ proof fn later_takes_more(full: Build, spare: Spare, later: Spare) {
   claim merits.is_trimmed(after_taking(full, later), after_taking(full, spare))
 }
 
-proof fn the_final_one_takes_all(full: Build, spares: [Spare]) {
+proof fn the_last_takes_all(full: Build, spares: [Spare]) {
   require has_only_marked_and_spare_retries(full), are_in_order(spares)
   require every spare: Spare { spares.has(spare) == is_spare(full, spare) }
 
-  spec bare = if spares.last() is some(final) { after_taking(full, final) } else { full }
-  claim merits.with_only_marked(full) == bare
+  spec after_all = if spares.last() is some(last) { after_taking(full, last) } else { full }
+  claim merits.with_only_marked(full) == after_all
 
   prove every stage_at, stage in full.stages {
     every at, test in stage.tests {
-      test.keep_retries or bare.stages[stage_at].tests[at].retries == 0
+      test.keep_retries or after_all.stages[stage_at].tests[at].retries == 0
     }
   } by {
     own = Spare { seconds: test.seconds, count: 1, stage: stage_at, test: at }
@@ -29,7 +29,7 @@ proof fn the_final_one_takes_all(full: Build, spares: [Spare]) {
   }
 
   prove every stage_at, stage in merits.with_only_marked(full).stages {
-    stage.tests == bare.stages[stage_at].tests
+    stage.tests == after_all.stages[stage_at].tests
   }
 }
 
@@ -49,10 +49,10 @@ pub proof fn slowest_go_first(start: Build, full: Build, stage_at: Size, at: Siz
 
   claim merits.slower_ones_have_none(start, test.seconds)
 
-  prove every last: Spare {
-    if start == after_taking(full, last) { merits.slower_ones_have_none(start, test.seconds) }
+  prove every cutoff: Spare {
+    if start == after_taking(full, cutoff) { merits.slower_ones_have_none(start, test.seconds) }
   } by {
-    prove last.seconds <= test.seconds
+    prove cutoff.seconds <= test.seconds
   }
 }
 
@@ -65,13 +65,13 @@ pub proof fn fitted_alike(strict_start: Build, strict: Build, start: Build, full
 
   merits.maximums_leave_the_odds(strict, full)
   marked_alike(strict, full)
-  prove every strict_last: Spare, last: Spare {
-    if is_first_to_fit(strict, strict_last) and is_first_to_fit(full, last) {
-      merits.forbids_stage_retries(after_taking(strict, strict_last), after_taking(full, last))
+  prove every strict_cutoff: Spare, cutoff: Spare {
+    if is_first_to_fit(strict, strict_cutoff) and is_first_to_fit(full, cutoff) {
+      merits.forbids_stage_retries(after_taking(strict, strict_cutoff), after_taking(full, cutoff))
     }
   } by {
-    taken_alike(strict, full, strict_last)
-    taken_alike(strict, full, last)
+    taken_alike(strict, full, strict_cutoff)
+    taken_alike(strict, full, cutoff)
   }
 }
 
@@ -87,11 +87,11 @@ proof fn marked_alike(strict: Build, build: Build) {
   }
 }
 
-proof fn taken_alike(strict: Build, full: Build, last: Spare) {
+proof fn taken_alike(strict: Build, full: Build, cutoff: Spare) {
   require merits.forbids_stage_retries(strict, full)
-  claim merits.forbids_stage_retries(after_taking(strict, last), after_taking(full, last))
-  claim fits_after(strict, last) == fits_after(full, last)
-  claim is_spare(strict, last) == is_spare(full, last)
+  claim merits.forbids_stage_retries(after_taking(strict, cutoff), after_taking(full, cutoff))
+  claim fits_after(strict, cutoff) == fits_after(full, cutoff)
+  claim is_spare(strict, cutoff) == is_spare(full, cutoff)
 
-  merits.maximums_leave_the_odds(after_taking(strict, last), after_taking(full, last))
+  merits.maximums_leave_the_odds(after_taking(strict, cutoff), after_taking(full, cutoff))
 }

@@ -70,10 +70,10 @@ fn expect_figures(figures: Figures, build: Build) {
 
 test "following the printed steps gives every figure and count that's printed" (seed: u64) {
   var rng = random.new(seed)
-  original = samples.varied_build(edit rng, most_stages: 3, most_tests: 4)
-  report = report_for(original)
+  today = samples.varied_build(edit rng, most_stages: 3, most_tests: 4)
+  report = report_for(today)
   expect report.start is none
-  expect_steps_lead_to(report, original, start: original)
+  expect_steps_lead_to(report, today, start: today)
 }
 
 test "a rebalanced report's steps lead from its start to every figure and count" (seed: u64) {
@@ -91,8 +91,8 @@ test "a rebalanced report's steps lead from its start to every figure and count"
   expect_steps_lead_to(report, today, start: fresh)
 }
 
-fn expect_steps_lead_to(report: Report, original: Build, start: Build) {
-  expect_figures(report.today, original)
+fn expect_steps_lead_to(report: Report, today: Build, start: Build) {
+  expect_figures(report.today, today)
   var build = start
   for step in report.steps {
     stage_at = build.stages.find_where(stage => stage.name == step.stage) else panic("it's named")
@@ -107,15 +107,16 @@ fn expect_steps_lead_to(report: Report, original: Build, start: Build) {
 
   expect_figures(report.planned, build)
   for stage_at, stage in build.stages {
-    before = original.stages[stage_at]
+    before = today.stages[stage_at]
     expect report.stages[stage_at].retries
       == Change { today: before.retries, planned: stage.retries }
     for test_at, test in stage.tests {
       entry = report.stages[stage_at].tests[test_at]
-      today = before.tests[test_at].retries
-      expect entry.name == test.name and entry.retries == Change { today, planned: test.retries }
+      count = before.tests[test_at].retries
+      expect entry.name == test.name
+      expect entry.retries == Change { today: count, planned: test.retries }
       expect entry.miss_chance.today.exact
-        == safety.miss_chance(build.limits.bug_rate, today, before.retries).exact_text()
+        == safety.miss_chance(build.limits.bug_rate, count, before.retries).exact_text()
       expect entry.miss_chance.planned.exact
         == safety.miss_chance(build.limits.bug_rate, test.retries, stage.retries).exact_text()
     }

@@ -15,7 +15,7 @@ import ./safety
 part proofs/planner
 
 pub fn plan(build: Build) -> Plan {
-  claim result.original == build
+  claim result.start == build
 
   // No other retry that kept the limits and the order would have helped more, at any step.
   claim takes_the_best(result, :best_first) or takes_the_best(result, :tests_first)
@@ -76,8 +76,8 @@ pub spec fn are_alike(plan: Plan, other: Plan) -> Bool {
 // It's the first order's plan, unless the second order's is better.
 pub spec fn is_the_better_plan(kept: Plan) -> Bool {
   any first: Plan {
-    is_plan_of(kept.original, :best_first, first) and any second: Plan {
-      is_plan_of(kept.original, :tests_first, second)
+    is_plan_of(kept.start, :best_first, first) and any second: Plan {
+      is_plan_of(kept.start, :tests_first, second)
         and kept == if merits.is_better(second.build, first.build) { second } else { first }
     }
   }
@@ -92,7 +92,7 @@ fn is_better(plan: Plan, other: Plan) -> Bool {
 }
 
 pub spec fn is_plan_of(build: Build, order: Order, plan: Plan) -> Bool {
-  plan.original == build and takes_the_best(plan, order) and merits.has_none_left(plan.build)
+  plan.start == build and takes_the_best(plan, order) and merits.has_none_left(plan.build)
 }
 
 fn plan_in_order(build: Build, order: Order) -> Plan {
@@ -104,7 +104,7 @@ fn plan_in_order(build: Build, order: Order) -> Plan {
 }
 
 fn add_next_retry(edit plan: Plan, order: Order) -> Bool {
-  claim plan.original == old plan.original
+  claim plan.start == old plan.start
   claim result or merits.has_none_left(plan.build)
   claim if takes_the_best(old plan, order) { takes_the_best(plan, order) }
 
@@ -114,7 +114,7 @@ fn add_next_retry(edit plan: Plan, order: Order) -> Bool {
 
 pub spec fn takes_the_best(plan: Plan, order: Order) -> Bool {
   every at, step in plan.steps {
-    merits.helps_most(plans.after_steps(plan.original, plan.steps[..at]), step.retry, order)
+    merits.helps_most(plans.after_steps(plan.start, plan.steps[..at]), step.retry, order)
   }
 }
 
@@ -144,7 +144,7 @@ const most_bits = 65_536
 // A retry that didn't fit the budget is considered again on the next call, since retrying a test
 // can save time that its stage would have spent on starting over.
 fn add_best_retry(edit plan: Plan, tests_only: Bool) -> Bool {
-  claim plan.original == old plan.original
+  claim plan.start == old plan.start
   claim if result {
     plan.steps.size == old plan.steps.size + 1
       and plan.steps[..plan.steps.size - 1] == old plan.steps

@@ -46,9 +46,9 @@ fn model_plan(build: Build) -> List<Retry> {
   }
 }
 
-fn model_in_order(original: Build, puts_tests_first: Bool) -> (List<Retry>, Forecast) {
-  budget = builds.exact_seconds(original.limits.budget_seconds)
-  var build = original, steps = List<Retry>()
+fn model_in_order(start: Build, puts_tests_first: Bool) -> (List<Retry>, Forecast) {
+  budget = builds.exact_seconds(start.limits.budget_seconds)
+  var build = start, steps = List<Retry>()
   loop {
     now = forecasts.forecast(build)
     var good = trials(build).filter(each_trial => {

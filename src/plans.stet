@@ -23,35 +23,34 @@ spec fn Step.describes(self, after: Build) -> Bool {
     and @seconds.value().is_near(odds.of_build(after).seconds)
 }
 
+// `start` is the build before the first step. That's today's, or rebalancing's fresh start.
 pub type Plan {
-  pub readonly original: Build,
+  pub readonly start: Build,
   pub readonly build: Build,
   pub readonly forecast: Forecast,
   pub readonly steps: List<Step>,
 }
-  claim only_adds_safe_retries(@original, @build)
+  claim only_adds_safe_retries(@start, @build)
   claim @forecast.describes(@build)
 
-  // The steps are the whole difference from the original. Each one, when it was taken, kept the
+  // The steps are the whole difference from the start. Each one, when it was taken, kept the
   // limits and lowered the chance of a false failure.
-  claim @build == after_steps(@original, @steps)
+  claim @build == after_steps(@start, @steps)
   claim every at, step in @steps {
-    merits.is_eligible(after_steps(@original, @steps[..at]), step.retry)
+    merits.is_eligible(after_steps(@start, @steps[..at]), step.retry)
   }
 
   // What a step records is true of the build just after it.
-  claim every at, step in @steps { step.describes(after_steps(@original, @steps[..at + 1])) }
+  claim every at, step in @steps { step.describes(after_steps(@start, @steps[..at + 1])) }
 
   // No proposed retry takes the build over its budget, and while it's over, each one saves time.
-  claim every at, step in @steps {
-    spends_safely(after_steps(@original, @steps[..at]), step.retry)
-  }
+  claim every at, step in @steps { spends_safely(after_steps(@start, @steps[..at]), step.retry) }
 
   // So a plan that adds anything only ends over the budget if the build began further over it.
   claim if @steps.is_empty() {
-    @build == @original
+    @build == @start
   } else {
-    merits.is_within_budget(@build) or merits.is_quicker(@build, @original)
+    merits.is_within_budget(@build) or merits.is_quicker(@build, @start)
   }
 
 spec fn spends_safely(before: Build, retry: Retry) -> Bool {
@@ -63,9 +62,9 @@ spec fn spends_safely(before: Build, retry: Retry) -> Bool {
   }
 }
 
-pub spec fn after_steps(original: Build, steps: [Step]) -> Build {
-  last = steps.last() else return original
-  merits.with_retry(after_steps(original, steps[..steps.size - 1]), last.retry)
+pub spec fn after_steps(start: Build, steps: [Step]) -> Build {
+  last = steps.last() else return start
+  merits.with_retry(after_steps(start, steps[..steps.size - 1]), last.retry)
 }
 
 pub spec fn only_adds_safe_retries(before: Build, after: Build) -> Bool {
@@ -103,15 +102,15 @@ spec fn is_safe_test(
 }
 
 pub fn Plan.new(build: Build) -> Plan {
-  claim result.original == build and result.steps.is_empty()
+  claim result.start == build and result.steps.is_empty()
 
-  Plan { original: build, build, forecast: forecasts.forecast(build), steps: [] }
+  Plan { start: build, build, forecast: forecasts.forecast(build), steps: [] }
 }
 
 // Adds the retry and returns true, unless it wouldn't help or would break a limit.
 pub fn Plan.try_add(edit self, retry: Retry) -> Bool {
   claim result == merits.is_eligible(old @build, retry)
-  claim @original == old @original
+  claim @start == old @start
   claim if result {
     @build == merits.with_retry(old @build, retry)
       and @steps.size == old @steps.size + 1
@@ -128,7 +127,7 @@ pub fn Plan.try_add(edit self, retry: Retry) -> Bool {
   if not safety.fits_budget(build.limits, @forecast.seconds, forecast.seconds) { return false }
 
   proof fitting_is_safe(@build, retry)
-  proof savings_add_up(@original, @build, build)
+  proof savings_add_up(@start, @build, build)
   @steps.push(Step {
     retry,
     retries: retries.count(build, retry),

@@ -1,5 +1,5 @@
 // Plans from today's build and from its fresh start, and keeps the better plan. The kept plan's
-// `original` is the one of the two that it started from.
+// `start` says which of the two it came from.
 import ./builds { Build }
 import ./forecasts { Forecast }
 import ./fresh_starts
@@ -80,12 +80,12 @@ spec fn is_the_kept_plan(kept: Plan, today: Build) -> Bool {
 }
 
 spec fn is_ordinary(plan: Plan, today: Build) -> Bool {
-  plan.original == today and planner.is_the_better_plan(plan)
+  plan.start == today and planner.is_the_better_plan(plan)
 }
 
 spec fn are_the_plans(fresh: Plan, ordinary: Plan, today: Build) -> Bool {
   is_ordinary(ordinary, today)
-    and fresh_starts.is_fresh_start(fresh.original, today)
+    and fresh_starts.is_fresh_start(fresh.start, today)
     and planner.is_the_better_plan(fresh)
 }
 
@@ -118,7 +118,7 @@ spec fn takes_from_the_slowest(kept: Plan, today: Build) -> Bool {
   merits.differs_only_in_retries(kept.build, today) and every stage_at, stage in today.stages {
     every at, test in stage.tests {
       left = kept.build.stages[stage_at].tests[at].retries
-      stage_retries = kept.original.stages[stage_at].retries
+      stage_retries = kept.start.stages[stage_at].retries
       if merits.is_unmarked_unknown(test)
           and left < test.retries
           and safety.misses_rarely_enough(today.limits, left + 1, stage_retries) {
@@ -154,16 +154,16 @@ pub data Removal { retries: Int, forecast: Forecast }
 
 // Returns what's taken away before the plan's first step, or none if it's the ordinary plan.
 pub fn removal(today: Build, kept: Plan) -> Removal? {
-  claim (result is none) == (kept.original == today)
+  claim (result is none) == (kept.start == today)
   claim if result is some(found) {
-    found.retries == merits.total_retries(today) - merits.total_retries(kept.original)
-      and found.forecast.describes(kept.original)
+    found.retries == merits.total_retries(today) - merits.total_retries(kept.start)
+      and found.forecast.describes(kept.start)
   }
 
-  if kept.original == today { return none }
+  if kept.start == today { return none }
   Removal {
-    retries: today.total_retries() - kept.original.total_retries(),
-    forecast: forecasts.forecast(kept.original),
+    retries: today.total_retries() - kept.start.total_retries(),
+    forecast: forecasts.forecast(kept.start),
   }
 }
 

@@ -262,13 +262,13 @@ test "of two plans with the same chance, the quicker is kept, even with more ret
   today.stages[0].retries = 0
   today.stages[0].tests[0].retries = 3
   today.limits = Limits { ..four_runs, max_test_retries: 0, max_stage_retries: 3 }
-  expect plan(today).original == today
+  expect plan(today).start == today
 }
 
 test "a fresh plan that ends where the ordinary one does isn't kept" {
   stage = SmallStage { tests: [SmallTest { ..coin(2), retries: 1 }], setup_seconds: 0, retries: 0 }
   today = samples.build_of([stage])
-  expect plan(today).original == today and plan(today).steps.size == 1
+  expect plan(today).start == today and plan(today).steps.size == 1
 }
 
 test "a fresh plan may be over the budget, if it's no slower" {

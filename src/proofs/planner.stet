@@ -27,7 +27,7 @@ proof fn leaders_rank(build: Build, best: Offer, other: Offer) {
 }
 
 proof fn kept_is_never_worse(kept: Plan, strict: Plan) {
-  require is_the_better_plan(kept), merits.forbids_stage_retries(strict.original, kept.original)
+  require is_the_better_plan(kept), merits.forbids_stage_retries(strict.start, kept.start)
   require takes_the_best(strict, :best_first) or takes_the_best(strict, :tests_first)
 
   spec chance = merits.false_failure(kept.build)
@@ -36,12 +36,12 @@ proof fn kept_is_never_worse(kept: Plan, strict: Plan) {
 
   order: Order = if takes_the_best(strict, :best_first) { :best_first } else { :tests_first }
   prove every second: Plan {
-    if is_plan_of(kept.original, :tests_first, second)
+    if is_plan_of(kept.start, :tests_first, second)
         and chance.at_most(merits.false_failure(second.build)) {
       chance.at_most(strict_chance)
     }
   } by {
-    if is_plan_of(kept.original, :tests_first, second) {
+    if is_plan_of(kept.start, :tests_first, second) {
       second_order_is_never_worse(second, strict, order)
       ratios.chain(chance, merits.false_failure(second.build), strict_chance)
     }
@@ -51,8 +51,8 @@ proof fn kept_is_never_worse(kept: Plan, strict: Plan) {
 // The second order begins with the whole plan that forbidding stage retries gives. Any steps that
 // follow only help.
 proof fn second_order_is_never_worse(second: Plan, strict: Plan, order: Order) {
-  require is_plan_of(second.original, :tests_first, second), takes_the_best(strict, order)
-  require merits.forbids_stage_retries(strict.original, second.original)
+  require is_plan_of(second.start, :tests_first, second), takes_the_best(strict, order)
+  require merits.forbids_stage_retries(strict.start, second.start)
   claim merits.false_failure(second.build).at_most(merits.false_failure(strict.build))
 
   count = strict.steps.size
@@ -64,12 +64,12 @@ proof fn second_order_is_never_worse(second: Plan, strict: Plan, order: Order) {
 spec fn partway(plan: Plan, count: Int) -> Build {
   require 0 <= count <= plan.steps.size
 
-  plans.after_steps(plan.original, plan.steps[..count])
+  plans.after_steps(plan.start, plan.steps[..count])
 }
 
 proof fn begins_alike(second: Plan, strict: Plan, order: Order, count: Int) {
-  require is_plan_of(second.original, :tests_first, second), takes_the_best(strict, order)
-  require merits.forbids_stage_retries(strict.original, second.original)
+  require is_plan_of(second.start, :tests_first, second), takes_the_best(strict, order)
+  require merits.forbids_stage_retries(strict.start, second.start)
   require 0 <= count <= strict.steps.size
   decreases count
   claim count <= second.steps.size
@@ -109,7 +109,7 @@ proof fn later_steps_help(plan: Plan, count: Int) {
 // Allowing stage retries doesn't change which limits a plan breaks.
 pub proof fn stands_as_well(kept: Plan, strict: Plan) {
   require is_the_better_plan(kept), is_the_better_plan(strict)
-  require merits.forbids_stage_retries(strict.original, kept.original)
+  require merits.forbids_stage_retries(strict.start, kept.start)
   claim merits.stands_as_well(kept.build, strict.build)
 
   order: Order = if takes_the_best(kept, :best_first) { :best_first } else { :tests_first }
@@ -120,20 +120,19 @@ pub proof fn stands_as_well(kept: Plan, strict: Plan) {
   // Each ends with the tests over the miss limit that it began with, and they began alike.
   same_tests_stay_over(kept)
   same_tests_stay_over(strict)
-  merits.same_verdicts(kept.original, strict.original)
+  merits.same_verdicts(kept.start, strict.start)
 }
 
 proof fn same_tests_stay_over(plan: Plan) {
-  claim merits.tests_over_miss_limit(plan.build) == merits.tests_over_miss_limit(plan.original)
+  claim merits.tests_over_miss_limit(plan.build) == merits.tests_over_miss_limit(plan.start)
 
   limits = plan.build.limits
   prove every stage_at, stage in plan.build.stages {
     every at, test in stage.tests {
-      merits.verdicts(limits, stage)[at]
-        == merits.verdicts(limits, plan.original.stages[stage_at])[at]
+      merits.verdicts(limits, stage)[at] == merits.verdicts(limits, plan.start.stages[stage_at])[at]
     }
   } by {
-    start = plan.original.stages[stage_at]
+    start = plan.start.stages[stage_at]
     safety.fewer_runs_are_safe(
       limits,
       test.retries,
@@ -143,7 +142,7 @@ proof fn same_tests_stay_over(plan: Plan) {
     )
   }
 
-  merits.same_verdicts(plan.build, plan.original)
+  merits.same_verdicts(plan.build, plan.start)
 }
 
 // The two take the same steps until they're within the budget, where they stay.
@@ -154,7 +153,7 @@ proof fn alike_while_over_budget(
   strict_order: Order,
   count: Int,
 ) {
-  require is_plan_of(kept.original, order, kept), is_plan_of(strict.original, strict_order, strict)
+  require is_plan_of(kept.start, order, kept), is_plan_of(strict.start, strict_order, strict)
   require 0 <= count <= kept.steps.size, count <= strict.steps.size
   require merits.forbids_stage_retries(partway(strict, count), partway(kept, count))
   decreases kept.steps.size - count
@@ -193,14 +192,14 @@ proof fn stays_within_budget(plan: Plan, count: Int) {
 
 pub proof fn rate_leaves_the_better_plan(kept: Plan, rival: Plan) {
   require is_the_better_plan(kept), is_the_better_plan(rival)
-  require merits.differs_only_in_an_unused_rate(kept.original, rival.original)
+  require merits.differs_only_in_an_unused_rate(kept.start, rival.start)
   claim are_alike(kept, rival) and merits.differs_only_in_an_unused_rate(kept.build, rival.build)
 
   prove every first: Plan, second: Plan, other_first: Plan, other_second: Plan {
-    if is_plan_of(kept.original, :best_first, first)
-        and is_plan_of(kept.original, :tests_first, second)
-        and is_plan_of(rival.original, :best_first, other_first)
-        and is_plan_of(rival.original, :tests_first, other_second)
+    if is_plan_of(kept.start, :best_first, first)
+        and is_plan_of(kept.start, :tests_first, second)
+        and is_plan_of(rival.start, :best_first, other_first)
+        and is_plan_of(rival.start, :tests_first, other_second)
         and kept == (if merits.is_better(second.build, first.build) { second } else { first })
         and rival
           == (if merits.is_better(other_second.build, other_first.build) {
@@ -217,8 +216,8 @@ pub proof fn rate_leaves_the_better_plan(kept: Plan, rival: Plan) {
 }
 
 proof fn rate_leaves_the_plan(plan: Plan, other: Plan, order: Order) {
-  require is_plan_of(plan.original, order, plan), is_plan_of(other.original, order, other)
-  require merits.differs_only_in_an_unused_rate(plan.original, other.original)
+  require is_plan_of(plan.start, order, plan), is_plan_of(other.start, order, other)
+  require merits.differs_only_in_an_unused_rate(plan.start, other.start)
   claim are_alike(plan, other) and merits.differs_only_in_an_unused_rate(plan.build, other.build)
   claim odds.of_build(plan.build) == odds.of_build(other.build)
 
@@ -242,8 +241,8 @@ proof fn rate_leaves_the_plan(plan: Plan, other: Plan, order: Order) {
 }
 
 proof fn rate_leaves_the_steps(plan: Plan, other: Plan, order: Order, count: Int) {
-  require is_plan_of(plan.original, order, plan), is_plan_of(other.original, order, other)
-  require merits.differs_only_in_an_unused_rate(plan.original, other.original)
+  require is_plan_of(plan.start, order, plan), is_plan_of(other.start, order, other)
+  require merits.differs_only_in_an_unused_rate(plan.start, other.start)
   require 0 <= count <= plan.steps.size
   decreases count
   claim count <= other.steps.size

@@ -2,27 +2,27 @@
 part of rebalancer
 
 proof fn ordinary_is_harmless(ordinary: Plan) {
-  claim honors_the_marks(ordinary.build, ordinary.original)
+  claim honors_the_marks(ordinary.build, ordinary.start)
   claim does_no_harm(ordinary.build, ordinary.build)
-  claim takes_from_the_slowest(ordinary, ordinary.original)
-  claim if merits.keeps_both_limits(ordinary.original) { merits.keeps_both_limits(ordinary.build) }
+  claim takes_from_the_slowest(ordinary, ordinary.start)
+  claim if merits.keeps_both_limits(ordinary.start) { merits.keeps_both_limits(ordinary.build) }
 
   stays_safe(ordinary)
 }
 
 proof fn fresh_is_harmless(fresh: Plan, ordinary: Plan) {
-  require fresh_starts.is_fresh_start(fresh.original, ordinary.original)
-  claim honors_the_marks(fresh.build, ordinary.original)
+  require fresh_starts.is_fresh_start(fresh.start, ordinary.start)
+  claim honors_the_marks(fresh.build, ordinary.start)
   claim if merits.is_worth_rebalancing(fresh.build, ordinary.build) {
     does_no_harm(fresh.build, ordinary.build)
   }
 
-  claim if merits.keeps_both_limits(fresh.original) {
+  claim if merits.keeps_both_limits(fresh.start) {
     is_kept = merits.is_worth_rebalancing(fresh.build, ordinary.build)
     merits.keeps_both_limits(if is_kept { fresh.build } else { ordinary.build })
   }
 
-  fresh_starts.adds_nothing(fresh.original, ordinary.original)
+  fresh_starts.adds_nothing(fresh.start, ordinary.start)
   stays_safe(fresh)
   merits.when_none_is_over(fresh.build)
   merits.when_none_is_over(ordinary.build)
@@ -35,7 +35,7 @@ proof fn fresh_is_harmless(fresh: Plan, ordinary: Plan) {
 // A test that the fresh plan leaves over the limit has the runs that it started with, which are no
 // more than the ordinary plan gives it.
 proof fn fresh_misses_no_more(fresh: Plan, ordinary: Plan) {
-  require merits.only_takes_away(fresh.original, ordinary.original)
+  require merits.only_takes_away(fresh.start, ordinary.start)
   claim is_safe_wherever(fresh.build, ordinary.build)
 
   limits = ordinary.build.limits
@@ -48,7 +48,7 @@ proof fn fresh_misses_no_more(fresh: Plan, ordinary: Plan) {
       }
     }
   } by {
-    start = fresh.original.stages[stage_at]
+    start = fresh.start.stages[stage_at]
     fewer = start.tests[at].retries
     safety.fewer_runs_are_safe(limits, test.retries, stage.retries, fewer, start.retries)
   }
@@ -66,11 +66,11 @@ proof fn winner_does_no_harm(fresh: Build, ordinary: Build) {
 }
 
 proof fn stays_safe(plan: Plan) {
-  claim if merits.keeps_both_limits(plan.original) { merits.keeps_both_limits(plan.build) }
+  claim if merits.keeps_both_limits(plan.start) { merits.keeps_both_limits(plan.build) }
 
   budget = odds.in_seconds(plan.build.limits.budget_seconds)
-  ratios.ordered(odds.of_build(plan.build).seconds, odds.of_build(plan.original).seconds)
-  ratios.chain(odds.of_build(plan.build).seconds, odds.of_build(plan.original).seconds, budget)
+  ratios.ordered(odds.of_build(plan.build).seconds, odds.of_build(plan.start).seconds)
+  ratios.chain(odds.of_build(plan.build).seconds, odds.of_build(plan.start).seconds, budget)
 }
 
 // The start keeps both limits if the marked retries alone do. With no marks, that's whenever any
@@ -92,10 +92,10 @@ proof fn when_the_start_is_safe(start: Build, today: Build) {
 
 // No step changes an unknown test's retries, so they're those of the start.
 proof fn fresh_takes_from_the_slowest(fresh: Plan, today: Build) {
-  require fresh_starts.is_fresh_start(fresh.original, today)
+  require fresh_starts.is_fresh_start(fresh.start, today)
   claim takes_from_the_slowest(fresh, today)
 
-  start = fresh.original
+  start = fresh.start
   fresh_starts.adds_nothing(start, today)
   prove merits.differs_only_in_retries(fresh.build, today)
   prove every stage_at, stage in today.stages {
@@ -114,7 +114,7 @@ proof fn fresh_takes_from_the_slowest(fresh: Plan, today: Build) {
 }
 
 proof fn unknown_tests_gain_none(plan: Plan, seconds: builds.Seconds) {
-  require merits.slower_ones_have_none(plan.original, seconds)
+  require merits.slower_ones_have_none(plan.start, seconds)
   claim merits.slower_ones_have_none(plan.build, seconds)
 }
 
@@ -140,7 +140,7 @@ proof fn kept_is_never_worse(kept: Plan, today: Build, rival: Plan, strict: Buil
     } by {
       if are_the_plans(fresh, ordinary, today)
           and are_the_plans(strict_fresh, strict_ordinary, strict) {
-        fresh_starts.starts_alike(strict_fresh.original, strict, fresh.original, today)
+        fresh_starts.starts_alike(strict_fresh.start, strict, fresh.start, today)
         planner.stands_as_well(ordinary, strict_ordinary)
         planner.stands_as_well(fresh, strict_fresh)
         choice_is_never_worse(fresh, ordinary, strict_fresh, strict_ordinary)
@@ -198,7 +198,7 @@ proof fn rate_leaves_the_kept_plan(kept: Plan, today: Build, rival: Plan, other:
       }
     } by {
       // The starts are alike.
-      fresh_starts.rate_leaves_the_start(fresh.original, today, other_fresh.original, other)
+      fresh_starts.rate_leaves_the_start(fresh.start, today, other_fresh.start, other)
 
       // So the ordinary plans are alike.
       planner.rate_leaves_the_better_plan(ordinary, other_ordinary)

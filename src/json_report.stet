@@ -1,14 +1,13 @@
 // The report for programs to read, which has the exact fractions.
 import json { Json }
 import ./builds { Build, Retries }
+import ./findings { Change, Findings, Rebalancing }
 import ./forecasts { Forecast }
 import ./fraction { Fraction }
 import ./planner
-import ./plans { Plan, Step }
-import ./rebalancer { Removal }
+import ./plans { Step }
 import ./retries { Obstacle, Retry }
 import ./rounding
-import ./safety
 
 data Report {
   today: Figures,
@@ -26,7 +25,6 @@ data Report {
 data Amount { exact: Text, rounded: json.Number }
 data Figures { false_failure: Amount, pass: Amount, seconds: Amount }
 data Start { false_failure: Amount, pass: Amount, seconds: Amount, retries_removed: Int }
-data Change<T> { today: T, planned: T }
 
 data StepEntry {
   stage: Text,
@@ -56,18 +54,19 @@ Report is Json
 StepEntry is Json { writes_null = true }
 TestEntry is Json { writes_null = true }
 
-pub fn render(today: Build, plan: Plan, is_rebalanced: Bool = false) -> Text {
-  assumed = builds.as_rate(today.limits.assumed_flake_rate)
+pub fn render(found: Findings) -> Text {
+  plan = found.plan
+  assumed = builds.as_rate(found.today.limits.assumed_flake_rate)
   report = Report {
-    today: figures(forecasts.forecast(today)),
+    today: figures(found.today_forecast),
     planned: figures(plan.forecast),
-    start: if is_rebalanced { some(rebalancer.removal(today, plan).map(start)) } else { none },
-    unknown_tests: plan.build.unknown_tests(),
+    start: start(found.rebalancing),
+    unknown_tests: found.unknown_tests,
     assumed_flake_rate: if assumed > 0 { amount(builds.exact_rate(assumed)) } else { none },
-    tests_over_miss_limit: safety.tests_over_miss_limit(plan.build),
-    is_over_budget: not safety.keeps_budget(plan.build.limits, plan.forecast.seconds),
+    tests_over_miss_limit: found.tests_over_miss_limit,
+    is_over_budget: found.is_over_budget,
     steps: plan.steps.map(step => step_entry(plan.build, step)),
-    stages: List.filled_by(plan.build.stages.size, at => stage_entry(today, plan, at)),
+    stages: List.filled_by(plan.build.stages.size, at => stage_entry(found, at)),
   }
 
   "{json.pretty(json.encode(report))}\n"
@@ -89,9 +88,15 @@ fn figures(forecast: Forecast) -> Figures {
   }
 }
 
-fn start(removal: Removal) -> Start {
-  Figures { false_failure, pass, seconds } = figures(removal.forecast)
-  Start { false_failure, pass, seconds, retries_removed: removal.retries }
+fn start(rebalancing: Rebalancing) -> Start?? {
+  match rebalancing {
+    :not_asked => none
+    :kept_ordinary => some(none)
+    :kept_fresh(removal) => {
+      Figures { false_failure, pass, seconds } = figures(removal.forecast)
+      some(some(Start { false_failure, pass, seconds, retries_removed: removal.retries }))
+    }
+  }
 }
 
 fn step_entry(build: Build, step: Step) -> StepEntry {
@@ -105,36 +110,30 @@ fn step_entry(build: Build, step: Step) -> StepEntry {
   }
 }
 
-fn retries_change(today: Build, plan: Plan, retry: Retry) -> Change<Retries> {
-  Change { today: retries.count(today, retry), planned: retries.count(plan.build, retry) }
-}
-
-fn stage_entry(today: Build, plan: Plan, stage_at: Size) -> StageEntry {
-  stage = plan.build.stages[stage_at]
+fn stage_entry(found: Findings, stage_at: Size) -> StageEntry {
+  stage = found.plan.build.stages[stage_at]
   retry = Retry { stage: stage_at, test: none }
   StageEntry {
     name: stage.name,
-    retries: retries_change(today, plan, retry),
-    stopped_by: planner.stopped_by(plan, retry),
-    tests: List.filled_by(stage.tests.size, test_at => test_entry(today, plan, stage_at, test_at)),
+    retries: found.retry_counts(retry),
+    stopped_by: planner.stopped_by(found.plan, retry),
+    tests: List.filled_by(stage.tests.size, test_at => test_entry(found, stage_at, test_at)),
   }
 }
 
-fn test_entry(today: Build, plan: Plan, stage_at: Size, test_at: Size) -> TestEntry {
-  limits = plan.build.limits
-  test = plan.build.stages[stage_at].tests[test_at]
+fn test_entry(found: Findings, stage_at: Size, test_at: Size) -> TestEntry {
+  test = found.plan.build.stages[stage_at].tests[test_at]
   retry = Retry { stage: stage_at, test: test_at }
-  own = retries_change(today, plan, retry)
-  stage = retries_change(today, plan, Retry { stage: stage_at, test: none })
+  misses = found.misses(stage_at, test_at)
   TestEntry {
     name: test.name,
     flake_rate: test.flake_rate().map(rate => amount(rate)),
-    retries: own,
+    retries: found.retry_counts(retry),
     miss_chance: Change {
-      today: amount(safety.miss_chance(limits.bug_rate, own.today, stage.today)),
-      planned: amount(safety.miss_chance(limits.bug_rate, own.planned, stage.planned)),
+      today: amount(misses.today.chance),
+      planned: amount(misses.planned.chance),
     },
-    is_over_miss_limit: not safety.keeps_miss_limit(limits, own.planned, stage.planned),
-    stopped_by: planner.stopped_by(plan, retry),
+    is_over_miss_limit: misses.planned.is_over_limit,
+    stopped_by: planner.stopped_by(found.plan, retry),
   }
 }

@@ -2,9 +2,13 @@ import big { Nat }
 import random
 import ./builds { Limits }
 import ./fresh_starts
+import ./rebalancer
+import ./safety
 import ./samples { Quarters, SmallStages, no_limits }
 
-fn report_for(build: Build) -> Report { json.decode<Report>(render(build, planner.plan(build))) }
+fn report_for(build: Build) -> Report {
+  json.decode<Report>(render(Findings(build, planner.plan(build))))
+}
 
 // Reads "3/4" or "2" as a numerator and a denominator.
 fn parts(written: Amount) -> (Nat, Nat) {
@@ -79,7 +83,8 @@ test "following the printed steps gives every figure and count that's printed" (
 test "a rebalanced report's steps lead from its start to every figure and count" (seed: u64) {
   var rng = random.new(seed)
   today = samples.retried_build(edit rng, most_stages: 3, most_tests: 3)
-  report = json.decode<Report>(render(today, rebalancer.plan(today), is_rebalanced: true))
+  kept = rebalancer.plan(today)
+  report = json.decode<Report>(render(Findings(today, kept, was_asked_to_rebalance: true)))
   expect report.start is not none
   some(some(printed)) = report.start else return expect_steps_lead_to(report, today, start: today)
 
@@ -128,7 +133,7 @@ fn expect_steps_lead_to(report: Report, today: Build, start: Build) {
 
 test "a build with no stages passes, and takes no time" {
   build = samples.build_of([], no_limits)
-  expect json.parse(render(build, planner.plan(build))).at("planned").json()
+  expect json.parse(render(Findings(build, planner.plan(build)))).at("planned").json()
     == `{"false_failure":{"exact":"0","rounded":0},"pass":{"exact":"1","rounded":1},`
       + `"seconds":{"exact":"0","rounded":0}}`
 }

@@ -3,6 +3,7 @@ import cli
 import io
 import system
 import ./builds
+import ./findings { Findings }
 import ./json_report
 import ./planner
 import ./rebalancer
@@ -35,16 +36,12 @@ fn main() -> u8 {
 
   build = builds.read(source) catch e { return report_error(bad_input, e.message) }
   plan = if options.rebalance { rebalancer.plan(build) } else { planner.plan(build) }
-  report = if options.json {
-    json_report.render(build, plan, is_rebalanced: options.rebalance)
-  } else {
-    text_report.render(build, plan, is_rebalanced: options.rebalance)
-  }
-
+  found = Findings(build, plan, was_asked_to_rebalance: options.rebalance)
+  report = if options.json { json_report.render(found) } else { text_report.render(found) }
   io.with_stdout(add => add(report)) catch e {
     return report_error(output_lost, "the output is incomplete: {e}")
   }
 
-  if build.broken_tests() > 0 { return broken_test }
+  if found.broken_tests > 0 { return broken_test }
   if safety.keeps_both_limits(plan.build, plan.forecast) { 0 } else { over_a_limit }
 }

@@ -66,16 +66,26 @@ pub fn miss_chance(bug_rate: Rate, test_retries: Retries, stage_retries: Retries
   caught.complement()
 }
 
-pub fn keeps_miss_limit(limits: Limits, test_retries: Retries, stage_retries: Retries) -> Bool {
-  claim result == misses_rarely_enough(limits, test_retries, stage_retries)
+// A test's chance of missing the bug, and whether that breaks the miss limit.
+pub data Miss { chance: Fraction, is_over_limit: Bool }
 
-  miss = miss_chance(limits.bug_rate, test_retries, stage_retries)
+pub fn miss_of(limits: Limits, test_retries: Retries, stage_retries: Retries) -> Miss {
+  claim result.is_over_limit == not misses_rarely_enough(limits, test_retries, stage_retries)
+
+  chance = miss_chance(limits.bug_rate, test_retries, stage_retries)
   limit = builds.exact_rate(limits.miss_limit)
   spec runs = (test_retries + 1) * (stage_retries + 1)
   spec outcomes = rate_units.power(runs)
   spec misses = outcomes - limits.bug_rate.units.power(runs)
-  proof fraction.compares_as(miss, misses, outcomes, limit, limits.miss_limit.units, rate_units)
-  miss.compare(limit) <= 0
+  proof fraction.compares_as(chance, misses, outcomes, limit, limits.miss_limit.units, rate_units)
+  is_over_limit = chance.compare(limit) > 0
+  Miss { chance, is_over_limit }
+}
+
+pub fn keeps_miss_limit(limits: Limits, test_retries: Retries, stage_retries: Retries) -> Bool {
+  claim result == misses_rarely_enough(limits, test_retries, stage_retries)
+
+  not miss_of(limits, test_retries, stage_retries).is_over_limit
 }
 
 pub fn keeps_budget(limits: Limits, seconds: Fraction) -> Bool {

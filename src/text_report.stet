@@ -1,21 +1,21 @@
 // The report for people to read.
 import unicode
-import ./builds { Build }
+import ./builds
+import ./findings { Findings, Rebalancing }
 import ./forecasts { Forecast }
 import ./planner
 import ./plans { Plan }
-import ./rebalancer
 import ./retries { Retry }
 import ./rounding
-import ./safety
+import ./safety { Miss }
 
-pub fn render(today: Build, plan: Plan, is_rebalanced: Bool = false) -> Text {
+pub fn render(found: Findings) -> Text {
   sections = [
-    summary(forecasts.forecast(today), plan.forecast),
-    warnings(plan.build, plan.forecast),
-    if is_rebalanced { removal_note(today, plan) } else { "" },
-    step_table(plan),
-    test_table(today, plan),
+    summary(found.today_forecast, found.plan.forecast),
+    warnings(found),
+    removal_note(found.rebalancing),
+    step_table(found.plan),
+    test_table(found),
   ]
 
   sections.filter(section => not section.is_empty()).join("\n")
@@ -36,11 +36,12 @@ fn summary(today: Forecast, planned: Forecast) -> Text {
   unicode.format_table(rows, [:left, :right, :right])
 }
 
-fn warnings(build: Build, forecast: Forecast) -> Text {
+fn warnings(found: Findings) -> Text {
+  limits = found.today.limits
   var text = ""
-  unknown = build.unknown_tests()
+  unknown = found.unknown_tests
   if unknown > 0 {
-    assumed = builds.as_rate(build.limits.assumed_flake_rate)
+    assumed = builds.as_rate(limits.assumed_flake_rate)
     counted_as = if assumed > 0 {
       "failing {rounding.unrounded_percent(assumed)} of runs"
     } else {
@@ -50,19 +51,19 @@ fn warnings(build: Build, forecast: Forecast) -> Text {
     text.add("Unknown: {tests(unknown)} with no history, counted above as {counted_as}.\n")
   }
 
-  broken = build.broken_tests()
+  broken = found.broken_tests
   if broken > 0 {
     text.add("Broken: {tests(broken)} never passed, so no retry can help.\n")
   }
 
-  over = safety.tests_over_miss_limit(build)
+  over = found.tests_over_miss_limit
   if over > 0 {
-    limit = rounding.unrounded_percent(build.limits.miss_limit)
+    limit = rounding.unrounded_percent(limits.miss_limit)
     text.add("Over the limit: {tests(over)} would miss the bug more than {limit} of the time.\n")
   }
 
-  if not safety.keeps_budget(build.limits, forecast.seconds) {
-    budget = rounding.unrounded_seconds(build.limits.budget_seconds)
+  if found.is_over_budget {
+    budget = rounding.unrounded_seconds(limits.budget_seconds)
     text.add("Over the budget: the expected time is more than {budget}.\n")
   }
 
@@ -71,12 +72,17 @@ fn warnings(build: Build, forecast: Forecast) -> Text {
 
 fn tests(count: Int) -> Text { count.with_noun("test", "tests") }
 
-fn removal_note(today: Build, plan: Plan) -> Text {
-  removal = rebalancer.removal(today, plan) else return "No retry is taken away.\n"
-  count = removal.retries.with_noun("retry", "retries")
-  chance = rounding.percent(removal.forecast.false_failure)
-  time = rounding.seconds(removal.forecast.seconds)
-  "First take away {count}, which leaves {chance} false failures and {time}.\n"
+fn removal_note(rebalancing: Rebalancing) -> Text {
+  match rebalancing {
+    :not_asked => ""
+    :kept_ordinary => "No retry is taken away.\n"
+    :kept_fresh(removal) => {
+      count = removal.retries.with_noun("retry", "retries")
+      chance = rounding.percent(removal.forecast.false_failure)
+      time = rounding.seconds(removal.forecast.seconds)
+      "First take away {count}, which leaves {chance} false failures and {time}.\n"
+    }
+  }
 }
 
 fn step_table(plan: Plan) -> Text {
@@ -99,7 +105,8 @@ fn step_table(plan: Plan) -> Text {
 }
 
 // Each stage has a row, and its tests are indented below it.
-fn test_table(today: Build, plan: Plan) -> Text {
+fn test_table(found: Findings) -> Text {
+  plan = found.plan
   var rows: List<List<Text>> = [
     ["Stage and test", "Flake rate", "Retries", "Misses bug", "Stopped by"],
   ]
@@ -108,17 +115,18 @@ fn test_table(today: Build, plan: Plan) -> Text {
     rows.push([
       stage.name,
       "",
-      retries_cell(today, plan, whole),
+      retries_cell(found, whole),
       "",
       planner.stopped_by(plan, whole).words,
     ])
     for test_at, test in stage.tests {
       retry = Retry { stage: stage_at, test: test_at }
+      misses = found.misses(stage_at, test_at)
       rows.push([
         "  {test.name}",
         test.flake_rate().map(rate => rounding.percent(rate)) else "unknown",
-        retries_cell(today, plan, retry),
-        change(miss_cell(today, stage_at, test_at), miss_cell(plan.build, stage_at, test_at)),
+        retries_cell(found, retry),
+        change(miss_cell(misses.today), miss_cell(misses.planned)),
         planner.stopped_by(plan, retry).words,
       ])
     }
@@ -131,17 +139,12 @@ fn change(today: Str, planned: Str) -> Text {
   if today == planned { today } else { "{today} -> {planned}" }
 }
 
-fn retries_cell(today: Build, plan: Plan, retry: Retry) -> Text {
-  change("{retries.count(today, retry)}", "{retries.count(plan.build, retry)}")
+fn retries_cell(found: Findings, retry: Retry) -> Text {
+  counts = found.retry_counts(retry)
+  change("{counts.today}", "{counts.planned}")
 }
 
-fn miss_cell(build: Build, stage_at: Size, test_at: Size) -> Text {
-  stage = build.stages[stage_at]
-  test = stage.tests[test_at]
-  miss = rounding.percent(safety.miss_chance(build.limits.bug_rate, test.retries, stage.retries))
-  if safety.keeps_miss_limit(build.limits, test.retries, stage.retries) {
-    miss
-  } else {
-    "(over) {miss}"
-  }
+fn miss_cell(miss: Miss) -> Text {
+  chance = rounding.percent(miss.chance)
+  if miss.is_over_limit { "(over) {chance}" } else { chance }
 }

@@ -1,12 +1,19 @@
 import random
-import ./builds { AssumedRate, History, Rate, Seconds }
+import ./builds { AssumedRate, Build, History, Rate, Seconds }
 import ./fraction { Fraction }
+import ./rebalancer
 import ./samples
+
+fn ordinary_report(build: Build) -> Text { render(Findings(build, planner.plan(build))) }
+
+fn rebalanced_report(build: Build) -> Text {
+  render(Findings(build, rebalancer.plan(build), was_asked_to_rebalance: true))
+}
 
 test "a test is called unknown just when it has never run, and keeps its retries" (seed: u64) {
   var rng = random.new(seed)
   build = samples.varied_build(edit rng, most_stages: 3, most_tests: 4)
-  report = render(build, planner.plan(build))
+  report = ordinary_report(build)
   rows = report.lines().filter(line => line.starts_with("  test"))
   all_tests = build.stages.flat_map(stage => stage.tests)
   expect rows.size == all_tests.size
@@ -35,15 +42,14 @@ test "if every test has a history, the assumed rate doesn't change the report" (
   var build = samples.retried_build(edit rng, most_stages: 3, most_tests: 3)
   for edit stage in build.stages { stage.tests.retain(test => test.flake_rate() is not none) }
   other = Build { ..build, limits: builds.Limits { ..build.limits, assumed_flake_rate: assumed } }
-  expect render(build, planner.plan(build)) == render(other, planner.plan(other))
-  expect render(build, rebalancer.plan(build), is_rebalanced: true)
-    == render(other, rebalancer.plan(other), is_rebalanced: true)
+  expect ordinary_report(build) == ordinary_report(other)
+  expect rebalanced_report(build) == rebalanced_report(other)
 }
 
 test "the printed chances of failing and of passing total 100%" (seed: u64) {
   var rng = random.new(seed)
   build = samples.varied_build(edit rng, most_stages: 3, most_tests: 4)
-  lines = render(build, planner.plan(build)).lines()
+  lines = ordinary_report(build).lines()
   failing = lines[1].words().list()
   passing = lines[2].words().list()
   for column in [3, 4] {
@@ -65,7 +71,7 @@ test "each limit that the plan breaks is quoted exactly, and no other is" (seed:
   build.limits.miss_limit = Rate.units(below_any_size(edit rng, most_digits: 16))
   build.limits.budget_seconds = Seconds.units(below_any_size(edit rng, most_digits: 14))
   plan = planner.plan(build)
-  report = render(build, plan)
+  report = render(Findings(build, plan))
 
   limit = builds.exact_rate(build.limits.miss_limit).mul(Fraction(100, 1))
   expect quoted(report, "would miss the bug more than ", "% of the time.")

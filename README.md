@@ -1,15 +1,55 @@
 # Flaky Test Retry Planner
 
-Works out the exact chance that flaky tests turn a healthy build red, the machine time that the
-build is expected to take, and each test's chance of missing an intermittent bug. Then it adds
-retries one at a time, where they help most, within your miss limit and your time budget.
+Some automated tests fail at random, and turn a healthy build red. Retrying them helps, but it takes
+machine time, and it can hide a real bug that only appears now and then. This command helps a build
+engineer decide where retries should go.
+
+You give it each test's running time and its history of passes and fails. It works out the exact
+chance of a false failure, the machine time that the build is expected to take, and each test's
+chance of missing an intermittent bug. Then it adds retries one at a time, where they help most,
+without breaking your limit on missed bugs or your time budget.
+
+## Planning a build
+Describe your build in JSON, as [examples/shop.json](examples/shop.json) does. Its limits say that a
+bug which appears on 90% of runs may be missed at most 30% of the time, and that the build may take
+720 seconds on average.
+
+```json
+{
+  "limits": {
+    "bug_rate": 0.9,
+    "miss_limit": 0.3,
+    "budget_seconds": 720,
+    "max_test_retries": 3
+  },
+  "stages": [
+    {
+      "name": "unit",
+      "setup_seconds": 20,
+      "tests": [
+        { "name": "cart", "seconds": 12, "history": { "passes": 500, "fails": 0 } },
+        { "name": "clock", "seconds": 2.5, "history": { "passes": 480, "fails": 20 } },
+        { "name": "coupons", "seconds": 4 }
+      ]
+    },
+    {
+      "name": "browser",
+      "setup_seconds": 60,
+      "max_retries": 1,
+      "tests": [
+        { "name": "login", "seconds": 45, "history": { "passes": 170, "fails": 30 }, "retries": 1 },
+        { "name": "search", "seconds": 120, "history": { "passes": 184, "fails": 16 } },
+        { "name": "checkout", "seconds": 430, "history": { "passes": 190, "fails": 10 } }
+      ]
+    }
+  ]
+}
+```
+
+Build the program, and run it on that file:
 
     stet build
-    tmp/main examples/shop.json           # a report for people
-    tmp/main --json < examples/shop.json  # the same, with exact fractions
-    tmp/main --rebalance build.json       # a plan that may also take retries away
-
-The first prints:
+    tmp/main examples/shop.json
 
 ```text
                            Today    Planned
@@ -37,16 +77,27 @@ browser                           0                        miss limit
   checkout         5.0000%   0 -> 2  10.0000% -> 27.1000%  miss limit
 ```
 
-"Stopped by" says why there isn't one more retry. Here `clock` is quick, but retrying it would send
-more builds on to the slow stage, which the budget can't pay for. A build that's already over its
-budget only gets retries that save time, as a test's can when it spares its stage a second attempt.
+The first table compares today's build with the planned one. The second lists the retries to add,
+with the build's figures after each. In the third, "Stopped by" says why a test or a stage doesn't
+get one more. Here `clock` is quick, but retrying it would send more builds on to the slow stage,
+which the budget can't pay for.
 
-It exits with 0, or with 1 if today's retries break a limit and the plan still does, 2 for bad
-input, and 3 if the output was lost. If a test has run and never passed, it prints the report and
-exits with 4, in place of 0 or 1. A closed pipe, as with `| head`, ends it quietly with 141.
+With no file, the command reads standard input. With `--json`, it prints a report for programs,
+which has the exact fractions:
+
+    tmp/main --json < examples/shop.json
+
+| Exit code | Meaning |
+|-|-|
+| 0 | The planned build keeps both limits. |
+| 1 | Today's retries break a limit, and the planned build still does. |
+| 2 | The input is bad. |
+| 3 | The output was lost. |
+| 4 | A test is broken: it has run, if only once, and never passed. The report adds no retries, and this code replaces 0 or 1. |
+| 141 | The pipe was closed, as by `head`, and the command ended quietly. |
 
 ## The input
-One JSON object with `limits` and `stages`, as in [examples/shop.json](examples/shop.json).
+The input is one JSON object, with `limits` and `stages`. A field with no default is required.
 
 | In | Field | Meaning | Default |
 |-|-|-|-|
@@ -67,15 +118,31 @@ One JSON object with `limits` and `stages`, as in [examples/shop.json](examples/
 A count of retries, or a maximum, can be at most 100. `seconds` and `setup_seconds` are rounded to
 nine places as they're read, with ties to the even digit. The budget and rates are never rounded.
 
+## What it assumes
+- A test's flake rate is the share of its runs that failed, and every run is independent.
+- Stages run in order, and the first to fail ends the build. An attempt at a stage runs all of its
+  tests, each until it passes or has no retries left. Retrying a stage repeats all of that.
+- A bug is only caught if it appears on every run that its test is allowed. With a bug rate of `b`,
+  the chance of missing it is `1 - b^((test retries + 1) * (stage retries + 1))`.
+- A test with no history fails at the assumed flake rate. If it really fails more often, the chance
+  of a false failure is higher than the report says.
+
+## How it chooses
+Each step takes the retry that lowers the chance of a false failure most, of those that your limits
+and maximums allow. A retry is added however little it helps. A build that's already over its budget
+only gets retries that save time, as a test's can when it spares its stage a second attempt.
+
+The best single step needn't lead to the best plan. In particular, a stage's retry often wins the
+first step, and uses up a miss limit that its tests would have spent better. So the build is also
+planned in a second order, which only takes a stage's retry when no test's can be taken. The report
+shows the plan with the lower chance of a false failure, or if they tie, the quicker, or else the
+first.
+
 ## New tests
-A test with no history is unknown, and by default the figures count it as passing first time. With
-an `assumed_flake_rate` above 0, each of its runs fails with that chance, in every figure and in
-every choice that the plan makes. The report then says:
-
-    Unknown: 2 tests with no history, counted above as failing 10.0000% of runs.
-
-JSON gives the rate just after `unknown_tests`, if it's above 0. An unknown test still gets no retry
-of its own, but a stage that it makes flaky can be retried like any other.
+A test with no history is reported as unknown, and by default the figures count it as passing first
+time. If you set `assumed_flake_rate`, each of its runs fails with that chance, in every figure and
+in every choice that the plan makes. An unknown test never gets a retry of its own, but a stage that
+it makes flaky can be retried like any other.
 
 **A wrong rate in either direction can overspend the budget,** so a high one isn't a safe choice. If
 it's too low, retries run more often than the figures say. If it's too high, the figures count on
@@ -85,20 +152,65 @@ plan gives that test two retries and shows 442 s, against a budget of 1,000. If 
 fail 1% of runs, it takes 1,131 s.
 
 ## Rebalancing
-The ordinary plan only adds retries, so it can't mend a build that has too many. `--rebalance` also
-plans from a fresh start, which is today's build with no retries, except that:
-- A test or stage with `keep_retries` starts with today's, even above a limit, and may get more.
+The ordinary plan only adds retries, so it can't mend a build that has too many. With `--rebalance`,
+the plan may take some away first. In [examples/over_retried.json](examples/over_retried.json),
+every test has two retries and every stage has one, which puts all three tests over the miss limit.
+
+    tmp/main --rebalance examples/over_retried.json
+
+```text
+                          Today   Planned
+Healthy build fails     0.0065%   0.8992%
+Healthy build passes   99.9935%  99.1008%
+Expected machine time  82.389 s  81.750 s
+
+First take away 8 retries, which leaves 28.0000% false failures and 66.000 s.
+
+Step  Add a retry to   Retries  Build fails      Time
+   1  browser / login        1     13.6000%  73.200 s
+   2  unit / clock           1      4.9600%  79.520 s
+   3  browser / login        2      1.7920%  81.104 s
+   4  unit / clock           2      0.8992%  81.750 s
+
+Stage and test  Flake rate  Retries                   Misses bug  Stopped by
+unit                         1 -> 0                               max retries
+  cart                  0%   2 -> 0  (over) 46.8559% -> 10.0000%  never fails
+  clock           10.0000%        2  (over) 46.8559% -> 27.1000%  miss limit
+browser                      1 -> 0                               max retries
+  login           20.0000%        2  (over) 46.8559% -> 27.1000%  miss limit
+```
+
+"Today" is still the build as you gave it. As this shows, keeping a limit can cost more false
+failures than you have now. To protect the retries of a test or a stage, mark it with
+`keep_retries`.
+
+### Three answers that may surprise you
+- **A stage of only unknown tests loses its retries, at an assumed rate of 0.** The figures say that
+  it never fails, so `--rebalance` takes the stage's retries away and shows no cost. Mark the stage,
+  or set `assumed_flake_rate` to have the cost counted.
+- **One pass makes a new test "never fails".** It's no longer unknown, so `--rebalance` takes its
+  retries away unless they're marked.
+- **If the miss limit is out of reach even with no retries, rebalancing doesn't try to get closer to
+  it.** At a bug rate of 0.5, one run already misses the bug half of the time. Against a limit of
+  0.3, a flaky test that misses it 98% of the time can keep all of its retries. The report warns
+  that it's over the limit and exits with 1, but doesn't say that the limit can't be met.
+
+### What's taken away
+Rebalancing makes a second plan by the same rules, but from a fresh start. That's today's build with
+no retries, with two exceptions:
+- A marked test or stage starts with today's retries, even above a limit, and may get more.
 - Any other unknown test starts with as many of today's as the miss limit allows, since no step
-  would give them back. That doesn't protect its stage's retries.
-- At an assumed flake rate, those spare retries take time. If the start is over the budget but
-  wouldn't be without them, they're taken away one at a time, until the first time that it keeps the
-  budget. Each comes from the test with the highest `seconds` that still has one, in any stage. A
-  tie goes to the test with the most retries left, and then to the later in the file.
+  would give them back. These are its *spare* retries. They don't protect its stage's.
 
-That needn't find the best choice of spare retries. Taking a quicker test's might have been enough,
-and in a stage that's retried, taking one away can even add time.
+At an assumed rate above 0, spare retries take time. If the start is over the budget but wouldn't be
+without them, they're taken away one at a time, until the first time that it keeps the budget. Each
+comes from the test with the highest `seconds` that still has one, in any stage. A tie goes to the
+test with the most retries left, and then to the later in the file. That needn't be the best choice.
+Taking a quicker test's might have been enough, and in a stage that's retried, taking one away can
+even add time.
 
-It keeps the ordinary plan if a test is broken, or if the fresh plan is both over the budget and
+### Which plan is kept
+The ordinary plan is kept if a test is broken, or if the fresh plan is both over the budget and
 slower. Otherwise the first of these that differs decides, and a tie keeps the ordinary plan:
 1. Fewer tests over the miss limit.
 2. Being within the budget.
@@ -106,35 +218,18 @@ slower. Otherwise the first of these that differs decides, and a tie keeps the o
 4. A lower expected time.
 5. Fewer retries in all.
 
-So keeping a limit can cost more false failures than today. "Today" is still the build as you gave
-it, and the last table can show `2 -> 0`. Before a fresh plan's steps, the report says where they
-start:
+If the ordinary plan is kept, the report says "No retry is taken away." In JSON, `start` is then
+null, and otherwise has the fresh start's figures and `retries_removed`. Without `--rebalance`, it's
+left out.
 
-    First take away 8 retries, which leaves 28.0000% false failures and 66.000 s.
+## How long it takes
+A build of 10,000 tests, with a few hundred flaky ones and small maximums, takes seconds to plan.
+But the exact numbers grow with the flaky tests and their retries, so twice as many of either takes
+four or five times as long. **Keep the maximums small.** A large build with maximums near 100 would
+take hours or more, unless the miss limit or the budget stops it first.
 
-For the ordinary plan it says "No retry is taken away." In JSON, `start` has the fresh start's
-figures and `retries_removed`, or is null for the ordinary plan. Without the option, it's left out.
-
-## What it assumes
-- A test's flake rate is the share of its runs that failed, and every run is independent.
-- Stages run in order, and the first to fail ends the build. An attempt at a stage runs all of its
-  tests, each until it passes or has no retries left. Retrying a stage repeats all of that.
-- A bug is only caught if it appears on every run that its test is allowed. With a bug rate of `b`,
-  the chance of missing it is `1 - b^((test retries + 1) * (stage retries + 1))`.
-- A test with no history fails at the assumed flake rate. If it really fails more often, the chance
-  of a false failure is higher. If it fails more often or less often, the real time may be over the
-  budget.
-
-Each step is the best single one, which needn't lead to the best plan. In particular, a stage's
-retry often wins the first step, and uses up a miss limit that its tests would have spent better.
-So the build is also planned in a second order, which only takes a stage's retry when no test's can
-be taken. The report shows the plan with the lower chance of a false failure, or if they tie, the
-quicker, or else the first. So allowing stage retries is never worse than forbidding them all.
-
-Exact numbers grow with the flaky tests and their retries, so twice as many of either takes four
-or five times as long. If the first order retries a stage, planning the second can double the time
-or more. These builds have ten stages, and flaky tests that fail about one run in 600. The budget
-stops nothing, except in the last two rows:
+In these builds, the flaky tests fail about one run in 600. Unless a row says otherwise, there are
+ten stages, and the budget stops nothing.
 
 | Tests | Flaky | Retries planned for each flaky test | Time to plan |
 |-|-|-|-|
@@ -149,88 +244,81 @@ stops nothing, except in the last two rows:
 | 30,000 | 3,000 | the same | 40 seconds |
 
 Being over the budget takes no longer if the flakes are very rare, or the flaky tests take no time.
-More stages do take longer: split into 500, the over-budget build of 10,000 tests takes 11 seconds.
-
-A retry is added however little it helps, so keep the maximums small. At that growth, a large build
-with maximums near 100 would take hours or more, unless the miss limit or the budget stops it first.
-
-Rebalancing takes the time of both plans. Take the first row's build, with two retries on every test
-and one on every stage, and a miss limit that allows three runs. It rebalances in 1 to 2 seconds, or
-3 to 5 if it's split into 500 stages, and 10 to 20 if into 2,000.
-
-At an assumed rate above 0, unknown tests lengthen the numbers as flaky ones do, and more so if the
-rate has many places. With 1,000 of its tests unknown, the first row's build takes 2 seconds at a
-rate of 0.05, and with 9,500 it takes 10. With 1,000 that have two retries each, at a rate with 16
-places, it takes 20, or 60 to 90 if every stage is retried too. Choosing which of those 2,000
-retries to take away adds less than a second. Choosing among 30,000 takes 4 seconds at such a rate.
+Four other things do make planning slower, and their times here are for a build like the first.
+- **Stage retries.** If the first order retries a stage, planning the second order can double the
+  time or more.
+- **Rebalancing** takes the time of both plans. Starting from two retries on every test and one on
+  every stage, with a miss limit that allows three runs, it takes 1 to 2 seconds. Choosing among
+  2,000 spare retries adds less than a second, and among 30,000 takes 4 to 7 seconds if the assumed
+  rate has 16 places.
+- **Many stages.** That rebalancing takes 3 to 5 seconds if the build is split into 500 stages, and
+  10 to 25 if into 2,000. In 500 stages, the build that's over its budget takes up to 11 seconds.
+- **Unknown tests** lengthen the numbers as flaky ones do, if the assumed rate is above 0. At 0.05,
+  planning takes 2 seconds with 1,000 of them, and 10 with 9,500. At a rate with 16 places, 1,000
+  that have two retries each take 20 seconds, or 60 to 90 if every stage is retried too.
 
 ## What's proved, and what's tested
-The proofs are about the plan that's kept for a build, and hold for every build. They measure it
-against two definitions that are never run: [src/odds.stet](src/odds.stet) gives a build's chance
-and time, run by run, and [src/merits.stet](src/merits.stet) says which retries a plan may take.
+Stet's prover has checked the statements below for every build, whatever its assumed flake rate, and
+with or without `--rebalance`. They measure the plan against definitions that are never run:
+[src/odds.stet](src/odds.stet) gives a build's chance and time, run by run, and
+[src/merits.stet](src/merits.stet) says which retries a plan may take. A plan's *start* is today's
+build, or the fresh start if the fresh plan is kept, and its *proposed retries* are those added from
+there.
 
-A plan's start is today's build, or the fresh start if `--rebalance` keeps the fresh plan. These are
-proved of every plan, counting from its start:
-- The chance of passing, the chance of a false failure and the expected time are exactly what the
-  assumptions above give, today, at the start and as planned. The two chances total one.
-- A test that the plan lets run more often, by its own retries or its stage's, keeps the miss limit.
-- No proposed retry takes the expected time from within the budget to over it, and while it's over,
-  each one saves time.
-- A test only gets retries of its own if it has both passed and failed. So an unknown test's own
-  retry never counts as allowed below, even where it would help.
-- Each retry lowers the chance of a false failure at least as much as any other that the limits, the
-  maximums and the plan's order allow. A tie is settled as NOTES.md says.
-- The plan only stops when no allowed retry would help.
-- Of the two orders' plans, the one that fails less often is kept, then the quicker, then the first.
-- Letting the plan add stage retries never gives a higher chance of a false failure than letting it
-  add none. Other limits have no such promise: a larger budget can give a worse plan.
-- "Stopped by" says "budget" just when one more retry would help, and is allowed but for the budget.
-- A test's "Stopped by" says "no history" just when it has never run.
-- Nothing is raised above its maximum, and the plan changes nothing but the retries in its steps.
-- Each step's chance and time are within 10^-18 of the exact ones, before they're rounded to print.
+**The figures are exact.** The chance of passing, the chance of a false failure and the expected
+time are exactly what "What it assumes" gives, today, at the start and as planned. The two chances
+total one. Each step's chance and time are within 10^-18 of the exact ones, before they're rounded
+to print.
 
-Proved of `--rebalance`:
-- The fresh start, and which plan is kept, are as "Rebalancing" says. The count of retries taken
-  away and the fresh start's figures are exact.
-- If no test is broken and nothing has `keep_retries`, the plan keeps both limits whenever any
-  choice of retries could, even one above the maximums.
-- If no test is broken, and the build would keep both limits with only its marked retries, the plan
-  keeps both.
-- An unmarked unknown test only loses a retry that the miss limit allowed once every slower one has
-  none.
-- It never puts a test over the miss limit, or the build over the budget, where the ordinary plan
-  doesn't. If that plan keeps both limits, it never gives a higher chance of a false failure.
-- What has `keep_retries` never ends with fewer retries than today.
-- Allowing stage retries never gives a higher chance of a false failure than a maximum of 0 for
-  every stage.
+**No proposed retry breaks your limits.** A test that the plan lets run more often, by its own
+retries or its stage's, keeps the miss limit. No proposed retry takes the expected time from within
+the budget to over it, and while it's over, each one saves time. Nothing is raised above its
+maximum, and from its start the plan changes nothing but the retries in its steps. A test only gets
+retries of its own if it has both passed and failed.
 
-Proved of `assumed_flake_rate`, with or without `--rebalance`:
-- All of the above holds whatever the rate is, with each run of an unknown test failing at that rate.
-- For the same retries, the chances and the time are what they would be if each unknown test had a
-  history with that rate. This covers the rates that a history's counts can give, which include all
-  those with up to nine places.
-- If every test has a history, the rate changes no step, no count of retries, and no exact chance or
-  time, at the start or after any step.
+**The plan is chosen as "How it chooses" says.** Each retry helps at least as much as any other
+that's allowed in the plan's order, with ties settled as NOTES.md says. The plan only stops when no
+allowed retry would help, and the better of the two orders' plans is kept. An unknown test's own
+retry never counts as allowed, even where it would help. "Stopped by" says "budget" just when one
+more retry would help and is allowed but for the budget, and it says "no history" of a test just
+when that has never run.
 
-Every chance and time here rests on "What it assumes", including the rate for unknown tests. The
-proofs start after the input is read, and stop before the report is written. They don't say that the
-planner finishes, how long it takes, or that it never panics. Some things are only checked as it
+**Allowing stage retries never adds false failures.** Their chance is never higher than with a
+maximum of 0 for every stage. Other limits have no such promise: a larger budget can give a worse
+plan.
+
+**Rebalancing breaks no limit that the ordinary plan keeps,** for any test or for the build. If that
+plan keeps both limits, rebalancing never gives a higher chance of a false failure. What's marked
+never ends with fewer retries than today, and an unmarked unknown test only loses a retry that the
+miss limit allowed once every slower unmarked one has none.
+
+**Rebalancing gets within the limits if your marks let it.** If no test is broken, and the build
+would keep both limits with only its marked retries, the rebalanced plan keeps both. With nothing
+marked, that's whenever any choice of retries could, even one above the maximums. The fresh start
+and the choice of plan are as "Rebalancing" says, and the count of retries taken away is exact.
+
+**The assumed rate counts just as a history would.** For the same retries, the chances and the time
+are what they would be if each unknown test had a history with that rate. This covers the rates that
+a history's counts can give, which include all those with up to nine places. If every test has a
+history, the rate changes no step, no count of retries, and no exact chance or time.
+
+### Where the proofs stop
+The proofs start after the input is read, and stop before the report is written. They don't say that
+the planner finishes, how long it takes, or that it never panics. Some things are only checked as it
 runs, where a slip would stop the command: most indexes and counts, that no divisor is zero, that no
 chance is above one, and that no retry lowers a test's chance of passing.
 
-Only tested:
-- That the definition of the odds is the right one. The figures are compared with a model that plays
-  out every run, and with Python's fractions on 10,000 tests.
-- That the definition of a plan is the right one. Whole plans are compared with a model that tries
-  every retry at every step in both orders, on small builds at the edge of their budgets and over
-  them, and on 10,000 tests.
-- That the definition of rebalancing is the right one. The kept plan is compared with a model's on
-  small builds, and with the known answer on 10,000 tests. The proofs rank all the spare retries at
-  once, so it's the models that take them away one at a time, on builds of both sizes.
-- That planning is quick over the budget, however little a retry changes the time. Builds of 10,000
-  tests, both fixed and drawn at random, each have a time limit.
-- The other reasons under "Stopped by".
-- Reading the input and the options, the exit code, and what the reports print. That includes
-  rounding measured times, refusing more than 100 retries, calling a test unknown, quoting a broken
-  limit or the assumed rate exactly, writing fractions in lowest terms, and the rounded chances
-  still totaling 100%.
+These are only tested:
+- **That the definitions are the right ones.** The figures are compared with a model that plays out
+  every run, and with Python's fractions. Whole plans are compared with a model that tries every
+  retry at every step, in both orders. Rebalanced plans are compared with a model that takes spare
+  retries away one at a time, and with a known answer. The tests use small builds, at the edge of
+  their budgets and over them, and builds of 10,000 tests.
+- **Reading and reporting.** That covers the input, the options, the exit code, the other reasons
+  under "Stopped by" and all that the reports print. It includes rounding measured times, refusing
+  more than 100 retries, calling a test unknown, quoting a broken limit or the assumed rate exactly,
+  writing fractions in lowest terms, and the rounded chances still totaling 100%.
+- **Speed.** Builds of 10,000 tests each have a time limit. They include builds over the budget
+  whose retries barely change the time, as when flakes are very rare or flaky tests take no time.
+
+To check it all, run `stet prove --thorough`, and then `stet test --thorough --scripts`.

@@ -54,6 +54,8 @@ pub fn pass_in_one_run(test: Test, assumed: AssumedRate) -> Fraction {
   claim result.value() == odds.of_run(test, assumed).pass
 
   flake_rate = test.flake_rate() else builds.exact_rate(builds.as_rate(assumed))
+
+  // Either way, the rate is the definition's fraction, and passing is its complement.
   proof if odds.has_history(test) and test.history is some(runs) {
     total = runs.passes + runs.fails
     ratios.equal_fractions(flake_rate.top(), flake_rate.bottom(), runs.fails, total)

@@ -371,7 +371,6 @@ fn for_whole_build(build: Build, forecast: Forecast, offer: Offer) -> Offer {
   claim result.retry == offer.retry and result.seconds == offer.seconds
   claim merits.has_factor(build, offer.retry, result.factor.value()) by {
     changed = merits.with_retry(build, offer.retry).stages[offer.retry.stage]
-    merits.changes_one_part(build, offer.retry)
     merits.attempt_has_its_tests_factor(build, offer.retry, offer.factor.value())
     odds.retried_in_closed_form(
       odds.of_attempt(changed, build.limits.assumed_flake_rate),

@@ -74,6 +74,8 @@ pub fn miss_of(limits: Limits, test_retries: Retries, stage_retries: Retries) ->
 
   chance = miss_chance(limits.bug_rate, test_retries, stage_retries)
   limit = builds.exact_rate(limits.miss_limit)
+
+  // The two fractions compare as the claim's whole numbers do.
   spec runs = (test_retries + 1) * (stage_retries + 1)
   spec outcomes = rate_units.power(runs)
   spec misses = outcomes - limits.bug_rate.units.power(runs)

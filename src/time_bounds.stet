@@ -24,7 +24,6 @@ pub fn least_seconds(lean: Build, rich: Build) -> Fraction {
       odds.in_order(bounds).up_to(odds.of_build(build))
     }
   } by {
-    prove every at, stage in build.stages { bounds[at].up_to(odds.of_stage(stage, assumed)) }
     odds.parts_bound_the_whole(bounds, odds.of_stages(build))
   }
 

@@ -87,8 +87,6 @@ pub proof fn slower_ones_go_first(start: Build, today: Build, stage_at: Size, at
     }
   } by {
     spares.fitting_only_trims(start, full)
-    prove is_fresh_test(today.limits, full.stages[stage_at].tests[at], test, stage.retries)
-    prove left < full.stages[stage_at].tests[at].retries
     spares.slowest_go_first(start, full, stage_at, at)
   }
 }

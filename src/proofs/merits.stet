@@ -389,7 +389,6 @@ pub proof fn rate_leaves_the_merits(build: Build, other: Build, retry: Retry) {
 
   retry_leaves_the_rate_unused(build, other, retry)
   rate_leaves_the_odds(build, other)
-  rate_leaves_the_odds(with_retry(build, retry), with_retry(other, retry))
 }
 
 pub proof fn rate_leaves_the_choice(

@@ -48,12 +48,6 @@ pub proof fn slowest_go_first(start: Build, full: Build, stage_at: Size, at: Siz
   require start.stages[stage_at].tests[at].retries < test.retries
 
   claim merits.slower_ones_have_none(start, test.seconds)
-
-  prove every cutoff: Spare {
-    if start == after_taking(full, cutoff) { merits.slower_ones_have_none(start, test.seconds) }
-  } by {
-    prove cutoff.seconds <= test.seconds
-  }
 }
 
 // Forbidding stage retries doesn't change which spare retries go.
